@@ -1,0 +1,125 @@
+// The path in a reference: which place it means, and how to spell another place in the same way.
+import html
+import system
+import ./places { Place, Route }
+
+// A URL may have a scheme, a query and %20 escapes, and its leading slash means the top of the
+// site. Where a dot is needed, a bare name means a package and not a file.
+pub table Style | is_url: Bool | needs_dot: Bool {
+  attribute     | true         | false
+  stylesheet    | true         | false
+  js_import     | true         | true
+  js_require    | false        | true
+  include_line  | false        | false
+}
+
+pub type Meaning =
+  | local(Place)
+  | elsewhere  // another site, a package or the file itself, wherever the file is
+  | unclear    // it depends on where the file is, but we can't follow it
+
+// These are the signs of a template, of code, or of an escape that we don't read.
+const unclear_chars = ascii_set_where(c => c < ' ' or c is '{' | '}' | '<' | '>' | '"' | '`' | '\\')
+
+// Returns how much of a reference is its path, and not a query or a fragment.
+pub fn path_size(written: [u8], style: Style) -> Size {
+  if not style.is_url { return written.size }
+  for at, byte in written {
+    is_in_entity = style is :attribute and written[..at].ends_with("&")
+    if byte == '?' or (byte == '#' and not is_in_entity) { return at }
+  }
+
+  written.size
+}
+
+// Returns what a path means in a file that's in `folder`.
+pub fn meaning(written: [u8], style: Style, folder: [Text]) -> Meaning {
+  path = unescaped(written, style)
+  if is_elsewhere(path, style) { return :elsewhere }
+  if path.find_in(unclear_chars) is not none { return :unclear }
+
+  var route = Route { ups: 0, down: [] }, name = ""
+  for part in path.split('/') {
+    if not name.is_empty() { route.down.push(name) }
+    name = decoded_name(part, style) else return :unclear
+    if name == ".." and route.down.pop() is none { route.ups += 1 }
+    if name is "." | ".." { name = "" }
+  }
+
+  start = if path.starts_with("/") { folder[..0] } else { folder }
+  :local(Place { folder: route.follow(start) else return :unclear, name })
+}
+
+// Returns a path that leads from `folder` to `target`, and looks as much like `written` as it can.
+pub fn respelled(written: [u8], style: Style, folder: [Text], target: Place) -> List<u8> {
+  is_rooted = unescaped(written, style).starts_with("/")
+  route = places.route_between(if is_rooted { folder[..0] } else { folder }, target.folder)
+  wants_dot = style.needs_dot or written.starts_with("./") or target == Place { folder, name: "" }
+  start = if is_rooted { "/" } else if route.ups == 0 and wants_dot { "./" } else { "" }
+
+  // Letters such as ñ are only left unescaped where the file is known to be UTF-8.
+  is_utf8 = style is :js_import or (not written.is_ascii() and written.utf8() is not none)
+  var path = concat([start, "../".repeat(route.ups)])
+  for name in route.down { path += concat([encoded_name(name, style, is_utf8), "/"]) }
+  path + encoded_name(target.name, style, is_utf8)
+}
+
+// Text that isn't UTF-8 is taken for Latin-1, which is what older editors save Spanish in.
+pub fn as_text(bytes: [u8]) -> Text {
+  if bytes.utf8() is some(text) { text } else { Text.from_latin1(bytes) }
+}
+
+// Undoes the escapes of the language that the path is written in.
+fn unescaped(written: [u8], style: Style) -> Text {
+  match style {
+    :attribute => html.unescape_attribute(as_text(written)).replace("\\", "/")
+    :stylesheet => without_css_escapes(as_text(written))
+    :js_import => as_text(written)
+    :js_require | :include_line => system.decode_file_name(written)
+  }
+}
+
+// Editors write "my\ logo\(1\).png". Any other backslash stays, and makes the path unclear.
+fn without_css_escapes(path: Str) -> Text {
+  path.replace("\\ ", " ").replace("\\(", "(").replace("\\)", ")")
+}
+
+fn is_elsewhere(path: Str, style: Style) -> Bool {
+  if path.is_empty() or path.starts_with("//") { return true }
+  if path.starts_with("/") { return not style.is_url }
+
+  (first, _) = path.cut('/')
+  if style.needs_dot { first is not "." | ".." } else { style.is_url and first.has(':') }
+}
+
+fn decoded_name(part: Str, style: Style) -> Text? {
+  if not style.is_url { return part }
+  bytes = try part.bytes.percent_decode()
+  if bytes.has('/') { none } else { system.decode_file_name(bytes) }
+}
+
+const plain_in_url = ascii_set_where(c => {
+  c.is_letter() or c.is_digit() or c is '-' | '.' | '_' | '~' | '@' | '+'
+})
+
+// Bundlers don't all decode escapes, so an import has only those that it can't do without.
+const plain_in_import =
+  ascii_set_where(c => { not unclear_chars.has(c) and c is not '%' | '#' | '?' | '\'' })
+
+fn encoded_name(name: Str, style: Style, is_utf8: Bool) -> List<u8> {
+  bytes = system.raw_name_bytes(name)
+  if not style.is_url { return bytes }
+
+  plain = if style is :js_import { plain_in_import } else { plain_in_url }
+  keeps_letters = is_utf8 and bytes.utf8() is not none
+  var encoded = List<u8>()
+  for byte in bytes {
+    if byte >= 128 and keeps_letters {
+      encoded.push(byte)
+    } else {
+      encoded.extend([byte].percent_encode(plain))
+    }
+  }
+
+  encoded
+}
