@@ -1,0 +1,233 @@
+// Finds the references in a file. It reads comments like any other text, so that a line that has
+// been commented out still works when it's brought back.
+import ./addresses { Style }
+import ./places { Place }
+
+pub type Language = markup | css | javascript | other
+
+// The bytes of a reference's path, without its quotes, query or fragment.
+pub data Span { start: Size, end: Size, style: Style }
+
+pub fn language_of(place: Place) -> Language {
+  match place.extension() {
+    "html" | "htm" | "xhtml" | "shtml" | "php" | "svg" => :markup
+    "css" => :css
+    "js" | "mjs" | "cjs" | "jsx" | "ts" | "tsx" => :javascript
+    else => :other
+  }
+}
+
+// Returns the spans in order. They don't overlap.
+pub fn scan(text: [u8], language: Language) -> List<Span> {
+  var scanner = Scanner { text }
+  scanner.scan_include_lines()
+  match language {
+    :markup => scanner.scan_markup()
+    :css => scanner.scan_css(0, text.size)
+    :javascript => scanner.scan_javascript(0, text.size)
+    :other => {}
+  }
+
+  var spans = List<Span>()
+  for span in scanner.spans.sorted_by(span => span.start) {
+    if spans.last() is some(last) and span.start < last.end { continue }
+    spans.push(span)
+  }
+
+  spans
+}
+
+const blank = ascii_set(" \t\r\n")
+const word_chars = ascii_set_where(c => c.is_letter() or c.is_digit() or c is '_' | '$')
+const markup_name_end = ascii_set(" \t\r\n=/>")
+const bare_value_end = ascii_set(" \t\r\n>")
+
+type Scanner { text: [u8], spans: List<Span> = [] }
+
+fn Scanner.add(edit self, start: Size, end: Size, style: Style) {
+  first = @text[..end].skip(start, blank)
+  size = addresses.path_size(@text[first..end].trim_end(), style)
+  if size > 0 { @spans.push(Span { start: first, end: first + size, style }) }
+}
+
+// Returns where the contents of the string that opens at `at` begin and end.
+fn quoted(text: [u8], at: Size) -> (Size, Size)? {
+  quote = try text.get(at)
+  if quote is not '"' | '\'' { return none }
+  size = try text[at + 1..].find_where(byte => byte == quote or byte == '\n')
+  if text[at + 1 + size] == quote { (at + 1, at + 1 + size) } else { none }
+}
+
+fn find_from(text: [u8], at: Size, set: AsciiSet) -> Size {
+  if text[at..].find_in(set) is some(offset) { at + offset } else { text.size }
+}
+
+// A line of any file may be `include "path"` or `#include "path"`.
+fn Scanner.scan_include_lines(edit self) {
+  text = @text
+  var start = if text.starts_with("\u{feff}") { 3 } else { 0 }
+  while start < text.size {
+    end = start + text[start..].find_or_end('\n')
+    if included_path(text[..end], start) is some((from, to)) { @add(from, to, :include_line) }
+    start = end + 1
+  }
+}
+
+fn included_path(text: [u8], line_start: Size) -> (Size, Size)? {
+  indent = text.skip(line_start, blank)
+  keyword = if text[indent..].starts_with("#") { indent + 1 } else { indent }
+  if not text[keyword..].starts_with("include") { return none }
+  (from, to) = try quoted(text, text.skip(keyword + "include".size, blank))
+
+  // PHP's include ends with a semicolon, and isn't relative to its file.
+  rest = text[to + 1..].trim()
+  if rest.is_empty() or rest.starts_with("//") or rest.starts_with("/*") {
+    (from, to)
+  } else {
+    none
+  }
+}
+
+// Finds `url(path)` and `@import "path"`.
+fn Scanner.scan_css(edit self, start: Size, end: Size) {
+  text = @text[..end]
+  var at = start
+  while at < end {
+    word_end = text.skip(at, word_chars)
+    word = text[at..word_end]
+    if word.equals_no_case_ascii("url") and text.get(word_end) == '(' {
+      inside = text.skip(word_end + 1, blank)
+      if (quoted(text, inside) else bare_url(text, inside)) is some((from, to)) {
+        @add(from, to, :stylesheet)
+      }
+    } else if word.equals_no_case_ascii("import") and text[..at].ends_with("@") {
+      if quoted(text, text.skip(word_end, blank)) is some((from, to)) {
+        @add(from, to, :stylesheet)
+      }
+    }
+
+    at = max(word_end, at + 1)
+  }
+}
+
+fn bare_url(text: [u8], start: Size) -> (Size, Size)? {
+  var at = start
+  while at < text.size and text[at] is not '(' | '"' | '\'' | '\n' {
+    if text[at] == ')' { return (start, at) }
+    at += if text[at] == '\\' { 2 } else { 1 }
+  }
+
+  none
+}
+
+// Finds `from "path"`, `import "path"`, `import("path")` and `require("path")`.
+fn Scanner.scan_javascript(edit self, start: Size, end: Size) {
+  text = @text[..end]
+  var at = start
+  while at < end {
+    word_end = text.skip(at, word_chars)
+    word = text[at..word_end]
+    is_import = word == "import".bytes
+    if is_import or word == "from".bytes {
+      if quoted(text, text.skip(word_end, blank)) is some((from, to)) { @add(from, to, :js_import) }
+    }
+
+    if (is_import or word == "require".bytes) and not text[..at].ends_with(".") {
+      if string_argument(text, word_end) is some((from, to)) {
+        @add(from, to, if is_import { :js_import } else { :js_require })
+      }
+    }
+
+    at = max(word_end, at + 1)
+  }
+}
+
+// Returns the first argument of the call at `at`, if it's one whole string.
+fn string_argument(text: [u8], at: Size) -> (Size, Size)? {
+  open = text.skip(at, blank)
+  if text.get(open) != '(' { return none }
+  (from, to) = try quoted(text, text.skip(open + 1, blank))
+  if text.get(text.skip(to + 1, blank)) is some(')' | ',') { (from, to) } else { none }
+}
+
+// Finds the paths in attributes, and those in the page's own styles and scripts.
+fn Scanner.scan_markup(edit self) {
+  text = @text
+  var at = 0
+  while text[at..].find('<') is some(offset) {
+    at += offset + 1
+    if not (text.get(at) is some(first) and first.is_letter()) { continue }
+
+    name_end = find_from(text, at, markup_name_end)
+    tag = text[at..name_end].lower_ascii()
+    body = @scan_attributes(name_end)
+    at = body
+    if text[..body].ends_with("/>") { continue }
+    if tag == "style".bytes {
+      at = find_end_tag(text, body, "</style")
+      @scan_css(body, at)
+    } else if tag == "script".bytes {
+      at = find_end_tag(text, body, "</script")
+      @scan_javascript(body, at)
+    }
+  }
+}
+
+fn find_end_tag(text: [u8], start: Size, tag: Str) -> Size {
+  for at in start..text.size {
+    if text[at..].first_items(tag.size).equals_no_case_ascii(tag) { return at }
+  }
+
+  text.size
+}
+
+// Returns where the tag ends.
+fn Scanner.scan_attributes(edit self, start: Size) -> Size {
+  text = @text
+  var at = start
+  while at < text.size and text[at] != '>' {
+    name_end = find_from(text, at, markup_name_end)
+    if name_end == at {
+      at += 1
+      continue
+    }
+
+    name = text[at..name_end]
+    at = text.skip(name_end, blank)
+    if text.get(at) != '=' { continue }
+
+    value = text.skip(at + 1, blank)
+    if text.get(value) is some(quote) and quote is '"' | '\'' {
+      end = value + 1 + (text[value + 1..].find(quote) else return text.size)
+      @scan_attribute(name, value + 1, end)
+      at = end + 1
+    } else {
+      at = find_from(text, value, bare_value_end)
+      @scan_attribute(name, value, at)
+    }
+  }
+
+  min(at + 1, text.size)
+}
+
+fn Scanner.scan_attribute(edit self, name: [u8], start: Size, end: Size) {
+  match name.lower_ascii().utf8_lossy() {
+    "src" | "href" | "xlink:href" | "poster" | "data" | "background" => @add(start, end, :attribute)
+    "srcset" => @scan_srcset(start, end)
+    "style" => @scan_css(start, end)
+    else => {}
+  }
+}
+
+// The value is like "small.png 1x, large.png 2x".
+fn Scanner.scan_srcset(edit self, start: Size, end: Size) {
+  text = @text[..end]
+  var at = text.skip(start, blank)
+  while at < end {
+    word_end = find_from(text, at, blank)
+    path_end = if text[at..word_end].ends_with(",") { word_end - 1 } else { word_end }
+    @add(at, path_end, :attribute)
+    comma = text[path_end..].find(',') else return
+    at = text.skip(path_end + comma + 1, blank)
+  }
+}

@@ -1,0 +1,67 @@
+fn paths_in(text: Str, language: Language) -> Text {
+  scan(text, language).map(span => text.bytes[span.start..span.end].utf8_lossy()).join(" ")
+}
+
+test "include lines are read in any file" {
+  text = "\u{feff}include \"a\"\r\n  #include 'b' // why\ninclude \"php\";\nwe include \"prose\""
+  expect paths_in(text, each(Language.all)) == "a b"
+}
+
+test "styles" {
+  expect paths_in(`@import "a"; @IMPORT url( 'b?v=1' ); p { x: url(c#d), URL( d ) }`, :css)
+    == "a b c d"
+  expect paths_in(`x: url(a\(1\).png) curl(no) url(#id); content: "no"`, :css) == `a\(1\).png`
+}
+
+test "scripts" {
+  text = `import x from "./a"; import './b'; export * from"./c"; import("./d"); require('./e')`
+  expect paths_in(text, :javascript) == "./a ./b ./c ./d ./e"
+  expect paths_in(`img.src = "no"; Array.from("no"); import("./no" + x)`, :javascript) == ""
+}
+
+test "attributes" {
+  expect paths_in(`<LINK HREF = " a "><img alt='>' src=b title="no"><a href='c#top'>`, :markup)
+    == "a b c"
+  expect paths_in(`<img srcset="a 1x, b 2x,c, d"> <p style="x: url('e')">`, :markup) == "a b c d e"
+}
+
+test "a page's own styles and scripts are read, and its prose isn't" {
+  text = """
+    1 < 2, src="no" url(no) <style>@import "a"</STYLE> <!-- <img src="b"> -->
+    <script src="c">import "./d"; x = '<img src="no">'</script> <script href="e"/> <img src="f">
+    """
+  expect paths_in(text, :markup) == "a b c ./d e f"
+}
+
+table Piece | text: Str {
+  tag       | "<a "
+  script    | "<script>"
+  style     | "<style>"
+  close     | ">"
+  src       | "src="
+  srcset    | "srcset="
+  inline    | "style="
+  url       | "url("
+  call      | "import("
+  at_import | "@import"
+  include   | "include"
+  paren     | ")"
+  quote     | "\""
+  comma     | ","
+  space     | " "
+  newline   | "\n"
+  backslash | "\\"
+  name      | "x"
+}
+
+test "spans are in order and inside the text, however it's damaged" (
+  pieces: List<Piece>,
+  language: Language,
+) {
+  text = pieces.map(piece => piece.text).join("")
+  var done = 0
+  for span in scan(text, language) {
+    expect done <= span.start < span.end <= text.size
+    done = span.end
+  }
+}
