@@ -1,0 +1,40 @@
+// Reads the site from the disk. No link is followed.
+import file_details
+import io
+import system
+import ./places { Place }
+import ./scanner
+import ./sites { Content, Entry }
+
+// A file is binary if it has a zero byte this near its start, as git has it.
+const sniffed_bytes = 8000
+
+// Fails if anything can't be read, since it may hold a reference.
+pub fn entries_in(top: io.Folder) -> List<Entry> {
+  var entries = List<Entry>()
+  for found in top.walk("", path => not is_version_control(path)) {
+    content: Content = match found.stat.kind {
+      :file => file_content(top, found.name)
+      :folder if is_version_control(found.name) => :other
+      :folder => :folder
+      :link => :link(system.decode_file_name(file_details.link_target_in(top, found.name)))
+      :pipe | :socket | :char_device | :block_device | :unknown => :other
+    }
+
+    entries.push(Entry { path: found.name, content })
+  }
+
+  entries
+}
+
+fn is_version_control(path: Str) -> Bool { Place.of_path(path).name is ".git" | ".hg" | ".svn" }
+
+fn file_content(top: io.Folder, path: Str) -> Content {
+  if scanner.language_of(Place.of_path(path)) is :other {
+    var start = List.filled(sniffed_bytes, u8(0))
+    size = top.open(path).read_at(0, edit start)
+    if start[..size].has(0) { return :binary }
+  }
+
+  :text(top.read(path))
+}
