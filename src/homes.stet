@@ -1,0 +1,65 @@
+// Works out the folder that each helper belongs in, by following use from the pages.
+import ./places
+import ./sites { Site }
+
+// A chain of use, from a file that doesn't move. Its last step is from `user`.
+pub data Chain { origin: Int, user: Int }
+
+// `chains` explains the folder. It has one chain if all use has one origin. Otherwise it has two,
+// whose origins share no deeper folder.
+pub data Home { folder: List<Text>, chains: List<Chain> }
+
+pub type Standing = unused | fixed | placed(Home)
+
+// There's a standing for each file. A group is two or more used files that include each other.
+pub data Homes { standings: List<Standing>, groups: List<List<Int>> }
+
+pub fn Homes.of(site: Site) -> Homes {
+  // A link back to a page doesn't make a group, since the page has its own place.
+  uses = site.uses().filter_edges((_, edge) => not site.files[edge.target].is_page)
+  users_of = uses.reversed()
+  var homes = Homes { standings: List.filled(site.files.size, Standing.unused), groups: [] }
+
+  // Users come first in this order, so a group's own members are the only ones still unplaced.
+  for members in reverse uses.strongly_connected_components().to_lists() {
+    users = members
+      .flat_map(id => users_of.successors(id).map(user => Int(user)))
+      .filter(user => homes.standings[user] is not :unused)
+      .sorted()
+    standing = homes.standing_of(site, members, users)
+    for id in members { homes.standings[id] = standing }
+    if members.size > 1 and standing is not :unused { homes.groups.push(members.sorted()) }
+  }
+
+  homes.groups.sort()
+  homes
+}
+
+fn Homes.standing_of(self, site: Site, members: [Int], users: [Int]) -> Standing {
+  if members.any(id => site.files[id].is_page) { return :fixed }
+  if users.is_empty() { return :unused }
+
+  folder = places.deepest_shared(users.map(user => copy @final_folder(site, user)))
+  :placed(Home { folder, chains: widest_pair(site, users.flat_map(user => @chains_via(user))) })
+}
+
+fn Homes.final_folder(self, site: Site, id: Int) -> [Text] {
+  if @standings[id] is :placed(home) { home.folder } else { site.files[id].place.folder }
+}
+
+fn Homes.chains_via(self, user: Int) -> List<Chain> {
+  :placed(home) = @standings[user] else return [Chain { origin: user, user }]
+  home.chains.map(chain => Chain { origin: chain.origin, user })
+}
+
+// The folder that all the origins share is the one that the first shares with the furthest from it.
+fn widest_pair(site: Site, chains: [Chain]) -> List<Chain> {
+  first = chains[0]
+  start = site.files[first.origin].place.folder
+  others = chains.filter(chain => chain.origin != first.origin)
+  furthest = others.min_by(chain => {
+    places.shared_depth(start, site.files[chain.origin].place.folder)
+  })
+
+  if furthest is some(second) { [first, second] } else { [first] }
+}
