@@ -1,0 +1,40 @@
+// Chooses the name that each moved file gets in its new folder.
+import ./places { Place }
+
+const max_name_bytes = 255  // Linux allows no more.
+const max_extension_bytes = 32
+
+// Returns a place for each wanted one. If its name isn't free, it gets a number.
+pub fn free_places(wanted: [Place], taken: Set<Place>) -> List<Place> {
+  claim result.size == wanted.size
+  claim every i in 0..result.size { result[i].folder == wanted[i].folder }
+
+  // Nothing is overwritten, neither what's there nor another moved file.
+  claim every place in result { not taken.has(place) }
+  claim every i in 0..result.size {
+    every j in 0..i { result[i] != result[j] }
+  }
+
+  var chosen = List<Place>(), given = Set<Place>(), last_numbers = Map<Place, Int>()
+  for place in wanted {
+    var candidate = copy place
+    while taken.has(candidate) or given.has(candidate) {
+      number = (last_numbers.get(place) else 1) + 1
+      last_numbers[place] = number
+      candidate.name = numbered(place.name, number)
+    }
+
+    given.add(candidate)
+    chosen.push(candidate)
+  }
+
+  chosen
+}
+
+// The extension is kept, since it decides how the file is served and how we read it.
+fn numbered(name: Str, number: Int) -> Text {
+  dot = name.find_last('.') else name.size
+  stem_size = if name.size - dot <= max_extension_bytes { dot } else { name.size }
+  ending = "-{number}{name[stem_size..]}"
+  name[..stem_size].first_bytes(max_name_bytes - ending.size) + ending
+}
