@@ -3,6 +3,7 @@
 // Moves each helper file of a site to the deepest folder that contains all its users.
 import cli
 import io
+import ./plans { Plan }
 import ./report
 import ./sites { Site }
 import ./survey
@@ -19,7 +20,10 @@ fn show_plan(folder: Path) {
   claim never uses files except [files.read]
 
   top = io.Folder.open_to_read(folder)
-  io.write_stdout(report.describe(Site.of(survey.entries_in(top))))
+  site = Site.of(survey.entries_in(top))
+  plan = Plan.of(site)
+  io.write_stdout(report.describe(site, plan))
+  io.write_stdout("{plan.moves.size.with_noun("file", "files")} would move.\n")
 }
 
 fn main() -> u8 {

@@ -1,11 +1,54 @@
 // These tests run the real main on a simulated machine.
-import server/scenarios { CommandResult, run_command, write_file }
+import server/scenarios { CommandResult, read_file, run_command, write_file }
 
 // Runs a test's commands on a machine that has these files in the folder "site".
 fn with_site(files: [(Str, Str)], scene: fn()) {
   scenarios.run(main, autostart: false, () => {
     for (path, text) in files { write_file("site/{path}", text) }
     scene()
+  })
+}
+
+const lima: [(Str, Str)] = [
+  ("food/index.html", `<link href="../common/base.css"><img src="../common/logo.png?v=2">`),
+  ("food/logo.png", "\0the restaurant's logo"),
+  ("tours/index.html", `<link href="/common/tours.css"><script src="../common/map.js"></script>`),
+  ("common/base.css", "p"),
+  ("common/logo.png", "\0the team's logo"),
+  ("common/map.js", `import "./pins.js"`),
+  ("common/old.css", "url(logo.png)"),
+  ("common/pins.js", `import "./map.js"`),
+  ("common/tours.css", `@import "base.css";`),
+]
+
+const lima_report = """
+  Moves:
+    common/base.css -> base.css
+    common/logo.png -> food/logo-2.png (its name is taken there)
+    common/map.js -> tours/map.js
+    common/pins.js -> tours/pins.js
+    common/tours.css -> tours/tours.css
+
+  Groups that include each other:
+    tours/map.js, tours/pins.js
+
+  Shared:
+    base.css can go no deeper, as its users include
+      tours/index.html, through tours/tours.css
+      food/index.html
+
+  Unused:
+    common/old.css
+    food/logo.png
+
+
+  """
+
+test "the plan says what would move, and why the rest is shared" with scenarios {
+  with_site(lima, () => {
+    expect run_command("plan site")
+      == CommandResult { stdout: lima_report + "5 files would move.\n" }
+    for (path, text) in lima { expect read_file("site/{path}") == text }
   })
 }
 
@@ -29,6 +72,7 @@ test "unused files and broken references are listed" with scenarios {
       Broken references:
         a/index.html:2: nothing is at a/gone.png
 
+      0 files would move.
 
       """
   })

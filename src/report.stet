@@ -1,9 +1,18 @@
-// Words what was found for the user.
+// Words a plan for the user. Apart from the start of a move, each path is the one after the moves.
 import printf
+import ./homes { Chain }
+import ./plans { Plan }
 import ./sites { Site }
 
-pub fn describe(site: Site) -> Text {
-  section("Unused", unused_lines(site)) + section("Broken references", broken_lines(site))
+type Report { site: read Site, plan: read Plan }
+
+pub fn describe(site: Site, plan: Plan) -> Text {
+  report = Report { site, plan }
+  section("Moves", report.move_lines())
+    + section("Groups that include each other", report.group_lines())
+    + section("Shared", report.shared_lines())
+    + section("Unused", report.unused_lines())
+    + section("Broken references", report.broken_lines())
 }
 
 // A file's name may hold anything, so it's kept from moving the cursor or starting a line.
@@ -12,24 +21,55 @@ fn section(title: Str, lines: [Text]) -> Text {
   "{title}:\n{lines.map(line => "  {printf.replace_control_chars(line)}\n").join("")}\n"
 }
 
-// Hidden files, such as .gitignore, are for other tools to use.
-fn unused_lines(site: Site) -> List<Text> {
-  is_used = site.uses().descendants(site.files.map(file => file.is_page))
+fn Report.path_of(self, id: Int) -> Text {
+  plans.place_after(@plan.moves, @site.files[id].place).path()
+}
+
+fn Report.move_lines(self) -> List<Text> {
+  @plan.moves.map((from, to) => {
+    remark = if to.name == from.name { "" } else { " (its name is taken there)" }
+    "{from.path()} -> {to.path()}{remark}"
+  })
+}
+
+fn Report.group_lines(self) -> List<Text> {
+  @plan.homes.groups.map(members => members.map(id => @path_of(id)).join(", "))
+}
+
+fn Report.shared_lines(self) -> List<Text> {
   var lines = List<Text>()
-  for id, file in site.files {
-    path = file.place.path()
-    if not is_used[id] and not "/{path}".contains("/.") { lines.push(path) }
+  for id, standing in @plan.homes.standings {
+    if standing is :placed(home) and home.chains.size > 1 {
+      lines.push("{@path_of(id)} can go no deeper, as its users include")
+      for chain in home.chains { lines.push("  {@chain_text(chain)}") }
+    }
   }
 
   lines
 }
 
-fn broken_lines(site: Site) -> List<Text> {
+fn Report.chain_text(self, chain: Chain) -> Text {
+  origin = @path_of(chain.origin)
+  if chain.user == chain.origin { origin } else { "{origin}, through {@path_of(chain.user)}" }
+}
+
+// Hidden files, such as .gitignore, are for other tools to use.
+fn Report.unused_lines(self) -> List<Text> {
   var lines = List<Text>()
-  for file in site.files {
+  for id, standing in @plan.homes.standings {
+    path = @path_of(id)
+    if standing is :unused and not "/{path}".contains("/.") { lines.push(path) }
+  }
+
+  lines
+}
+
+fn Report.broken_lines(self) -> List<Text> {
+  var lines = List<Text>()
+  for id, file in @site.files {
     for reference in file.references {
-      if site.is_broken(reference) {
-        lines.push("{file.place.path()}:{reference.line}: nothing is at {reference.target.path()}")
+      if @site.is_broken(reference) {
+        lines.push("{@path_of(id)}:{reference.line}: nothing is at {reference.target.path()}")
       }
     }
   }

@@ -1,0 +1,29 @@
+import ./samples { site_of }
+
+fn moves_in(files: [(Str, Str)]) -> List<Text> {
+  Plan.of(site_of(files)).moves.map((from, to) => "{from.path()} {to.path()}")
+}
+
+test "a helper moves down or up, and stays if it's at home" {
+  files = [
+    ("a/page.html", `<img src="/c/down.png"><img src="up.png"><img src="home.png">`),
+    ("b/page.html", `<img src="/a/up.png">`),
+    ("a/home.png", ""),
+    ("a/up.png", ""),
+    ("c/down.png", ""),
+  ]
+
+  expect moves_in(files) == ["a/up.png up.png", "c/down.png a/down.png"]
+}
+
+test "a name is taken by a file, a folder, a link or a broken reference" {
+  page = ("a/page.html", `<img src="/c/x.png">`)
+  blocker = each(
+    ("a/x.png", ""),
+    ("a/x.png/inside", ""),
+    ("a/x.png", "-> nowhere"),
+    ("a/other.html", `<img src="x.png">`),
+  )
+
+  expect moves_in([page, blocker, ("c/x.png", "")]) == ["c/x.png a/x-2.png"]
+}
