@@ -65,7 +65,7 @@ pub fn respelled(written: [u8], style: Style, folder: [Text], target: Place) -> 
 }
 
 // Text that isn't UTF-8 is taken for Latin-1, which is what older editors save Spanish in.
-pub fn as_text(bytes: [u8]) -> Text {
+fn as_text(bytes: [u8]) -> Text {
   if bytes.utf8() is some(text) { text } else { Text.from_latin1(bytes) }
 }
 

@@ -1,4 +1,5 @@
 // Works out the folder that each helper belongs in, by following use from the pages.
+import ./holds { Hold }
 import ./places
 import ./sites { Site }
 
@@ -9,16 +10,22 @@ pub data Chain { origin: Int, user: Int }
 // whose origins share no deeper folder.
 pub data Home { folder: List<Text>, chains: List<Chain> }
 
+// A file is fixed if it's a page, or if it's used and it or a member of its group has a hold.
 pub type Standing = unused | fixed | placed(Home)
 
-// There's a standing for each file. A group is two or more used files that include each other.
-pub data Homes { standings: List<Standing>, groups: List<List<Int>> }
+// Each file has an item in `holds` and in `standings`. A group is two or more used files that
+// include each other.
+pub data Homes { holds: List<Hold?>, standings: List<Standing>, groups: List<List<Int>> }
 
 pub fn Homes.of(site: Site) -> Homes {
   // A link back to a page doesn't make a group, since the page has its own place.
   uses = site.uses().filter_edges((_, edge) => not site.files[edge.target].is_page)
   users_of = uses.reversed()
-  var homes = Homes { standings: List.filled(site.files.size, Standing.unused), groups: [] }
+  var homes = Homes {
+    holds: holds.holds_in(site),
+    standings: List.filled(site.files.size, Standing.unused),
+    groups: [],
+  }
 
   // Users come first in this order, so a group's own members are the only ones still unplaced.
   for members in reverse uses.strongly_connected_components().to_lists() {
@@ -36,8 +43,9 @@ pub fn Homes.of(site: Site) -> Homes {
 }
 
 fn Homes.standing_of(self, site: Site, members: [Int], users: [Int]) -> Standing {
-  if members.any(id => site.files[id].is_page) { return :fixed }
+  if members.any(id => site.files[id].is_page or @holds[id]?.is_use() == true) { return :fixed }
   if users.is_empty() { return :unused }
+  if members.any(id => @holds[id] is not none) { return :fixed }
 
   folder = places.deepest_shared(users.map(user => copy @final_folder(site, user)))
   :placed(Home { folder, chains: widest_pair(site, users.flat_map(user => @chains_via(user))) })

@@ -85,3 +85,31 @@ test "a missing folder and a wrong command are refused" with scenarios {
     expect run_command("tidy site").exit_code == 2
   })
 }
+
+test "a path that can't be corrected holds both its ends, and their groups" with scenarios {
+  files = [
+    ("a/index.html", `<script src="../c/menu.js"></script><img src="../c/logo.png">`),
+    ("c/logo.png", "\0"),
+    ("c/menu.js", "import './items.js'\nimg.src = '../c/logo.png'"),
+    ("c/items.js", "import './menu.js'; import '../d/free.js'"),
+    ("d/free.js", "// d/free.js"),
+  ]
+
+  with_site(files, () => {
+    expect run_command("plan site").stdout == """
+      Moves:
+        d/free.js -> c/free.js
+
+      Groups that include each other:
+        c/items.js, c/menu.js
+
+      Held in place:
+        c/items.js: its group is held
+        c/logo.png: c/menu.js:2 may mean it, in a way that can't be corrected
+        c/menu.js: line 2 has a path that can't be corrected
+
+      1 file would move.
+
+      """
+  })
+}

@@ -1,5 +1,6 @@
 // Words a plan for the user. Apart from the start of a move, each path is the one after the moves.
 import printf
+import ./holds { Hold }
 import ./homes { Chain }
 import ./plans { Plan }
 import ./sites { Site }
@@ -11,6 +12,7 @@ pub fn describe(site: Site, plan: Plan) -> Text {
   section("Moves", report.move_lines())
     + section("Groups that include each other", report.group_lines())
     + section("Shared", report.shared_lines())
+    + section("Held in place", report.held_lines())
     + section("Unused", report.unused_lines())
     + section("Broken references", report.broken_lines())
 }
@@ -51,6 +53,25 @@ fn Report.shared_lines(self) -> List<Text> {
 fn Report.chain_text(self, chain: Chain) -> Text {
   origin = @path_of(chain.origin)
   if chain.user == chain.origin { origin } else { "{origin}, through {@path_of(chain.user)}" }
+}
+
+fn Report.held_lines(self) -> List<Text> {
+  var lines = List<Text>()
+  for id, standing in @plan.homes.standings {
+    if standing is :fixed and not @site.files[id].is_page {
+      lines.push("{@path_of(id)}: {@hold_text(@plan.homes.holds[id])}")
+    }
+  }
+
+  lines
+}
+
+fn Report.hold_text(self, hold: Hold?) -> Text {
+  reason = hold else return "its group is held"
+  match reason {
+    :named(by, line) => "{@path_of(by)}:{line} may mean it, in a way that can't be corrected"
+    :unclear(line) => "line {line} has a path that can't be corrected"
+  }
 }
 
 // Hidden files, such as .gitignore, are for other tools to use.

@@ -1,0 +1,57 @@
+// Finds the helpers that have to stay where they are, because moving them might break a path that
+// we can't correct.
+import ./mentions { Dictionary, Mention }
+import ./sites { File, Site }
+
+pub type Hold =
+  | named(by: Int, line: Int)  // a path that we can't correct may lead to it
+  | unclear(line: Int)         // it has such a path, which may be relative to it
+
+// Whether the hold is a sign that the file is used, even if no page refers to it.
+pub fn Hold.is_use(self) -> Bool {
+  match self {
+    :named(_, _) => true
+    :unclear(_) => false
+  }
+}
+
+// Returns a hold or none for each file. A page needs none.
+pub fn holds_in(site: Site) -> List<Hold?> {
+  var helpers = Map<Text, List<Int>>()
+  for id, file in site.files {
+    if not file.is_page { helpers.get_or_insert(file.place.name, []).push(id) }
+  }
+
+  dictionary = Dictionary.of(helpers.keys())
+  var holds = List<Hold?>.filled(site.files.size, none), namers = Map<Text, List<(Int, Int)>>()
+  for id, file in site.files {
+    for mention in mentions_in(file, dictionary) {
+      // A file often gives its own name in a heading.
+      if not (helpers.get(mention.name) is some(named) and named != [id]) { continue }
+      if not file.is_page and holds[id] is none { holds[id] = :unclear(mention.line) }
+
+      // With two different namers, each file of this name has one that isn't itself.
+      edit known = namers.get_or_insert(mention.name, [])
+      if known.size < 2 and not known.any(((by, _)) => by == id) { known.push((id, mention.line)) }
+    }
+  }
+
+  // We can't tell what such a path is relative to, so it holds every helper of that name.
+  for id, file in site.files {
+    known = namers.get(file.place.name) else continue
+    if not file.is_page and known.first_where(((by, _)) => by != id) is some((by, line)) {
+      holds[id] = :named(by, line)
+    }
+  }
+
+  holds
+}
+
+fn mentions_in(file: File, dictionary: Dictionary) -> List<Mention> {
+  var rest = copy file.text
+  for reference in file.references {
+    for edit byte in rest[reference.span.start..reference.span.end] { byte = ' ' }
+  }
+
+  dictionary.mentions_in(rest)
+}
