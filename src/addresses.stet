@@ -50,6 +50,12 @@ pub fn meaning(written: [u8], style: Style, folder: [Text]) -> Meaning {
   :local(Place { folder: route.follow(start) else return :unclear, name })
 }
 
+// Returns the file's name, for a path whose folder isn't known.
+pub fn last_name(written: [u8], style: Style) -> Text {
+  name = Place.of_path(unescaped(written, style)).name
+  decoded_name(name, style) else name
+}
+
 // Returns a path that leads from `folder` to `target`, and looks as much like `written` as it can.
 pub fn respelled(written: [u8], style: Style, folder: [Text], target: Place) -> List<u8> {
   is_rooted = unescaped(written, style).starts_with("/")

@@ -6,11 +6,12 @@ import ./sites { File, Site }
 pub type Hold =
   | named(by: Int, line: Int)  // a path that we can't correct may lead to it
   | unclear(line: Int)         // it has such a path, which may be relative to it
+  | linked(link: Text)         // a symbolic link may lead to it
 
 // Whether the hold is a sign that the file is used, even if no page refers to it.
 pub fn Hold.is_use(self) -> Bool {
   match self {
-    :named(_, _) => true
+    :named(_, _) | :linked(_) => true
     :unclear(_) => false
   }
 }
@@ -23,9 +24,9 @@ pub fn holds_in(site: Site) -> List<Hold?> {
   }
 
   dictionary = Dictionary.of(helpers.keys())
-  var holds = List<Hold?>.filled(site.files.size, none), namers = Map<Text, List<(Int, Int)>>()
+  var holds = site.files.map(file => own_hold(file)), namers = Map<Text, List<(Int, Int)>>()
   for id, file in site.files {
-    for mention in mentions_in(file, dictionary) {
+    for mention in mentions_in(site, file, dictionary) {
       // A file often gives its own name in a heading.
       if not (helpers.get(mention.name) is some(named) and named != [id]) { continue }
       if not file.is_page and holds[id] is none { holds[id] = :unclear(mention.line) }
@@ -39,6 +40,7 @@ pub fn holds_in(site: Site) -> List<Hold?> {
   // We can't tell what such a path is relative to, so it holds every helper of that name.
   for id, file in site.files {
     known = namers.get(file.place.name) else continue
+    if holds[id] is some(:linked(_)) { continue }
     if not file.is_page and known.first_where(((by, _)) => by != id) is some((by, line)) {
       holds[id] = :named(by, line)
     }
@@ -47,11 +49,21 @@ pub fn holds_in(site: Site) -> List<Hold?> {
   holds
 }
 
-fn mentions_in(file: File, dictionary: Dictionary) -> List<Mention> {
-  var rest = copy file.text
+fn own_hold(file: File) -> Hold? {
+  if file.is_page { return none }
+  if file.link is some(link) { return :linked(link) }
+  :unclear((try file.loose.first()).line)
+}
+
+fn mentions_in(site: Site, file: File, dictionary: Dictionary) -> List<Mention> {
+  var found = file.loose.filter_map(path => Mention { line: path.line, name: try path.name })
+  var rest = sites.narrowed_utf16(file.text) else copy file.text
   for reference in file.references {
     for edit byte in rest[reference.span.start..reference.span.end] { byte = ' ' }
+    if site.passes_link(reference.target) {
+      found.push(Mention { line: reference.line, name: reference.target.name })
+    }
   }
 
-  dictionary.mentions_in(rest)
+  found + dictionary.mentions_in(rest)
 }

@@ -1,6 +1,7 @@
 fn free_paths(wanted: [Str], taken: [Str]) -> List<Text> {
   taken_places = Set.of(taken.map(path => Place.of_path(path)))
-  free_places(wanted.map(path => Place.of_path(path)), taken_places).map(place => place.path())
+  free_places(wanted.map(path => Place.of_path(path)), taken_places, Set())
+    .map(place => place.path())
 }
 
 test "a name is kept if it's free, and otherwise gets the first free number" {

@@ -19,8 +19,13 @@ pub fn Plan.of(site: Site) -> Plan {
     }
   }
 
+  // A file with one of these names would be held by the next run, along with all that it names.
+  link_targets = Set.of(site.links_by_target.keys())
   var moves = Map<Place, Place>()
-  for at, place in names.free_places(wanted, taken_places(site)) { moves[leaving[at]] = place }
+  for at, place in names.free_places(wanted, taken_places(site), link_targets) {
+    moves[leaving[at]] = place
+  }
+
   Plan { homes: found, moves }
 }
 

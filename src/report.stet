@@ -71,6 +71,7 @@ fn Report.hold_text(self, hold: Hold?) -> Text {
   match reason {
     :named(by, line) => "{@path_of(by)}:{line} may mean it, in a way that can't be corrected"
     :unclear(line) => "line {line} has a path that can't be corrected"
+    :linked(link) => "the link {link} may lead to it"
   }
 }
 

@@ -17,8 +17,13 @@ pub fn language_of(place: Place) -> Language {
   }
 }
 
-// Returns the spans in order. They don't overlap.
-pub fn scan(text: [u8], language: Language) -> List<Span> {
+pub data Scan {
+  spans: List<Span>,   // in order, and with no overlap
+  has_base: Bool,      // a <base> tag changes what the paths are relative to
+  computed_at: Size?,  // where a script builds a path from its own position
+}
+
+pub fn scan(text: [u8], language: Language) -> Scan {
   var scanner = Scanner { text }
   scanner.scan_include_lines()
   match language {
@@ -34,7 +39,7 @@ pub fn scan(text: [u8], language: Language) -> List<Span> {
     spans.push(span)
   }
 
-  spans
+  Scan { spans, has_base: scanner.has_base, computed_at: scanner.computed_at }
 }
 
 const blank = ascii_set(" \t\r\n")
@@ -42,7 +47,12 @@ const word_chars = ascii_set_where(c => c.is_letter() or c.is_digit() or c is '_
 const markup_name_end = ascii_set(" \t\r\n=/>")
 const bare_value_end = ascii_set(" \t\r\n>")
 
-type Scanner { text: [u8], spans: List<Span> = [] }
+type Scanner {
+  text: [u8],
+  spans: List<Span> = [],
+  has_base: Bool = false,
+  computed_at: Size? = none,
+}
 
 fn Scanner.add(edit self, start: Size, end: Size, style: Style) {
   first = @text[..end].skip(start, blank)
@@ -132,20 +142,28 @@ fn Scanner.scan_javascript(edit self, start: Size, end: Size) {
       if quoted(text, text.skip(word_end, blank)) is some((from, to)) { @add(from, to, :js_import) }
     }
 
-    if (is_import or word == "require".bytes) and not text[..at].ends_with(".") {
-      if string_argument(text, word_end) is some((from, to)) {
+    is_method = text[..at].ends_with(".") and not text[..at].ends_with("...")
+    open = text.skip(word_end, blank)
+    if (is_import or word == "require".bytes) and not is_method and text.get(open) == '(' {
+      if string_argument(text, open) is some((from, to)) {
         @add(from, to, if is_import { :js_import } else { :js_require })
+      } else {
+        @computed_at = @computed_at else at
       }
+    }
+
+    if word_end > at and own_position_words.any(sign => text[at..].starts_with(sign)) {
+      @computed_at = @computed_at else at
     }
 
     at = max(word_end, at + 1)
   }
 }
 
-// Returns the first argument of the call at `at`, if it's one whole string.
-fn string_argument(text: [u8], at: Size) -> (Size, Size)? {
-  open = text.skip(at, blank)
-  if text.get(open) != '(' { return none }
+const own_position_words: [Str] = ["import.meta", "currentScript", "__dirname", "__filename"]
+
+// Returns the argument after the bracket at `open`, if it's one whole string.
+fn string_argument(text: [u8], open: Size) -> (Size, Size)? {
   (from, to) = try quoted(text, text.skip(open + 1, blank))
   if text.get(text.skip(to + 1, blank)) is some(')' | ',') { (from, to) } else { none }
 }
@@ -160,7 +178,7 @@ fn Scanner.scan_markup(edit self) {
 
     name_end = find_from(text, at, markup_name_end)
     tag = text[at..name_end].lower_ascii()
-    body = @scan_attributes(name_end)
+    body = @scan_attributes(tag, name_end)
     at = body
     if text[..body].ends_with("/>") { continue }
     if tag == "style".bytes {
@@ -182,7 +200,7 @@ fn find_end_tag(text: [u8], start: Size, tag: Str) -> Size {
 }
 
 // Returns where the tag ends.
-fn Scanner.scan_attributes(edit self, start: Size) -> Size {
+fn Scanner.scan_attributes(edit self, tag: [u8], start: Size) -> Size {
   text = @text
   var at = start
   while at < text.size and text[at] != '>' {
@@ -199,20 +217,22 @@ fn Scanner.scan_attributes(edit self, start: Size) -> Size {
     value = text.skip(at + 1, blank)
     if text.get(value) is some(quote) and quote is '"' | '\'' {
       end = value + 1 + (text[value + 1..].find(quote) else return text.size)
-      @scan_attribute(name, value + 1, end)
+      @scan_attribute(tag, name, value + 1, end)
       at = end + 1
     } else {
       at = find_from(text, value, bare_value_end)
-      @scan_attribute(name, value, at)
+      @scan_attribute(tag, name, value, at)
     }
   }
 
   min(at + 1, text.size)
 }
 
-fn Scanner.scan_attribute(edit self, name: [u8], start: Size, end: Size) {
+fn Scanner.scan_attribute(edit self, tag: [u8], name: [u8], start: Size, end: Size) {
   match name.lower_ascii().utf8_lossy() {
-    "src" | "href" | "xlink:href" | "poster" | "data" | "background" => @add(start, end, :attribute)
+    "href" if tag == "base".bytes => @has_base = true
+    "src" | "href" | "xlink:href" | "poster" | "background" => @add(start, end, :attribute)
+    "data" if tag == "object".bytes => @add(start, end, :attribute)
     "srcset" => @scan_srcset(start, end)
     "style" => @scan_css(start, end)
     else => {}

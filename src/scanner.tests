@@ -1,5 +1,5 @@
 fn paths_in(text: Str, language: Language) -> Text {
-  scan(text, language).map(span => text.bytes[span.start..span.end].utf8_lossy()).join(" ")
+  scan(text, language).spans.map(span => text.bytes[span.start..span.end].utf8_lossy()).join(" ")
 }
 
 test "include lines are read in any file" {
@@ -33,6 +33,17 @@ test "a page's own styles and scripts are read, and its prose isn't" {
   expect paths_in(text, :markup) == "a b c ./d e f"
 }
 
+test "a script that builds a path from its own position is noticed" {
+  text = each("import(`./$\{x}.js`)", "require('./' + x)", "import.meta.url", "__dirname")
+  expect scan("x; {text}", :javascript).computed_at == 3
+  expect scan("import('./a'); [...require('./b')]", :javascript).computed_at is none
+}
+
+test "a base counts only if it has an address" {
+  expect scan(`<BASE href="/">`, :markup).has_base
+  expect not scan(`<base target="_blank">`, :markup).has_base
+}
+
 table Piece | text: Str {
   tag       | "<a "
   script    | "<script>"
@@ -60,7 +71,7 @@ test "spans are in order and inside the text, however it's damaged" (
 ) {
   text = pieces.map(piece => piece.text).join("")
   var done = 0
-  for span in scan(text, language) {
+  for span in scan(text, language).spans {
     expect done <= span.start < span.end <= text.size
     done = span.end
   }

@@ -33,7 +33,7 @@ fn file_content(top: io.Folder, path: Str) -> Content {
   if scanner.language_of(Place.of_path(path)) is :other {
     var start = List.filled(sniffed_bytes, u8(0))
     size = top.open(path).read_at(0, edit start)
-    if start[..size].has(0) { return :binary }
+    if start[..size].has(0) and sites.narrowed_utf16(start) is none { return :binary }
   }
 
   :text(top.read(path))

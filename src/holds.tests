@@ -1,0 +1,43 @@
+import ./samples { site_of }
+import ./sites { Entry }
+
+fn holds_of(files: [(Str, Str)]) -> List<Hold?> { holds_in(site_of(files)) }
+
+test "a page with a base holds every file that it names" {
+  expect holds_of([
+    ("a/p.html", "<base href=/c/><img srcset='y 1x, x 2x'>"),
+    ("c/x", ""),
+    ("x", ""),
+  ]) == [none, :named(0, 1), :named(0, 1)]
+}
+
+test "a page in UTF-16 holds what it names" {
+  wide = "<p>\n<img src=../c/x>".bytes.flat_map(byte => [byte, 0])
+  site = Site.of([
+    Entry { path: "a/p.html", content: :text([0xff, 0xfe] + wide) },
+    Entry { path: "c/x", content: :binary },
+  ])
+
+  expect holds_in(site) == [none, :named(0, 2)]
+}
+
+test "a path that leaves the site or is computed holds its file" {
+  expect holds_of([("c/a.css", "url(../../x)"), ("c/b.js", "\nimport(name)")])
+    == [:unclear(1), :unclear(2)]
+}
+
+test "a link holds what it leads to, and all that this names" {
+  link = ("a/link", each("-> ../c/s.css", "-> /home/ana/site/c/"))
+  expect holds_of([link, ("c/s.css", "url(../d/x)"), ("d/x", ""), ("d/y", "")])
+    == [:linked("a/link"), :named(0, 1), none]
+}
+
+test "a reference through a link holds what it names" {
+  files = [("a/p.html", "<img src=top/c/x>"), ("a/top", "-> ../../site"), ("c/x", "")]
+  expect holds_of(files) == [none, :named(0, 1)]
+}
+
+test "a file's own name holds only the other files of that name" {
+  expect holds_of([("c/s.css", "/* c/s.css */")]) == [none]
+  expect holds_of([("c/s.css", "/* c/s.css */"), ("d/s.css", "")]) == [:unclear(1), :named(0, 1)]
+}
