@@ -105,18 +105,20 @@ fn Scanner.scan_css(edit self, start: Size, end: Size) {
   while at < end {
     word_end = text.skip(at, word_chars)
     word = text[at..word_end]
-    if word.equals_no_case_ascii("url") and text.get(word_end) == '(' {
+    found = if word.equals_no_case_ascii("url") and text.get(word_end) == '(' {
       inside = text.skip(word_end + 1, blank)
-      if (quoted(text, inside) else bare_url(text, inside)) is some((from, to)) {
-        @add(from, to, :stylesheet)
-      }
+      quoted(text, inside) else bare_url(text, inside)
     } else if word.equals_no_case_ascii("import") and text[..at].ends_with("@") {
-      if quoted(text, text.skip(word_end, blank)) is some((from, to)) {
-        @add(from, to, :stylesheet)
-      }
+      quoted(text, text.skip(word_end, blank))
+    } else {
+      none
     }
 
     at = max(word_end, at + 1)
+    if found is some((from, to)) {
+      @add(from, to, :stylesheet)
+      at = to  // A data: address may have a url() of its own inside it.
+    }
   }
 }
 

@@ -13,6 +13,11 @@ test "styles" {
   expect paths_in(`x: url(a\(1\).png) curl(no) url(#id); content: "no"`, :css) == `a\(1\).png`
 }
 
+test "a url inside a picture's data isn't a reference" {
+  expect paths_in(`url("data:image/svg+xml,#f00 <g fill='url(%23a)'/>")`, :css)
+    == "data:image/svg+xml,"
+}
+
 test "scripts" {
   text = `import x from "./a"; import './b'; export * from"./c"; import("./d"); require('./e')`
   expect paths_in(text, :javascript) == "./a ./b ./c ./d ./e"
