@@ -24,7 +24,7 @@ pub fn holds_in(site: Site) -> List<Hold?> {
   }
 
   dictionary = Dictionary.of(helpers.keys())
-  var holds = site.files.map(file => own_hold(file)), namers = Map<Text, List<(Int, Int)>>()
+  var holds = site.files.map(file => own_hold(site, file)), namers = Map<Text, List<(Int, Int)>>()
   for id, file in site.files {
     for mention in mentions_in(site, file, dictionary) {
       // A file often gives its own name in a heading.
@@ -46,13 +46,25 @@ pub fn holds_in(site: Site) -> List<Hold?> {
     }
   }
 
+  for id, file in site.files {
+    for reference in file.references {
+      for place in site.guesses(reference) {
+        if site.ids.get(place) is some(guessed) { holds[guessed] = :named(id, reference.line) }
+      }
+    }
+  }
+
   holds
 }
 
-fn own_hold(file: File) -> Hold? {
+fn own_hold(site: Site, file: File) -> Hold? {
   if file.is_page { return none }
   if file.link is some(link) { return :linked(link) }
-  :unclear((try file.loose.first()).line)
+  if file.loose.first() is some(path) { return :unclear(path.line) }
+
+  // An import that names no file may be a key in a bundle's own table, which mustn't be changed.
+  guessed = try file.references.first_where(reference => not site.guesses(reference).is_empty())
+  :unclear(guessed.line)
 }
 
 fn mentions_in(site: Site, file: File, dictionary: Dictionary) -> List<Mention> {

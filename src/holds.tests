@@ -41,3 +41,8 @@ test "a file's own name holds only the other files of that name" {
   expect holds_of([("c/s.css", "/* c/s.css */")]) == [none]
   expect holds_of([("c/s.css", "/* c/s.css */"), ("d/s.css", "")]) == [:unclear(1), :named(0, 1)]
 }
+
+test "an import that names no file holds its script, and what it may mean" {
+  files = [("c/a.js", "require('./b')"), (each("c/b.js", "c/b/index.js"), ""), ("d/b.js", "")]
+  expect holds_of(files) == [:unclear(1), :named(0, 1), none]
+}

@@ -36,7 +36,10 @@ pub fn place_after(moves: Moves, place: Place) -> Place { moves.get(place) else 
 fn taken_places(site: Site) -> Set<Place> {
   var taken = Set.of(site.paths.map(path => Place.of_path(path)))
   for file in site.files {
-    for reference in file.references { taken.add(reference.target) }
+    for reference in file.references {
+      taken.add(reference.target)
+      taken.extend(site.guesses(reference))
+    }
   }
 
   taken

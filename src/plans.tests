@@ -16,6 +16,11 @@ test "a helper moves down or up, and stays if it's at home" {
   expect moves_in(files) == ["a/up.png up.png", "c/down.png a/down.png"]
 }
 
+test "a moved script doesn't take a name that an import would guess" {
+  page = `<script src="/c/x.js"></script><script>import "./x"</script>`
+  expect moves_in([("a/page.html", page), ("c/x.js", "")]) == ["c/x.js a/x-2.js"]
+}
+
 test "a name is taken by a file, a folder, a link or a broken reference" {
   page = ("a/page.html", `<img src="/c/x.png">`)
   blocker = each(

@@ -132,6 +132,24 @@ pub fn Site.uses(self) -> graph.Graph {
 pub fn Site.is_broken(self, reference: Reference) -> Bool {
   path = reference.target.path().trim_suffix("/")
   not (@paths.has(path) or @folders.has(path) or @passes_link(reference.target))
+    and not @guesses(reference).any(place => @ids.has(place))
+}
+
+const script_extensions: [Str] = ["js", "mjs", "cjs", "jsx", "ts", "tsx", "json"]
+
+// Where an import names no file, as "./menu" doesn't, Node and bundlers try these places.
+pub fn Site.guesses(self, reference: Reference) -> List<Place> {
+  target = reference.target
+  if not reference.span.style.needs_dot or @ids.has(target) { return [] }
+
+  inside = if target.name.is_empty() { target.folder } else { target.folder + [target.name] }
+  script_extensions.flat_map(extension => {
+    tried: List<Place> = [
+      Place { folder: target.folder, name: "{target.name.trim_suffix(".js")}.{extension}" },
+      Place { folder: inside, name: "index.{extension}" },
+    ]
+    tried
+  })
 }
 
 // Whether the path leads through a symbolic link, or ends at one.
