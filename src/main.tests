@@ -113,3 +113,14 @@ test "a path that can't be corrected holds both its ends, and their groups" with
       """
   })
 }
+
+test "--page fixes more files, and has to match one" with scenarios {
+  files = [("a/main.txt", `include "../c/part.txt"`), ("c/part.txt", "")]
+  with_site(files, () => {
+    expect run_command("plan site --page '{each("main.*", "a/")}'").stdout
+      == "Moves:\n  c/part.txt -> a/part.txt\n\n1 file would move.\n"
+    expect run_command("plan site --page a --page c").stdout == "0 files would move.\n"
+    expect run_command("plan site --page a --page b")
+      == CommandResult { exit_code: 1, stderr: "nearby: no file matches --page b\n" }
+  })
+}

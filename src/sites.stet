@@ -1,4 +1,5 @@
 // What's in the site, and which files refer to which.
+import glob
 import graph
 import ./addresses
 import ./places { Place }
@@ -75,6 +76,17 @@ fn Site.add_file(edit self, place: Place, take text: List<u8>) {
   Paths { references, loose } = take paths_in(text, place, is_linked: link is not none)
   @ids[place] = @files.size
   @files.push(File { place, text, references, loose, is_page: has_page_name(place), link })
+}
+
+// Makes pages of the files that a pattern matches, as in a .gitignore. Returns whether any did.
+pub fn Site.add_pages(edit self, pattern: Str) -> Bool {
+  rules = glob.parse_gitignore(pattern)
+  var has_matched = false
+  for edit file in @files {
+    if rules.ignores(file.place.path(), false) { (file.is_page, has_matched) = (true, true) }
+  }
+
+  has_matched
 }
 
 fn has_page_name(place: Place) -> Bool {
