@@ -1,9 +1,11 @@
 // nearby plan FOLDER
+// nearby move FOLDER
 //
 // Moves each helper file of a site to the deepest folder that contains all its users.
 import cli
 import error
 import io
+import ./moving
 import ./plans { Plan }
 import ./report
 import ./sites { Site }
@@ -14,6 +16,7 @@ data Options { command: Command }
 
 type Command =
   | plan(folder: cli.File, Pages)  // say what would move, and change nothing
+  | move(folder: cli.File, Pages)  // move the files, and correct the references
 
 data Pages {
   patterns: List<Text>,  // count these files as pages too, which never move (as in .gitignore)
@@ -33,22 +36,39 @@ fn read_site(top: io.Folder, pages: Pages) -> Site {
 }
 
 fn show_plan(folder: Path, pages: Pages) {
-  claim never uses files except [files.read]
+  claim never uses files except [files.read, io.Folder.lock]
 
   top = io.Folder.open_to_read(folder)
+  _lock = top.lock(shared: true)
   site = read_site(top, pages)
   plan = Plan.of(site)
   io.write_stdout(report.describe(site, plan))
-  io.write_stdout("{plan.moves.size.with_noun("file", "files")} would move.\n")
+  io.write_stdout("{count_of_files(plan.moves.size)} would move.\n")
+}
+
+fn move_files(folder: Path, pages: Pages) {
+  top = io.Folder.open_to_edit(folder)
+  _lock = top.lock()
+  site = read_site(top, pages)
+  plan = Plan.of(site)
+  corrected = moving.carry_out(top, site, plan.moves)
+  io.write_stdout(report.describe(site, plan))
+  io.write_stdout(
+    "Moved {count_of_files(plan.moves.size)}, and corrected references in {corrected}.\n"
+  )
+}
+
+fn count_of_files(count: Int) -> Text { count.with_noun("file", "files") }
+
+fn run(command: Command) {
+  match command {
+    :plan(folder, pages) => show_plan(folder.path(), pages)
+    :move(folder, pages) => move_files(folder.path(), pages)
+  }
 }
 
 fn main() -> u8 {
   options = cli.read<Options>("nearby") catch e { return cli.report(e) }
-  match options.command {
-    :plan(folder, pages) => show_plan(folder.path(), pages) catch e {
-      return io.report(1, "nearby: {e}")
-    }
-  }
-
+  run(options.command) catch e { return io.report(1, "nearby: {e}") }
   0
 }

@@ -1,5 +1,7 @@
 // These tests run the real main on a simulated machine.
-import server/scenarios { CommandResult, read_file, run_command, write_file }
+import server/scenarios {
+  CommandResult, check_concurrent, main_host, read_file, run_command, write_file,
+}
 
 // Runs a test's commands on a machine that has these files in the folder "site".
 fn with_site(files: [(Str, Str)], scene: fn()) {
@@ -50,6 +52,53 @@ test "the plan says what would move, and why the rest is shared" with scenarios 
       == CommandResult { stdout: lima_report + "5 files would move.\n" }
     for (path, text) in lima { expect read_file("site/{path}") == text }
   })
+}
+
+const lima_after: [(Str, Str)] = [
+  ("base.css", "p"),
+  ("common/old.css", "url(../food/logo-2.png)"),
+  ("food/index.html", `<link href="../base.css"><img src="logo-2.png?v=2">`),
+  ("food/logo-2.png", "\0the team's logo"),
+  ("food/logo.png", "\0the restaurant's logo"),
+  ("tours/index.html", `<link href="/tours/tours.css"><script src="map.js"></script>`),
+  ("tours/map.js", `import "./pins.js"`),
+  ("tours/pins.js", `import "./map.js"`),
+  ("tours/tours.css", `@import "../base.css";`),
+]
+
+// Returns every file in the site, hidden or not, with its text.
+fn site_files() -> Map<Text, Text> {
+  var found = Map<Text, Text>()
+  for path in main_host().edit_disk(disk => disk.files.keys()) {
+    if path.strip_prefix("site/") is some(name) { found[name] = read_file(path) else "(not UTF-8)" }
+  }
+
+  found
+}
+
+fn as_map(pairs: [(Str, Str)]) -> Map<Text, Text> {
+  Map.of(pairs, ((path, text)) => (copy path, copy text))
+}
+
+test "files move with their references corrected, and a second run moves nothing" with scenarios {
+  with_site(lima, () => {
+    (has_links, is_mounted) = each((true, false), (false, false), (true, true))
+    main_host().edit_disk(disk => {
+      disk.supports_links = has_links
+      if is_mounted { disk.mount("site/common") }
+    })
+
+    expect run_command("move site")
+      == CommandResult { stdout: lima_report + "Moved 5 files, and corrected references in 4.\n" }
+    expect site_files() == as_map(lima_after)
+    expect run_command("move site").stdout
+      .ends_with("Moved 0 files, and corrected references in 0.\n")
+    expect site_files() == as_map(lima_after)
+  })
+}
+
+test "two runs at once act as if one ran after the other" with scenarios {
+  with_site(lima, () => check_concurrent("move site", each("move site", "plan site")))
 }
 
 test "unused files and broken references are listed" with scenarios {

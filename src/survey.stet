@@ -6,6 +6,9 @@ import ./places { Place }
 import ./scanner
 import ./sites { Content, Entry }
 
+// Our unfinished files have names that begin so.
+pub const draft_prefix = ".nearby-draft-"
+
 // A file is binary if it has a zero byte this near its start, as git has it.
 const sniffed_bytes = 8000
 
