@@ -5,6 +5,7 @@
 import cli
 import error
 import io
+import ./journal
 import ./moving
 import ./plans { Plan }
 import ./report
@@ -40,6 +41,10 @@ fn show_plan(folder: Path, pages: Pages) {
 
   top = io.Folder.open_to_read(folder)
   _lock = top.lock(shared: true)
+  if top.exists(journal.name) {
+    fail error.other("a move was cut short, so run move to finish it")
+  }
+
   site = read_site(top, pages)
   plan = Plan.of(site)
   io.write_stdout(report.describe(site, plan))
@@ -49,6 +54,8 @@ fn show_plan(folder: Path, pages: Pages) {
 fn move_files(folder: Path, pages: Pages) {
   top = io.Folder.open_to_edit(folder)
   _lock = top.lock()
+  if top.exists(journal.name) { finish_earlier_run(top, pages) }
+
   site = read_site(top, pages)
   plan = Plan.of(site)
   corrected = moving.carry_out(top, site, plan.moves)
@@ -56,6 +63,16 @@ fn move_files(folder: Path, pages: Pages) {
   io.write_stdout(
     "Moved {count_of_files(plan.moves.size)}, and corrected references in {corrected}.\n"
   )
+}
+
+fn finish_earlier_run(top: io.Folder, pages: Pages) {
+  given_up = moving.resume(top, read_site(top, pages))
+  if not given_up.is_empty() {
+    io.write_stdout(report.describe_given_up(given_up))
+    fail error.other("files have changed since an earlier move was cut short")
+  }
+
+  io.write_stdout("Finished an earlier move that was cut short.\n\n")
 }
 
 fn count_of_files(count: Int) -> Text { count.with_noun("file", "files") }

@@ -1,7 +1,11 @@
 // These tests run the real main on a simulated machine.
+import sim
 import server/scenarios {
-  CommandResult, check_concurrent, main_host, read_file, run_command, write_file,
+  power_loss, remove_file, CommandResult, check_concurrent, main_host, read_file, run_command,
+  write_file,
 }
+
+import ./places { Place }
 
 // Runs a test's commands on a machine that has these files in the folder "site".
 fn with_site(files: [(Str, Str)], scene: fn()) {
@@ -68,9 +72,10 @@ const lima_after: [(Str, Str)] = [
 
 // Returns every file in the site, hidden or not, with its text.
 fn site_files() -> Map<Text, Text> {
+  top = io.Folder.open_to_read("site")
   var found = Map<Text, Text>()
-  for path in main_host().edit_disk(disk => disk.files.keys()) {
-    if path.strip_prefix("site/") is some(name) { found[name] = read_file(path) else "(not UTF-8)" }
+  for entry in top.walk("", _ => true) {
+    if entry.stat.kind is :file { found[entry.name] = top.read_text(entry.name) }
   }
 
   found
@@ -82,9 +87,9 @@ fn as_map(pairs: [(Str, Str)]) -> Map<Text, Text> {
 
 test "files move with their references corrected, and a second run moves nothing" with scenarios {
   with_site(lima, () => {
-    (has_links, is_mounted) = each((true, false), (false, false), (true, true))
+    (is_like_fat, is_mounted) = each((false, false), (true, false), (false, true))
     main_host().edit_disk(disk => {
-      disk.supports_links = has_links
+      (disk.supports_links, disk.supports_swaps) = (not is_like_fat, not is_like_fat)
       if is_mounted { disk.mount("site/common") }
     })
 
@@ -99,6 +104,97 @@ test "files move with their references corrected, and a second run moves nothing
 
 test "two runs at once act as if one ran after the other" with scenarios {
   with_site(lima, () => check_concurrent("move site", each("move site", "plan site")))
+}
+
+// Follows the references from a path, and returns the contents of each file that has none.
+fn reached_from(path: Str, depth: Int = 2) -> List<Text> {
+  // read_file would miss the second name of a file that has a hard link.
+  text = io.Folder.open_to_read("site").read_text(path) catch e { return ["{e}"] }
+  references = sites.paths_in(text, Place.of_path(path)).references
+  if references.is_empty() { return [text] }
+  if depth == 0 { return [] }
+  references.flat_map(reference => reached_from(reference.target.path(), depth - 1))
+}
+
+fn expect_pages_work() {
+  expect reached_from("food/index.html") == ["p", "\0the team's logo"]
+  expect reached_from("tours/index.html", 3) == ["p"]
+  expect reached_from("common/old.css") == ["\0the team's logo"]
+}
+
+test "whatever fails, the pages work and the next run finishes the job" with scenarios {
+  set_time_limit(120s)
+  with_site(lima, () => {
+    main_host().edit_disk(disk => { disk.supports_links = each(true, false) })
+    var exit_code = 0
+    simulate(() => { exit_code = run_command("move site").exit_code })
+    expect_pages_work()
+    if exit_code != 0 { expect run_command("move site").exit_code == 0 }
+    power_loss()
+    expect site_files() == as_map(lima_after)
+  })
+}
+
+test "an edit that's made at any moment of a run isn't lost" with scenarios {
+  set_time_limit(120s)
+  with_site([("a/p.html", "<link href=../c/s.css>"), ("c/s.css", "url(../a/p.html)")], () => {
+    path = each("site/a/p.html", "site/c/s.css")
+    operation = each(1..=last_operation)
+    (_, edited) = sim.pause_at_file_operation(
+      operation,
+      1m,
+      () => run_command("move site"),
+      _ => { write_file(path, "{read_file(path) else ""} edited") },
+    )
+
+    if operation == last_operation { expect edited is none }  // So no operation was left out.
+    _ = run_command("move site")
+    expect site_files().any((_, text) => text.ends_with(" edited")) == (edited is not none)
+  })
+}
+
+const last_operation = 200
+
+// Leaves the site as a run would that had placed base.css and the logo, and was then killed.
+fn cut_short() {
+  moves = lima_moves.map(((from, to)) => (Place.of_path(from), Place.of_path(to)))
+  write_file("site/.nearby-moves", journal.encode(Map.of_pairs(moves)))
+  write_file("site/base.css", "p")
+  write_file("site/food/logo-2.png", "\0the team's logo")
+  write_file("site/tours/.nearby-draft-5", "imp")
+}
+
+const lima_moves: [(Str, Str)] = [
+  ("common/base.css", "base.css"),
+  ("common/logo.png", "food/logo-2.png"),
+  ("common/map.js", "tours/map.js"),
+  ("common/pins.js", "tours/pins.js"),
+  ("common/tours.css", "tours/tours.css"),
+]
+
+test "a page that's added after a crash is corrected too" with scenarios {
+  with_site(lima, () => {
+    cut_short()
+    write_file("site/food/new.html", "<img src=../common/logo.png>")
+    expect run_command("plan site").stderr
+      == "nearby: a move was cut short, so run move to finish it\n"
+    expect run_command("move site").stdout.starts_with("Finished an earlier move")
+    expect read_file("site/food/new.html") == "<img src=logo-2.png>"
+    remove_file("site/food/new.html")
+    expect site_files() == as_map(lima_after)
+  })
+}
+
+test "if a file and its new copy differ after a crash, both are kept" with scenarios {
+  with_site(lima, () => {
+    cut_short()
+    write_file("site/common/base.css", "edited")
+    outcome = run_command("move site")
+    expect outcome.exit_code == 1
+    expect outcome.stdout
+      == "Not finished, so compare these by hand:\n  common/base.css -> base.css\n\n"
+    expect read_file("site/base.css") == "p" and reached_from("tours/index.html", 3) == ["edited"]
+  })
 }
 
 test "unused files and broken references are listed" with scenarios {

@@ -1,48 +1,117 @@
 // Carries out the moves, in an order that leaves the pages working at every moment:
 //
-// 1. Each new file and each corrected file is written as a hidden draft.
+// 1. Each new file and each corrected file is written as a hidden draft, and the journal is saved.
 // 2. The moved files appear at their new places, and keep their old ones too.
 // 3. The files that stay are pointed at the new places.
-// 4. The old places are removed.
+// 4. The old places are removed, and then the journal.
+//
+// No old place is also a new one, so correcting a file twice does no harm. That lets a later run
+// finish the journal's moves from whatever it finds, even if files were edited in between.
 import file_details
 import io
 import ./corrections
+import ./journal
 import ./places { Place }
 import ./plans { Moves }
 import ./sites { File, Site }
 import ./survey
 
-// The work on one file. It stays if `from` is `to`, and keeps its contents if `text` is none.
-type Job { file: read File, from: Text, to: Text, draft: Text, text: List<u8>? }
+// `arrived` is a move that an earlier run took as far as step 2.
+type Action = correct | move | arrived
 
-fn Job.is_move(self) -> Bool { @from != @to }
+// The work on one file. It keeps its contents if `text` is none.
+type Job { action: Action, file: read File, from: Text, to: Text, draft: Text, text: List<u8>? }
+
+pub data Unfinished { cause: io.Error }
+
+pub Unfinished is Shown {
+  fn text(self) -> LogLine {
+    "{@cause}. The pages still work, and the next move will carry on"
+  }
+}
 
 // Returns how many files had their references corrected.
 pub fn carry_out(top: io.Folder, site: Site, moves: Moves) -> Int {
   jobs = jobs_for(site, moves)
-  if jobs.is_empty() { return 0 }
+  is_resumed = site.paths.has(journal.name)
+  for path in site.paths {
+    if survey.is_draft(path) and not site.folders.has(path) { top.remove(path) }
+  }
+
+  if jobs.is_empty() and not is_resumed {
+    top.sync()  // An earlier run may have stopped just after it removed the journal.
+    return 0
+  }
 
   write_drafts(top, jobs) catch e {
-    for job in jobs { top.remove(job.draft, durable: false) }
+    // If this fails too, the next run removes them.
+    for job in jobs {
+      top.remove(job.draft, durable: false) catch _ {}
+    }
+
     fail e
   }
 
-  for job in jobs {
-    if job.is_move() { top.rename_new(job.draft, job.to, durable: false) }
-  }
-
-  sync_folders(top, site)
-  for job in jobs {
-    if not job.is_move() { replace_with_draft(top, job) }
-  }
-
-  sync_folders(top, site)
-  for job in jobs {
-    if job.is_move() { remove_old(top, job) }
-  }
-
-  sync_folders(top, site)
+  if not is_resumed { save_journal(top, moves) }
+  put_in_place(top, site, jobs) catch cause { fail Unfinished { cause } }
   jobs.count(job => job.text is not none)
+}
+
+fn save_journal(top: io.Folder, moves: Moves) {
+  draft = "{survey.draft_prefix}moves"
+  top.stage(journal.name, journal.encode(moves), at: draft)
+  top.rename_new(draft, journal.name)
+}
+
+fn put_in_place(top: io.Folder, site: Site, jobs: [Job]) {
+  sync_folders(top, site)
+  for job in jobs {
+    if job.action is :move { top.rename_new(job.draft, job.to, durable: false) }
+  }
+
+  sync_folders(top, site)
+  for job in jobs {
+    if job.action is :correct { replace_with_draft(top, job) }
+  }
+
+  sync_folders(top, site)
+  for job in jobs {
+    if job.action is not :correct { remove_old(top, job) }
+  }
+
+  sync_folders(top, site)
+  top.remove(journal.name)
+}
+
+// Finishes the moves of a run that was cut short. Returns those that it had to give up, because
+// their files have changed since. Whatever is at either end of one of those is kept.
+pub fn resume(top: io.Folder, site: Site) -> Moves {
+  var moves = journal.decode(top.read(journal.name)), given_up = Map<Place, Place>()
+
+  // Giving one up changes what the files that refer to it should hold, so look again.
+  loop {
+    count = given_up.size
+    for from, to in moves {
+      if not can_finish(top, site, moves, from, to) { given_up[from] = to }
+    }
+
+    if given_up.size == count { break }
+    moves.retain((from, _) => not given_up.has(from))
+  }
+
+  _ = carry_out(top, site, moves)
+  given_up
+}
+
+fn can_finish(top: io.Folder, site: Site, moves: Moves, from: Place, to: Place) -> Bool {
+  id = site.ids.get(from) else return not site.paths.has(from.path()) and site.ids.has(to)
+  file = site.files[id]
+  if file.is_page or not site.folders.has(to.folder.join("/")) { return false }
+
+  arrived = site.ids.get(to) else return not site.paths.has(to.path())
+  text =
+    corrections.corrected(file, moves) else return has_same_contents(top, from.path(), to.path())
+  text == site.files[arrived].text
 }
 
 fn jobs_for(site: Site, moves: Moves) -> List<Job> {
@@ -54,22 +123,41 @@ fn jobs_for(site: Site, moves: Moves) -> List<Job> {
 
     // A draft is beside its place, which may be on another disk than the top of the site.
     draft = Place { folder: to.folder, name: "{survey.draft_prefix}{id}" }
-    jobs.push(Job { file, from: file.place.path(), to: to.path(), draft: draft.path(), text })
+    action: Action = if to == file.place {
+      :correct
+    } else if site.ids.has(to) {
+      :arrived
+    } else {
+      :move
+    }
+
+    jobs.push(Job {
+      action,
+      file,
+      from: file.place.path(),
+      to: to.path(),
+      draft: draft.path(),
+      text,
+    })
   }
 
   jobs
 }
 
 fn write_drafts(top: io.Folder, jobs: [Job]) {
+  var drafts = List<Text>()
   for job in jobs {
+    if job.action is :arrived { continue }
     if job.text is some(text) {
       top.stage(job.from, text, at: job.draft, durable: false)
     } else {
       link_or_copy(top, job.from, job.draft)
     }
+
+    drafts.push(job.draft)
   }
 
-  top.sync_all(jobs.map(job => job.draft))
+  top.sync_all(drafts)
 }
 
 // A hard link keeps everything about the file, and takes no room. FAT has none, none can reach
@@ -88,25 +176,45 @@ fn link_or_copy(top: io.Folder, from: Str, to: Str) {
 // Each step has to be on the disk before the next begins, in case the power fails.
 fn sync_folders(top: io.Folder, site: Site) { top.sync_all(site.folders.keys()) }
 
+// An editor doesn't take our lock. So the old file is looked at before it loses its name, and again
+// once it's out of an editor's reach, and it's put back if it has been edited.
 fn replace_with_draft(top: io.Folder, job: Job) {
-  refuse_if_edited(top, job)
-  top.rename(job.draft, job.to, durable: false)
+  refuse_if_edited(top, job, job.from)
+  if not top.swap(job.draft, job.to, durable: false) {
+    top.rename(job.draft, job.to, durable: false)  // This disk can't swap.
+    return
+  }
+
+  refuse_if_edited(top, job, job.draft) catch e {
+    _ = top.swap(job.draft, job.to)
+    fail e
+  }
+
+  top.remove(job.draft, durable: false)
 }
 
 fn remove_old(top: io.Folder, job: Job) {
-  if job.text is not none {
-    refuse_if_edited(top, job)
-  } else if not has_same_contents(top, job.from, job.to) {
-    fail top.error(job.from, :changed)
+  refuse_if_edited(top, job, job.from)
+  aside = Place { ..job.file.place, name: "{survey.draft_prefix}old" }.path()
+  top.rename_new(job.from, aside, durable: false)
+  refuse_if_edited(top, job, aside) catch e {
+    top.rename_new(aside, job.from)
+    fail e
   }
 
-  top.remove(job.from, durable: false)
+  top.remove(aside, durable: false)
 }
 
-// An editor doesn't take our lock, so look again just before the old text is lost.
-fn refuse_if_edited(top: io.Folder, job: Job) {
-  if top.is_open_for_writing(job.from) == true { fail top.error(job.from, :busy) }
-  if top.read(job.from) != job.file.text { fail top.error(job.from, :changed) }
+// `path` is where the job's old file is now.
+fn refuse_if_edited(top: io.Folder, job: Job, path: Str) {
+  if top.is_open_for_writing(path) == true { fail top.error(job.from, :busy) }
+  is_same = if job.file.text.is_empty() {
+    has_same_contents(top, path, job.to)  // A binary file isn't kept in memory.
+  } else {
+    top.read(path) == job.file.text
+  }
+
+  if not is_same { fail top.error(job.from, :changed) }
 }
 
 fn has_same_contents(top: io.Folder, path: Str, other_path: Str) -> Bool {

@@ -2,7 +2,7 @@
 import printf
 import ./holds { Hold }
 import ./homes { Chain }
-import ./plans { Plan }
+import ./plans { Moves, Plan }
 import ./sites { Site }
 
 type Report { site: read Site, plan: read Plan }
@@ -15,6 +15,13 @@ pub fn describe(site: Site, plan: Plan) -> Text {
     + section("Held in place", report.held_lines())
     + section("Unused", report.unused_lines())
     + section("Broken references", report.broken_lines())
+}
+
+pub fn describe_given_up(moves: Moves) -> Text {
+  section(
+    "Not finished, so compare these by hand",
+    moves.map((from, to) => "{from.path()} -> {to.path()}"),
+  )
 }
 
 // A file's name may hold anything, so it's kept from moving the cursor or starting a line.

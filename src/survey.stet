@@ -2,6 +2,7 @@
 import file_details
 import io
 import system
+import ./journal
 import ./places { Place }
 import ./scanner
 import ./sites { Content, Entry }
@@ -17,6 +18,7 @@ pub fn entries_in(top: io.Folder) -> List<Entry> {
   var entries = List<Entry>()
   for found in top.walk("", path => not is_version_control(path)) {
     content: Content = match found.stat.kind {
+      :file if found.name == journal.name or is_draft(found.name) => :other
       :file => file_content(top, found.name)
       :folder if is_version_control(found.name) => :other
       :folder => :folder
@@ -29,6 +31,8 @@ pub fn entries_in(top: io.Folder) -> List<Entry> {
 
   entries
 }
+
+pub fn is_draft(path: Str) -> Bool { Place.of_path(path).name.starts_with(draft_prefix) }
 
 fn is_version_control(path: Str) -> Bool { Place.of_path(path).name is ".git" | ".hg" | ".svn" }
 
