@@ -5,6 +5,7 @@ import server/scenarios {
   write_file,
 }
 
+import ./model
 import ./places { Place }
 
 // Runs a test's commands on a machine that has these files in the folder "site".
@@ -99,6 +100,20 @@ test "files move with their references corrected, and a second run moves nothing
     expect run_command("move site").stdout
       .ends_with("Moved 0 files, and corrected references in 0.\n")
     expect site_files() == as_map(lima_after)
+  })
+}
+
+test "the rules hold on tangled sites" with scenarios {
+  set_time_limit(120s)
+  site = model.made_up_site(u64(each(0..400)))
+  with_site([], () => {
+    for path, text in model.written_out(site) { write_file("site/{path}", text) }
+    expect run_command("move site").exit_code == 0
+    after = site_files()
+    model.expect_rules_kept(site, after)
+    expect run_command("move site").stdout
+      .ends_with("Moved 0 files, and corrected references in 0.\n")
+    expect site_files() == after
   })
 }
 
