@@ -1,10 +1,49 @@
 #!/bin/sh
-# Tries the built program, $PROGRAM, on a real disk. It runs in an empty folder.
+# Tries the built program, $PROGRAM, on what only a real disk has. It runs in an empty folder.
 set -eu
 
-mkdir -p site/common
-echo '<p>' > site/index.html
-touch site/common/old.css
+expect_text() {
+  [ "$(cat "$1")" = "$2" ] || { echo "expected '$2' in $1, but got: $(cat "$1")"; exit 1; }
+}
+
+odd=$(printf 'odd\377.png')
+mkdir -p site/common site/tours site/food outside
+echo '<img src="../common/año 1.png"><img src=../common/odd%FF.png><a href=../common/run.sh>' \
+  > site/tours/index.html
+echo '<link href="linked.css"><img src="away/x.png"><a href="../common/pipe">' > site/food/index.html
+printf '\0' > 'site/common/año 1.png'
+printf '\0' > "site/common/$odd"
+echo 'include "lib.sh"' > site/common/run.sh
+touch site/common/lib.sh site/common/linked.css outside/x.png
+ln -s ../common/linked.css site/food/linked.css
+ln -s ../../outside site/food/away
+ln -s nowhere site/tours/lib.sh
 mkfifo site/common/pipe
+chmod 750 site/common/run.sh
+chmod 444 site/tours/index.html
+touch -d 2020-01-01 'site/common/año 1.png'
+picture=$(stat -c '%i %Y %h' 'site/common/año 1.png')
+
+ls -lRi --full-time site > before
 "$PROGRAM" plan site > out
-grep -qx '  common/old.css' out
+ls -lRi --full-time site | diff before -
+
+"$PROGRAM" move site > out
+expect_text site/tours/index.html '<img src="año%201.png"><img src=odd%FF.png><a href=run.sh>'
+expect_text site/tours/run.sh 'include "lib-2.sh"'
+test -f "site/tours/$odd"
+
+# Permissions survive a correction, and a file that needs none is the very same file.
+test "$(stat -c %a site/tours/run.sh)" = 750
+test "$(stat -c %a site/tours/index.html)" = 444
+test "$(stat -c '%i %Y %h' 'site/tours/año 1.png')" = "$picture"
+
+# Links and pipes stay, and so does what a link leads to.
+test "$(ls -A site/common | tr '\n' ' ')" = 'linked.css pipe '
+test "$(readlink site/tours/lib.sh)" = nowhere
+test -f site/food/linked.css
+test -f outside/x.png
+
+ls -lRi --full-time site > before
+"$PROGRAM" move site > out
+ls -lRi --full-time site | diff before -
