@@ -18,6 +18,12 @@ pub type Standing = unused | fixed | placed(Home)
 pub data Homes { holds: List<Hold?>, standings: List<Standing>, groups: List<List<Int>> }
 
 pub fn Homes.of(site: Site) -> Homes {
+  // A page is never given a home to move to.
+  claim result.standings.size == site.files.size
+  claim every id, file in site.files {
+    if file.is_page { result.standings[id] is not :placed(_) }
+  }
+
   // A link back to a page doesn't make a group, since the page has its own place.
   uses = site.uses().filter_edges((_, edge) => not site.files[edge.target].is_page)
   users_of = uses.reversed()
@@ -29,6 +35,11 @@ pub fn Homes.of(site: Site) -> Homes {
 
   // Users come first in this order, so a group's own members are the only ones still unplaced.
   for members in reverse uses.strongly_connected_components().to_lists() {
+    invariant homes.standings.size == site.files.size
+    invariant every id, file in site.files {
+      if file.is_page { homes.standings[id] is not :placed(_) }
+    }
+
     users = members
       .flat_map(id => users_of.successors(id).map(user => Int(user)))
       .filter(user => homes.standings[user] is not :unused)
@@ -43,6 +54,10 @@ pub fn Homes.of(site: Site) -> Homes {
 }
 
 fn Homes.standing_of(self, site: Site, members: [Int], users: [Int]) -> Standing {
+  claim if result is :placed(home) {
+    every user in users { places.contains(home.folder, @final_folder(site, user)) }
+  }
+
   if members.any(id => site.files[id].is_page or @holds[id]?.is_use() == true) { return :fixed }
   if users.is_empty() { return :unused }
   if members.any(id => @holds[id] is not none) { return :fixed }
