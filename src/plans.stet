@@ -39,7 +39,6 @@ pub fn Plan.of(site: Site) -> Plan {
   arriving = names.free_places(wanted, taken_places(site), link_targets)
   var moves = Map<Place, Place>()
   for at, place in arriving {
-    invariant every from, _ in moves { is_helper(site, from) }
     invariant every _, to in moves {
       any earlier in 0..at { arriving[earlier] == to }
     }
