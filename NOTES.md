@@ -17,3 +17,30 @@
 5. A second run moves nothing.
 6. Nothing in my files changes but the paths in references, and looking at the plan changes nothing.
 7. If a run is cut short, my pages still work, and the next run finishes the job.
+
+## Other rules
+- A helper is held if its name follows a quote, a slash, `(` or `=` in any other text file, outside
+  the references that we correct. That holds every helper of that name, and the one that names it.
+  A full `https://` address counts, since it may be this site's.
+- Whatever a link's last name matches is held, be it a file or a folder. A link that ends in `.` or
+  `..` holds everything. Links, pipes and devices never move, and nothing outside FOLDER is read.
+- The references of a linked file, a page with `<base href>` or a UTF-16 file aren't corrected. They
+  hold the files that they name.
+- A helper is held if it has a path that leaves FOLDER, a template for a path, a computed import, or
+  an import that names no file. `import "./menu"` also holds menu.js and menu/index.js.
+- If one member of a group is held, all are. What a held file uses goes near the held file.
+- A helper that's held because something names it or links to it counts as used.
+- A reference in a comment counts, and is corrected.
+- A broken reference keeps its target, and no moved file takes that name. Nor does one take the name
+  of a file that leaves in the same run.
+- If a corrected path can't be written, as with a quote in an include line's folder, `move` fails
+  before anything moves. So does a file that can't be read, and a `--page` that matches nothing.
+- Unused files and emptied folders are never removed. Hidden files aren't listed as unused. The
+  folders .git, .hg and .svn aren't read.
+- Files keep their permissions. A corrected file is a new file, so its other hard links keep the
+  old text.
+- `.nearby-moves` and files that begin with `.nearby-draft-` are ours, and `move` removes them.
+- A second run on the same folder waits for the first. `plan` refuses while a move is unfinished.
+- A run stops if a file that it has to replace or remove is edited meanwhile, or is open for
+  writing. If a file and its new copy then differ, the next run keeps both, lists them and exits
+  with 1. On a disk that can't swap two files, an edit in the last instant can be lost.
