@@ -105,12 +105,15 @@ test "files move with their references corrected, and a second run moves nothing
 
 test "the rules hold on tangled sites" with scenarios {
   set_time_limit(120s)
-  site = model.made_up_site(u64(each(0..400)))
+  seed = u64(each(0..400))
+  var site = model.made_up_site(seed)
+  if each(false, true) { model.add_pulls(edit site, seed) }
   with_site([], () => {
     for path, text in model.written_out(site) { write_file("site/{path}", text) }
-    expect run_command("move site").exit_code == 0
+    outcome = run_command("move site")
+    expect outcome.exit_code == 0
     after = site_files()
-    model.expect_rules_kept(site, after)
+    model.expect_rules_kept(site, after, outcome.stdout)
     expect run_command("move site").stdout
       .ends_with("Moved 0 files, and corrected references in 0.\n")
     expect site_files() == after
