@@ -42,8 +42,8 @@ pub fn scan(text: [u8], language: Language) -> Scan {
   Scan { spans, has_base: scanner.has_base, computed_at: scanner.computed_at }
 }
 
-const blank = ascii_set(" \t\r\n")
-const word_chars = ascii_set_where(c => c.is_letter() or c.is_digit() or c is '_' | '$')
+pub const blank = ascii_set(" \t\r\n")
+pub const word_chars = ascii_set_where(c => c.is_letter() or c.is_digit() or c is '_' | '$')
 const markup_name_end = ascii_set(" \t\r\n=/>")
 const bare_value_end = ascii_set(" \t\r\n>")
 
@@ -61,7 +61,7 @@ fn Scanner.add(edit self, start: Size, end: Size, style: Style) {
 }
 
 // Returns where the contents of the string that opens at `at` begin and end.
-fn quoted(text: [u8], at: Size) -> (Size, Size)? {
+pub fn quoted(text: [u8], at: Size) -> (Size, Size)? {
   quote = try text.get(at)
   if quote is not '"' | '\'' { return none }
   size = try text[at + 1..].find_where(byte => byte == quote or byte == '\n')

@@ -1,0 +1,149 @@
+// Finds the names of the files that a text pulls in, as `include "menu.html"` and
+// `fetch("menu.html")` do. A page of such a name is a part.
+import ./addresses
+import ./places { Place }
+import ./scanner { Language, blank, word_chars }
+
+// An include line is read as a `statement`, like PHP's include.
+type Form =
+  | statement  // include __DIR__ . "/path"
+  | directive  // <!--#include virtual="path" -->
+  | call       // fetch(base + "/path")
+
+// What follows the keyword begins at `start`.
+data Pull { form: Form, start: Size }
+
+pub fn names_in(text: [u8], language: Language) -> List<Text> {
+  var names = List<Text>(), at = 0
+  while at < text.size {
+    word_end = text.skip(at, word_chars)
+    if word_end > at and pull_at(text, at, word_end) is some(pull) {
+      // A script's require is Node's, which pulls in no page unless it names some markup.
+      is_node = language is :javascript and text[at..word_end] == "require".bytes
+      names += pull.names(text).filter(name => {
+        not is_node or scanner.language_of(Place.of_path(name)) is :markup
+      })
+    }
+
+    at = max(word_end, at + 1)
+  }
+
+  names
+}
+
+const php_keywords: [Str] = ["include", "include_once", "require", "require_once"]
+
+// Returns the pull that the word from `start` to `end` begins, if it's a keyword.
+fn pull_at(text: [u8], start: Size, end: Size) -> Pull? {
+  (before, word) = (text[..start], text[start..end])
+  if word == "fetch".bytes or (word == "load".bytes and before.ends_with(".")) {
+    open = text.skip(end, blank)
+    return if text.get(open) == '(' { Pull { form: :call, start: open + 1 } } else { none }
+  }
+
+  if not php_keywords.any(keyword => word.equals_no_case_ascii(keyword)) { return none }
+  is_directive = before.ends_with("#") and attribute_at(text, end) is not none
+  Pull { form: if is_directive { :directive } else { :statement }, start: end }
+}
+
+fn Pull.names(self, text: [u8]) -> List<Text> {
+  match @form {
+    :directive => directive_paths(text, @start).flat_map(path => last_names(path))
+
+    // A file's own name may have a "#" or a "?" in it.
+    :statement => strings_in_expression(text, @start).flat_map(path => {
+      last_names(path) + [addresses.last_name(path, :include_line)]
+    })
+
+    // In jQuery's load, a selector may follow the path.
+    :call => strings_in_expression(text, @start)
+      .flat_map(path => last_names(path) + last_names(path.cut(' ').0))
+  }
+}
+
+const placeholder_ends = ascii_set("}>")
+
+// Returns the names that may end a path, apart from its query or fragment. It's read both as a URL
+// and as a file's path, and afresh after each placeholder, such as ${base} or <?= $base ?>.
+fn last_names(path: [u8]) -> List<Text> {
+  path.split_in(placeholder_ends).flat_map(piece => {
+    bare = piece[..addresses.path_size(piece, :js_import)].trim().trim_chars("\\")
+    name = bare.cut_last('\\').1 else bare
+    [addresses.last_name(name, :js_import), addresses.last_name(name, :include_line)]
+  })
+}
+
+fn directive_paths(text: [u8], start: Size) -> List<[u8]> {
+  var paths = List<[u8]>(), at = start
+  while attribute_at(text, at) is some((name, from, to)) {
+    if name.equals_no_case_ascii("file") or name.equals_no_case_ascii("virtual") {
+      paths.push(text[from..to])
+    }
+
+    at = to + 1
+  }
+
+  paths
+}
+
+// Reads `name="value"`, and returns the name and where the value begins and ends.
+fn attribute_at(text: [u8], at: Size) -> ([u8], Size, Size)? {
+  start = text.skip(at, blank)
+  end = text.skip(start, word_chars)
+  equals = text.skip(end, blank)
+  if text.get(equals) != '=' { return none }
+  (from, to) = try string_at(text, text.skip(equals + 1, blank))
+  (text[start..end], from, to)
+}
+
+fn string_at(text: [u8], at: Size) -> (Size, Size)? {
+  if text.get(at) != '`' { return scanner.quoted(text, at) }
+  (at + 1, at + 1 + (try text[at + 1..].find('`')))
+}
+
+// A backslash may escape a quote, in code that's itself in a string.
+const gaps = ascii_set(" \t\r\n\\")
+
+// Longer ones come first.
+const operators: [Str] = [
+  "===", "!==", "==", "!=", "->", "::", "??", "?.", "?:", "||", "&&", ".", "+", "?", ":",
+]
+
+// Returns the quoted strings in the expression at `start`. It stops where the text no longer reads
+// as one expression, so that `Tours include <a href="lunch.html">` has none.
+fn strings_in_expression(text: [u8], start: Size) -> List<[u8]> {
+  var strings = List<[u8]>(), at = text.skip(start, gaps), depth = 0, wants_value = true
+  while text.get(at) is some(byte) {
+    var end = at + 1
+    if byte is '(' | '[' {
+      (depth, wants_value) = (depth + 1, true)
+    } else if depth > 0 and byte is ')' | ']' {
+      (depth, wants_value) = (depth - 1, false)
+    } else if depth > 0 and byte == ',' {
+      wants_value = true
+    } else if not wants_value {
+      operator = operators.first_where(sign => text[at..].starts_with(sign)) else break
+      (end, wants_value) = (at + operator.size, true)
+    } else if string_at(text, at) is some((from, to)) {
+      strings.push(text[from..to])
+      (end, wants_value) = (to + 1, false)
+    } else {
+      end = identifier_end(text, at)
+      if end == at { break }
+
+      // A pull inside this one has its own turn, so that no text is read over and over.
+      if text.get(text.skip(end, blank)) == '(' and pull_at(text, at, end) is not none { break }
+      wants_value = text[at..end] == "new".bytes or text[at..end] == "await".bytes
+    }
+
+    at = text.skip(end, gaps)
+  }
+
+  strings
+}
+
+// A variable may have a name such as $raíz.
+fn identifier_end(text: [u8], start: Size) -> Size {
+  size = text[start..].find_where(byte => byte < 128 and not word_chars.has(byte))
+  start + (size else text.size - start)
+}

@@ -1,0 +1,99 @@
+fn pulls_menu(text: [u8], language: Language = :markup) -> Bool {
+  names_in(text, language).has("menu.html")
+}
+
+test "each keyword pulls in the name that ends its path" {
+  (opening, closing) = each(
+    ("include ", ""),
+    ("#include", ""),
+    ("<?php @include_once (", "); ?>"),
+    ("<?php REQUIRE\n  ", ";"),
+    ("<?php require_once((", "))"),
+    ("<!--#include file=", " -->"),
+    (`<!-- #include onerror="x" VIRTUAL = `, "-->"),
+    ("window.fetch(", ", options)"),
+    ("$('#top').load (", ")"),
+  )
+
+  quote = each("\"", "'")
+  path = each("", "/", "../a b/", `..\\partes\\`, "https://lima.example/") + "menu.html"
+  text = opening + quote + path + each("", "?next=/a.html", "#top") + quote + closing
+  expect pulls_menu(text, each(Language.all))
+}
+
+test "a prefix may come first" {
+  expect pulls_menu(
+    each(
+      `include __DIR__ . '/menu.html';`,
+      `include(dirname(__DIR__, 2).'/../'.'menu.html');`,
+      `include ($_SERVER["DOCUMENT_ROOT"]) . "/menu.html";`,
+      `include $this->raíz . self::PARTS . "menu.html";`,
+      `include $lang == 'es' ? 'carta.html' : 'menu.html';`,
+      `include "{$parts}menu.html";`,
+      `fetch($("#base").val() + "menu.html?v=" + version)`,
+      `fetch(new URL("menu.html", base))`,
+      `fetch("<?= $base ?>/menu.html")`,
+      `echo "fetch(\"menu.html\")";`,
+      "fetch(`$\{site?.base}/menu.html?v=$\{version}`)",
+      `$("#top").load("menu.html .items")`,
+    )
+  )
+}
+
+test "links, prose and other names pull nothing in" {
+  expect not pulls_menu(
+    each(
+      `<p>Tours include <a href="menu.html">lunch</a>`,
+      `Tours include Lima's best <a href='menu.html'>lunch</a>`,
+      `We require you to read "menu.html"`,
+      `Pages include: "menu.html"`,
+      `<a class="include" href="menu.html">`,
+      `<?php include $top ?> <a href="menu.html">`,
+      `<?php include "top.php"; header("menu.html");`,
+      `$include = "menu.html"; my_include("menu.html")`,
+      `<!--#include file="top.html" --><a href="menu.html">`,
+      `<!--#flastmod file="menu.html" -->`,
+      `fetch(api).then(go("menu.html")); fetch(api, "menu.html")`,
+      `prefetch("menu.html"); load("menu.html"); a.download("menu.html")`,
+      `$(window).load(function () { location = "menu.html" })`,
+      `fetch("submenu.html"); fetch("menu.html.bak"); fetch("menu.html/a")`,
+      `fetch("api.php?page=a/menu.html")`,
+    )
+  )
+}
+
+test "a name may be escaped or in Latin-1, or have a # in it" {
+  path = each(concat(["menú.html"]), concat(["men%C3%BA.html"]), concat(["men", [0xfa], ".html"]))
+  expect names_in(concat(["fetch('", path, "')"]), :javascript).has("menú.html")
+  expect names_in(`include "C#/100%25 #1.html"`, :other).has("100%25 #1.html")
+}
+
+test "a script that requires a script pulls nothing in" {
+  expect names_in(`require("./menu.js")`, :javascript).is_empty()
+  expect names_in(`<?php require("./menu.js");`, :markup).has("menu.js")
+}
+
+test "pulls that nest without end are read quickly" {
+  expect pulls_menu(each("fetch(", "include(", "include.").repeat(100_000) + "fetch('menu.html'")
+}
+
+table Piece | text: Str {
+  include   | "#include"
+  fetch     | "fetch"
+  file      | "file="
+  open      | "("
+  close     | ")"
+  quote     | "\""
+  backtick  | "`"
+  backslash | "\\"
+  dot       | "."
+  query     | "?"
+  brace     | "}"
+  space     | " "
+  newline   | "\n"
+  name      | "ñ"
+}
+
+test "damaged text hides no pull that comes after it" (pieces: List<Piece>) {
+  expect pulls_menu(pieces.map(piece => piece.text).join("") + "\ninclude 'menu.html'")
+}
