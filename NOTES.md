@@ -1,12 +1,7 @@
 # Notes
 
 ## Open questions
-- **Is an unused file a user?** SPEC.md follows use "starting from pages", so we say no: a style
-  that no page reaches doesn't keep its pictures near it. Its references are still corrected.
-- **What happens on a name clash?** SPEC.md only forbids overwriting. The file still goes to its
-  home, under a numbered name such as `logo-2.png`. The other choice was to leave it behind.
-- **What is an include line, and what is a page?** SPEC.md doesn't say. We take the folder to be a
-  web site. README.md lists the lines that are read, and the files that are pages.
+None.
 
 ## Rules that must always hold
 1. Every reference reaches the same file after the moves as before.
@@ -17,8 +12,16 @@
 5. A second run moves nothing.
 6. Nothing in my files changes but the paths in references, and looking at the plan changes nothing.
 7. If a run is cut short, my pages still work, and the next run finishes the job.
+8. Whatever a page reached through a part before the moves, it reaches after them.
+9. A helper that a part names is never listed as unused.
 
 ## Other rules
+- An unused file is no user: a style that no page reaches doesn't keep its pictures near it. Its
+  references are still corrected.
+- On a name clash, the file still goes to its home, under a numbered name such as `logo-2.png`.
+- A pull makes a part even in a comment, an unused file or the page itself, and even if its path
+  leads elsewhere. Each quoted string in its path's expression counts, and so does a template string
+  or a path with a jQuery selector after it. In a script's file, `require` counts only for markup.
 - A helper is held if its name follows a quote, a slash, `(` or `=` in any other text file, outside
   the references that we correct. That holds every helper of that name, and the one that names it.
   A full `https://` address counts, since it may be this site's.

@@ -56,12 +56,14 @@ pub fn last_name(written: [u8], style: Style) -> Text {
   decoded_name(name, style) else name
 }
 
+pub fn is_rooted(written: [u8], style: Style) -> Bool { unescaped(written, style).starts_with("/") }
+
 // Returns a path that leads from `folder` to `target`, and looks as much like `written` as it can.
 pub fn respelled(written: [u8], style: Style, folder: [Text], target: Place) -> List<u8> {
-  is_rooted = unescaped(written, style).starts_with("/")
-  route = places.route_between(if is_rooted { folder[..0] } else { folder }, target.folder)
+  from_top = is_rooted(written, style)
+  route = places.route_between(if from_top { folder[..0] } else { folder }, target.folder)
   wants_dot = style.needs_dot or written.starts_with("./") or target == Place { folder, name: "" }
-  start = if is_rooted { "/" } else if route.ups == 0 and wants_dot { "./" } else { "" }
+  start = if from_top { "/" } else if route.ups == 0 and wants_dot { "./" } else { "" }
 
   // Letters such as ñ are only left unescaped where the file is known to be UTF-8.
   is_utf8 = style is :js_import or (not written.is_ascii() and written.utf8() is not none)

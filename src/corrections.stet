@@ -39,7 +39,8 @@ fn respelled(file: File, moves: Moves) -> List<u8>? {
 
 // Reads the new text afresh, as the next run would.
 fn reaches_same_files(file: File, text: [u8], moves: Moves) -> Bool {
-  found = sites.paths_in(text, plans.place_after(moves, file.place)).references
+  place = plans.place_after(moves, file.place)
+  found = sites.paths_in(text, place, is_part: file.is_part).references
   expected: List<Place> =
     file.references.map(reference => plans.place_after(moves, reference.target))
   found.map(reference => reference.target) == expected

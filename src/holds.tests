@@ -46,3 +46,31 @@ test "an import that names no file holds its script, and what it may mean" {
   files = [("c/a.js", "require('./b')"), (each("c/b.js", "c/b/index.js"), ""), ("d/b.js", "")]
   expect holds_of(files) == [:unclear(1), :named(0, 1), none]
 }
+
+test "a part holds every helper of its paths' last names, however they're written" {
+  part = each(
+    `<img src="a&ntilde;o.png">`,
+    `<img srcset="x 1x, a%C3%B1o.png?v=2 2x">`,
+    `<p style="background: url(../../../año.png)">`,
+  )
+
+  files = [("p/top.html", part), ("c/año.png", ""), ("d/año.png", ""), ("old", "fetch('top.html')")]
+  expect holds_of(files) == [none, :named(0, 1), :named(0, 1), none]
+}
+
+test "a file is a part only if it's a page, which --page can make it" {
+  files = [("p/top.svg", "<image href=x />"), ("p/x", ""), ("a.html", `include "p/top.svg"`)]
+  expect holds_of(files) == [none, none, none]
+  expect holds_in(site_of(files, ["*.svg"])) == [none, :named(0, 1), none]
+}
+
+test "a page in UTF-16 can pull in a part" {
+  wide = "fetch('top.html')".bytes.flat_map(byte => [byte, 0])
+  site = Site.of([
+    Entry { path: "top.html", content: :text(concat(["<img src=x>"])) },
+    Entry { path: "x", content: :binary },
+    Entry { path: "p.html", content: :text([0xff, 0xfe] + wide) },
+  ])
+
+  expect holds_in(site) == [none, :named(0, 1), none]
+}

@@ -28,9 +28,9 @@ Pages is cli.Cli { patterns as "--page PATTERN" }
 
 // A misspelled pattern is refused, or files that were meant to stay would move.
 fn read_site(top: io.Folder, pages: Pages) -> Site {
-  var site = Site.of(survey.entries_in(top))
+  site = Site.of(survey.entries_in(top), pages.patterns)
   for pattern in pages.patterns {
-    if not site.add_pages(pattern) { fail error.other("no file matches --page {pattern}") }
+    if not site.has_match(pattern) { fail error.other("no file matches --page {pattern}") }
   }
 
   site

@@ -3,7 +3,7 @@ import ./places { Place }
 import ./sites { Entry, Site }
 
 // Takes each file's path and text. A text such as "-> target" makes a symbolic link.
-pub fn site_of(files: [(Str, Str)]) -> Site {
+pub fn site_of(files: [(Str, Str)], page_patterns: [Text] = []) -> Site {
   var entries = List<Entry>()
   for (path, text) in files {
     folder = Place.of_path(path).folder
@@ -18,5 +18,5 @@ pub fn site_of(files: [(Str, Str)]) -> Site {
     }
   }
 
-  Site.of(entries)
+  Site.of(entries, page_patterns)
 }

@@ -1,8 +1,9 @@
 // What's in the site, and which files refer to which.
 import glob
 import graph
-import ./addresses
+import ./addresses { Style }
 import ./places { Place }
+import ./pulls
 import ./scanner { Span }
 
 // What was found at one path. `other` is a pipe, a socket or a device.
@@ -16,13 +17,15 @@ pub data LoosePath { line: Int, name: Text? }
 
 pub data Paths { references: List<Reference> = [], loose: List<LoosePath> = [] }
 
-// A regular file. Its text is empty if it's binary. `link` is a link that may lead to it.
+// A regular file. Its text is empty if it's binary. `link` is a link that may lead to it. A part is
+// a page that's pulled into others, such as a shared header.
 pub data File {
   place: Place,
   text: List<u8>,
   references: List<Reference>,
   loose: List<LoosePath>,
   is_page: Bool,
+  is_part: Bool,
   link: Text?,
 }
 
@@ -34,14 +37,18 @@ pub data Site {
   folders: Set<Text> = Set.of([""]),
   links: Set<Text> = Set(),
   links_by_target: Map<Text, Text> = Map(),  // by the last name in the link's target
+  pulled_names: Set<Text> = Set(),
+  page_rules: List<glob.Gitignore> = [],
 }
 
-pub fn Site.of(take entries: List<Entry>) -> Site {
-  var site = Site {}
+// The files that a pattern matches, as in a .gitignore, are pages too.
+pub fn Site.of(take entries: List<Entry>, page_patterns: [Text] = []) -> Site {
+  var site = Site { page_rules: page_patterns.map(pattern => glob.parse_gitignore(pattern)) }
   for entry in entries {
     site.paths.add(entry.path)
     if entry.content is :folder { site.folders.add(entry.path) }
     if entry.content is :link(target) { site.add_link(entry.path, target) }
+    if entry.content is :text(text) { site.add_pulls(Place.of_path(entry.path), text) }
   }
 
   for entry in take entries {
@@ -71,22 +78,29 @@ fn Site.link_to(self, place: Place) -> Text? {
   none
 }
 
-fn Site.add_file(edit self, place: Place, take text: List<u8>) {
-  link = @link_to(place)
-  Paths { references, loose } = take paths_in(text, place, is_linked: link is not none)
-  @ids[place] = @files.size
-  @files.push(File { place, text, references, loose, is_page: has_page_name(place), link })
+fn Site.add_pulls(edit self, place: Place, text: [u8]) {
+  narrowed = narrowed_utf16(text)
+  source = if narrowed is some(bytes) { bytes[..] } else { text }
+  @pulled_names.extend(pulls.names_in(source, scanner.language_of(place)))
 }
 
-// Makes pages of the files that a pattern matches, as in a .gitignore. Returns whether any did.
-pub fn Site.add_pages(edit self, pattern: Str) -> Bool {
-  rules = glob.parse_gitignore(pattern)
-  var has_matched = false
-  for edit file in @files {
-    if rules.ignores(file.place.path(), false) { (file.is_page, has_matched) = (true, true) }
-  }
+fn Site.add_file(edit self, place: Place, take text: List<u8>) {
+  link = @link_to(place)
+  is_page = @is_page_at(place)
+  is_part = is_page and @pulled_names.has(place.name)
+  Paths { references, loose } =
+    take paths_in(text, place, is_linked: link is not none, is_part: is_part)
+  @ids[place] = @files.size
+  @files.push(File { place, text, references, loose, is_page, is_part, link })
+}
 
-  has_matched
+fn Site.is_page_at(self, place: Place) -> Bool {
+  has_page_name(place) or @page_rules.any(rules => rules.ignores(place.path(), false))
+}
+
+pub fn Site.has_match(self, page_pattern: Str) -> Bool {
+  rules = glob.parse_gitignore(page_pattern)
+  @files.any(file => rules.ignores(file.place.path(), false))
 }
 
 fn has_page_name(place: Place) -> Bool {
@@ -95,7 +109,7 @@ fn has_page_name(place: Place) -> Bool {
 
 // A reference leads to a place in the site, whether or not anything is there. A file that's also
 // reached by a link has none, as its paths mean something else when it's reached that way.
-pub fn paths_in(text: [u8], place: Place, is_linked: Bool = false) -> Paths {
+pub fn paths_in(text: [u8], place: Place, is_linked: Bool = false, is_part: Bool = false) -> Paths {
   narrowed = narrowed_utf16(text)
   source = if narrowed is some(bytes) { bytes[..] } else { text }
   scan = scanner.scan(source, scanner.language_of(place))
@@ -106,9 +120,10 @@ pub fn paths_in(text: [u8], place: Place, is_linked: Bool = false) -> Paths {
     line += source[counted..span.start].count(byte => byte == '\n')
     counted = span.start
     written = source[span.start..span.end]
+    is_loose = is_opaque or (is_part and is_read_from_page(written, span.style))
     match addresses.meaning(written, span.style, place.folder) {
       :elsewhere => {}
-      :local(target) if not is_opaque => paths.references.push(Reference { span, line, target })
+      :local(target) if not is_loose => paths.references.push(Reference { span, line, target })
       :local(_) | :unclear => {
         paths.loose.push(LoosePath { line, name: addresses.last_name(written, span.style) })
       }
@@ -120,6 +135,11 @@ pub fn paths_in(text: [u8], place: Place, is_linked: Bool = false) -> Paths {
   }
 
   paths
+}
+
+// Whether a path in a part starts from the folder of whichever page shows the part.
+fn is_read_from_page(written: [u8], style: Style) -> Bool {
+  style is not :include_line and not addresses.is_rooted(written, style)
 }
 
 // Without its zeros, UTF-16 reads as Latin-1. That's enough to see names, but not to correct them.
