@@ -31,6 +31,7 @@ None.
   hold the files that they name.
 - A helper is held if it has a path that leaves FOLDER, a template for a path, a computed import, or
   an import that names no file. `import "./menu"` also holds menu.js and menu/index.js.
+  In a part, it holds every menu.js and index.js.
 - If one member of a group is held, all are. What a held file uses goes near the held file.
 - A helper that's held because something names it or links to it counts as used.
 - A reference in a comment counts, and is corrected.

@@ -74,3 +74,14 @@ test "a page in UTF-16 can pull in a part" {
 
   expect holds_in(site) == [none, :named(0, 1), none]
 }
+
+test "an import in a part holds the scripts that a bundler would try" {
+  part = ("p/top.html", "<script>fetch('top.html'); import './b'; import './a.js'</script>")
+  script = each("c/b.js", "c/b/index.js", "c/a.ts")
+  expect holds_of([part, (script, ""), ("c/other.js", "")]) == [none, :named(0, 1), none]
+}
+
+test "an import in a part holds no index if it has an extension" {
+  part = ("p/top.html", "<script>fetch('top.html'); import './a.js'</script>")
+  expect holds_of([part, ("c/index.js", "")]) == [none, none]
+}

@@ -125,7 +125,11 @@ pub fn paths_in(text: [u8], place: Place, is_linked: Bool = false, is_part: Bool
       :elsewhere => {}
       :local(target) if not is_loose => paths.references.push(Reference { span, line, target })
       :local(_) | :unclear => {
-        paths.loose.push(LoosePath { line, name: addresses.last_name(written, span.style) })
+        name = addresses.last_name(written, span.style)
+        paths.loose.push(LoosePath { line, name })
+        if is_part and span.style.needs_dot {
+          for guess in guessed_names(name) { paths.loose.push(LoosePath { line, name: guess }) }
+        }
       }
     }
   }
@@ -172,8 +176,17 @@ const script_extensions: [Str] = ["js", "mjs", "cjs", "jsx", "ts", "tsx", "json"
 // Where an import names no file, as "./menu" doesn't, Node and bundlers try these places.
 pub fn Site.guesses(self, reference: Reference) -> List<Place> {
   target = reference.target
-  if not reference.span.style.needs_dot or @ids.has(target) { return [] }
+  if reference.span.style.needs_dot and not @ids.has(target) { guesses_for(target) } else { [] }
+}
 
+// Returns the names that an import may mean, if only its last name is known.
+fn guessed_names(name: Str) -> List<Text> {
+  guesses_for(Place { folder: [], name })
+    .filter(place => place.folder.is_empty() or not name.has('.'))
+    .map(place => place.name)
+}
+
+fn guesses_for(target: Place) -> List<Place> {
   inside = if target.name.is_empty() { target.folder } else { target.folder + [target.name] }
   script_extensions.flat_map(extension => {
     tried: List<Place> = [
