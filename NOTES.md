@@ -36,7 +36,7 @@ None.
 - A helper that's held because something names it or links to it counts as used.
 - A reference in a comment counts, and is corrected.
 - A broken reference keeps its target, and no moved file takes that name. Nor does one take the name
-  of a file that leaves in the same run.
+  of a file that leaves in the same run, or a name that ends a part's relative path.
 - If a corrected path can't be written, as with a quote in an include line's folder, `move` fails
   before anything moves. So does a file that can't be read, and a `--page` that matches nothing.
 - Unused files and emptied folders are never removed. Hidden files aren't listed as unused. The

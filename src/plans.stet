@@ -34,9 +34,7 @@ pub fn Plan.of(site: Site) -> Plan {
     }
   }
 
-  // A file with one of these names would be held by the next run, along with all that it names.
-  link_targets = Set.of(site.links_by_target.keys())
-  arriving = names.free_places(wanted, taken_places(site), link_targets)
+  arriving = names.free_places(wanted, taken_places(site), reserved_names(site))
   var moves = Map<Place, Place>()
   for at, place in arriving {
     invariant every _, to in moves {
@@ -69,4 +67,13 @@ fn taken_places(site: Site) -> Set<Place> {
   }
 
   taken
+}
+
+fn reserved_names(site: Site) -> Set<Text> {
+  // A part's path that reaches nothing might begin to reach a file of its name, in any folder.
+  var reserved = site.names_in_parts()
+
+  // A file with one of these names would be held by the next run, along with all that it names.
+  reserved.extend(site.links_by_target.keys())
+  reserved
 }

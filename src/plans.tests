@@ -32,3 +32,14 @@ test "a name is taken by a file, a folder, a link or a broken reference" {
 
   expect moves_in([page, blocker, ("c/x.png", "")]) == ["c/x.png a/x-2.png"]
 }
+
+test "a moved file doesn't take a name that a part's path has" {
+  files = [
+    ("a/page.html", "include '/p/top.html'\n<img src=/c/x.png>"),
+    ("a/x.png", ""),
+    ("c/x.png", ""),
+    ("p/top.html", "<img src=x-2.png>"),
+  ]
+
+  expect moves_in(files) == ["c/x.png a/x-3.png"]
+}

@@ -155,6 +155,16 @@ pub fn narrowed_utf16(text: [u8]) -> List<u8>? {
   }
 }
 
+// Returns the last names of the paths in parts that we don't follow.
+pub fn Site.names_in_parts(self) -> Set<Text> {
+  var names = Set<Text>()
+  for file in @files {
+    if file.is_part { names.extend(file.loose.filter_map(path => path.name)) }
+  }
+
+  names
+}
+
 // Has an edge from each file to each file that it refers to.
 pub fn Site.uses(self) -> graph.Graph {
   graph.Graph.of(
