@@ -215,6 +215,23 @@ test "if a file and its new copy differ after a crash, both are kept" with scena
   })
 }
 
+test "a move that was cut short is given up if a part names its file" with scenarios {
+  with_site(lima, () => {
+    cut_short()
+    write_file("site/food/new.php", `<?php include "../top.php"; ?>`)
+    write_file("site/top.php", "<img src=../common/logo.png>")
+    expect run_command("move site") == CommandResult {
+      exit_code: 1,
+      stdout: "Not finished, so compare these by hand:\n  common/logo.png -> food/logo-2.png\n\n",
+      stderr: "nearby: files have changed since an earlier move was cut short\n",
+    }
+
+    expect run_command("move site").exit_code == 0
+    expect read_file("site/top.php") == "<img src=../common/logo.png>"
+    expect read_file("site/common/logo.png") == "\0the team's logo"
+  })
+}
+
 test "unused files and broken references are listed" with scenarios {
   files = [
     ("a/index.html", "<link href=\"used.css\"><a href=\"../\">\n<img src=\"gone.png\">"),

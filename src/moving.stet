@@ -88,15 +88,21 @@ fn put_in_place(top: io.Folder, site: Site, jobs: [Job]) {
 pub fn resume(top: io.Folder, site: Site) -> Moves {
   var moves = journal.decode(top.read(journal.name)), given_up = Map<Place, Place>()
 
+  // A part can't be corrected, so what it names has to stay, even if the earlier run didn't see it.
+  held_names = site.names_in_parts()
+  for from, to in moves {
+    if site.ids.has(from) and held_names.has(from.name) { given_up[from] = to }
+  }
+
   // Giving one up changes what the files that refer to it should hold, so look again.
   loop {
+    moves.retain((from, _) => not given_up.has(from))
     count = given_up.size
     for from, to in moves {
       if not can_finish(top, site, moves, from, to) { given_up[from] = to }
     }
 
     if given_up.size == count { break }
-    moves.retain((from, _) => not given_up.has(from))
   }
 
   _ = carry_out(top, site, moves)
