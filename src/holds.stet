@@ -7,12 +7,13 @@ pub type Hold =
   | named(by: Int, line: Int)  // a path that we can't correct may lead to it
   | unclear(line: Int)         // it has such a path, which may be relative to it
   | linked(link: Text)         // a symbolic link may lead to it
+  | pulled_in                  // its name is pulled in, and a file of that name may be a part
 
 // Whether the hold is a sign that the file is used, even if no page refers to it.
 pub fn Hold.is_use(self) -> Bool {
   match self {
     :named(_, _) | :linked(_) => true
-    :unclear(_) => false
+    :unclear(_) | :pulled_in => false
   }
 }
 
@@ -51,6 +52,13 @@ pub fn holds_in(site: Site) -> List<Hold?> {
       for place in site.guesses(reference) {
         if site.ids.get(place) is some(guessed) { holds[guessed] = :named(id, reference.line) }
       }
+    }
+  }
+
+  part_names = site.names_that_make_parts()
+  for id, file in site.files {
+    if not file.is_page and part_names.has(file.place.name) {
+      holds[id] = holds[id] else :pulled_in
     }
   }
 

@@ -4,8 +4,8 @@ import ./places { Place }
 const max_name_bytes = 255  // Linux allows no more.
 const max_extension_bytes = 32
 
-// Returns a place for each wanted one. If its name isn't free, it gets a number. A reserved name
-// isn't free in any folder.
+// Returns a place for each wanted one. If its name isn't free, it gets a number, but never one that
+// makes a reserved name.
 pub fn free_places(wanted: [Place], taken: Set<Place>, reserved: Set<Text>) -> List<Place> {
   claim result.size == wanted.size
   claim every i in 0..result.size { result[i].folder == wanted[i].folder }
@@ -19,7 +19,9 @@ pub fn free_places(wanted: [Place], taken: Set<Place>, reserved: Set<Text>) -> L
   var chosen = List<Place>(), given = Set<Place>(), last_numbers = Map<Place, Int>()
   for place in wanted {
     var candidate = copy place
-    while taken.has(candidate) or given.has(candidate) or reserved.has(candidate.name) {
+    while taken.has(candidate)
+        or given.has(candidate)
+        or (candidate != place and reserved.has(candidate.name)) {
       number = (last_numbers.get(place) else 1) + 1
       last_numbers[place] = number
       candidate.name = numbered(place.name, number)

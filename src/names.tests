@@ -10,6 +10,12 @@ test "a name is kept if it's free, and otherwise gets the first free number" {
   expect free_paths(["x.min.js", "LICENSE"], ["x.min.js", "LICENSE"]) == ["x.min-2.js", "LICENSE-2"]
 }
 
+test "a file keeps a reserved name, but isn't given one" {
+  wanted = ["x.png", "x.png"].map(path => Place.of_path(path))
+  expect free_places(wanted, Set(), Set.of(["x.png", "x-2.png"])).map(place => place.name)
+    == ["x.png", "x-3.png"]
+}
+
 test "a numbered name isn't too long for the disk" {
   expect numbered("ñ".repeat(125) + "x.css", 2) == "ñ".repeat(124) + "-2.css"
   expect numbered("a." + "x".repeat(253), 2).size == 255

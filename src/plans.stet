@@ -75,5 +75,14 @@ fn reserved_names(site: Site) -> Set<Text> {
 
   // A file with one of these names would be held by the next run, along with all that it names.
   reserved.extend(site.links_by_target.keys())
+
+  // With --page, one of these could make a part, which the next run would read differently.
+  if not site.page_rules.is_empty() {
+    reserved.add_all(site.pulled_names)
+    for file in site.files {
+      if file.has_relative_paths() { reserved.add(file.place.name) }
+    }
+  }
+
   reserved
 }

@@ -1,3 +1,5 @@
+import ./corrections
+import ./model
 import ./samples { site_of }
 
 fn moves_in(files: [(Str, Str)]) -> List<Text> {
@@ -42,4 +44,77 @@ test "a moved file doesn't take a name that a part's path has" {
   ]
 
   expect moves_in(files) == ["c/x.png a/x-3.png"]
+}
+
+fn expect_no_second_move(files: [(Str, Str)], page_pattern: Text) {
+  site = site_of(files, [page_pattern])
+  moves = Plan.of(site).moves
+  after = site.files.map(file => {
+    text = corrections.corrected(file, moves) else file.text
+    (place_after(moves, file.place).path(), text.utf8_lossy())
+  })
+
+  again = site_of(after.map(((path, text)) => (path[..], text[..])), [page_pattern])
+  expect Plan.of(again).moves.is_empty()
+}
+
+test "a second run moves nothing, though a move into --page's folder could make a part" {
+  files = [
+    ("a/page.html", `include "../c/s.css"`),
+    ("c/s.css", "url(x.css)"),
+    ("c/x.css", ""),
+    ("old/x.css", "url(../c/y.png)"),
+    ("c/y.png", ""),
+  ]
+
+  expect_no_second_move(files, "a/")
+}
+
+test "a second run moves nothing, though a numbered name could unmake a part" {
+  files = [
+    ("a/page.html", `include "../c/s.css"`),
+    ("a/s.css", "url(../c/x.png)"),
+    ("c/s.css", ""),
+    ("c/x.png", ""),
+  ]
+
+  expect_no_second_move(files, each("a/", "a/s.css"))
+}
+
+test "a second run moves nothing, though a numbered name could make a part" {
+  // c/s.css would become s-2.css. Either it's pulled in, or that name is.
+  (page, style, pattern) = each(
+    (`include "../c/s.css"`, "", "d/"),
+    (`include "../c/s.css"`, "url(x.css)", "*-2.css"),
+    ("<link href=/c/s.css><?php include 's-2.css';", "url(x.css)", "a/"),
+  )
+
+  files = [
+    ("a/page.html", page),
+    ("a/s.css/taken", ""),
+    ("c/s.css", style),
+    ("c/x.css", ""),
+    ("c/y.png", ""),
+    ("d/s-2.css", if style == "" { "url(../c/x.css)" } else { "" }),
+    ("old/x.css", "url(../c/y.png)"),
+  ]
+
+  expect_no_second_move(files, pattern)
+}
+
+test "a style that's pulled in still moves, if --page can't match it" {
+  files = [("a/main.c", `#include "../c/s.css"`), ("c/s.css", "url(x.png)"), ("c/x.png", "")]
+  expect Plan.of(site_of(files, ["*.c"])).moves.size == 2
+}
+
+test "a second run moves nothing on tangled sites with --page" {
+  set_time_limit(120s)
+  seed = u64(each(0..6000))
+  var site = model.made_up_site(seed)
+  model.add_pulls(edit site, seed)
+  files = model.written_out(site).entry_list()
+  expect_no_second_move(
+    files.map(file => (file.key[..], file.value[..])),
+    each("a/", "b/", "x-2.css"),
+  )
 }

@@ -39,11 +39,18 @@ pub data Site {
   links_by_target: Map<Text, Text> = Map(),  // by the last name in the link's target
   pulled_names: Set<Text> = Set(),
   page_rules: List<glob.Gitignore> = [],
+  may_match_numbers: Bool = false,  // a rule may match logo-2.png and not logo.png
 }
+
+const number_matchers = ascii_set("-0123456789?[")
 
 // The files that a pattern matches, as in a .gitignore, are pages too.
 pub fn Site.of(take entries: List<Entry>, page_patterns: [Text] = []) -> Site {
-  var site = Site { page_rules: page_patterns.map(pattern => glob.parse_gitignore(pattern)) }
+  var site = Site {
+    page_rules: page_patterns.map(pattern => glob.parse_gitignore(pattern)),
+    may_match_numbers: page_patterns.any(pattern => pattern.find_in(number_matchers) is not none),
+  }
+
   for entry in entries {
     site.paths.add(entry.path)
     if entry.content is :folder { site.folders.add(entry.path) }
@@ -163,6 +170,33 @@ pub fn Site.names_in_parts(self) -> Set<Text> {
   }
 
   names
+}
+
+// Whether it matters to a file that it is or becomes a part.
+pub fn File.has_relative_paths(self) -> Bool {
+  not @loose.is_empty() or @references.any(reference => {
+    is_read_from_page(@text[reference.span.start..reference.span.end], reference.span.style)
+  })
+}
+
+// With --page, a helper may have a part's name, or become a part by moving to where it matches.
+// Returns the names that could change how the next run reads a file, if a helper of one moved.
+pub fn Site.names_that_make_parts(self) -> Set<Text> {
+  var names = Set<Text>()
+  if @page_rules.is_empty() { return names }
+  for file in @files {
+    name = file.place.name
+    if names.has(name) or not @pulled_names.has(name) or not file.has_relative_paths() { continue }
+    if @could_be_page(name) { names.add(name) }
+  }
+
+  names
+}
+
+// Whether a file of this name could be a page, in some folder or once it's numbered.
+fn Site.could_be_page(self, name: Str) -> Bool {
+  @may_match_numbers
+    or @folders.any(folder => @is_page_at(Place.of_path("{folder}/{name}".trim_prefix("/"))))
 }
 
 // Has an edge from each file to each file that it refers to.
