@@ -106,7 +106,7 @@ const gaps = ascii_set(" \t\r\n\\")
 
 // Longer ones come first.
 const operators: [Str] = [
-  "===", "!==", "==", "!=", "->", "::", "??", "?.", "?:", "||", "&&", ".", "+", "?", ":",
+  "===", "!==", "==", "!=", "->", "::", "??", "?.", "?:", "||", "&&", ".", "+", "-", "*", "?", ":",
 ]
 
 // Returns the quoted strings in the expression at `start`. It stops where the text no longer reads
@@ -142,8 +142,8 @@ fn strings_in_expression(text: [u8], start: Size) -> List<[u8]> {
   strings
 }
 
-// A variable may have a name such as $raíz.
+// A name may be like $raíz or App\Config.
 fn identifier_end(text: [u8], start: Size) -> Size {
-  size = text[start..].find_where(byte => byte < 128 and not word_chars.has(byte))
+  size = text[start..].find_where(byte => byte < 128 and byte != '\\' and not word_chars.has(byte))
   start + (size else text.size - start)
 }

@@ -30,6 +30,8 @@ test "a prefix may come first" {
       `include $this->raíz . self::PARTS . "menu.html";`,
       `include $lang == 'es' ? 'carta.html' : 'menu.html';`,
       `include "{$parts}menu.html";`,
+      `require \App\Config::ROOT . "/menu.html";`,
+      `fetch("../".repeat(depth - 1) + "menu.html")`,
       `fetch($("#base").val() + "menu.html?v=" + version)`,
       `fetch(new URL("menu.html", base))`,
       `fetch("<?= $base ?>/menu.html")`,
