@@ -103,21 +103,30 @@ test "files move with their references corrected, and a second run moves nothing
   })
 }
 
-test "the rules hold on tangled sites" with scenarios {
-  set_time_limit(120s)
-  seed = u64(each(0..400))
-  var site = model.made_up_site(seed)
-  if each(false, true) { model.add_pulls(edit site, seed) }
+fn expect_rules_kept(site: model.Sketch) {
   with_site([], () => {
-    for path, text in model.written_out(site) { write_file("site/{path}", text) }
+    for path, text in site.written_out() { write_file("site/{path}", text) }
     outcome = run_command("move site")
     expect outcome.exit_code == 0
     after = site_files()
-    model.expect_rules_kept(site, after, outcome.stdout)
+    site.expect_rules_kept(after, outcome.stdout)
     expect run_command("move site").stdout
       .ends_with("Moved 0 files, and corrected references in 0.\n")
     expect site_files() == after
   })
+}
+
+test "the rules hold on tangled sites" with scenarios {
+  set_time_limit(120s)
+  seed = u64(each(0..400))
+  var site = model.made_up_site(seed)
+  if each(false, true) { site.add_pulls(seed) }
+  expect_rules_kept(site)
+}
+
+test "the rules hold on sites with every kind of reference" with scenarios {
+  set_time_limit(120s)
+  expect_rules_kept(model.varied_site(u64(each(0..2000))))
 }
 
 test "two runs at once act as if one ran after the other" with scenarios {

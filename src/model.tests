@@ -1,17 +1,22 @@
 // Makes up tangled sites, and checks the rules on what a run leaves. It's written from the words of
 // SPEC.md and README.md, and calls none of the program's code.
 import random
+import ./spellings { Form, Spelling }
 
-// A file's first line is its number, which shows where it went. `targets` are whole paths.
+// A file's first line is its number, which shows where it went. Each use has a line after that.
 pub data Sample {
   folder: Text,
   name: Text,
-  targets: List<Text>,
+  uses: List<Use> = [],
   mentioned: Text?,
   pull: Pull? = none,
-  included: Int? = none,    // which of its targets is written as an include line
   seen_from: Text? = none,  // the folder that its paths are written for, if it's a part
 }
+
+// The target is a whole path.
+pub data Use { target: Text, way: Way, spelling: Spelling }
+
+pub type Way = rooted | by_the_top | shortest
 
 // A line that pulls in a page. PATH stands for the page's path.
 pub data Pull { form: Text, name: Text }
@@ -27,97 +32,119 @@ const pull_forms: [Str] = [
   "$('#top').load('PATH #menu')",
 ]
 
-const folders: [Str] = ["", "a/", "a/b/", "a/b/c/", "a/d/", "ab/", "common/", "common/b/"]
-const names: [Str] = ["p.html", "q.html", "x.css", "x-2.css", "y.css", "z.txt", "w.svg"]
+// The folders and names that a site may have. The first two names are those of pages.
+pub data Words { folders: List<Text>, names: List<Text> }
+
+const plain_words = Words {
+  folders: ["", "a/", "a/b/", "a/b/c/", "a/d/", "ab/", "common/", "common/b/"],
+  names: ["p.html", "q.html", "x.css", "x-2.css", "y.css", "z.txt", "w.svg"],
+}
+
+const script_words = Words { ..plain_words, names: plain_words.names + ["m.js", "m-2.js"] }
+
+pub data Sketch { words: Words, files: List<Sample> }
 
 fn Sample.path(self) -> Text { @folder + @name }
-fn Sample.is_page(self) -> Bool { @name.ends_with(".html") }
+fn Use.reader(self) -> spellings.Reader { @spelling.form.reader }
 
-pub fn made_up_site(seed: u64) -> List<Sample> {
-  var rng = random.new(seed), site = List<Sample>()
+// Makes a site whose references are all `href`, `@import` and include lines.
+pub fn made_up_site(seed: u64, words: Words = plain_words) -> Sketch {
+  Words { folders, names } = words
+  var rng = random.new(seed), files = List<Sample>()
   for _ in 0..2 + rng.below(16) {
-    (folder, name) = (folders[rng.below(folders.size)], names[rng.below(names.size)])
-    if site.any(file => file.path() == folder + name) { continue }
-    mentioned: Text? = if rng.below(25) == 0 { names[2 + rng.below(5)] } else { none }
-    site.push(Sample { folder, name, targets: [], mentioned })
+    (folder, name) = (pick(edit rng, folders), pick(edit rng, names))
+    if files.any(file => file.path() == folder + name) { continue }
+    mentioned: Text? = if rng.below(25) == 0 { pick(edit rng, names[2..]) } else { none }
+    files.push(Sample { folder, name, mentioned })
   }
 
-  paths = site.map(file => file.path())
-  for edit file in site {
-    for _ in 0..rng.below(4) {
-      maybe_missing = folders[rng.below(folders.size)] + names[rng.below(names.size)]
-      file.targets.push(
-        if rng.below(8) == 0 { maybe_missing } else { paths[rng.below(paths.size)] }
-      )
+  paths = files.map(file => file.path())
+  for id, edit file in files {
+    form: Form = match spellings.holder_named(file.name) {
+      :markup => :href
+      :style => :at_import
+      :script | :any_text => :include_line
+    }
+
+    for at in 0..rng.below(4) {
+      maybe_missing = pick(edit rng, folders) + pick(edit rng, names)
+      target = if rng.below(8) == 0 { maybe_missing } else { pick(edit rng, paths) }
+      way: Way = if form.reader.is_url() and (id + at) % 3 == 0 { :rooted } else { :by_the_top }
+      file.uses.push(Use { target, way, spelling: Spelling { form } })
     }
   }
 
+  Sketch { words, files }
+}
+
+fn pick<T: Copy>(edit rng: random.Rng, choices: [T]) -> T { choices[rng.below(choices.size)] }
+
+// Has some of the site's files pull its pages in.
+pub fn Sketch.add_pulls(edit self, seed: u64) {
+  var rng = random.new(seed + 1_000_000)
+  for edit file in @files {
+    if rng.below(6) == 0 {
+      file.pull = Pull { form: pick(edit rng, pull_forms), name: pick(edit rng, @words.names[..2]) }
+    }
+
+    if file.name.ends_with(".html") and rng.below(3) == 0 {
+      if edit file.uses.get(rng.below(3)) is some(used) {
+        (used.way, used.spelling) = (:by_the_top, Spelling { form: :include_line })
+      }
+    }
+
+    if rng.below(2) == 0 { file.seen_from = pick(edit rng, @words.folders) }
+  }
+}
+
+// Makes a site that has scripts too, and references of every form.
+pub fn varied_site(seed: u64) -> Sketch {
+  var rng = random.new(seed + 2_000_000), site = made_up_site(seed, script_words)
+  for edit file in site.files {
+    holder = spellings.holder_named(file.name)
+    forms = Form.all.filter(form => form.holder == holder or form.holder is :any_text)
+    for edit used in file.uses {
+      used.spelling = Spelling { form: pick(edit rng, forms) }
+      used.way = pick(edit rng, Way.all[if used.reader().is_url() { 0 } else { 1 }..])
+
+      // An import may leave out the extension.
+      if used.reader().is_import() and rng.below(4) == 0 {
+        used.target = copy used.target.trim_suffix(".js")
+      }
+    }
+  }
+
+  if rng.below(2) == 0 { site.add_pulls(seed) }
   site
 }
 
-// Has some of the site's files pull its pages in.
-pub fn add_pulls(edit site: List<Sample>, seed: u64) {
-  var rng = random.new(seed + 1_000_000)
-  for edit file in site {
-    if rng.below(6) == 0 {
-      file.pull = Pull { form: pull_forms[rng.below(pull_forms.size)], name: names[rng.below(2)] }
-    }
+fn Sketch.is_page(self, id: Int) -> Bool { @files[id].name.ends_with(".html") }
 
-    if file.is_page() and rng.below(3) == 0 { file.included = rng.below(3) }
-    if rng.below(2) == 0 { file.seen_from = folders[rng.below(folders.size)] }
-  }
+fn Sketch.is_pulled_in(self, name: Str) -> Bool {
+  is_markup = spellings.holder_named(name) is :markup
+  @files.any(
+    file => file.pull?.name == name or file.uses.any(used => {
+      name_of(used.target) == name
+        and (used.reader() is :include_line or (used.reader() is :node and is_markup))
+    })
+  )
 }
 
-type Form = include_line | rooted | relative
-
-fn form_of(site: [Sample], id: Int, at: Int) -> Form {
-  if site[id].name.ends_with(".txt") or site[id].included == at { return :include_line }
-  if (id + at) % 3 == 0 { :rooted } else { :relative }
-}
-
-fn is_part(site: [Sample], page: Sample) -> Bool {
-  for id, file in site {
-    for at, target in file.targets {
-      if form_of(site, id, at) is :include_line and name_of(target) == page.name {
-        return page.is_page()
-      }
-    }
-  }
-
-  site.any(file => file.pull?.name == page.name)
-}
+fn Sketch.is_part(self, id: Int) -> Bool { @is_page(id) and @is_pulled_in(@files[id].name) }
 
 // Whether the path is read from the folder of whichever page shows its file.
-fn is_borrowed(site: [Sample], id: Int, at: Int) -> Bool {
-  form_of(site, id, at) is :relative and is_part(site, site[id])
-}
-
-// Returns the targets of a file's paths that are borrowed, or else of those that aren't.
-fn targets_of(site: [Sample], id: Int, borrowed: Bool) -> List<Text> {
-  var targets = List<Text>()
-  for at, target in site[id].targets {
-    if is_borrowed(site, id, at) == borrowed { targets.push(target) }
-  }
-
-  targets
+fn Sketch.is_borrowed(self, id: Int, used: Use) -> Bool {
+  used.way is not :rooted and used.reader() is not :include_line and @is_part(id)
 }
 
 // Returns each file's path and text.
-pub fn written_out(site: [Sample]) -> Map<Text, Text> {
+pub fn Sketch.written_out(self) -> Map<Text, Text> {
   var files = Map<Text, Text>()
-  for id, file in site {
+  for id, file in @files {
     var text = "{id}\n"
-    for at, target in file.targets {
-      form = form_of(site, id, at)
-      start = if is_borrowed(site, id, at) { file.seen_from else file.folder } else { file.folder }
-      path = if form is :rooted { "/{target}" } else { "../".repeat(start.count("/")) + target }
-      text += if form is :include_line {
-        "include \"{path}\"\n"
-      } else if file.name.ends_with(".css") {
-        "@import \"{path}\";\n"
-      } else {
-        "<a href=\"{path}\">\n"
-      }
+    for used in file.uses {
+      start = if @is_borrowed(id, used) { file.seen_from else file.folder } else { file.folder }
+      text += used.spelling.line(used.path_from(start)) + "\n"
     }
 
     if file.pull is some(pull) { text += pull.form.replace("PATH", "a/{pull.name}") + "\n" }
@@ -128,13 +155,19 @@ pub fn written_out(site: [Sample]) -> Map<Text, Text> {
   files
 }
 
+fn Use.path_from(self, start: Str) -> Text {
+  common = if @way is :shortest { folder_of(start.common_prefix(@target)) } else { "" }
+  if @way is :rooted { return "/{@target}" }
+  "../".repeat(start[common.size..].count("/")) + @target[common.size..]
+}
+
 fn folder_of(path: Str) -> Text { path[..(path.find_last('/') else -1) + 1] }
 fn name_of(path: Str) -> Text { path[folder_of(path).size..] }
 
 // Returns none if the path leaves the site.
-fn followed(holder: Str, path: Str) -> Text? {
+fn followed(folder: Str, path: Str) -> Text? {
   var parts = List<Str>()
-  whole = if path.starts_with("/") { copy path } else { folder_of(holder) + path }
+  whole = if path.starts_with("/") { copy path } else { folder + path }
   for part in whole.split('/') {
     if part == ".." { _ = try parts.pop() } else if part is not "" | "." { parts.push(part) }
   }
@@ -142,19 +175,59 @@ fn followed(holder: Str, path: Str) -> Text? {
   parts.join("/")
 }
 
-fn refers_to(site: [Sample], user: Int, id: Int) -> Bool {
-  targets_of(site, user, borrowed: false).has(site[id].path())
+// Returns which of the paths a reader finds, when it looks for `target`.
+fn found_at(paths: [Text], target: Str, reader: spellings.Reader) -> Int? {
+  paths.find_where(path => path == target or (reader.is_import() and path == "{target}.js"))
 }
 
-// `reaches[a][b]` says that a is b, or leads to b by a chain that enters no page.
-fn reachability(site: [Sample]) -> List<List<Bool>> {
-  var reaches = List.filled_by(site.size, a => List.filled_by(site.size, b => {
-    a == b or (refers_to(site, a, b) and not site[b].is_page())
+// What the rules say of a site, before it's moved. Each list has an item for each file.
+data Facts {
+  refers: List<List<Bool>>,  // [a][b] says that a has a reference to b that can be corrected
+  // [a][b] says that a is b, or leads to b by a chain that enters no page
+  reaches: List<List<Bool>>,
+  is_named: List<Bool>,  // a path that can't be corrected may lead to it
+  has_hold: List<Bool>,
+}
+
+fn Facts.of(site: Sketch) -> Facts {
+  (count, paths) = (site.files.size, site.files.map(file => file.path()))
+  var refers = List.filled(count, List.filled(count, false))
+  var is_named = List.filled(count, false), has_hold = List.filled(count, false)
+  for id, file in site.files {
+    var names = List<Text>()
+    if file.mentioned is some(name) { names.push(name) }
+    for used in file.uses {
+      found = found_at(paths, used.target, used.reader())
+      if site.is_borrowed(id, used) {
+        names.push(name_of(used.target))
+        if used.reader().is_import() { names.push("{name_of(used.target)}.js") }
+      } else if found is some(target) and paths[target] == used.target {
+        refers[id][target] = true
+      } else if used.reader().is_import() {
+        has_hold[id] = true
+        if found is some(target) { is_named[target] = true }
+      }
+    }
+
+    for other in 0..count {
+      if other != id and not site.is_page(other) and names.has(site.files[other].name) {
+        (is_named[other], has_hold[id]) = (true, true)
+      }
+    }
+  }
+
+  Facts { refers, reaches: reachability(site, refers), is_named, has_hold }
+}
+
+fn reachability(site: Sketch, refers: [List<Bool>]) -> List<List<Bool>> {
+  count = site.files.size
+  var reaches = List.filled_by(count, a => List.filled_by(count, b => {
+    a == b or (refers[a][b] and not site.is_page(b))
   }))
 
-  for via in 0..site.size {
-    for a in 0..site.size {
-      for b in 0..site.size {
+  for via in 0..count {
+    for a in 0..count {
+      for b in 0..count {
         if reaches[a][via] and reaches[via][b] { reaches[a][b] = true }
       }
     }
@@ -163,76 +236,73 @@ fn reachability(site: [Sample]) -> List<List<Bool>> {
   reaches
 }
 
-pub fn expect_rules_kept(site: [Sample], after: Map<Text, Text>, report: Str) {
-  expect after.size == site.size
-  ids = List.filled_by(site.size, id => id)
-  paths = ids.map(id => {
+pub fn Sketch.expect_rules_kept(self, after: Map<Text, Text>, report: Str) {
+  expect after.size == @files.size
+  paths = List.filled_by(@files.size, id => {
     after.keys().filter(path => after.get(path)?.starts_with("{id}\n") == true).first() else "lost"
   })
 
-  before = written_out(site)
-  for id, file in site {
-    // Between each pair of quotes is a path, and all the rest is as it was.
-    old_parts = (before.get(file.path()) else "").split('"').list()
-    new_parts = (after.get(paths[id]) else "").split('"').list()
-    expect new_parts.size == old_parts.size
-    for at in 0..new_parts.size by 2 { expect new_parts[at] == old_parts[at] }
+  @expect_same_files_reached(after, paths, report)
+  @expect_helpers_at_home(paths, report)
+}
 
-    for at, target in file.targets {
-      (old_path, new_path) = (old_parts[2 * at + 1], new_parts[2 * at + 1])
-      if not is_borrowed(site, id, at) {
-        expect_same_file(site, paths, target, followed(paths[id], new_path))
-        continue
+// `paths` has each file's path after the run.
+fn Sketch.expect_same_files_reached(self, after: Map<Text, Text>, paths: [Text], report: Str) {
+  before = @written_out()
+  old_paths = before.keys()
+  for id, file in @files {
+    old_lines = (before.get(file.path()) else "").split('\n').list()
+    new_lines = (after.get(paths[id]) else "").split('\n').list()
+    expect new_lines[file.uses.size + 1..] == old_lines[file.uses.size + 1..]
+
+    for at, used in file.uses {
+      (old_line, new_line) = (old_lines[at + 1], new_lines[at + 1])
+      old_path = used.spelling.path_in(old_line) else panic("the model can't read {old_line}")
+      new_path = used.spelling.path_in(new_line) else panic("{old_line} became {new_line}")
+
+      // A page in any folder may show a part.
+      var readings = List<(Text, Text)>()
+      if @is_borrowed(id, used) {
+        expect new_line == old_line
+        expect not report.contains("  {paths[id]}:{at + 2}: nothing is at")
+        readings = @words.folders.map(folder => (folder, folder))
+      } else {
+        expect followed(file.folder, old_path) == used.target
+        readings = [(file.folder, folder_of(paths[id]))]
       }
 
-      // A page in any folder may show the part.
-      for folder in folders {
-        was = followed(folder, old_path) else continue
-        expect_same_file(site, paths, was, followed(folder, new_path))
+      for (old_folder, new_folder) in readings {
+        was = followed(old_folder, old_path) else continue
+        now = followed(new_folder, new_path) else panic("{new_line} leaves the site")
+        found = found_at(old_paths, was, used.reader())
+        expect found_at(paths, now, used.reader()) == found
+        if found is none { expect now == was }
       }
-
-      expect new_path == old_path
-      expect not report.contains("  {paths[id]}:{at + 2}: nothing is at")
     }
   }
+}
 
-  reaches = reachability(site)
-  borrowed_names = ids.flat_map(id => targets_of(site, id, borrowed: true)).map(name_of)
-  is_named = ids.map(id => {
-    borrowed_names.has(site[id].name)
-      or ids.any(by => by != id and site[by].mentioned == site[id].name)
-  })
-
+fn Sketch.expect_helpers_at_home(self, paths: [Text], report: Str) {
+  Facts { refers, reaches, is_named, has_hold } = Facts.of(self)
+  ids = List.filled_by(@files.size, id => id)
   unused = (report.cut_text("Unused:\n").1 else "").cut_text("\n\n").0.lines()
-  is_used = ids.map(id => ids.any(by => (site[by].is_page() or is_named[by]) and reaches[by][id]))
-  for id, file in site {
+  is_used = ids.map(id => ids.any(by => (@is_page(by) or is_named[by]) and reaches[by][id]))
+  for id, file in @files {
     expect unused.has("  {paths[id]}") == not is_used[id]
     group = ids.filter(other => reaches[id][other] and reaches[other][id])
-    is_held = group.any(member => {
-      is_named[member]
-        or ids.any(other => other != member and site[member].mentioned == site[other].name)
-    })
-
-    if file.is_page() or is_held or not is_used[id] {
+    if @is_page(id)
+        or not is_used[id]
+        or group.any(member => is_named[member] or has_hold[member]) {
       expect paths[id] == file.path()
       continue
     }
 
     users = ids.filter(user => {
-      is_used[user] and not group.has(user) and group.any(member => refers_to(site, user, member))
+      is_used[user] and not group.has(user) and group.any(member => refers[user][member])
     })
 
-    containing = folders.filter(folder => users.all(user => paths[user].starts_with(folder)))
+    containing = @words.folders.filter(folder => users.all(user => paths[user].starts_with(folder)))
     expect containing.max_by(folder => folder.size) == folder_of(paths[id])
     if folder_of(paths[id]) == file.folder { expect paths[id] == file.path() }
-  }
-}
-
-// `paths` has each file's path after the run.
-fn expect_same_file(site: [Sample], paths: [Text], was: Str, reached: Text?) {
-  if site.find_where(file => file.path() == was) is some(id) {
-    expect reached == paths[id]
-  } else {
-    expect reached == was and not paths.has(was)
   }
 }

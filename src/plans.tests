@@ -111,8 +111,8 @@ test "a second run moves nothing on tangled sites with --page" {
   set_time_limit(120s)
   seed = u64(each(0..6000))
   var site = model.made_up_site(seed)
-  model.add_pulls(edit site, seed)
-  files = model.written_out(site).entry_list()
+  site.add_pulls(seed)
+  files = site.written_out().entry_list()
   expect_no_second_move(
     files.map(file => (file.key[..], file.value[..])),
     each("a/", "b/", "x-2.css"),
