@@ -1,7 +1,7 @@
 // Makes up tangled sites, and checks the rules on what a run leaves. It's written from the words of
 // SPEC.md and README.md, and calls none of the program's code.
 import random
-import ./spellings { Form, Spelling }
+import ./spellings { Escapes, Form, Spelling }
 
 // A file's first line is its number, which shows where it went. Each use has a line after that.
 pub data Sample {
@@ -41,6 +41,14 @@ const plain_words = Words {
 }
 
 const script_words = Words { ..plain_words, names: plain_words.names + ["m.js", "m-2.js"] }
+
+// Each of these means something else in some kind of path, unless it's escaped.
+const odd_words = Words {
+  folders: ["", "año 1/", "año 1/c#/", "año 1/c#/50%20/", "año 1/&amp;/", "a:b/", "común (x)/"],
+  names: ["menú.html", "q 1.html", "x (1).css", "x (1)-2.css", "z?.txt", "ñ,'.svg", "m 1%.js"],
+}
+
+const endings: [Str] = ["", "", "?v=2", "#top", "?next=../b/&amp;n=1#a/b"]
 
 pub data Sketch { words: Words, files: List<Sample> }
 
@@ -97,14 +105,16 @@ pub fn Sketch.add_pulls(edit self, seed: u64) {
   }
 }
 
-// Makes a site that has scripts too, and references of every form.
+// Makes a site that has scripts too, and references of every form. Half have odd names.
 pub fn varied_site(seed: u64) -> Sketch {
-  var rng = random.new(seed + 2_000_000), site = made_up_site(seed, script_words)
+  var rng = random.new(seed + 2_000_000)
+  var site = made_up_site(seed, if rng.below(2) == 0 { odd_words } else { script_words })
   for edit file in site.files {
     holder = spellings.holder_named(file.name)
     forms = Form.all.filter(form => form.holder == holder or form.holder is :any_text)
     for edit used in file.uses {
-      used.spelling = Spelling { form: pick(edit rng, forms) }
+      used.spelling = Spelling { form: pick(edit rng, forms), escapes: pick(edit rng, Escapes.all) }
+      if used.reader().is_url() { used.spelling.ending = pick(edit rng, endings) }
       used.way = pick(edit rng, Way.all[if used.reader().is_url() { 0 } else { 1 }..])
 
       // An import may leave out the extension.

@@ -37,26 +37,57 @@ pub fn holder_named(name: Str) -> Holder {
 pub fn Reader.is_url(self) -> Bool { self is not :node | :include_line }
 pub fn Reader.is_import(self) -> Bool { self is :browser_import | :node }
 
-// The line that holds a reference.
-pub data Spelling { form: Form }
+// How a path's odd characters are written: only escaped if they must be, all as %XX, or by the
+// escapes of the language around them.
+pub type Escapes = few | percent | native
+
+// The line that holds a reference. `ending` is a query or a fragment.
+pub data Spelling { form: Form, escapes: Escapes = :few, ending: Text = "" }
+
+const entities: [(Str, Str)] = [("&", "&amp;"), ("ñ", "&ntilde;"), ("ú", "&#250;"), ("'", "&#x27;")]
+const backslashes: [(Str, Str)] = [(" ", `\ `), ("(", `\(`), (")", `\)`)]
+
+// Returns each character that the reader has an escape for, and that escape.
+fn Reader.escapes(self) -> [(Str, Str)] {
+  match self {
+    :html => entities
+    :css => backslashes
+    :browser_import | :node | :include_line => []
+  }
+}
 
 pub fn Spelling.line(self, path: Str) -> Text {
-  needs_dot = @form.reader.is_import() and not path.starts_with("/") and not path.starts_with(".")
-  @form.line.replace("PATH", if needs_dot { "./{path}" } else { copy path })
+  needs_dot = (@form.reader.is_import() or path.cut('/').0.has(':'))
+    and not path.starts_with("/")
+    and not path.starts_with(".")
+  written = path.char_list().map(char => @escaped("{char}")).join("")
+  @form.line.replace("PATH", (if needs_dot { "./" } else { "" }) + written + @ending)
+}
+
+fn Spelling.escaped(self, char: Str) -> Text {
+  if not @form.reader.is_url() or char == "/" { return char }
+  native = @form.reader.escapes().first_where(((plain, _)) => plain == char)
+  if native is some((_, escape)) and @escapes is :native { return escape }
+  is_special = "%#?&".contains(char) or @form.stops.contains(char)
+  if is_special or @escapes is :percent { char.percent_encode() } else { char }
 }
 
 // Returns the path that a line has now. It's none if anything but the path has changed, or if its
 // reader wouldn't take it for a file of the site.
 pub fn Spelling.path_in(self, line: Str) -> Text? {
   (opening, closing) = @form.line.cut_text("PATH")
-  path = try (try line.strip_prefix(opening)).strip_suffix(try closing)
-  if path.bytes.any(byte => @form.stops.bytes.has(byte)) { return none }
-
+  written = try (try line.strip_prefix(opening)).strip_suffix(@ending + (try closing))
   reader = @form.reader
-  first = path.cut('/').0
-  if first == "" {
-    return if reader.is_url() { path } else { none }
+  var path = copy written, unescaped_part = copy written
+  for (plain, escape) in reverse reader.escapes() {
+    (path, unescaped_part) = (path.replace(escape, plain), unescaped_part.replace(escape, ""))
   }
 
-  if reader.is_import() and first is not "." | ".." { none } else { path }
+  if unescaped_part.bytes.any(byte => @form.stops.bytes.has(byte)) { return none }
+  first = path.cut('/').0
+  if first == "" and not reader.is_url() { return none }
+  if reader.is_import() and first is not "" | "." | ".." { return none }
+  if not reader.is_url() { return path }
+  if first.has(':') or path.has('#') or path.has('?') { return none }
+  (try path.bytes.percent_decode()).into_text()
 }
