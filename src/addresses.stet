@@ -8,6 +8,7 @@ import ./places { Place, Route }
 pub table Style | is_url: Bool | needs_dot: Bool {
   attribute     | true         | false
   stylesheet    | true         | false
+  inline_style  | true         | false  // a style attribute, which has the escapes of both
   js_import     | true         | true
   js_require    | false        | true
   include_line  | false        | false
@@ -25,7 +26,7 @@ const unclear_chars = ascii_set_where(c => c < ' ' or c is '{' | '}' | '<' | '>'
 pub fn path_size(written: [u8], style: Style) -> Size {
   if not style.is_url { return written.size }
   for at, byte in written {
-    is_in_entity = style is :attribute and written[..at].ends_with("&")
+    is_in_entity = style is :attribute | :inline_style and written[..at].ends_with("&")
     if byte == '?' or (byte == '#' and not is_in_entity) { return at }
   }
 
@@ -82,6 +83,7 @@ fn unescaped(written: [u8], style: Style) -> Text {
   match style {
     :attribute => html.unescape_attribute(as_text(written)).replace("\\", "/")
     :stylesheet => without_css_escapes(as_text(written))
+    :inline_style => without_css_escapes(html.unescape_attribute(as_text(written)))
     :js_import => as_text(written)
     :js_require | :include_line => system.decode_file_name(written)
   }

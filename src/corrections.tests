@@ -23,3 +23,10 @@ test "files that move together need no change" {
 test "a path that an include line can't hold is refused" {
   expect after("c/old", `include "x"`, [("c/x", `say "hi"/x`)]) fails Unspellable { path: "c/old" }
 }
+
+test "a style attribute's quotes and letters may be entities" {
+  quote = each("", "'", "&quot;", "&#39;")
+  page = "<p style=\"cursor: url({quote}../c/{each("a&ntilde;o", "a&#241;o")}.png{quote})\">"
+  expect after("a/p.html", page, [("c/año.png", "año.png")])
+    == "<p style=\"cursor: url({quote}../a%C3%B1o.png{quote})\">"
+}

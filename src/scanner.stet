@@ -28,7 +28,7 @@ pub fn scan(text: [u8], language: Language) -> Scan {
   scanner.scan_include_lines()
   match language {
     :markup => scanner.scan_markup()
-    :css => scanner.scan_css(0, text.size)
+    :css => scanner.scan_css(0, text.size, :stylesheet)
     :javascript => scanner.scan_javascript(0, text.size)
     :other => {}
   }
@@ -99,7 +99,7 @@ fn included_path(text: [u8], line_start: Size) -> (Size, Size)? {
 }
 
 // Finds `url(path)` and `@import "path"`.
-fn Scanner.scan_css(edit self, start: Size, end: Size) {
+fn Scanner.scan_css(edit self, start: Size, end: Size, style: Style) {
   text = @text[..end]
   var at = start
   while at < end {
@@ -107,7 +107,7 @@ fn Scanner.scan_css(edit self, start: Size, end: Size) {
     word = text[at..word_end]
     found = if word.equals_no_case_ascii("url") and text.get(word_end) == '(' {
       inside = text.skip(word_end + 1, blank)
-      quoted(text, inside) else bare_url(text, inside)
+      quoted(text, inside) else quoted_by_entities(text, inside) else bare_url(text, inside)
     } else if word.equals_no_case_ascii("import") and text[..at].ends_with("@") {
       quoted(text, text.skip(word_end, blank))
     } else {
@@ -116,10 +116,19 @@ fn Scanner.scan_css(edit self, start: Size, end: Size) {
 
     at = max(word_end, at + 1)
     if found is some((from, to)) {
-      @add(from, to, :stylesheet)
+      @add(from, to, style)
       at = to  // A data: address may have a url() of its own inside it.
     }
   }
+}
+
+const quote_entities: [Str] = ["&quot;", "&#34;", "&#x22;", "&apos;", "&#39;", "&#039;", "&#x27;"]
+
+// Browsers and editors save a style attribute as `url(&quot;path&quot;)`.
+fn quoted_by_entities(text: [u8], at: Size) -> (Size, Size)? {
+  quote = try quote_entities.first_where(entity => text[at..].starts_with(entity))
+  from = at + quote.size
+  (from, from + (try text[from..].find_bytes(quote)))
 }
 
 fn bare_url(text: [u8], start: Size) -> (Size, Size)? {
@@ -185,7 +194,7 @@ fn Scanner.scan_markup(edit self) {
     if text[..body].ends_with("/>") { continue }
     if tag == "style".bytes {
       at = find_end_tag(text, body, "</style")
-      @scan_css(body, at)
+      @scan_css(body, at, :stylesheet)
     } else if tag == "script".bytes {
       at = find_end_tag(text, body, "</script")
       @scan_javascript(body, at)
@@ -236,7 +245,7 @@ fn Scanner.scan_attribute(edit self, tag: [u8], name: [u8], start: Size, end: Si
     "src" | "href" | "xlink:href" | "poster" | "background" => @add(start, end, :attribute)
     "data" if tag == "object".bytes => @add(start, end, :attribute)
     "srcset" => @scan_srcset(start, end)
-    "style" => @scan_css(start, end)
+    "style" => @scan_css(start, end, :inline_style)
     else => {}
   }
 }

@@ -63,6 +63,7 @@ table Piece | text: Str {
   include   | "include"
   paren     | ")"
   quote     | "\""
+  entity    | "&quot;"
   comma     | ","
   space     | " "
   newline   | "\n"

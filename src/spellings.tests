@@ -2,7 +2,7 @@
 // It's written from README.md and the web's standards, and calls none of the program's code.
 
 pub type Holder = markup | style | script | any_text
-pub type Reader = html | css | browser_import | node | include_line
+pub type Reader = html | css | css_in_html | browser_import | node | include_line
 
 // A reference has a line to itself. Its path can't have any character of `stops` in it.
 pub table Form   | holder: Holder | reader: Reader  | stops: Str | line: Str {
@@ -14,6 +14,8 @@ pub table Form   | holder: Holder | reader: Reader  | stops: Str | line: Str {
   xlink          | :markup        | :html           | `"`        | `<image xlink:href="PATH"/>`
   background     | :markup        | :html           | `"`        | `<!-- <td background="PATH"> -->`
   style_element  | :markup        | :css            | `"<`       | `<style>p { cursor: url("PATH") }</style>`
+  style_value    | :markup        | :css_in_html    | `"'`       | `<p style="cursor: url('PATH')">`
+  style_entities | :markup        | :css_in_html    | `"`        | `<p style="cursor: url(&quot;PATH&quot;)">`
   script_element | :markup        | :browser_import | `"<`       | `<script>import "PATH"</script>`
   at_import      | :style         | :css            | `"`        | `@import "PATH";`
   bare_url       | :style         | :css            | ` "'()`    | `p { background: url(PATH) }`
@@ -48,10 +50,11 @@ const entities: [(Str, Str)] = [("&", "&amp;"), ("ñ", "&ntilde;"), ("ú", "&#25
 const backslashes: [(Str, Str)] = [(" ", `\ `), ("(", `\(`), (")", `\)`)]
 
 // Returns each character that the reader has an escape for, and that escape.
-fn Reader.escapes(self) -> [(Str, Str)] {
+fn Reader.escapes(self) -> List<(Str, Str)> {
   match self {
     :html => entities
     :css => backslashes
+    :css_in_html => backslashes + entities.filter(((plain, _)) => plain != "'")
     :browser_import | :node | :include_line => []
   }
 }
