@@ -25,6 +25,8 @@ None.
 - A helper is held if its name follows a quote, a slash, `(` or `=` in any other text file, outside
   the references that we correct. That holds every helper of that name, and the one that names it.
   A full `https://` address counts, since it may be this site's.
+- In a .php page, a broken reference with a `$` or a `'` in it may be code, as `$base/logo.png` is.
+  It holds every helper that it names.
 - Whatever a link's last name matches is held, be it a file or a folder. A link that ends in `.` or
   `..` holds everything. Links, pipes and devices never move, and nothing outside FOLDER is read.
 - The references of a linked file, a page with `<base href>` or a UTF-16 file aren't corrected. They

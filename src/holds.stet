@@ -1,7 +1,7 @@
 // Finds the helpers that have to stay where they are, because moving them might break a path that
 // we can't correct.
 import ./mentions { Dictionary, Mention }
-import ./sites { File, Site }
+import ./sites { File, Reference, Site }
 
 pub type Hold =
   | named(by: Int, line: Int)  // a path that we can't correct may lead to it
@@ -79,11 +79,23 @@ fn mentions_in(site: Site, file: File, dictionary: Dictionary) -> List<Mention> 
   var found = file.loose.filter_map(path => Mention { line: path.line, name: try path.name })
   var rest = sites.narrowed_utf16(file.text) else copy file.text
   for reference in file.references {
-    for edit byte in rest[reference.span.start..reference.span.end] { byte = ' ' }
+    if not may_be_php_code(site, file, reference) {
+      for edit byte in rest[reference.span.start..reference.span.end] { byte = ' ' }
+    }
+
     if site.passes_link(reference.target) {
       found.push(Mention { line: reference.line, name: reference.target.name })
     }
   }
 
   found + dictionary.mentions_in(rest)
+}
+
+const php_signs = ascii_set("$'")
+
+// In `echo "<img src='$base/logo.png'>"`, what looks like a broken reference is a working one.
+fn may_be_php_code(site: Site, file: File, reference: Reference) -> Bool {
+  file.text[reference.span.start..reference.span.end].find_in(php_signs) is not none
+    and file.place.extension() == "php"
+    and site.is_broken(reference)
 }

@@ -85,3 +85,18 @@ test "an import in a part holds no index if it has an extension" {
   part = ("p/top.html", "<script>fetch('top.html'); import './a.js'</script>")
   expect holds_of([part, ("c/index.js", "")]) == [none, none]
 }
+
+test "a path that PHP puts together holds the helper that it ends with" {
+  code = each(
+    `echo "<img src='$base/c/x.png'>";`,
+    `echo '<img src="'.BASE.'/c/x.png">';`,
+    `echo '<img src=\'../c/x.png\'>';`,
+  )
+
+  expect holds_of([("a/p.php", "<?php {code}"), ("c/x.png", "")]) == [none, :named(0, 1)]
+}
+
+test "a PHP page's other paths hold nothing, though they're odd or broken" {
+  page = `<img src="../c/o'$.png"><img src="gone/x.png">`
+  expect holds_of([("a/p.php", page), ("c/o'$.png", ""), ("c/x.png", "")]) == [none, none, none]
+}
