@@ -53,7 +53,9 @@ pub fn meaning(written: [u8], style: Style, folder: [Text]) -> Meaning {
 
 // Returns the file's name, for a path whose folder isn't known.
 pub fn last_name(written: [u8], style: Style) -> Text {
-  name = Place.of_path(unescaped(written, style)).name
+  path = unescaped(written, style)
+  is_css = style is :stylesheet | :inline_style
+  name = Place.of_path(if is_css { without_other_css_escapes(path) } else { path }).name
   decoded_name(name, style) else name
 }
 
@@ -93,6 +95,24 @@ fn unescaped(written: [u8], style: Style) -> Text {
 fn without_css_escapes(path: Str) -> Text {
   path.replace("\\ ", " ").replace("\\(", "(").replace("\\)", ")")
 }
+
+// Minifiers write ñ as "\f1". That's up to six hex digits, which a space may end.
+fn without_other_css_escapes(path: Str) -> Text {
+  var plain = "", rest = path
+  while rest.cut('\\') is (before, some(escape)) {
+    digits = escape.bytes.first_items(6).skip(0, hex_digits)
+    plain.add(before)
+    rest = escape
+    if escape[..digits].parse_digits(16) is some(code) and Char.of(u32(code)) is some(char) {
+      plain.push_char(char)
+      rest = escape[digits..].trim_prefix(" ")
+    }
+  }
+
+  plain + rest
+}
+
+const hex_digits = ascii_set("0123456789abcdefABCDEF")
 
 fn is_elsewhere(path: Str, style: Style) -> Bool {
   if path.is_empty() or path.starts_with("//") { return true }

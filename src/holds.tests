@@ -100,3 +100,9 @@ test "a PHP page's other paths hold nothing, though they're odd or broken" {
   page = `<img src="../c/o'$.png"><img src="gone/x.png">`
   expect holds_of([("a/p.php", page), ("c/o'$.png", ""), ("c/x.png", "")]) == [none, none, none]
 }
+
+test "a style's path with escapes that we don't follow holds what it names" {
+  path = each(`a\f1o.png`, `a\0000F1 o.png`, `\61 ño\.png`)
+  files = [("a/s.css", "url('../c/{path}')"), ("c/año.png", "")]
+  expect holds_of(files.map(((name, text)) => (name, text[..]))) == [:unclear(1), :named(0, 1)]
+}
