@@ -33,7 +33,8 @@ None.
   hold the files that they name.
 - A helper is held if it has a path that leaves FOLDER, a template for a path, a computed import, or
   an import that names no file. `import "./menu"` also holds menu.js and menu/index.js.
-  In a part, it holds every menu.js and index.js.
+  In a part, a linked file or a page with a base, or through a link, it holds every menu.js and
+  index.js.
 - With `--page`, a helper is held if its name is pulled in, and a file of that name has relative
   paths and could be a page in some folder or once it's numbered. Nor is a numbered name then one
   that's pulled in, or that a file with relative paths has. Otherwise a second run could find other

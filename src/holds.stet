@@ -84,7 +84,9 @@ fn mentions_in(site: Site, file: File, dictionary: Dictionary) -> List<Mention> 
     }
 
     if site.passes_link(reference.target) {
-      found.push(Mention { line: reference.line, name: reference.target.name })
+      var names: List<Text> = [reference.target.name]
+      if reference.span.style.needs_dot { names += sites.guessed_names(reference.target.name) }
+      for name in names { found.push(Mention { line: reference.line, name }) }
     }
   }
 

@@ -106,3 +106,9 @@ test "a style's path with escapes that we don't follow holds what it names" {
   files = [("a/s.css", "url('../c/{path}')"), ("c/año.png", "")]
   expect holds_of(files.map(((name, text)) => (name, text[..]))) == [:unclear(1), :named(0, 1)]
 }
+
+test "an import that isn't corrected holds the scripts that a bundler would try" {
+  (script, link) =
+    each(("import '../d/b'", "-> ../c/a.js"), ("import '../a/way/d/b'", "-> ../../site"))
+  expect holds_of([("c/a.js", script), ("a/way", link), ("d/b.js", "")])[1] == :named(0, 1)
+}

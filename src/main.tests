@@ -1,4 +1,5 @@
 // These tests run the real main on a simulated machine.
+import file_details
 import sim
 import server/scenarios {
   power_loss, remove_file, CommandResult, check_concurrent, main_host, read_file, run_command,
@@ -106,8 +107,14 @@ test "files move with their references corrected, and a second run moves nothing
 fn expect_rules_kept(site: model.Sketch) {
   with_site([], () => {
     for path, text in site.written_out() { write_file("site/{path}", text) }
+    top = io.Folder.open_to_edit("site")
+    for link in site.links { file_details.make_symlink_below(top, link.path, link.text()) }
     outcome = run_command("move site")
     expect outcome.exit_code == 0
+    for link in site.links {
+      expect file_details.link_target_in(top, link.path) == link.text().bytes
+    }
+
     after = site_files()
     site.expect_rules_kept(after, outcome.stdout)
     expect run_command("move site").stdout

@@ -11,6 +11,7 @@ pub data Sample {
   mentioned: Text?,
   pull: Pull? = none,
   seen_from: Text? = none,  // the folder that its paths are written for, if it's a part
+  has_base: Bool = false,
 }
 
 // The target is a whole path.
@@ -50,7 +51,12 @@ const odd_words = Words {
 
 const endings: [Str] = ["", "", "?v=2", "#top", "?next=../b/&amp;n=1#a/b"]
 
-pub data Sketch { words: Words, files: List<Sample> }
+// A symbolic link. Its target is the whole path of a file or a folder.
+pub data Link { path: Text, target: Text }
+
+pub data Sketch { words: Words, files: List<Sample>, links: List<Link> = [] }
+
+pub fn Link.text(self) -> Text { "../".repeat(@path.count("/")) + @target }
 
 fn Sample.path(self) -> Text { @folder + @name }
 fn Use.reader(self) -> spellings.Reader { @spelling.form.reader }
@@ -125,7 +131,40 @@ pub fn varied_site(seed: u64) -> Sketch {
   }
 
   if rng.below(2) == 0 { site.add_pulls(seed) }
+  if rng.below(3) == 0 { site.add_link(edit rng) }
+  for edit file in site.files {
+    file.has_base = file.name.ends_with(".html") and rng.below(10) == 0
+  }
+
   site
+}
+
+// Adds a link to a file or to its folder, and has some references go through it.
+fn Sketch.add_link(edit self, edit rng: random.Rng) {
+  linked = pick(edit rng, @files)
+  target = if linked.folder != "" and rng.below(3) == 0 { linked.folder } else { linked.path() }
+  path = pick(edit rng, @files).folder + if target.ends_with("/") { "way" } else { linked.name }
+  if @files.any(file => file.path() == path) { return }
+
+  link = Link { path, target: target.trim_suffix("/") }
+  for edit file in @files {
+    for edit used in file.uses {
+      if used.target.starts_with(target) and rng.below(2) == 0 {
+        used.target = path + used.target[link.target.size..]
+      }
+    }
+  }
+
+  @links.push(link)
+}
+
+fn Sketch.is_linked(self, id: Int) -> Bool {
+  @links.any(link => @files[id].path().split('/').has(name_of(link.target)))
+}
+
+fn Sketch.past_links(self, path: Str) -> Text {
+  link = @links.first_where(link => "{path}/".starts_with("{link.path}/")) else return path
+  link.target + path[link.path.size..]
 }
 
 fn Sketch.is_page(self, id: Int) -> Bool { @files[id].name.ends_with(".html") }
@@ -142,8 +181,10 @@ fn Sketch.is_pulled_in(self, name: Str) -> Bool {
 
 fn Sketch.is_part(self, id: Int) -> Bool { @is_page(id) and @is_pulled_in(@files[id].name) }
 
-// Whether the path is read from the folder of whichever page shows its file.
+// Whether the path may be read from another folder than its file's, as a part's is read from that
+// of whichever page shows it.
 fn Sketch.is_borrowed(self, id: Int, used: Use) -> Bool {
+  if @files[id].has_base or @is_linked(id) { return true }
   used.way is not :rooted and used.reader() is not :include_line and @is_part(id)
 }
 
@@ -159,6 +200,7 @@ pub fn Sketch.written_out(self) -> Map<Text, Text> {
 
     if file.pull is some(pull) { text += pull.form.replace("PATH", "a/{pull.name}") + "\n" }
     if file.mentioned is some(name) { text += "load('{name}')\n" }
+    if file.has_base { text += "<base href='/a/'>\n" }
     files[file.path()] = text
   }
 
@@ -185,8 +227,9 @@ fn followed(folder: Str, path: Str) -> Text? {
   parts.join("/")
 }
 
-// Returns which of the paths a reader finds, when it looks for `target`.
-fn found_at(paths: [Text], target: Str, reader: spellings.Reader) -> Int? {
+// Returns which of the paths a reader finds, when it looks for `asked`.
+fn Sketch.found_at(self, paths: [Text], asked: Str, reader: spellings.Reader) -> Int? {
+  target = @past_links(asked)
   paths.find_where(path => path == target or (reader.is_import() and path == "{target}.js"))
 }
 
@@ -205,10 +248,12 @@ fn Facts.of(site: Sketch) -> Facts {
   var is_named = List.filled(count, false), has_hold = List.filled(count, false)
   for id, file in site.files {
     var names = List<Text>()
+    if site.is_linked(id) { is_named[id] = true }
     if file.mentioned is some(name) { names.push(name) }
     for used in file.uses {
-      found = found_at(paths, used.target, used.reader())
-      if site.is_borrowed(id, used) {
+      found = site.found_at(paths, used.target, used.reader())
+      if site.is_borrowed(id, used) or site.past_links(used.target) != used.target {
+        has_hold[id] = has_hold[id] or used.reader().is_import()
         names.push(name_of(used.target))
         if used.reader().is_import() { names.push("{name_of(used.target)}.js") }
       } else if found is some(target) and paths[target] == used.target {
@@ -270,7 +315,7 @@ fn Sketch.expect_same_files_reached(self, after: Map<Text, Text>, paths: [Text],
       old_path = used.spelling.path_in(old_line) else panic("the model can't read {old_line}")
       new_path = used.spelling.path_in(new_line) else panic("{old_line} became {new_line}")
 
-      // A page in any folder may show a part.
+      // A page in any folder may show a part, and a link or a base may be anywhere too.
       var readings = List<(Text, Text)>()
       if @is_borrowed(id, used) {
         expect new_line == old_line
@@ -284,8 +329,8 @@ fn Sketch.expect_same_files_reached(self, after: Map<Text, Text>, paths: [Text],
       for (old_folder, new_folder) in readings {
         was = followed(old_folder, old_path) else continue
         now = followed(new_folder, new_path) else panic("{new_line} leaves the site")
-        found = found_at(old_paths, was, used.reader())
-        expect found_at(paths, now, used.reader()) == found
+        found = @found_at(old_paths, was, used.reader())
+        expect @found_at(paths, now, used.reader()) == found
         if found is none { expect now == was }
       }
     }

@@ -134,7 +134,7 @@ pub fn paths_in(text: [u8], place: Place, is_linked: Bool = false, is_part: Bool
       :local(_) | :unclear => {
         name = addresses.last_name(written, span.style)
         paths.loose.push(LoosePath { line, name })
-        if is_part and span.style.needs_dot {
+        if (is_part or is_opaque) and span.style.needs_dot {
           for guess in guessed_names(name) { paths.loose.push(LoosePath { line, name: guess }) }
         }
       }
@@ -224,7 +224,7 @@ pub fn Site.guesses(self, reference: Reference) -> List<Place> {
 }
 
 // Returns the names that an import may mean, if only its last name is known.
-fn guessed_names(name: Str) -> List<Text> {
+pub fn guessed_names(name: Str) -> List<Text> {
   guesses_for(Place { folder: [], name })
     .filter(place => place.folder.is_empty() or not name.has('.'))
     .map(place => place.name)
