@@ -109,7 +109,8 @@ fn expect_rules_kept(site: model.Sketch) {
     for path, text in site.written_out() { write_file("site/{path}", text) }
     top = io.Folder.open_to_edit("site")
     for link in site.links { file_details.make_symlink_below(top, link.path, link.text()) }
-    outcome = run_command("move site")
+    command = "move site" + (site.pattern.map(pattern => " --page '{pattern.text()}'") else "")
+    outcome = run_command(command)
     expect outcome.exit_code == 0
     for link in site.links {
       expect file_details.link_target_in(top, link.path) == link.text().bytes
@@ -117,8 +118,7 @@ fn expect_rules_kept(site: model.Sketch) {
 
     after = site_files()
     site.expect_rules_kept(after, outcome.stdout)
-    expect run_command("move site").stdout
-      .ends_with("Moved 0 files, and corrected references in 0.\n")
+    expect run_command(command).stdout.ends_with("Moved 0 files, and corrected references in 0.\n")
     expect site_files() == after
   })
 }

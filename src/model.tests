@@ -54,7 +54,29 @@ const endings: [Str] = ["", "", "?v=2", "#top", "?next=../b/&amp;n=1#a/b"]
 // A symbolic link. Its target is the whole path of a file or a folder.
 pub data Link { path: Text, target: Text }
 
-pub data Sketch { words: Words, files: List<Sample>, links: List<Link> = [] }
+// What --page is given: the end of a name, or a folder's name.
+pub type Pattern = ending(Text) | folder(Text)
+
+pub data Sketch {
+  words: Words,
+  files: List<Sample>,
+  links: List<Link> = [],
+  pattern: Pattern? = none,
+}
+
+pub fn Pattern.text(self) -> Text {
+  match self {
+    :ending(ending) => "*{ending}"
+    :folder(name) => "{name}/"
+  }
+}
+
+fn Pattern.matches(self, path: Str) -> Bool {
+  match self {
+    :ending(ending) => path.ends_with(ending)
+    :folder(name) => "/{path}".contains("/{name}/")
+  }
+}
 
 pub fn Link.text(self) -> Text { "../".repeat(@path.count("/")) + @target }
 
@@ -111,7 +133,8 @@ pub fn Sketch.add_pulls(edit self, seed: u64) {
   }
 }
 
-// Makes a site that has scripts too, and references of every form. Half have odd names.
+// Makes a site that has scripts too, and references of every form. Some have odd names,
+// parts, a link or a pattern for --page.
 pub fn varied_site(seed: u64) -> Sketch {
   var rng = random.new(seed + 2_000_000)
   var site = made_up_site(seed, if rng.below(2) == 0 { odd_words } else { script_words })
@@ -136,7 +159,17 @@ pub fn varied_site(seed: u64) -> Sketch {
     file.has_base = file.name.ends_with(".html") and rng.below(10) == 0
   }
 
+  if rng.below(2) == 0 { site.add_pattern(edit rng) }
   site
+}
+
+fn Sketch.add_pattern(edit self, edit rng: random.Rng) {
+  file = pick(edit rng, @files)
+  @pattern = if file.folder != "" and rng.below(2) == 0 {
+    :folder(pick(edit rng, file.folder.trim_suffix("/").split('/').list()))
+  } else {
+    :ending(file.name[(file.name.find('-') else file.name.find('.') else 0)..])
+  }
 }
 
 // Adds a link to a file or to its folder, and has some references go through it.
@@ -167,7 +200,25 @@ fn Sketch.past_links(self, path: Str) -> Text {
   link.target + path[link.path.size..]
 }
 
-fn Sketch.is_page(self, id: Int) -> Bool { @files[id].name.ends_with(".html") }
+fn Sketch.is_page(self, id: Int) -> Bool {
+  @files[id].name.ends_with(".html") or @pattern?.matches(@files[id].path()) == true
+}
+
+// With --page, a file that's moved or numbered could begin or cease to be a part.
+fn Sketch.may_change_parts(self, name: Str) -> Bool {
+  pattern = @pattern else return false
+  could_be_page = pattern.text().bytes.any(byte => byte == '-' or byte.is_digit())
+    or @files.any(file => pattern.matches(file.folder + name))
+  for id, file in @files {
+    has_relative_paths = file.uses.any(used => used.is_relative() or @is_borrowed(id, used))
+    if file.name == name and has_relative_paths { return could_be_page and @is_pulled_in(name) }
+  }
+
+  false
+}
+
+// An include line is relative too, but always to its own file.
+fn Use.is_relative(self) -> Bool { @way is not :rooted and @reader() is not :include_line }
 
 fn Sketch.is_pulled_in(self, name: Str) -> Bool {
   is_markup = spellings.holder_named(name) is :markup
@@ -185,7 +236,7 @@ fn Sketch.is_part(self, id: Int) -> Bool { @is_page(id) and @is_pulled_in(@files
 // of whichever page shows it.
 fn Sketch.is_borrowed(self, id: Int, used: Use) -> Bool {
   if @files[id].has_base or @is_linked(id) { return true }
-  used.way is not :rooted and used.reader() is not :include_line and @is_part(id)
+  used.is_relative() and @is_part(id)
 }
 
 // Returns each file's path and text.
@@ -249,6 +300,7 @@ fn Facts.of(site: Sketch) -> Facts {
   for id, file in site.files {
     var names = List<Text>()
     if site.is_linked(id) { is_named[id] = true }
+    if site.may_change_parts(file.name) { has_hold[id] = true }
     if file.mentioned is some(name) { names.push(name) }
     for used in file.uses {
       found = site.found_at(paths, used.target, used.reader())
