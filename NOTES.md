@@ -43,7 +43,8 @@ None.
 - A helper that's held because something names it or links to it counts as used.
 - A reference in a comment counts, and is corrected.
 - A broken reference keeps its target, and no moved file takes that name. Nor does one take the name
-  of a file that leaves in the same run, or a name that ends a part's relative path.
+  of a file that leaves in the same run, or a name that ends a path that can't be corrected, such as
+  a part's relative path.
 - If a corrected path can't be written, as with a quote in an include line's folder, `move` fails
   before anything moves. So does a file that can't be read, and a `--page` that matches nothing.
 - Unused files and emptied folders are never removed. Hidden files aren't listed as unused. The
@@ -55,5 +56,6 @@ None.
 - A run stops if a file that it has to replace or remove is edited meanwhile, or is open for
   writing. If a file and its new copy then differ, the next run keeps both, lists them and exits
   with 1. On a disk that can't swap two files, an edit in the last instant can be lost.
-- If a part names a file that an unfinished run was moving, the next run gives that move up, keeps
-  the file and any new copy, lists them and exits with 1.
+- If a reference that can't be corrected, such as a part's, names a file that an unfinished run was
+  moving, the next run gives that move up, keeps the file and any new copy, lists them and exits
+  with 1.

@@ -248,6 +248,16 @@ test "a move that was cut short is given up if a part names its file" with scena
   })
 }
 
+test "a move that was cut short is given up if a page with a base names its file" with scenarios {
+  with_site(lima, () => {
+    cut_short()
+    write_file("site/new.html", "<base href=/common/><img src=logo.png>")
+    expect run_command("move site").exit_code == 1
+    expect run_command("move site").exit_code == 0
+    expect read_file("site/common/logo.png") == "\0the team's logo"
+  })
+}
+
 test "unused files and broken references are listed" with scenarios {
   files = [
     ("a/index.html", "<link href=\"used.css\"><a href=\"../\">\n<img src=\"gone.png\">"),

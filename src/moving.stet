@@ -88,8 +88,8 @@ fn put_in_place(top: io.Folder, site: Site, jobs: [Job]) {
 pub fn resume(top: io.Folder, site: Site) -> Moves {
   var moves = journal.decode(top.read(journal.name)), given_up = Map<Place, Place>()
 
-  // A part can't be corrected, so what it names has to stay, even if the earlier run didn't see it.
-  held_names = site.names_in_parts()
+  // What a part or another loose path names has to stay, even if the earlier run didn't see it.
+  held_names = site.loose_names()
   for from, to in moves {
     if site.ids.has(from) and held_names.has(from.name) { given_up[from] = to }
   }

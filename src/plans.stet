@@ -70,8 +70,8 @@ fn taken_places(site: Site) -> Set<Place> {
 }
 
 fn reserved_names(site: Site) -> Set<Text> {
-  // A part's path that reaches nothing might begin to reach a file of its name, in any folder.
-  var reserved = site.names_in_parts()
+  // A path that we don't follow might begin to reach a file of its name, in any folder.
+  var reserved = site.loose_names()
 
   // A file with one of these names would be held by the next run, along with all that it names.
   reserved.extend(site.links_by_target.keys())

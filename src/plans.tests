@@ -118,3 +118,16 @@ test "a second run moves nothing on tangled sites with --page" {
     each("a/", "b/", "x-2.css"),
   )
 }
+
+test "a moved file doesn't take a name that a page with a base, or a linked file, asks for" {
+  asker = each(("p.html", "<base href=/a/><img src=x-2.png>"), ("d/s.css", "url(x-2.png)"))
+  files = [
+    asker,
+    ("a/page.html", "<img src=/c/x.png>"),
+    ("a/s.css", "-> ../d/s.css"),
+    ("a/x.png", ""),
+    ("c/x.png", ""),
+  ]
+
+  expect moves_in(files) == ["c/x.png a/x-3.png"]
+}

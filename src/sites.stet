@@ -162,12 +162,10 @@ pub fn narrowed_utf16(text: [u8]) -> List<u8>? {
   }
 }
 
-// Returns the last names of the paths in parts that we don't follow.
-pub fn Site.names_in_parts(self) -> Set<Text> {
+// Returns the last names of the paths that we don't follow, such as a part's.
+pub fn Site.loose_names(self) -> Set<Text> {
   var names = Set<Text>()
-  for file in @files {
-    if file.is_part { names.extend(file.loose.filter_map(path => path.name)) }
-  }
+  for file in @files { names.extend(file.loose.filter_map(path => path.name)) }
 
   names
 }
