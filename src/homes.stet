@@ -1,4 +1,5 @@
 // Works out the folder that each helper belongs in, by following use from the pages.
+import ./groups { Group, Groups }
 import ./holds { Hold }
 import ./places
 import ./sites { Site }
@@ -13,9 +14,8 @@ pub data Home { folder: List<Text>, chains: List<Chain> }
 // A file is fixed if it's a page, or if it's used and it or a member of its group has a hold.
 pub type Standing = unused | fixed | placed(Home)
 
-// Each file has an item in `holds` and in `standings`. A group is two or more used files that
-// include each other.
-pub data Homes { holds: List<Hold?>, standings: List<Standing>, groups: List<List<Int>> }
+// Each file has an item in `holds` and in `standings`.
+pub data Homes { groups: Groups, holds: List<Hold?>, standings: List<Standing> }
 
 pub fn Homes.of(site: Site) -> Homes {
   // A page is never given a home to move to.
@@ -24,40 +24,34 @@ pub fn Homes.of(site: Site) -> Homes {
     if file.is_page { result.standings[id] is not :placed(_) }
   }
 
-  // A link back to a page doesn't make a group, since the page has its own place.
-  uses = site.uses().filter_edges((_, edge) => not site.files[edge.target].is_page)
-  users_of = uses.reversed()
+  groups = Groups.of(site)
   var homes = Homes {
+    groups,
     holds: holds.holds_in(site),
     standings: List.filled(site.files.size, Standing.unused),
-    groups: [],
   }
 
-  // Users come first in this order, so a group's own members are the only ones still unplaced.
-  for members in reverse uses.strongly_connected_components().to_lists() {
+  for group in groups.all {
     invariant homes.standings.size == site.files.size
     invariant every id, file in site.files {
       if file.is_page { homes.standings[id] is not :placed(_) }
     }
 
-    users = members
-      .flat_map(id => users_of.successors(id).map(user => Int(user)))
-      .filter(user => homes.standings[user] is not :unused)
-      .sorted()
-    standing = homes.standing_of(site, members, users)
-    for id in members { homes.standings[id] = standing }
-    if members.size > 1 and standing is not :unused { homes.groups.push(members.sorted()) }
+    standing = homes.standing_of(site, group)
+    for id in group.members { homes.standings[id] = standing }
   }
 
-  homes.groups.sort()
   homes
 }
 
-fn Homes.standing_of(self, site: Site, members: [Int], users: [Int]) -> Standing {
+fn Homes.standing_of(self, site: Site, group: Group) -> Standing {
   claim if result is :placed(home) {
-    every user in users { places.contains(home.folder, @final_folder(site, user)) }
+    every user in group.users {
+      @standings[user] is :unused or places.contains(home.folder, @final_folder(site, user))
+    }
   }
 
+  (members, users) = (group.members, group.users.filter(user => @standings[user] is not :unused))
   if members.any(id => site.files[id].is_page or @holds[id]?.is_use() == true) { return :fixed }
   if users.is_empty() { return :unused }
   if members.any(id => @holds[id] is not none) { return :fixed }

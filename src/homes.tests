@@ -32,7 +32,7 @@ test "files that include each other have one home" {
   ]
 
   expect homes_of(files) == ["fixed", "fixed", "/t", "/t"]
-  expect Homes.of(site_of(files)).groups == [[2, 3]]
+  expect Homes.of(site_of(files)).groups.all.last() == Group { members: [2, 3], users: [0, 1] }
 }
 
 test "an unused file isn't a user" {

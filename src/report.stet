@@ -42,7 +42,11 @@ fn Report.move_lines(self) -> List<Text> {
 }
 
 fn Report.group_lines(self) -> List<Text> {
-  @plan.homes.groups.map(members => members.map(id => @path_of(id)).join(", "))
+  homes = @plan.homes
+  homes.groups.all
+    .filter(group => group.members.size > 1 and homes.standings[group.members[0]] is not :unused)
+    .sorted_by(group => group.members[0])
+    .map(group => group.members.map(id => @path_of(id)).join(", "))
 }
 
 fn Report.shared_lines(self) -> List<Text> {

@@ -1,6 +1,5 @@
 // What's in the site, and which files refer to which.
 import glob
-import graph
 import ./addresses { Style }
 import ./places { Place }
 import ./pulls
@@ -30,17 +29,20 @@ pub data File {
 }
 
 // A file's id is its index in `files`.
-pub data Site {
-  files: List<File> = [],
-  ids: Map<Place, Size> = Map(),
-  paths: Set<Text> = Set(),
-  folders: Set<Text> = Set.of([""]),
+pub type Site {
+  pub readonly files: List<File> = [],
+  pub readonly ids: Map<Place, Size> = Map(),
+  pub readonly paths: Set<Text> = Set(),
+  pub readonly folders: Set<Text> = Set.of([""]),
   links: Set<Text> = Set(),
-  links_by_target: Map<Text, Text> = Map(),  // by the last name in the link's target
-  pulled_names: Set<Text> = Set(),
-  page_rules: List<glob.Gitignore> = [],
+  pub readonly links_by_target: Map<Text, Text> = Map(),  // by the last name in the link's target
+  pub readonly pulled_names: Set<Text> = Set(),
+  pub readonly page_rules: List<glob.Gitignore> = [],
   may_match_numbers: Bool = false,  // a rule may match logo-2.png and not logo.png
 }
+  // `ids` finds each file by its place, so no two have the same one.
+  claim every id, file in @files { @ids.get(file.place) == id }
+  claim every place, id in @ids { id < @files.size and @files[id].place == place }
 
 const number_matchers = ascii_set("-0123456789?[")
 
@@ -92,6 +94,8 @@ fn Site.add_pulls(edit self, place: Place, text: [u8]) {
 }
 
 fn Site.add_file(edit self, place: Place, take text: List<u8>) {
+  require not @ids.has(place)
+
   link = @link_to(place)
   is_page = @is_page_at(place)
   is_part = is_page and @pulled_names.has(place.name)
@@ -195,16 +199,6 @@ pub fn Site.names_that_make_parts(self) -> Set<Text> {
 fn Site.could_be_page(self, name: Str) -> Bool {
   @may_match_numbers
     or @folders.any(folder => @is_page_at(Place.of_path("{folder}/{name}".trim_prefix("/"))))
-}
-
-// Has an edge from each file to each file that it refers to.
-pub fn Site.uses(self) -> graph.Graph {
-  graph.Graph.of(
-    @files,
-    (edges, file) => for reference in file.references {
-      if @ids.get(reference.target) is some(id) { edges.add(id) }
-    },
-  )
 }
 
 pub fn Site.is_broken(self, reference: Reference) -> Bool {
