@@ -17,7 +17,70 @@ pub type Standing = unused | fixed | placed(Home)
 // Each file has an item in `holds` and in `standings`.
 pub data Homes { groups: Groups, holds: List<Hold?>, standings: List<Standing> }
 
+pub spec fn Homes.is_used(self, id: Int) -> Bool { @standings.get(id) is some(:fixed | :placed(_)) }
+
+// The folder that a file is in after the moves.
+pub spec fn Homes.folder_after(self, site: Site, id: Int) -> [Text] {
+  if @standings.get(id) is some(:placed(home)) { return home.folder }
+  if site.files.get(id) is some(file) { file.place.folder } else { [] }
+}
+
+pub spec fn Homes.contains_users(self, site: Site, group: Group, folder: [Text]) -> Bool {
+  every user in group.users {
+    if @is_used(user) { places.contains(folder, @folder_after(site, user)) }
+  }
+}
+
+// Use begins at a page, or at a helper that something names or links to.
+pub spec fn Homes.is_origin(self, site: Site, id: Int) -> Bool {
+  site.files.get(id)?.is_page == true or @holds.get(id) is some(some(:named(_, _) | :linked(_)))
+}
+
+pub spec fn Homes.is_held(self, site: Site, id: Int) -> Bool {
+  site.files.get(id)?.is_page == true or @holds.get(id) is some(some(_))
+}
+
+// The rule for a group: it's used if an origin is in it, or a used file refers to it. Unless it's
+// held, it then goes to the deepest folder that contains all such files, wherever they end up.
+pub spec fn Homes.is_right(self, site: Site, group: Group, standing: Standing) -> Bool {
+  is_used = (any id in group.members { @is_origin(site, id) })
+    or any user in group.users { @is_used(user) }
+  is_held = any id in group.members { @is_held(site, id) }
+  match standing {
+    :unused => not is_used
+    :fixed => is_used and is_held
+    :placed(home) => is_used and not is_held and @is_deepest(site, group, home.folder)
+  }
+}
+
+pub spec fn Homes.is_deepest(self, site: Site, group: Group, folder: [Text]) -> Bool {
+  @contains_users(site, group, folder) and every other: List<Text> {
+    if @contains_users(site, group, other) { other.size <= folder.size }
+  }
+}
+
+// Every file has the standing that the rule gives its group.
+pub spec fn Homes.follow_the_rule(self, site: Site) -> Bool {
+  @groups.has_each_file(site)
+    and @groups.has_each_user(site)
+    and @groups.has_users_first()
+    and @standings.size == site.files.size
+    and @are_right_before(site, @groups.all.size)
+}
+
+spec fn Homes.are_right_before(self, site: Site, count: Int) -> Bool {
+  every number, group in @groups.all {
+    every id in group.members {
+      if number < count {
+        @standings.get(id) is some(standing) and @is_right(site, group, standing)
+      }
+    }
+  }
+}
+
 pub fn Homes.of(site: Site) -> Homes {
+  claim result.follow_the_rule(site)
+
   // A page is never given a home to move to.
   claim result.standings.size == site.files.size
   claim every id, file in site.files {
@@ -31,25 +94,58 @@ pub fn Homes.of(site: Site) -> Homes {
     standings: List.filled(site.files.size, Standing.unused),
   }
 
-  for group in groups.all {
-    invariant homes.standings.size == site.files.size
+  for number, group in groups.all {
+    invariant homes.standings.size == site.files.size and homes.groups == groups
+    invariant homes.are_right_before(site, number)
     invariant every id, file in site.files {
       if file.is_page { homes.standings[id] is not :placed(_) }
     }
 
     standing = homes.standing_of(site, group)
-    for id in group.members { homes.standings[id] = standing }
+    spec before = homes
+    for at, id in group.members {
+      invariant homes.standings.size == site.files.size
+        and homes.groups == groups
+        and homes.holds == before.holds
+      invariant every other in 0..site.files.size {
+        homes.standings[other]
+          == if group.members[..at].has(other) { standing } else { before.standings[other] }
+      }
+
+      homes.standings[id] = standing
+    }
+
+    prove every earlier in 0..=number {
+      every id in groups.all[earlier].members {
+        homes.is_right(site, groups.all[earlier], homes.standings[id])
+      }
+    } by {
+      stays_right(before, homes, site, groups.all[earlier], homes.standings[id])
+    }
   }
 
   homes
 }
 
-fn Homes.standing_of(self, site: Site, group: Group) -> Standing {
-  claim if result is :placed(home) {
-    every user in group.users {
-      @standings[user] is :unused or places.contains(home.folder, @final_folder(site, user))
-    }
+// The harm that the rule has to prevent, said without groups: a helper that a used file refers to
+// is never unused, and if it's given a home, that file ends up inside it.
+pub proof fn users_keep_their_helpers(homes: Homes, site: Site, user: Size, id: Size) {
+  require homes.follow_the_rule(site) and homes.is_used(user) and groups.refers_to(site, user, id)
+  claim homes.is_used(id)
+  claim if homes.standings[id] is :placed(home) {
+    places.contains(home.folder, homes.folder_after(site, user))
   }
+}
+
+// A group's rule reads no standings but those of its users.
+proof fn stays_right(before: Homes, after: Homes, site: Site, group: Group, standing: Standing) {
+  require before.holds == after.holds
+  require every user in group.users { before.standings.get(user) == after.standings.get(user) }
+  claim if before.is_right(site, group, standing) { after.is_right(site, group, standing) }
+}
+
+fn Homes.standing_of(self, site: Site, group: Group) -> Standing {
+  claim @is_right(site, group, result)
 
   (members, users) = (group.members, group.users.filter(user => @standings[user] is not :unused))
   if members.any(id => site.files[id].is_page or @holds[id]?.is_use() == true) { return :fixed }
