@@ -13,7 +13,17 @@ spec fn is_helper(site: Site, place: Place) -> Bool {
   any file in site.files { file.place == place and not file.is_page }
 }
 
+// A file moves just if it has a home that it isn't in yet, and then it goes there.
+pub spec fn Plan.brings_files_home(self, site: Site) -> Bool {
+  @homes.follow_the_rule(site) and every id, file in site.files {
+    place_after(@moves, file.place).folder == @homes.folder_after(site, id)
+      and @moves.has(file.place) == (@homes.folder_after(site, id) != file.place.folder)
+  }
+}
+
 pub fn Plan.of(site: Site) -> Plan {
+  claim result.brings_files_home(site)
+
   // Only helpers move.
   claim every from, _ in result.moves { is_helper(site, from) }
 
@@ -23,10 +33,38 @@ pub fn Plan.of(site: Site) -> Plan {
     every other, other_to in result.moves { from == other or to != other_to }
   }
 
+  // No two files end up in one place.
+  claim every id, file in site.files {
+    every other_id, other in site.files {
+      id == other_id
+        or place_after(result.moves, file.place) != place_after(result.moves, other.place)
+    }
+  }
+
+  // A reference that follows its target reaches the same file as before, or none if it was broken.
+  claim every user in site.files {
+    every reference in user.references {
+      every file in site.files {
+        (place_after(result.moves, reference.target) == place_after(result.moves, file.place))
+          == (reference.target == file.place)
+      }
+    }
+  }
+
   found = Homes.of(site)
   var leaving = List<Place>(), wanted = List<Place>()
   for id, file in site.files {
     invariant leaving.size == wanted.size and every place in leaving { is_helper(site, place) }
+    invariant every at, place in leaving {
+      site.ids.get(place) is some(mover)
+        and wanted[at].folder == found.folder_after(site, mover)
+        and wanted[at].folder != place.folder
+    }
+
+    invariant every done in 0..id {
+      found.folder_after(site, done) == site.files[done].place.folder
+        or leaving.has(site.files[done].place)
+    }
 
     if found.standings[id] is :placed(home) and home.folder != file.place.folder {
       leaving.push(file.place)
@@ -37,9 +75,11 @@ pub fn Plan.of(site: Site) -> Plan {
   arriving = names.free_places(wanted, taken_places(site), reserved_names(site))
   var moves = Map<Place, Place>()
   for at, place in arriving {
-    invariant every _, to in moves {
-      any earlier in 0..at { arriving[earlier] == to }
+    invariant every from, to in moves {
+      any earlier in 0..at { leaving[earlier] == from and arriving[earlier] == to }
     }
+
+    invariant every earlier in 0..at { moves.has(leaving[earlier]) }
 
     invariant every from, to in moves {
       every other, other_to in moves { from == other or to != other_to }
@@ -57,6 +97,9 @@ pub fn place_after(moves: Moves, place: Place) -> Place { moves.get(place) else 
 // of a broken reference is taken too, or that reference would begin to reach the wrong file.
 fn taken_places(site: Site) -> Set<Place> {
   claim every path in site.paths { result.has(Place.of_path(path)) }
+  claim every file in site.files {
+    result.has(file.place) and every reference in file.references { result.has(reference.target) }
+  }
 
   var taken = Set.of(site.paths.map(path => Place.of_path(path)))
   for file in site.files {

@@ -43,6 +43,9 @@ pub type Site {
   // `ids` finds each file by its place, so no two have the same one.
   claim every id, file in @files { @ids.get(file.place) == id }
   claim every place, id in @ids { id < @files.size and @files[id].place == place }
+  claim every file in @files {
+    any path in @paths { Place.of_path(path) == file.place }
+  }
 
 const number_matchers = ascii_set("-0123456789?[")
 
@@ -62,8 +65,8 @@ pub fn Site.of(take entries: List<Entry>, page_patterns: [Text] = []) -> Site {
 
   for entry in take entries {
     match take entry.content {
-      :text(text) => site.add_file(Place.of_path(entry.path), text)
-      :binary => site.add_file(Place.of_path(entry.path), [])
+      :text(text) => site.add_file(entry.path, text)
+      :binary => site.add_file(entry.path, [])
       :folder | :link(_) | :other => {}
     }
   }
@@ -93,9 +96,10 @@ fn Site.add_pulls(edit self, place: Place, text: [u8]) {
   @pulled_names.extend(pulls.names_in(source, scanner.language_of(place)))
 }
 
-fn Site.add_file(edit self, place: Place, take text: List<u8>) {
-  require not @ids.has(place)
+fn Site.add_file(edit self, path: Str, take text: List<u8>) {
+  require @paths.has(path) and not @ids.has(Place.of_path(path))
 
+  place = Place.of_path(path)
   link = @link_to(place)
   is_page = @is_page_at(place)
   is_part = is_page and @pulled_names.has(place.name)
