@@ -2,7 +2,7 @@
 import ./addresses
 import ./places { Place }
 import ./plans { Moves }
-import ./sites { File }
+import ./sites { File, Reference }
 
 pub data Unspellable { path: Text }
 
@@ -10,31 +10,110 @@ pub Unspellable is Shown {
   fn text(self) -> LogLine { "{@path} would need a path that can't be written in it" }
 }
 
+// The file's text as far as the end of its first few references, with `paths` in their places.
+pub spec fn with_first_paths(file: File, paths: [List<u8>]) -> [u8] {
+  if paths.size == 0 or paths.size > file.references.size { return [] }
+  at = paths.size - 1
+  with_first_paths(file, paths[..at])
+    + file.text[sites.end_of_first(file.references, at)..file.references[at].span.start]
+    + paths[at]
+}
+
+// The file's text with `paths` in place of its references' paths, and every other byte as it was.
+pub spec fn with_paths(file: File, paths: [List<u8>]) -> [u8] {
+  with_first_paths(file, paths)
+    + file.text[sites.end_of_first(file.references, file.references.size)..]
+}
+
+// From the file's new folder, each path leads to where its reference's target has gone.
+pub spec fn follow_targets(file: File, paths: [List<u8>], moves: Moves) -> Bool {
+  paths.size == file.references.size and every at, reference in file.references {
+    leads_to_target(file, reference, paths[at], moves)
+  }
+}
+
 // Returns the text that the file should have after the moves, or none if it needs no change.
 pub fn corrected(file: File, moves: Moves) -> List<u8>? {
+  // Whether or not the text changes, it's the old one but for the paths, and those are all right.
+  claim if succeeds {
+    any paths: List<List<u8>> {
+      follow_targets(file, paths, moves) and (result else file.text) == with_paths(file, paths)
+    }
+  }
+
+  // A file whose paths are all still right is left alone.
+  claim if every reference in file.references {
+    leads_to_target(file, reference, file.path_of(reference), moves)
+  } {
+    succeeds and result is none
+  }
+
+  // The next run will find the same references in it.
   claim if succeeds and result is some(text) { reaches_same_files(file, text, moves) }
 
-  text = try respelled(file, moves)
+  paths = file.references.map(reference => new_path(file, reference, moves))
+  text = spliced(file, paths)
+  proof old_paths_give_old_text(file, paths)
+  if text == file.text { return none }
   if not reaches_same_files(file, text, moves) { fail Unspellable { path: file.place.path() } }
   text
 }
 
-fn respelled(file: File, moves: Moves) -> List<u8>? {
-  folder = plans.place_after(moves, file.place).folder
-  var text = List<u8>(), done = 0
-  for reference in file.references {
-    span = reference.span
-    written = file.text[span.start..span.end]
-    target = plans.place_after(moves, reference.target)
-    if addresses.meaning(written, span.style, folder) == :local(target) { continue }
-    text.extend(file.text[done..span.start])
-    text.extend(addresses.respelled(written, span.style, folder, target))
-    done = span.end
+fn new_path(file: File, reference: Reference, moves: Moves) -> List<u8> {
+  require reference.span.start <= reference.span.end <= file.text.size
+  claim if succeeds { leads_to_target(file, reference, result, moves) }
+  claim if leads_to_target(file, reference, file.path_of(reference), moves) {
+    succeeds and result == file.path_of(reference)
   }
 
-  if done == 0 { return none }
+  written = file.path_of(reference)
+  if leads_to_target(file, reference, written, moves) { return written }
+
+  folder = plans.place_after(moves, file.place).folder
+  path = addresses.respelled(
+    written,
+    reference.span.style,
+    folder,
+    plans.place_after(moves, reference.target),
+  )
+  if not leads_to_target(file, reference, path, moves) {
+    fail Unspellable { path: file.place.path() }
+  }
+
+  path
+}
+
+fn leads_to_target(file: File, reference: Reference, path: [u8], moves: Moves) -> Bool {
+  folder = plans.place_after(moves, file.place).folder
+  addresses.meaning(path, reference.span.style, folder)
+    == :local(plans.place_after(moves, reference.target))
+}
+
+fn spliced(file: File, paths: [List<u8>]) -> List<u8> {
+  require paths.size == file.references.size
+  claim result == with_paths(file, paths)
+
+  var text = List<u8>(), done = 0
+  for at, reference in file.references {
+    invariant text == with_first_paths(file, paths[..at])
+      and done == sites.end_of_first(file.references, at)
+
+    text.extend(file.text[done..reference.span.start])
+    text.extend(paths[at])
+    done = reference.span.end
+  }
+
   text.extend(file.text[done..])
   text
+}
+
+proof fn old_paths_give_old_text(file: File, paths: [List<u8>]) {
+  require paths.size <= file.references.size
+  claim if every at, path in paths { path == file.path_of(file.references[at]) } {
+    with_first_paths(file, paths) == file.text[..sites.end_of_first(file.references, paths.size)]
+  }
+
+  if paths.size > 0 { old_paths_give_old_text(file, paths[..paths.size - 1]) }
 }
 
 // Reads the new text afresh, as the next run would.

@@ -97,7 +97,7 @@ const php_signs = ascii_set("$'")
 
 // In `echo "<img src='$base/logo.png'>"`, what looks like a broken reference is a working one.
 fn may_be_php_code(site: Site, file: File, reference: Reference) -> Bool {
-  file.text[reference.span.start..reference.span.end].find_in(php_signs) is not none
+  file.path_of(reference).find_in(php_signs) is not none
     and file.place.extension() == "php"
     and site.is_broken(reference)
 }

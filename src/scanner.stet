@@ -24,6 +24,8 @@ pub data Scan {
 }
 
 pub fn scan(text: [u8], language: Language) -> Scan {
+  claim every at in 1..result.spans.size { result.spans[at - 1].end <= result.spans[at].start }
+
   var scanner = Scanner { text }
   scanner.scan_include_lines()
   match language {

@@ -18,14 +18,40 @@ pub data Paths { references: List<Reference> = [], loose: List<LoosePath> = [] }
 
 // A regular file. Its text is empty if it's binary. `link` is a link that may lead to it. A part is
 // a page that's pulled into others, such as a shared header.
-pub data File {
-  place: Place,
-  text: List<u8>,
-  references: List<Reference>,
-  loose: List<LoosePath>,
-  is_page: Bool,
-  is_part: Bool,
-  link: Text?,
+pub type File {
+  pub readonly place: Place,
+  pub readonly text: List<u8>,
+  pub readonly references: List<Reference>,
+  pub readonly loose: List<LoosePath>,
+  pub readonly is_page: Bool,
+  pub readonly is_part: Bool,
+  pub readonly link: Text?,
+}
+  claim are_in_order(@references, @text.size)
+  claim every reference in @references { is_read_rightly(reference, @text, @place) }
+
+// The reference's target is what its path means, from the file's own folder.
+spec fn is_read_rightly(reference: Reference, text: [u8], place: Place) -> Bool {
+  span = reference.span
+  span.start <= span.end <= text.size
+    and addresses.meaning(text[span.start..span.end], span.style, place.folder)
+      == :local(reference.target)
+}
+
+pub fn File.path_of(self, reference: Reference) -> [u8] {
+  @text[reference.span.start..reference.span.end]
+}
+
+// Where the first `count` references end.
+pub spec fn end_of_first(references: [Reference], count: Int) -> Int {
+  if references.get(count - 1) is some(last) { last.span.end } else { 0 }
+}
+
+// Each is inside the text, and after the one before.
+pub spec fn are_in_order(references: [Reference], text_size: Int) -> Bool {
+  every at, reference in references {
+    end_of_first(references, at) <= reference.span.start <= reference.span.end <= text_size
+  }
 }
 
 // A file's id is its index in `files`.
@@ -125,13 +151,20 @@ fn has_page_name(place: Place) -> Bool {
 // A reference leads to a place in the site, whether or not anything is there. A file that's also
 // reached by a link has none, as its paths mean something else when it's reached that way.
 pub fn paths_in(text: [u8], place: Place, is_linked: Bool = false, is_part: Bool = false) -> Paths {
+  claim are_in_order(result.references, text.size)
+  claim every reference in result.references { is_read_rightly(reference, text, place) }
+
   narrowed = narrowed_utf16(text)
   source = if narrowed is some(bytes) { bytes[..] } else { text }
   scan = scanner.scan(source, scanner.language_of(place))
   is_opaque = is_linked or scan.has_base or narrowed is not none
 
   var paths = Paths {}, line = 1, counted = 0
-  for span in scan.spans {
+  for at, span in scan.spans {
+    invariant are_in_order(paths.references, text.size)
+    invariant end_of_first(paths.references, paths.references.size)
+      <= if at == 0 { 0 } else { scan.spans[at - 1].end }
+
     line += source[counted..span.start].count(byte => byte == '\n')
     counted = span.start
     written = source[span.start..span.end]
@@ -181,7 +214,7 @@ pub fn Site.loose_names(self) -> Set<Text> {
 // Whether it matters to a file that it is or becomes a part.
 pub fn File.has_relative_paths(self) -> Bool {
   not @loose.is_empty() or @references.any(reference => {
-    is_read_from_page(@text[reference.span.start..reference.span.end], reference.span.style)
+    is_read_from_page(@path_of(reference), reference.span.style)
   })
 }
 
