@@ -17,32 +17,101 @@ pub fn Hold.is_use(self) -> Bool {
   }
 }
 
-// Returns a hold or none for each file. A page needs none.
-pub fn holds_in(site: Site) -> List<Hold?> {
-  var helpers = Map<Text, List<Int>>()
-  for id, file in site.files {
-    if not file.is_page { helpers.get_or_insert(file.place.name, []).push(id) }
+// A helper that has a loose path is held.
+pub spec fn hold_namers(holds: [Hold?], site: Site) -> Bool {
+  holds.size == site.files.size and every id, file in site.files {
+    file.is_page or file.loose.is_empty() or holds[id] is not none
+  }
+}
+
+// A helper that another file's loose path names has a hold that counts as use.
+pub spec fn hold_named(holds: [Hold?], site: Site) -> Bool {
+  holds.size == site.files.size and every id in 0..holds.size {
+    if is_named(site, id, site.files.size) { holds[id] is some(:named(_, _) | :linked(_)) }
+  }
+}
+
+// Whether it's a helper that one of the first `count` files names, other than itself.
+pub spec fn is_named(site: Site, id: Int, count: Int) -> Bool {
+  site.files.get(id) is some(file) and not file.is_page and any by, namer in site.files {
+    by < count and by != id and namer.loosely_names(file.place.name)
+  }
+}
+
+// Up to two files that give one name, each with its line. With two different namers, each file of
+// that name has one that isn't itself.
+type Namers { known: List<(Int, Int)> = [] }
+  claim @known.size < 2 or @known[0].0 != @known[1].0
+
+fn Namers.other_than(self, id: Int) -> (Int, Int)? {
+  claim (result is not none) == @has_other_than(id)
+
+  @known.first_where(((by, _)) => by != id)
+}
+
+spec fn Namers.has_other_than(self, id: Int) -> Bool {
+  any namer in @known { namer.0 != id }
+}
+
+fn Namers.add(edit self, by: Int, line: Int) {
+  claim every id: Int {
+    if id != by or (old self).has_other_than(id) { @has_other_than(id) }
   }
 
+  if @known.size < 2 and not @known.any(((other, _)) => other == by) { @known.push((by, line)) }
+}
+
+spec fn has_namer(namers: Map<Text, Namers>, site: Site, id: Int) -> Bool {
+  site.files.get(id) is some(file)
+    and namers.get(file.place.name) is some(known)
+    and known.has_other_than(id)
+}
+
+// Returns a hold or none for each file. A page needs none.
+pub fn holds_in(site: Site) -> List<Hold?> {
+  claim hold_namers(result, site) and hold_named(result, site)
+
+  helpers = helpers_by_name(site)
   dictionary = Dictionary.of(helpers.keys())
-  var holds = site.files.map(file => own_hold(site, file)), namers = Map<Text, List<(Int, Int)>>()
+  var holds = site.files.map(file => own_hold(site, file)), namers = Map<Text, Namers>()
   for id, file in site.files {
-    for mention in mentions_in(site, file, dictionary) {
+    invariant hold_namers(holds, site)
+    invariant every named in 0..site.files.size {
+      if is_named(site, named, id) { has_namer(namers, site, named) }
+    }
+
+    found = mentions_in(site, file, dictionary)
+    for at, mention in found {
+      invariant hold_namers(holds, site)
+      invariant every named in 0..site.files.size {
+        if is_named(site, named, id) { has_namer(namers, site, named) }
+      }
+
+      invariant every named, helper in site.files {
+        every done in found[..at] {
+          if named != id and not helper.is_page and done.name == helper.place.name {
+            has_namer(namers, site, named)
+          }
+        }
+      }
+
       // A file often gives its own name in a heading.
       if not (helpers.get(mention.name) is some(named) and named != [id]) { continue }
       if not file.is_page and holds[id] is none { holds[id] = :unclear(mention.line) }
-
-      // With two different namers, each file of this name has one that isn't itself.
-      edit known = namers.get_or_insert(mention.name, [])
-      if known.size < 2 and not known.any(((by, _)) => by == id) { known.push((id, mention.line)) }
+      namers.get_or_insert(mention.name, Namers {}).add(id, mention.line)
     }
   }
 
   // We can't tell what such a path is relative to, so it holds every helper of that name.
   for id, file in site.files {
+    invariant hold_namers(holds, site)
+    invariant every done in 0..id {
+      if is_named(site, done, site.files.size) { holds[done] is some(:named(_, _) | :linked(_)) }
+    }
+
     known = namers.get(file.place.name) else continue
     if holds[id] is some(:linked(_)) { continue }
-    if not file.is_page and known.first_where(((by, _)) => by != id) is some((by, line)) {
+    if not file.is_page and known.other_than(id) is some((by, line)) {
       holds[id] = :named(by, line)
     }
   }
@@ -65,6 +134,19 @@ pub fn holds_in(site: Site) -> List<Hold?> {
   holds
 }
 
+fn helpers_by_name(site: Site) -> Map<Text, List<Int>> {
+  claim every id, file in site.files {
+    file.is_page or (result.get(file.place.name) is some(ids) and ids.has(id))
+  }
+
+  var helpers = Map<Text, List<Int>>()
+  for id, file in site.files {
+    if not file.is_page { helpers.get_or_insert(file.place.name, []).push(id) }
+  }
+
+  helpers
+}
+
 fn own_hold(site: Site, file: File) -> Hold? {
   if file.is_page { return none }
   if file.link is some(link) { return :linked(link) }
@@ -76,6 +158,12 @@ fn own_hold(site: Site, file: File) -> Hold? {
 }
 
 fn mentions_in(site: Site, file: File, dictionary: Dictionary) -> List<Mention> {
+  claim every path in file.loose {
+    if path.name is some(name) {
+      any mention in result { mention.name == name }
+    }
+  }
+
   var found = file.loose.filter_map(path => Mention { line: path.line, name: try path.name })
   var rest = sites.narrowed_utf16(file.text) else copy file.text
   for reference in file.references {

@@ -80,6 +80,7 @@ spec fn Homes.are_right_before(self, site: Site, count: Int) -> Bool {
 
 pub fn Homes.of(site: Site) -> Homes {
   claim result.follow_the_rule(site)
+  claim holds.hold_namers(result.holds, site) and holds.hold_named(result.holds, site)
 
   // A page is never given a home to move to.
   claim result.standings.size == site.files.size

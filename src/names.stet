@@ -10,6 +10,9 @@ pub fn free_places(wanted: [Place], taken: Set<Place>, reserved: Set<Text>) -> L
   claim result.size == wanted.size
   claim every i in 0..result.size { result[i].folder == wanted[i].folder }
 
+  // A file keeps its name if that's free, and is never given a reserved one.
+  claim every i in 0..result.size { is_fairly_named(result, i, wanted, taken, reserved) }
+
   // Nothing is overwritten, neither what's there nor another moved file.
   claim every place in result { not taken.has(place) }
   claim every i in 0..result.size {
@@ -17,11 +20,19 @@ pub fn free_places(wanted: [Place], taken: Set<Place>, reserved: Set<Text>) -> L
   }
 
   var chosen = List<Place>(), given = Set<Place>(), last_numbers = Map<Place, Int>()
-  for place in wanted {
+  for at, place in wanted {
+    invariant chosen.size == at and every other: Place { given.has(other) == chosen.has(other) }
+    invariant every i in 0..at { is_fairly_named(chosen, i, wanted, taken, reserved) }
+    invariant every i in 0..at {
+      every j in 0..i { chosen[i] != chosen[j] }
+    }
+
     var candidate = copy place
     while taken.has(candidate)
         or given.has(candidate)
         or (candidate != place and reserved.has(candidate.name)) {
+      invariant candidate == place or taken.has(place) or given.has(place)
+
       number = (last_numbers.get(place) else 1) + 1
       last_numbers[place] = number
       candidate.name = numbered(place.name, number)
@@ -32,6 +43,20 @@ pub fn free_places(wanted: [Place], taken: Set<Place>, reserved: Set<Text>) -> L
   }
 
   chosen
+}
+
+spec fn is_fairly_named(
+  chosen: [Place],
+  i: Int,
+  wanted: [Place],
+  taken: Set<Place>,
+  reserved: Set<Text>,
+) -> Bool {
+  chosen.get(i) is some(place)
+    and wanted.get(i) is some(wish)
+    and (place == wish
+      or (not reserved.has(place.name)
+        and (taken.has(wish) or any j in 0..i { chosen[j] == wish })))
 }
 
 // The extension is kept, since it decides how the file is served and how we read it.

@@ -1,4 +1,5 @@
 // Decides which files move, and where to.
+import ./holds
 import ./homes { Homes }
 import ./names
 import ./places { Place }
@@ -21,8 +22,23 @@ pub spec fn Plan.brings_files_home(self, site: Site) -> Bool {
   }
 }
 
+// A loose path can't be corrected. So its file stays, no file of its last name leaves or arrives
+// anywhere, and each other helper of that name counts as used.
+pub spec fn Plan.spares_loose_paths(self, site: Site) -> Bool {
+  (every file in site.files { file.loose.is_empty() or not @moves.has(file.place) })
+    and (every file in site.files {
+      every from, to in @moves {
+        not file.loosely_names(from.name) and not file.loosely_names(to.name)
+      }
+    })
+    and every id in 0..site.files.size {
+      if holds.is_named(site, id, site.files.size) { @homes.is_used(id) }
+    }
+}
+
 pub fn Plan.of(site: Site) -> Plan {
   claim result.brings_files_home(site)
+  claim result.spares_loose_paths(site)
 
   // Only helpers move.
   claim every from, _ in result.moves { is_helper(site, from) }
@@ -55,6 +71,7 @@ pub fn Plan.of(site: Site) -> Plan {
   var leaving = List<Place>(), wanted = List<Place>()
   for id, file in site.files {
     invariant leaving.size == wanted.size and every place in leaving { is_helper(site, place) }
+    invariant every at, place in leaving { wanted[at].name == place.name }
     invariant every at, place in leaving {
       site.ids.get(place) is some(mover)
         and wanted[at].folder == found.folder_after(site, mover)
@@ -72,7 +89,23 @@ pub fn Plan.of(site: Site) -> Plan {
     }
   }
 
+  prove every place in leaving {
+    every file in site.files { not file.loosely_names(place.name) }
+  } by {
+    if site.ids.get(place) is some(mover) {
+      prove found.standings[mover] is :placed(_)
+      prove found.holds[mover] is none
+      prove not holds.is_named(site, mover, site.files.size)
+    }
+  }
+
   arriving = names.free_places(wanted, taken_places(site), reserved_names(site))
+  prove every at, place in arriving {
+    every file in site.files { not file.loosely_names(place.name) }
+  } by {
+    prove place.name == leaving[at].name or not site.loose_names().has(place.name)
+  }
+
   var moves = Map<Place, Place>()
   for at, place in arriving {
     invariant every from, to in moves {
@@ -113,6 +146,8 @@ fn taken_places(site: Site) -> Set<Place> {
 }
 
 fn reserved_names(site: Site) -> Set<Text> {
+  claim every name in site.loose_names() { result.has(name) }
+
   // A path that we don't follow might begin to reach a file of its name, in any folder.
   var reserved = site.loose_names()
 

@@ -38,6 +38,10 @@ spec fn is_read_rightly(reference: Reference, text: [u8], place: Place) -> Bool 
       == :local(reference.target)
 }
 
+pub spec fn File.loosely_names(self, name: Text) -> Bool {
+  any path in @loose { path.name == name }
+}
+
 pub fn File.path_of(self, reference: Reference) -> [u8] {
   @text[reference.span.start..reference.span.end]
 }
@@ -205,6 +209,10 @@ pub fn narrowed_utf16(text: [u8]) -> List<u8>? {
 
 // Returns the last names of the paths that we don't follow, such as a part's.
 pub fn Site.loose_names(self) -> Set<Text> {
+  claim every name: Text {
+    if any file in @files { file.loosely_names(name) } { result.has(name) }
+  }
+
   var names = Set<Text>()
   for file in @files { names.extend(file.loose.filter_map(path => path.name)) }
 
