@@ -35,12 +35,23 @@ pub fn path_size(written: [u8], style: Style) -> Size {
 
 // Returns what a path means in a file that's in `folder`.
 pub fn meaning(written: [u8], style: Style, folder: [Text]) -> Meaning {
+  // Only the folder that it leads to depends on where it's read from.
+  claim (result is :elsewhere) == leads_elsewhere(written, style)
+  claim if result is :local(place) { place.name == "" or place.name == last_name(written, style) }
+
   path = unescaped(written, style)
   if is_elsewhere(path, style) { return :elsewhere }
   if path.find_in(unclear_chars) is not none { return :unclear }
 
   var route = Route { ups: 0, down: [] }, name = ""
+  spec parts = path.parts('/')
   for part in path.split('/') {
+    invariant _rest.remaining().size <= parts.size
+      and _rest.remaining() == parts[parts.size - _rest.remaining().size..]
+    invariant name == ""
+      or (_rest.remaining().size < parts.size
+        and decoded_name(parts[parts.size - _rest.remaining().size - 1], style) == name)
+
     if not name.is_empty() { route.down.push(name) }
     name = decoded_name(part, style) else return :unclear
     if name == ".." and route.down.pop() is none { route.ups += 1 }
@@ -98,6 +109,8 @@ fn without_css_escapes(path: Str) -> Text {
 
 // Minifiers write ñ as "\f1". That's up to six hex digits, which a space may end.
 fn without_other_css_escapes(path: Str) -> Text {
+  claim path.has('\\') or result == path
+
   var plain = "", rest = path
   while rest.cut('\\') is (before, some(escape)) {
     digits = escape.bytes.first_items(6).skip(0, hex_digits)
@@ -113,6 +126,10 @@ fn without_other_css_escapes(path: Str) -> Text {
 }
 
 const hex_digits = ascii_set("0123456789abcdefABCDEF")
+
+pub fn leads_elsewhere(written: [u8], style: Style) -> Bool {
+  is_elsewhere(unescaped(written, style), style)
+}
 
 fn is_elsewhere(path: Str, style: Style) -> Bool {
   if path.is_empty() or path.starts_with("//") { return true }

@@ -30,6 +30,40 @@ pub type File {
   claim are_in_order(@references, @text.size)
   claim every reference in @references { is_read_rightly(reference, @text, @place) }
 
+  // A part's relative paths are all loose, so none is ever corrected.
+  claim if @is_part { are_a_parts_paths(@references, @loose, @text, @place) }
+
+spec fn are_a_parts_paths(
+  references: [Reference],
+  loose: [LoosePath],
+  text: [u8],
+  place: Place,
+) -> Bool {
+  references.all(reference => is_read_from_file(reference.span, text))
+    and every span in spans_in(text, place) { is_noted(span, source_of(text), loose) }
+}
+
+spec fn is_read_from_file(span: Span, text: [u8]) -> Bool {
+  text.slice(span.start, span.end) is some(written) and not is_read_from_page(written, span.style)
+}
+
+// If the path is read from the page that shows it, and may lead into the site, it's a loose one.
+pub spec fn is_noted(span: Span, source: [u8], loose: [LoosePath]) -> Bool {
+  opaque
+  if source.slice(span.start, span.end) is some(written)
+      and is_read_from_page(written, span.style)
+      and not addresses.leads_elsewhere(written, span.style) {
+    any path in loose { path.name == addresses.last_name(written, span.style) }
+  }
+}
+
+// Only claims use these two, to say what the scanner finds in a file.
+pub fn source_of(text: [u8]) -> List<u8> { narrowed_utf16(text) else text }
+
+pub fn spans_in(text: [u8], place: Place) -> List<Span> {
+  scanner.scan(source_of(text), scanner.language_of(place)).spans
+}
+
 // The reference's target is what its path means, from the file's own folder.
 spec fn is_read_rightly(reference: Reference, text: [u8], place: Place) -> Bool {
   span = reference.span
@@ -157,6 +191,9 @@ fn has_page_name(place: Place) -> Bool {
 pub fn paths_in(text: [u8], place: Place, is_linked: Bool = false, is_part: Bool = false) -> Paths {
   claim are_in_order(result.references, text.size)
   claim every reference in result.references { is_read_rightly(reference, text, place) }
+  claim if is_part {
+    are_a_parts_paths(result.references, result.loose, text, place)
+  }
 
   narrowed = narrowed_utf16(text)
   source = if narrowed is some(bytes) { bytes[..] } else { text }
@@ -166,12 +203,17 @@ pub fn paths_in(text: [u8], place: Place, is_linked: Bool = false, is_part: Bool
   var paths = Paths {}, line = 1, counted = 0
   for at, span in scan.spans {
     invariant are_in_order(paths.references, text.size)
+    invariant if is_part {
+      every done in 0..at { is_noted(scan.spans[done], source, paths.loose) }
+    }
+
     invariant end_of_first(paths.references, paths.references.size)
       <= if at == 0 { 0 } else { scan.spans[at - 1].end }
 
     line += source[counted..span.start].count(byte => byte == '\n')
     counted = span.start
     written = source[span.start..span.end]
+    spec earlier = paths.loose
     is_loose = is_opaque or (is_part and is_read_from_page(written, span.style))
     match addresses.meaning(written, span.style, place.folder) {
       :elsewhere => {}
@@ -180,8 +222,16 @@ pub fn paths_in(text: [u8], place: Place, is_linked: Bool = false, is_part: Bool
         name = addresses.last_name(written, span.style)
         paths.loose.push(LoosePath { line, name })
         if (is_part or is_opaque) and span.style.needs_dot {
-          for guess in guessed_names(name) { paths.loose.push(LoosePath { line, name: guess }) }
+          paths.loose += guessed_names(name).map(guess => LoosePath { line, name: guess })
         }
+      }
+    }
+
+    prove earlier.is_prefix_of(paths.loose)
+    prove if is_part { is_noted(span, source, paths.loose) }
+    prove every done in 0..at {
+      if is_noted(scan.spans[done], source, earlier) {
+        is_noted(scan.spans[done], source, paths.loose)
       }
     }
   }
@@ -194,7 +244,7 @@ pub fn paths_in(text: [u8], place: Place, is_linked: Bool = false, is_part: Bool
 }
 
 // Whether a path in a part starts from the folder of whichever page shows the part.
-fn is_read_from_page(written: [u8], style: Style) -> Bool {
+pub fn is_read_from_page(written: [u8], style: Style) -> Bool {
   style is not :include_line and not addresses.is_rooted(written, style)
 }
 
