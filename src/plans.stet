@@ -26,10 +26,8 @@ pub spec fn Plan.brings_files_home(self, site: Site) -> Bool {
 // anywhere, and each other helper of that name counts as used.
 pub spec fn Plan.spares_loose_paths(self, site: Site) -> Bool {
   (every file in site.files { file.loose.is_empty() or not @moves.has(file.place) })
-    and (every file in site.files {
-      every from, to in @moves {
-        not file.loosely_names(from.name) and not file.loosely_names(to.name)
-      }
+    and (every from, to in @moves {
+      not site.has_loose_name(from.name) and not site.has_loose_name(to.name)
     })
     and every id in 0..site.files.size {
       if holds.is_named(site, id, site.files.size) { @homes.is_used(id) }
@@ -68,14 +66,52 @@ pub fn Plan.of(site: Site) -> Plan {
   }
 
   found = Homes.of(site)
+  plan = Plan { homes: found, moves: moves_home(site, found) }
+  proof holds_spare_loose_paths(plan, site)
+  plan
+}
+
+proof fn holds_spare_loose_paths(plan: Plan, site: Site) {
+  require plan.homes.follow_the_rule(site)
+  require holds.hold_namers(plan.homes.holds, site) and holds.hold_named(plan.homes.holds, site)
+  require every from, to in plan.moves { is_bound_for(site, plan.homes, from, to.folder) }
+  require every from, to in plan.moves { to.name == from.name or not site.has_loose_name(to.name) }
+  claim plan.spares_loose_paths(site)
+
+  prove every from, _ in plan.moves { not site.has_loose_name(from.name) } by {
+    if site.ids.get(from) is some(mover) {
+      prove plan.homes.standings[mover] is :placed(_)
+      prove plan.homes.holds[mover] is none
+      prove not holds.is_named(site, mover, site.files.size)
+    }
+  }
+}
+
+// The place is that of a file whose home is another folder, which is `folder`.
+spec fn is_bound_for(site: Site, found: Homes, place: Place, folder: [Text]) -> Bool {
+  site.ids.get(place) is some(id)
+    and found.folder_after(site, id) == folder
+    and folder != place.folder
+}
+
+fn moves_home(site: Site, found: Homes) -> Moves {
+  require found.standings.size == site.files.size
+  claim every from, to in result { is_bound_for(site, found, from, to.folder) }
+  claim every id, file in site.files {
+    found.folder_after(site, id) == file.place.folder or result.has(file.place)
+  }
+
+  claim every _, to in result { not taken_places(site).has(to) }
+  claim every from, to in result { to.name == from.name or not site.has_loose_name(to.name) }
+
+  claim every from, to in result {
+    every other, other_to in result { from == other or to != other_to }
+  }
+
   var leaving = List<Place>(), wanted = List<Place>()
   for id, file in site.files {
-    invariant leaving.size == wanted.size and every place in leaving { is_helper(site, place) }
-    invariant every at, place in leaving { wanted[at].name == place.name }
-    invariant every at, place in leaving {
-      site.ids.get(place) is some(mover)
-        and wanted[at].folder == found.folder_after(site, mover)
-        and wanted[at].folder != place.folder
+    invariant leaving.size == wanted.size and every at, place in leaving {
+      wanted[at].name == place.name and is_bound_for(site, found, place, wanted[at].folder)
     }
 
     invariant every done in 0..id {
@@ -89,23 +125,7 @@ pub fn Plan.of(site: Site) -> Plan {
     }
   }
 
-  prove every place in leaving {
-    every file in site.files { not file.loosely_names(place.name) }
-  } by {
-    if site.ids.get(place) is some(mover) {
-      prove found.standings[mover] is :placed(_)
-      prove found.holds[mover] is none
-      prove not holds.is_named(site, mover, site.files.size)
-    }
-  }
-
   arriving = names.free_places(wanted, taken_places(site), reserved_names(site))
-  prove every at, place in arriving {
-    every file in site.files { not file.loosely_names(place.name) }
-  } by {
-    prove place.name == leaving[at].name or not site.loose_names().has(place.name)
-  }
-
   var moves = Map<Place, Place>()
   for at, place in arriving {
     invariant every from, to in moves {
@@ -113,7 +133,6 @@ pub fn Plan.of(site: Site) -> Plan {
     }
 
     invariant every earlier in 0..at { moves.has(leaving[earlier]) }
-
     invariant every from, to in moves {
       every other, other_to in moves { from == other or to != other_to }
     }
@@ -121,7 +140,7 @@ pub fn Plan.of(site: Site) -> Plan {
     moves[leaving[at]] = place
   }
 
-  Plan { homes: found, moves }
+  moves
 }
 
 pub fn place_after(moves: Moves, place: Place) -> Place { moves.get(place) else place }
@@ -146,7 +165,9 @@ fn taken_places(site: Site) -> Set<Place> {
 }
 
 fn reserved_names(site: Site) -> Set<Text> {
-  claim every name in site.loose_names() { result.has(name) }
+  claim every name: Text {
+    if site.has_loose_name(name) { result.has(name) }
+  }
 
   // A path that we don't follow might begin to reach a file of its name, in any folder.
   var reserved = site.loose_names()

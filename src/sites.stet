@@ -257,10 +257,14 @@ pub fn narrowed_utf16(text: [u8]) -> List<u8>? {
   }
 }
 
+pub spec fn Site.has_loose_name(self, name: Text) -> Bool {
+  any file in @files { file.loosely_names(name) }
+}
+
 // Returns the last names of the paths that we don't follow, such as a part's.
 pub fn Site.loose_names(self) -> Set<Text> {
   claim every name: Text {
-    if any file in @files { file.loosely_names(name) } { result.has(name) }
+    if @has_loose_name(name) { result.has(name) }
   }
 
   var names = Set<Text>()
