@@ -30,8 +30,37 @@ pub Unfinished is Shown {
   }
 }
 
+spec fn stays(site: Site, moves: Moves, path: Str) -> Bool {
+  any file in site.files {
+    file.place.path() == path and plans.place_after(moves, file.place) == file.place
+  }
+}
+
+spec fn leaves(site: Site, moves: Moves, path: Str) -> Bool {
+  any file in site.files { file.place.path() == path and moves.has(file.place) }
+}
+
 // Returns how many files had their references corrected.
 pub fn carry_out(top: io.Folder, site: Site, moves: Moves) -> Int {
+  // Only a file that stays is ever replaced, and only one that moves loses its old name.
+  claim before io.Folder.rename(to: path) { stays(site, moves, path) }
+  claim before io.Folder.swap(to: path) { stays(site, moves, path) }
+  claim before remove_old(_, job) { leaves(site, moves, job.from) }
+
+  // None of the other ways to write replaces what's there.
+  claim never uses files except [
+    files.read,
+    io.Folder.is_open_for_writing,
+    io.Folder.sync,
+    io.Folder.sync_all,
+    io.Folder.stage,
+    link_or_copy,
+    io.Folder.rename_new,
+    io.Folder.rename,
+    io.Folder.swap,
+    io.Folder.remove,
+  ]
+
   jobs = jobs_for(site, moves)
   is_resumed = site.paths.has(journal.name)
   for path in site.paths {
@@ -64,9 +93,22 @@ fn save_journal(top: io.Folder, moves: Moves) {
 }
 
 fn put_in_place(top: io.Folder, site: Site, jobs: [Job]) {
+  // No file is pointed at a new place until all the moved files are there.
+  claim before replace_with_draft(_, _) {
+    arrive.calls.size == jobs.count(job => job.action is :move) and arrive never failed
+  }
+
+  // No old place is removed until all the corrections are in place.
+  claim before remove_old(_, _) {
+    replace_with_draft.calls.size == jobs.count(job => job.action is :correct)
+      and replace_with_draft never failed
+      and arrive.calls.size == jobs.count(job => job.action is :move)
+      and arrive never failed
+  }
+
   sync_folders(top, site)
   for job in jobs {
-    if job.action is :move { top.rename_new(job.draft, job.to, durable: false) }
+    if job.action is :move { arrive(top, job) }
   }
 
   sync_folders(top, site)
@@ -82,6 +124,8 @@ fn put_in_place(top: io.Folder, site: Site, jobs: [Job]) {
   sync_folders(top, site)
   top.remove(journal.name)
 }
+
+fn arrive(top: io.Folder, job: Job) { top.rename_new(job.draft, job.to, durable: false) }
 
 // Finishes the moves of a run that was cut short. Returns those that it had to give up, because
 // their files have changed since. Whatever is at either end of one of those is kept.
@@ -120,7 +164,30 @@ fn can_finish(top: io.Folder, site: Site, moves: Moves, from: Place, to: Place) 
   text == site.files[arrived].text
 }
 
+spec fn Job.is_for(self, file: File, moves: Moves) -> Bool {
+  to = plans.place_after(moves, file.place)
+  @from == file.place.path()
+    and @to == to.path()
+    and (@action is :correct) == (to == file.place)
+    and if corrections.corrected(file, moves) returns text { text == @text }
+}
+
 fn jobs_for(site: Site, moves: Moves) -> List<Job> {
+  // Each file that moves or needs a correction has a job, and there are no others.
+  claim if succeeds {
+    every job in result {
+      any file in site.files { job.is_for(file, moves) }
+    }
+  }
+
+  claim if succeeds {
+    every file in site.files {
+      (plans.place_after(moves, file.place) == file.place
+          and corrections.corrected(file, moves) is none)
+        or any job in result { job.is_for(file, moves) }
+    }
+  }
+
   var jobs = List<Job>()
   for id, file in site.files {
     to = plans.place_after(moves, file.place)
