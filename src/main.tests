@@ -1,5 +1,6 @@
 // These tests run the real main on a simulated machine.
 import file_details
+import random
 import sim
 import server/scenarios {
   power_loss, remove_file, CommandResult, check_concurrent, main_host, read_file, run_command,
@@ -73,8 +74,8 @@ const lima_after: [(Str, Str)] = [
 ]
 
 // Returns every file in the site, hidden or not, with its text.
-fn site_files() -> Map<Text, Text> {
-  top = io.Folder.open_to_read("site")
+fn site_files(folder: Str = "site") -> Map<Text, Text> {
+  top = io.Folder.open_to_read("./{folder}")
   var found = Map<Text, Text>()
   for entry in top.walk("", _ => true) {
     if entry.stat.kind is :file { found[entry.name] = top.read_text(entry.name) }
@@ -104,14 +105,20 @@ test "files move with their references corrected, and a second run moves nothing
   })
 }
 
+// Writes the site out in `folder`, and returns the command that moves it.
+fn lay_out(site: model.Sketch, folder: Str = "site") -> Text {
+  for path, text in site.written_out() { write_file("{folder}/{path}", text) }
+  top = io.Folder.open_to_edit("./{folder}")
+  for link in site.links { file_details.make_symlink_below(top, link.path, link.text()) }
+  "move {folder}" + (site.pattern.map(pattern => " --page '{pattern.text()}'") else "")
+}
+
 fn expect_rules_kept(site: model.Sketch) {
   with_site([], () => {
-    for path, text in site.written_out() { write_file("site/{path}", text) }
-    top = io.Folder.open_to_edit("site")
-    for link in site.links { file_details.make_symlink_below(top, link.path, link.text()) }
-    command = "move site" + (site.pattern.map(pattern => " --page '{pattern.text()}'") else "")
+    command = lay_out(site)
     outcome = run_command(command)
     expect outcome.exit_code == 0
+    top = io.Folder.open_to_read("site")
     for link in site.links {
       expect file_details.link_target_in(top, link.path) == link.text().bytes
     }
@@ -166,6 +173,39 @@ test "whatever fails, the pages work and the next run finishes the job" with sce
     if exit_code != 0 { expect run_command("move site").exit_code == 0 }
     power_loss()
     expect site_files() == as_map(lima_after)
+  })
+}
+
+test "a tangled site works after two runs are cut short, and ends as one run leaves it"
+    with scenarios {
+  set_time_limit(120s)
+  seed = u64(each(0..1500))
+  site = model.varied_site(seed)
+  with_site([], () => {
+    (whole, command) = (lay_out(site, "whole"), lay_out(site))
+    io.sync_tree("site")
+    start = sim.file_operations()
+    expect run_command(whole).exit_code == 0
+    count = sim.file_operations() - start
+    expected = site_files("whole")
+    if expected == site_files() { return }
+
+    // A run spends its first part reading, so it's stopped in its last two thirds.
+    var rng = random.new(seed)
+    for _ in 0..2 {
+      is_power_cut = rng.below(2) == 0
+      _ = sim.pause_at_file_operation(
+        count - rng.below(count * 2 / 3),
+        1m,
+        () => run_command(command),
+        caller => if is_power_cut { power_loss() } else { sim.kill(caller) },
+      )
+
+      site.expect_pages_work(site_files())
+    }
+
+    expect run_command(command).exit_code == 0
+    expect site_files() == expected
   })
 }
 

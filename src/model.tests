@@ -413,3 +413,34 @@ fn Sketch.expect_helpers_at_home(self, paths: [Text], report: Str) {
     if folder_of(paths[id]) == file.folder { expect paths[id] == file.path() }
   }
 }
+
+// Follows each chain of references from the pages, partway through a run. A file may then be in two
+// places, and either will do.
+pub fn Sketch.expect_pages_work(self, files: Map<Text, Text>) {
+  (old_paths, paths) = (@files.map(file => file.path()), files.keys())
+  var visits = List<(Int, Text)>()
+  for id, path in old_paths {
+    if @is_page(id) { visits.push((id, path)) }
+  }
+
+  var done = 0
+  while done < visits.size {
+    (id, path) = copy visits[done]
+    done += 1
+    lines = (files.get(path) else "").lines()
+    expect lines.first() == "{id}"
+    for at, used in @files[id].uses {
+      written = used.spelling.path_in(lines[at + 1]) else panic("{path} has {lines[at + 1]}")
+      start = if @is_borrowed(id, used) {
+        @files[id].seen_from else folder_of(path)
+      } else {
+        folder_of(path)
+      }
+
+      found = @found_at(paths, followed(start, written) else "", used.reader())
+      was = @found_at(old_paths, used.target, used.reader())
+      expect (found is none) == (was is none)
+      if (was, found) is (some(target), some(now)) { visits.push_unique((target, paths[now])) }
+    }
+  }
+}
