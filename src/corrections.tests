@@ -30,3 +30,7 @@ test "a style attribute's quotes and letters may be entities" {
   expect after("a/p.html", page, [("c/año.png", "año.png")])
     == "<p style=\"cursor: url({quote}../a%C3%B1o.png{quote})\">"
 }
+
+test "a path that would end its own quotes is refused" {
+  expect after("c/old", "include 'x'", [("c/x", "it's/x")]) fails Unspellable { path: "c/old" }
+}

@@ -112,3 +112,13 @@ test "an import that isn't corrected holds the scripts that a bundler would try"
     each(("import '../d/b'", "-> ../c/a.js"), ("import '../a/way/d/b'", "-> ../../site"))
   expect holds_of([("c/a.js", script), ("a/way", link), ("d/b.js", "")])[1] == :named(0, 1)
 }
+
+test "a link that ends in a dot, in two or at the top of the disk holds everything" {
+  link = ("a/link", each("-> .", "-> ../..", "-> ../", "-> /"))
+  expect holds_of([link, ("c/x.png", ""), ("y.png", "")]) == [:linked("a/link"), :linked("a/link")]
+}
+
+test "an import of a folder holds its index" {
+  files = [("c/a.js", "require('./b/')"), ("c/b/index.js", ""), ("c/index.js", "")]
+  expect holds_of(files) == [:unclear(1), :named(0, 1), none]
+}

@@ -298,6 +298,39 @@ test "a move that was cut short is given up if a page with a base names its file
   })
 }
 
+test "a move that was cut short is given up if its folder is gone, or it would move a page"
+    with scenarios {
+  with_site(lima, () => {
+    (from, to) = each(("common/base.css", "gone/base.css"), ("food/index.html", "index.html"))
+    moves = Map.of_pairs([(Place.of_path(from), Place.of_path(to))])
+    write_file("site/.nearby-moves", journal.encode(moves))
+    expect run_command("move site").stdout
+      == "Not finished, so compare these by hand:\n  {from} -> {to}\n\n"
+    expect site_files() == as_map(lima)
+  })
+}
+
+test "nothing moves if a path can't be written, a file can't be read or the journal is damaged"
+    with scenarios {
+  (path, text, message) = each(
+    (
+      `say "hi"/p.html`,
+      "<a href=../common/x>",
+      `"common/old" would need a path that can't be written in it`,
+    ),
+    ("secret.css", "", `"site": access is denied`),
+    (".nearby-moves", "[", `".nearby-moves" is damaged, so remove it and run again`),
+  )
+
+  files = lima + [("common/old", `include "x"`), ("common/x", ""), (path, text)]
+  with_site(files, () => {
+    main_host().edit_disk(disk => { disk.denied = ["site/secret.css"] })
+    expect run_command("move site") == CommandResult { exit_code: 1, stderr: "nearby: {message}\n" }
+    main_host().edit_disk(disk => { disk.denied = [] })
+    expect site_files() == as_map(files)
+  })
+}
+
 test "unused files and broken references are listed" with scenarios {
   files = [
     ("a/index.html", "<link href=\"used.css\"><a href=\"../\">\n<img src=\"gone.png\">"),

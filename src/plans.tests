@@ -131,3 +131,10 @@ test "a moved file doesn't take a name that a page with a base, or a linked file
 
   expect moves_in(files) == ["c/x.png a/x-3.png"]
 }
+
+test "no kind of page moves, though another page is its only user" {
+  name = "x." + each("html", "htm", "xhtml", "shtml", "php", "HTML")
+  page = "<a href=/c/{name}>"
+  expect moves_in([("a/page.html", page[..]), ("c/{name}"[..], "<img src=/y>"), ("y", "")])
+    == ["y c/y"]
+}

@@ -47,3 +47,17 @@ test -f outside/x.png
 ls -lRi --full-time site > before
 "$PROGRAM" move site > out
 ls -lRi --full-time site | diff before -
+
+# A run stops at a page that's open for writing, and what's then written to it is kept.
+mkdir -p open/a open/common
+echo '<img src=../common/x.png>' > open/a/index.html
+touch open/common/x.png
+exec 3>> open/a/index.html
+status=0
+"$PROGRAM" move open > out 2>&1 3>&- || status=$?
+test "$status" = 1
+echo '<p>' >&3
+exec 3>&-
+test -f open/common/x.png
+"$PROGRAM" move open > out
+expect_text open/a/index.html "$(printf '<img src=x.png>\n<p>')"
