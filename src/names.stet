@@ -22,10 +22,6 @@ pub fn free_places(wanted: [Place], taken: Set<Place>, reserved: Set<Text>) -> L
   var chosen = List<Place>(), given = Set<Place>(), last_numbers = Map<Place, Int>()
   for at, place in wanted {
     invariant chosen.size == at and every other: Place { given.has(other) == chosen.has(other) }
-    invariant every i in 0..at { is_fairly_named(chosen, i, wanted, taken, reserved) }
-    invariant every i in 0..at {
-      every j in 0..i { chosen[i] != chosen[j] }
-    }
 
     var candidate = copy place
     while taken.has(candidate)

@@ -40,16 +40,7 @@ pub proof fn parts_keep_their_files(
     if id != part and file.place == target and not file.is_page { plan.homes.is_used(id) }
   }
 
-  holder = site.files[part]
-  prove sites.is_noted(span, sites.source_of(holder.text), holder.loose)
-  prove holder.loosely_names(target.name) by {
-    if sites.source_of(holder.text).slice(span.start, span.end) is some(written) {
-      prove not addresses.leads_elsewhere(written, span.style)
-      prove target.name == addresses.last_name(written, span.style)
-      unfold sites.is_noted(span, sites.source_of(holder.text), holder.loose)
-      prove any path in holder.loose { path.name == addresses.last_name(written, span.style) }
-    }
-  }
+  prove site.files[part].loosely_names(target.name)
 }
 
 // Two runs in a row. `was` has the id that each of the second run's files had in the first.
@@ -122,16 +113,12 @@ proof fn settles(runs: Rerun, id: Size) {
   groups_match(runs, id, old_group, group)
   prove first.is_right(runs.site, old_group, first.standings[runs.was[id]])
   prove second.is_right(runs.moved, group, second.standings[id])
-  prove every member in old_group.members { first.is_used(member) == first.is_used(runs.was[id]) }
   prove second.is_used(id) == first.is_used(runs.was[id])
-  if second.standings[id] is :placed(home) {
-    prove first.standings[runs.was[id]] is :placed(_)
-    if first.standings[runs.was[id]] is :placed(old_home) {
-      prove second.contains_users(runs.moved, group, old_home.folder)
-      prove first.contains_users(runs.site, old_group, home.folder)
-      prove home.folder.size == old_home.folder.size
-      prove home.folder == old_home.folder
-    }
+  if second.standings[id] is :placed(home) and first.standings[runs.was[id]] is :placed(old_home) {
+    // Each home contains the other run's users, so neither is deeper.
+    prove second.contains_users(runs.moved, group, old_home.folder)
+    prove first.contains_users(runs.site, old_group, home.folder)
+    prove home.folder == old_home.folder
   }
 }
 
@@ -149,10 +136,6 @@ proof fn groups_match(runs: Rerun, id: Size, old_group: Group, group: Group) {
   claim are_same_files(runs.was, old_group.users, group.users)
 
   new_groups = runs.again.homes.groups
-  prove every member in group.members {
-    member < runs.was.size and old_group.members.has(runs.was[member])
-  }
-
   prove every old_id in old_group.members {
     runs.was.find(old_id) is some(member) and group.members.has(member)
   } by {

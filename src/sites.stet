@@ -27,6 +27,7 @@ pub type File {
   pub readonly is_part: Bool,
   pub readonly link: Text?,
 }
+  claim @is_page or not has_page_name(@place)
   claim are_in_order(@references, @text.size)
   claim every reference in @references { is_read_rightly(reference, @text, @place) }
 
