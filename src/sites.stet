@@ -31,8 +31,23 @@ pub type File {
   claim are_in_order(@references, @text.size)
   claim every reference in @references { is_read_rightly(reference, @text, @place) }
 
+  // No path that the scanner finds is forgotten.
+  claim every span in spans_in(@text, @place) {
+    is_kept(span, source_of(@text), @references, @loose)
+  }
+
   // A part's relative paths are all loose, so none is ever corrected.
   claim if @is_part { are_a_parts_paths(@references, @loose, @text, @place) }
+
+// Unless the path leads to another site or a package, it's a reference or a loose path.
+spec fn is_kept(span: Span, source: [u8], references: [Reference], loose: [LoosePath]) -> Bool {
+  opaque
+  if source.slice(span.start, span.end) is some(written)
+      and not addresses.leads_elsewhere(written, span.style) {
+    (any reference in references { reference.span == span })
+      or any path in loose { path.name == addresses.last_name(written, span.style) }
+  }
+}
 
 spec fn are_a_parts_paths(
   references: [Reference],
@@ -116,6 +131,8 @@ const number_matchers = ascii_set("-0123456789?[")
 
 // The files that a pattern matches, as in a .gitignore, are pages too.
 pub fn Site.of(take entries: List<Entry>, page_patterns: [Text] = []) -> Site {
+  claim every entry in old entries { result.paths.has(entry.path) }
+
   var site = Site {
     page_rules: page_patterns.map(pattern => glob.parse_gitignore(pattern)),
     may_match_numbers: page_patterns.any(pattern => pattern.find_in(number_matchers) is not none),
@@ -192,6 +209,10 @@ fn has_page_name(place: Place) -> Bool {
 pub fn paths_in(text: [u8], place: Place, is_linked: Bool = false, is_part: Bool = false) -> Paths {
   claim are_in_order(result.references, text.size)
   claim every reference in result.references { is_read_rightly(reference, text, place) }
+  claim every span in spans_in(text, place) {
+    is_kept(span, source_of(text), result.references, result.loose)
+  }
+
   claim if is_part {
     are_a_parts_paths(result.references, result.loose, text, place)
   }
@@ -204,6 +225,10 @@ pub fn paths_in(text: [u8], place: Place, is_linked: Bool = false, is_part: Bool
   var paths = Paths {}, line = 1, counted = 0
   for at, span in scan.spans {
     invariant are_in_order(paths.references, text.size)
+    invariant every done in 0..at {
+      is_kept(scan.spans[done], source, paths.references, paths.loose)
+    }
+
     invariant if is_part {
       every done in 0..at { is_noted(scan.spans[done], source, paths.loose) }
     }
@@ -214,11 +239,16 @@ pub fn paths_in(text: [u8], place: Place, is_linked: Bool = false, is_part: Bool
     line += source[counted..span.start].count(byte => byte == '\n')
     counted = span.start
     written = source[span.start..span.end]
-    spec earlier = paths.loose
+    spec earlier = paths
     is_loose = is_opaque or (is_part and is_read_from_page(written, span.style))
     match addresses.meaning(written, span.style, place.folder) {
       :elsewhere => {}
-      :local(target) if not is_loose => paths.references.push(Reference { span, line, target })
+      :local(target) if not is_loose => {
+        paths.references.push(Reference { span, line, target })
+
+        // This names the reference that keeps the path, which saves the prover a long search.
+        prove paths.references[paths.references.size - 1].span == span
+      }
       :local(_) | :unclear => {
         name = addresses.last_name(written, span.style)
         paths.loose.push(LoosePath { line, name })
@@ -228,10 +258,23 @@ pub fn paths_in(text: [u8], place: Place, is_linked: Bool = false, is_part: Bool
       }
     }
 
-    prove earlier.is_prefix_of(paths.loose)
+    prove earlier.loose.is_prefix_of(paths.loose)
+      and earlier.references.is_prefix_of(paths.references)
+    prove is_kept(span, source, paths.references, paths.loose) by {
+      // Without these two, the search takes half a minute.
+      prove source.slice(span.start, span.end) == written
+      unfold is_kept(span, source, paths.references, paths.loose)
+    }
+
+    prove every done in 0..at {
+      if is_kept(scan.spans[done], source, earlier.references, earlier.loose) {
+        is_kept(scan.spans[done], source, paths.references, paths.loose)
+      }
+    }
+
     prove if is_part { is_noted(span, source, paths.loose) }
     prove every done in 0..at {
-      if is_noted(scan.spans[done], source, earlier) {
+      if is_noted(scan.spans[done], source, earlier.loose) {
         is_noted(scan.spans[done], source, paths.loose)
       }
     }
