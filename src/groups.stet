@@ -72,7 +72,6 @@ pub fn Groups.of(site: Site) -> Groups {
 
     all[own].members.push(user)
     for at, id in uses[user] {
-      invariant all.size == found.count
       invariant lists_users(site, all, numbers, user) and has_only_users(site, all, numbers)
       invariant every done in uses[user][..at] {
         numbers[done] == own or all[numbers[done]].users.has(user)

@@ -141,7 +141,6 @@ pub proof fn users_keep_their_helpers(homes: Homes, site: Site, user: Size, id: 
   group = homes.groups.all[homes.groups.numbers[id]]
   prove homes.is_right(site, group, homes.standings[id])
   if group.members.has(user) {
-    prove homes.is_right(site, group, homes.standings[user])
     if (homes.standings[id], homes.standings[user]) is (:placed(home), :placed(other)) {
       deepest_is_unique(homes, site, group, home.folder, other.folder)
     }
@@ -154,8 +153,6 @@ proof fn deepest_is_unique(homes: Homes, site: Site, group: Group, a: List<Text>
   require any user in group.users { homes.is_used(user) }
   require homes.is_deepest(site, group, a) and homes.is_deepest(site, group, b)
   claim a == b
-
-  prove a.size == b.size
 }
 
 // A group's rule reads no standings but those of its users.

@@ -115,8 +115,10 @@ proof fn settles(runs: Rerun, id: Size) {
   prove second.is_right(runs.moved, group, second.standings[id])
   prove second.is_used(id) == first.is_used(runs.was[id])
   if second.standings[id] is :placed(home) and first.standings[runs.was[id]] is :placed(old_home) {
-    // Each home contains the other run's users, so neither is deeper.
+    // Each run's home contains the other's users, so the first isn't deeper,
     prove second.contains_users(runs.moved, group, old_home.folder)
+
+    // and nor is the second.
     prove first.contains_users(runs.site, old_group, home.folder)
     prove home.folder == old_home.folder
   }

@@ -284,6 +284,14 @@ pub fn paths_in(text: [u8], place: Place, is_linked: Bool = false, is_part: Bool
     paths.loose.push(LoosePath { line: 1 + source[..at].count(byte => byte == '\n'), name: none })
   }
 
+  // This puts the loop's findings in the claims' terms, which makes the proof quicker.
+  prove source == source_of(text) and scan.spans == spans_in(text, place)
+
+  // A path that was noted still is.
+  prove if is_part {
+    every span in scan.spans { is_noted(span, source, paths.loose) }
+  }
+
   paths
 }
 
