@@ -39,6 +39,8 @@ None.
   paths and could be a page in some folder or once it's numbered. Nor is a numbered name then one
   that's pulled in, or that a file with relative paths has. Otherwise a second run could find other
   parts, and move more.
+- A style's path with a backslash escape, other than of a space or a bracket, isn't corrected. It
+  holds its file, and every helper of its last name.
 - If one member of a group is held, all are. What a held file uses goes near the held file.
 - A helper that's held because something names it or links to it counts as used.
 - A reference in a comment counts, and is corrected.
