@@ -173,7 +173,7 @@ spec fn Job.is_for(self, file: File, moves: Moves) -> Bool {
 }
 
 fn jobs_for(site: Site, moves: Moves) -> List<Job> {
-  // Each file that moves or needs a correction has a job, and there are no others.
+  // Each job has its file's paths and new text, and each file that needs work has one.
   claim if succeeds {
     every job in result {
       any file in site.files { job.is_for(file, moves) }
