@@ -298,6 +298,16 @@ test "a move that was cut short is given up if a page with a base names its file
   })
 }
 
+test "a move that was cut short is given up if a script names its file" with scenarios {
+  with_site(lima, () => {
+    cut_short()
+    write_file("site/new.html", "<script>img.src = 'common/logo.png'</script>")
+    expect run_command("move site").exit_code == 1
+    expect run_command("move site").exit_code == 0
+    expect read_file("site/common/logo.png") == "\0the team's logo"
+  })
+}
+
 test "a move that was cut short is given up if its folder is gone, or it would move a page"
     with scenarios {
   with_site(lima, () => {
