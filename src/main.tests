@@ -209,6 +209,59 @@ test "a tangled site works after two runs are cut short, and ends as one run lea
   })
 }
 
+// A path that can't be corrected, which is added to a file. PATH stands for a helper's path.
+table LatePath | file: Str  | line: Str {
+  in_script    | "new.html" | "<script>img.src = 'PATH'</script>"
+  in_data      | "new.json" | `["PATH"]`
+  in_part      | "new.html" | "<img src=PATH><script>fetch('new.html')</script>"
+  under_base   | "new.html" | "<base href=/><img src=PATH>"
+  bare_import  | "new.js"   | "import './STEM'"
+  leaving_site | "PATH"     | `include "../../../../../outside"`
+  link         | "new"      | "PATH"
+}
+
+test "wherever a run was cut short, a file stays if a path that can't be corrected then needs it"
+    with scenarios {
+  set_time_limit(120s)
+  seed = u64(each(0..150))
+  late = each(LatePath.all)
+  site = model.made_up_site(seed, model.script_words)
+  with_site([], () => {
+    (whole, command) = (lay_out(site, "whole"), lay_out(site))
+    start = sim.file_operations()
+    expect run_command(whole).exit_code == 0
+    count = sim.file_operations() - start
+
+    var rng = random.new(seed)
+    _ = sim.pause_at_file_operation(
+      count - rng.below(count * 2 / 3),
+      1m,
+      () => run_command(command),
+      caller => sim.kill(caller),
+    )
+
+    (moved, found) = (site_files("whole"), site_files())
+    leaving = site.written_out().keys().filter(path => {
+      found.has(path)
+        and not moved.has(path)
+        and (late is not :bare_import or path.ends_with(".js"))
+    })
+
+    path = rng.choice(leaving) else return
+    file = "site/" + late.file.replace("PATH", path)
+    line = late.line.replace("PATH", path).replace("STEM", path.trim_suffix(".js"))
+    if late is :link {
+      file_details.make_symlink_below(io.Folder.open_to_edit("site"), late.file, line)
+    } else {
+      write_file(file, "{read_file(file) else ""}{line}\n")
+    }
+
+    _ = run_command(command)
+    expect run_command(command).exit_code == 0
+    expect site_files().get(path)?.cut('\n').0 == found.get(path)?.cut('\n').0
+  })
+}
+
 test "an edit that's made at any moment of a run isn't lost" with scenarios {
   set_time_limit(120s)
   with_site([("a/p.html", "<link href=../c/s.css>"), ("c/s.css", "url(../a/p.html)")], () => {

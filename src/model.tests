@@ -41,7 +41,7 @@ const plain_words = Words {
   names: ["p.html", "q.html", "x.css", "x-2.css", "y.css", "z.txt", "w.svg"],
 }
 
-const script_words = Words { ..plain_words, names: plain_words.names + ["m.js", "m-2.js"] }
+pub const script_words = Words { ..plain_words, names: plain_words.names + ["m.js", "m-2.js"] }
 
 // Each of these means something else in some kind of path, unless it's escaped.
 const odd_words = Words {
