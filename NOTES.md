@@ -58,6 +58,5 @@ None.
 - A run stops if a file that it has to replace or remove is edited meanwhile, or is open for
   writing. If a file and its new copy then differ, the next run keeps both, lists them and exits
   with 1. On a disk that can't swap two files, an edit in the last instant can be lost.
-- If a reference that can't be corrected, such as a part's, names a file that an unfinished run was
-  moving, the next run gives that move up, keeps the file and any new copy, lists them and exits
-  with 1.
+- If a file that an unfinished run was moving has since come to be held, for any reason, the next
+  run gives that move up, keeps the file and any new copy, lists them and exits with 1.

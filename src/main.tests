@@ -361,6 +361,34 @@ test "a move that was cut short is given up if a script names its file" with sce
   })
 }
 
+test "a move that was cut short is given up for a whole group, if one member is held"
+    with scenarios {
+  with_site(lima, () => {
+    cut_short()
+    write_file("site/new.html", "<script>new Worker('common/pins.js')</script>")
+    expect run_command("move site").stdout == """
+      Not finished, so compare these by hand:
+        common/map.js -> tours/map.js
+        common/pins.js -> tours/pins.js
+
+
+      """
+  })
+}
+
+test "a file that gives its own name isn't held by its new copy" with scenarios {
+  style = "/* c/s.css */"
+  with_site(
+    [("a/p.html", "<link href=../c/s.css>"), ("a/s.css", style), ("c/s.css", style)],
+    () => {
+      moves = Map.of_pairs([(Place.of_path("c/s.css"), Place.of_path("a/s.css"))])
+      write_file("site/.nearby-moves", journal.encode(moves))
+      expect run_command("move site").exit_code == 0
+      expect site_files() == as_map([("a/p.html", "<link href=s.css>"), ("a/s.css", style)])
+    },
+  )
+}
+
 test "a move that was cut short is given up if its folder is gone, or it would move a page"
     with scenarios {
   with_site(lima, () => {

@@ -10,6 +10,7 @@
 import file_details
 import io
 import ./corrections
+import ./homes { Homes }
 import ./journal
 import ./places { Place }
 import ./plans { Moves }
@@ -132,25 +133,32 @@ fn arrive(top: io.Folder, job: Job) { top.rename_new(job.draft, job.to, durable:
 pub fn resume(top: io.Folder, site: Site) -> Moves {
   var moves = journal.decode(top.read(journal.name)), given_up = Map<Place, Place>()
 
-  // What a part or another loose path names has to stay, even if the earlier run didn't see it.
-  held_names = site.loose_names()
-  for from, to in moves {
-    if site.ids.has(from) and held_names.has(from.name) { given_up[from] = to }
-  }
-
   // Giving one up changes what the files that refer to it should hold, so look again.
   loop {
-    moves.retain((from, _) => not given_up.has(from))
-    count = given_up.size
-    for from, to in moves {
-      if not can_finish(top, site, moves, from, to) { given_up[from] = to }
-    }
+    var stopped = copy moves
+    stopped.retain((from, to) => not can_finish(top, site, moves, from, to))
+    if stopped.is_empty() { stopped = held_moves(site, moves) }
+    if stopped.is_empty() { break }
 
-    if given_up.size == count { break }
+    for from, to in stopped { given_up[from] = to }
+    moves.retain((from, _) => not stopped.has(from))
   }
 
   _ = carry_out(top, site, moves)
   given_up
+}
+
+// Whatever would hold a file in a new plan stops its move too, though the earlier run didn't see
+// it.
+fn held_moves(found: Site, moves: Moves) -> Moves {
+  twins = Set.of(moves.map((from, to) => if found.ids.has(from) { copy to } else { copy from }))
+  site = found.without_twins(twins)
+  Homes { groups, holds, .. } = Homes.of(site)
+  is_held = groups.all.map(group => group.members.any(id => holds[id] is not none))
+
+  var held = copy moves
+  held.retain((from, _) => site.ids.get(from) is some(id) and is_held[groups.numbers[id]])
+  held
 }
 
 fn can_finish(top: io.Folder, site: Site, moves: Moves, from: Place, to: Place) -> Bool {

@@ -119,6 +119,7 @@ pub type Site {
   pub readonly pulled_names: Set<Text> = Set(),
   pub readonly page_rules: List<glob.Gitignore> = [],
   may_match_numbers: Bool = false,  // a rule may match logo-2.png and not logo.png
+  twins: Set<Place> = Set(),        // where files that are partway through a move also are, or were
 }
   // `ids` finds each file by its place, so no two have the same one.
   claim every id, file in @files { @ids.get(file.place) == id }
@@ -151,6 +152,19 @@ pub fn Site.of(take entries: List<Entry>, page_patterns: [Text] = []) -> Site {
       :binary => site.add_file(entry.path, [])
       :folder | :link(_) | :other => {}
     }
+  }
+
+  site
+}
+
+// Partway through a move, a file is known by two places. This returns the site with just one for
+// each, so that a file isn't taken for its own namesake, nor its other place for a missing one.
+pub fn Site.without_twins(self, twins: Set<Place>) -> Site {
+  var site = Site { ..self, files: [], ids: Map(), twins }
+  for file in @files {
+    if twins.has(file.place) { continue }
+    site.ids[file.place] = site.files.size
+    site.files.push(file)
   }
 
   site
@@ -363,7 +377,8 @@ const script_extensions: [Str] = ["js", "mjs", "cjs", "jsx", "ts", "tsx", "json"
 // Where an import names no file, as "./menu" doesn't, Node and bundlers try these places.
 pub fn Site.guesses(self, reference: Reference) -> List<Place> {
   target = reference.target
-  if reference.span.style.needs_dot and not @ids.has(target) { guesses_for(target) } else { [] }
+  is_file = @ids.has(target) or @twins.has(target)
+  if reference.span.style.needs_dot and not is_file { guesses_for(target) } else { [] }
 }
 
 // Returns the names that an import may mean, if only its last name is known.
