@@ -401,6 +401,16 @@ test "a move that was cut short is given up if its folder is gone, or it would m
   })
 }
 
+test "a journal that moves a file to a draft's name is refused" with scenarios {
+  with_site(lima, () => {
+    moves = Map.of_pairs([(Place.of_path("common/base.css"), Place.of_path(".nearby-draft-x"))])
+    write_file("site/.nearby-moves", journal.encode(moves))
+    expect run_command("move site").stderr
+      == "nearby: \".nearby-moves\" is damaged, so remove it and run again\n"
+    expect read_file("site/common/base.css") == "p"
+  })
+}
+
 test "nothing moves if a path can't be written, a file can't be read or the journal is damaged"
     with scenarios {
   (path, text, message) = each(
