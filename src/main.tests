@@ -411,6 +411,28 @@ test "a journal that moves a file to a draft's name is refused" with scenarios {
   })
 }
 
+const journal_paths: [Str] = [
+  "a/p.html", "a/x", "c/x", "c/y", "x", "c", "gone/x", "../x", ".git/x", ".nearby-moves",
+  ".nearby-draft-0", "c/.nearby-draft-old",
+]
+
+test "whatever a journal says, no file is lost" with scenarios {
+  set_time_limit(120s)
+  var rng = random.new(u64(each(0..600))), moves = Map<Place, Place>()
+  for _ in 0..=rng.below(2) {
+    from = Place.of_path(journal_paths[rng.below(journal_paths.size)])
+    moves[from] = Place.of_path(journal_paths[rng.below(journal_paths.size)])
+  }
+
+  files = [("a/p.html", "0 <a href=../c/x>"), ("c/x", "1"), ("c/y", "2"), (".git/x", "3")]
+  with_site(files, () => {
+    write_file("site/.nearby-moves", journal.encode(moves))
+    for _ in 0..2 { _ = run_command("move site") }
+    after = site_files().values()
+    for (_, text) in files { expect after.any(found => found.starts_with(text[..1])) }
+  })
+}
+
 test "nothing moves if a path can't be written, a file can't be read or the journal is damaged"
     with scenarios {
   (path, text, message) = each(
