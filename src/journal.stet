@@ -2,6 +2,7 @@
 import json { Json }
 import ./places { Place }
 import ./plans { Moves }
+import ./survey
 
 pub const name = ".nearby-moves"
 
@@ -20,13 +21,15 @@ pub fn encode(moves: Moves) -> Text {
   json.encode(Journal { moves: moves.map((from, to) => Move { from: from.path(), to: to.path() }) })
 }
 
-// The file may have come with a clone, and a move onto itself or onto another would lose a file.
+// The file may have come with a clone, and a move onto itself, onto another or to a draft's name
+// would lose a file.
 pub fn decode(saved: [u8]) -> Moves {
   journal = json.decode_saved<Journal>(saved) catch _ { fail Damaged {} }
   var moves = Map<Place, Place>(), seen = Set<Text>()
   for step in journal.moves {
     for path in [step.from, step.to] {
-      if seen.has(path) or path.split('/').any(part => part is "" | "." | "..") { fail Damaged {} }
+      is_plain = path.split('/').all(part => part is not "" | "." | "..")
+      if seen.has(path) or not is_plain or survey.is_draft(path) { fail Damaged {} }
       seen.add(path)
     }
 

@@ -148,8 +148,7 @@ pub fn resume(top: io.Folder, site: Site) -> Moves {
   given_up
 }
 
-// Whatever would hold a file in a new plan stops its move too, though the earlier run didn't see
-// it.
+// Whatever would hold a file in a new plan stops its move too, even if it's newer than the journal.
 fn held_moves(found: Site, moves: Moves) -> Moves {
   twins = Set.of(moves.map((from, to) => if found.ids.has(from) { copy to } else { copy from }))
   site = found.without_twins(twins)
