@@ -719,3 +719,22 @@ test "links, frames and forms make no parts" with scenarios {
       """
   })
 }
+
+test "a page's pictures stay if its header gives it a base" with scenarios {
+  files = [
+    ("index.php", `<img src="common/logo.png">`),
+    ("tours/index.php", `<?php include "../cabecera.php"; ?><img src="common/logo.png">`),
+    ("cabecera.php", `<base href="/">`),
+    ("common/logo.png", "logo"),
+  ]
+
+  with_site(files, () => {
+    expect run_command("move site").stdout == """
+      Held in place:
+        common/logo.png: tours/index.php:1 may mean it, in a way that can't be corrected
+
+      Moved 0 files, and corrected references in 0.
+
+      """
+  })
+}
