@@ -156,7 +156,8 @@ pub fn varied_site(seed: u64) -> Sketch {
   if rng.below(2) == 0 { site.add_pulls(seed) }
   if rng.below(3) == 0 { site.add_link(edit rng) }
   for edit file in site.files {
-    file.has_base = file.name.ends_with(".html") and rng.below(10) == 0
+    file.has_base =
+      (file.name.ends_with(".html") or file.name.ends_with(".txt")) and rng.below(10) == 0
   }
 
   if rng.below(2) == 0 { site.add_pattern(edit rng) }
@@ -220,14 +221,30 @@ fn Sketch.may_change_parts(self, name: Str) -> Bool {
 // An include line is relative too, but always to its own file.
 fn Use.is_relative(self) -> Bool { @way is not :rooted and @reader() is not :include_line }
 
-fn Sketch.is_pulled_in(self, name: Str) -> Bool {
+fn Sample.pulls(self, name: Str) -> Bool {
   is_markup = spellings.holder_named(name) is :markup
-  @files.any(
-    file => file.pull?.name == name or file.uses.any(used => {
-      name_of(used.target) == name
-        and (used.reader() is :include_line or (used.reader() is :node and is_markup))
+  @pull?.name == name or @uses.any(used => {
+    name_of(used.target) == name
+      and (used.reader() is :include_line or (used.reader() is :node and is_markup))
+  })
+}
+
+fn Sketch.is_pulled_in(self, name: Str) -> Bool { @files.any(file => file.pulls(name)) }
+
+// A base counts for the whole of the page that's shown, whichever file it's pulled in from.
+fn Sketch.names_that_bring_a_base(self) -> List<Text> {
+  var names = List<Text>()
+  loop {
+    next = @files.first_where(file => {
+      not names.has(file.name) and (file.has_base or names.any(name => file.pulls(name)))
     })
-  )
+
+    names.push(next?.name else return names)
+  }
+}
+
+fn Sketch.pulls_a_base(self, id: Int) -> Bool {
+  @names_that_bring_a_base().any(name => @files[id].pulls(name))
 }
 
 fn Sketch.is_part(self, id: Int) -> Bool { @is_page(id) and @is_pulled_in(@files[id].name) }
@@ -235,8 +252,9 @@ fn Sketch.is_part(self, id: Int) -> Bool { @is_page(id) and @is_pulled_in(@files
 // Whether the path may be read from another folder than its file's, as a part's is read from that
 // of whichever page shows it.
 fn Sketch.is_borrowed(self, id: Int, used: Use) -> Bool {
-  if @files[id].has_base or @is_linked(id) { return true }
-  used.is_relative() and @is_part(id)
+  is_html = @files[id].name.ends_with(".html")
+  if (is_html and @files[id].has_base) or @is_linked(id) { return true }
+  used.is_relative() and (@is_part(id) or (is_html and @pulls_a_base(id)))
 }
 
 // Returns each file's path and text.
@@ -301,6 +319,10 @@ fn Facts.of(site: Sketch) -> Facts {
     var names = List<Text>()
     if site.is_linked(id) { is_named[id] = true }
     if site.may_change_parts(file.name) { has_hold[id] = true }
+    if site.is_pulled_in(file.name) and site.names_that_bring_a_base().has(file.name) {
+      has_hold[id] = true
+    }
+
     if file.mentioned is some(name) { names.push(name) }
     for used in file.uses {
       found = site.found_at(paths, used.target, used.reader())
