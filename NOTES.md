@@ -30,7 +30,10 @@ None.
 - Whatever a link's last name matches is held, be it a file or a folder. A link that ends in `.` or
   `..` holds everything. Links, pipes and devices never move, and nothing outside FOLDER is read.
 - The references of a linked file, a page with `<base href>` or a UTF-16 file aren't corrected. They
-  hold the files that they name.
+  hold the files that they name. A base counts even in the page's own script.
+- A page that pulls in a `<base href>`, through any chain of pulls, has its relative paths treated
+  as a part's are. A helper is held if its name is pulled in and a file of that name brings a base.
+  In a site with a base, no numbered name is one that's pulled in or that brings a base.
 - A helper is held if it has a path that leaves FOLDER, a template for a path, a computed import, or
   an import that names no file. `import "./menu"` also holds menu.js and menu/index.js.
   In a part, a linked file or a page with a base, or through a link, it holds every menu.js and

@@ -119,7 +119,7 @@ proof fn old_paths_give_old_text(file: File, paths: [List<u8>]) {
 // Reads the new text afresh, as the next run would.
 fn reaches_same_files(file: File, text: [u8], moves: Moves) -> Bool {
   place = plans.place_after(moves, file.place)
-  found = sites.paths_in(text, place, is_part: file.is_part).references
+  found = sites.paths_in(text, place, is_rebased: file.is_rebased).references
   expected: List<Place> =
     file.references.map(reference => plans.place_after(moves, reference.target))
   found.map(reference => reference.target) == expected

@@ -8,12 +8,13 @@ pub type Hold =
   | unclear(line: Int)         // it has such a path, which may be relative to it
   | linked(link: Text)         // a symbolic link may lead to it
   | pulled_in                  // its name is pulled in, and a file of that name may be a part
+  | brings_base                // its name is pulled in, and a file of that name brings a <base>
 
 // Whether the hold is a sign that the file is used, even if no page refers to it.
 pub fn Hold.is_use(self) -> Bool {
   match self {
     :named(_, _) | :linked(_) => true
-    :unclear(_) | :pulled_in => false
+    :unclear(_) | :pulled_in | :brings_base => false
   }
 }
 
@@ -126,8 +127,12 @@ pub fn holds_in(site: Site) -> List<Hold?> {
 
   part_names = site.names_that_make_parts()
   for id, file in site.files {
-    if not file.is_page and part_names.has(file.place.name) {
-      holds[id] = holds[id] else :pulled_in
+    name = file.place.name
+    if file.is_page or holds[id] is not none { continue }
+    if part_names.has(name) {
+      holds[id] = :pulled_in
+    } else if site.pulled_names.has(name) and site.bases.names.has(name) {
+      holds[id] = :brings_base  // If it were numbered, the next run would read its pages otherwise.
     }
   }
 

@@ -122,3 +122,9 @@ test "an import of a folder holds its index" {
   files = [("c/a.js", "require('./b/')"), ("c/b/index.js", ""), ("c/index.js", "")]
   expect holds_of(files) == [:unclear(1), :named(0, 1), none]
 }
+
+test "a page that pulls in a base holds what its relative paths name, and no more" {
+  page = "<img src=c/x><img src=/c/y><?php include '../{each("top.inc", "link.inc")}';"
+  files = [("a/p.php", page[..]), ("c/x", ""), ("c/y", ""), ("link.inc", "-> top.inc")]
+  expect holds_of(files + [("top.inc", "<base href=/>")])[..3] == [none, :named(0, 1), none]
+}

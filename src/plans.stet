@@ -175,6 +175,12 @@ fn reserved_names(site: Site) -> Set<Text> {
   // A file with one of these names would be held by the next run, along with all that it names.
   reserved.extend(site.links_by_target.keys())
 
+  // One of these could give a page a base, which the next run would read differently.
+  if not site.bases.names.is_empty() {
+    reserved.add_all(site.bases.names)
+    reserved.add_all(site.pulled_names)
+  }
+
   // With --page, one of these could make a part, which the next run would read differently.
   if not site.page_rules.is_empty() {
     reserved.add_all(site.pulled_names)

@@ -138,3 +138,16 @@ test "no kind of page moves, though another page is its only user" {
   expect moves_in([("a/page.html", page[..]), ("c/{name}"[..], "<img src=/y>"), ("y", "")])
     == ["y c/y"]
 }
+
+test "a numbered name doesn't give a page a base" {
+  // c/s.txt would become s-2.txt. Either that name has a base, or it's pulled in.
+  (name, text, other) = each(
+    ("c/s.txt", "", ("d/s-2.txt", "<base href=/>")),
+    ("c/s.svg", "<base href=/>", ("d/p.html", `include "s-2.svg"`)),
+  )
+
+  page = if text == "" { "include '../{name}'" } else { "<a href=../{name}>" }
+  taken = name.replace("c/", "a/") + "/taken"
+  expect moves_in([("a/p.html", page[..]), (taken[..], ""), (name, text), other])
+    == ["{name} {name.replace("c/s", "a/s-3")}"]
+}

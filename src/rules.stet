@@ -19,7 +19,7 @@ spec fn leads_from(part: File, span: Span, folder: [Text], target: Place) -> Boo
 }
 
 // From any folder, a part's relative path reaches the same file before and after the moves, or else
-// none. A helper that it reaches counts as used.
+// none. A helper that it reaches counts as used. The same goes for a page that pulls in a base.
 pub proof fn parts_keep_their_files(
   site: Site,
   plan: Plan,
@@ -29,7 +29,7 @@ pub proof fn parts_keep_their_files(
   target: Place,
 ) {
   require plan.spares_loose_paths(site)
-  require part < site.files.size and site.files[part].is_part
+  require part < site.files.size and site.files[part].is_rebased
   require leads_from(site.files[part], span, folder, target) and target.name != ""
 
   claim every file in site.files {

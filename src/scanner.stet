@@ -19,7 +19,6 @@ pub fn language_of(place: Place) -> Language {
 
 pub data Scan {
   spans: List<Span>,   // in order, and with no overlap
-  has_base: Bool,      // a <base> tag changes what the paths are relative to
   computed_at: Size?,  // where a script builds a path from its own position
 }
 
@@ -41,7 +40,21 @@ pub fn scan(text: [u8], language: Language) -> Scan {
     spans.push(span)
   }
 
-  Scan { spans, has_base: scanner.has_base, computed_at: scanner.computed_at }
+  Scan { spans, computed_at: scanner.computed_at }
+}
+
+// A <base> tag changes what a page's paths are relative to. It's looked for in any text, since a
+// script may write it, or a page may pull it in.
+pub fn has_base(text: [u8]) -> Bool {
+  var scanner = Scanner { text }, at = 0
+  while not scanner.has_base and text[at..].find('<') is some(offset) {
+    at += offset + 1
+    if text[at..].starts_with_no_case_ascii("base") and text.get(at + 4)?.is_space() == true {
+      at = scanner.scan_attributes("base", at + 4)
+    }
+  }
+
+  scanner.has_base
 }
 
 pub const blank = ascii_set(" \t\r\n")

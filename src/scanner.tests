@@ -45,8 +45,8 @@ test "a script that builds a path from its own position is noticed" {
 }
 
 test "a base counts only if it has an address" {
-  expect scan(`<BASE href="/">`, :markup).has_base
-  expect not scan(`<base target="_blank">`, :markup).has_base
+  expect has_base(each(`<BASE href="/">`, `<script>document.write('<base href="/">')</script>`))
+  expect not has_base(each(`<base target="_blank"><a href="/">`, `<basefont href="/">`))
 }
 
 table Piece | text: Str {

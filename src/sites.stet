@@ -1,6 +1,7 @@
 // What's in the site, and which files refer to which.
 import glob
 import ./addresses { Style }
+import ./bases { Bases }
 import ./places { Place }
 import ./pulls
 import ./scanner { Span }
@@ -16,15 +17,16 @@ pub data LoosePath { line: Int, name: Text? }
 
 pub data Paths { references: List<Reference> = [], loose: List<LoosePath> = [] }
 
-// A regular file. Its text is empty if it's binary. `link` is a link that may lead to it. A part is
-// a page that's pulled into others, such as a shared header.
+// A regular file. Its text is empty if it's binary. `link` is a link that may lead to it. A page is
+// rebased if a browser may read its relative paths from another folder. That's so for a part, which
+// is pulled into other pages as a shared header is, and for a page that pulls in a <base>.
 pub type File {
   pub readonly place: Place,
   pub readonly text: List<u8>,
   pub readonly references: List<Reference>,
   pub readonly loose: List<LoosePath>,
   pub readonly is_page: Bool,
-  pub readonly is_part: Bool,
+  pub readonly is_rebased: Bool,
   pub readonly link: Text?,
 }
   claim @is_page or not has_page_name(@place)
@@ -36,8 +38,8 @@ pub type File {
     is_kept(span, source_of(@text), @references, @loose)
   }
 
-  // A part's relative paths are all loose, so none is ever corrected.
-  claim if @is_part { are_a_parts_paths(@references, @loose, @text, @place) }
+  // A rebased page's relative paths are all loose, so none is ever corrected.
+  claim if @is_rebased { are_rebased_paths(@references, @loose, @text, @place) }
 
 // Unless the path leads to another site or a package, it's a reference or a loose path.
 spec fn is_kept(span: Span, source: [u8], references: [Reference], loose: [LoosePath]) -> Bool {
@@ -49,7 +51,7 @@ spec fn is_kept(span: Span, source: [u8], references: [Reference], loose: [Loose
   }
 }
 
-spec fn are_a_parts_paths(
+spec fn are_rebased_paths(
   references: [Reference],
   loose: [LoosePath],
   text: [u8],
@@ -117,6 +119,7 @@ pub type Site {
   links: Set<Text> = Set(),
   pub readonly links_by_target: Map<Text, Text> = Map(),  // by the last name in the link's target
   pub readonly pulled_names: Set<Text> = Set(),
+  pub readonly bases: Bases = Bases {},
   pub readonly page_rules: List<glob.Gitignore> = [],
   may_match_numbers: Bool = false,  // a rule may match logo-2.png and not logo.png
   twins: Set<Place> = Set(),        // where files that are partway through a move also are, or were
@@ -143,8 +146,9 @@ pub fn Site.of(take entries: List<Entry>, page_patterns: [Text] = []) -> Site {
     site.paths.add(entry.path)
     if entry.content is :folder { site.folders.add(entry.path) }
     if entry.content is :link(target) { site.add_link(entry.path, target) }
-    if entry.content is :text(text) { site.add_pulls(Place.of_path(entry.path), text) }
   }
+
+  (site.pulled_names, site.bases) = pulls_in(entries)
 
   for entry in take entries {
     match take entry.content {
@@ -173,9 +177,13 @@ pub fn Site.without_twins(self, twins: Set<Place>) -> Site {
 // A link may lead out of the site and back in, so we go by its last name alone. One that ends in
 // "." or ".." may lead anywhere, and is filed under ".".
 fn Site.add_link(edit self, path: Str, target: Str) {
-  name = target.split('/').filter(part => not part.is_empty()).last() else "."
   @links.add(path)
-  @links_by_target[if name == ".." { "." } else { name }] = path
+  @links_by_target[linked_name(target)] = path
+}
+
+fn linked_name(target: Str) -> Str {
+  name = target.split('/').filter(part => not part.is_empty()).last() else "."
+  if name == ".." { "." } else { name }
 }
 
 fn Site.link_to(self, place: Place) -> Text? {
@@ -186,10 +194,27 @@ fn Site.link_to(self, place: Place) -> Text? {
   none
 }
 
-fn Site.add_pulls(edit self, place: Place, text: [u8]) {
-  narrowed = narrowed_utf16(text)
-  source = if narrowed is some(bytes) { bytes[..] } else { text }
-  @pulled_names.extend(pulls.names_in(source, scanner.language_of(place)))
+// Returns the names that are pulled in, and the bases that come with them.
+fn pulls_in(entries: [Entry]) -> (Set<Text>, Bases) {
+  var names = Set<Text>(), holders = List<Text>(), pullers = Map<Text, List<Text>>()
+  for entry in entries {
+    // A link hands on its target's base, but makes no part.
+    if entry.content is :link(target) {
+      pullers.get_or_insert(linked_name(target), []).push(entry.path)
+    }
+
+    :text(text) = entry.content else continue
+    place = Place.of_path(entry.path)
+    narrowed = narrowed_utf16(text)
+    source = if narrowed is some(bytes) { bytes[..] } else { text }
+    if scanner.has_base(source) { holders.push(place.name) }
+    for name in pulls.names_in(source, scanner.language_of(place)) {
+      names.add(name)
+      pullers.get_or_insert(name, []).push(entry.path)
+    }
+  }
+
+  (names, Bases.of(holders, pullers))
 }
 
 fn Site.add_file(edit self, path: Str, take text: List<u8>) {
@@ -199,10 +224,11 @@ fn Site.add_file(edit self, path: Str, take text: List<u8>) {
   link = @link_to(place)
   is_page = @is_page_at(place)
   is_part = is_page and @pulled_names.has(place.name)
+  is_rebased = is_part or (has_page_name(place) and @bases.paths.has(path))
   Paths { references, loose } =
-    take paths_in(text, place, is_linked: link is not none, is_part: is_part)
+    take paths_in(text, place, is_linked: link is not none, is_rebased: is_rebased)
   @ids[place] = @files.size
-  @files.push(File { place, text, references, loose, is_page, is_part, link })
+  @files.push(File { place, text, references, loose, is_page, is_rebased, link })
 }
 
 fn Site.is_page_at(self, place: Place) -> Bool {
@@ -220,21 +246,28 @@ fn has_page_name(place: Place) -> Bool {
 
 // A reference leads to a place in the site, whether or not anything is there. A file that's also
 // reached by a link has none, as its paths mean something else when it's reached that way.
-pub fn paths_in(text: [u8], place: Place, is_linked: Bool = false, is_part: Bool = false) -> Paths {
+pub fn paths_in(
+  text: [u8],
+  place: Place,
+  is_linked: Bool = false,
+  is_rebased: Bool = false,
+) -> Paths {
   claim are_in_order(result.references, text.size)
   claim every reference in result.references { is_read_rightly(reference, text, place) }
   claim every span in spans_in(text, place) {
     is_kept(span, source_of(text), result.references, result.loose)
   }
 
-  claim if is_part {
-    are_a_parts_paths(result.references, result.loose, text, place)
+  claim if is_rebased {
+    are_rebased_paths(result.references, result.loose, text, place)
   }
 
   narrowed = narrowed_utf16(text)
   source = if narrowed is some(bytes) { bytes[..] } else { text }
-  scan = scanner.scan(source, scanner.language_of(place))
-  is_opaque = is_linked or scan.has_base or narrowed is not none
+  language = scanner.language_of(place)
+  scan = scanner.scan(source, language)
+  is_opaque =
+    is_linked or narrowed is not none or (language is :markup and scanner.has_base(source))
 
   var paths = Paths {}, line = 1, counted = 0
   for at, span in scan.spans {
@@ -243,7 +276,7 @@ pub fn paths_in(text: [u8], place: Place, is_linked: Bool = false, is_part: Bool
       is_kept(scan.spans[done], source, paths.references, paths.loose)
     }
 
-    invariant if is_part {
+    invariant if is_rebased {
       every done in 0..at { is_noted(scan.spans[done], source, paths.loose) }
     }
 
@@ -254,7 +287,7 @@ pub fn paths_in(text: [u8], place: Place, is_linked: Bool = false, is_part: Bool
     counted = span.start
     written = source[span.start..span.end]
     spec earlier = paths
-    is_loose = is_opaque or (is_part and is_read_from_page(written, span.style))
+    is_loose = is_opaque or (is_rebased and is_read_from_page(written, span.style))
     match addresses.meaning(written, span.style, place.folder) {
       :elsewhere => {}
       :local(target) if not is_loose => {
@@ -266,7 +299,7 @@ pub fn paths_in(text: [u8], place: Place, is_linked: Bool = false, is_part: Bool
       :local(_) | :unclear => {
         name = addresses.last_name(written, span.style)
         paths.loose.push(LoosePath { line, name })
-        if (is_part or is_opaque) and span.style.needs_dot {
+        if (is_rebased or is_opaque) and span.style.needs_dot {
           paths.loose += guessed_names(name).map(guess => LoosePath { line, name: guess })
         }
       }
@@ -286,7 +319,7 @@ pub fn paths_in(text: [u8], place: Place, is_linked: Bool = false, is_part: Bool
       }
     }
 
-    prove if is_part { is_noted(span, source, paths.loose) }
+    prove if is_rebased { is_noted(span, source, paths.loose) }
     prove every done in 0..at {
       if is_noted(scan.spans[done], source, earlier.loose) {
         is_noted(scan.spans[done], source, paths.loose)
@@ -302,7 +335,7 @@ pub fn paths_in(text: [u8], place: Place, is_linked: Bool = false, is_part: Bool
   prove source == source_of(text) and scan.spans == spans_in(text, place)
 
   // A path that was noted still is.
-  prove if is_part {
+  prove if is_rebased {
     every span in scan.spans { is_noted(span, source, paths.loose) }
   }
 
