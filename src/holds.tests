@@ -128,3 +128,8 @@ test "a page that pulls in a base holds what its relative paths name, and no mor
   files = [("a/p.php", page[..]), ("c/x", ""), ("c/y", ""), ("link.inc", "-> top.inc")]
   expect holds_of(files + [("top.inc", "<base href=/>")])[..3] == [none, :named(0, 1), none]
 }
+
+test "a script or a data file holds what it names, as PHP's json_encode writes the name" {
+  files = [("fotos.json", `["c\/a\u00f1o.png"]`), ("c/año.png", "")]
+  expect holds_of(files) == [:unclear(1), :named(0, 1)]
+}
