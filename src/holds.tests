@@ -1,3 +1,4 @@
+import random
 import ./samples { site_of }
 import ./sites { Entry }
 
@@ -132,4 +133,49 @@ test "a page that pulls in a base holds what its relative paths name, and no mor
 test "a script or a data file holds what it names, as PHP's json_encode writes the name" {
   files = [("fotos.json", `["c\/a\u00f1o.png"]`), ("c/año.png", "")]
   expect holds_of(files) == [:unclear(1), :named(0, 1)]
+}
+
+// The escapes that a name may be written with. Each character may be escaped or not.
+type Escaping = url | html | script | style | url_in_html | url_in_script | script_in_html
+
+fn escaped(edit rng: random.Rng, text: Str, escaping: Escaping) -> Text {
+  var written = ""
+  for char in text.chars {
+    (plain, code) = ("{char}", Int(char))
+    percents = plain.bytes.map(byte => "%{Int(byte).hex(2)}").join("")
+    choices: List<Text> = match escaping {
+      :url => [percents, percents.upper_ascii()]
+      :html => [
+        "&#{code};",
+        "&#x{code.hex(1)};",
+        if char == 'ñ' { "&ntilde;" } else { "&#0{code};" },
+      ]
+      :script => [
+        plain.to_utf16().map(unit => "\\u{Int(unit).hex(4)}").join(""),
+        if code < 256 { "\\x{code.hex(2)}" } else { "\\u\{{code.hex(1)}}" },
+      ]
+      :style => ["\\{code.hex(1)} ", "\\{code.hex(6)} "]
+      :url_in_html => return escaped(edit rng, escaped(edit rng, text, :url), :html)
+      :url_in_script => return escaped(edit rng, escaped(edit rng, text, :url), :script)
+      :script_in_html => return escaped(edit rng, escaped(edit rng, text, :script), :html)
+    }
+
+    is_special = char is '%' | '&' | '\\' | '"'
+    written += if is_special or rng.below(2) == 0 {
+      choices[rng.below(choices.size)]
+    } else {
+      plain
+    }
+  }
+
+  written
+}
+
+test "a path that can't be corrected holds its file, however it's escaped" {
+  var rng = random.new(u64(each(0..40)))
+  name = each("x.png", "año (1).png", "50%20 & 'más'.png", "a–b 🦙.png", `say "hi".png`)
+  path = escaped(edit rng, each("", "../c/") + name, each(Escaping.all))
+  page = "<p>\n<img data-src=\"{path}\">"
+  expect holds_of([("a/p.html", page[..]), ("c/{name}"[..], ""), ("c/png", "")])
+    == [none, :named(0, 2), none]
 }
