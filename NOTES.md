@@ -24,7 +24,8 @@ None.
   or a path with a jQuery selector after it. In a script's file, `require` counts only for markup.
 - A helper is held if its name follows a quote, a slash, `(` or `=` in any other text file, outside
   the references that we correct. That holds every helper of that name, and the one that names it.
-  A full `https://` address counts, since it may be this site's.
+  A full `https://` address counts, since it may be this site's. The name may have the escapes of a
+  URL, a page, a script or a style in it, and so may one that's pulled in.
 - In a .php page, a broken reference with a `$` or a `'` in it may be code, as `$base/logo.png` is.
   It holds every helper that it names.
 - Whatever a link's last name matches is held, be it a file or a folder. A link that ends in `.` or

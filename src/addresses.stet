@@ -125,6 +125,49 @@ fn without_other_css_escapes(path: Str) -> Text {
   plain + rest
 }
 
+// Scripts and JSON write ñ as "\u00f1", "\u{f1}" or "\xf1", and a rarer character as two of the
+// first.
+fn without_script_escapes(text: Str) -> Text {
+  var units = List<u16>(), rest = text
+  while rest.cut('\\') is (before, some(escape)) {
+    (code, size) =
+      numeric_escape(escape) else (Int('\\'), if escape.starts_with("\\") { 1 } else { 0 })
+    units += before.to_utf16()
+    if u16.of(code) is some(unit) {
+      units.push(unit)
+    } else if Char.of(u32(code)) is some(char) {
+      units += "{char}".to_utf16()
+    }
+
+    rest = escape[size..]
+  }
+
+  Text.from_utf16(units) + rest
+}
+
+// Takes what follows a backslash, and returns the escape's number and size.
+fn numeric_escape(escape: [u8]) -> (Int, Int)? {
+  (start, end, size) = match escape {
+    ['u', '{', ..] => {
+      close = try escape.first_items("u\{10ffff}".size).find('}')
+      (2, close, close + 1)
+    }
+    ['u', ..] => (1, 5, 5)
+    ['x', ..] => (1, 3, 3)
+    else => return none
+  }
+
+  (try (try escape.slice(start, end)).parse_digits(16), size)
+}
+
+// Returns what a string may say once its escapes are undone, if its language isn't known. It may be
+// a script's or a style's, and either may be in a page.
+pub fn readings(written: [u8]) -> List<Text> {
+  text = html.unescape_attribute(as_text(written))
+  if not text.has('\\') { return [text] }
+  [without_script_escapes(text), without_other_css_escapes(text), text]
+}
+
 const hex_digits = ascii_set("0123456789abcdefABCDEF")
 
 pub fn leads_elsewhere(written: [u8], style: Style) -> Bool {

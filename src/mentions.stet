@@ -1,7 +1,8 @@
 // Finds file names in text that we can't correct, such as `img.src = "../common/logo.png"`.
 import system
+import ./addresses
 
-// Maps each way of writing a name to the name itself.
+// Maps the bytes of each name to the name itself.
 pub type Dictionary { names: Map<List<u8>, Text> = Map(), longest: Size = 0 }
 
 pub data Mention { line: Int, name: Text }
@@ -9,47 +10,60 @@ pub data Mention { line: Int, name: Text }
 pub fn Dictionary.of(names: [Text]) -> Dictionary {
   var dictionary = Dictionary {}
   for name in names {
-    dictionary.add(system.raw_name_bytes(name).percent_encode(), name)
-    dictionary.add(name.replace(" ", "%20"), name)
-    if name.char_list().all(char => Int(char) < 256) {
-      dictionary.add(name.char_list().map(char => u8(Int(char))), name)  // Latin-1
-    }
+    bytes = system.raw_name_bytes(name)
+    dictionary.longest = max(dictionary.longest, bytes.size)
+    dictionary.names[bytes] = name
   }
 
-  // These come last, in case one file's name is another's in escapes.
-  for name in names { dictionary.add(system.raw_name_bytes(name), name) }
   dictionary
-}
-
-fn Dictionary.add(edit self, spelling: [u8], name: Str) {
-  @names[copy spelling] = name
-  @longest = max(@longest, spelling.size)
 }
 
 // A name counts where it looks like a path or a value, and not in the middle of a sentence.
 const openers = ascii_set("/\\\"'`(=")
-const stops = ascii_set("/\\\"`\n")
+const stops = ascii_set("/\"`\n")
+const escape_signs = ascii_set("%&\\")
 
 fn continues_name(byte: u8) -> Bool {
   byte.is_letter() or byte.is_digit() or byte is '.' | '_' | '-' | '%' or byte >= 128
 }
 
+// No name has a stop in it, unless that's escaped. So the text is read from one stop to the next,
+// as it is and with its escapes undone.
 pub fn Dictionary.mentions_in(self, text: [u8]) -> List<Mention> {
-  var mentions = List<Mention>(), line = 1
-  for at, byte in text {
-    if byte == '\n' { line += 1 }
-    if not openers.has(byte) { continue }
-
-    // A name may have spaces or brackets in it, so each possible end is tried.
-    rest = text[at + 1..]
-    for size in 1..=min(rest.size, @longest) {
-      if stops.has(rest[size - 1]) { break }
-      if size < rest.size and continues_name(rest[size]) { continue }
-      if @names.get(rest[..size]) is some(name) { mentions.push(Mention { line, name }) }
+  var mentions = List<Mention>(), line = 1, at = 0
+  while at < text.size {
+    if text[at] == '\n' { line += 1 }
+    end = at + 1 + (text[at + 1..].find_in(stops) else text.size - at - 1)
+    piece = text[at..end]
+    var names = @names_in(piece)
+    if piece.find_in(escape_signs) is not none or piece.utf8() is none {
+      for reading in addresses.readings(piece) {
+        if reading.bytes != piece { names += @names_in(reading) }
+        if reading.has('%') { names += @names_in(reading.percent_decode_lenient()) }
+      }
     }
+
+    for name in take names { mentions.push(Mention { line, name }) }
+    at = end
   }
 
   mentions
+}
+
+fn Dictionary.names_in(self, piece: [u8]) -> List<Text> {
+  var names = List<Text>()
+  for at, byte in piece {
+    if not openers.has(byte) { continue }
+
+    // A name may have spaces or brackets in it, so each possible end is tried.
+    rest = piece[at + 1..]
+    for size in 1..=min(rest.size, @longest) {
+      if size < rest.size and continues_name(rest[size]) { continue }
+      if @names.get(rest[..size]) is some(name) { names.push(name) }
+    }
+  }
+
+  names
 }
 
 test "a whole name is found after a quote, a slash, a bracket or an equals sign" {

@@ -64,8 +64,14 @@ fn Pull.names(self, text: [u8]) -> List<Text> {
 const placeholder_ends = ascii_set("}>")
 
 // Returns the names that may end a path, apart from its query or fragment. It's read both as a URL
-// and as a file's path, and afresh after each placeholder, such as ${base} or <?= $base ?>.
+// and as a file's path, with and without its escapes, and afresh after each placeholder, such as
+// ${base} or <?= $base ?>.
 fn last_names(path: [u8]) -> List<Text> {
+  others = addresses.readings(path).filter(reading => reading.bytes != path)
+  last_names_as_written(path) + others.flat_map(reading => last_names_as_written(reading))
+}
+
+fn last_names_as_written(path: [u8]) -> List<Text> {
   path.split_in(placeholder_ends).flat_map(piece => {
     bare = piece[..addresses.path_size(piece, :js_import)].trim().trim_chars("\\")
     name = bare.cut_last('\\').1 else bare

@@ -70,6 +70,11 @@ test "a name may be escaped or in Latin-1, or have a # in it" {
   expect names_in(`include "C#/100%25 #1.html"`, :other).has("100%25 #1.html")
 }
 
+test "a name may have a script's escapes, or a page's" {
+  path = each(`men\u00fa.html`, `p\/men\xfa.html`, "men&uacute;.html", "men&#250;.html")
+  expect names_in("fetch('{path}')", :markup).has("menú.html")
+}
+
 test "a script that requires a script pulls nothing in" {
   expect names_in(`require("./menu.js")`, :javascript).is_empty()
   expect names_in(`<?php require("./menu.js");`, :markup).has("menu.js")
