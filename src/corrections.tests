@@ -34,3 +34,30 @@ test "a style attribute's quotes and letters may be entities" {
 test "a path that would end its own quotes is refused" {
   expect after("c/old", "include 'x'", [("c/x", "it's/x")]) fails Unspellable { path: "c/old" }
 }
+
+// Windows-1252 is Latin-1, and a few signs more.
+fn in_windows_1252(text: Str) -> List<u8> {
+  text.char_list().map(char => match char {
+    '€' => 0x80
+    '’' => 0x92
+    '–' => 0x96
+    else => u8(Int(char))
+  })
+}
+
+fn bytes_after(path: Str, text: [u8], from: Str, to: Str) -> List<u8>? {
+  site = sites.Site.of([sites.Entry { path, content: :text(text) }])
+  corrected(site.files[0], Map.of_pairs([(Place.of_path(from), Place.of_path(to))]))
+}
+
+test "an import in a Latin-1 page isn't written in UTF-8" {
+  page = in_windows_1252(`<script>import "../c/menú.js"</script>`)
+  expect bytes_after("a/p.html", page, "c/menú.js", "a/menú.js")?.utf8_lossy()
+    == `<script>import "./men%C3%BA.js"</script>`
+}
+
+test "a Latin-1 page may have Windows's signs in a path" {
+  page = in_windows_1252(`<img src="../c/a–b.png">`)
+  expect bytes_after("a/p.html", page, "c/a–b.png", "a/a–b.png")?.utf8_lossy()
+    == `<img src="a%E2%80%93b.png">`
+}
