@@ -1,4 +1,5 @@
 import ./samples { site_of }
+import ./spellings
 
 fn after(path: Str, text: Str, moves: [(Str, Str)]) -> Text? {
   pairs = moves.map(((from, to)) => (Place.of_path(from), Place.of_path(to)))
@@ -60,4 +61,26 @@ test "a Latin-1 page may have Windows's signs in a path" {
   page = in_windows_1252(`<img src="../c/a–b.png">`)
   expect bytes_after("a/p.html", page, "c/a–b.png", "a/a–b.png")?.utf8_lossy()
     == `<img src="a%E2%80%93b.png">`
+}
+
+test "a browser reads a corrected path rightly, in the encoding that its file has" {
+  form = each(spellings.Form.all.filter(form => form.reader.is_url()))
+  spelling = spellings.Spelling { form, escapes: each(spellings.Escapes.all) }
+  (name, folder) = (each("x.js", "menú.js", "a–b’€.js"), each("d", "año"))
+  path = match form.holder {
+    :markup => "a/p.html"
+    :style => "a/s.css"
+    :script | :any_text => "a/m.js"
+  }
+
+  (is_utf8, heading) = each((true, "Perú\n"), (false, "Perú\n"), (false, ""))
+  text = heading + spelling.line("/c/{name}")
+  bytes = if is_utf8 { copy text.bytes } else { in_windows_1252(text) }
+  changed =
+    bytes_after(path, bytes, "c/{name}", "{folder}/{name}") else panic("it wasn't corrected")
+
+  // A module is always UTF-8, but a page or a style that's all ASCII may declare any encoding.
+  line = changed.cut_last('\n').1 else changed
+  if not is_utf8 and not (form.holder is :script and bytes.is_ascii()) { expect line.is_ascii() }
+  expect spelling.path_in(line.utf8_lossy()) == "/{folder}/{name}"
 }
