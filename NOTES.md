@@ -47,6 +47,8 @@ None.
   holds its file, and every helper of its last name.
 - If one member of a group is held, all are. What a held file uses goes near the held file.
 - A helper that's held because something names it or links to it counts as used.
+- A URL that isn't UTF-8 is read as Windows-1252. A corrected one has %XX for its letters such as ñ,
+  unless it had them in UTF-8, or it's an import in a file that's surely UTF-8.
 - A reference in a comment counts, and is corrected.
 - A broken reference keeps its target, and no moved file takes that name. Nor does one take the name
   of a file that leaves in the same run, or a name that ends a path that can't be corrected, such as

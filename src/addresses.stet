@@ -73,22 +73,35 @@ pub fn last_name(written: [u8], style: Style) -> Text {
 pub fn is_rooted(written: [u8], style: Style) -> Bool { unescaped(written, style).starts_with("/") }
 
 // Returns a path that leads from `folder` to `target`, and looks as much like `written` as it can.
-pub fn respelled(written: [u8], style: Style, folder: [Text], target: Place) -> List<u8> {
+pub fn respelled(
+  written: [u8],
+  style: Style,
+  folder: [Text],
+  target: Place,
+  is_file_utf8: Bool,
+) -> List<u8> {
   from_top = is_rooted(written, style)
   route = places.route_between(if from_top { folder[..0] } else { folder }, target.folder)
   wants_dot = style.needs_dot or written.starts_with("./") or target == Place { folder, name: "" }
   start = if from_top { "/" } else if route.ups == 0 and wants_dot { "./" } else { "" }
 
   // Letters such as ñ are only left unescaped where the file is known to be UTF-8.
-  is_utf8 = style is :js_import or (not written.is_ascii() and written.utf8() is not none)
+  is_utf8 = (style is :js_import and is_file_utf8)
+    or (not written.is_ascii() and written.utf8() is not none)
   var path = concat([start, "../".repeat(route.ups)])
   for name in route.down { path += concat([encoded_name(name, style, is_utf8), "/"]) }
   path + encoded_name(target.name, style, is_utf8)
 }
 
-// Text that isn't UTF-8 is taken for Latin-1, which is what older editors save Spanish in.
+// Windows-1252 has these for the bytes from 0x80 on, and is otherwise Latin-1.
+const windows_signs: List<Char> =
+  "€\u{81}‚ƒ„…†‡ˆ‰Š‹Œ\u{8d}Ž\u{8f}\u{90}‘’“”•–—˜™š›œ\u{9d}žŸ".char_list()
+
+// Text that isn't UTF-8 is taken for Windows-1252. That's what older editors save Spanish in, and
+// how a browser reads a page that says it's Latin-1.
 fn as_text(bytes: [u8]) -> Text {
-  if bytes.utf8() is some(text) { text } else { Text.from_latin1(bytes) }
+  if bytes.utf8() is some(text) { return text }
+  Text.from_chars(bytes.map(byte => windows_signs.get(Int(byte) - 0x80) else Char(byte)))
 }
 
 // Undoes the escapes of the language that the path is written in.

@@ -7,7 +7,7 @@ fn read_in_a(written: [u8], style: Style = :attribute) -> Text {
 }
 
 fn spell_in_a(written: [u8], target: Str, style: Style = :attribute) -> Text {
-  as_text(respelled(written, style, ["a"], Place.of_path(target)))
+  as_text(respelled(written, style, ["a"], Place.of_path(target), true))
 }
 
 test "a path is relative to its file, or to the top of the site" {
@@ -70,7 +70,7 @@ test "a respelled path leads to its target" (
 ) {
   start: List<Text> = folder.map(part => copy part.text)
   target = Place { folder: target_folder.map(part => copy part.text), name: name?.text else "" }
-  written = respelled(each("x", "./x", "ñ"), style, start, target)
+  written = respelled(each("x", "./x", "ñ"), style, start, target, each(true, false))
   expect path_size(written, style) == written.size
   expect meaning(written, style, start) == :local(target)
 }

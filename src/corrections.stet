@@ -2,6 +2,7 @@
 import ./addresses
 import ./places { Place }
 import ./plans { Moves }
+import ./scanner
 import ./sites { File, Reference }
 
 pub data Unspellable { path: Text }
@@ -51,7 +52,8 @@ pub fn corrected(file: File, moves: Moves) -> List<u8>? {
   // The next run will find the same references in it.
   claim if succeeds and result is some(text) { reaches_same_files(file, text, moves) }
 
-  paths = file.references.map(reference => new_path(file, reference, moves))
+  is_utf8 = is_surely_utf8(file)
+  paths = file.references.map(reference => new_path(file, reference, moves, is_utf8))
   text = spliced(file, paths)
   proof old_paths_give_old_text(file, paths)
   if text == file.text { return none }
@@ -59,7 +61,13 @@ pub fn corrected(file: File, moves: Moves) -> List<u8>? {
   text
 }
 
-fn new_path(file: File, reference: Reference, moves: Moves) -> List<u8> {
+// A module is always UTF-8, but a page that's all ASCII may declare any encoding.
+fn is_surely_utf8(file: File) -> Bool {
+  file.text.utf8() is not none
+    and (scanner.language_of(file.place) is :javascript or not file.text.is_ascii())
+}
+
+fn new_path(file: File, reference: Reference, moves: Moves, is_utf8: Bool) -> List<u8> {
   require reference.span.start <= reference.span.end <= file.text.size
   claim if succeeds { leads_to_target(file, reference, result, moves) }
   claim if leads_to_target(file, reference, file.path_of(reference), moves) {
@@ -75,6 +83,7 @@ fn new_path(file: File, reference: Reference, moves: Moves) -> List<u8> {
     reference.span.style,
     folder,
     plans.place_after(moves, reference.target),
+    is_utf8,
   )
   if not leads_to_target(file, reference, path, moves) {
     fail Unspellable { path: file.place.path() }

@@ -22,6 +22,19 @@ test "a page in UTF-16 holds what it names" {
   expect holds_in(site) == [none, :named(0, 2)]
 }
 
+test "a page in UTF-16 holds a name that Latin-1 can't spell" {
+  is_little = each(true, false)
+  wide = "\u{feff}<img src=a–b>".to_utf16().flat_map(unit => {
+    if is_little { unit.le_bytes() } else { unit.be_bytes() }
+  })
+
+  site = Site.of([
+    Entry { path: "p.html", content: :text(wide) },
+    Entry { path: "a–b", content: :binary },
+  ])
+  expect holds_in(site) == [none, :named(0, 1)]
+}
+
 test "a path that leaves the site or is computed holds its file" {
   expect holds_of([("c/a.css", "url(../../x)"), ("c/b.js", "\nimport(name)")])
     == [:unclear(1), :unclear(2)]

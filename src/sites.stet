@@ -347,13 +347,12 @@ pub fn is_read_from_page(written: [u8], style: Style) -> Bool {
   style is not :include_line and not addresses.is_rooted(written, style)
 }
 
-// Without its zeros, UTF-16 reads as Latin-1. That's enough to see names, but not to correct them.
+// Returns a UTF-16 text as UTF-8. That's enough to see names, but not to correct them.
 pub fn narrowed_utf16(text: [u8]) -> List<u8>? {
-  if text is [0xff, 0xfe, ..] | [0xfe, 0xff, ..] {
-    text[2..].filter(byte => byte != 0)
-  } else {
-    none
-  }
+  if text is not [0xff, 0xfe, ..] | [0xfe, 0xff, ..] { return none }
+  units = text[2..].chunks(2)
+    .filter_map(pair => if text[0] == 0xff { pair.le16(0) } else { pair.be16(0) })
+  Text.from_utf16(units.filter(unit => unit != 0)).into_bytes()
 }
 
 pub spec fn Site.has_loose_name(self, name: Text) -> Bool {
