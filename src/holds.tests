@@ -192,3 +192,8 @@ test "a path that can't be corrected holds its file, however it's escaped" {
   expect holds_of([("a/p.html", page[..]), ("c/{name}"[..], ""), ("c/png", "")])
     == [none, :named(0, 2), none]
 }
+
+test "an include line that steps back out of a link holds its file, and what it names" {
+  files = [("a/s", `include "way/../x"`), ("a/way", "-> ../lib/sub"), ("lib/x", "")]
+  expect holds_of(files) == [:unclear(1), :named(0, 1)]
+}

@@ -738,3 +738,18 @@ test "a page's pictures stay if its header gives it a base" with scenarios {
       """
   })
 }
+
+test "a path that PHP puts together is neither changed nor listed as broken" with scenarios {
+  page = `<?php echo "<img src='$base/` + each("../c/x.png", "c/x.png") + `'>";`
+  files = [("p.php", page[..]), ("c/x.png", "")]
+  with_site(files, () => {
+    expect run_command("move site").stdout == """
+      Held in place:
+        c/x.png: p.php:1 may mean it, in a way that can't be corrected
+
+      Moved 0 files, and corrected references in 0.
+
+      """
+    expect site_files() == as_map(files)
+  })
+}
