@@ -151,3 +151,49 @@ test "a numbered name doesn't give a page a base" {
   expect moves_in([("a/p.html", page[..]), (taken[..], ""), (name, text), other])
     == ["{name} {name.replace("c/s", "a/s-3")}"]
 }
+
+// Follows a path a name at a time, as Linux does. `way` is a link, or PHP's variable, for lib/sub.
+fn reached(site: Site, start: [Text], path: Str, way: Str) -> Int? {
+  var folder = copy start
+  for part in path.split('/') {
+    if not site.folders.has(folder.join("/")) { return none }
+    if part == way and (folder == ["a"] or way == "$base") {
+      folder = ["lib", "sub"]
+    } else if part == ".." {
+      _ = try folder.pop()
+    } else if part != "." {
+      folder.push(part)
+    }
+  }
+
+  site.ids.get(Place.of_path(folder.join("/")))
+}
+
+test "a path reaches the same file after the moves, whatever its steps pass through" {
+  set_time_limit(120s)
+  (user, way, opening, closing) = each(
+    ("a/p.html", "way", `include "`, `"`),
+    ("a/s.txt", "way", `include "`, `"`),
+    ("a/p.php", "$base", `<?php echo "<img src='`, `'>";`),
+  )
+
+  steps = List.filled_by(each(1..=4), _ => each(way, "..", "a", "lib"))
+  path = "{steps.join("/")}/{each("x", "q.html")}"
+  var files = [
+    (user, "{opening}{path}{closing}"),
+    ("b/p.html", "<a href=/a/s.txt><a href=/x><a href=/a/x><a href=/lib/x><a href=/lib/sub/x>"),
+  ].map(((name, text)) => (copy name, copy text))
+
+  for name in ["x", "a/x", "lib/x", "lib/sub/x", "q.html", "lib/q.html"] { files.push((name, "")) }
+  if way == "way" { files.push(("a/way", "-> ../lib/sub")) }
+  site = site_of(files.map(((name, text)) => (name[..], text[..])))
+  target = site.files[reached(site, ["a"], path, way) else return].place
+
+  moves = Plan.of(site).moves
+  text = (corrections.corrected(site.files[0], moves) else site.files[0].text).utf8_lossy()
+  new_path = text.trim_prefix(opening).trim_suffix(closing)
+  moved = site.files.map(file => (place_after(moves, file.place).path(), ""))
+  after = site_of(moved.map(((name, _)) => (name[..], "")) + [("a/keep", ""), ("lib/sub/keep", "")])
+  found = reached(after, place_after(moves, site.files[0].place).folder, new_path, way)
+  expect found.map(id => copy after.files[id].place) == place_after(moves, target)
+}
