@@ -27,7 +27,8 @@ None.
   A full `https://` address counts, since it may be this site's. The name may have the escapes of a
   URL, a page, a script or a style in it, and so may one that's pulled in.
 - In a .php page, a broken reference with a `$` or a `'` in it may be code, as `$base/logo.png` is.
-  It holds every helper that it names.
+  So may one with a `..` after such a sign. It isn't changed or listed as broken, and it holds every
+  helper that it names. So does an include line with a `..` after a link, which also holds its file.
 - Whatever a link's last name matches is held, be it a file or a folder. A link that ends in `.` or
   `..` holds everything. Links, pipes and devices never move, and nothing outside FOLDER is read.
 - The references of a linked file, a page with `<base href>` or a UTF-16 file aren't corrected. They

@@ -158,8 +158,11 @@ fn own_hold(site: Site, file: File) -> Hold? {
   if file.loose.first() is some(path) { return :unclear(path.line) }
 
   // An import that names no file may be a key in a bundle's own table, which mustn't be changed.
-  guessed = try file.references.first_where(reference => not site.guesses(reference).is_empty())
-  :unclear(guessed.line)
+  doubtful = try file.references.first_where(reference => {
+    not site.guesses(reference).is_empty() or site.may_lead_elsewhere(file, reference)
+  })
+
+  :unclear(doubtful.line)
 }
 
 fn mentions_in(site: Site, file: File, dictionary: Dictionary) -> List<Mention> {
@@ -172,7 +175,7 @@ fn mentions_in(site: Site, file: File, dictionary: Dictionary) -> List<Mention> 
   var found = file.loose.filter_map(path => Mention { line: path.line, name: try path.name })
   var rest = sites.narrowed_utf16(file.text) else copy file.text
   for reference in file.references {
-    if not may_be_php_code(site, file, reference) {
+    if not site.may_lead_elsewhere(file, reference) {
       for edit byte in rest[reference.span.start..reference.span.end] { byte = ' ' }
     }
 
@@ -184,13 +187,4 @@ fn mentions_in(site: Site, file: File, dictionary: Dictionary) -> List<Mention> 
   }
 
   found + dictionary.mentions_in(rest)
-}
-
-const php_signs = ascii_set("$'")
-
-// In `echo "<img src='$base/logo.png'>"`, what looks like a broken reference is a working one.
-fn may_be_php_code(site: Site, file: File, reference: Reference) -> Bool {
-  file.path_of(reference).find_in(php_signs) is not none
-    and file.place.extension() == "php"
-    and site.is_broken(reference)
 }

@@ -103,7 +103,7 @@ fn Report.broken_lines(self) -> List<Text> {
   var lines = List<Text>()
   for id, file in @site.files {
     for reference in file.references {
-      if @site.is_broken(reference) {
+      if @site.is_broken(reference) and not @site.may_lead_elsewhere(file, reference) {
         lines.push("{@path_of(id)}:{reference.line}: nothing is at {reference.target.path()}")
       }
     }

@@ -1,5 +1,6 @@
 // What's in the site, and which files refer to which.
 import glob
+import system
 import ./addresses { Style }
 import ./bases { Bases }
 import ./places { Place }
@@ -402,6 +403,35 @@ pub fn Site.is_broken(self, reference: Reference) -> Bool {
   path = reference.target.path().trim_suffix("/")
   not (@paths.has(path) or @folders.has(path) or @passes_link(reference.target))
     and not @guesses(reference).any(place => @ids.has(place))
+}
+
+// Whether the path may not mean its target, and so mustn't be changed or called broken.
+pub fn Site.may_lead_elsewhere(self, file: File, reference: Reference) -> Bool {
+  @may_be_php_code(file, reference) or @steps_out_of_link(file, reference)
+}
+
+const php_signs = ascii_set("$'")
+
+// In `echo "<img src='$base/logo.png'>"`, what looks like a broken reference is a working one. And
+// in `$base/../logo.png`, the ".." doesn't undo the name before it.
+fn Site.may_be_php_code(self, file: File, reference: Reference) -> Bool {
+  path = file.path_of(reference)
+  sign = path.find_in(php_signs) else return false
+  file.place.extension() == "php" and (@is_broken(reference) or path[sign..].contains("/../"))
+}
+
+// A browser and Node drop "link/..", but for an include line Linux follows the link first.
+fn Site.steps_out_of_link(self, file: File, reference: Reference) -> Bool {
+  if @links.is_empty() or reference.span.style is not :include_line { return false }
+  parts = system.decode_file_name(file.path_of(reference)).split('/').map(part => copy part)
+  var folder = copy file.place.folder
+  for at, part in parts {
+    if part == ".." { _ = folder.pop() } else if part is not "" | "." { folder.push(part) }
+    path = folder.join("/")
+    if not @folders.has(path) { return @links.has(path) and parts[at..].has("..") }
+  }
+
+  false
 }
 
 const script_extensions: [Str] = ["js", "mjs", "cjs", "jsx", "ts", "tsx", "json"]
