@@ -132,6 +132,12 @@ test "a moved file doesn't take a name that a page with a base, or a linked file
   expect moves_in(files) == ["c/x.png a/x-3.png"]
 }
 
+test "a moved file doesn't take a name that a script asks for" {
+  page = `<img src=/c/x.png><script>img.src = "x-2.png"</script>`
+  expect moves_in([("a/page.html", page), ("a/x.png", ""), ("c/x.png", "")])
+    == ["c/x.png a/x-3.png"]
+}
+
 test "no kind of page moves, though another page is its only user" {
   name = "x." + each("html", "htm", "xhtml", "shtml", "php", "HTML")
   page = "<a href=/c/{name}>"
