@@ -138,6 +138,35 @@ test "a moved file doesn't take a name that a script asks for" {
     == ["c/x.png a/x-3.png"]
 }
 
+test "whatever would hold a file of some name also keeps a moved file from taking it" {
+  (name, numbered) = each(("x.js", "x-2.js"), ("año 1.min.js", "año 1.min-2.js"), ("x-1", "x-1-2"))
+  (asker, line) = each(
+    ("d/p.html", `<script>img.src = "NAME"</script>`),
+    ("d/p.html", `<img data-src="../a/NAME?v=1">`),
+    ("d/p.html", `<img src="top/a/NAME">`),
+    ("d/p.html", `<base href=/a/><img src="NAME">`),
+    ("d/p.php", `<?php echo "<img src='$base/NAME'>";`),
+    ("d/s.txt", `include "top/../site/a/NAME"`),
+    ("d/s.json", `["..\/a\/NAME"]`),
+  )
+
+  text = line.replace(
+    "NAME",
+    if asker == "d/s.txt" { numbered } else { each(numbered, numbered.percent_encode()) },
+  )
+  (page, taken, moving, other) = ("<a href='/c/{name}'>", "a/{name}", "c/{name}", "e/{numbered}")
+  files = [
+    (asker, text[..]),
+    ("d/top", "-> ../../site"),
+    ("a/p.html", page[..]),
+    (taken[..], ""),
+    (moving[..], ""),
+  ]
+  expect holds.holds_in(site_of(files + [(other[..], "")])).last() is some(some(:named(0, 1)))
+  expect Plan.of(site_of(files)).moves.values().map(place => place.name)
+    == [numbered.replace("-2", "-3")]
+}
+
 test "no kind of page moves, though another page is its only user" {
   name = "x." + each("html", "htm", "xhtml", "shtml", "php", "HTML")
   page = "<a href=/c/{name}>"
