@@ -139,6 +139,13 @@ pub fn holds_in(site: Site) -> List<Hold?> {
   holds
 }
 
+// Returns the numbered forms of these names that a path that we can't correct may ask for.
+pub fn asked_with_numbers(site: Site, names: [Text]) -> List<Text> {
+  if names.is_empty() { return [] }
+  dictionary = Dictionary.of_numbered(names)
+  site.files.flat_map(file => mentions_in(site, file, dictionary).map(mention => copy mention.name))
+}
+
 fn helpers_by_name(site: Site) -> Map<Text, List<Int>> {
   claim every id, file in site.files {
     file.is_page or (result.get(file.place.name) is some(ids) and ids.has(id))

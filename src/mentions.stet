@@ -1,9 +1,14 @@
 // Finds file names in text that we can't correct, such as `img.src = "../common/logo.png"`.
 import system
 import ./addresses
+import ./names { unnumbered }
 
 // Maps the bytes of each name to the name itself.
-pub type Dictionary { names: Map<List<u8>, Text> = Map(), longest: Size = 0 }
+pub type Dictionary {
+  names: Map<List<u8>, Text> = Map(),
+  longest: Size = 0,
+  wants_numbers: Bool = false,
+}
 
 pub data Mention { line: Int, name: Text }
 
@@ -16,6 +21,17 @@ pub fn Dictionary.of(names: [Text]) -> Dictionary {
   }
 
   dictionary
+}
+
+// This one finds the names only with a number, as logo-2.png has.
+pub fn Dictionary.of_numbered(names: [Text]) -> Dictionary {
+  plain = Dictionary.of(names)
+  Dictionary { ..plain, longest: plain.longest + "-{Int.max_value()}".size, wants_numbers: true }
+}
+
+fn Dictionary.name_of(self, written: [u8]) -> Text? {
+  if not @wants_numbers { return try @names.get(written) }
+  if @names.has(try unnumbered(written)) { system.decode_file_name(written) } else { none }
 }
 
 // A name counts where it looks like a path or a value, and not in the middle of a sentence.
@@ -59,7 +75,7 @@ fn Dictionary.names_in(self, piece: [u8]) -> List<Text> {
     rest = piece[at + 1..]
     for size in 1..=min(rest.size, @longest) {
       if size < rest.size and continues_name(rest[size]) { continue }
-      if @names.get(rest[..size]) is some(name) { names.push(name) }
+      if @name_of(rest[..size]) is some(name) { names.push(name) }
     }
   }
 

@@ -57,8 +57,19 @@ spec fn is_fairly_named(
 
 // The extension is kept, since it decides how the file is served and how we read it.
 fn numbered(name: Str, number: Int) -> Text {
+  stem = stem_size(name)
+  ending = "-{number}{name[stem..]}"
+  name[..stem].first_bytes(max_name_bytes - ending.size) + ending
+}
+
+// Returns logo.png for logo-2.png, and none for a name that has no number.
+pub fn unnumbered(name: [u8]) -> List<u8>? {
+  stem = stem_size(name)
+  (before, some(number)) = name[..stem].cut_last('-') else return none
+  if number.parse_digits(10) is none { none } else { before + name[stem..] }
+}
+
+fn stem_size(name: [u8]) -> Size {
   dot = name.find_last('.') else name.size
-  stem_size = if name.size - dot <= max_extension_bytes { dot } else { name.size }
-  ending = "-{number}{name[stem_size..]}"
-  name[..stem_size].first_bytes(max_name_bytes - ending.size) + ending
+  if name.size - dot <= max_extension_bytes { dot } else { name.size }
 }

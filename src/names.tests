@@ -20,3 +20,9 @@ test "a numbered name isn't too long for the disk" {
   expect numbered("ñ".repeat(125) + "x.css", 2) == "ñ".repeat(124) + "-2.css"
   expect numbered("a." + "x".repeat(253), 2).size == 255
 }
+
+test "a number can be taken off again" {
+  name = each("x.png", "x-2.min.js", "LICENSE", ".env", "a." + "x".repeat(40))
+  expect unnumbered(numbered(name, each(2, 10))) == name.bytes
+  expect unnumbered(each("x.png", "x-.png", "x-a.png")) is none
+}

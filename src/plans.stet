@@ -125,7 +125,7 @@ fn moves_home(site: Site, found: Homes) -> Moves {
     }
   }
 
-  arriving = names.free_places(wanted, taken_places(site), reserved_names(site))
+  arriving = names.free_places(wanted, taken_places(site), reserved_names(site, leaving))
   var moves = Map<Place, Place>()
   for at, place in arriving {
     invariant every from, to in moves {
@@ -164,13 +164,14 @@ fn taken_places(site: Site) -> Set<Place> {
   taken
 }
 
-fn reserved_names(site: Site) -> Set<Text> {
+fn reserved_names(site: Site, leaving: [Place]) -> Set<Text> {
   claim every name: Text {
     if site.has_loose_name(name) { result.has(name) }
   }
 
   // A path that we don't follow might begin to reach a file of its name, in any folder.
   var reserved = site.loose_names()
+  reserved.extend(holds.asked_with_numbers(site, leaving.map(place => copy place.name)))
 
   // A file with one of these names would be held by the next run, along with all that it names.
   reserved.extend(site.links_by_target.keys())
