@@ -197,3 +197,8 @@ test "an include line that steps back out of a link holds its file, and what it 
   files = [("a/s", `include "way/../x"`), ("a/way", "-> ../lib/sub"), ("lib/x", "")]
   expect holds_of(files) == [:unclear(1), :named(0, 1)]
 }
+
+test "a long path is read quickly in a site that has a link" {
+  page = "<a href={"a/".repeat(100_000)}>"
+  expect holds_of([("p.html", page[..]), ("link", "-> away")]) == [none]
+}

@@ -84,6 +84,10 @@ test "pulls that nest without end are read quickly" {
   expect pulls_menu(each("fetch(", "include(", "include.").repeat(100_000) + "fetch('menu.html'")
 }
 
+test "pulls that follow each other without end are read quickly" {
+  expect pulls_menu("include[".repeat(100_000) + "fetch('menu.html'")
+}
+
 table Piece | text: Str {
   include   | "#include"
   fetch     | "fetch"
