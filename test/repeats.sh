@@ -1,0 +1,17 @@
+#!/bin/sh
+# A file that repeats some piece of syntax 100,000 times is read in a moment. If anything took time
+# in the square of its size, that would be minutes.
+set -eu
+
+mkdir site
+ln -s away site/link
+for word in 'include' '#include a=' 'fetch' 'import' 'url' '<base ' 'a'; do
+  for sign in '(' '[' '"' '`' '\' 'ñ' '/' '/../' '&' '%' '+"a"+' '(a,'; do
+    WORD=$word SIGN=$sign awk 'BEGIN {
+      printf "<a href=\047"
+      for (i = 0; i < 100000; i++) printf "%s%s", ENVIRON["WORD"], ENVIRON["SIGN"]
+      printf "\047>"
+    }' > site/p.html
+    timeout 20 "$PROGRAM" plan site > out || { echo "failed on $word$sign"; exit 1; }
+  done
+done
