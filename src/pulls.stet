@@ -11,24 +11,37 @@ type Form =
   | call       // fetch(base + "/path")
 
 // What follows the keyword begins at `start`.
-data Pull { form: Form, start: Size }
+data Pull { form: Form, keyword: Size, start: Size }
+
+// A pull is read no further than this many more. Those have their own turns, so nothing is missed
+// in real code, and no text is read over and over.
+const max_inner_pulls = 16
 
 pub fn names_in(text: [u8], language: Language) -> List<Text> {
-  var names = List<Text>(), at = 0
-  while at < text.size {
-    word_end = text.skip(at, word_chars)
-    if word_end > at and pull_at(text, at, word_end) is some(pull) {
-      // A script's require is Node's, which pulls in no page unless it names some markup.
-      is_node = language is :javascript and text[at..word_end] == "require".bytes
-      names += pull.names(text).filter(name => {
-        not is_node or scanner.language_of(Place.of_path(name)) is :markup
-      })
-    }
+  pulls = pulls_in(text)
+  var names = List<Text>()
+  for at, pull in pulls {
+    end = pulls.get(at + max_inner_pulls + 1)?.start else text.size
 
-    at = max(word_end, at + 1)
+    // A script's require is Node's, which pulls in no page unless it names some markup.
+    is_node = language is :javascript and text[pull.keyword..pull.start] == "require".bytes
+    names += pull.names(text[..end]).filter(name => {
+      not is_node or scanner.language_of(Place.of_path(name)) is :markup
+    })
   }
 
   names
+}
+
+fn pulls_in(text: [u8]) -> List<Pull> {
+  var pulls = List<Pull>(), at = 0
+  while at < text.size {
+    word_end = text.skip(at, word_chars)
+    if word_end > at and pull_at(text, at, word_end) is some(pull) { pulls.push(pull) }
+    at = max(word_end, at + 1)
+  }
+
+  pulls
 }
 
 const php_keywords: [Str] = ["include", "include_once", "require", "require_once"]
@@ -38,12 +51,16 @@ fn pull_at(text: [u8], start: Size, end: Size) -> Pull? {
   (before, word) = (text[..start], text[start..end])
   if word == "fetch".bytes or (word == "load".bytes and before.ends_with(".")) {
     open = text.skip(end, blank)
-    return if text.get(open) == '(' { Pull { form: :call, start: open + 1 } } else { none }
+    return if text.get(open) == '(' {
+      Pull { form: :call, keyword: start, start: open + 1 }
+    } else {
+      none
+    }
   }
 
   if not php_keywords.any(keyword => word.equals_no_case_ascii(keyword)) { return none }
   is_directive = before.ends_with("#") and attribute_at(text, end) is not none
-  Pull { form: if is_directive { :directive } else { :statement }, start: end }
+  Pull { form: if is_directive { :directive } else { :statement }, keyword: start, start: end }
 }
 
 fn Pull.names(self, text: [u8]) -> List<Text> {
@@ -136,9 +153,6 @@ fn strings_in_expression(text: [u8], start: Size) -> List<[u8]> {
     } else {
       end = identifier_end(text, at)
       if end == at { break }
-
-      // A pull inside this one has its own turn, so that no text is read over and over.
-      if text.get(text.skip(end, blank)) == '(' and pull_at(text, at, end) is not none { break }
       wants_value = text[at..end] == "new".bytes or text[at..end] == "await".bytes
     }
 

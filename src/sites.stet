@@ -465,7 +465,8 @@ fn guesses_for(target: Place) -> List<Place> {
 pub fn Site.passes_link(self, place: Place) -> Bool {
   if @links.is_empty() { return false }
   for depth in 1..=place.folder.size {
-    if @links.has(place.folder[..depth].join("/")) { return true }
+    path = place.folder[..depth].join("/")
+    if not @folders.has(path) { return @links.has(path) }
   }
 
   @links.has(place.path())
