@@ -167,9 +167,7 @@ pub fn Site.of(take entries: List<Entry>, page_patterns: [Text] = []) -> Site {
 pub fn Site.without_twins(self, twins: Set<Place>) -> Site {
   var site = Site { ..self, files: [], ids: Map(), twins }
   for file in @files {
-    if twins.has(file.place) { continue }
-    site.ids[file.place] = site.files.size
-    site.files.push(file)
+    if not twins.has(file.place) { site.add_file(file.place.path(), file.text) }
   }
 
   site
@@ -308,11 +306,7 @@ pub fn paths_in(
 
     prove earlier.loose.is_prefix_of(paths.loose)
       and earlier.references.is_prefix_of(paths.references)
-    prove is_kept(span, source, paths.references, paths.loose) by {
-      // Without these two, the search takes half a minute.
-      prove source.slice(span.start, span.end) == written
-      unfold is_kept(span, source, paths.references, paths.loose)
-    }
+    proof is_kept_if_listed(span, source, paths, earlier.loose.size)
 
     prove every done in 0..at {
       if is_kept(scan.spans[done], source, earlier.references, earlier.loose) {
@@ -341,6 +335,19 @@ pub fn paths_in(
   }
 
   paths
+}
+
+// Without this, the search for the entry that keeps a path takes half a minute.
+proof fn is_kept_if_listed(span: Span, source: [u8], paths: Paths, loose_at: Size) {
+  require span.start <= span.end <= source.size
+  require addresses.leads_elsewhere(source[span.start..span.end], span.style)
+    or paths.references.last()?.span == span
+    or (loose_at < paths.loose.size
+      and paths.loose[loose_at].name
+        == addresses.last_name(source[span.start..span.end], span.style))
+  claim is_kept(span, source, paths.references, paths.loose)
+
+  unfold is_kept(span, source, paths.references, paths.loose)
 }
 
 // Whether a path in a part starts from the folder of whichever page shows the part.
