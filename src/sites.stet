@@ -346,8 +346,6 @@ proof fn is_kept_if_listed(span: Span, source: [u8], paths: Paths, loose_at: Siz
       and paths.loose[loose_at].name
         == addresses.last_name(source[span.start..span.end], span.style))
   claim is_kept(span, source, paths.references, paths.loose)
-
-  unfold is_kept(span, source, paths.references, paths.loose)
 }
 
 // Whether a path in a part starts from the folder of whichever page shows the part.
