@@ -1,7 +1,24 @@
 # Notes
 
 ## Open questions
-None.
+In each of these, a run can break a page that works, or list a file that's in use as unused. Each
+follows from the rules as they stand, and the alternative would leave more files where they are.
+1. Should a style or an .svg that's pulled into a page be a part too? Only pages are. So with
+   `<style><?php include "../c/s.css"; ?></style>`, the style's `url(../img/y.png)` is corrected for
+   the style's folder, though a browser reads it from the page's. It could hold its file instead.
+2. Should more ways to pull make a part? `include $header`, `readfile(…)`, `$.get(…)` and
+   `w3-include-html` don't, so the header's style moves and its pages lose it. A page could be a
+   part whenever its name is quoted outside a link, a frame or a form.
+3. Should `--bg: url(x.png)` hold its file? It's corrected like any `url(…)`, but a browser reads it
+   from the style that says `var(--bg)`. That style would have to be held too.
+4. Should a name that's put together, as in `"../c/foto" + n + ".jpg"`, hold anything? It doesn't.
+   It could hold every helper whose name begins as the quoted path ends.
+5. Should a name after a space hold its file? It doesn't, so that prose holds nothing. So the second
+   picture in `data-srcset="s.png 1x, l.png 2x"` isn't seen, unless its path has a slash.
+6. Should a data file be held if it has a path to a page? It isn't, so a manifest with
+   `"start_url": "../index.html"` and no icons moves, and that path isn't corrected.
+7. Should a page with several hard links be refused? It's corrected under this name only, so a
+   second copy of the site that shares it keeps the old text. Writing in place would break rule 7.
 
 ## Rules that must always hold
 1. Every reference reaches the same file after the moves as before.
@@ -22,6 +39,7 @@ None.
 - A pull makes a part even in a comment, an unused file or the page itself, and even if its path
   leads elsewhere. Each quoted string in its path's expression counts, and so does a template string
   or a path with a jQuery selector after it. In a script's file, `require` counts only for markup.
+  An expression is read no further than 16 more pulls.
 - A helper is held if its name follows a quote, a slash, `(` or `=` in any other text file, outside
   the references that we correct. That holds every helper of that name, and the one that names it.
   A full `https://` address counts, since it may be this site's. The name may have the escapes of a
@@ -60,7 +78,8 @@ None.
   folders .git, .hg and .svn aren't read.
 - Files keep their permissions. A corrected file is a new file, so its other hard links keep the
   old text.
-- `.nearby-moves` and files that begin with `.nearby-draft-` are ours, and `move` removes them.
+- `.nearby-moves` and files that begin with `.nearby-draft-` are ours, and `move` removes them. A
+  `.nearby-moves` that names such a draft is refused as damaged.
 - A second run on the same folder waits for the first. `plan` refuses while a move is unfinished.
 - A run stops if a file that it has to replace or remove is edited meanwhile, or is open for
   writing. If a file and its new copy then differ, the next run keeps both, lists them and exits
