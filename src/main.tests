@@ -753,3 +753,97 @@ test "a path that PHP puts together is neither changed nor listed as broken" wit
     expect site_files() == as_map(files)
   })
 }
+
+test "a name that's put together holds every helper that begins so" with scenarios {
+  files = [
+    (
+      "tours/index.html",
+      """
+        <img src="../common/foto1.jpg">
+        <script>a.src = "../common/foto" + n + ".jpg";
+        b.src = `../common/mapa-$\{n}.png`;
+        c.src = "../" + name; d.title = "logo" + n;</script>
+        <img src="../common/logo.png">
+        """,
+    ),
+    (
+      "food/index.php",
+      """
+        <img src="../common/plato<?= $n ?>.jpg">
+        <?php $p = '../common/postre' . $n . '.jpg';
+        echo "../common/sopa$n.jpg"; ?>
+        """,
+    ),
+    ("common/foto1.jpg", "foto1"),
+    ("common/foto2.jpg", "foto2"),
+    ("common/logo.png", "logo"),
+    ("common/mapa-1.png", "mapa-1"),
+    ("common/mapa.png", "mapa"),
+    ("common/plato1.jpg", "plato1"),
+    ("common/postre1.jpg", "postre1"),
+    ("common/sopa1.jpg", "sopa1"),
+  ]
+
+  with_site(files, () => {
+    expect run_command("move site").stdout == """
+      Moves:
+        common/logo.png -> tours/logo.png
+
+      Held in place:
+        common/foto1.jpg: tours/index.html:2 may mean it, in a way that can't be corrected
+        common/foto2.jpg: tours/index.html:2 may mean it, in a way that can't be corrected
+        common/mapa-1.png: tours/index.html:3 may mean it, in a way that can't be corrected
+        common/plato1.jpg: food/index.php:1 may mean it, in a way that can't be corrected
+        common/postre1.jpg: food/index.php:2 may mean it, in a way that can't be corrected
+        common/sopa1.jpg: food/index.php:3 may mean it, in a way that can't be corrected
+
+      Unused:
+        common/mapa.png
+
+      Moved 1 file, and corrected references in 1.
+
+      """
+  })
+}
+
+test "a path that breaks off at a slash holds all that's in its folder" with scenarios {
+  files = [
+    (
+      "tours/index.html",
+      """
+        <script src="../common/galeria.js"></script>
+        <script src="../common/pedido.js"></script>
+        <img src="../fotos/playa.jpg">
+        """,
+    ),
+    (
+      "common/galeria.js",
+      """
+        let name = pick();
+        img.src = "../fotos/" + name;
+        """,
+    ),
+    ("common/pedido.js", `send("/api/" + id);`),
+    ("fotos/2026/cerro.jpg", "cerro"),
+    ("fotos/playa.jpg", "playa"),
+    ("misfotos/viejo.jpg", "viejo"),
+  ]
+
+  with_site(files, () => {
+    expect run_command("move site").stdout == """
+      Moves:
+        common/pedido.js -> tours/pedido.js
+
+      Held in place:
+        common/galeria.js: line 2 has a path that can't be corrected
+        fotos/2026/cerro.jpg: common/galeria.js:2 may mean it, in a way that can't be corrected
+        fotos/playa.jpg: common/galeria.js:2 may mean it, in a way that can't be corrected
+
+      Unused:
+        misfotos/viejo.jpg
+
+      Moved 1 file, and corrected references in 1.
+
+      """
+  })
+}
