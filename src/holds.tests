@@ -202,3 +202,53 @@ test "a long path is read quickly in a site that has a link" {
   page = "<a href={"a/".repeat(100_000)}>"
   expect holds_of([("p.html", page[..]), ("link", "-> away")]) == [none]
 }
+
+// Code that puts a path together. PATH stands for the part that comes before the break.
+const built_paths: [Str] = [
+  `a.src = "PATH" + n`,
+  "a.src = 'PATH'\n  + n",
+  "a.src = `PATH`+n",
+  "a.src = `$\{base}PATH$\{n}-$\{size}`",
+  `a.style.background = "url(PATH" + n + ")"`,
+  `<a onclick="show('PATH' + n)">`,
+  `<p>Lima's <img src='PATH<?php echo $n ?>'>`,
+  `<img src="<?= $site["base"] ?>PATH<?= $n ?>">`,
+  `<img srcset="x 1x, PATH<?= $n ?> 2x">`,
+  `<p style="background: url('x'), url(PATH<?= $n ?>)">`,
+  `<?php echo '<img src="PATH' . $n . '">';`,
+  `<?php echo "<img src='PATH".$n."'>";`,
+  `<?php echo "a.src = \"PATH\" + n";`,
+]
+
+const built_in_php_pages: [Str] = [
+  `<?php echo "PATH$n";`,
+  `<?php echo "{$base}PATH{$n}";`,
+  `<?php echo "<img src='PATH$n'>";`,
+  `<?php echo "<img src=\"PATH$n\">";`,
+]
+
+test "a path that breaks off holds what it may mean and no more, however it's written" {
+  (user, form) = if each(true, false) {
+    (each("p.html", "p.php", "p.inc"), each(built_paths))
+  } else {
+    ("p.php", each(built_in_php_pages))
+  }
+
+  (path, meant, other) = each(
+    ("../c/foto", "d/foto1.jpg", "c/mi-foto.jpg"),
+    ("c/año 1", "c/año 1", "c/año 2"),
+    ("fotos/", "a/fotos/b/x.jpg", "misfotos/x.jpg"),
+    ("../mis fotos (1)/", "mis fotos (1)/x.jpg", "fotos (1)/x.jpg"),
+  )
+
+  text = "\n" + form.replace("PATH", path)
+  expect holds_of([(user, text[..]), (meant, ""), (other, "")])[1..] == [:named(0, 2), none]
+}
+
+test "a path that breaks off holds what it may mean, however it's escaped" {
+  var rng = random.new(u64(each(0..20)))
+  (opening, name, closing) = each(("c/", "año (", ""), ("../", "a–b 🦙", `\/`), ("", "a&b", "/"))
+  text = "a.src = \"{opening}{escaped(edit rng, name, each(Escaping.all))}{closing}\" + n"
+  helper = if closing == "" { "{name}1).png" } else { "{name}/x.png" }
+  expect holds_of([("a.js", text[..]), (helper[..], "")]) == [:unclear(1), :named(0, 1)]
+}

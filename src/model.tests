@@ -12,6 +12,7 @@ pub data Sample {
   pull: Pull? = none,
   seen_from: Text? = none,  // the folder that its paths are written for, if it's a part
   has_base: Bool = false,
+  built: BuiltPath? = none,
 }
 
 // The target is a whole path.
@@ -32,6 +33,28 @@ const pull_forms: [Str] = [
   "fetch('PATH?v=2').then(show)",
   "$('#top').load('PATH #menu')",
 ]
+
+// A line that puts a path together. PATH stands for a folder and the beginning of a name, which may
+// be empty. Anything may be added to it as the page runs.
+pub data BuiltPath { form: Text, folder: Text, beginning: Text }
+
+const built_forms: [Str] = [
+  `img.src = "PATH" + n + ".png"`,
+  `document.write('<img alt="" data-src="PATH'+n+'">')`,
+  "img.src = `PATH$\{n}`",
+  `<?php $picture = 'PATH' . $n; ?>`,
+  `<p>Lima's <img data-src='PATH<?= $n ?>'>`,
+]
+
+fn BuiltPath.line(self) -> Text {
+  plain = ascii_set_where(c => c is not '%' | '#' | '?' | '&' | '\'')
+  @form.replace("PATH", "../{@folder}{@beginning}".percent_encode(plain))
+}
+
+fn BuiltPath.holds(self, file: Sample) -> Bool {
+  if @beginning != "" { return file.name.starts_with(@beginning) }
+  @folder != "" and file.folder.split('/').has(name_of(@folder.trim_suffix("/")))
+}
 
 // The folders and names that a site may have. The first two names are those of pages.
 pub data Words { folders: List<Text>, names: List<Text> }
@@ -134,7 +157,7 @@ pub fn Sketch.add_pulls(edit self, seed: u64) {
 }
 
 // Makes a site that has scripts too, and references of every form. Some have odd names,
-// parts, a link or a pattern for --page.
+// parts, a link, a pattern for --page or paths that can't be corrected.
 pub fn varied_site(seed: u64) -> Sketch {
   var rng = random.new(seed + 2_000_000)
   var site = made_up_site(seed, if rng.below(2) == 0 { odd_words } else { script_words })
@@ -161,7 +184,14 @@ pub fn varied_site(seed: u64) -> Sketch {
   }
 
   if rng.below(2) == 0 { site.add_pattern(edit rng) }
+  if rng.below(4) == 0 { site.add_built_path(edit rng) }
   site
+}
+
+fn Sketch.add_built_path(edit self, edit rng: random.Rng) {
+  (form, folder) = (pick(edit rng, built_forms), pick(edit rng, @words.folders))
+  beginning = Text.from_chars(pick(edit rng, @words.names).char_list()[..rng.below(4)])
+  @files[rng.below(@files.size)].built = BuiltPath { form, folder, beginning }
 }
 
 fn Sketch.add_pattern(edit self, edit rng: random.Rng) {
@@ -270,6 +300,7 @@ pub fn Sketch.written_out(self) -> Map<Text, Text> {
     if file.pull is some(pull) { text += pull.form.replace("PATH", "a/{pull.name}") + "\n" }
     if file.mentioned is some(name) { text += "load('{name}')\n" }
     if file.has_base { text += "<base href='/a/'>\n" }
+    if file.built is some(built) { text += built.line() + "\n" }
     files[file.path()] = text
   }
 
@@ -338,8 +369,9 @@ fn Facts.of(site: Sketch) -> Facts {
       }
     }
 
-    for other in 0..count {
-      if other != id and not site.is_page(other) and names.has(site.files[other].name) {
+    for other, helper in site.files {
+      is_meant = names.has(helper.name) or file.built?.holds(helper) == true
+      if other != id and not site.is_page(other) and is_meant {
         (is_named[other], has_hold[id]) = (true, true)
       }
     }
@@ -372,7 +404,27 @@ pub fn Sketch.expect_rules_kept(self, after: Map<Text, Text>, report: Str) {
   })
 
   @expect_same_files_reached(after, paths, report)
+  @expect_built_paths_work(paths, report)
   @expect_helpers_at_home(paths, report)
+}
+
+fn unused_in(report: Str) -> List<Str> {
+  (report.cut_text("Unused:\n").1 else "").cut_text("\n\n").0.lines().map(line => line[2..])
+}
+
+// Whichever name is put together, its file is still there. "../" alone says too little to keep any.
+fn Sketch.expect_built_paths_work(self, paths: [Text], report: Str) {
+  for id, file in @files {
+    built = file.built else continue
+    if built.folder + built.beginning == "" { continue }
+    for other, helper in @files {
+      can_be_built = helper.folder.starts_with(built.folder)
+        and (built.beginning == "" or helper.name.starts_with(built.beginning))
+      if other != id and can_be_built {
+        expect paths[other] == helper.path() and not unused_in(report).has(helper.path())
+      }
+    }
+  }
 }
 
 // `paths` has each file's path after the run.
@@ -414,10 +466,10 @@ fn Sketch.expect_same_files_reached(self, after: Map<Text, Text>, paths: [Text],
 fn Sketch.expect_helpers_at_home(self, paths: [Text], report: Str) {
   Facts { refers, reaches, is_named, has_hold } = Facts.of(self)
   ids = List.filled_by(@files.size, id => id)
-  unused = (report.cut_text("Unused:\n").1 else "").cut_text("\n\n").0.lines()
+  unused = unused_in(report)
   is_used = ids.map(id => ids.any(by => (@is_page(by) or is_named[by]) and reaches[by][id]))
   for id, file in @files {
-    expect unused.has("  {paths[id]}") == not is_used[id]
+    expect unused.has(paths[id]) == not is_used[id]
     group = ids.filter(other => reaches[id][other] and reaches[other][id])
     if @is_page(id)
         or not is_used[id]
