@@ -11,13 +11,11 @@ follows from the rules as they stand, and the alternative would leave more files
    part whenever its name is quoted outside a link, a frame or a form.
 3. Should `--bg: url(x.png)` hold its file? It's corrected like any `url(…)`, but a browser reads it
    from the style that says `var(--bg)`. That style would have to be held too.
-4. Should a name that's put together, as in `"../c/foto" + n + ".jpg"`, hold anything? It doesn't.
-   It could hold every helper whose name begins as the quoted path ends.
-5. Should a name after a space hold its file? It doesn't, so that prose holds nothing. So the second
+4. Should a name after a space hold its file? It doesn't, so that prose holds nothing. So the second
    picture in `data-srcset="s.png 1x, l.png 2x"` isn't seen, unless its path has a slash.
-6. Should a data file be held if it has a path to a page? It isn't, so a manifest with
+5. Should a data file be held if it has a path to a page? It isn't, so a manifest with
    `"start_url": "../index.html"` and no icons moves, and that path isn't corrected.
-7. Should a page with several hard links be refused? It's corrected under this name only, so a
+6. Should a page with several hard links be refused? It's corrected under this name only, so a
    second copy of the site that shares it keeps the old text. Writing in place would break rule 7.
 
 ## Rules that must always hold
@@ -44,6 +42,9 @@ follows from the rules as they stand, and the alternative would leave more files
   the references that we correct. That holds every helper of that name, and the one that names it.
   A full `https://` address counts, since it may be this site's. The name may have the escapes of a
   URL, a page, a script or a style in it, and so may one that's pulled in.
+- A path that breaks off may have the same escapes, and PHP's `{$n}` is a break too. A `.` is PHP's
+  in a .php page, and after `<?php` or `<?=` in any file. A reference that reaches a file doesn't
+  break off. A moved file may still come to fit such a path, by its new folder or its number.
 - In a .php page, a broken reference with a `$` or a `'` in it may be code, as `$base/logo.png` is.
   So may one with a `..` after such a sign. It isn't changed or listed as broken, and it holds every
   helper that it names. So does an include line with a `..` after a link, which also holds its file.

@@ -2,6 +2,7 @@
 // we can't correct.
 import ./mentions { Dictionary, Mention }
 import ./sites { File, Reference, Site }
+import ./stubs { Clue }
 
 pub type Hold =
   | named(by: Int, line: Int)  // a path that we can't correct may lead to it
@@ -15,6 +16,16 @@ pub fn Hold.is_use(self) -> Bool {
   match self {
     :named(_, _) | :linked(_) => true
     :unclear(_) | :pulled_in | :brings_base => false
+  }
+}
+
+// Of two holds, the lower is kept: a sign of use before any other, and then the earlier line.
+fn Hold.rank(self) -> (Int, Int, Int) {
+  match self {
+    :linked(_) => (0, 0, 0)
+    :named(by, line) => (1, by, line)
+    :unclear(line) => (2, 0, line)
+    :pulled_in | :brings_base => (3, 0, 0)
   }
 }
 
@@ -125,6 +136,10 @@ pub fn holds_in(site: Site) -> List<Hold?> {
     }
   }
 
+  for (id, hold) in holds_by_stubs(site) {
+    if not (holds[id] is some(other) and other.rank() <= hold.rank()) { holds[id] = hold }
+  }
+
   part_names = site.names_that_make_parts()
   for id, file in site.files {
     name = file.place.name
@@ -137,6 +152,46 @@ pub fn holds_in(site: Site) -> List<Hold?> {
   }
 
   holds
+}
+
+// A stub holds every helper that it fits. The one that it's in is held only if it fits another.
+fn holds_by_stubs(site: Site) -> List<(Int, Hold)> {
+  lines = site.files.map(file => clues_in(site, file))
+  var found = List<(Int, Hold)>(), givers = Map<Clue, Namers>(), fitted = Map<Clue, List<Int>>()
+  for id, clues in lines {
+    for clue, line in clues { givers.get_or_insert(clue, Namers {}).add(id, line) }
+  }
+
+  if givers.is_empty() { return found }
+  for id, file in site.files {
+    // A file that a cut-short run has moved didn't fit where it was, and mustn't stop that run now.
+    if file.is_page or site.arrivals.has(file.place) { continue }
+    for clue in stubs.clues_to(file.place) {
+      known = givers.get(clue) else continue
+      fitted.get_or_insert(clue, []).push(id)
+      if known.other_than(id) is some((by, line)) { found.push((id, :named(by, line))) }
+    }
+  }
+
+  for id, clues in lines {
+    if site.files[id].is_page { continue }
+    for clue, line in clues {
+      if fitted.get(clue)?.any(other => other != id) == true { found.push((id, :unclear(line))) }
+    }
+  }
+
+  found
+}
+
+// A reference that reaches a file doesn't break off, though its names may have a "$" in them.
+fn clues_in(site: Site, file: File) -> Map<Clue, Int> {
+  stubs.clues_in(sites.source_of(file.text), file.place, at => {
+    next = file.references.partition_point(reference => reference.span.end <= at)
+    file.references.get(next) is some(reference)
+      and reference.span.start <= at
+      and not site.is_broken(reference)
+      and not site.may_lead_elsewhere(file, reference)
+  })
 }
 
 // Returns the numbered forms of these names that a path that we can't correct may ask for.

@@ -252,3 +252,31 @@ test "a path that breaks off holds what it may mean, however it's escaped" {
   helper = if closing == "" { "{name}1).png" } else { "{name}/x.png" }
   expect holds_of([("a.js", text[..]), (helper[..], "")]) == [:unclear(1), :named(0, 1)]
 }
+
+test "a path holds nothing if it has no slash or no quotes, or doesn't break off" {
+  (user, text) = each(
+    ("p.html", `a = "../" + n; b = "/" + n; c = "foto" + n; d = "./" + n; e = "c/\n" + n`),
+    ("p.html", `<p class="x">c/foto${n} c/foto<?= $n ?> c/foto + n`),
+    ("p.html", `a = "c/foto$n"; b = "c/foto".length; c = n + "c/foto"`),
+    ("p.html", `<img src="c/foto'.jpg"><?php echo 1;`),
+    ("p.php", `<?php $a = $b["k"] * $c/$n; echo "c/foto", $n; ?><a href="c/"><?= $n ?>`),
+  )
+
+  expect holds_of([(user, text), ("c/foto1.jpg", ""), ("c/nube.jpg", "")]) == [none, none, none]
+}
+
+test "a path that breaks off holds its own file only if it fits another helper" {
+  script = ("c/foto.js", each(`"../c/foto" + n`, `"../c/" + n`))
+  expect holds_of([script, ("c/foto.html", "")]) == [none, none]
+  expect holds_of([script, ("c/foto.png", "")]) == [:unclear(1), :named(0, 1)]
+}
+
+test "a path that breaks off counts though it reads as a broken reference" {
+  page = `<?php echo '<img src="../c/foto' . $n . '.jpg">';`
+  expect holds_of([("a/p.html", page), ("c/foto1.jpg", "")]) == [none, :named(0, 1)]
+}
+
+test "a template string may break off on a later line" {
+  script = "css = `p \{\n  background: url(../c/foto$\{n}.jpg)\n}`"
+  expect holds_of([("a.js", script), ("c/foto1.jpg", "")]) == [:unclear(2), :named(0, 2)]
+}

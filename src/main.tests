@@ -212,6 +212,7 @@ test "a tangled site works after two runs are cut short, and ends as one run lea
 // A path that can't be corrected, which is added to a file. PATH stands for a helper's path.
 table LatePath | file: Str  | line: Str {
   in_script    | "new.html" | "<script>img.src = 'PATH'</script>"
+  put_together | "new.html" | "<script>img.src = './CUT' + n</script>"
   in_data      | "new.json" | `["PATH"]`
   in_part      | "new.html" | "<img src=PATH><script>fetch('new.html')</script>"
   under_base   | "new.html" | "<base href=/><img src=PATH>"
@@ -249,7 +250,10 @@ test "wherever a run was cut short, a file stays if a path that can't be correct
 
     path = rng.choice(leaving) else return
     file = "site/" + late.file.replace("PATH", path)
-    line = late.line.replace("PATH", path).replace("STEM", path.trim_suffix(".js"))
+    line = late.line
+      .replace("PATH", path)
+      .replace("STEM", path.trim_suffix(".js"))
+      .replace("CUT", path[..path.size - 2])
     if late is :link {
       file_details.make_symlink_below(io.Folder.open_to_edit("site"), late.file, line)
     } else {
@@ -387,6 +391,22 @@ test "a file that gives its own name isn't held by its new copy" with scenarios 
       expect site_files() == as_map([("a/p.html", "<link href=s.css>"), ("a/s.css", style)])
     },
   )
+}
+
+test "a move that was cut short is finished though a path that breaks off fits a file that it moved"
+    with scenarios {
+  after = [
+    ("a/p.html", "<img src=x.png><script src=s.js></script>"),
+    ("a/s.js", `go("../a/" + page)`),
+    ("a/x.png", "x"),
+  ]
+
+  with_site(after + [("c/s.js", `go("../a/" + page)`)], () => {
+    moves = ["x.png", "s.js"].map(name => (Place.of_path("c/{name}"), Place.of_path("a/{name}")))
+    write_file("site/.nearby-moves", journal.encode(Map.of_pairs(moves)))
+    expect run_command("move site").exit_code == 0
+    expect site_files() == as_map(after)
+  })
 }
 
 test "a move that was cut short is given up if its folder is gone, or it would move a page"

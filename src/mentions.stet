@@ -52,18 +52,24 @@ pub fn Dictionary.mentions_in(self, text: [u8]) -> List<Mention> {
     end = at + 1 + (text[at + 1..].find_in(stops) else text.size - at - 1)
     piece = text[at..end]
     var names = @names_in(piece)
-    if piece.find_in(escape_signs) is not none or piece.utf8() is none {
-      for reading in addresses.readings(piece) {
-        if reading.bytes != piece { names += @names_in(reading) }
-        if reading.has('%') { names += @names_in(reading.percent_decode_lenient()) }
-      }
-    }
-
+    for reading in other_readings(piece) { names += @names_in(reading) }
     for name in take names { mentions.push(Mention { line, name }) }
     at = end
   }
 
   mentions
+}
+
+// Returns what else a piece of a path may say, if it has escapes or isn't UTF-8.
+pub fn other_readings(piece: [u8]) -> List<List<u8>> {
+  var others = List<List<u8>>()
+  if piece.find_in(escape_signs) is none and piece.utf8() is not none { return others }
+  for reading in addresses.readings(piece) {
+    if reading.bytes != piece { others.push(reading.bytes) }
+    if reading.has('%') { others.push(reading.percent_decode_lenient()) }
+  }
+
+  others
 }
 
 fn Dictionary.names_in(self, piece: [u8]) -> List<Text> {

@@ -150,8 +150,7 @@ pub fn resume(top: io.Folder, site: Site) -> Moves {
 
 // Whatever would hold a file in a new plan stops its move too, even if it's newer than the journal.
 fn held_moves(found: Site, moves: Moves) -> Moves {
-  twins = Set.of(moves.map((from, to) => if found.ids.has(from) { copy to } else { copy from }))
-  site = found.without_twins(twins)
+  site = found.without_twins(moves)
   Homes { groups, holds, .. } = Homes.of(site)
   is_held = groups.all.map(group => group.members.any(id => holds[id] is not none))
 

@@ -1,7 +1,7 @@
 // Chooses the name that each moved file gets in its new folder.
 import ./places { Place }
 
-const max_name_bytes = 255  // Linux allows no more.
+pub const max_name_bytes = 255  // Linux allows no more.
 const max_extension_bytes = 32
 
 // Returns a place for each wanted one. If its name isn't free, it gets a number, but never one that

@@ -76,9 +76,9 @@ pub spec fn is_noted(span: Span, source: [u8], loose: [LoosePath]) -> Bool {
   }
 }
 
-// Only claims use these two, to say what the scanner finds in a file.
 pub fn source_of(text: [u8]) -> List<u8> { narrowed_utf16(text) else text }
 
+// Only claims use this, to say what the scanner finds in a file.
 pub fn spans_in(text: [u8], place: Place) -> List<Span> {
   scanner.scan(source_of(text), scanner.language_of(place)).spans
 }
@@ -123,7 +123,8 @@ pub type Site {
   pub readonly bases: Bases = Bases {},
   pub readonly page_rules: List<glob.Gitignore> = [],
   may_match_numbers: Bool = false,  // a rule may match logo-2.png and not logo.png
-  twins: Set<Place> = Set(),        // where files that are partway through a move also are, or were
+  twins: Set<Place> = Set(),  // where files that are partway through a move also are, or were
+  pub readonly arrivals: Set<Place> = Set(),  // where those files are going
 }
   // `ids` finds each file by its place, so no two have the same one.
   claim every id, file in @files { @ids.get(file.place) == id }
@@ -164,8 +165,9 @@ pub fn Site.of(take entries: List<Entry>, page_patterns: [Text] = []) -> Site {
 
 // Partway through a move, a file is known by two places. This returns the site with just one for
 // each, so that a file isn't taken for its own namesake, nor its other place for a missing one.
-pub fn Site.without_twins(self, twins: Set<Place>) -> Site {
-  var site = Site { ..self, files: [], ids: Map(), twins }
+pub fn Site.without_twins(self, moves: Map<Place, Place>) -> Site {
+  twins = Set.of(moves.map((from, to) => if @ids.has(from) { copy to } else { copy from }))
+  var site = Site { ..self, files: [], ids: Map(), twins, arrivals: Set.of(moves.values()) }
   for file in @files {
     if not twins.has(file.place) { site.add_file(file.place.path(), file.text) }
   }

@@ -6,7 +6,7 @@ set -eu
 mkdir site
 ln -s away site/link
 for word in 'include' '#include a=' 'fetch' 'import' 'url' '<base ' 'a'; do
-  for sign in '(' '[' '"' '`' '\' 'ñ' '/' '/../' '&' '%' '+"a"+' '(a,'; do
+  for sign in '(' '[' '"' '`' '\' 'ñ' '/' '/../' '&' '%' '+"a"+' '(a,' '/${' '/"+' '=/"+'; do
     WORD=$word SIGN=$sign awk 'BEGIN {
       printf "<a href=\047"
       for (i = 0; i < 100000; i++) printf "%s%s", ENVIRON["WORD"], ENVIRON["SIGN"]
