@@ -867,3 +867,43 @@ test "a path that breaks off at a slash holds all that's in its folder" with sce
       """
   })
 }
+
+test "a page that w3.js, PHP's file functions or jQuery's get pull in is a part" with scenarios {
+  files = [
+    (
+      "tours/index.php",
+      """
+        <div w3-include-html="../partes/menu.html"></div>
+        <?php readfile("../partes/pie.html");
+        echo file_get_contents(__DIR__ . '/../partes/aviso.html'); ?>
+        <script>$.get("../partes/lista.html?v=2", show); seen.get("../food/carta.html")</script>
+        """,
+    ),
+    ("partes/menu.html", `<link rel="stylesheet" href="../common/menu.css">`),
+    ("partes/pie.html", `<img src="../common/sello.png">`),
+    ("partes/aviso.html", `<img src="../common/ojo.png">`),
+    ("partes/lista.html", `<img src="../common/punto.png">`),
+    ("food/carta.html", `<img src="../common/ceviche.png">`),
+    ("common/menu.css", `nav { color: red }`),
+    ("common/sello.png", "sello"),
+    ("common/ojo.png", "ojo"),
+    ("common/punto.png", "punto"),
+    ("common/ceviche.png", "ceviche"),
+  ]
+
+  with_site(files, () => {
+    expect run_command("move site").stdout == """
+      Moves:
+        common/ceviche.png -> food/ceviche.png
+
+      Held in place:
+        common/menu.css: partes/menu.html:1 may mean it, in a way that can't be corrected
+        common/ojo.png: partes/aviso.html:1 may mean it, in a way that can't be corrected
+        common/punto.png: partes/lista.html:1 may mean it, in a way that can't be corrected
+        common/sello.png: partes/pie.html:1 may mean it, in a way that can't be corrected
+
+      Moved 1 file, and corrected references in 1.
+
+      """
+  })
+}
