@@ -32,6 +32,10 @@ const pull_forms: [Str] = [
   "<!--#include virtual='/PATH' -->",
   "fetch('PATH?v=2').then(show)",
   "$('#top').load('PATH #menu')",
+  "$.get('PATH?v=2', show)",
+  "<div w3-include-html='PATH'></div>",
+  "<?php readfile('PATH') ?>",
+  "<?= file_get_contents(__DIR__ . '/PATH') ?>",
 ]
 
 // A line that puts a path together. PATH stands for a folder and the beginning of a name, which may

@@ -13,6 +13,12 @@ test "each keyword pulls in the name that ends its path" {
     (`<!-- #include onerror="x" VIRTUAL = `, "-->"),
     ("window.fetch(", ", options)"),
     ("$('#top').load (", ")"),
+    ("window.$.get(", ", show)"),
+    ("$\n  .get (", ")"),
+    ("<div class=top w3-include-html=", "></div>"),
+    ("<nav\n  W3-Include-HTML = ", " id=top>"),
+    ("<?php @readfile (", ");"),
+    ("<?= '<p>'.file_get_contents(", ", true) ?>"),
   )
 
   quote = each("\"", "'")
