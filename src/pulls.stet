@@ -9,6 +9,7 @@ type Form =
   | statement  // include __DIR__ . "/path"
   | directive  // <!--#include virtual="path" -->
   | call       // fetch(base + "/path")
+  | attribute  // w3-include-html="path"
 
 // What follows the keyword begins at `start`.
 data Pull { form: Form, keyword: Size, start: Size }
@@ -18,7 +19,7 @@ data Pull { form: Form, keyword: Size, start: Size }
 const max_inner_pulls = 16
 
 pub fn names_in(text: [u8], language: Language) -> List<Text> {
-  pulls = pulls_in(text)
+  pulls = pulls_in(text, language)
   var names = List<Text>()
   for at, pull in pulls {
     end = pulls.get(at + max_inner_pulls + 1)?.start else text.size
@@ -33,11 +34,11 @@ pub fn names_in(text: [u8], language: Language) -> List<Text> {
   names
 }
 
-fn pulls_in(text: [u8]) -> List<Pull> {
+fn pulls_in(text: [u8], language: Language) -> List<Pull> {
   var pulls = List<Pull>(), at = 0
   while at < text.size {
     word_end = text.skip(at, word_chars)
-    if word_end > at and pull_at(text, at, word_end) is some(pull) { pulls.push(pull) }
+    if word_end > at and pull_at(text, at, word_end, language) is some(pull) { pulls.push(pull) }
     at = max(word_end, at + 1)
   }
 
@@ -45,22 +46,45 @@ fn pulls_in(text: [u8]) -> List<Pull> {
 }
 
 const php_keywords: [Str] = ["include", "include_once", "require", "require_once"]
+const php_readers: [Str] = ["readfile", "file_get_contents"]
+const w3_attribute = "w3-include-html"
 
 // Returns the pull that the word from `start` to `end` begins, if it's a keyword.
-fn pull_at(text: [u8], start: Size, end: Size) -> Pull? {
+fn pull_at(text: [u8], start: Size, end: Size, language: Language) -> Pull? {
   (before, word) = (text[..start], text[start..end])
-  if word == "fetch".bytes or (word == "load".bytes and before.ends_with(".")) {
-    open = text.skip(end, blank)
-    return if text.get(open) == '(' {
-      Pull { form: :call, keyword: start, start: open + 1 }
-    } else {
-      none
-    }
+  if word == "fetch".bytes
+      or (word == "load".bytes and before.ends_with("."))
+      or (word == "get".bytes and ends_with_jquery(before)) {
+    return Pull { form: :call, keyword: start, start: try past(text, end, '(') }
+  }
+
+  // PHP ignores case, but a script's readFile is Node's.
+  if php_readers.any(reader => word.equals_no_case_ascii(reader)) {
+    if language is :javascript and word != word.lower_ascii() { return none }
+    return Pull { form: :statement, keyword: start, start: try past(text, end, '(') }
+  }
+
+  if text[start..].starts_with_no_case_ascii(w3_attribute) and not before.ends_with("-") {
+    value = try past(text, start + w3_attribute.size, '=')
+    return Pull { form: :attribute, keyword: start, start: value }
   }
 
   if not php_keywords.any(keyword => word.equals_no_case_ascii(keyword)) { return none }
   is_directive = before.ends_with("#") and attribute_at(text, end) is not none
   Pull { form: if is_directive { :directive } else { :statement }, keyword: start, start: end }
+}
+
+// Returns where the sign ends, if it's the next thing from `at` on.
+fn past(text: [u8], at: Size, sign: u8) -> Size? {
+  next = text.skip(at, blank)
+  if text.get(next) == sign { next + 1 } else { none }
+}
+
+// Whether the text ends with "$.", and not with a longer name such as "page$.".
+fn ends_with_jquery(text: [u8]) -> Bool {
+  owner = text.trim_end().strip_suffix(".") else return false
+  rest = owner.trim_end().strip_suffix("$") else return false
+  not (rest.last() is some(byte) and word_chars.has(byte))
 }
 
 fn Pull.names(self, text: [u8]) -> List<Text> {
@@ -75,6 +99,13 @@ fn Pull.names(self, text: [u8]) -> List<Text> {
     // In jQuery's load, a selector may follow the path.
     :call => strings_in_expression(text, @start)
       .flat_map(path => last_names(path) + last_names(path.cut(' ').0))
+
+    // The value may have no quotes.
+    :attribute => {
+      quoted = strings_in_expression(text, @start)
+      if not quoted.is_empty() { return quoted.flat_map(path => last_names(path)) }
+      last_names(text[text.skip(@start, blank)..].cut_in(scanner.bare_value_end).0)
+    }
   }
 }
 
@@ -113,9 +144,7 @@ fn directive_paths(text: [u8], start: Size) -> List<[u8]> {
 fn attribute_at(text: [u8], at: Size) -> ([u8], Size, Size)? {
   start = text.skip(at, blank)
   end = text.skip(start, word_chars)
-  equals = text.skip(end, blank)
-  if text.get(equals) != '=' { return none }
-  (from, to) = try string_at(text, text.skip(equals + 1, blank))
+  (from, to) = try string_at(text, text.skip(try past(text, end, '='), blank))
   (text[start..end], from, to)
 }
 

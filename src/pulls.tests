@@ -66,6 +66,9 @@ test "links, prose and other names pull nothing in" {
       `$(window).load(function () { location = "menu.html" })`,
       `fetch("submenu.html"); fetch("menu.html.bak"); fetch("menu.html/a")`,
       `fetch("api.php?page=a/menu.html")`,
+      `seen.get("menu.html"); page$.get("menu.html"); $.getJSON("menu.html"); get("menu.html")`,
+      `<a w3-include-html="top.html" href="menu.html" no-w3-include-html="menu.html">`,
+      `my_readfile("menu.html"); readfile($top, "menu.html")`,
     )
   )
 }
@@ -84,6 +87,17 @@ test "a name may have a script's escapes, or a page's" {
 test "a script that requires a script pulls nothing in" {
   expect names_in(`require("./menu.js")`, :javascript).is_empty()
   expect names_in(`<?php require("./menu.js");`, :markup).has("menu.js")
+}
+
+test "w3.js's attribute may have no quotes, or be in a string" {
+  expect pulls_menu(
+    each("<p w3-include-html=../menu.html>", `echo "<p w3-include-html=\"menu.html\">";`)
+  )
+}
+
+test "PHP's readfile may have capitals, but Node's pulls nothing in" {
+  expect pulls_menu(`<?php readFile("menu.html");`)
+  expect not pulls_menu(`fs.readFile("menu.html")`, :javascript)
 }
 
 test "pulls that nest without end are read quickly" {

@@ -60,7 +60,7 @@ pub fn has_base(text: [u8]) -> Bool {
 pub const blank = ascii_set(" \t\r\n")
 pub const word_chars = ascii_set_where(c => c.is_letter() or c.is_digit() or c is '_' | '$')
 const markup_name_end = ascii_set(" \t\r\n=/>")
-const bare_value_end = ascii_set(" \t\r\n>")
+pub const bare_value_end = ascii_set(" \t\r\n>")
 
 type Scanner {
   text: [u8],
