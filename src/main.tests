@@ -907,3 +907,51 @@ test "a page that w3.js, PHP's file functions or jQuery's get pull in is a part"
       """
   })
 }
+
+test "a style or a picture that's pulled in is a part" with scenarios {
+  files = [
+    ("tours/index.php", `<style><?php include "../common/s.css"; ?></style>`),
+    (
+      "food/index.html",
+      """
+        include "../common/mapa.svg"
+        <style>
+        include "../common/liso.css"
+        </style>
+        """,
+    ),
+    ("common/s.css", `p { background: url(../img/y.png) }`),
+    ("common/mapa.svg", `<svg><image href="../img/cerro.png"/></svg>`),
+    ("common/liso.css", `p { background: url(/img/z.png) }`),
+    ("img/cerro.png", "cerro"),
+    ("img/y.png", "y"),
+    ("img/z.png", "z"),
+  ]
+
+  with_site(files, () => {
+    expect run_command("move site").stdout == """
+      Moves:
+        common/liso.css -> food/liso.css
+        img/z.png -> food/z.png
+
+      Held in place:
+        common/mapa.svg: line 1 has a path that can't be corrected
+        common/s.css: tours/index.php:1 may mean it, in a way that can't be corrected
+        img/cerro.png: common/mapa.svg:1 may mean it, in a way that can't be corrected
+        img/y.png: common/s.css:1 may mean it, in a way that can't be corrected
+
+      Moved 2 files, and corrected references in 2.
+
+      """
+    expect run_command("move site").stdout == """
+      Held in place:
+        common/mapa.svg: line 1 has a path that can't be corrected
+        common/s.css: tours/index.php:1 may mean it, in a way that can't be corrected
+        img/cerro.png: common/mapa.svg:1 may mean it, in a way that can't be corrected
+        img/y.png: common/s.css:1 may mean it, in a way that can't be corrected
+
+      Moved 0 files, and corrected references in 0.
+
+      """
+  })
+}
