@@ -281,7 +281,7 @@ fn Sketch.pulls_a_base(self, id: Int) -> Bool {
   @names_that_bring_a_base().any(name => @files[id].pulls(name))
 }
 
-fn Sketch.is_part(self, id: Int) -> Bool { @is_page(id) and @is_pulled_in(@files[id].name) }
+fn Sketch.is_part(self, id: Int) -> Bool { @is_pulled_in(@files[id].name) }
 
 // Whether the path may be read from another folder than its file's, as a part's is read from that
 // of whichever page shows it.
@@ -362,7 +362,7 @@ fn Facts.of(site: Sketch) -> Facts {
     for used in file.uses {
       found = site.found_at(paths, used.target, used.reader())
       if site.is_borrowed(id, used) or site.past_links(used.target) != used.target {
-        has_hold[id] = has_hold[id] or used.reader().is_import()
+        has_hold[id] = has_hold[id] or used.reader().is_import() or site.is_borrowed(id, used)
         names.push(name_of(used.target))
         if used.reader().is_import() { names.push("{name_of(used.target)}.js") }
       } else if found is some(target) and paths[target] == used.target {

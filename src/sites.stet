@@ -133,6 +133,9 @@ pub type Site {
     any path in @paths { Place.of_path(path) == file.place }
   }
 
+  // Whatever kind of file is pulled in, it's a part.
+  claim every file in @files { file.is_rebased or not @pulled_names.has(file.place.name) }
+
 const number_matchers = ascii_set("-0123456789?[")
 
 // The files that a pattern matches, as in a .gitignore, are pages too.
