@@ -3,16 +3,13 @@
 ## Open questions
 In each of these, a run can break a page that works, or list a file that's in use as unused. Each
 follows from the rules as they stand, and the alternative would leave more files where they are.
-1. Should a style or an .svg that's pulled into a page be a part too? Only pages are. So with
-   `<style><?php include "../c/s.css"; ?></style>`, the style's `url(../img/y.png)` is corrected for
-   the style's folder, though a browser reads it from the page's. It could hold its file instead.
-2. Should `--bg: url(x.png)` hold its file? It's corrected like any `url(…)`, but a browser reads it
+1. Should `--bg: url(x.png)` hold its file? It's corrected like any `url(…)`, but a browser reads it
    from the style that says `var(--bg)`. That style would have to be held too.
-3. Should a name after a space hold its file? It doesn't, so that prose holds nothing. So the second
+2. Should a name after a space hold its file? It doesn't, so that prose holds nothing. So the second
    picture in `data-srcset="s.png 1x, l.png 2x"` isn't seen, unless its path has a slash.
-4. Should a data file be held if it has a path to a page? It isn't, so a manifest with
+3. Should a data file be held if it has a path to a page? It isn't, so a manifest with
    `"start_url": "../index.html"` and no icons moves, and that path isn't corrected.
-5. Should a page with several hard links be refused? It's corrected under this name only, so a
+4. Should a page with several hard links be refused? It's corrected under this name only, so a
    second copy of the site that shares it keeps the old text. Writing in place would break rule 7.
 
 ## Rules that must always hold
@@ -33,8 +30,13 @@ follows from the rules as they stand, and the alternative would leave more files
 - On a name clash, the file still goes to its home, under a numbered name such as `logo-2.png`.
 - A pull makes a part even in a comment, an unused file or the page itself, and even if its path
   leads elsewhere. Each quoted string in its path's expression counts, and so does a template string
-  or a path with a jQuery selector after it. In a script's file, `require` counts only for markup.
-  Node's `readFile` doesn't count. An expression is read no further than 16 more pulls.
+  or a path with a jQuery selector after it. In a script's file or a page's own script, `require`
+  counts only for markup. Node's `readFile` doesn't count. An expression is read no further than 16
+  more pulls.
+- A file with relative paths may be a part only because a namesake that has none is pulled in. That
+  namesake is held if it would need a number, or if there's a second like it. And no moved file
+  gets a number that would make a part of a file with relative paths. Otherwise a second run could
+  find other parts, and move more.
 - A helper is held if its name follows a quote, a slash, `(` or `=` in any other text file, outside
   the references that we correct. That holds every helper of that name, and the one that names it.
   A full `https://` address counts, since it may be this site's. The name may have the escapes of a

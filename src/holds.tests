@@ -72,9 +72,9 @@ test "a part holds every helper of its paths' last names, however they're writte
   expect holds_of(files) == [none, :named(0, 1), :named(0, 1), none]
 }
 
-test "a file is a part only if it's a page, which --page can make it" {
+test "a helper that's pulled in is a part, as it is if --page makes it a page" {
   files = [("p/top.svg", "<image href=x />"), ("p/x", ""), ("a.html", `include "p/top.svg"`)]
-  expect holds_of(files) == [none, none, none]
+  expect holds_of(files) == [:unclear(1), :named(0, 1), none]
   expect holds_in(site_of(files, ["*.svg"])) == [none, :named(0, 1), none]
 }
 
@@ -279,4 +279,15 @@ test "a path that breaks off counts though it reads as a broken reference" {
 test "a template string may break off on a later line" {
   script = "css = `p \{\n  background: url(../c/foto$\{n}.jpg)\n}`"
   expect holds_of([("a.js", script), ("c/foto1.jpg", "")]) == [:unclear(2), :named(0, 2)]
+}
+
+test "a link, an @import or an import makes no part" {
+  page = each(
+    "<link href=c/s.css><img src=c/m.svg><script src=c/a.js></script>",
+    "<style>@import 'c/s.css'</style>",
+    "<script>import './c/a.js'; import('./c/m.svg'); require('./c/a.js')</script>",
+  )
+
+  helpers = [("c/s.css", "url(x)"), ("c/m.svg", "<image href=x />"), ("c/a.js", "import './x'")]
+  expect holds_of(helpers + [("c/x", ""), ("p.html", page)]) == [none, none, none, none, none]
 }

@@ -1,7 +1,7 @@
 // Works out the folder that each helper belongs in, by following use from the pages.
 import ./groups { Group, Groups }
 import ./holds { Hold }
-import ./places
+import ./places { Place }
 import ./sites { Site }
 
 // A chain of use, from a file that doesn't move. Its last step is from `user`.
@@ -78,7 +78,8 @@ spec fn Homes.are_right_before(self, site: Site, count: Int) -> Bool {
   }
 }
 
-pub fn Homes.of(site: Site) -> Homes {
+// A helper is held if its place in its home would be a `barred` one.
+pub fn Homes.of(site: Site, barred: Set<Place> = Set()) -> Homes {
   claim result.follow_the_rule(site)
   claim holds.hold_namers(result.holds, site) and holds.hold_named(result.holds, site)
 
@@ -102,12 +103,18 @@ pub fn Homes.of(site: Site) -> Homes {
       if file.is_page { homes.standings[id] is not :placed(_) }
     }
 
-    standing = homes.standing_of(site, group)
     spec before = homes
+    var standing = homes.standing_of(site, group)
+    if barred_member(site, group, standing, barred) is some(id) {
+      homes.holds[id] = :pulled_in
+      standing = :fixed
+    }
+
+    spec held = homes.holds
     for at, id in group.members {
       invariant homes.standings.size == site.files.size
         and homes.groups == groups
-        and homes.holds == before.holds
+        and homes.holds == held
       invariant every other in 0..site.files.size {
         homes.standings[other]
           == if group.members[..at].has(other) { standing } else { before.standings[other] }
@@ -155,9 +162,9 @@ proof fn deepest_is_unique(homes: Homes, site: Site, group: Group, a: List<Text>
   claim a == b
 }
 
-// A group's rule reads no standings but those of its users.
+// A group's rule reads no holds but its members', and no standings but its users'.
 proof fn stays_right(before: Homes, after: Homes, site: Site, group: Group, standing: Standing) {
-  require before.holds == after.holds
+  require every id in group.members { before.holds.get(id) == after.holds.get(id) }
   require every user in group.users { before.standings.get(user) == after.standings.get(user) }
   claim if before.is_right(site, group, standing) { after.is_right(site, group, standing) }
 }
@@ -172,6 +179,17 @@ fn Homes.standing_of(self, site: Site, group: Group) -> Standing {
 
   folder = places.deepest_shared(users.map(user => copy @final_folder(site, user)))
   :placed(Home { folder, chains: widest_pair(site, users.flat_map(user => @chains_via(user))) })
+}
+
+fn barred_member(site: Site, group: Group, standing: Standing, barred: Set<Place>) -> Size? {
+  :placed(home) = standing else return none
+  var wanted = Place { folder: home.folder, name: "" }
+  for id in group.members {
+    wanted.name = site.files[id].place.name
+    if wanted != site.files[id].place and barred.has(wanted) { return id }
+  }
+
+  none
 }
 
 fn Homes.final_folder(self, site: Site, id: Int) -> [Text] {

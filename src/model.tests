@@ -244,12 +244,39 @@ fn Sketch.may_change_parts(self, name: Str) -> Bool {
   pattern = @pattern else return false
   could_be_page = pattern.text().bytes.any(byte => byte == '-' or byte.is_digit())
     or @files.any(file => pattern.matches(file.folder + name))
-  for id, file in @files {
-    has_relative_paths = file.uses.any(used => used.is_relative() or @is_borrowed(id, used))
-    if file.name == name and has_relative_paths { return could_be_page and @is_pulled_in(name) }
-  }
+  could_be_page and @is_pulled_in(name) and @named(name).any(id => @has_relative_paths(id))
+}
 
-  false
+fn Sketch.named(self, name: Str) -> List<Int> {
+  List.filled_by(@files.size, id => id).filter(id => @files[id].name == name)
+}
+
+fn Sketch.has_relative_paths(self, id: Int) -> Bool {
+  @files[id].uses.any(used => used.is_relative() or @is_borrowed(id, used))
+}
+
+fn Sketch.references(self) -> List<Use> {
+  List
+    .filled_by(@files.size, id => @files[id].uses.filter(used => not @is_borrowed(id, used)))
+    .flat_map(uses => copy uses)
+}
+
+// Whether a file with relative paths is a part only by the name of another, which may move.
+fn Sketch.number_may_unmake_part(self, name: Str) -> Bool {
+  parts = @named(name).filter(id => @has_relative_paths(id))
+  not parts.is_empty() and @is_pulled_in(name) and not @references().any(used => {
+    used.reader() is :include_line and parts.any(id => @files[id].path() == used.target)
+  })
+}
+
+// Whether a file of this name could need a number in the folder.
+fn Sketch.may_clash(self, folder: Str, name: Str) -> Bool {
+  path = folder + name
+  @files.any(file => file.path() == path)
+    or @links.any(link => link.path == path)
+    or @references().any(used => {
+      used.target == path or (used.reader().is_import() and "{used.target}.js" == path)
+    })
 }
 
 // An include line is relative too, but always to its own file.
@@ -354,6 +381,11 @@ fn Facts.of(site: Sketch) -> Facts {
     var names = List<Text>()
     if site.is_linked(id) { is_named[id] = true }
     if site.may_change_parts(file.name) { has_hold[id] = true }
+    if site.named(file.name).count(other => not site.has_relative_paths(other)) > 1
+        and site.number_may_unmake_part(file.name) {
+      has_hold[id] = true
+    }
+
     if site.is_pulled_in(file.name) and site.names_that_bring_a_base().has(file.name) {
       has_hold[id] = true
     }
@@ -487,7 +519,13 @@ fn Sketch.expect_helpers_at_home(self, paths: [Text], report: Str) {
     })
 
     containing = @words.folders.filter(folder => users.all(user => paths[user].starts_with(folder)))
-    expect containing.max_by(folder => folder.size) == folder_of(paths[id])
+    home = containing.max_by(folder => folder.size) else panic("the top contains everything")
+    is_barred = group.any(member => {
+      Sample { folder, name, .. } = @files[member]
+      folder != home and @may_clash(home, name) and @number_may_unmake_part(name)
+    })
+
+    expect folder_of(paths[id]) == if is_barred { file.folder } else { home }
     if folder_of(paths[id]) == file.folder { expect paths[id] == file.path() }
   }
 }

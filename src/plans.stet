@@ -1,4 +1,5 @@
 // Decides which files move, and where to.
+import system
 import ./holds
 import ./homes { Homes }
 import ./names
@@ -65,7 +66,7 @@ pub fn Plan.of(site: Site) -> Plan {
     }
   }
 
-  found = Homes.of(site)
+  found = Homes.of(site, barred_places(site))
   plan = Plan { homes: found, moves: moves_home(site, found) }
   proof holds_spare_loose_paths(plan, site)
   plan
@@ -164,6 +165,13 @@ fn taken_places(site: Site) -> Set<Place> {
   taken
 }
 
+// Returns the taken places whose names can't be given a number.
+fn barred_places(site: Site) -> Set<Place> {
+  unnumbered = site.names_not_to_number()
+  if unnumbered.is_empty() { return Set() }
+  taken_places(site).filter(place => unnumbered.has(place.name))
+}
+
 fn reserved_names(site: Site, leaving: [Place]) -> Set<Text> {
   claim every name: Text {
     if site.has_loose_name(name) { result.has(name) }
@@ -182,13 +190,25 @@ fn reserved_names(site: Site, leaving: [Place]) -> Set<Text> {
     reserved.add_all(site.pulled_names)
   }
 
-  // With --page, one of these could make a part, which the next run would read differently.
-  if not site.page_rules.is_empty() {
-    reserved.add_all(site.pulled_names)
-    for file in site.files {
-      if file.has_relative_paths() { reserved.add(file.place.name) }
-    }
+  // A number mustn't make a part of a file with relative paths, which the next run would then read
+  // differently. That could be the numbered file, or its new namesake if it's pulled in.
+  with_paths = Set.of(site.files.filter_map(file => {
+    if file.has_relative_paths() { copy file.place.name } else { none }
+  }))
+
+  if site.page_rules.is_empty() {
+    reserved.add_all(numbered_forms(site.pulled_names, with_paths))
+    reserved.add_all(numbered_forms(with_paths, site.pulled_names))
+  } else {
+    reserved.add_all(site.pulled_names.union(with_paths))
   }
 
   reserved
+}
+
+// Returns the candidates that are one of the plain names with a number.
+fn numbered_forms(candidates: Set<Text>, plain: Set<Text>) -> Set<Text> {
+  candidates.filter(name => {
+    names.unnumbered(name) is some(bytes) and plain.has(system.decode_file_name(bytes))
+  })
 }

@@ -46,15 +46,17 @@ test "a moved file doesn't take a name that a part's path has" {
   expect moves_in(files) == ["c/x.png a/x-3.png"]
 }
 
-fn expect_no_second_move(files: [(Str, Str)], page_pattern: Text) {
-  site = site_of(files, [page_pattern])
+// An empty pattern stands for a run without --page.
+fn expect_no_second_move(files: [(Str, Str)], page_pattern: Text = "") {
+  patterns: List<Text> = if page_pattern == "" { [] } else { [page_pattern] }
+  site = site_of(files, patterns)
   moves = Plan.of(site).moves
   after = site.files.map(file => {
     text = corrections.corrected(file, moves) else file.text
     (place_after(moves, file.place).path(), text.utf8_lossy())
   })
 
-  again = site_of(after.map(((path, text)) => (path[..], text[..])), [page_pattern])
+  again = site_of(after.map(((path, text)) => (path[..], text[..])), patterns)
   expect Plan.of(again).moves.is_empty()
 }
 
@@ -78,7 +80,7 @@ test "a second run moves nothing, though a numbered name could unmake a part" {
     ("c/x.png", ""),
   ]
 
-  expect_no_second_move(files, each("a/", "a/s.css"))
+  expect_no_second_move(files, each("", "a/", "a/s.css"))
 }
 
 test "a second run moves nothing, though a numbered name could make a part" {
@@ -99,15 +101,34 @@ test "a second run moves nothing, though a numbered name could make a part" {
     ("old/x.css", "url(../c/y.png)"),
   ]
 
-  expect_no_second_move(files, pattern)
+  expect_no_second_move(files, each("", pattern))
 }
 
-test "a style that's pulled in still moves, if --page can't match it" {
-  files = [("a/main.c", `#include "../c/s.css"`), ("c/s.css", "url(x.png)"), ("c/x.png", "")]
+test "a style that's pulled in still moves, if it has no relative path" {
+  files = [("a/main.c", `#include "../c/s.css"`), ("c/s.css", "url(/c/x.png)"), ("c/x.png", "")]
   expect Plan.of(site_of(files, ["*.c"])).moves.size == 2
 }
 
-test "a second run moves nothing on tangled sites with --page" {
+test "a part with no relative path is held only if its number would unmake another part" {
+  files = [("a/p.html", `include "../c/s.css"`), ("c/s.css", "")]
+  expect moves_in(files + [("d/s.css", "url(x)")]) == ["c/s.css a/s.css"]
+  expect moves_in(files + [("a/s.css", "")]) == ["c/s.css a/s-2.css"]
+  expect moves_in(files + [("a/s.css", "url(x)"), ("a/q.html", `include "s.css"`)])
+    == ["c/s.css a/s-2.css"]
+  expect moves_in(files + [("a/s.css", "url(x)")]).is_empty()
+}
+
+test "a second run moves nothing, though a part's namesake is leaving its home" {
+  expect_no_second_move([
+    ("a/p.html", `include "../c/s.css"`),
+    ("a/s.css", ""),
+    ("b/p.html", "<link href=../a/s.css><link href=../d/s.css>"),
+    ("c/s.css", ""),
+    ("d/s.css", "url(x)"),
+  ])
+}
+
+test "a second run moves nothing on tangled sites, with --page or without" {
   set_time_limit(120s)
   seed = u64(each(0..6000))
   var site = model.made_up_site(seed)
@@ -115,7 +136,7 @@ test "a second run moves nothing on tangled sites with --page" {
   files = site.written_out().entry_list()
   expect_no_second_move(
     files.map(file => (file.key[..], file.value[..])),
-    each("a/", "b/", "x-2.css"),
+    each("", "a/", "b/", "x-2.css"),
   )
 }
 

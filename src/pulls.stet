@@ -1,5 +1,5 @@
 // Finds the names of the files that a text pulls in, as `include "menu.html"` and
-// `fetch("menu.html")` do. A page of such a name is a part.
+// `fetch("menu.html")` do. A file of such a name is a part.
 import ./addresses
 import ./places { Place }
 import ./scanner { Language, blank, word_chars }
@@ -20,18 +20,38 @@ const max_inner_pulls = 16
 
 pub fn names_in(text: [u8], language: Language) -> List<Text> {
   pulls = pulls_in(text, language)
-  var names = List<Text>()
+  var names = List<Text>(), context = Context {}
   for at, pull in pulls {
     end = pulls.get(at + max_inner_pulls + 1)?.start else text.size
 
-    // A script's require is Node's, which pulls in no page unless it names some markup.
-    is_node = language is :javascript and text[pull.keyword..pull.start] == "require".bytes
+    // A script's require is Node's, which pulls nothing in unless it names some markup.
+    is_node = text[pull.keyword..pull.start] == "require".bytes
+      and (language is :javascript
+        or (language is :markup and context.is_script_at(text, pull.keyword)))
     names += pull.names(text[..end]).filter(name => {
       not is_node or scanner.language_of(Place.of_path(name)) is :markup
     })
   }
 
   names
+}
+
+// What a page has open at `done`.
+type Context { done: Size = 0, in_script: Bool = false, in_php: Bool = false }
+
+// Reads on as far as `end`, and returns whether that's in the page's own script, and not PHP's
+// code.
+fn Context.is_script_at(edit self, text: [u8], end: Size) -> Bool {
+  for at in @done..end {
+    rest = text[at..]
+    if rest.starts_with_no_case_ascii("<script") { @in_script = true }
+    if rest.starts_with_no_case_ascii("</script") { @in_script = false }
+    if rest.starts_with("<?") { @in_php = true }
+    if rest.starts_with("?>") { @in_php = false }
+  }
+
+  @done = end
+  @in_script and not @in_php
 }
 
 fn pulls_in(text: [u8], language: Language) -> List<Pull> {

@@ -87,6 +87,8 @@ test "a name may have a script's escapes, or a page's" {
 test "a script that requires a script pulls nothing in" {
   expect names_in(`require("./menu.js")`, :javascript).is_empty()
   expect names_in(`<?php require("./menu.js");`, :markup).has("menu.js")
+  expect names_in(`<?php f() ?><script>require("./menu.js")</script>`, :markup).is_empty()
+  expect names_in(`<script><?php require("./menu.js"); ?></script>`, :markup).has("menu.js")
 }
 
 test "w3.js's attribute may have no quotes, or be in a string" {

@@ -18,9 +18,9 @@ pub data LoosePath { line: Int, name: Text? }
 
 pub data Paths { references: List<Reference> = [], loose: List<LoosePath> = [] }
 
-// A regular file. Its text is empty if it's binary. `link` is a link that may lead to it. A page is
+// A regular file. Its text is empty if it's binary. `link` is a link that may lead to it. A file is
 // rebased if a browser may read its relative paths from another folder. That's so for a part, which
-// is pulled into other pages as a shared header is, and for a page that pulls in a <base>.
+// is pulled into pages as a shared header is, and for a page that pulls in a <base>.
 pub type File {
   pub readonly place: Place,
   pub readonly text: List<u8>,
@@ -39,7 +39,7 @@ pub type File {
     is_kept(span, source_of(@text), @references, @loose)
   }
 
-  // A rebased page's relative paths are all loose, so none is ever corrected.
+  // A rebased file's relative paths are all loose, so none is ever corrected.
   claim if @is_rebased { are_rebased_paths(@references, @loose, @text, @place) }
 
 // Unless the path leads to another site or a package, it's a reference or a loose path.
@@ -227,7 +227,7 @@ fn Site.add_file(edit self, path: Str, take text: List<u8>) {
   place = Place.of_path(path)
   link = @link_to(place)
   is_page = @is_page_at(place)
-  is_part = is_page and @pulled_names.has(place.name)
+  is_part = @pulled_names.has(place.name)
   is_rebased = is_part or (has_page_name(place) and @bases.paths.has(path))
   Paths { references, loose } =
     take paths_in(text, place, is_linked: link is not none, is_rebased: is_rebased)
@@ -389,10 +389,40 @@ pub fn File.has_relative_paths(self) -> Bool {
   })
 }
 
-// With --page, a helper may have a part's name, or become a part by moving to where it matches.
-// Returns the names that could change how the next run reads a file, if a helper of one moved.
-pub fn Site.names_that_make_parts(self) -> Set<Text> {
+// A file may be a part just because its namesake is pulled in. If that one were numbered, the next
+// run would read the part as an ordinary file. Returns the names of such parts, if it would matter.
+pub fn Site.names_not_to_number(self) -> Set<Text> {
   var names = Set<Text>()
+  for file in @files {
+    if @pulled_names.has(file.place.name) and file.has_relative_paths() {
+      names.add(file.place.name)
+    }
+  }
+
+  // A part that has relative paths stays, and so does the name in a line that includes it.
+  for file in @files {
+    for reference in file.references {
+      if reference.span.style is not :include_line { continue }
+      id = @ids.get(reference.target) else continue
+      if @files[id].has_relative_paths() { _ = names.swap_remove(reference.target.name) }
+    }
+  }
+
+  names
+}
+
+// Returns the names that could change how the next run reads a file, wherever a helper of one went.
+pub fn Site.names_that_make_parts(self) -> Set<Text> {
+  // Two that are free to move could take each other's place, and then one would be numbered.
+  unnumbered = @names_not_to_number()
+  var names = Set<Text>(), free = Set<Text>()
+  for file in @files {
+    name = file.place.name
+    if not unnumbered.has(name) or file.has_relative_paths() { continue }
+    if free.has(name) { names.add(name) } else { free.add(name) }
+  }
+
+  // With --page, a helper may have the name of a page that's a part, or move to where it's one.
   if @page_rules.is_empty() { return names }
   for file in @files {
     name = file.place.name
