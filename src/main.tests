@@ -955,3 +955,38 @@ test "a style or a picture that's pulled in is a part" with scenarios {
       """
   })
 }
+
+test "each picture in a list such as data-srcset holds its file" with scenarios {
+  files = [
+    (
+      "common/index.html",
+      """
+        <img data-srcset="s.png 1x, l.png 2x">
+        <link rel="preload" as="image" imagesrcset="a.png 400w,c.png 800w">
+        <p>Mira a.png, viejo.png y otros</p>
+        """,
+    ),
+    ("tours/index.html", `<img src="../common/l.png">`),
+    ("common/s.png", "s"),
+    ("common/l.png", "l"),
+    ("common/a.png", "a"),
+    ("common/c.png", "c"),
+    ("common/viejo.png", "viejo"),
+  ]
+
+  with_site(files, () => {
+    expect run_command("plan site").stdout == """
+      Held in place:
+        common/a.png: common/index.html:2 may mean it, in a way that can't be corrected
+        common/c.png: common/index.html:2 may mean it, in a way that can't be corrected
+        common/l.png: common/index.html:1 may mean it, in a way that can't be corrected
+        common/s.png: common/index.html:1 may mean it, in a way that can't be corrected
+
+      Unused:
+        common/viejo.png
+
+      0 files would move.
+
+      """
+  })
+}
