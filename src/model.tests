@@ -13,6 +13,7 @@ pub data Sample {
   seen_from: Text? = none,  // the folder that its paths are written for, if it's a part
   has_base: Bool = false,
   built: BuiltPath? = none,
+  pictures: Pictures? = none,
 }
 
 // The target is a whole path.
@@ -58,6 +59,14 @@ fn BuiltPath.line(self) -> Text {
 fn BuiltPath.holds(self, file: Sample) -> Bool {
   if @beginning != "" { return file.name.starts_with(@beginning) }
   @folder != "" and file.folder.split('/').has(name_of(@folder.trim_suffix("/")))
+}
+
+// An attribute that lists pictures by their names alone, as srcset does.
+pub data Pictures { attribute: Text, names: List<Text>, separator: Text }
+
+fn Pictures.line(self) -> Text {
+  list = @names.map(name => "{name.percent_encode()} 2x").join(@separator)
+  "<img {@attribute}=\"{list}\">"
 }
 
 // The folders and names that a site may have. The first two names are those of pages.
@@ -189,7 +198,15 @@ pub fn varied_site(seed: u64) -> Sketch {
 
   if rng.below(2) == 0 { site.add_pattern(edit rng) }
   if rng.below(4) == 0 { site.add_built_path(edit rng) }
+  if rng.below(6) == 0 { site.add_pictures(edit rng) }
   site
+}
+
+fn Sketch.add_pictures(edit self, edit rng: random.Rng) {
+  attribute = pick(edit rng, ["data-srcset", "imagesrcset", "DATA-LAZY-SRCSET"])
+  names = List.filled_by(1 + rng.below(3), _ => pick(edit rng, @words.names[2..]))
+  separator = pick(edit rng, [",", ", ", "\n  , ", ",\n\t"])
+  @files[rng.below(@files.size)].pictures = Pictures { attribute, names, separator }
 }
 
 fn Sketch.add_built_path(edit self, edit rng: random.Rng) {
@@ -331,6 +348,7 @@ pub fn Sketch.written_out(self) -> Map<Text, Text> {
     if file.pull is some(pull) { text += pull.form.replace("PATH", "a/{pull.name}") + "\n" }
     if file.mentioned is some(name) { text += "load('{name}')\n" }
     if file.has_base { text += "<base href='/a/'>\n" }
+    if file.pictures is some(pictures) { text += pictures.line() + "\n" }
     if file.built is some(built) { text += built.line() + "\n" }
     files[file.path()] = text
   }
@@ -391,6 +409,7 @@ fn Facts.of(site: Sketch) -> Facts {
     }
 
     if file.mentioned is some(name) { names.push(name) }
+    if file.pictures is some(pictures) { names += pictures.names }
     for used in file.uses {
       found = site.found_at(paths, used.target, used.reader())
       if site.is_borrowed(id, used) or site.past_links(used.target) != used.target {
@@ -441,6 +460,7 @@ pub fn Sketch.expect_rules_kept(self, after: Map<Text, Text>, report: Str) {
 
   @expect_same_files_reached(after, paths, report)
   @expect_built_paths_work(paths, report)
+  @expect_pictures_found(paths, report)
   @expect_helpers_at_home(paths, report)
 }
 
@@ -458,6 +478,17 @@ fn Sketch.expect_built_paths_work(self, paths: [Text], report: Str) {
         and (built.beginning == "" or helper.name.starts_with(built.beginning))
       if other != id and can_be_built {
         expect paths[other] == helper.path() and not unused_in(report).has(helper.path())
+      }
+    }
+  }
+}
+
+// A list's names are read from the folder of whichever page shows it.
+fn Sketch.expect_pictures_found(self, paths: [Text], report: Str) {
+  for id, file in @files {
+    for name in file.pictures?.names else continue {
+      for other in @named(name).filter(other => other != id) {
+        expect paths[other] == @files[other].path() and not unused_in(report).has(paths[other])
       }
     }
   }
