@@ -291,3 +291,9 @@ test "a link, an @import or an import makes no part" {
   helpers = [("c/s.css", "url(x)"), ("c/m.svg", "<image href=x />"), ("c/a.js", "import './x'")]
   expect holds_of(helpers + [("c/x", ""), ("p.html", page)]) == [none, none, none, none, none]
 }
+
+test "a list of pictures holds its own file only if it names another helper" {
+  list = ("c/m.svg", "<image data-srcset='s.png 1x, l.png 2x' />")
+  expect holds_of([list, ("c/x.png", "")]) == [none, none]
+  expect holds_of([list, ("d/l.png", "")]) == [:unclear(1), :named(0, 1)]
+}

@@ -2,6 +2,7 @@
 import system
 import ./addresses
 import ./names { unnumbered }
+import ./scanner { blank, word_chars }
 
 // Maps the bytes of each name to the name itself.
 pub type Dictionary {
@@ -43,9 +44,14 @@ fn continues_name(byte: u8) -> Bool {
   byte.is_letter() or byte.is_digit() or byte is '.' | '_' | '-' | '%' or byte >= 128
 }
 
+// Returns them in the order of their lines.
+pub fn Dictionary.mentions_in(self, text: [u8]) -> List<Mention> {
+  (@paths_in(text) + @pictures_in(text)).sorted_by(mention => mention.line)
+}
+
 // No name has a stop in it, unless that's escaped. So the text is read from one stop to the next,
 // as it is and with its escapes undone.
-pub fn Dictionary.mentions_in(self, text: [u8]) -> List<Mention> {
+fn Dictionary.paths_in(self, text: [u8]) -> List<Mention> {
   var mentions = List<Mention>(), line = 1, at = 0
   while at < text.size {
     if text[at] == '\n' { line += 1 }
@@ -58,6 +64,52 @@ pub fn Dictionary.mentions_in(self, text: [u8]) -> List<Mention> {
   }
 
   mentions
+}
+
+// In a list such as data-srcset="s.png 1x, l.png 2x", a name may follow a space or a comma.
+fn Dictionary.pictures_in(self, text: [u8]) -> List<Mention> {
+  var mentions = List<Mention>(), line = 1, counted = 0, at = 0
+  while text[at..].find('=') is some(offset) {
+    at += offset + 1
+    if not is_picture_list(text[..at - 1].trim_end()) { continue }
+
+    line += text[counted..at].count(byte => byte == '\n')
+    counted = at
+    (start, end) = value_at(text, at)
+    var own_line = line, done = at
+    for (from, to) in scanner.srcset_paths(text[..end], start) {
+      own_line += text[done..from].count(byte => byte == '\n')
+      done = from
+
+      // A comma may be part of a name, or stand between two.
+      path = text[from..to]
+      for found in @paths_in(concat(["/", path, "/", path.replace(",", "/")])) {
+        mentions.push(Mention { ..found, line: own_line })
+      }
+    }
+
+    // What looks like a closing quote may open the next list.
+    at = if text[..start].last() is some('"' | '\'') { start } else { end }
+  }
+
+  mentions
+}
+
+// Whether the text ends with an attribute's name that ends in "srcset", but is longer than that.
+fn is_picture_list(text: [u8]) -> Bool {
+  text.ends_with_no_case_ascii("srcset")
+    and text.get(text.size - "srcset".size - 1) is some(byte)
+    and (word_chars.has(byte) or byte is '-' | ':')
+}
+
+// Returns where an attribute's value begins and ends. In a string, its quotes may be escaped.
+fn value_at(text: [u8], after_equals: Size) -> (Size, Size) {
+  first = text.skip(text.skip(after_equals, blank), "\\")
+  if text.get(first) is some(quote) and quote is '"' | '\'' {
+    return (first + 1, first + 1 + text[first + 1..].find_or_end(quote))
+  }
+
+  (first, first + text[first..].find_in_or_end(scanner.bare_value_end))
 }
 
 // Returns what else a piece of a path may say, if it has escapes or isn't UTF-8.
@@ -95,4 +147,18 @@ test "a whole name is found after a quote, a slash, a bracket or an equals sign"
   expect dictionary.mentions_in(each("/my año (1).png", "/my%20a%C3%B1o%20%281%29.png")).size == 1
   expect dictionary.mentions_in(concat(["/my a", [0xf1], "o (1).png"])).size == 1
   expect dictionary.mentions_in("see x.png, 'box.png' or 'x.png.bak'").is_empty()
+}
+
+test "each name in a list of pictures is found, on its own line" {
+  dictionary = Dictionary.of(["l.png", "a,b.png", "2x"])
+  text = each(
+    "\n<img data-srcset=s.png,l.png>",
+    "<img :srcset = 's.png 2x,\n l.png?v=1 3x'>",
+    "\n" + `html = "<img data-srcSet=\"s.png, l%2Epng\">"`,
+  )
+
+  expect dictionary.mentions_in(text).first() == Mention { line: 2, name: "l.png" }
+  expect dictionary.mentions_in("<img imagesrcset='s.png 1x, a,b.png 2x'>")
+    == [Mention { line: 1, name: "a,b.png" }]
+  expect dictionary.mentions_in("<img srcset='s, l.png' data-srcset=s alt='s, l.png'>").is_empty()
 }

@@ -153,9 +153,10 @@ test "a moved file doesn't take a name that a page with a base, or a linked file
   expect moves_in(files) == ["c/x.png a/x-3.png"]
 }
 
-test "a moved file doesn't take a name that a script asks for" {
-  page = `<img src=/c/x.png><script>img.src = "x-2.png"</script>`
-  expect moves_in([("a/page.html", page), ("a/x.png", ""), ("c/x.png", "")])
+test "a moved file doesn't take a name that a script or a list of pictures asks for" {
+  page = "<img src=/c/x.png>"
+    + each(`<script>img.src = "x-2.png"</script>`, `<img data-srcset="s.png 1x, x-2.png 2x">`)
+  expect moves_in([("a/page.html", page[..]), ("a/x.png", ""), ("c/x.png", "")])
     == ["c/x.png a/x-3.png"]
 }
 

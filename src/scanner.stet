@@ -259,21 +259,22 @@ fn Scanner.scan_attribute(edit self, tag: [u8], name: [u8], start: Size, end: Si
     "href" if tag == "base".bytes => @has_base = true
     "src" | "href" | "xlink:href" | "poster" | "background" => @add(start, end, :attribute)
     "data" if tag == "object".bytes => @add(start, end, :attribute)
-    "srcset" => @scan_srcset(start, end)
+    "srcset" => for (from, to) in srcset_paths(@text[..end], start) { @add(from, to, :attribute) }
     "style" => @scan_css(start, end, :inline_style)
     else => {}
   }
 }
 
-// The value is like "small.png 1x, large.png 2x".
-fn Scanner.scan_srcset(edit self, start: Size, end: Size) {
-  text = @text[..end]
-  var at = text.skip(start, blank)
-  while at < end {
+// Returns where each path begins and ends, in a text that ends like "small.png 1x, large.png 2x".
+pub fn srcset_paths(text: [u8], start: Size) -> List<(Size, Size)> {
+  var paths = List<(Size, Size)>(), at = text.skip(start, blank)
+  while at < text.size {
     word_end = find_from(text, at, blank)
     path_end = if text[at..word_end].ends_with(",") { word_end - 1 } else { word_end }
-    @add(at, path_end, :attribute)
-    comma = text[path_end..].find(',') else return
+    paths.push((at, path_end))
+    comma = text[path_end..].find(',') else break
     at = text.skip(path_end + comma + 1, blank)
   }
+
+  paths
 }

@@ -5,7 +5,7 @@ set -eu
 
 mkdir site
 ln -s away site/link
-for word in 'include' '#include a=' 'fetch' '$.get' 'w3-include-html=' 'import' 'require' 'url' '<base ' 'a'; do
+for word in 'include' '#include a=' 'fetch' '$.get' 'w3-include-html=' 'import' 'require' 'url' 'asrcset=' '<base ' 'a'; do
   for sign in '(' '[' '"' '`' '\' 'ñ' '/' '/../' '&' '%' '+"a"+' '(a,' '/${' '/"+' '=/"+'; do
     WORD=$word SIGN=$sign awk 'BEGIN {
       printf "<a href=\047"
