@@ -990,3 +990,33 @@ test "each picture in a list such as data-srcset holds its file" with scenarios 
       """
   })
 }
+
+test "a manifest is held if its start_url is relative" with scenarios {
+  files = [
+    ("index.html", `<link rel="manifest" href="common/app.json">`),
+    ("tours/index.html", `<link rel="manifest" href="../common/tours.webmanifest">`),
+    (
+      "common/app.json",
+      """
+        \{
+          "name": "Lima",
+          "start_url": "../index.html"
+        }
+        """,
+    ),
+    ("common/tours.webmanifest", `{ "start_url": "/tours/index.html" }`),
+  ]
+
+  with_site(files, () => {
+    expect run_command("move site").stdout == """
+      Moves:
+        common/tours.webmanifest -> tours/tours.webmanifest
+
+      Held in place:
+        common/app.json: line 3 has a path that can't be corrected
+
+      Moved 1 file, and corrected references in 1.
+
+      """
+  })
+}
