@@ -14,6 +14,7 @@ pub data Sample {
   has_base: Bool = false,
   built: BuiltPath? = none,
   pictures: Pictures? = none,
+  start_url: Text? = none,  // as JSON writes it
 }
 
 // The target is a whole path.
@@ -67,6 +68,28 @@ pub data Pictures { attribute: Text, names: List<Text>, separator: Text }
 fn Pictures.line(self) -> Text {
   list = @names.map(name => "{name.percent_encode()} 2x").join(@separator)
   "<img {@attribute}=\"{list}\">"
+}
+
+const start_urls: [Str] = [
+  "../p.html",
+  "p.html?t=12:30",
+  "./",
+  ".",
+  "?source=app",
+  `..\/a\/`,
+  "/",
+  "/a/p.html",
+  `\/a\/`,
+  "https://lima.example/",
+  `https:\/\/lima.example\/a`,
+  "//lima.example/",
+]
+
+// Returns the address that a browser opens, for a manifest at `path`.
+fn start_page(start_url: Str, path: Str) -> Text? {
+  url = start_url.replace(`\/`, "/")
+  if url.starts_with("https:") { return url }
+  if url.starts_with("?") { path + url } else { followed(folder_of(path), url) }
 }
 
 // The folders and names that a site may have. The first two names are those of pages.
@@ -199,6 +222,10 @@ pub fn varied_site(seed: u64) -> Sketch {
   if rng.below(2) == 0 { site.add_pattern(edit rng) }
   if rng.below(4) == 0 { site.add_built_path(edit rng) }
   if rng.below(6) == 0 { site.add_pictures(edit rng) }
+  if rng.below(3) == 0 {
+    site.files[rng.below(site.files.size)].start_url = copy pick(edit rng, start_urls)
+  }
+
   site
 }
 
@@ -348,6 +375,7 @@ pub fn Sketch.written_out(self) -> Map<Text, Text> {
     if file.pull is some(pull) { text += pull.form.replace("PATH", "a/{pull.name}") + "\n" }
     if file.mentioned is some(name) { text += "load('{name}')\n" }
     if file.has_base { text += "<base href='/a/'>\n" }
+    if file.start_url is some(url) { text += "\{ \"start_url\" : \"{url}\" }\n" }
     if file.pictures is some(pictures) { text += pictures.line() + "\n" }
     if file.built is some(built) { text += built.line() + "\n" }
     files[file.path()] = text
@@ -408,6 +436,10 @@ fn Facts.of(site: Sketch) -> Facts {
       has_hold[id] = true
     }
 
+    if file.start_url is some(url) and start_page(url, "a/b/m") != start_page(url, "c/d/m") {
+      has_hold[id] = true
+    }
+
     if file.mentioned is some(name) { names.push(name) }
     if file.pictures is some(pictures) { names += pictures.names }
     for used in file.uses {
@@ -461,6 +493,11 @@ pub fn Sketch.expect_rules_kept(self, after: Map<Text, Text>, report: Str) {
   @expect_same_files_reached(after, paths, report)
   @expect_built_paths_work(paths, report)
   @expect_pictures_found(paths, report)
+  for id, file in @files {
+    url = file.start_url else continue
+    expect start_page(url, paths[id]) == start_page(url, file.path())
+  }
+
   @expect_helpers_at_home(paths, report)
 }
 
