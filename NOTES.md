@@ -5,9 +5,7 @@ In each of these, a run can break a page that works, or list a file that's in us
 follows from the rules as they stand, and the alternative would leave more files where they are.
 1. Should `--bg: url(x.png)` hold its file? It's corrected like any `url(…)`, but a browser reads it
    from the style that says `var(--bg)`. That style would have to be held too.
-2. Should a data file be held if it has a path to a page? It isn't, so a manifest with
-   `"start_url": "../index.html"` and no icons moves, and that path isn't corrected.
-3. Should a page with several hard links be refused? It's corrected under this name only, so a
+2. Should a page with several hard links be refused? It's corrected under this name only, so a
    second copy of the site that shares it keeps the old text. Writing in place would break rule 7.
 
 ## Rules that must always hold

@@ -1,5 +1,6 @@
 // Finds the helpers that have to stay where they are, because moving them might break a path that
 // we can't correct.
+import ./manifests
 import ./mentions { Dictionary, Mention }
 import ./sites { File, Reference, Site }
 import ./stubs { Clue }
@@ -136,7 +137,7 @@ pub fn holds_in(site: Site) -> List<Hold?> {
     }
   }
 
-  for (id, hold) in holds_by_stubs(site) {
+  for (id, hold) in holds_by_stubs(site) + holds_by_start_urls(site) {
     if not (holds[id] is some(other) and other.rank() <= hold.rank()) { holds[id] = hold }
   }
 
@@ -192,6 +193,17 @@ fn clues_in(site: Site, file: File) -> Map<Clue, Int> {
       and not site.is_broken(reference)
       and not site.may_lead_elsewhere(file, reference)
   })
+}
+
+fn holds_by_start_urls(site: Site) -> List<(Int, Hold)> {
+  var found = List<(Int, Hold)>()
+  for id, file in site.files {
+    if file.is_page { continue }
+    line = manifests.relative_start_line(sites.source_of(file.text)) else continue
+    found.push((id, :unclear(line)))
+  }
+
+  found
 }
 
 // Returns the numbered forms of these names that a path that we can't correct may ask for.

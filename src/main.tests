@@ -218,6 +218,7 @@ table LatePath | file: Str  | line: Str {
   under_base   | "new.html" | "<base href=/><img src=PATH>"
   bare_import  | "new.js"   | "import './STEM'"
   leaving_site | "PATH"     | `include "../../../../../outside"`
+  start_url    | "PATH"     | `"start_url": "./"`
   link         | "new"      | "PATH"
 }
 
