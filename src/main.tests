@@ -1021,3 +1021,48 @@ test "a manifest is held if its start_url is relative" with scenarios {
       """
   })
 }
+
+test "a picture in a style's variable holds its file and the styles that read it" with scenarios {
+  files = [
+    (
+      "tours/index.html",
+      """
+        <link href="../common/tema.css">
+        <link href="../common/base.css">
+        <link href="../common/otro.css">
+        """,
+    ),
+    (
+      "common/tema.css",
+      """
+        :root \{ --bg: url(x.png); --bg-color: red }
+        h1 \{ background: url(franja.png) }
+        """,
+    ),
+    (
+      "common/base.css",
+      """
+        p \{ color: black }
+        p \{ background: var(--bg) }
+        """,
+    ),
+    ("common/otro.css", `p { color: var(--bg-color) }`),
+    ("common/x.png", "x"),
+    ("common/franja.png", "franja"),
+  ]
+
+  with_site(files, () => {
+    expect run_command("move site").stdout == """
+      Moves:
+        common/otro.css -> tours/otro.css
+
+      Held in place:
+        common/base.css: line 2 has a path that can't be corrected
+        common/tema.css: line 1 has a path that can't be corrected
+        common/x.png: common/tema.css:1 may mean it, in a way that can't be corrected
+
+      Moved 1 file, and corrected references in 1.
+
+      """
+  })
+}
