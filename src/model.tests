@@ -15,6 +15,7 @@ pub data Sample {
   built: BuiltPath? = none,
   pictures: Pictures? = none,
   start_url: Text? = none,  // as JSON writes it
+  reading: Reading? = none,
 }
 
 // The target is a whole path.
@@ -68,6 +69,16 @@ pub data Pictures { attribute: Text, names: List<Text>, separator: Text }
 fn Pictures.line(self) -> Text {
   list = @names.map(name => "{name.percent_encode()} 2x").join(@separator)
   "<img {@attribute}=\"{list}\">"
+}
+
+// A style gives a variable's value to a property, which may be another variable.
+pub data Reading { property: Text, variable: Text }
+
+const variables: [Str] = ["--bg", "--bg-2", "--BG"]
+
+fn Reading.line(self, holder: spellings.Holder) -> Text {
+  rule = "p \{ {@property}: var({@variable}) }"
+  if holder is :markup { "<style>{rule}</style>" } else { rule }
 }
 
 const start_urls: [Str] = [
@@ -226,7 +237,24 @@ pub fn varied_site(seed: u64) -> Sketch {
     site.files[rng.below(site.files.size)].start_url = copy pick(edit rng, start_urls)
   }
 
+  if rng.below(4) == 0 { site.add_variables(edit rng) }
   site
+}
+
+fn Sketch.add_variables(edit self, edit rng: random.Rng) {
+  for edit file in @files {
+    for edit used in file.uses {
+      if used.spelling.form.line.contains("cursor") and rng.below(2) == 0 {
+        used.spelling.variable = copy pick(edit rng, variables)
+      }
+    }
+
+    if rng.below(2) == 0 {
+      has_styles = spellings.holder_named(file.name) is :markup | :style
+      property = if has_styles and rng.below(2) == 0 { pick(edit rng, variables) } else { "cursor" }
+      file.reading = Reading { property, variable: pick(edit rng, variables) }
+    }
+  }
 }
 
 fn Sketch.add_pictures(edit self, edit rng: random.Rng) {
@@ -359,7 +387,19 @@ fn Sketch.is_part(self, id: Int) -> Bool { @is_pulled_in(@files[id].name) }
 fn Sketch.is_borrowed(self, id: Int, used: Use) -> Bool {
   is_html = @files[id].name.ends_with(".html")
   if (is_html and @files[id].has_base) or @is_linked(id) { return true }
-  used.is_relative() and (@is_part(id) or (is_html and @pulls_a_base(id)))
+  used.is_relative()
+    and (used.spelling.variable is not none or @is_part(id) or (is_html and @pulls_a_base(id)))
+}
+
+// Whether the variable's value may come to have a relative path, through up to `steps` others.
+fn Sketch.has_path_in(self, variable: Str, steps: Int = variables.size) -> Bool {
+  @files.any(file => {
+    file.uses.any(used => used.spelling.variable == variable and used.is_relative())
+      or (steps > 0
+        and file.reading is some(reading)
+        and reading.property == variable
+        and @has_path_in(reading.variable, steps - 1))
+  })
 }
 
 // Returns each file's path and text.
@@ -375,6 +415,10 @@ pub fn Sketch.written_out(self) -> Map<Text, Text> {
     if file.pull is some(pull) { text += pull.form.replace("PATH", "a/{pull.name}") + "\n" }
     if file.mentioned is some(name) { text += "load('{name}')\n" }
     if file.has_base { text += "<base href='/a/'>\n" }
+    if file.reading is some(reading) {
+      text += reading.line(spellings.holder_named(file.name)) + "\n"
+    }
+
     if file.start_url is some(url) { text += "\{ \"start_url\" : \"{url}\" }\n" }
     if file.pictures is some(pictures) { text += pictures.line() + "\n" }
     if file.built is some(built) { text += built.line() + "\n" }
@@ -440,6 +484,7 @@ fn Facts.of(site: Sketch) -> Facts {
       has_hold[id] = true
     }
 
+    if file.reading is some(reading) and site.has_path_in(reading.variable) { has_hold[id] = true }
     if file.mentioned is some(name) { names.push(name) }
     if file.pictures is some(pictures) { names += pictures.names }
     for used in file.uses {
@@ -494,8 +539,14 @@ pub fn Sketch.expect_rules_kept(self, after: Map<Text, Text>, report: Str) {
   @expect_built_paths_work(paths, report)
   @expect_pictures_found(paths, report)
   for id, file in @files {
-    url = file.start_url else continue
-    expect start_page(url, paths[id]) == start_page(url, file.path())
+    if file.start_url is some(url) {
+      expect start_page(url, paths[id]) == start_page(url, file.path())
+    }
+
+    // A browser reads a variable's path from the folder of the style that uses the variable.
+    if file.reading is some(reading) and @has_path_in(reading.variable) {
+      expect folder_of(paths[id]) == file.folder
+    }
   }
 
   @expect_helpers_at_home(paths, report)

@@ -18,7 +18,7 @@ pub table Form   | holder: Holder | reader: Reader  | stops: Str | line: Str {
   style_entities | :markup        | :css_in_html    | `"`        | `<p style="cursor: url(&quot;PATH&quot;)">`
   script_element | :markup        | :browser_import | `"<`       | `<script>import "PATH"</script>`
   at_import      | :style         | :css            | `"`        | `@import "PATH";`
-  bare_url       | :style         | :css            | ` "'()`    | `p { background: url(PATH) }`
+  bare_url       | :style         | :css            | ` "'()`    | `p { cursor: url(PATH) }`
   quoted_url     | :style         | :css            | `'`        | `/* @import URL( 'PATH' ); */`
   static_import  | :script        | :browser_import | `"`        | `import { menu } from "PATH";`
   dynamic_import | :script        | :browser_import | `'`        | `await import('PATH')`
@@ -43,8 +43,11 @@ pub fn Reader.is_import(self) -> Bool { self is :browser_import | :node }
 // escapes of the language around them.
 pub type Escapes = few | percent | native
 
-// The line that holds a reference. `ending` is a query or a fragment.
-pub data Spelling { form: Form, escapes: Escapes = :few, ending: Text = "" }
+// The line that holds a reference. `ending` is a query or a fragment. In a form that has a cursor,
+// a `variable` such as --bg may take that property's place.
+pub data Spelling { form: Form, escapes: Escapes = :few, ending: Text = "", variable: Text? = none }
+
+fn Spelling.template(self) -> Text { @form.line.replace("cursor", @variable else "cursor") }
 
 const entities: [(Str, Str)] = [("&", "&amp;"), ("ñ", "&ntilde;"), ("ú", "&#250;"), ("'", "&#x27;")]
 const backslashes: [(Str, Str)] = [(" ", `\ `), ("(", `\(`), (")", `\)`)]
@@ -64,7 +67,7 @@ pub fn Spelling.line(self, path: Str) -> Text {
     and not path.starts_with("/")
     and not path.starts_with(".")
   written = path.char_list().map(char => @escaped("{char}")).join("")
-  @form.line.replace("PATH", (if needs_dot { "./" } else { "" }) + written + @ending)
+  @template().replace("PATH", (if needs_dot { "./" } else { "" }) + written + @ending)
 }
 
 fn Spelling.escaped(self, char: Str) -> Text {
@@ -78,7 +81,8 @@ fn Spelling.escaped(self, char: Str) -> Text {
 // Returns the path that a line has now. It's none if anything but the path has changed, or if its
 // reader wouldn't take it for a file of the site.
 pub fn Spelling.path_in(self, line: Str) -> Text? {
-  (opening, closing) = @form.line.cut_text("PATH")
+  template = @template()
+  (opening, closing) = template.cut_text("PATH")
   written = try (try line.strip_prefix(opening)).strip_suffix(@ending + (try closing))
   reader = @form.reader
   var path = copy written, unescaped_part = copy written
