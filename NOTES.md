@@ -1,13 +1,5 @@
 # Notes
 
-## Open questions
-In each of these, a run can break a page that works, or list a file that's in use as unused. Each
-follows from the rules as they stand, and the alternative would leave more files where they are.
-1. Should `--bg: url(x.png)` hold its file? It's corrected like any `url(…)`, but a browser reads it
-   from the style that says `var(--bg)`. That style would have to be held too.
-2. Should a page with several hard links be refused? It's corrected under this name only, so a
-   second copy of the site that shares it keeps the old text. Writing in place would break rule 7.
-
 ## Rules that must always hold
 1. Every reference reaches the same file after the moves as before.
 2. A moved file sits in the deepest folder that contains all its users. Files that include each
@@ -60,6 +52,7 @@ follows from the rules as they stand, and the alternative would leave more files
   parts, and move more.
 - A style's path with a backslash escape, other than of a space or a bracket, isn't corrected. It
   holds its file, and every helper of its last name.
+- A helper reads a variable even through others, as with `--b: var(--a)`, and even in a script.
 - If one member of a group is held, all are. What a held file uses goes near the held file.
 - A helper that's held because something names it or links to it counts as used.
 - A URL that isn't UTF-8 is read as Windows-1252. A corrected one has %XX for its letters such as ñ,

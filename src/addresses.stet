@@ -99,7 +99,7 @@ const windows_signs: List<Char> =
 
 // Text that isn't UTF-8 is taken for Windows-1252. That's what older editors save Spanish in, and
 // how a browser reads a page that says it's Latin-1.
-fn as_text(bytes: [u8]) -> Text {
+pub fn as_text(bytes: [u8]) -> Text {
   if bytes.utf8() is some(text) { return text }
   Text.from_chars(bytes.map(byte => windows_signs.get(Int(byte) - 0x80) else Char(byte)))
 }

@@ -4,6 +4,7 @@ import ./manifests
 import ./mentions { Dictionary, Mention }
 import ./sites { File, Reference, Site }
 import ./stubs { Clue }
+import ./variables
 
 pub type Hold =
   | named(by: Int, line: Int)  // a path that we can't correct may lead to it
@@ -137,7 +138,7 @@ pub fn holds_in(site: Site) -> List<Hold?> {
     }
   }
 
-  for (id, hold) in holds_by_stubs(site) + holds_by_start_urls(site) {
+  for (id, hold) in holds_by_stubs(site) + holds_by_start_urls(site) + holds_by_variables(site) {
     if not (holds[id] is some(other) and other.rank() <= hold.rank()) { holds[id] = hold }
   }
 
@@ -201,6 +202,21 @@ fn holds_by_start_urls(site: Site) -> List<(Int, Hold)> {
     if file.is_page { continue }
     line = manifests.relative_start_line(sites.source_of(file.text)) else continue
     found.push((id, :unclear(line)))
+  }
+
+  found
+}
+
+// A variable's relative path is read from the folder of whichever file reads the variable.
+fn holds_by_variables(site: Site) -> List<(Int, Hold)> {
+  names = variables.names_with_paths(site.files.flat_map(file => copy file.variables))
+  var found = List<(Int, Hold)>()
+  if names.is_empty() { return found }
+  for id, file in site.files {
+    if file.is_page { continue }
+    readings = variables.readings_in(sites.source_of(file.text))
+    reading = readings.first_where(reading => names.has(reading.name)) else continue
+    found.push((id, :unclear(reading.line)))
   }
 
   found

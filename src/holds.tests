@@ -297,3 +297,16 @@ test "a list of pictures holds its own file only if it names another helper" {
   expect holds_of([list, ("c/x.png", "")]) == [none, none]
   expect holds_of([list, ("d/l.png", "")]) == [:unclear(1), :named(0, 1)]
 }
+
+test "a variable's relative path holds each helper that reads it, even through other variables" {
+  files = [
+    ("p.html", "<p style='--a: url(x.png); --top: url(/y.png); --far: url(https://a.example/z)'>"),
+    ("b.css", "p \{ --b: VAR( --a ) }"),
+    ("c.js", "\nstyle.background = 'var(--b, none)'"),
+    ("d.css", "p \{ a: var(--top) var(--far) var(--A) var(--a-b) }"),
+    ("e/x.png", ""),
+    ("y.png", ""),
+  ]
+
+  expect holds_of(files) == [none, :unclear(1), :unclear(2), none, :named(0, 1), none]
+}

@@ -219,6 +219,7 @@ table LatePath | file: Str  | line: Str {
   bare_import  | "new.js"   | "import './STEM'"
   leaving_site | "PATH"     | `include "../../../../../outside"`
   start_url    | "PATH"     | `"start_url": "./"`
+  in_variable  | "new.css"  | "p \{ --bg: url(PATH) }"
   link         | "new"      | "PATH"
 }
 

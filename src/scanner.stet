@@ -2,11 +2,13 @@
 // been commented out still works when it's brought back.
 import ./addresses { Style }
 import ./places { Place }
+import ./variables { Variable }
 
 pub type Language = markup | css | javascript | other
 
-// The bytes of a reference's path, without its quotes, query or fragment.
-pub data Span { start: Size, end: Size, style: Style }
+// The bytes of a reference's path, without its quotes, query or fragment. If it's in a variable's
+// value, `variable` is that one's index in the scan.
+pub data Span { start: Size, end: Size, style: Style, variable: Size? = none }
 
 pub fn language_of(place: Place) -> Language {
   match place.extension() {
@@ -20,6 +22,7 @@ pub fn language_of(place: Place) -> Language {
 pub data Scan {
   spans: List<Span>,   // in order, and with no overlap
   computed_at: Size?,  // where a script builds a path from its own position
+  variables: List<Variable>,
 }
 
 pub fn scan(text: [u8], language: Language) -> Scan {
@@ -40,7 +43,7 @@ pub fn scan(text: [u8], language: Language) -> Scan {
     spans.push(span)
   }
 
-  Scan { spans, computed_at: scanner.computed_at }
+  Scan { spans, computed_at: scanner.computed_at, variables: scanner.variables }
 }
 
 // A <base> tag changes what a page's paths are relative to. It's looked for in any text, since a
@@ -67,12 +70,15 @@ type Scanner {
   spans: List<Span> = [],
   has_base: Bool = false,
   computed_at: Size? = none,
+  variables: List<Variable> = [],
 }
 
-fn Scanner.add(edit self, start: Size, end: Size, style: Style) {
+fn Scanner.add(edit self, start: Size, end: Size, style: Style, variable: Size? = none) {
   first = @text[..end].skip(start, blank)
   size = addresses.path_size(@text[first..end].trim_end(), style)
-  if size > 0 { @spans.push(Span { start: first, end: first + size, style }) }
+  if size > 0 {
+    @spans.push(Span { start: first, end: first + size, style, variable })
+  }
 }
 
 // Returns where the contents of the string that opens at `at` begin and end.
@@ -113,11 +119,18 @@ fn included_path(text: [u8], line_start: Size) -> (Size, Size)? {
   }
 }
 
-// Finds `url(path)` and `@import "path"`.
+// Finds `url(path)` and `@import "path"`, and the variables.
 fn Scanner.scan_css(edit self, start: Size, end: Size, style: Style) {
   text = @text[..end]
-  var at = start
+  var at = start, value_end = start
   while at < end {
+    if at >= value_end
+        and text[at] == '-'
+        and variables.declared_at(text[start..], at - start) is some((variable, size)) {
+      @variables.push(variable)
+      value_end = start + size
+    }
+
     word_end = text.skip(at, word_chars)
     word = text[at..word_end]
     found = if word.equals_no_case_ascii("url") and text.get(word_end) == '(' {
@@ -131,13 +144,15 @@ fn Scanner.scan_css(edit self, start: Size, end: Size, style: Style) {
 
     at = max(word_end, at + 1)
     if found is some((from, to)) {
-      @add(from, to, style)
+      @add(from, to, style, if from < value_end { @variables.size - 1 } else { none })
       at = to  // A data: address may have a url() of its own inside it.
     }
   }
 }
 
-const quote_entities: [Str] = ["&quot;", "&#34;", "&#x22;", "&apos;", "&#39;", "&#039;", "&#x27;"]
+pub const quote_entities: [Str] = [
+  "&quot;", "&#34;", "&#x22;", "&apos;", "&#39;", "&#039;", "&#x27;",
+]
 
 // Browsers and editors save a style attribute as `url(&quot;path&quot;)`.
 fn quoted_by_entities(text: [u8], at: Size) -> (Size, Size)? {

@@ -69,6 +69,8 @@ table Piece | text: Str {
   newline   | "\n"
   backslash | "\\"
   name      | "x"
+  variable  | " --a:"
+  comment   | "/*"
 }
 
 test "spans are in order and inside the text, however it's damaged" (
@@ -81,4 +83,24 @@ test "spans are in order and inside the text, however it's damaged" (
     expect done <= span.start < span.end <= text.size
     done = span.end
   }
+}
+
+test "a url is in a variable's value until the declaration, its rule or its comment ends" {
+  text = each(
+    `p{--a:url(in)}q{b:url(out)}`,
+    `p { --año_2 : "x;}" /* ; */ url(data:a;b), image-set(url('in') 1x); b: url(out) }`,
+    `p { --a: { b: red; c: url(in) }; d: var(--a, url(out)) }`,
+    `/* --a: url(in) */ .menu--open:hover { b: url(out) }`,
+    `@supports ( --a: url(in) ) { p { b: url(out) } }`,
+  )
+
+  (page, language) = if each(true, false) {
+    (copy text, Language.css)
+  } else {
+    (each("<style>{text}</style>", `<p style="--a:&quot;x&quot; url(in);b:url(out)">`), :markup)
+  }
+
+  spans = scan(page, language).spans.last_items(2)
+  expect spans.map(span => (page.bytes[span.start..span.end].utf8_lossy(), span.variable))
+    == [("in", 0), ("out", none)]
 }

@@ -6,6 +6,7 @@ import ./bases { Bases }
 import ./places { Place }
 import ./pulls
 import ./scanner { Span }
+import ./variables { Variable }
 
 // What was found at one path. `other` is a pipe, a socket or a device.
 pub type Content = text(List<u8>) | binary | folder | link(target: Text) | other
@@ -16,7 +17,11 @@ pub data Reference { span: Span, line: Int, target: Place }
 // A path that we can neither follow nor correct. It may have no name, if it's computed.
 pub data LoosePath { line: Int, name: Text? }
 
-pub data Paths { references: List<Reference> = [], loose: List<LoosePath> = [] }
+pub data Paths {
+  references: List<Reference> = [],
+  loose: List<LoosePath> = [],
+  variables: List<Variable> = [],
+}
 
 // A regular file. Its text is empty if it's binary. `link` is a link that may lead to it. A file is
 // rebased if a browser may read its relative paths from another folder. That's so for a part, which
@@ -26,6 +31,7 @@ pub type File {
   pub readonly text: List<u8>,
   pub readonly references: List<Reference>,
   pub readonly loose: List<LoosePath>,
+  pub readonly variables: List<Variable>,
   pub readonly is_page: Bool,
   pub readonly is_rebased: Bool,
   pub readonly link: Text?,
@@ -41,6 +47,9 @@ pub type File {
 
   // A rebased file's relative paths are all loose, so none is ever corrected.
   claim if @is_rebased { are_rebased_paths(@references, @loose, @text, @place) }
+
+  // Nor is a relative path in a style's variable.
+  claim every reference in @references { is_rooted_if_in_variable(reference.span, @text) }
 
 // Unless the path leads to another site or a package, it's a reference or a loose path.
 spec fn is_kept(span: Span, source: [u8], references: [Reference], loose: [LoosePath]) -> Bool {
@@ -64,6 +73,10 @@ spec fn are_rebased_paths(
 
 spec fn is_read_from_file(span: Span, text: [u8]) -> Bool {
   text.slice(span.start, span.end) is some(written) and not is_read_from_page(written, span.style)
+}
+
+spec fn is_rooted_if_in_variable(span: Span, text: [u8]) -> Bool {
+  span.variable is none or is_read_from_file(span, text)
 }
 
 // If the path is read from the page that shows it, and may lead into the site, it's a loose one.
@@ -229,10 +242,10 @@ fn Site.add_file(edit self, path: Str, take text: List<u8>) {
   is_page = @is_page_at(place)
   is_part = @pulled_names.has(place.name)
   is_rebased = is_part or (has_page_name(place) and @bases.paths.has(path))
-  Paths { references, loose } =
+  Paths { references, loose, variables } =
     take paths_in(text, place, is_linked: link is not none, is_rebased: is_rebased)
   @ids[place] = @files.size
-  @files.push(File { place, text, references, loose, is_page, is_rebased, link })
+  @files.push(File { place, text, references, loose, variables, is_page, is_rebased, link })
 }
 
 fn Site.is_page_at(self, place: Place) -> Bool {
@@ -258,6 +271,7 @@ pub fn paths_in(
 ) -> Paths {
   claim are_in_order(result.references, text.size)
   claim every reference in result.references { is_read_rightly(reference, text, place) }
+  claim every reference in result.references { is_rooted_if_in_variable(reference.span, text) }
   claim every span in spans_in(text, place) {
     is_kept(span, source_of(text), result.references, result.loose)
   }
@@ -273,7 +287,7 @@ pub fn paths_in(
   is_opaque =
     is_linked or narrowed is not none or (language is :markup and scanner.has_base(source))
 
-  var paths = Paths {}, line = 1, counted = 0
+  var paths = Paths { variables: copy scan.variables }, line = 1, counted = 0
   for at, span in scan.spans {
     invariant are_in_order(paths.references, text.size)
     invariant every done in 0..at {
@@ -291,7 +305,9 @@ pub fn paths_in(
     counted = span.start
     written = source[span.start..span.end]
     spec earlier = paths
-    is_loose = is_opaque or (is_rebased and is_read_from_page(written, span.style))
+    is_borrowed =
+      (is_rebased or span.variable is not none) and is_read_from_page(written, span.style)
+    is_loose = is_opaque or is_borrowed
     match addresses.meaning(written, span.style, place.folder) {
       :elsewhere => {}
       :local(target) if not is_loose => {
@@ -303,6 +319,10 @@ pub fn paths_in(
       :local(_) | :unclear => {
         name = addresses.last_name(written, span.style)
         paths.loose.push(LoosePath { line, name })
+        if is_borrowed and span.variable is some(index) {
+          paths.variables[index].has_relative_path = true
+        }
+
         if (is_rebased or is_opaque) and span.style.needs_dot {
           paths.loose += guessed_names(name).map(guess => LoosePath { line, name: guess })
         }

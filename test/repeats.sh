@@ -5,13 +5,15 @@ set -eu
 
 mkdir site
 ln -s away site/link
-for word in 'include' '#include a=' 'fetch' '$.get' 'w3-include-html=' 'import' 'require' 'url' 'asrcset=' '<base ' 'a'; do
+echo '--a: url(x)' > site/v.css
+for word in 'include' '#include a=' 'fetch' '$.get' 'w3-include-html=' 'import' 'require' 'url' ' --a:var' '"start_url":' 'asrcset=' '<base ' 'a'; do
   for sign in '(' '[' '"' '`' '\' 'ñ' '/' '/../' '&' '%' '+"a"+' '(a,' '/${' '/"+' '=/"+'; do
     WORD=$word SIGN=$sign awk 'BEGIN {
       printf "<a href=\047"
       for (i = 0; i < 100000; i++) printf "%s%s", ENVIRON["WORD"], ENVIRON["SIGN"]
       printf "\047>"
     }' > site/p.html
+    cp site/p.html site/s.css
     timeout 20 "$PROGRAM" plan site > out || { echo "failed on $word$sign"; exit 1; }
   done
 done
