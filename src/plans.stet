@@ -190,20 +190,19 @@ fn reserved_names(site: Site, leaving: [Place]) -> Set<Text> {
     reserved.add_all(site.pulled_names)
   }
 
-  // A number mustn't make a part of a file with relative paths, which the next run would then read
-  // differently. That could be the numbered file, or its new namesake if it's pulled in.
+  reserved.add_all(names_that_add_parts(site))
+  reserved
+}
+
+// A number mustn't make a part of a file with relative paths, which the next run would then read
+// differently. That could be the numbered file, or its new namesake if it's pulled in.
+fn names_that_add_parts(site: Site) -> Set<Text> {
   with_paths = Set.of(site.files.filter_map(file => {
     if file.has_relative_paths() { copy file.place.name } else { none }
   }))
 
-  if site.page_rules.is_empty() {
-    reserved.add_all(numbered_forms(site.pulled_names, with_paths))
-    reserved.add_all(numbered_forms(with_paths, site.pulled_names))
-  } else {
-    reserved.add_all(site.pulled_names.union(with_paths))
-  }
-
-  reserved
+  if not site.page_rules.is_empty() { return site.pulled_names.union(with_paths) }
+  numbered_forms(site.pulled_names, with_paths).union(numbered_forms(with_paths, site.pulled_names))
 }
 
 // Returns the candidates that are one of the plain names with a number.

@@ -19,7 +19,8 @@ spec fn leads_from(part: File, span: Span, folder: [Text], target: Place) -> Boo
 }
 
 // From any folder, a part's relative path reaches the same file before and after the moves, or else
-// none. A helper that it reaches counts as used. The same goes for a page that pulls in a base.
+// none. A helper that it reaches counts as used. The same goes for a page that pulls in a base, and
+// for a relative path in a style's variable. The file that has the path stays.
 pub proof fn parts_keep_their_files(
   site: Site,
   plan: Plan,
@@ -29,7 +30,7 @@ pub proof fn parts_keep_their_files(
   target: Place,
 ) {
   require plan.spares_loose_paths(site)
-  require part < site.files.size and site.files[part].is_rebased
+  require part < site.files.size and (site.files[part].is_rebased or span.variable is not none)
   require leads_from(site.files[part], span, folder, target) and target.name != ""
 
   claim every file in site.files {
@@ -40,6 +41,9 @@ pub proof fn parts_keep_their_files(
     if id != part and file.place == target and not file.is_page { plan.homes.is_used(id) }
   }
 
+  claim not plan.moves.has(site.files[part].place)
+
+  if span.variable is not none { sites.variables_paths_are_loose(site.files[part], span) }
   prove site.files[part].loosely_names(target.name)
 }
 

@@ -49,7 +49,7 @@ pub type File {
   claim if @is_rebased { are_rebased_paths(@references, @loose, @text, @place) }
 
   // Nor is a relative path in a style's variable.
-  claim every reference in @references { is_rooted_if_in_variable(reference.span, @text) }
+  claim are_rooted_in_variables(@references, @text)
 
 // Unless the path leads to another site or a package, it's a reference or a loose path.
 spec fn is_kept(span: Span, source: [u8], references: [Reference], loose: [LoosePath]) -> Bool {
@@ -75,8 +75,11 @@ spec fn is_read_from_file(span: Span, text: [u8]) -> Bool {
   text.slice(span.start, span.end) is some(written) and not is_read_from_page(written, span.style)
 }
 
-spec fn is_rooted_if_in_variable(span: Span, text: [u8]) -> Bool {
-  span.variable is none or is_read_from_file(span, text)
+spec fn are_rooted_in_variables(references: [Reference], text: [u8]) -> Bool {
+  every reference in references {
+    reference.span.variable is none
+      or (narrowed_utf16(text) is none and is_read_from_file(reference.span, text))
+  }
 }
 
 // If the path is read from the page that shows it, and may lead into the site, it's a loose one.
@@ -87,6 +90,14 @@ pub spec fn is_noted(span: Span, source: [u8], loose: [LoosePath]) -> Bool {
       and not addresses.leads_elsewhere(written, span.style) {
     any path in loose { path.name == addresses.last_name(written, span.style) }
   }
+}
+
+// A variable's relative path isn't forgotten, and can't be a reference, so it's a loose path.
+pub proof fn variables_paths_are_loose(file: File, span: Span) {
+  require spans_in(file.text, file.place).has(span) and span.variable is not none
+  claim is_noted(span, source_of(file.text), file.loose)
+
+  prove is_kept(span, source_of(file.text), file.references, file.loose)
 }
 
 pub fn source_of(text: [u8]) -> List<u8> { narrowed_utf16(text) else text }
@@ -271,7 +282,7 @@ pub fn paths_in(
 ) -> Paths {
   claim are_in_order(result.references, text.size)
   claim every reference in result.references { is_read_rightly(reference, text, place) }
-  claim every reference in result.references { is_rooted_if_in_variable(reference.span, text) }
+  claim are_rooted_in_variables(result.references, text)
   claim every span in spans_in(text, place) {
     is_kept(span, source_of(text), result.references, result.loose)
   }
