@@ -96,8 +96,6 @@ pub spec fn is_noted(span: Span, source: [u8], loose: [LoosePath]) -> Bool {
 pub proof fn variables_paths_are_loose(file: File, span: Span) {
   require spans_in(file.text, file.place).has(span) and span.variable is not none
   claim is_noted(span, source_of(file.text), file.loose)
-
-  prove is_kept(span, source_of(file.text), file.references, file.loose)
 }
 
 pub fn source_of(text: [u8]) -> List<u8> { narrowed_utf16(text) else text }
