@@ -126,6 +126,7 @@ pub fn other_readings(piece: [u8]) -> List<List<u8>> {
 
 fn Dictionary.names_in(self, piece: [u8]) -> List<Text> {
   var names = List<Text>()
+  if @wants_numbers and not piece.has('-') { return names }  // This saves most of the search.
   for at, byte in piece {
     if not openers.has(byte) { continue }
 
