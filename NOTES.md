@@ -11,6 +11,8 @@
 7. If a run is cut short, my pages still work, and the next run finishes the job.
 8. Whatever a page reached through a part before the moves, it reaches after them.
 9. A helper that a part names is never listed as unused.
+10. Whatever a page reached by a path that breaks off, a list of pictures, a manifest's start_url or
+    a style's variable, it reaches after the moves, and that file is never listed as unused.
 
 ## Other rules
 - An unused file is no user: a style that no page reaches doesn't keep its pictures near it. Its
@@ -48,8 +50,7 @@
   index.js.
 - With `--page`, a helper is held if its name is pulled in, and a file of that name has relative
   paths and could be a page in some folder or once it's numbered. Nor is a numbered name then one
-  that's pulled in, or that a file with relative paths has. Otherwise a second run could find other
-  parts, and move more.
+  that's pulled in, or that a file with relative paths has.
 - A style's path with a backslash escape, other than of a space or a bracket, isn't corrected. It
   holds its file, and every helper of its last name.
 - A helper reads a variable even through others, as with `--b: var(--a)`, and even in a script.

@@ -220,6 +220,7 @@ table LatePath | file: Str  | line: Str {
   leaving_site | "PATH"     | `include "../../../../../outside"`
   start_url    | "PATH"     | `"start_url": "./"`
   in_variable  | "new.css"  | "p \{ --bg: url(PATH) }"
+  in_list      | "new.html" | "<img data-srcset='s.png 1x, NAME 2x'>"
   link         | "new"      | "PATH"
 }
 
@@ -255,6 +256,7 @@ test "wherever a run was cut short, a file stays if a path that can't be correct
     line = late.line
       .replace("PATH", path)
       .replace("STEM", path.trim_suffix(".js"))
+      .replace("NAME", Place.of_path(path).name)
       .replace("CUT", path[..path.size - 2])
     if late is :link {
       file_details.make_symlink_below(io.Folder.open_to_edit("site"), late.file, line)
