@@ -13,6 +13,12 @@
 9. A helper that a part names is never listed as unused.
 10. Whatever a page reached by a path that breaks off, a list of pictures, a manifest's start_url or
     a style's variable, it reaches after the moves, and that file is never listed as unused.
+11. If nothing has changed since a move, `undo` gives back every file's path, bytes and permissions,
+    and leaves nothing extra.
+12. Every reference that reaches a file before an undo reaches the same file after it.
+13. An undo never overwrites a file or loses an edit. If one is cut short, my pages still work, and
+    the next `undo` finishes it and goes no further.
+14. `.nearby-undo` has none of my files' text except paths.
 
 ## Other rules
 - An unused file is no user: a style that no page reaches doesn't keep its pictures near it. Its
@@ -76,3 +82,20 @@
   with 1. On a disk that can't swap two files, an edit in the last instant can be lost.
 - If a file that an unfinished run was moving has since come to be held, for any reason, the next
   run gives that move up, keeps the file and any new copy, lists them and exits with 1.
+
+## Other rules of `undo`
+- It reads the site with the `--page` patterns of the move that it takes back. A file that the move
+  moved is never a page.
+- A path that breaks off stops nothing if the move made it fit. One that's been added since does,
+  even if it's the same path again, or its file was only renamed. Nor does a name that the move
+  numbered hold a file because "moving it could change which pages are parts".
+- A file that's held can't go back even if it's unused, and nor can the rest of its group.
+- A file can't go back if an import that works could then find it first, as `import "./menu"` could
+  find menu.js before menu/index.js. That's worded as a hold, and keeps rule 12.
+- A file is gone if a folder or a link has its new path. References to it keep that path.
+- A folder that's made again has the default permissions.
+- `.nearby-undo` knows a corrected file by its SHA-256, and is damaged if any byte of it is changed.
+  A file of that name in any folder is ours, since it may be an inner site's. `plan` doesn't read it.
+- The run that finishes an undo reports the whole of it. If a file has since come to be held, or
+  differs from its copy at the old path, that run keeps both, lists them and exits with 1. The next
+  `undo` then tries those files again.
