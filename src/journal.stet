@@ -2,12 +2,18 @@
 import json { Json }
 import ./places { Place }
 import ./plans { Moves }
+import ./record { Entry }
 import ./survey
 
 pub const name = ".nearby-moves"
 
-data Move { from: Text, to: Text }
-data Journal { moves: List<Move> }
+pub data Move { from: Text, to: Text }
+
+// What a run has to do besides its moves. The entry goes in the record once those are done.
+pub data Task { entry: Entry }
+
+// A journal from before there was a record has no task.
+data Journal { moves: List<Move>, task: Task? = none }
 
 Journal is Json { is_saved = true }
 
@@ -17,31 +23,39 @@ pub Damaged is Shown {
   fn text(self) -> LogLine { "{name} is damaged, so remove it and run again" }
 }
 
-pub fn encode(moves: Moves) -> Text {
-  json.encode(Journal { moves: moves.map((from, to) => Move { from: from.path(), to: to.path() }) })
+pub fn encode(moves: Moves, take task: Task? = none) -> Text {
+  json.encode(Journal { moves: listed(moves), task })
+}
+
+pub fn decode(saved: [u8]) -> (Moves, Task?) {
+  journal = json.decode_saved<Journal>(saved) catch _ { fail Damaged {} }
+  if not are_sound(journal.moves) or journal.task?.entry.is_sound() == false { fail Damaged {} }
+  moves = Map.of(journal.moves, move => (Place.of_path(move.from), Place.of_path(move.to)))
+  (moves, journal.task)
+}
+
+pub fn listed(moves: Moves) -> List<Move> {
+  moves.map((from, to) => Move { from: from.path(), to: to.path() })
 }
 
 // The file may have come with a clone, and a move onto itself, onto another or to a draft's name
 // would lose a file.
-pub fn decode(saved: [u8]) -> Moves {
-  journal = json.decode_saved<Journal>(saved) catch _ { fail Damaged {} }
-  var moves = Map<Place, Place>(), seen = Set<Text>()
-  for step in journal.moves {
-    for path in [step.from, step.to] {
+pub fn are_sound(moves: [Move]) -> Bool {
+  var seen = Set<Text>()
+  for move in moves {
+    for path in [move.from, move.to] {
       is_plain = path.split('/').all(part => part is not "" | "." | "..")
-      if seen.has(path) or not is_plain or survey.is_draft(path) { fail Damaged {} }
+      if seen.has(path) or not is_plain or survey.is_draft(path) { return false }
       seen.add(path)
     }
-
-    moves[Place.of_path(step.from)] = Place.of_path(step.to)
   }
 
-  moves
+  true
 }
 
 test "moves read back, unless they overlap or leave the site" {
   moves = Map.of_pairs([(Place.of_path("c/x"), Place.of_path("x"))])
-  expect decode(encode(moves)) == moves
+  expect decode(encode(moves)) == (moves, none)
   expect decode(encode(Map.of_pairs([
     (Place.of_path("x"), Place.of_path(each("x", "../x"))),
   ]))) fails Damaged {}

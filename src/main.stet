@@ -5,7 +5,7 @@
 import cli
 import error
 import io
-import ./journal
+import ./journal { Task }
 import ./moving
 import ./plans { Plan }
 import ./report
@@ -56,9 +56,10 @@ fn move_files(folder: Path, pages: Pages) {
   _lock = top.lock()
   if top.exists(journal.name) { finish_earlier_run(top, pages) }
 
+  entry = survey.record_in(top).next_entry()
   site = read_site(top, pages)
   plan = Plan.of(site)
-  corrected = moving.carry_out(top, site, plan.moves)
+  corrected = moving.carry_out(top, site, plan.moves, Task { entry })
   io.write_stdout(report.describe(site, plan))
   io.write_stdout(
     "Moved {count_of_files(plan.moves.size)}, and corrected references in {corrected}.\n"
@@ -66,7 +67,9 @@ fn move_files(folder: Path, pages: Pages) {
 }
 
 fn finish_earlier_run(top: io.Folder, pages: Pages) {
-  given_up = moving.resume(top, read_site(top, pages))
+  (moves, saved) = journal.decode(top.read(journal.name))
+  next = survey.record_in(top).next_entry()
+  given_up = moving.resume(top, read_site(top, pages), moves, saved else Task { entry: next })
   if not given_up.is_empty() {
     io.write_stdout(report.describe_given_up(given_up))
     fail error.other("files have changed since an earlier move was cut short")

@@ -73,8 +73,15 @@ const lima_after: [(Str, Str)] = [
   ("tours/tours.css", `@import "../base.css";`),
 ]
 
-// Returns every file in the site, hidden or not, with its text.
+// Returns every file in the site but the record.
 fn site_files(folder: Str = "site") -> Map<Text, Text> {
+  var files = all_files(folder)
+  files.retain((path, _) => path != ".nearby-undo")
+  files
+}
+
+// Returns every file in the site, hidden or not, with its text.
+fn all_files(folder: Str = "site") -> Map<Text, Text> {
   top = io.Folder.open_to_read("./{folder}")
   var found = Map<Text, Text>()
   for entry in top.walk("", _ => true) {
@@ -173,6 +180,7 @@ test "whatever fails, the pages work and the next run finishes the job" with sce
     if exit_code != 0 { expect run_command("move site").exit_code == 0 }
     power_loss()
     expect site_files() == as_map(lima_after)
+    expect recorded_moves("site").map(moves => moves.size) == [5]
   })
 }
 
@@ -206,7 +214,12 @@ test "a tangled site works after two runs are cut short, and ends as one run lea
 
     expect run_command(command).exit_code == 0
     expect site_files() == expected
+    expect recorded_moves("site") == recorded_moves("whole")
   })
+}
+
+fn recorded_moves(folder: Str) -> List<List<journal.Move>> {
+  survey.record_in(io.Folder.open_to_read("./{folder}")).entries.map(entry => copy entry.moves)
 }
 
 // A path that can't be corrected, which is added to a file. PATH stands for a helper's path.
@@ -1067,5 +1080,37 @@ test "a picture in a style's variable holds its file and the styles that read it
       Moved 1 file, and corrected references in 1.
 
       """
+  })
+}
+
+test "a run that moves nothing leaves the record as it is, or leaves none" with scenarios {
+  with_site(each(lima, lima_after), () => {
+    has_moves = site_files() == as_map(lima)
+    expect run_command("move site").exit_code == 0
+    after = all_files()
+    expect after.has(".nearby-undo") == has_moves
+    expect run_command("move site").exit_code == 0
+    expect all_files() == after
+  })
+}
+
+test "a record isn't listed, moved or read for names, even an inner site's" with scenarios {
+  path = each(".nearby-undo", "common/.nearby-undo")
+  with_site(lima, () => {
+    write_file("site/{path}", "'logo.png'\ninclude \"gone\"")
+    write_file("site/food/new.html", "<a href=/{path}>")
+    expect run_command("plan site").stdout == lima_report + "5 files would move.\n"
+  })
+}
+
+test "nothing moves if the record is damaged" with scenarios {
+  files = lima + [(each(".nearby-undo", ".nearby-undo/x"), each("", "["))]
+  with_site(files, () => {
+    expect run_command("move site") == CommandResult {
+      exit_code: 1,
+      stderr: "nearby: \".nearby-undo\" is damaged, so remove it and run again\n",
+    }
+
+    expect all_files() == as_map(files)
   })
 }

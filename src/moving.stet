@@ -3,7 +3,8 @@
 // 1. Each new file and each corrected file is written as a hidden draft, and the journal is saved.
 // 2. The moved files appear at their new places, and keep their old ones too.
 // 3. The files that stay are pointed at the new places.
-// 4. The old places are removed, and then the journal.
+// 4. The old places are removed.
+// 5. The record for `undo` is brought up to date, and then the journal is removed.
 //
 // No old place is also a new one, so correcting a file twice does no harm. That lets a later run
 // finish the journal's moves from whatever it finds, even if files were edited in between.
@@ -11,9 +12,10 @@ import file_details
 import io
 import ./corrections
 import ./homes { Homes }
-import ./journal
+import ./journal { Task }
 import ./places { Place }
 import ./plans { Moves }
+import ./record { Entry }
 import ./sites { File, Site }
 import ./survey
 
@@ -41,10 +43,21 @@ spec fn leaves(site: Site, moves: Moves, path: Str) -> Bool {
   any file in site.files { file.place.path() == path and moves.has(file.place) }
 }
 
-// Returns how many files had their references corrected.
-pub fn carry_out(top: io.Folder, site: Site, moves: Moves) -> Int {
-  // Only a file that stays is ever replaced, and only one that moves loses its old name.
-  claim before io.Folder.rename(to: path) { stays(site, moves, path) }
+// Returns how many files had their references corrected. Moves that were given up stay in the
+// journal, so that they're still reported if this run is cut short too.
+pub fn carry_out(
+  top: io.Folder,
+  site: Site,
+  moves: Moves,
+  take task: Task,
+  given_up: Moves = Map(),
+) -> Int {
+  // Of the site's files, only one that stays is ever replaced, and only one that moves loses its
+  // old name.
+  claim before io.Folder.rename(to: path) {
+    stays(site, moves, path) or path == journal.name or path == record.name
+  }
+
   claim before io.Folder.swap(to: path) { stays(site, moves, path) }
   claim before remove_old(_, job) { leaves(site, moves, job.from) }
 
@@ -73,6 +86,7 @@ pub fn carry_out(top: io.Folder, site: Site, moves: Moves) -> Int {
     return 0
   }
 
+  task.entry.note(moves)
   write_drafts(top, jobs) catch e {
     // If this fails too, the next run removes them.
     for job in jobs {
@@ -82,15 +96,35 @@ pub fn carry_out(top: io.Folder, site: Site, moves: Moves) -> Int {
     fail e
   }
 
-  if not is_resumed { save_journal(top, moves) }
-  put_in_place(top, site, jobs) catch cause { fail Unfinished { cause } }
+  var listed = copy moves
+  for from, to in given_up { listed[from] = to }
+  save_own(top, journal.name, journal.encode(listed, task))
+  {
+    put_in_place(top, site, jobs)
+    update_record(top, task.entry)
+    top.remove(journal.name)
+  } catch io.Error(cause) {
+    fail Unfinished { cause }
+  }
+
   jobs.count(job => job.text is not none)
 }
 
-fn save_journal(top: io.Folder, moves: Moves) {
-  draft = "{survey.draft_prefix}moves"
-  top.stage(journal.name, journal.encode(moves), at: draft)
-  top.rename_new(draft, journal.name)
+// Unlike `save`, this leaves nothing after a crash that the next run won't clear away.
+fn save_own(top: io.Folder, name: Str, text: Str) {
+  draft = "{survey.draft_prefix}own"
+  top.stage(name, text, at: draft)
+  top.rename(draft, name)
+}
+
+fn update_record(top: io.Folder, take entry: Entry) {
+  var kept = survey.record_in(top)
+  kept.put(entry)
+  if kept.entries.is_empty() {
+    top.remove(record.name)
+  } else {
+    save_own(top, record.name, record.encode(kept))
+  }
 }
 
 fn put_in_place(top: io.Folder, site: Site, jobs: [Job]) {
@@ -123,15 +157,14 @@ fn put_in_place(top: io.Folder, site: Site, jobs: [Job]) {
   }
 
   sync_folders(top, site)
-  top.remove(journal.name)
 }
 
 fn arrive(top: io.Folder, job: Job) { top.rename_new(job.draft, job.to, durable: false) }
 
 // Finishes the moves of a run that was cut short. Returns those that it had to give up, because
 // their files have changed since. Whatever is at either end of one of those is kept.
-pub fn resume(top: io.Folder, site: Site) -> Moves {
-  var moves = journal.decode(top.read(journal.name)), given_up = Map<Place, Place>()
+pub fn resume(top: io.Folder, site: Site, take listed: Moves, take task: Task) -> Moves {
+  var moves = listed, given_up = Map<Place, Place>()
 
   // Giving one up changes what the files that refer to it should hold, so look again.
   loop {
@@ -144,7 +177,7 @@ pub fn resume(top: io.Folder, site: Site) -> Moves {
     moves.retain((from, _) => not stopped.has(from))
   }
 
-  _ = carry_out(top, site, moves)
+  _ = carry_out(top, site, moves, task, given_up)
   given_up
 }
 

@@ -266,7 +266,7 @@ pub fn Site.has_match(self, page_pattern: Str) -> Bool {
   @files.any(file => rules.ignores(file.place.path(), false))
 }
 
-fn has_page_name(place: Place) -> Bool {
+pub fn has_page_name(place: Place) -> Bool {
   place.extension() is "html" | "htm" | "xhtml" | "shtml" | "php"
 }
 

@@ -4,6 +4,7 @@ import io
 import system
 import ./journal
 import ./places { Place }
+import ./record { Record }
 import ./scanner
 import ./sites { Content, Entry }
 
@@ -18,7 +19,7 @@ pub fn entries_in(top: io.Folder) -> List<Entry> {
   var entries = List<Entry>()
   for found in top.walk("", path => not is_version_control(path)) {
     content: Content = match found.stat.kind {
-      :file if found.name == journal.name or is_draft(found.name) => :other
+      :file if is_ours(found.name) => :other
       :file => file_content(top, found.name)
       :folder if is_version_control(found.name) => :other
       :folder => :folder
@@ -32,9 +33,20 @@ pub fn entries_in(top: io.Folder) -> List<Entry> {
   entries
 }
 
+pub fn record_in(top: io.Folder) -> Record {
+  stat = top.stat(record.name) else return Record {}
+  if stat.kind is not :file { fail record.Damaged {} }
+  record.decode(top.read(record.name))
+}
+
+// A record further down is that of a run on an inner folder.
+fn is_ours(path: Str) -> Bool {
+  path == journal.name or is_draft(path) or Place.of_path(path).name == record.name
+}
+
 pub fn is_draft(path: Str) -> Bool { Place.of_path(path).name.starts_with(draft_prefix) }
 
-fn is_version_control(path: Str) -> Bool { Place.of_path(path).name is ".git" | ".hg" | ".svn" }
+pub fn is_version_control(path: Str) -> Bool { Place.of_path(path).name is ".git" | ".hg" | ".svn" }
 
 fn file_content(top: io.Folder, path: Str) -> Content {
   if scanner.language_of(Place.of_path(path)) is :other {

@@ -1,0 +1,68 @@
+// What `undo` needs to know of each move, which is kept in the site until the move is taken back.
+import codec
+import json { Json }
+import sha256
+import ./journal { Move }
+import ./places { Place }
+import ./plans { Moves }
+import ./sites
+import ./survey
+
+pub const name = ".nearby-undo"
+
+// One run of `move`. Its number is one more than that of the entry before it.
+pub data Entry { number: Int, moves: List<Move> = [] }
+
+// The latest entry comes last.
+pub data Record { entries: List<Entry> = [] }
+
+Record is Json { is_saved = true }
+
+pub data Damaged {}
+
+pub Damaged is Shown {
+  fn text(self) -> LogLine { "{name} is damaged, so remove it and run again" }
+}
+
+// The checksum comes first. There's no line ending, since git or FTP might change one.
+pub fn encode(record: Record) -> Text {
+  body = json.encode(record)
+  "{digest(body)} {body}"
+}
+
+pub fn decode(saved: [u8]) -> Record {
+  (checksum, some(body)) = saved.cut(' ') else fail Damaged {}
+  if checksum != digest(body).bytes { fail Damaged {} }
+  record = json.decode_saved<Record>(body) catch _ { fail Damaged {} }
+  if not record.entries.all(entry => entry.is_sound()) { fail Damaged {} }
+  record
+}
+
+fn digest(bytes: [u8]) -> Text { codec.hex(sha256.sha256(bytes)) }
+
+// The record may have come with a clone, so it can't be trusted to say what `move` really did.
+pub fn Entry.is_sound(self) -> Bool {
+  @number < Int.max_value()
+    and journal.are_sound(@moves)
+    and @moves.all(move => may_be_helper(move.from) and may_be_helper(move.to))
+}
+
+fn may_be_helper(path: Str) -> Bool {
+  place = Place.of_path(path)
+  not sites.has_page_name(place)
+    and place.name != name
+    and path.cut('/').0 != journal.name
+    and not place.folder.any(folder => survey.is_version_control(folder))
+}
+
+pub fn Record.next_entry(self) -> Entry { Entry { number: (@entries.last()?.number else 0) + 1 } }
+
+// Makes this the latest entry, or leaves it out if it has no moves. A run that was cut short may
+// have done so already.
+pub fn Record.put(edit self, take entry: Entry) {
+  if @entries.last()?.number == entry.number { _ = @entries.pop() }
+  if not entry.moves.is_empty() { @entries.push(entry) }
+}
+
+// Notes the moves that a run is about to make.
+pub fn Entry.note(edit self, moves: Moves) { @moves = journal.listed(moves) }
