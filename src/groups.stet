@@ -1,6 +1,7 @@
 // Sorts the files into groups that include each other, and finds who uses each group. A file that's
 // in no cycle is a group by itself.
 import graph
+import ./holds { Hold }
 import ./sites { Site }
 
 // `users` are the files outside the group that refer to a member. Both lists are sorted.
@@ -84,6 +85,12 @@ pub fn Groups.of(site: Site) -> Groups {
   }
 
   Groups { all, numbers }
+}
+
+// Takes each file's own hold, and returns whether it or another member of its group has one.
+pub fn Groups.with_any(self, holds: [Hold?]) -> List<Bool> {
+  is_held = @all.map(group => group.members.any(id => holds[id] is not none))
+  @numbers.map(number => is_held[number])
 }
 
 fn helpers_of(site: Site, user: Size) -> List<Int> {

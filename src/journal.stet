@@ -9,8 +9,9 @@ pub const name = ".nearby-moves"
 
 pub data Move { from: Text, to: Text }
 
-// What a run has to do besides its moves. The entry goes in the record once those are done.
-pub data Task { entry: Entry }
+// What a run has to do besides its moves. Once those are done, the entry goes in the record, or
+// comes out of it if the run is an undo.
+pub data Task { entry: Entry, is_undo: Bool = false }
 
 // A journal from before there was a record has no task.
 data Journal { moves: List<Move>, task: Task? = none }

@@ -1,5 +1,6 @@
 // nearby plan FOLDER
 // nearby move FOLDER
+// nearby undo FOLDER
 //
 // Moves each helper file of a site to the deepest folder that contains all its users.
 import cli
@@ -11,6 +12,7 @@ import ./plans { Plan }
 import ./report
 import ./sites { Site }
 import ./survey
+import ./undoing { Undo }
 
 // Moves styles, pictures and scripts next to the pages that use them.
 data Options { command: Command }
@@ -18,6 +20,7 @@ data Options { command: Command }
 type Command =
   | plan(folder: cli.File, Pages)  // say what would move, and change nothing
   | move(folder: cli.File, Pages)  // move the files, and correct the references
+  | undo(folder: cli.File)         // take back the latest move
 
 data Pages {
   patterns: List<Text>,  // count these files as pages too, which never move (as in .gitignore)
@@ -78,12 +81,36 @@ fn finish_earlier_run(top: io.Folder, pages: Pages) {
   io.write_stdout("Finished an earlier move that was cut short.\n\n")
 }
 
+fn undo_move(folder: Path) {
+  top = io.Folder.open_to_edit(folder)
+  _lock = top.lock()
+  if top.exists(journal.name) {
+    fail error.other("a move was cut short, so run move to finish it")
+  }
+
+  var kept = survey.record_in(top)
+  entry = kept.entries.pop() else fail error.other("nothing to undo")
+  site = Site.of(survey.entries_in(top))
+  undo = Undo.of(site, entry)
+  if not undo.blocked.is_empty() {
+    io.write_stdout(report.describe_blocked(site, undo))
+    fail error.other("some files can't go back, so nothing was changed")
+  }
+
+  corrected = moving.carry_out(top, site, undo.moves, Task { entry, is_undo: true })
+  io.write_stdout(report.describe_undo(undo))
+  io.write_stdout(
+    "Put back {count_of_files(undo.moves.size)}, and corrected references in {corrected}.\n"
+  )
+}
+
 fn count_of_files(count: Int) -> Text { count.with_noun("file", "files") }
 
 fn run(command: Command) {
   match command {
     :plan(folder, pages) => show_plan(folder.path(), pages)
     :move(folder, pages) => move_files(folder.path(), pages)
+    :undo(folder) => undo_move(folder.path())
   }
 }
 

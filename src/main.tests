@@ -1106,11 +1106,178 @@ test "a record isn't listed, moved or read for names, even an inner site's" with
 test "nothing moves if the record is damaged" with scenarios {
   files = lima + [(each(".nearby-undo", ".nearby-undo/x"), each("", "["))]
   with_site(files, () => {
-    expect run_command("move site") == CommandResult {
+    expect run_command(each("move site", "undo site")) == CommandResult {
       exit_code: 1,
       stderr: "nearby: \".nearby-undo\" is damaged, so remove it and run again\n",
     }
 
     expect all_files() == as_map(files)
+  })
+}
+
+const lima_undone = """
+  Moves:
+    base.css -> common/base.css
+    food/logo-2.png -> common/logo.png
+    tours/map.js -> common/map.js
+    tours/pins.js -> common/pins.js
+    tours/tours.css -> common/tours.css
+
+  Put back 5 files, and corrected references in 4.
+
+  """
+
+const nothing_to_undo = CommandResult { exit_code: 1, stderr: "nearby: nothing to undo\n" }
+
+// Runs a test's commands on a site that has just been moved.
+fn after_move(files: [(Str, Str)], scene: fn()) {
+  with_site(files, () => {
+    expect run_command("move site").exit_code == 0
+    scene()
+  })
+}
+
+// Expects an undo to list these files, and to change nothing.
+fn expect_cant_go_back(lines: [Str]) {
+  before = all_files()
+  expect run_command("undo site") == CommandResult {
+    exit_code: 1,
+    stdout: "Can't go back:\n{lines.map(line => "  {line}\n").join("")}\n",
+    stderr: "nearby: some files can't go back, so nothing was changed\n",
+  }
+
+  expect all_files() == before
+}
+
+test "an undo gives back the site, and then there's nothing to undo" with scenarios {
+  with_site(lima, () => {
+    (is_like_fat, is_mounted) = each((false, false), (true, false), (false, true))
+    main_host().edit_disk(disk => {
+      (disk.supports_links, disk.supports_swaps) = (not is_like_fat, not is_like_fat)
+      if is_mounted { disk.mount("site/common") }
+    })
+
+    expect run_command("undo site") == nothing_to_undo
+    expect run_command("move site").exit_code == 0
+    expect run_command("undo site --page a").exit_code == 2
+    expect run_command("undo site") == CommandResult { stdout: lima_undone }
+    expect all_files() == as_map(lima)
+    expect run_command("undo site") == nothing_to_undo
+  })
+}
+
+test "each undo goes one move further, until a file can't go back" with scenarios {
+  files = [
+    (
+      "tours/lima/index.html",
+      "<link href=\"../../common/base.css\">\n<img src=\"../../common/plaza.jpg\">\n",
+    ),
+    ("common/base.css", "p \{ color: red }\n"),
+    ("common/plaza.jpg", "plaza\n"),
+  ]
+
+  after_move(files, () => {
+    cusco = "<link href=\"../lima/base.css\">\n"
+    write_file("site/tours/cusco/index.html", cusco)
+    expect run_command("move site").stdout
+      .ends_with("Moved 1 file, and corrected references in 2.\n")
+    expect run_command("undo site").stdout == """
+      Moves:
+        tours/base.css -> tours/lima/base.css
+
+      Put back 1 file, and corrected references in 2.
+
+      """
+
+    write_file("site/common/plaza.jpg", "otra\n")
+    write_file("site/tours/cusco/index.html", cusco + `<script>tema("../lima/base.css")</script>`)
+    expect_cant_go_back([
+      "tours/lima/base.css: tours/cusco/index.html:2 may mean it, in a way that can't be corrected",
+      "tours/lima/plaza.jpg: something is at common/plaza.jpg",
+    ])
+
+    remove_file("site/common/plaza.jpg")
+    remove_file("site/tours/cusco/index.html")
+    expect run_command("undo site").exit_code == 0
+    expect all_files() == as_map(files)
+  })
+}
+
+const two_pictures: [(Str, Str)] = [
+  ("a/p.html", "<img src=../c/d/x.png><img src=../c/e/y.png>"),
+  ("c/d/x.png", "x"),
+  ("c/e/y.png", "y"),
+]
+
+test "a missing folder is made again, in a site that's been renamed" with scenarios {
+  after_move(two_pictures, () => {
+    io.remove_tree("site/c")
+    io.rename("site", "renamed")
+    expect run_command("undo renamed").exit_code == 0
+    power_loss()
+    expect all_files("renamed") == as_map(two_pictures)
+  })
+}
+
+test "a file that's no longer at its new path is skipped" with scenarios {
+  after_move(two_pictures, () => {
+    remove_file("site/a/x.png")
+    if each(false, true) { io.make_folders("site/a/x.png") }
+    write_file("site/c/d/x.png", "other")
+    expect run_command("undo site").stdout == """
+      Moves:
+        a/y.png -> c/e/y.png
+
+      Gone:
+        a/x.png
+
+      Put back 1 file, and corrected references in 1.
+
+      """
+    expect read_file("site/a/p.html") == "<img src=x.png><img src=../c/e/y.png>"
+  })
+}
+
+test "a move whose files are all gone is still taken back" with scenarios {
+  after_move(two_pictures, () => {
+    io.remove_tree("site/a")
+    expect run_command("undo site").stdout
+      == "Gone:\n  a/x.png\n  a/y.png\n\nPut back 0 files, and corrected references in 0.\n"
+    expect all_files().is_empty()
+  })
+}
+
+test "a file or a link where an old folder was is in the way, and is listed before a hold"
+    with scenarios {
+  after_move(two_pictures, () => {
+    io.remove_tree("site/c")
+    write_file("site/new.js", "show('a/x.png')")
+    if each(false, true) {
+      write_file("site/c", "")
+    } else {
+      file_details.make_symlink_below(io.Folder.open_to_edit("site"), "c", "elsewhere")
+    }
+
+    expect_cant_go_back(["a/x.png: something is at c", "a/y.png: something is at c"])
+  })
+}
+
+test "a file that's come to be held can't go back, and nor can its group" with scenarios {
+  after_move(lima, () => {
+    write_file("site/tours/pins.js", "import './map.js'\nimport(name)")
+    file_details.make_symlink_below(io.Folder.open_to_edit("site"), "main.css", "base.css")
+    expect_cant_go_back([
+      "base.css: the link main.css may lead to it",
+      "tours/map.js: its group is held",
+      "tours/pins.js: line 2 has a path that can't be corrected",
+    ])
+  })
+}
+
+test "removing the record forgets the moves" with scenarios {
+  after_move(lima, () => {
+    remove_file("site/.nearby-undo")
+    expect run_command("undo site") == nothing_to_undo
+    expect all_files() == as_map(lima_after)
   })
 }

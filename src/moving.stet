@@ -11,7 +11,8 @@
 import file_details
 import io
 import ./corrections
-import ./homes { Homes }
+import ./groups { Groups }
+import ./holds
 import ./journal { Task }
 import ./places { Place }
 import ./plans { Moves }
@@ -67,6 +68,7 @@ pub fn carry_out(
     io.Folder.is_open_for_writing,
     io.Folder.sync,
     io.Folder.sync_all,
+    io.Folder.make_folders,
     io.Folder.stage,
     link_or_copy,
     io.Folder.rename_new,
@@ -81,12 +83,21 @@ pub fn carry_out(
     if survey.is_draft(path) and not site.folders.has(path) { top.remove(path) }
   }
 
-  if jobs.is_empty() and not is_resumed {
+  if jobs.is_empty() and not is_resumed and not task.is_undo {
     top.sync()  // An earlier run may have stopped just after it removed the journal.
     return 0
   }
 
-  task.entry.note(moves)
+  if not task.is_undo { task.entry.note(moves) }
+
+  // Only an undo can need a folder that's missing.
+  var folders = copy site.folders
+  for _, to in moves {
+    if folders.has(to.folder.join("/")) { continue }
+    top.make_folders(to.folder.join("/"))
+    folders.add(to.folder.join("/"))
+  }
+
   write_drafts(top, jobs) catch e {
     // If this fails too, the next run removes them.
     for job in jobs {
@@ -99,8 +110,9 @@ pub fn carry_out(
   var listed = copy moves
   for from, to in given_up { listed[from] = to }
   save_own(top, journal.name, journal.encode(listed, task))
+  if task.is_undo { task.entry.keep_only(given_up) }
   {
-    put_in_place(top, site, jobs)
+    put_in_place(top, folders.keys(), jobs)
     update_record(top, task.entry)
     top.remove(journal.name)
   } catch io.Error(cause) {
@@ -127,7 +139,8 @@ fn update_record(top: io.Folder, take entry: Entry) {
   }
 }
 
-fn put_in_place(top: io.Folder, site: Site, jobs: [Job]) {
+// Each step has to be on the disk before the next begins, in case the power fails.
+fn put_in_place(top: io.Folder, folders: [Text], jobs: [Job]) {
   // No file is pointed at a new place until all the moved files are there.
   claim before replace_with_draft(_, _) {
     arrive.calls.size == jobs.count(job => job.action is :move) and arrive never failed
@@ -141,22 +154,22 @@ fn put_in_place(top: io.Folder, site: Site, jobs: [Job]) {
       and arrive never failed
   }
 
-  sync_folders(top, site)
+  top.sync_all(folders)
   for job in jobs {
     if job.action is :move { arrive(top, job) }
   }
 
-  sync_folders(top, site)
+  top.sync_all(folders)
   for job in jobs {
     if job.action is :correct { replace_with_draft(top, job) }
   }
 
-  sync_folders(top, site)
+  top.sync_all(folders)
   for job in jobs {
     if job.action is not :correct { remove_old(top, job) }
   }
 
-  sync_folders(top, site)
+  top.sync_all(folders)
 }
 
 fn arrive(top: io.Folder, job: Job) { top.rename_new(job.draft, job.to, durable: false) }
@@ -184,11 +197,10 @@ pub fn resume(top: io.Folder, site: Site, take listed: Moves, take task: Task) -
 // Whatever would hold a file in a new plan stops its move too, even if it's newer than the journal.
 fn held_moves(found: Site, moves: Moves) -> Moves {
   site = found.without_twins(moves)
-  Homes { groups, holds, .. } = Homes.of(site)
-  is_held = groups.all.map(group => group.members.any(id => holds[id] is not none))
+  is_held = Groups.of(site).with_any(holds.holds_in(site))
 
   var held = copy moves
-  held.retain((from, _) => site.ids.get(from) is some(id) and is_held[groups.numbers[id]])
+  held.retain((from, _) => site.ids.get(from) is some(id) and is_held[id])
   held
 }
 
@@ -284,9 +296,6 @@ fn link_or_copy(top: io.Folder, from: Str, to: Str) {
     file_details.set_metadata(top, to, modified: source.stat().modified)
   }
 }
-
-// Each step has to be on the disk before the next begins, in case the power fails.
-fn sync_folders(top: io.Folder, site: Site) { top.sync_all(site.folders.keys()) }
 
 // An editor doesn't take our lock. So the old file is looked at before it loses its name, and again
 // once it's out of an editor's reach, and it's put back if it has been edited.

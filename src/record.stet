@@ -64,5 +64,10 @@ pub fn Record.put(edit self, take entry: Entry) {
   if not entry.moves.is_empty() { @entries.push(entry) }
 }
 
+// Forgets the moves that have been taken back, which are all but those of these files.
+pub fn Entry.keep_only(edit self, files: Moves) {
+  @moves.retain(move => files.has(Place.of_path(move.to)))
+}
+
 // Notes the moves that a run is about to make.
 pub fn Entry.note(edit self, moves: Moves) { @moves = journal.listed(moves) }

@@ -4,6 +4,7 @@ import ./holds { Hold }
 import ./homes { Chain }
 import ./plans { Moves, Plan }
 import ./sites { Site }
+import ./undoing { Undo }
 
 type Report { site: read Site, plan: read Plan }
 
@@ -18,10 +19,26 @@ pub fn describe(site: Site, plan: Plan) -> Text {
 }
 
 pub fn describe_given_up(moves: Moves) -> Text {
-  section(
-    "Not finished, so compare these by hand",
-    moves.map((from, to) => "{from.path()} -> {to.path()}"),
-  )
+  section("Not finished, so compare these by hand", plain_lines(moves))
+}
+
+pub fn describe_undo(undo: Undo) -> Text {
+  section("Moves", plain_lines(undo.moves)) + section("Gone", undo.gone.map(place => place.path()))
+}
+
+pub fn describe_blocked(site: Site, undo: Undo) -> Text {
+  section("Can't go back", undo.blocked.map((place, obstacle) => {
+    reason = match obstacle {
+      :taken(path) => "something is at {path}"
+      :held(hold) => hold_text(hold, id => site.files[id].place.path())
+    }
+
+    "{place.path()}: {reason}"
+  }))
+}
+
+fn plain_lines(moves: Moves) -> List<Text> {
+  moves.map((from, to) => "{from.path()} -> {to.path()}")
 }
 
 // A file's name may hold anything, so it's kept from moving the cursor or starting a line.
@@ -70,17 +87,17 @@ fn Report.held_lines(self) -> List<Text> {
   var lines = List<Text>()
   for id, standing in @plan.homes.standings {
     if standing is :fixed and not @site.files[id].is_page {
-      lines.push("{@path_of(id)}: {@hold_text(@plan.homes.holds[id])}")
+      lines.push("{@path_of(id)}: {hold_text(@plan.homes.holds[id], by => @path_of(by))}")
     }
   }
 
   lines
 }
 
-fn Report.hold_text(self, hold: Hold?) -> Text {
+fn hold_text(hold: Hold?, path_of: fn(Int) -> Text) -> Text {
   reason = hold else return "its group is held"
   match reason {
-    :named(by, line) => "{@path_of(by)}:{line} may mean it, in a way that can't be corrected"
+    :named(by, line) => "{path_of(by)}:{line} may mean it, in a way that can't be corrected"
     :unclear(line) => "line {line} has a path that can't be corrected"
     :linked(link) => "the link {link} may lead to it"
     :brings_base => "moving it could change which pages have a base"

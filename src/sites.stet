@@ -468,6 +468,17 @@ fn Site.could_be_page(self, name: Str) -> Bool {
     or @folders.any(folder => @is_page_at(Place.of_path("{folder}/{name}".trim_prefix("/"))))
 }
 
+// Returns what's at the place, or what's where one of its folders should be.
+pub fn Site.path_in_way_of(self, place: Place) -> Text? {
+  if @paths.has(place.path()) { return place.path() }
+  for depth in 1..=place.folder.size {
+    path = place.folder[..depth].join("/")
+    if @paths.has(path) and not @folders.has(path) { return path }
+  }
+
+  none
+}
+
 pub fn Site.is_broken(self, reference: Reference) -> Bool {
   path = reference.target.path().trim_suffix("/")
   not (@paths.has(path) or @folders.has(path) or @passes_link(reference.target))
