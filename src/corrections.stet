@@ -5,6 +5,9 @@ import ./plans { Moves }
 import ./scanner
 import ./sites { File, Reference }
 
+// How some of a file's paths were spelled before a move, by where each begins in its text now.
+pub type Spellings = Map<Int, List<u8>>
+
 pub data Unspellable { path: Text }
 
 pub Unspellable is Shown {
@@ -33,17 +36,34 @@ pub spec fn follow_targets(file: File, paths: [List<u8>], moves: Moves) -> Bool 
   }
 }
 
+// Each path has its old spelling, if that leads to the right place.
+spec fn are_spelled_as_before(
+  file: File,
+  paths: [List<u8>],
+  moves: Moves,
+  spellings: Spellings,
+) -> Bool {
+  paths.size == file.references.size and every at, reference in file.references {
+    if spellings.get(reference.span.start) is some(spelling)
+        and leads_to_target(file, reference, spelling, moves) {
+      paths[at] == spelling
+    }
+  }
+}
+
 // Returns the text that the file should have after the moves, or none if it needs no change.
-pub fn corrected(file: File, moves: Moves) -> List<u8>? {
+pub fn corrected(file: File, moves: Moves, spellings: Spellings = Map()) -> List<u8>? {
   // Whether or not the text changes, it's the old one but for the paths, and those are all right.
   claim if succeeds {
     any paths: List<List<u8>> {
-      follow_targets(file, paths, moves) and (result else file.text) == with_paths(file, paths)
+      follow_targets(file, paths, moves)
+        and are_spelled_as_before(file, paths, moves, spellings)
+        and (result else file.text) == with_paths(file, paths)
     }
   }
 
-  // A file whose paths are all still right is left alone.
-  claim if every reference in file.references {
+  // A file whose paths are all still right is left alone, unless it has spellings to get back.
+  claim if spellings.is_empty() and every reference in file.references {
     leads_to_target(file, reference, file.path_of(reference), moves)
   } {
     succeeds and result is none
@@ -53,12 +73,25 @@ pub fn corrected(file: File, moves: Moves) -> List<u8>? {
   claim if succeeds and result is some(text) { reaches_same_files(file, text, moves) }
 
   is_utf8 = is_surely_utf8(file)
-  paths = file.references.map(reference => new_path(file, reference, moves, is_utf8))
+  paths = file.references.map(reference => new_path(file, reference, moves, spellings, is_utf8))
   text = spliced(file, paths)
   proof old_paths_give_old_text(file, paths)
   if text == file.text { return none }
   if not reaches_same_files(file, text, moves) { fail Unspellable { path: file.place.path() } }
   text
+}
+
+// Returns the spellings that would turn the file's corrected text back into this one.
+pub fn replaced_paths(file: File, moves: Moves) -> Spellings {
+  is_utf8 = is_surely_utf8(file)
+  var spellings = Map<Int, List<u8>>(), growth = 0
+  for reference in file.references {
+    (written, path) = (file.path_of(reference), new_path(file, reference, moves, Map(), is_utf8))
+    if path != written { spellings[reference.span.start + growth] = written }
+    growth += path.size - written.size
+  }
+
+  spellings
 }
 
 // A module is always UTF-8, but a page that's all ASCII may declare any encoding.
@@ -67,11 +100,28 @@ fn is_surely_utf8(file: File) -> Bool {
     and (scanner.language_of(file.place) is :javascript or not file.text.is_ascii())
 }
 
-fn new_path(file: File, reference: Reference, moves: Moves, is_utf8: Bool) -> List<u8> {
+fn new_path(
+  file: File,
+  reference: Reference,
+  moves: Moves,
+  spellings: Spellings,
+  is_utf8: Bool,
+) -> List<u8> {
   require reference.span.start <= reference.span.end <= file.text.size
   claim if succeeds { leads_to_target(file, reference, result, moves) }
-  claim if leads_to_target(file, reference, file.path_of(reference), moves) {
+  claim if spellings.is_empty()
+      and leads_to_target(file, reference, file.path_of(reference), moves) {
     succeeds and result == file.path_of(reference)
+  }
+
+  claim if spellings.get(reference.span.start) is some(spelling)
+      and leads_to_target(file, reference, spelling, moves) {
+    succeeds and result == spelling
+  }
+
+  if spellings.get(reference.span.start) is some(spelling)
+      and leads_to_target(file, reference, spelling, moves) {
+    return spelling
   }
 
   written = file.path_of(reference)

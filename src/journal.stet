@@ -1,8 +1,10 @@
 // The list of moves, which is kept in the site while they're under way.
 import json { Json }
+import ./corrections { Spellings }
 import ./places { Place }
 import ./plans { Moves }
 import ./record { Entry }
+import ./sites { File }
 import ./survey
 
 pub const name = ".nearby-moves"
@@ -12,6 +14,10 @@ pub data Move { from: Text, to: Text }
 // What a run has to do besides its moves. Once those are done, the entry goes in the record, or
 // comes out of it if the run is an undo.
 pub data Task { entry: Entry, is_undo: Bool = false }
+
+pub fn Task.spellings_for(self, file: File) -> Spellings {
+  if @is_undo { @entry.spellings_for(file) } else { Map() }
+}
 
 // A journal from before there was a record has no task.
 data Journal { moves: List<Move>, task: Task? = none }

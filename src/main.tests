@@ -1281,3 +1281,100 @@ test "removing the record forgets the moves" with scenarios {
     expect all_files() == as_map(lima_after)
   })
 }
+
+const tours: [(Str, Str)] = [
+  (
+    "tours/index.html",
+    "<link href=\"./../common/tours.css\">\n<img src=\"../common/logo.png\">\n<img src=\"logo.png\">\n",
+  ),
+  ("tours/logo.png", "tours\n"),
+  ("common/tours.css", "p \{ background: url(mapa.png) }\n"),
+  ("common/logo.png", "logo\n"),
+  ("common/mapa.png", "mapa\n"),
+  ("common/viejo.png", "viejo\n"),
+]
+
+test "an undo keeps edits, corrects new files and gives back old spellings" with scenarios {
+  with_site(tours, () => {
+    expect run_command("move site").stdout == """
+      Moves:
+        common/logo.png -> tours/logo-2.png (its name is taken there)
+        common/mapa.png -> tours/mapa.png
+        common/tours.css -> tours/tours.css
+
+      Unused:
+        common/viejo.png
+
+      Moved 3 files, and corrected references in 1.
+
+      """
+    expect run_command("move site").stdout
+      == "Unused:\n  common/viejo.png\n\nMoved 0 files, and corrected references in 0.\n"
+
+    style = "p \{ background: url(mapa.png) }\nh1 \{ color: red }\n"
+    write_file("site/tours/tours.css", style)
+    write_file(
+      "site/food/index.html",
+      `<img src="../tours/mapa.png"><img src="../common/logo.png">`,
+    )
+    expect run_command("undo site").stdout == """
+      Moves:
+        tours/logo-2.png -> common/logo.png
+        tours/mapa.png -> common/mapa.png
+        tours/tours.css -> common/tours.css
+
+      Put back 3 files, and corrected references in 2.
+
+      """
+    expect all_files() == as_map(
+      tours + [
+        ("common/tours.css", style),
+        ("food/index.html", `<img src="../common/mapa.png"><img src="../common/logo.png">`),
+      ]
+    )
+
+    expect run_command("undo site") == nothing_to_undo
+  })
+}
+
+const odd_spellings: [(Str, Str)] = [
+  ("a/p.html", "<img src=./../c/%78.png?secret><img src=../c//y.png> secret"),
+  ("c/x.png", "secret"),
+  ("c/y.png", "secret"),
+]
+
+test "an old spelling isn't used in an edited file, or if it would lead elsewhere" with scenarios {
+  after_move(odd_spellings, () => {
+    is_edited = each(true, false)
+    if is_edited {
+      write_file("site/a/p.html", "{read_file("site/a/p.html") else ""}!")
+    } else {
+      remove_file("site/a/x.png")
+    }
+
+    expect run_command("undo site").exit_code == 0
+    expect read_file("site/a/p.html")
+      == if is_edited {
+        "<img src=../c/x.png?secret><img src=../c/y.png> secret!"
+      } else {
+        "<img src=./x.png?secret><img src=../c//y.png> secret"
+      }
+  })
+}
+
+test "the record has none of the files' text except paths" with scenarios {
+  after_move(odd_spellings, () => {
+    saved = read_file("site/.nearby-undo") else panic("there's no record")
+    expect saved.contains("./../c/%78.png") and not saved.contains("secret")
+  })
+}
+
+test "an old spelling comes back in the encoding that it had" with scenarios {
+  page = concat(["<img src=../c/a", [0xf1], "o.png>"])
+  with_site([("c/año.png", "")], () => {
+    write_file("site/a/p.html", page)
+    expect run_command("move site").stdout.starts_with("Moves:")
+    expect run_command("undo site").exit_code == 0
+    expect io.read("site/a/p.html") == page
+  })
+}

@@ -77,7 +77,7 @@ pub fn carry_out(
     io.Folder.remove,
   ]
 
-  jobs = jobs_for(site, moves)
+  jobs = jobs_for(site, moves, task)
   is_resumed = site.paths.has(journal.name)
   for path in site.paths {
     if survey.is_draft(path) and not site.folders.has(path) { top.remove(path) }
@@ -88,7 +88,7 @@ pub fn carry_out(
     return 0
   }
 
-  if not task.is_undo { task.entry.note(moves) }
+  if not task.is_undo { note_jobs(edit task.entry, moves, jobs) }
 
   // Only an undo can need a folder that's missing.
   var folders = copy site.folders
@@ -120,6 +120,14 @@ pub fn carry_out(
   }
 
   jobs.count(job => job.text is not none)
+}
+
+// After a run was cut short, the entry already has the files that are done.
+fn note_jobs(edit entry: Entry, moves: Moves, jobs: [Job]) {
+  entry.note(moves)
+  for job in jobs {
+    if job.text is some(text) { entry.note_correction(job.file, moves, text) }
+  }
 }
 
 // Unlike `save`, this leaves nothing after a crash that the next run won't clear away.
@@ -182,7 +190,7 @@ pub fn resume(top: io.Folder, site: Site, take listed: Moves, take task: Task) -
   // Giving one up changes what the files that refer to it should hold, so look again.
   loop {
     var stopped = copy moves
-    stopped.retain((from, to) => not can_finish(top, site, moves, from, to))
+    stopped.retain((from, to) => not can_finish(top, site, moves, task, from, to))
     if stopped.is_empty() { stopped = held_moves(site, moves) }
     if stopped.is_empty() { break }
 
@@ -204,45 +212,56 @@ fn held_moves(found: Site, moves: Moves) -> Moves {
   held
 }
 
-fn can_finish(top: io.Folder, site: Site, moves: Moves, from: Place, to: Place) -> Bool {
+fn can_finish(
+  top: io.Folder,
+  site: Site,
+  moves: Moves,
+  task: Task,
+  from: Place,
+  to: Place,
+) -> Bool {
   id = site.ids.get(from) else return not site.paths.has(from.path()) and site.ids.has(to)
   file = site.files[id]
   if file.is_page or not site.folders.has(to.folder.join("/")) { return false }
 
   arrived = site.ids.get(to) else return not site.paths.has(to.path())
-  text =
-    corrections.corrected(file, moves) else return has_same_contents(top, from.path(), to.path())
+  text = corrections.corrected(file, moves, task.spellings_for(file))
+    else return has_same_contents(top, from.path(), to.path())
   text == site.files[arrived].text
 }
 
-spec fn Job.is_for(self, file: File, moves: Moves) -> Bool {
+spec fn Job.is_for(self, file: File, moves: Moves, task: Task) -> Bool {
   to = plans.place_after(moves, file.place)
   @from == file.place.path()
     and @to == to.path()
     and (@action is :correct) == (to == file.place)
-    and if corrections.corrected(file, moves) returns text { text == @text }
+    and if corrections.corrected(file, moves, task.spellings_for(file)) returns text {
+      text == @text
+    }
 }
 
-fn jobs_for(site: Site, moves: Moves) -> List<Job> {
+fn jobs_for(site: Site, moves: Moves, task: Task) -> List<Job> {
+  from site
+
   // Each job has its file's paths and new text, and each file that needs work has one.
   claim if succeeds {
     every job in result {
-      any file in site.files { job.is_for(file, moves) }
+      any file in site.files { job.is_for(file, moves, task) }
     }
   }
 
   claim if succeeds {
     every file in site.files {
       (plans.place_after(moves, file.place) == file.place
-          and corrections.corrected(file, moves) is none)
-        or any job in result { job.is_for(file, moves) }
+          and corrections.corrected(file, moves, task.spellings_for(file)) is none)
+        or any job in result { job.is_for(file, moves, task) }
     }
   }
 
   var jobs = List<Job>()
   for id, file in site.files {
     to = plans.place_after(moves, file.place)
-    text = corrections.corrected(file, moves)
+    text = corrections.corrected(file, moves, task.spellings_for(file))
     if to == file.place and text is none { continue }
 
     // A draft is beside its place, which may be on another disk than the top of the site.

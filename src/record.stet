@@ -2,16 +2,26 @@
 import codec
 import json { Json }
 import sha256
+import system
+import ./corrections { Spellings }
 import ./journal { Move }
 import ./places { Place }
 import ./plans { Moves }
-import ./sites
+import ./sites { File }
 import ./survey
 
 pub const name = ".nearby-undo"
 
 // One run of `move`. Its number is one more than that of the entry before it.
-pub data Entry { number: Int, moves: List<Move> = [] }
+pub data Entry {
+  number: Int,
+  moves: List<Move> = [],
+  corrections: Map<Text, Correction> = Map(),  // by each file's path after the move
+}
+
+// The digest is that of the text as the move left it. `old_paths` are its spellings, written as
+// names of files are.
+pub data Correction { digest: Text, old_paths: Map<Int, Text> }
 
 // The latest entry comes last.
 pub data Record { entries: List<Entry> = [] }
@@ -71,3 +81,18 @@ pub fn Entry.keep_only(edit self, files: Moves) {
 
 // Notes the moves that a run is about to make.
 pub fn Entry.note(edit self, moves: Moves) { @moves = journal.listed(moves) }
+
+// Notes the text that the moves give a file.
+pub fn Entry.note_correction(edit self, file: File, moves: Moves, text: [u8]) {
+  spellings = corrections.replaced_paths(file, moves)
+  old_paths = Map.of_pairs(spellings.map((at, path) => (at, system.decode_file_name(path))))
+  path = plans.place_after(moves, file.place).path()
+  @corrections[path] = Correction { digest: digest(text), old_paths }
+}
+
+// A file has none unless it's as the move left it.
+pub fn Entry.spellings_for(self, file: File) -> Spellings {
+  correction = @corrections.get(file.place.path()) else return Map()
+  if correction.digest != digest(file.text) { return Map() }
+  Map.of_pairs(correction.old_paths.map((at, path) => (at, system.raw_name_bytes(path))))
+}
