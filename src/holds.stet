@@ -2,6 +2,8 @@
 // we can't correct.
 import ./manifests
 import ./mentions { Dictionary, Mention }
+import ./places { Place }
+import ./plans { Moves }
 import ./sites { File, Reference, Site }
 import ./stubs { Clue }
 import ./variables
@@ -142,7 +144,7 @@ pub fn holds_in(site: Site) -> List<Hold?> {
     if not (holds[id] is some(other) and other.rank() <= hold.rank()) { holds[id] = hold }
   }
 
-  part_names = site.names_that_make_parts()
+  part_names = site.names_that_make_parts().difference(site.past.numbered_names)
   for id, file in site.files {
     name = file.place.name
     if file.is_page or holds[id] is not none { continue }
@@ -185,16 +187,63 @@ fn holds_by_stubs(site: Site) -> List<(Int, Hold)> {
   found
 }
 
-// A reference that reaches a file doesn't break off, though its names may have a "$" in them.
+// Returns the first line that gives each clue. A reference that reaches a file doesn't break off,
+// though its names may have a "$" in them.
 fn clues_in(site: Site, file: File) -> Map<Clue, Int> {
-  stubs.clues_in(sites.source_of(file.text), file.place, at => {
+  found = stubs.clues_in(sites.source_of(file.text), file.place, at => {
     next = file.references.partition_point(reference => reference.span.end <= at)
     file.references.get(next) is some(reference)
       and reference.span.start <= at
       and not site.is_broken(reference)
       and not site.may_lead_elsewhere(file, reference)
   })
+
+  // We can't tell which of several like stubs was added since a move, so it's taken to be the last.
+  Map.of_pairs(found.filter_map((clue, lines) => {
+    (copy clue, try lines.get(site.past.stubs.get(file.place)?.get(clue) else 0))
+  }))
 }
+
+// Returns the stubs that will hold a moved file only because of the moves, since they'll fit it or
+// be in it. Each file's are counted under its place after the moves, and `texts` has its text then.
+pub fn stubs_made_to_fit(site: Site, moves: Moves, texts: [[u8]]) -> Map<Place, Map<Clue, Int>> {
+  require texts.size == site.files.size
+
+  arrivals = Set.of(moves.values())
+  after = site.files.map(file => plans.place_after(moves, file.place))
+  var given = Map<Place, Map<Clue, List<Int>>>(), fitted = Map<Clue, Fitted>()
+  for id, place in after {
+    clues = stubs.clues_in(sites.source_of(texts[id]), place, _ => false)
+    for clue, _ in clues { fitted[clue] = Fitted {} }
+    if not clues.is_empty() { given[place] = clues }
+  }
+
+  var found = Map<Place, Map<Clue, Int>>()
+  if given.is_empty() { return found }
+  for id, place in after {
+    if site.files[id].is_page and not arrivals.has(place) { continue }
+    for clue in stubs.clues_to(place) {
+      edit fit = fitted.get(clue) else continue
+      fit.helpers.add(place)
+      if arrivals.has(place) { fit.moved.add(place) }
+    }
+  }
+
+  for place, clues in given {
+    for clue, lines in clues {
+      fit = fitted.get(clue) else panic("each clue was listed")
+      others = if arrivals.has(place) { fit.helpers } else { fit.moved }
+      if others.any(other => other != place) {
+        found.get_or_insert(place, Map())[clue] = lines.size
+      }
+    }
+  }
+
+  found
+}
+
+// The helpers that a clue fits, and those of them that are moved.
+type Fitted { helpers: Set<Place> = Set(), moved: Set<Place> = Set() }
 
 fn holds_by_start_urls(site: Site) -> List<(Int, Hold)> {
   var found = List<(Int, Hold)>()

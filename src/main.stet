@@ -59,7 +59,7 @@ fn move_files(folder: Path, pages: Pages) {
   _lock = top.lock()
   if top.exists(journal.name) { finish_earlier_run(top, pages) }
 
-  entry = survey.record_in(top).next_entry()
+  entry = survey.record_in(top).next_entry(pages.patterns)
   site = read_site(top, pages)
   plan = Plan.of(site)
   corrected = moving.carry_out(top, site, plan.moves, Task { entry })
@@ -72,7 +72,9 @@ fn move_files(folder: Path, pages: Pages) {
 fn finish_earlier_run(top: io.Folder, pages: Pages) {
   (moves, saved) = journal.decode(top.read(journal.name))
   next = survey.record_in(top).next_entry()
-  given_up = moving.resume(top, read_site(top, pages), moves, saved else Task { entry: next })
+  var task = saved else Task { entry: next }
+  for pattern in pages.patterns { task.entry.page_patterns.push_unique(pattern) }
+  given_up = moving.resume(top, read_site(top, pages), moves, task)
   if not given_up.is_empty() {
     io.write_stdout(report.describe_given_up(given_up))
     fail error.other("files have changed since an earlier move was cut short")
@@ -90,7 +92,7 @@ fn undo_move(folder: Path) {
 
   var kept = survey.record_in(top)
   entry = kept.entries.pop() else fail error.other("nothing to undo")
-  site = Site.of(survey.entries_in(top))
+  site = Site.of(survey.entries_in(top), entry.page_patterns, entry.past())
   undo = Undo.of(site, entry)
   if not undo.blocked.is_empty() {
     io.write_stdout(report.describe_blocked(site, undo))

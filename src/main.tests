@@ -1378,3 +1378,83 @@ test "an old spelling comes back in the encoding that it had" with scenarios {
     expect io.read("site/a/p.html") == page
   })
 }
+
+// The move makes both paths fit: one by a number, and the other by a folder.
+const made_to_fit: [(Str, Str)] = [
+  (
+    "a/p.html",
+    "<img src=../c/x.png><script src=../c/s.js></script>\n<script>f('../c/x-' + n)</script>\n",
+  ),
+  ("a/x.png/keep.html", ""),
+  ("c/s.js", `go("../a/" + page)`),
+  ("c/x.png", "x"),
+]
+
+test "a path that breaks off stops nothing if the move made it fit" with scenarios {
+  after_move(made_to_fit, () => {
+    expect run_command("plan site").stdout.starts_with("Held in place:\n  a/s.js: line 1")
+    heading = each("", "<h1>Lima</h1>\n")
+    write_file("site/a/p.html", "{heading}{read_file("site/a/p.html") else ""}")
+    expect run_command("undo site").exit_code == 0
+    expect all_files() == as_map(made_to_fit + [("a/p.html", heading + made_to_fit[0].1)])
+  })
+}
+
+test "a hold that the move brought about doesn't hide one that's come since" with scenarios {
+  (path, line, namer) = each(
+    ("a/p.html", "<script>f('x-2.png')</script>", "a/p.html:3"),
+    ("a/p.html", "<script>g('../c/x-' + m)</script>", "a/p.html:3"),
+    ("z.html", "<script>f('../c/x-' + n)</script>", "z.html:1"),
+  )
+
+  after_move(made_to_fit, () => {
+    write_file("site/{path}", "{read_file("site/{path}") else ""}{line}")
+    expect_cant_go_back(["a/x-2.png: {namer} may mean it, in a way that can't be corrected"])
+  })
+}
+
+test "a moved file is held if its path that breaks off has come to fit a new helper"
+    with scenarios {
+  after_move([("a/p.html", "<script src=../c/s.js></script>"), made_to_fit[2]], () => {
+    write_file("site/a/new.png", "")
+    expect_cant_go_back(["a/s.js: line 1 has a path that can't be corrected"])
+  })
+}
+
+test "a move with --page is taken back without it" with scenarios {
+  // Without the pattern, x.js would be held for naming main.c. With it, y.txt becomes a page.
+  files = [
+    ("a/main.c", "include \"../c/x.js\"\ninclude \"../c/y.txt\""),
+    ("c/x.js", "open('main.c')"),
+    ("c/y.txt", ""),
+  ]
+
+  with_site(files, () => {
+    expect run_command("move site --page a/").stdout
+      .ends_with("Moved 2 files, and corrected references in 1.\n")
+    if each(false, true) {
+      write_file("site/new.html", "<script>open('y.txt')</script>")
+      expect_cant_go_back(["a/y.txt: new.html:1 may mean it, in a way that can't be corrected"])
+      remove_file("site/new.html")
+    }
+
+    expect run_command("undo site").exit_code == 0
+    expect all_files() == as_map(files)
+  })
+}
+
+test "a number that gives a file a pulled-in name stops nothing" with scenarios {
+  files = [
+    ("a/p.html", "<link href=../c/s.css>\ninclude \"../gone/s-2.css\""),
+    ("a/s.css", ""),
+    ("c/s.css", ""),
+    ("d/s-2.css", "url(x.png)"),
+    ("e/s-2.css", ""),
+  ]
+
+  after_move(files, () => {
+    expect run_command("plan site").stdout.contains("a/s-2.css: moving it could change")
+    expect run_command("undo site").exit_code == 0
+    expect all_files() == as_map(files)
+  })
+}

@@ -88,7 +88,7 @@ pub fn carry_out(
     return 0
   }
 
-  if not task.is_undo { note_jobs(edit task.entry, moves, jobs) }
+  if not task.is_undo { note_jobs(edit task.entry, site, moves, jobs) }
 
   // Only an undo can need a folder that's missing.
   var folders = copy site.folders
@@ -123,11 +123,15 @@ pub fn carry_out(
 }
 
 // After a run was cut short, the entry already has the files that are done.
-fn note_jobs(edit entry: Entry, moves: Moves, jobs: [Job]) {
-  entry.note(moves)
+fn note_jobs(edit entry: Entry, site: Site, moves: Moves, jobs: [Job]) {
+  var texts = site.files.map(file => file.text[..])
   for job in jobs {
-    if job.text is some(text) { entry.note_correction(job.file, moves, text) }
+    text = job.text else continue
+    entry.note_correction(job.file, moves, text)
+    texts[site.ids.get(job.file.place) else panic("each job is for a file of the site")] = text
   }
+
+  entry.note(moves, holds.stubs_made_to_fit(site, moves, texts))
 }
 
 // Unlike `save`, this leaves nothing after a crash that the next run won't clear away.

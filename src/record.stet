@@ -7,7 +7,8 @@ import ./corrections { Spellings }
 import ./journal { Move }
 import ./places { Place }
 import ./plans { Moves }
-import ./sites { File }
+import ./sites { File, Past }
+import ./stubs { Clue }
 import ./survey
 
 pub const name = ".nearby-undo"
@@ -17,6 +18,8 @@ pub data Entry {
   number: Int,
   moves: List<Move> = [],
   corrections: Map<Text, Correction> = Map(),  // by each file's path after the move
+  page_patterns: List<Text> = [],
+  stubs: Map<Text, Map<Clue, Int>> = Map(),  // those that it made fit, by each file's old path
 }
 
 // The digest is that of the text as the move left it. `old_paths` are its spellings, written as
@@ -65,7 +68,9 @@ fn may_be_helper(path: Str) -> Bool {
     and not place.folder.any(folder => survey.is_version_control(folder))
 }
 
-pub fn Record.next_entry(self) -> Entry { Entry { number: (@entries.last()?.number else 0) + 1 } }
+pub fn Record.next_entry(self, take page_patterns: List<Text> = []) -> Entry {
+  Entry { number: (@entries.last()?.number else 0) + 1, page_patterns }
+}
 
 // Makes this the latest entry, or leaves it out if it has no moves. A run that was cut short may
 // have done so already.
@@ -79,8 +84,27 @@ pub fn Entry.keep_only(edit self, files: Moves) {
   @moves.retain(move => files.has(Place.of_path(move.to)))
 }
 
-// Notes the moves that a run is about to make.
-pub fn Entry.note(edit self, moves: Moves) { @moves = journal.listed(moves) }
+// Notes the moves that a run is about to make, and the stubs that those will make fit.
+pub fn Entry.note(edit self, moves: Moves, stubs: Map<Place, Map<Clue, Int>>) {
+  @moves = journal.listed(moves)
+  back = Map.of_pairs(moves.map((from, to) => (to, from)))
+  @stubs =
+    Map.of_pairs(stubs.map((place, counts) => (plans.place_after(back, place).path(), counts)))
+}
+
+// Partway through an undo, a file may be at either of its places.
+pub fn Entry.past(self) -> Past {
+  var past = Past {}
+  for path, counts in @stubs { past.stubs[Place.of_path(path)] = counts }
+  for move in @moves {
+    (from, to) = (Place.of_path(move.from), Place.of_path(move.to))
+    past.moved.add(to)
+    if to.name != from.name { past.numbered_names.add(to.name) }
+    if @stubs.get(move.from) is some(counts) { past.stubs[to] = counts }
+  }
+
+  past
+}
 
 // Notes the text that the moves give a file.
 pub fn Entry.note_correction(edit self, file: File, moves: Moves, text: [u8]) {

@@ -6,6 +6,7 @@ import ./bases { Bases }
 import ./places { Place }
 import ./pulls
 import ./scanner { Span }
+import ./stubs { Clue }
 import ./variables { Variable }
 
 // What was found at one path. `other` is a pipe, a socket or a device.
@@ -133,6 +134,13 @@ pub spec fn are_in_order(references: [Reference], text_size: Int) -> Bool {
   }
 }
 
+// What an undo has to know of its move, so that no hold that the move brought about counts.
+pub data Past {
+  moved: Set<Place> = Set(),  // these are helpers, even if they've come to match a --page
+  numbered_names: Set<Text> = Set(),
+  stubs: Map<Place, Map<Clue, Int>> = Map(),  // how many of a file's stubs the move made fit
+}
+
 // A file's id is its index in `files`.
 pub type Site {
   pub readonly files: List<File> = [],
@@ -147,6 +155,7 @@ pub type Site {
   may_match_numbers: Bool = false,  // a rule may match logo-2.png and not logo.png
   twins: Set<Place> = Set(),  // where files that are partway through a move also are, or were
   pub readonly arrivals: Set<Place> = Set(),  // where those files are going
+  pub readonly past: Past = Past {},
 }
   // `ids` finds each file by its place, so no two have the same one.
   claim every id, file in @files { @ids.get(file.place) == id }
@@ -161,12 +170,17 @@ pub type Site {
 const number_matchers = ascii_set("-0123456789?[")
 
 // The files that a pattern matches, as in a .gitignore, are pages too.
-pub fn Site.of(take entries: List<Entry>, page_patterns: [Text] = []) -> Site {
+pub fn Site.of(
+  take entries: List<Entry>,
+  page_patterns: [Text] = [],
+  take past: Past = Past {},
+) -> Site {
   claim every entry in old entries { result.paths.has(entry.path) }
 
   var site = Site {
     page_rules: page_patterns.map(pattern => glob.parse_gitignore(pattern)),
     may_match_numbers: page_patterns.any(pattern => pattern.find_in(number_matchers) is not none),
+    past,
   }
 
   for entry in entries {
@@ -248,7 +262,7 @@ fn Site.add_file(edit self, path: Str, take text: List<u8>) {
 
   place = Place.of_path(path)
   link = @link_to(place)
-  is_page = @is_page_at(place)
+  is_page = if @past.moved.has(place) { has_page_name(place) } else { @is_page_at(place) }
   is_part = @pulled_names.has(place.name)
   is_rebased = is_part or (has_page_name(place) and @bases.paths.has(path))
   Paths { references, loose, variables } =

@@ -18,12 +18,12 @@ pub fn clues_to(place: Place) -> List<Clue> {
 
 const marks = ascii_set("/\"'`\n")
 
-// Returns each stub's clues, with the first line that gives each. `is_followed` says whether a
-// position is in a path that's known to be whole.
-pub fn clues_in(text: [u8], place: Place, is_followed: fn(Int) -> Bool) -> Map<Clue, Int> {
+// Returns each stub's clues, with the line of every stub that gives each. `is_followed` says
+// whether a position is in a path that's known to be whole.
+pub fn clues_in(text: [u8], place: Place, is_followed: fn(Int) -> Bool) -> Map<Clue, List<Int>> {
   is_php_page = place.extension() == "php"
   php_start = if is_php_page { 0 } else { first_php_tag(text) }
-  var clues = Map<Clue, Int>(), quotes = Quotes {}, line = 1, piece_start = 0, next = 0
+  var clues = Map<Clue, List<Int>>(), quotes = Quotes {}, line = 1, piece_start = 0, next = 0
   while text[next..].find_in(marks) is some(offset) {
     at = next + offset
     next = at + 1
@@ -36,7 +36,7 @@ pub fn clues_in(text: [u8], place: Place, is_followed: fn(Int) -> Bool) -> Map<C
       found = size_before_break(text[next..], quotes.are_open(), at > php_start, is_php_page)
       if found is some(size) and not is_followed(at) {
         for clue in clues_from(text[piece_start..at], text[next..next + size]) {
-          if not clues.has(clue) { clues[clue] = line }
+          clues.get_or_insert(clue, []).push(line)
         }
       }
     }
