@@ -13,7 +13,11 @@ pub data Move { from: Text, to: Text }
 
 // What a run has to do besides its moves. Once those are done, the entry goes in the record, or
 // comes out of it if the run is an undo.
-pub data Task { entry: Entry, is_undo: Bool = false }
+pub data Task {
+  entry: Entry,
+  is_undo: Bool = false,
+  corrected: Set<Text> = Set(),  // the files that need correcting, even if an earlier run did it
+}
 
 pub fn Task.spellings_for(self, file: File) -> Spellings {
   if @is_undo { @entry.spellings_for(file) } else { Map() }

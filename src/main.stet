@@ -8,7 +8,8 @@ import error
 import io
 import ./journal { Task }
 import ./moving
-import ./plans { Plan }
+import ./plans { Moves, Plan }
+import ./record { Entry }
 import ./report
 import ./sites { Site }
 import ./survey
@@ -29,6 +30,9 @@ data Pages {
 Options is cli.Cli { command as "COMMAND" }
 Pages is cli.Cli { patterns as "--page PATTERN" }
 
+const move_is_unfinished = "a move was cut short, so run move to finish it"
+const undo_is_unfinished = "an undo was cut short, so run undo to finish it"
+
 // A misspelled pattern is refused, or files that were meant to stay would move.
 fn read_site(top: io.Folder, pages: Pages) -> Site {
   site = Site.of(survey.entries_in(top), pages.patterns)
@@ -45,7 +49,9 @@ fn show_plan(folder: Path, pages: Pages) {
   top = io.Folder.open_to_read(folder)
   _lock = top.lock(shared: true)
   if top.exists(journal.name) {
-    fail error.other("a move was cut short, so run move to finish it")
+    // If the journal can't be read, `move` will say why.
+    is_undo = (journal.decode(top.read(journal.name)).1?.is_undo == true) catch _ { false }
+    fail error.other(if is_undo { undo_is_unfinished } else { move_is_unfinished })
   }
 
   site = read_site(top, pages)
@@ -57,7 +63,7 @@ fn show_plan(folder: Path, pages: Pages) {
 fn move_files(folder: Path, pages: Pages) {
   top = io.Folder.open_to_edit(folder)
   _lock = top.lock()
-  if top.exists(journal.name) { finish_earlier_run(top, pages) }
+  if top.exists(journal.name) { finish_earlier_move(top, pages) }
 
   entry = survey.record_in(top).next_entry(pages.patterns)
   site = read_site(top, pages)
@@ -69,30 +75,50 @@ fn move_files(folder: Path, pages: Pages) {
   )
 }
 
-fn finish_earlier_run(top: io.Folder, pages: Pages) {
+fn finish_earlier_move(top: io.Folder, pages: Pages) {
   (moves, saved) = journal.decode(top.read(journal.name))
+  if saved?.is_undo == true { fail error.other(undo_is_unfinished) }
+
   next = survey.record_in(top).next_entry()
   var task = saved else Task { entry: next }
   for pattern in pages.patterns { task.entry.page_patterns.push_unique(pattern) }
-  given_up = moving.resume(top, read_site(top, pages), moves, task)
+  (given_up, _) = moving.resume(top, read_site(top, pages), moves, task)
+  report_finished("move", given_up)
+}
+
+fn report_finished(command: Literal, given_up: Moves) {
   if not given_up.is_empty() {
     io.write_stdout(report.describe_given_up(given_up))
-    fail error.other("files have changed since an earlier move was cut short")
+    fail error.other("files have changed since an earlier {command} was cut short")
   }
 
-  io.write_stdout("Finished an earlier move that was cut short.\n\n")
+  io.write_stdout("Finished an earlier {command} that was cut short.\n\n")
 }
 
 fn undo_move(folder: Path) {
   top = io.Folder.open_to_edit(folder)
   _lock = top.lock()
-  if top.exists(journal.name) {
-    fail error.other("a move was cut short, so run move to finish it")
+  (undo, corrected) = if top.exists(journal.name) {
+    finish_earlier_undo(top)
+  } else {
+    undo_latest(top)
   }
 
+  io.write_stdout(report.describe_undo(undo))
+  io.write_stdout(
+    "Put back {count_of_files(undo.moves.size)}, and corrected references in {corrected}.\n"
+  )
+}
+
+// This and the next return what was done, and how many files had their references corrected.
+fn undo_latest(top: io.Folder) -> (Undo, Int) {
   var kept = survey.record_in(top)
-  entry = kept.entries.pop() else fail error.other("nothing to undo")
-  site = Site.of(survey.entries_in(top), entry.page_patterns, entry.past())
+  entry = kept.entries.pop() else {
+    top.sync()  // An earlier run may have stopped just after it removed the journal.
+    fail error.other("nothing to undo")
+  }
+
+  site = read_site_after(top, entry)
   undo = Undo.of(site, entry)
   if not undo.blocked.is_empty() {
     io.write_stdout(report.describe_blocked(site, undo))
@@ -100,10 +126,24 @@ fn undo_move(folder: Path) {
   }
 
   corrected = moving.carry_out(top, site, undo.moves, Task { entry, is_undo: true })
-  io.write_stdout(report.describe_undo(undo))
-  io.write_stdout(
-    "Put back {count_of_files(undo.moves.size)}, and corrected references in {corrected}.\n"
-  )
+  (undo, corrected)
+}
+
+fn finish_earlier_undo(top: io.Folder) -> (Undo, Int) {
+  (moves, saved) = journal.decode(top.read(journal.name))
+  task = saved else fail error.other(move_is_unfinished)
+  if not task.is_undo { fail error.other(move_is_unfinished) }
+
+  _ = survey.record_in(top)  // If it's damaged, nothing is changed.
+  site = read_site_after(top, task.entry)
+  undo = Undo.resumed(site, task.entry, moves)
+  (given_up, corrected) = moving.resume(top, site, undo.moves, task)
+  report_finished("undo", given_up)
+  (undo, corrected)
+}
+
+fn read_site_after(top: io.Folder, entry: Entry) -> Site {
+  Site.of(survey.entries_in(top), entry.page_patterns, entry.past())
 }
 
 fn count_of_files(count: Int) -> Text { count.with_noun("file", "files") }

@@ -1458,3 +1458,156 @@ test "a number that gives a file a pulled-in name stops nothing" with scenarios 
     expect all_files() == as_map(files)
   })
 }
+
+const finished_undo = "Finished an earlier undo that was cut short.\n\n"
+
+// Kills a command just before one of its file operations. Returns whether it left a journal.
+fn kill_at(operation: Int, command: Str) -> Bool {
+  (_, killed) = sim.pause_at_file_operation(
+    operation,
+    1m,
+    () => run_command(command),
+    caller => sim.kill(caller),
+  )
+  if operation == last_operation_in_lima { expect killed is none }  // So no operation was left out.
+  io.exists("site/.nearby-moves")
+}
+
+const last_operation_in_lima = 500
+
+// Stops an undo once its files have arrived, at the first one that it has to correct or remove.
+fn cut_undo_short(path: Str) {
+  _file = io.Folder.open_to_edit("site").open_to_write(path)
+  expect run_command("undo site").stderr.ends_with("the next undo will carry on\n")
+}
+
+test "the next undo finishes one that was killed and goes no further, and nothing else runs"
+    with scenarios {
+  set_time_limit(120s)
+  after_move(two_pictures, () => {
+    for (path, text) in lima { write_file("site/{path}", text) }
+    before = all_files()
+    expect run_command("move site").exit_code == 0
+    if not kill_at(each(1..=last_operation_in_lima), "undo site") { return }
+
+    for command in ["plan site", "move site"] {
+      expect run_command(command) == CommandResult {
+        exit_code: 1,
+        stderr: "nearby: an undo was cut short, so run undo to finish it\n",
+      }
+    }
+
+    expect run_command("undo site") == CommandResult { stdout: finished_undo + lima_undone }
+    expect all_files() == before
+  })
+}
+
+test "a move that was killed can't be taken back until it's finished" with scenarios {
+  set_time_limit(120s)
+  with_site(tours, () => {
+    if not kill_at(each(1..=last_operation_in_lima), "move site") { return }
+    expect run_command("undo site").stderr
+      == "nearby: a move was cut short, so run move to finish it\n"
+
+    expect run_command("move site").exit_code == 0
+    expect run_command("undo site").exit_code == 0
+    expect all_files() == as_map(tours)
+  })
+}
+
+test "a move that an older version left unfinished can be taken back" with scenarios {
+  with_site(lima, () => {
+    cut_short()
+    steps = lima_moves.map(((from, to)) => "\{\"from\":\"{from}\",\"to\":\"{to}\"}")
+    write_file("site/.nearby-moves", "\{\"moves\":[{steps.join(",")}]}")
+    write_file("site/food/new.html", "<img src=./../common/logo.png>")
+    expect run_command("move site").exit_code == 0
+    expect run_command("undo site").exit_code == 0
+    expect all_files() == as_map(lima + [("food/new.html", "<img src=./../common/logo.png>")])
+  })
+}
+
+test "whatever fails in an undo, the pages work and the next one finishes the job" with scenarios {
+  set_time_limit(120s)
+  after_move(lima, () => {
+    main_host().edit_disk(disk => { disk.supports_links = each(true, false) })
+    var exit_code = 0
+    simulate(() => { exit_code = run_command("undo site").exit_code })
+    expect_pages_work()
+    if exit_code != 0 {
+      is_done = all_files() == as_map(lima)
+      expect run_command("undo site").exit_code == if is_done { 1 } else { 0 }
+    }
+
+    power_loss()
+    expect all_files() == as_map(lima)
+  })
+}
+
+test "an undo and another run at once act as if one ran after the other" with scenarios {
+  after_move(lima, () => check_concurrent("undo site", each("undo site", "move site", "plan site")))
+}
+
+test "an edit that's made at any moment of an undo isn't lost" with scenarios {
+  set_time_limit(120s)
+  after_move([("a/p.html", "<link href=../c/s.css>"), ("c/s.css", "url(../a/p.html)")], () => {
+    path = each("site/a/p.html", "site/a/s.css", "site/c/s.css")
+    operation = each(1..=last_operation_in_lima)
+    (_, edited) = sim.pause_at_file_operation(
+      operation,
+      1m,
+      () => run_command("undo site"),
+      _ => { write_file(path, "{read_file(path) else ""} edited") },
+    )
+
+    if operation == last_operation_in_lima { expect edited is none }
+    _ = run_command("undo site")
+    expect site_files().any((_, text) => text.ends_with(" edited")) == (edited is not none)
+  })
+}
+
+test "a file that an undo has to give up is tried again by the next" with scenarios {
+  after_move(two_pictures, () => {
+    cut_undo_short("a/p.html")
+    remove_file("site/a/x.png")
+    write_file("site/a/x.png", "edited")
+    expect run_command("undo site") == CommandResult {
+      exit_code: 1,
+      stdout: "Not finished, so compare these by hand:\n  a/x.png -> c/d/x.png\n\n",
+      stderr: "nearby: files have changed since an earlier undo was cut short\n",
+    }
+
+    expect_cant_go_back(["a/x.png: something is at c/d/x.png"])
+    remove_file("site/c/d/x.png")
+    expect run_command("undo site").stdout.starts_with("Moves:\n  a/x.png -> c/d/x.png\n\nPut back")
+    expect all_files() == as_map(two_pictures + [("c/d/x.png", "edited")])
+  })
+}
+
+test "an undo that was cut short is finished though the record is removed" with scenarios {
+  after_move(tours, () => {
+    cut_undo_short("tours/index.html")
+    remove_file("site/.nearby-undo")
+    expect run_command("undo site").stdout.starts_with(finished_undo)
+    expect all_files() == as_map(tours)
+  })
+}
+
+test "the run that finishes an undo makes its folders, and skips a file that's gone since"
+    with scenarios {
+  after_move(two_pictures, () => {
+    cut_undo_short("a/p.html")
+    io.remove_tree("site/c")
+    remove_file("site/a/x.png")
+    expect run_command("undo site").stdout == finished_undo + """
+      Moves:
+        a/y.png -> c/e/y.png
+
+      Gone:
+        a/x.png
+
+      Put back 1 file, and corrected references in 1.
+
+      """
+  })
+}

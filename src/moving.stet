@@ -26,11 +26,21 @@ type Action = correct | move | arrived
 // The work on one file. It keeps its contents if `text` is none.
 type Job { action: Action, file: read File, from: Text, to: Text, draft: Text, text: List<u8>? }
 
-pub data Unfinished { cause: io.Error }
+pub data Unfinished { cause: io.Error, is_undo: Bool }
 
 pub Unfinished is Shown {
   fn text(self) -> LogLine {
-    "{@cause}. The pages still work, and the next move will carry on"
+    command: Literal = if @is_undo { "undo" } else { "move" }
+    "{@cause}. The pages still work, and the next {command} will carry on"
+  }
+}
+
+// The journal is gone, so this can't be an invitation to try again.
+pub data UndoNotSynced { cause: io.Error }
+
+pub UndoNotSynced is Shown {
+  fn text(self) -> LogLine {
+    "{@cause}. The undo is done, and another would go one move further"
   }
 }
 
@@ -88,6 +98,7 @@ pub fn carry_out(
     return 0
   }
 
+  task.corrected.extend(jobs.filter(job => job.text is not none).map(job => copy job.from))
   if not task.is_undo { note_jobs(edit task.entry, site, moves, jobs) }
 
   // Only an undo can need a folder that's missing.
@@ -114,12 +125,17 @@ pub fn carry_out(
   {
     put_in_place(top, folders.keys(), jobs)
     update_record(top, task.entry)
-    top.remove(journal.name)
+    top.remove(journal.name, durable: false)
   } catch io.Error(cause) {
-    fail Unfinished { cause }
+    fail Unfinished { cause, is_undo: task.is_undo }
   }
 
-  jobs.count(job => job.text is not none)
+  top.sync() catch cause {
+    if task.is_undo { fail UndoNotSynced { cause } }
+    fail cause
+  }
+
+  task.corrected.size
 }
 
 // After a run was cut short, the entry already has the files that are done.
@@ -187,8 +203,9 @@ fn put_in_place(top: io.Folder, folders: [Text], jobs: [Job]) {
 fn arrive(top: io.Folder, job: Job) { top.rename_new(job.draft, job.to, durable: false) }
 
 // Finishes the moves of a run that was cut short. Returns those that it had to give up, because
-// their files have changed since. Whatever is at either end of one of those is kept.
-pub fn resume(top: io.Folder, site: Site, take listed: Moves, take task: Task) -> Moves {
+// their files have changed since, and how many files were corrected. Whatever is at either end of
+// a move that's given up is kept.
+pub fn resume(top: io.Folder, site: Site, take listed: Moves, take task: Task) -> (Moves, Int) {
   var moves = listed, given_up = Map<Place, Place>()
 
   // Giving one up changes what the files that refer to it should hold, so look again.
@@ -202,8 +219,8 @@ pub fn resume(top: io.Folder, site: Site, take listed: Moves, take task: Task) -
     moves.retain((from, _) => not stopped.has(from))
   }
 
-  _ = carry_out(top, site, moves, task, given_up)
-  given_up
+  corrected = carry_out(top, site, moves, task, given_up)
+  (given_up, corrected)
 }
 
 // Whatever would hold a file in a new plan stops its move too, even if it's newer than the journal.
@@ -226,9 +243,9 @@ fn can_finish(
 ) -> Bool {
   id = site.ids.get(from) else return not site.paths.has(from.path()) and site.ids.has(to)
   file = site.files[id]
-  if file.is_page or not site.folders.has(to.folder.join("/")) { return false }
+  if file.is_page or not (task.is_undo or site.folders.has(to.folder.join("/"))) { return false }
 
-  arrived = site.ids.get(to) else return not site.paths.has(to.path())
+  arrived = site.ids.get(to) else return site.path_in_way_of(to) is none
   text = corrections.corrected(file, moves, task.spellings_for(file))
     else return has_same_contents(top, from.path(), to.path())
   text == site.files[arrived].text

@@ -39,3 +39,11 @@ pub fn Undo.of(site: Site, entry: Entry) -> Undo {
 
   undo
 }
+
+// Returns what's left to report of an undo that was cut short. A file may have gone since.
+pub fn Undo.resumed(site: Site, entry: Entry, take moves: Moves) -> Undo {
+  moves.retain((from, to) => site.ids.has(from) or site.ids.has(to))
+  places = entry.moves.map(move => copy move.to).sorted().map(path => Place.of_path(path))
+  gone = places.filter(place => not moves.has(place))
+  Undo { moves, gone }
+}
