@@ -245,6 +245,35 @@ pub fn stubs_made_to_fit(site: Site, moves: Moves, texts: [[u8]]) -> Map<Place, 
 // The helpers that a clue fits, and those of them that are moved.
 type Fitted { helpers: Set<Place> = Set(), moved: Set<Place> = Set() }
 
+// `import "./menu"` may find menu/index.js, until menu.js comes back. Takes the files that are
+// going back, by their old places, and holds those that could take an import over.
+pub fn holds_by_rivals(site: Site, take returning: Map<Place, Size>) -> List<(Int, Hold)> {
+  returning.retain((place, _) => site.has_rival_for(place))
+  var found = List<(Int, Hold)>(), by_name = Map<Text, List<Size>>()
+  if returning.is_empty() { return found }
+  for place, id in returning { by_name.get_or_insert(place.name, []).push(id) }
+
+  dictionary = Dictionary.of(by_name.keys())
+  for by, file in site.files {
+    for reference in file.references {
+      guesses = site.guesses(reference)
+      if guesses.is_empty() or site.is_broken(reference) { continue }
+      for place in guesses + [reference.target] {
+        if returning.get(place) is some(id) { found.push((id, :named(by, reference.line))) }
+      }
+    }
+
+    // An import that we can't correct may mean any file of a name, so one namer is enough.
+    for mention in mentions_in(site, file, dictionary) {
+      edit ids = by_name.get(mention.name) else continue
+      for id in ids.filter(id => id != by) { found.push((id, :named(by, mention.line))) }
+      ids.retain(id => id == by)
+    }
+  }
+
+  found
+}
+
 fn holds_by_start_urls(site: Site) -> List<(Int, Hold)> {
   var found = List<(Int, Hold)>()
   for id, file in site.files {

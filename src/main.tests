@@ -1611,3 +1611,29 @@ test "the run that finishes an undo makes its folders, and skips a file that's g
       """
   })
 }
+
+// The script is numbered, so no path that holds its old name holds it now.
+const menu: [(Str, Str)] = [
+  ("a/menu.js", ""),
+  ("a/p.html", "<script src=../c/menu.js></script>"),
+  ("c/menu.js", "old"),
+]
+
+test "a file can't go back if an import that works could find it first" with scenarios {
+  (path, rival) =
+    each(("./c/menu", "c/menu/index.js"), ("./c/menu", "c/menu.json"), ("./c/menu.js", "c/menu.ts"))
+  after_move(menu, () => {
+    write_file("site/{rival}", "new")
+    write_file("site/new.html", "{each("", "<base href=/>")}<script>import '{path}'</script>")
+    expect_cant_go_back(["a/menu-2.js: new.html:1 may mean it, in a way that can't be corrected"])
+  })
+}
+
+test "a broken import of an old path doesn't stop the file going back" with scenarios {
+  after_move(menu, () => {
+    page = "{each("", "<base href=/>")}<script>import '{each("./c/menu", "./c/menu.js")}'</script>"
+    write_file("site/new.html", page)
+    expect run_command("undo site").exit_code == 0
+    expect all_files() == as_map(menu + [("new.html", page)])
+  })
+}

@@ -544,6 +544,13 @@ pub fn guessed_names(name: Str) -> List<Text> {
     .map(place => place.name)
 }
 
+// Whether an import that finds one of the site's files could find one at this place first.
+pub fn Site.has_rival_for(self, place: Place) -> Bool {
+  is_script = script_extensions.has(place.extension())
+  stem = Place { ..place, name: if is_script { place.name.cut_last('.').0 } else { place.name } }
+  (guesses_for(place) + guesses_for(stem)).any(other => @ids.has(other))
+}
+
 fn guesses_for(target: Place) -> List<Place> {
   inside = if target.name.is_empty() { target.folder } else { target.folder + [target.name] }
   script_extensions.flat_map(extension => {

@@ -18,7 +18,7 @@ pub data Undo {
 }
 
 pub fn Undo.of(site: Site, entry: Entry) -> Undo {
-  found = holds.holds_in(site)
+  found = holds_for(site, entry)
   is_held = Groups.of(site).with_any(found)
   var undo = Undo {}
   for move in entry.moves.sorted_by(move => move.to[..]) {
@@ -38,6 +38,19 @@ pub fn Undo.of(site: Site, entry: Entry) -> Undo {
   }
 
   undo
+}
+
+fn holds_for(site: Site, entry: Entry) -> List<Hold?> {
+  returning = Map.of_pairs(entry.moves.filter_map(move => {
+    (Place.of_path(move.from), try site.ids.get(Place.of_path(move.to)))
+  }))
+
+  var found = holds.holds_in(site)
+  for (id, hold) in holds.holds_by_rivals(site, returning) {
+    if found[id] is none { found[id] = hold }
+  }
+
+  found
 }
 
 // Returns what's left to report of an undo that was cut short. A file may have gone since.
