@@ -80,6 +80,7 @@ pub fn carry_out(
     io.Folder.sync_all,
     io.Folder.make_folders,
     io.Folder.stage,
+    keep_special_bits,
     link_or_copy,
     io.Folder.rename_new,
     io.Folder.rename,
@@ -314,6 +315,7 @@ fn write_drafts(top: io.Folder, jobs: [Job]) {
     if job.action is :arrived { continue }
     if job.text is some(text) {
       top.stage(job.from, text, at: job.draft, durable: false)
+      keep_special_bits(top, job.from, job.draft)
     } else {
       link_or_copy(top, job.from, job.draft)
     }
@@ -334,6 +336,17 @@ fn link_or_copy(top: io.Folder, from: Str, to: Str) {
     source = top.open(from)
     top.stage_with(from, at: to, durable: false, add => source.read_with(piece => add(piece)))
     file_details.set_metadata(top, to, modified: source.stat().modified)
+    keep_special_bits(top, from, to)
+  }
+}
+
+// A draft doesn't get a bit such as set-user-ID. It mustn't, if it has another owner.
+fn keep_special_bits(top: io.Folder, from: Str, to: Str) {
+  source = file_details.metadata_in(top, from) else fail top.error(from, :missing)
+  if source.mode <= 0o777 { return }
+  draft = file_details.metadata_in(top, to) else fail top.error(to, :missing)
+  if (draft.user, draft.group, draft.mode) == (source.user, source.group, source.mode & 0o777) {
+    file_details.set_metadata(top, to, mode: source.mode)
   }
 }
 

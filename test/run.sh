@@ -19,11 +19,12 @@ ln -s ../common/linked.css site/food/linked.css
 ln -s ../../outside site/food/away
 ln -s nowhere site/tours/lib.sh
 mkfifo site/common/pipe
-chmod 750 site/common/run.sh
+chmod 2750 site/common/run.sh
 chmod 444 site/tours/index.html
 touch -d 2020-01-01 'site/common/año 1.png'
 picture=$(stat -c '%i %Y %h' 'site/common/año 1.png')
 
+cp -a site original
 ls -lRi --full-time site > before
 "$PROGRAM" plan site > out
 ls -lRi --full-time site | diff before -
@@ -34,7 +35,7 @@ expect_text site/tours/run.sh 'include "lib-2.sh"'
 test -f "site/tours/$odd"
 
 # Permissions survive a correction, and a file that needs none is the very same file.
-test "$(stat -c %a site/tours/run.sh)" = 750
+test "$(stat -c %a site/tours/run.sh)" = 2750
 test "$(stat -c %a site/tours/index.html)" = 444
 test "$(stat -c '%i %Y %h' 'site/tours/año 1.png')" = "$picture"
 
@@ -47,6 +48,28 @@ test -f outside/x.png
 ls -lRi --full-time site > before
 "$PROGRAM" move site > out
 ls -lRi --full-time site | diff before -
+
+# An undo gives back every path, byte and permission, in a copy of the site too.
+describe() (
+  cd "$1"
+  find . -printf '%p %y %m %l\n' -type f -exec cksum {} \; | LC_ALL=C sort
+)
+cp -a site copied
+describe original > before
+for folder in site copied; do
+  "$PROGRAM" undo "$folder" > out
+  describe "$folder" | diff before -
+done
+test "$(stat -c '%i %Y %h' 'site/common/año 1.png')" = "$picture"
+
+# A link in the record's place isn't followed.
+"$PROGRAM" move site > out
+mv site/.nearby-undo outside/record
+ln -s ../outside/record site/.nearby-undo
+for command in move undo; do
+  if "$PROGRAM" "$command" site > out 2>&1; then exit 1; fi
+  grep -q 'damaged, so remove it' out
+done
 
 # A run stops at a page that's open for writing, and what's then written to it is kept.
 mkdir -p open/a open/common
