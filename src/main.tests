@@ -134,7 +134,14 @@ fn expect_rules_kept(site: model.Sketch) {
     site.expect_rules_kept(after, outcome.stdout)
     expect run_command(command).stdout.ends_with("Moved 0 files, and corrected references in 0.\n")
     expect site_files() == after
+    expect_undone(site)
   })
+}
+
+fn expect_undone(site: model.Sketch) {
+  has_moved = site_files() != site.written_out()
+  expect run_command("undo site").exit_code == if has_moved { 0 } else { 1 }
+  expect all_files() == site.written_out()
 }
 
 test "the rules hold on tangled sites" with scenarios {
@@ -215,6 +222,7 @@ test "a tangled site works after two runs are cut short, and ends as one run lea
     expect run_command(command).exit_code == 0
     expect site_files() == expected
     expect recorded_moves("site") == recorded_moves("whole")
+    expect_undone(site)
   })
 }
 
@@ -1635,5 +1643,108 @@ test "a broken import of an old path doesn't stop the file going back" with scen
     write_file("site/new.html", page)
     expect run_command("undo site").exit_code == 0
     expect all_files() == as_map(menu + [("new.html", page)])
+  })
+}
+
+// Works on a site that has been moved, and returns what it has become.
+fn work_on(left: model.Sketch, seed: u64) -> model.Sketch {
+  var site = copy left
+  changed = site.work_on(seed)
+  texts = site.written_out()
+  for path in changed {
+    if texts.get(path) is some(text) {
+      write_file("site/{path}", text)
+    } else {
+      remove_file("site/{path}")
+    }
+  }
+
+  site
+}
+
+test "after work on a tangled site, an undo refuses just what it should, or keeps every reference"
+    with scenarios {
+  set_time_limit(120s)
+  seed = u64(each(0..2000))
+  original = model.varied_site(seed)
+  with_site([], () => {
+    expect run_command(lay_out(original)).exit_code == 0
+    left = original.moved(site_files())
+    if left.old_paths.is_empty() { return }
+
+    site = work_on(left, seed)
+    (before, stuck) = (site_files(), site.stuck_since(left))
+    outcome = run_command("undo site")
+    if stuck.is_empty() {
+      expect outcome.exit_code == 0
+      site.expect_taken_back(before, all_files())
+    } else {
+      listed = outcome.stdout.lines()
+        .filter_map(line => copy (try line.strip_prefix("  ")).cut_text(": ").0)
+      expect outcome.exit_code == 1 and listed == stuck and site_files() == before
+    }
+  })
+}
+
+test "moves with work between them are taken back one by one" with scenarios {
+  set_time_limit(120s)
+  seed = u64(each(0..500))
+  site = model.varied_site(seed)
+  with_site([], () => {
+    command = lay_out(site)
+    var states = List<Map<Text, Text>>(), rng = random.new(seed)
+    for round in 0..3 {
+      before = all_files()
+      expect run_command(command).exit_code == 0
+      if all_files() != before { states.push(before) }
+
+      // A new page draws some helper towards its own folder.
+      helper = (rng.choice(site_files().keys()) else return).percent_encode("/")
+      write_file(
+        "site/{rng.choice(site.words.folders) else return}new{round}.html",
+        "<a href=/{helper}>",
+      )
+    }
+
+    for state in reverse states {
+      for path, _ in site_files() {
+        if not state.has(path) and Place.of_path(path).name.starts_with("new") {
+          remove_file("site/{path}")
+        }
+      }
+
+      expect run_command("undo site").exit_code == 0
+      expect all_files() == state
+    }
+  })
+}
+
+test "a tangled site works after two undos are cut short, and ends as it began" with scenarios {
+  set_time_limit(120s)
+  seed = u64(each(0..1000))
+  site = model.varied_site(seed)
+  with_site([], () => {
+    for folder in ["whole", "site"] { expect run_command(lay_out(site, folder)).exit_code == 0 }
+    io.sync_tree("site")
+    start = sim.file_operations()
+    if run_command("undo whole") == nothing_to_undo { return }
+    count = sim.file_operations() - start
+
+    var rng = random.new(seed)
+    for _ in 0..2 {
+      is_power_cut = rng.below(2) == 0
+      _ = sim.pause_at_file_operation(
+        count - rng.below(count * 2 / 3),
+        1m,
+        () => run_command("undo site"),
+        caller => if is_power_cut { power_loss() } else { sim.kill(caller) },
+      )
+
+      site.expect_pages_work(site_files())
+    }
+
+    is_done = all_files() == site.written_out()
+    expect run_command("undo site").exit_code == if is_done { 1 } else { 0 }
+    expect all_files() == site.written_out()
   })
 }

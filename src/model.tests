@@ -132,6 +132,7 @@ pub data Sketch {
   files: List<Sample>,
   links: List<Link> = [],
   pattern: Pattern? = none,
+  old_paths: Map<Int, Text> = Map(),  // where each file that's been moved was
 }
 
 pub fn Pattern.text(self) -> Text {
@@ -308,7 +309,8 @@ fn Sketch.past_links(self, path: Str) -> Text {
 }
 
 fn Sketch.is_page(self, id: Int) -> Bool {
-  @files[id].name.ends_with(".html") or @pattern?.matches(@files[id].path()) == true
+  @files[id].name.ends_with(".html")
+    or (@pattern?.matches(@files[id].path()) == true and not @old_paths.has(id))
 }
 
 // With --page, a file that's moved or numbered could begin or cease to be a part.
@@ -529,12 +531,16 @@ fn reachability(site: Sketch, refers: [List<Bool>]) -> List<List<Bool>> {
   reaches
 }
 
-pub fn Sketch.expect_rules_kept(self, after: Map<Text, Text>, report: Str) {
-  expect after.size == @files.size
-  paths = List.filled_by(@files.size, id => {
-    after.keys().filter(path => after.get(path)?.starts_with("{id}\n") == true).first() else "lost"
+// Returns where each file is.
+fn Sketch.paths_in(self, found: Map<Text, Text>) -> List<Text> {
+  expect found.size == @files.size
+  List.filled_by(@files.size, id => {
+    found.keys().filter(path => found.get(path)?.starts_with("{id}\n") == true).first() else "lost"
   })
+}
 
+pub fn Sketch.expect_rules_kept(self, after: Map<Text, Text>, report: Str) {
+  paths = @paths_in(after)
   @expect_same_files_reached(after, paths, report)
   @expect_built_paths_work(paths, report)
   @expect_pictures_found(paths, report)
@@ -676,6 +682,110 @@ pub fn Sketch.expect_pages_work(self, files: Map<Text, Text>) {
       was = @found_at(old_paths, used.target, used.reader())
       expect (found is none) == (was is none)
       if (was, found) is (some(target), some(now)) { visits.push_unique((target, paths[now])) }
+    }
+  }
+}
+
+// Returns the site as a move left it.
+pub fn Sketch.moved(self, after: Map<Text, Text>) -> Sketch {
+  (old_paths, paths) = (@files.map(file => file.path()), @paths_in(after))
+  var site = copy self
+  for id, edit file in site.files {
+    if paths[id] != old_paths[id] { site.old_paths[id] = old_paths[id] }
+    (file.folder, file.name) = (folder_of(paths[id]), name_of(paths[id]))
+    for edit used in file.uses {
+      if old_paths.find(used.target) is some(target) { used.target = paths[target] }
+    }
+  }
+
+  site
+}
+
+// Adds, edits and loses some files, as a team does after a move. Returns the paths that changed.
+pub fn Sketch.work_on(edit self, seed: u64) -> List<Text> {
+  var rng = random.new(seed + 3_000_000), changed = List<Text>(), other_seed = seed + 1
+  while varied_site(other_seed).words != @words { other_seed += 1 }
+  targets = @files.map(file => file.path()) + @old_paths.values()
+  for _ in 0..=rng.below(3) {
+    var file = pick(edit rng, varied_site(other_seed).files)
+    id = rng.below(@files.size)
+    match rng.below(4) {
+      0 if @old_paths.has(id) => {
+        changed.push(@files[id].path())
+        @files[id] = Sample { folder: "lost/", name: "lost{id}", mentioned: none }
+        changed.push(@files[id].path())
+      }
+      1 => {
+        (@files[id].mentioned, @files[id].pull) = (file.mentioned, file.pull)
+        changed.push(@files[id].path())
+      }
+      else => {
+        if @files.any(other => other.path() == file.path()) or changed.has(file.path()) { continue }
+        if @links.any(link => link.path == file.path()) { continue }
+        for edit used in file.uses { used.target = pick(edit rng, targets) }
+        changed.push(file.path())
+        @files.push(file)
+      }
+    }
+  }
+
+  changed
+}
+
+// Returns the paths of the files that can't go back. `left` is the site as the move left it.
+pub fn Sketch.stuck_since(self, left: Sketch) -> List<Text> {
+  var site = copy self
+  for id, file in left.files {
+    built = file.built else continue
+    for other, _ in left.old_paths {
+      if other != id and built.holds(left.files[other]) { site.files[id].built = none }
+    }
+  }
+
+  Facts { reaches, is_named, has_hold, .. } = Facts.of(site)
+  ids = List.filled_by(@files.size, id => id)
+  @old_paths
+    .filter_map((id, old_path) => {
+      is_held = ids.any(member => {
+        reaches[id][member] and reaches[member][id] and (is_named[member] or has_hold[member])
+      })
+
+      is_stuck = is_held or @files.any(file => file.path() == old_path)
+      if is_stuck and @files[id].folder != "lost/" { @files[id].path() } else { none }
+    })
+    .sorted()
+}
+
+// Each moved file is back, with nothing changed but its paths, and those reach what they did.
+pub fn Sketch.expect_taken_back(self, before: Map<Text, Text>, after: Map<Text, Text>) {
+  (old_paths, paths) = (@paths_in(before), @paths_in(after))
+  for id, file in @files {
+    expect paths[id]
+      == if file.folder == "lost/" { file.path() } else { @old_paths.get(id) else file.path() }
+    old_lines = (before.get(old_paths[id]) else "").split('\n').list()
+    new_lines = (after.get(paths[id]) else "").split('\n').list()
+    expect new_lines[file.uses.size + 1..] == old_lines[file.uses.size + 1..]
+
+    for at, used in file.uses {
+      (old_line, new_line) = (old_lines[at + 1], new_lines[at + 1])
+      old_path = used.spelling.path_in(old_line) else panic("the model can't read {old_line}")
+      new_path = used.spelling.path_in(new_line) else panic("{old_line} became {new_line}")
+      readings = if @is_borrowed(id, used) {
+        @words.folders.map(folder => (folder, folder))
+      } else {
+        [(file.folder, copy folder_of(paths[id]))]
+      }
+
+      for (old_folder, new_folder) in readings {
+        was = followed(old_folder, old_path) else continue
+        now = followed(new_folder, new_path) else panic("{new_line} leaves the site")
+        found = @found_at(old_paths, was, used.reader())
+        expect if found is none {
+          now == was
+        } else {
+          @found_at(paths, now, used.reader()) == found
+        }
+      }
     }
   }
 }
