@@ -99,7 +99,10 @@ pub fn carry_out(
     return 0
   }
 
-  task.corrected.extend(jobs.filter(job => job.text is not none).map(job => copy job.from))
+  for job in jobs {
+    if job.text is not none { task.corrected.add(job.from) }
+  }
+
   if not task.is_undo { note_jobs(edit task.entry, site, moves, jobs) }
 
   // Only an undo can need a folder that's missing.
