@@ -89,6 +89,12 @@ pub fn Groups.of(site: Site) -> Groups {
 
 // Takes each file's own hold, and returns whether it or another member of its group has one.
 pub fn Groups.with_any(self, holds: [Hold?]) -> List<Bool> {
+  claim every site: Site {
+    if @has_each_file(site) and holds.size == site.files.size {
+      result.size == holds.size and every id, hold in holds { hold is none or result[id] }
+    }
+  }
+
   is_held = @all.map(group => group.members.any(id => holds[id] is not none))
   @numbers.map(number => is_held[number])
 }

@@ -112,6 +112,12 @@ fn undo_move(folder: Path) {
 
 // This and the next return what was done, and how many files had their references corrected.
 fn undo_latest(top: io.Folder) -> (Undo, Int) {
+  // If any file can't go back, nothing changes.
+  claim never uses files except [files.read, io.Folder.sync, moving.carry_out]
+  claim before moving.carry_out(moves: moves) {
+    last Undo.of returned planned and planned.blocked.is_empty() and identical(planned.moves, moves)
+  }
+
   var kept = survey.record_in(top)
   entry = kept.entries.pop() else {
     top.sync()  // An earlier run may have stopped just after it removed the journal.

@@ -72,6 +72,10 @@ pub fn carry_out(
   claim before io.Folder.swap(to: path) { stays(site, moves, path) }
   claim before remove_old(_, job) { leaves(site, moves, job.from) }
 
+  // Nothing moves until the journal is saved, and the record only changes once everything has.
+  claim before put_in_place(_, _, _) { save_own(name: journal.name) returned _ }
+  claim before update_record(_, _) { put_in_place returned _ }
+
   // None of the other ways to write replaces what's there.
   claim never uses files except [
     files.read,

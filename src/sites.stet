@@ -484,6 +484,8 @@ fn Site.could_be_page(self, name: Str) -> Bool {
 
 // Returns what's at the place, or what's where one of its folders should be.
 pub fn Site.path_in_way_of(self, place: Place) -> Text? {
+  claim if result is none { not @paths.has(place.path()) }
+
   if @paths.has(place.path()) { return place.path() }
   for depth in 1..=place.folder.size {
     path = place.folder[..depth].join("/")

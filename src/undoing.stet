@@ -17,23 +17,74 @@ pub data Undo {
   blocked: Map<Place, Obstacle> = Map(),
 }
 
+// A file goes back to where the entry says that it was, and no file has that place.
+spec fn is_way_back(site: Site, entry: Entry, now: Place, was: Place) -> Bool {
+  site.ids.has(now)
+    and not site.ids.has(was)
+    and not site.paths.has(was.path())
+    and any move in entry.moves {
+      Place.of_path(move.to) == now and Place.of_path(move.from) == was
+    }
+}
+
+// It has no path that we can't correct, and no other file's such path has its name.
+spec fn is_free_of_loose_paths(site: Site, place: Place) -> Bool {
+  site.ids.get(place) is some(id)
+    and (site.files[id].is_page or site.files[id].loose.is_empty())
+    and not holds.is_named(site, id, site.files.size)
+}
+
+spec fn Undo.deals_with(self, site: Site, place: Place) -> Bool {
+  if site.ids.has(place) { @moves.has(place) or @blocked.has(place) } else { @gone.has(place) }
+}
+
 pub fn Undo.of(site: Site, entry: Entry) -> Undo {
+  claim every now, was in result.moves { is_way_back(site, entry, now, was) }
+  claim every now, _ in result.moves { is_free_of_loose_paths(site, now) }
+
+  // No file is passed over in silence.
+  claim every move in entry.moves { result.deals_with(site, Place.of_path(move.to)) }
+
+  // No two files end up in one place, so a reference that follows its file reaches no other.
+  claim every id, file in site.files {
+    every other_id, other in site.files {
+      id == other_id
+        or plans.place_after(result.moves, file.place)
+          != plans.place_after(result.moves, other.place)
+    }
+  }
+
   found = holds_for(site, entry)
   is_held = Groups.of(site).with_any(found)
-  var undo = Undo {}
-  for move in entry.moves.sorted_by(move => move.to[..]) {
+  sorted = entry.moves.sorted_by(move => move.to[..])
+  var undo = Undo {}, filled = Set.of(site.ids.keys())
+  for at, move in sorted {
+    invariant every place, _ in site.ids { filled.has(place) }
+    invariant every now, was in undo.moves {
+      filled.has(was) and is_way_back(site, entry, now, was) and is_free_of_loose_paths(site, now)
+    }
+
+    invariant every now, was in undo.moves {
+      every other, other_was in undo.moves { now == other or was != other_was }
+    }
+
+    invariant every done in sorted[..at] { undo.deals_with(site, Place.of_path(done.to)) }
+
     (now, was) = (Place.of_path(move.to), Place.of_path(move.from))
     id = site.ids.get(now) else {
       undo.gone.push(now)
       continue
     }
 
-    if site.path_in_way_of(was) is some(path) {
+    if filled.has(was) {
+      undo.blocked[now] = :taken(move.from)
+    } else if site.path_in_way_of(was) is some(path) {
       undo.blocked[now] = :taken(path)
     } else if is_held[id] {
       undo.blocked[now] = :held(found[id])
     } else {
       undo.moves[now] = was
+      filled.add(was)
     }
   }
 
@@ -41,6 +92,8 @@ pub fn Undo.of(site: Site, entry: Entry) -> Undo {
 }
 
 fn holds_for(site: Site, entry: Entry) -> List<Hold?> {
+  claim holds.hold_namers(result, site) and holds.hold_named(result, site)
+
   returning = Map.of_pairs(entry.moves.filter_map(move => {
     (Place.of_path(move.from), try site.ids.get(Place.of_path(move.to)))
   }))
