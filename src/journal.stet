@@ -4,7 +4,7 @@ import ./corrections { Spellings }
 import ./places { Place }
 import ./plans { Moves }
 import ./record { Entry }
-import ./sites { File }
+import ./sites { File, OldNames }
 import ./survey
 
 pub const name = ".nearby-moves"
@@ -17,6 +17,10 @@ pub data Task {
   entry: Entry,
   is_undo: Bool = false,
   corrected: Set<Text> = Set(),  // the files that need correcting, even if an earlier run did it
+
+  // An undo checks for holds before it begins. These keep its own work from looking like new ones.
+  old_names: OldNames = OldNames {},
+  digests: Map<Text, Text> = Map(),  // of the text that it puts at each old path
 }
 
 pub fn Task.spellings_for(self, file: File) -> Spellings {

@@ -11,7 +11,7 @@ import ./moving
 import ./plans { Moves, Plan }
 import ./record { Entry }
 import ./report
-import ./sites { Site }
+import ./sites { OldNames, Past, Site }
 import ./survey
 import ./undoing { Undo }
 
@@ -131,7 +131,8 @@ fn undo_latest(top: io.Folder) -> (Undo, Int) {
     fail error.other("some files can't go back, so nothing was changed")
   }
 
-  corrected = moving.carry_out(top, site, undo.moves, Task { entry, is_undo: true })
+  task = Task { entry, is_undo: true, old_names: undo.old_names(site) }
+  corrected = moving.carry_out(top, site, undo.moves, task)
   (undo, corrected)
 }
 
@@ -141,15 +142,15 @@ fn finish_earlier_undo(top: io.Folder) -> (Undo, Int) {
   if not task.is_undo { fail error.other(move_is_unfinished) }
 
   _ = survey.record_in(top)  // If it's damaged, nothing is changed.
-  site = read_site_after(top, task.entry)
+  site = read_site_after(top, task.entry, task.old_names)
   undo = Undo.resumed(site, task.entry, moves)
   (given_up, corrected) = moving.resume(top, site, undo.moves, task)
   report_finished("undo", given_up)
   (undo, corrected)
 }
 
-fn read_site_after(top: io.Folder, entry: Entry) -> Site {
-  Site.of(survey.entries_in(top), entry.page_patterns, entry.past())
+fn read_site_after(top: io.Folder, entry: Entry, old_names: OldNames = OldNames {}) -> Site {
+  Site.of(survey.entries_in(top), entry.page_patterns, Past { ..entry.past(), old_names })
 }
 
 fn count_of_files(count: Int) -> Text { count.with_noun("file", "files") }

@@ -1647,15 +1647,15 @@ test "a broken import of an old path doesn't stop the file going back" with scen
 }
 
 // Works on a site that has been moved, and returns what it has become.
-fn work_on(left: model.Sketch, seed: u64) -> model.Sketch {
+fn work_on(left: model.Sketch, seed: u64, folder: Str = "site") -> model.Sketch {
   var site = copy left
   changed = site.work_on(seed)
   texts = site.written_out()
   for path in changed {
     if texts.get(path) is some(text) {
-      write_file("site/{path}", text)
+      write_file("{folder}/{path}", text)
     } else {
-      remove_file("site/{path}")
+      remove_file("{folder}/{path}")
     }
   }
 
@@ -1746,5 +1746,77 @@ test "a tangled site works after two undos are cut short, and ends as it began" 
     is_done = all_files() == site.written_out()
     expect run_command("undo site").exit_code == if is_done { 1 } else { 0 }
     expect all_files() == site.written_out()
+  })
+}
+
+test "after work on a tangled site, an undo that's killed ends as a whole one does" with scenarios {
+  set_time_limit(120s)
+  seed = u64(each(0..1000))
+  original = model.varied_site(seed)
+  with_site([], () => {
+    for folder in ["whole", "site"] { expect run_command(lay_out(original, folder)).exit_code == 0 }
+    left = original.moved(site_files())
+    for folder in ["whole", "site"] { _ = work_on(left, seed, folder) }
+    start = sim.file_operations()
+    whole = run_command("undo whole")
+    count = sim.file_operations() - start
+    if whole.exit_code != 0 { return }
+
+    var rng = random.new(seed)
+    if not kill_at(count - rng.below(count / 2), "undo site") { return }
+    expect run_command("undo site") == CommandResult { stdout: finished_undo + whole.stdout }
+    expect all_files() == all_files("whole")
+  })
+}
+
+test "an undo that was cut short gives up a file that a script has come to name" with scenarios {
+  after_move(two_pictures, () => {
+    cut_undo_short("a/p.html")
+    write_file("site/new.js", "show('a/x.png')")
+    expect run_command("undo site").stdout
+      == "Not finished, so compare these by hand:\n  a/x.png -> c/d/x.png\n\n"
+    expect read_file("site/a/x.png") == "x" and read_file("site/a/y.png") is none
+  })
+}
+
+test "a hold that an undo itself brings about doesn't stop the run that finishes it"
+    with scenarios {
+  set_time_limit(120s)
+  files = [
+    ("a/p.html", "<link href=../c/s.css><link href=../d/s.css><script src=../d/z.js></script>"),
+    ("c/s.css", "url(x.png)"),
+    ("c/x.png", ""),
+    ("d/s.css", ""),
+    ("d/z.js", ""),
+  ]
+
+  after_move(files, () => {
+    // The corrected line pulls in the name s.css, and the link leads to a folder that files go to.
+    has_link = each(false, true)
+    if has_link {
+      file_details.make_symlink_below(io.Folder.open_to_edit("site"), "way", "c")
+    } else {
+      write_file("site/a/new.txt", `include "s-2.css"`)
+    }
+
+    if not kill_at(each(1..=last_operation_in_lima), "undo site") { return }
+    expect run_command("undo site").stdout.starts_with(finished_undo)
+    if not has_link {
+      expect read_file("site/a/new.txt") == `include "../d/s.css"`
+      remove_file("site/a/new.txt")
+    }
+
+    expect all_files() == as_map(files)
+  })
+}
+
+test "a base that comes back under a pulled-in name doesn't stop the run that finishes an undo"
+    with scenarios {
+  files = [("a/p.html", "<a href=../c/h.txt><a href=../d/h.txt>"), ("c/h.txt", ""), ("d/h.txt", "")]
+  after_move(files, () => {
+    write_file("site/a/h-2.txt", "<base href=/>")
+    write_file("site/a/new.txt", `include "h.txt"`)
+    cut_undo_short("a/p.html")
+    expect run_command("undo site").stdout.starts_with(finished_undo)
   })
 }

@@ -105,6 +105,10 @@ pub fn carry_out(
 
   for job in jobs {
     if job.text is not none { task.corrected.add(job.from) }
+    if task.is_undo and job.action is :move {
+      task.digests[job.to] =
+        record.digest(if job.text is some(text) { text } else { job.file.text })
+    }
   }
 
   if not task.is_undo { note_jobs(edit task.entry, site, moves, jobs) }
@@ -220,7 +224,7 @@ pub fn resume(top: io.Folder, site: Site, take listed: Moves, take task: Task) -
   loop {
     var stopped = copy moves
     stopped.retain((from, to) => not can_finish(top, site, moves, task, from, to))
-    if stopped.is_empty() { stopped = held_moves(site, moves) }
+    if stopped.is_empty() { stopped = held_moves(site, moves, task) }
     if stopped.is_empty() { break }
 
     for from, to in stopped { given_up[from] = to }
@@ -232,8 +236,16 @@ pub fn resume(top: io.Folder, site: Site, take listed: Moves, take task: Task) -
 }
 
 // Whatever would hold a file in a new plan stops its move too, even if it's newer than the journal.
-fn held_moves(found: Site, moves: Moves) -> Moves {
-  site = found.without_twins(moves)
+fn held_moves(found: Site, moves: Moves, task: Task) -> Moves {
+  // A file that an undo has put back held nothing when that began, so it only counts if it's
+  // edited.
+  done = moves.filter_map((from, to) => {
+    digest = try task.digests.get(to.path())
+    text = found.files[try found.ids.get(to)].text
+    if not found.ids.has(from) and digest == record.digest(text) { copy to } else { none }
+  })
+
+  site = found.without_twins(moves, done)
   is_held = Groups.of(site).with_any(holds.holds_in(site))
 
   var held = copy moves

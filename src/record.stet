@@ -51,7 +51,7 @@ pub fn decode(saved: [u8]) -> Record {
   record
 }
 
-fn digest(bytes: [u8]) -> Text { codec.hex(sha256.sha256(bytes)) }
+pub fn digest(bytes: [u8]) -> Text { codec.hex(sha256.sha256(bytes)) }
 
 // The record may have come with a clone, so it can't be trusted to say what `move` really did.
 pub fn Entry.is_sound(self) -> Bool {

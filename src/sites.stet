@@ -139,7 +139,12 @@ pub data Past {
   moved: Set<Place> = Set(),  // these are helpers, even if they've come to match a --page
   numbered_names: Set<Text> = Set(),
   stubs: Map<Place, Map<Clue, Int>> = Map(),  // how many of a file's stubs the move made fit
+  old_names: OldNames = OldNames {},
 }
+
+// Of the names that an undo gives back to numbered files, those that nothing pulled in when it
+// began, and those that brought no base. The run that finishes it reads them the same way.
+pub data OldNames { unpulled: Set<Text> = Set(), baseless: Set<Text> = Set() }
 
 // A file's id is its index in `files`.
 pub type Site {
@@ -189,7 +194,7 @@ pub fn Site.of(
     if entry.content is :link(target) { site.add_link(entry.path, target) }
   }
 
-  (site.pulled_names, site.bases) = pulls_in(entries)
+  (site.pulled_names, site.bases) = pulls_in(entries, site.past.old_names)
 
   for entry in take entries {
     match take entry.content {
@@ -203,9 +208,10 @@ pub fn Site.of(
 }
 
 // Partway through a move, a file is known by two places. This returns the site with just one for
-// each, so that a file isn't taken for its own namesake, nor its other place for a missing one.
-pub fn Site.without_twins(self, moves: Map<Place, Place>) -> Site {
-  twins = Set.of(moves.map((from, to) => if @ids.has(from) { copy to } else { copy from }))
+// each, so that a file isn't taken for its own namesake, nor its other place for a missing one. The
+// files in `done` are left out altogether.
+pub fn Site.without_twins(self, moves: Map<Place, Place>, done: [Place]) -> Site {
+  twins = Set.of(moves.map((from, to) => if @ids.has(from) { copy to } else { copy from }) + done)
   var site = Site { ..self, files: [], ids: Map(), twins, arrivals: Set.of(moves.values()) }
   for file in @files {
     if not twins.has(file.place) { site.add_file(file.place.path(), file.text) }
@@ -235,7 +241,7 @@ fn Site.link_to(self, place: Place) -> Text? {
 }
 
 // Returns the names that are pulled in, and the bases that come with them.
-fn pulls_in(entries: [Entry]) -> (Set<Text>, Bases) {
+fn pulls_in(entries: [Entry], old_names: OldNames) -> (Set<Text>, Bases) {
   var names = Set<Text>(), holders = List<Text>(), pullers = Map<Text, List<Text>>()
   for entry in entries {
     // A link hands on its target's base, but makes no part.
@@ -247,10 +253,12 @@ fn pulls_in(entries: [Entry]) -> (Set<Text>, Bases) {
     place = Place.of_path(entry.path)
     narrowed = narrowed_utf16(text)
     source = if narrowed is some(bytes) { bytes[..] } else { text }
-    if scanner.has_base(source) { holders.push(place.name) }
+    may_bring_base = not old_names.baseless.has(place.name)
+    if may_bring_base and scanner.has_base(source) { holders.push(place.name) }
     for name in pulls.names_in(source, scanner.language_of(place)) {
+      if old_names.unpulled.has(name) { continue }
       names.add(name)
-      pullers.get_or_insert(name, []).push(entry.path)
+      if may_bring_base { pullers.get_or_insert(name, []).push(entry.path) }
     }
   }
 

@@ -4,7 +4,7 @@ import ./holds { Hold }
 import ./places { Place }
 import ./plans { Moves }
 import ./record { Entry }
-import ./sites { Site }
+import ./sites { OldNames, Site }
 
 pub type Obstacle =
   | taken(path: Text)  // something is at the old path, or where one of its folders was
@@ -112,4 +112,15 @@ pub fn Undo.resumed(site: Site, entry: Entry, take moves: Moves) -> Undo {
   places = entry.moves.map(move => copy move.to).sorted().map(path => Place.of_path(path))
   gone = places.filter(place => not moves.has(place))
   Undo { moves, gone }
+}
+
+pub fn Undo.old_names(self, site: Site) -> OldNames {
+  names = Set.of(@moves.filter_map((now, was) => {
+    if was.name == now.name { none } else { copy was.name }
+  }))
+
+  OldNames {
+    unpulled: names.difference(site.pulled_names),
+    baseless: names.difference(site.bases.names),
+  }
 }
