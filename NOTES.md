@@ -72,8 +72,8 @@
   before anything moves. So does a file that can't be read, and a `--page` that matches nothing.
 - Unused files and emptied folders are never removed. Hidden files aren't listed as unused. The
   folders .git, .hg and .svn aren't read.
-- Files keep their permissions. A corrected file is a new file, so its other hard links keep the
-  old text.
+- Files keep their permissions, even a bit such as set-user-ID if they can keep their owner. A
+  corrected file is a new file, so its other hard links keep the old text, even after an undo.
 - `.nearby-moves` and files that begin with `.nearby-draft-` are ours, and `move` removes them. A
   `.nearby-moves` that names such a draft is refused as damaged.
 - A second run on the same folder waits for the first. `plan` refuses while a move is unfinished.
@@ -92,6 +92,8 @@
 - A file that's held can't go back even if it's unused, and nor can the rest of its group.
 - A file can't go back if an import that works could then find it first, as `import "./menu"` could
   find menu.js before menu/index.js. That's worded as a hold, and keeps rule 12.
+- A path to an old place that holds its file by the rules of `move` does stop it, such as one in a
+  script, or an include line that makes a part of it.
 - A file is gone if a folder or a link has its new path. References to it keep that path.
 - A folder that's made again has the default permissions.
 - `.nearby-undo` knows a corrected file by its SHA-256, and is damaged if any byte of it is changed.
