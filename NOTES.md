@@ -1,5 +1,11 @@
 # Notes
 
+## Open questions
+- Should `undo` give a folder its old permissions and owner? It makes a missing folder with the
+  default ones, which matters more now that `move` removes folders.
+- Should a link to a folder itself, such as `<a href="../fotos/">`, keep that folder? It reaches no
+  file, so for now the folder goes once it's emptied, and the next run lists the link as broken.
+
 ## Rules that must always hold
 1. Every reference reaches the same file after the moves as before.
 2. A moved file sits in the deepest folder that contains all its users. Files that include each
@@ -19,6 +25,8 @@
 13. An undo never overwrites a file or loses an edit. If one is cut short, my pages still work, and
     the next `undo` finishes it and goes no further.
 14. `.nearby-undo` has none of my files' text except paths.
+15. Removing a folder never removes anything that was in it.
+16. If nothing gets in the way, `move` removes just the folders that `plan` lists.
 
 ## Other rules
 - An unused file is no user: a style that no page reaches doesn't keep its pictures near it. Its
@@ -70,8 +78,16 @@
   a part's relative path.
 - If a corrected path can't be written, as with a quote in an include line's folder, `move` fails
   before anything moves. So does a file that can't be read, and a `--page` that matches nothing.
-- Unused files and emptied folders are never removed. Hidden files aren't listed as unused. The
-  folders .git, .hg and .svn aren't read.
+- Unused files are never removed. Hidden files aren't listed as unused, but hidden folders are
+  listed as emptied. The folders .git, .hg and .svn aren't read.
+- Our own leftover drafts don't keep a folder, and one that has nothing else was already empty.
+- The run that finishes a move removes the folders that it empties. Like that move's files, they
+  aren't listed.
+- An emptied folder stays, unlisted, if a path would still step out of a folder of its name, as
+  `include "../common/../x.txt"` does. Linux can't follow that without the folder (rule 1). Links
+  and paths that can't be corrected count too, but a URL or an import that we follow doesn't.
+- It also stays if its going could change the next run's plan (rule 5). That's if a helper that's
+  held when it needs a number has its name, or a .php page's path to it has a `$` or a `'`.
 - Files keep their permissions, even a bit such as set-user-ID if they can keep their owner. A
   corrected file is a new file, so its other hard links keep the old text, even after an undo.
 - `.nearby-moves` and files that begin with `.nearby-draft-` are ours, and `move` removes them. A
