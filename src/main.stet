@@ -6,6 +6,7 @@
 import cli
 import error
 import io
+import ./folders
 import ./journal { Task }
 import ./moving
 import ./plans { Moves, Plan }
@@ -56,7 +57,7 @@ fn show_plan(folder: Path, pages: Pages) {
 
   site = read_site(top, pages)
   plan = Plan.of(site)
-  io.write_stdout(report.describe(site, plan))
+  io.write_stdout(report.describe(site, plan, folders.emptied_by(site, plan.moves)))
   io.write_stdout("{count_of_files(plan.moves.size)} would move.\n")
 }
 
@@ -68,8 +69,8 @@ fn move_files(folder: Path, pages: Pages) {
   entry = survey.record_in(top).next_entry(pages.patterns)
   site = read_site(top, pages)
   plan = Plan.of(site)
-  corrected = moving.carry_out(top, site, plan.moves, Task { entry })
-  io.write_stdout(report.describe(site, plan))
+  (corrected, removed) = moving.carry_out(top, site, plan.moves, Task { entry })
+  io.write_stdout(report.describe(site, plan, removed))
   io.write_stdout(
     "Moved {count_of_files(plan.moves.size)}, and corrected references in {corrected}.\n"
   )
@@ -132,7 +133,7 @@ fn undo_latest(top: io.Folder) -> (Undo, Int) {
   }
 
   task = Task { entry, is_undo: true, old_names: undo.old_names(site) }
-  corrected = moving.carry_out(top, site, undo.moves, task)
+  (corrected, _) = moving.carry_out(top, site, undo.moves, task)
   (undo, corrected)
 }
 

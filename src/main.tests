@@ -91,6 +91,11 @@ fn all_files(folder: Str = "site") -> Map<Text, Text> {
   found
 }
 
+fn all_folders(folder: Str = "site") -> List<Text> {
+  entries = io.Folder.open_to_read("./{folder}").walk("", _ => true)
+  entries.filter(entry => entry.stat.kind is :folder).map(entry => copy entry.name)
+}
+
 fn as_map(pairs: [(Str, Str)]) -> Map<Text, Text> {
   Map.of(pairs, ((path, text)) => (copy path, copy text))
 }
@@ -547,6 +552,9 @@ test "a path that can't be corrected holds both its ends, and their groups" with
       Moves:
         d/free.js -> c/free.js
 
+      Emptied folders:
+        d
+
       Groups that include each other:
         c/items.js, c/menu.js
 
@@ -565,7 +573,7 @@ test "--page fixes more files, and has to match one" with scenarios {
   files = [("a/main.txt", `include "../c/part.txt"`), ("c/part.txt", "")]
   with_site(files, () => {
     expect run_command("plan site --page '{each("main.*", "a/")}'").stdout
-      == "Moves:\n  c/part.txt -> a/part.txt\n\n1 file would move.\n"
+      == "Moves:\n  c/part.txt -> a/part.txt\n\nEmptied folders:\n  c\n\n1 file would move.\n"
     expect run_command("plan site --page a --page c").stdout == "0 files would move.\n"
     expect run_command("plan site --page a --page b")
       == CommandResult { exit_code: 1, stderr: "nearby: no file matches --page b\n" }
@@ -758,6 +766,9 @@ test "links, frames and forms make no parts" with scenarios {
     expect run_command("move site").stdout == """
       Moves:
         common/ceviche.png -> food/ceviche.png
+
+      Emptied folders:
+        common
 
       Moved 1 file, and corrected references in 1.
 
@@ -1184,7 +1195,19 @@ test "each undo goes one move further, until a file can't go back" with scenario
     ("common/plaza.jpg", "plaza\n"),
   ]
 
-  after_move(files, () => {
+  with_site(files, () => {
+    expect run_command("move site").stdout == """
+      Moves:
+        common/base.css -> tours/lima/base.css
+        common/plaza.jpg -> tours/lima/plaza.jpg
+
+      Emptied folders:
+        common
+
+      Moved 2 files, and corrected references in 1.
+
+      """
+
     cusco = "<link href=\"../lima/base.css\">\n"
     write_file("site/tours/cusco/index.html", cusco)
     expect run_command("move site").stdout
@@ -1818,5 +1841,146 @@ test "a base that comes back under a pulled-in name doesn't stop the run that fi
     write_file("site/a/new.txt", `include "h.txt"`)
     cut_undo_short("a/p.html")
     expect run_command("undo site").stdout.starts_with(finished_undo)
+  })
+}
+
+const plaza: [(Str, Str)] = [
+  ("tours/index.html", "<link href=\"../common/css/tours.css\">\n"),
+  ("common/css/tours.css", "p \{ background: url(../img/2026/plaza.jpg) }\n"),
+  ("common/img/2026/plaza.jpg", "plaza\n"),
+]
+
+const plaza_report = """
+  Moves:
+    common/css/tours.css -> tours/tours.css
+    common/img/2026/plaza.jpg -> tours/plaza.jpg
+
+  Emptied folders:
+    common
+    common/css
+    common/img
+    common/img/2026
+
+
+  """
+
+test "a move removes the folders that it empties, and the plan only lists them" with scenarios {
+  with_site(plaza, () => {
+    before = all_folders()
+    expect run_command("plan site")
+      == CommandResult { stdout: plaza_report + "2 files would move.\n" }
+    expect all_folders() == before
+    expect run_command("move site")
+      == CommandResult { stdout: plaza_report + "Moved 2 files, and corrected references in 2.\n" }
+    expect all_folders() == ["tours"]
+    expect run_command("plan site/common")
+      == CommandResult { exit_code: 1, stderr: "nearby: \"site/common\": no such file or folder\n" }
+    expect run_command("move site").stdout == "Moved 0 files, and corrected references in 0.\n"
+  })
+}
+
+test "a folder stays for an unused or a hidden file" with scenarios {
+  files = [
+    (
+      "food/index.html",
+      """
+        <link href="../common/css/base.css">
+        <img src="../common/img/ceviche.jpg">
+        <script src="../common/js/carta.js"></script>
+        <img src="../tours/fotos/sopa.jpg">
+        """,
+    ),
+    ("tours/index.html", `<link href="../common/css/base.css">`),
+    ("common/css/base.css", `p { color: red }`),
+    ("common/img/ceviche.jpg", "ceviche"),
+    ("common/img/viejo.jpg", "viejo"),
+    ("common/js/carta.js", "abrir()"),
+    ("common/js/.gitkeep", "\n"),
+    ("tours/fotos/sopa.jpg", "sopa"),
+  ]
+
+  with_site(files, () => {
+    expect run_command("move site").stdout == """
+      Moves:
+        common/css/base.css -> base.css
+        common/img/ceviche.jpg -> food/ceviche.jpg
+        common/js/carta.js -> food/carta.js
+        tours/fotos/sopa.jpg -> food/sopa.jpg
+
+      Emptied folders:
+        common/css
+        tours/fotos
+
+      Shared:
+        base.css can go no deeper, as its users include
+          food/index.html
+          tours/index.html
+
+      Unused:
+        common/img/viejo.jpg
+
+      Moved 4 files, and corrected references in 2.
+
+      """
+    expect all_folders() == ["common", "common/img", "common/js", "food", "tours"]
+  })
+}
+
+test "a folder stays for a file that --page fixes" with scenarios {
+  files = [
+    ("tours/index.html", `<img src="../a/x.png"><img src="../b/y.png"><img src="../b/z.png">`),
+    ("a/x.png", "x"),
+    ("b/y.png", "y"),
+    ("b/z.png", "z"),
+  ]
+
+  with_site(files, () => {
+    expect run_command("plan site --page y.png").stdout == """
+      Moves:
+        a/x.png -> tours/x.png
+        b/z.png -> tours/z.png
+
+      Emptied folders:
+        a
+
+      2 files would move.
+
+      """
+  })
+}
+
+test "a folder that was already empty stays, and so do those above it" with scenarios {
+  with_site(plaza, () => {
+    name = each("2027", ".git")
+    io.make_folders("site/common/img/{name}")
+    for command in ["plan site", "move site"] {
+      expect model.listed(run_command(command).stdout, "Emptied folders")
+        == ["common/css", "common/img/2026"]
+    }
+
+    expect all_folders() == ["common", "common/img", "common/img/{name}", "tours"]
+  })
+}
+
+test "emptied folders are sorted by their whole paths, and hidden ones are listed" with scenarios {
+  page = "<img src=/c/d/x><img src=/c-d/y><img src=/.c/z>"
+  with_site([("a/p.html", page), ("c/d/x", ""), ("c-d/y", ""), (".c/z", "")], () => {
+    expect model.listed(run_command(each("plan site", "move site")).stdout, "Emptied folders")
+      == [".c", "c", "c-d", "c/d"]
+  })
+}
+
+test "an undo makes the emptied folders again, and removes none" with scenarios {
+  after_move(plaza, () => {
+    remove_file("site/tours/index.html")
+    expect run_command("undo site").stdout == """
+      Moves:
+        tours/plaza.jpg -> common/img/2026/plaza.jpg
+        tours/tours.css -> common/css/tours.css
+
+      Put back 2 files, and corrected references in 1.
+
+      """
+    expect all_folders() == ["common", "common/css", "common/img", "common/img/2026", "tours"]
   })
 }

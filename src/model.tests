@@ -558,8 +558,12 @@ pub fn Sketch.expect_rules_kept(self, after: Map<Text, Text>, report: Str) {
   @expect_helpers_at_home(paths, report)
 }
 
-fn unused_in(report: Str) -> List<Str> {
-  (report.cut_text("Unused:\n").1 else "").cut_text("\n\n").0.lines().map(line => line[2..])
+fn unused_in(report: Str) -> List<Str> { listed(report, "Unused") }
+
+pub fn listed(report: Str, title: Str) -> List<Str> {
+  from report
+
+  (report.cut_text("{title}:\n").1 else "").cut_text("\n\n").0.lines().map(line => line[2..])
 }
 
 // Whichever name is put together, its file is still there. "../" alone says too little to keep any.

@@ -4,13 +4,15 @@
 // 2. The moved files appear at their new places, and keep their old ones too.
 // 3. The files that stay are pointed at the new places.
 // 4. The old places are removed.
-// 5. The record for `undo` is brought up to date, and then the journal is removed.
+// 5. The folders that this has emptied are removed, unless the run is an undo.
+// 6. The record for `undo` is brought up to date, and then the journal is removed.
 //
 // No old place is also a new one, so correcting a file twice does no harm. That lets a later run
 // finish the journal's moves from whatever it finds, even if files were edited in between.
 import file_details
 import io
 import ./corrections
+import ./folders { emptied_by }
 import ./groups { Groups }
 import ./holds
 import ./journal { Task }
@@ -54,15 +56,16 @@ spec fn leaves(site: Site, moves: Moves, path: Str) -> Bool {
   any file in site.files { file.place.path() == path and moves.has(file.place) }
 }
 
-// Returns how many files had their references corrected. Moves that were given up stay in the
-// journal, so that they're still reported if this run is cut short too.
+// Returns how many files had their references corrected, and the folders that it removed. Moves
+// that were given up stay in the journal, so that they're still reported if this run is cut short
+// too.
 pub fn carry_out(
   top: io.Folder,
   site: Site,
   moves: Moves,
   take task: Task,
   given_up: Moves = Map(),
-) -> Int {
+) -> (Int, List<Text>) {
   // Of the site's files, only one that stays is ever replaced, and only one that moves loses its
   // old name.
   claim before io.Folder.rename(to: path) {
@@ -90,6 +93,7 @@ pub fn carry_out(
     io.Folder.rename,
     io.Folder.swap,
     io.Folder.remove,
+    io.Folder.remove_folder_if_empty,
   ]
 
   jobs = jobs_for(site, moves, task)
@@ -100,7 +104,7 @@ pub fn carry_out(
 
   if jobs.is_empty() and not is_resumed and not task.is_undo {
     top.sync()  // An earlier run may have stopped just after it removed the journal.
-    return 0
+    return (0, [])
   }
 
   for job in jobs {
@@ -134,8 +138,10 @@ pub fn carry_out(
   for from, to in given_up { listed[from] = to }
   save_own(top, journal.name, journal.encode(listed, task))
   if task.is_undo { task.entry.keep_only(given_up) }
+  var removed = List<Text>()
   {
     put_in_place(top, folders.keys(), jobs)
+    if not task.is_undo { removed = remove_folders(top, emptied_by(site, moves)) }
     update_record(top, task.entry)
     top.remove(journal.name, durable: false)
   } catch io.Error(cause) {
@@ -147,7 +153,7 @@ pub fn carry_out(
     fail cause
   }
 
-  task.corrected.size
+  (task.corrected.size, removed)
 }
 
 // After a run was cut short, the entry already has the files that are done.
@@ -214,6 +220,22 @@ fn put_in_place(top: io.Folder, folders: [Text], jobs: [Job]) {
 
 fn arrive(top: io.Folder, job: Job) { top.rename_new(job.draft, job.to, durable: false) }
 
+// Returns those that it removed. One that has gained a file stays, and so does one that the system
+// won't let go of, such as a mount point.
+fn remove_folders(top: io.Folder, emptied: [Text]) -> List<Text> {
+  var removed = List<Text>(), parents = Set<Text>()
+  for folder in reverse emptied {
+    is_removed = top.remove_folder_if_empty(folder, durable: false) catch _ { false }
+    if not is_removed { continue }
+    removed.push(folder)
+    _ = parents.swap_remove(folder)
+    parents.add(Place.of_path(folder).folder.join("/"))
+  }
+
+  top.sync_all(parents.keys())
+  removed.reversed()
+}
+
 // Finishes the moves of a run that was cut short. Returns those that it had to give up, because
 // their files have changed since, and how many files were corrected. Whatever is at either end of
 // a move that's given up is kept.
@@ -231,7 +253,7 @@ pub fn resume(top: io.Folder, site: Site, take listed: Moves, take task: Task) -
     moves.retain((from, _) => not stopped.has(from))
   }
 
-  corrected = carry_out(top, site, moves, task, given_up)
+  (corrected, _) = carry_out(top, site, moves, task, given_up)
   (given_up, corrected)
 }
 

@@ -8,9 +8,10 @@ import ./undoing { Undo }
 
 type Report { site: read Site, plan: read Plan }
 
-pub fn describe(site: Site, plan: Plan) -> Text {
+pub fn describe(site: Site, plan: Plan, emptied: [Text]) -> Text {
   report = Report { site, plan }
   section("Moves", report.move_lines())
+    + section("Emptied folders", emptied)
     + section("Groups that include each other", report.group_lines())
     + section("Shared", report.shared_lines())
     + section("Held in place", report.held_lines())

@@ -28,7 +28,7 @@ kill -9 "$mover" 2> /dev/null || true
 wait "$mover" || true
 
 "$PROGRAM" move site > out
-test -z "$(ls -A site/common)"
+test ! -e site/common
 test "$(ls -A site/chain | wc -l)" = $((count + 1))
 test "$(ls -A "site/page$count" | wc -l)" = 3
 test "$(cat "site/page$count/index.html")" = "<link href=s$count.css>"
