@@ -122,12 +122,14 @@ fn lay_out(site: model.Sketch, folder: Str = "site") -> Text {
   for path, text in site.written_out() { write_file("{folder}/{path}", text) }
   top = io.Folder.open_to_edit("./{folder}")
   for link in site.links { file_details.make_symlink_below(top, link.path, link.text()) }
+  if site.empty_folder is some(path) { top.make_folders(path) }
   "move {folder}" + (site.pattern.map(pattern => " --page '{pattern.text()}'") else "")
 }
 
 fn expect_rules_kept(site: model.Sketch) {
   with_site([], () => {
     command = lay_out(site)
+    (before, planned) = (all_folders(), run_command("plan" + command.trim_prefix("move")))
     outcome = run_command(command)
     expect outcome.exit_code == 0
     top = io.Folder.open_to_read("site")
@@ -137,9 +139,14 @@ fn expect_rules_kept(site: model.Sketch) {
 
     after = site_files()
     site.expect_rules_kept(after, outcome.stdout)
+    emptied = site.emptied(before, after)
+    expect model.listed(planned.stdout, "Emptied folders") == emptied
+    expect model.listed(outcome.stdout, "Emptied folders") == emptied
+    expect all_folders() == before.filter(folder => not emptied.has(folder))
     expect run_command(command).stdout.ends_with("Moved 0 files, and corrected references in 0.\n")
     expect site_files() == after
     expect_undone(site)
+    expect all_folders() == before
   })
 }
 
@@ -225,7 +232,7 @@ test "a tangled site works after two runs are cut short, and ends as one run lea
     }
 
     expect run_command(command).exit_code == 0
-    expect site_files() == expected
+    expect site_files() == expected and all_folders() == all_folders("whole")
     expect recorded_moves("site") == recorded_moves("whole")
     expect_undone(site)
   })
@@ -1788,7 +1795,7 @@ test "after work on a tangled site, an undo that's killed ends as a whole one do
     var rng = random.new(seed)
     if not kill_at(count - rng.below(count / 2), "undo site") { return }
     expect run_command("undo site") == CommandResult { stdout: finished_undo + whole.stdout }
-    expect all_files() == all_files("whole")
+    expect all_files() == all_files("whole") and all_folders() == all_folders("whole")
   })
 }
 

@@ -132,6 +132,7 @@ pub data Sketch {
   files: List<Sample>,
   links: List<Link> = [],
   pattern: Pattern? = none,
+  empty_folder: Text? = none,
   old_paths: Map<Int, Text> = Map(),  // where each file that's been moved was
 }
 
@@ -239,6 +240,10 @@ pub fn varied_site(seed: u64) -> Sketch {
   }
 
   if rng.below(4) == 0 { site.add_variables(edit rng) }
+  if rng.below(2) == 0 {
+    site.empty_folder = pick(edit rng, site.files).folder + "vacía"
+  }
+
   site
 }
 
@@ -558,12 +563,25 @@ pub fn Sketch.expect_rules_kept(self, after: Map<Text, Text>, report: Str) {
   @expect_helpers_at_home(paths, report)
 }
 
-fn unused_in(report: Str) -> List<Str> { listed(report, "Unused") }
+fn unused_in(report: Str) -> List<Text> { listed(report, "Unused") }
 
-pub fn listed(report: Str, title: Str) -> List<Str> {
-  from report
+pub fn listed(report: Str, title: Str) -> List<Text> {
+  (report.cut_text("{title}:\n").1 else "").cut_text("\n\n").0.lines().map(line => copy line[2..])
+}
 
-  (report.cut_text("{title}:\n").1 else "").cut_text("\n\n").0.lines().map(line => line[2..])
+// Returns the folders that are emptied if the files end up as they are in `after`.
+pub fn Sketch.emptied(self, folders: [Text], after: Map<Text, Text>) -> List<Text> {
+  paths = @paths_in(after)
+  folders.filter(folder => @is_emptied("{folder}/", folders, paths))
+}
+
+// It had something in it, and all of that leaves or is an emptied folder itself.
+fn Sketch.is_emptied(self, folder: Str, folders: [Text], paths: [Text]) -> Bool {
+  inner = folders.filter(other => folder_of(other) == folder)
+  (not inner.is_empty() or @files.any(file => file.folder == folder))
+    and not paths.any(path => folder_of(path) == folder)
+    and not @links.any(link => folder_of(link.path) == folder)
+    and inner.all(other => @is_emptied("{other}/", folders, paths))
 }
 
 // Whichever name is put together, its file is still there. "../" alone says too little to keep any.
