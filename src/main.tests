@@ -1991,3 +1991,92 @@ test "an undo makes the emptied folders again, and removes none" with scenarios 
     expect all_folders() == ["common", "common/css", "common/img", "common/img/2026", "tours"]
   })
 }
+
+test "a folder that the system won't let go of stays, and that's no failure" with scenarios {
+  with_site(plaza, () => {
+    file_details.set_metadata(io.Folder.open_to_edit("site"), "common/img", mode: 0o555)
+    outcome = run_command("move site")
+    expect outcome.exit_code == 0 and outcome.stderr == ""
+    expect model.listed(outcome.stdout, "Emptied folders") == ["common/css"]
+    expect all_folders() == ["common", "common/img", "common/img/2026", "tours"]
+  })
+}
+
+test "a folder that gains a file at any moment of a run stays, and isn't listed" with scenarios {
+  set_time_limit(120s)
+  with_site(plaza, () => {
+    operation = each(1..=last_operation_in_lima)
+    (outcome, added) = sim.pause_at_file_operation(
+      operation,
+      1m,
+      () => run_command("move site"),
+      _ => {
+        is_there = io.exists("site/common/img")
+        if is_there { write_file("site/common/img/new.png", "new") }
+        is_there
+      },
+    )
+
+    if operation == last_operation_in_lima { expect added is none }
+    if added != true { return }
+    expect outcome.exit_code == 0 and read_file("site/common/img/new.png") == "new"
+    expect model.listed(outcome.stdout, "Emptied folders") == ["common/css", "common/img/2026"]
+    expect all_folders() == ["common", "common/img", "tours"]
+  })
+}
+
+test "a file that takes a folder's place during a run isn't removed" with scenarios {
+  set_time_limit(120s)
+  with_site(plaza, () => {
+    (_, is_replaced) = sim.pause_at_file_operation(
+      each(1..=last_operation_in_lima),
+      1m,
+      () => run_command("move site"),
+      _ => {
+        was_empty = io.remove_folder_if_empty("site/common/css")
+        if was_empty { write_file("site/common/css", "new") }
+        was_empty
+      },
+    )
+
+    if is_replaced == true { expect read_file("site/common/css") == "new" }
+  })
+}
+
+test "wherever a move was killed, the next removes just the folders that it emptied"
+    with scenarios {
+  set_time_limit(120s)
+  with_site(plaza, () => {
+    io.make_folders("site/old/empty")
+    _ = kill_at(each(1..=last_operation_in_lima), "move site")
+    expect run_command("move site").exit_code == 0
+    power_loss()
+    expect all_folders() == ["old", "old/empty", "tours"]
+  })
+}
+
+test "whatever fails, a move lists just the folders that are gone for good" with scenarios {
+  set_time_limit(120s)
+  with_site(plaza, () => {
+    before = all_folders()
+    var outcome = CommandResult {}
+    simulate(() => { outcome = run_command("move site") })
+    if outcome.exit_code != 0 { return }
+    power_loss()
+    listed = model.listed(outcome.stdout, "Emptied folders")
+    expect all_folders() == before.filter(folder => not listed.has(folder))
+  })
+}
+
+test "a move that an older version left unfinished removes its folders, unless it's given up"
+    with scenarios {
+  with_site(two_pictures, () => {
+    write_file(
+      "site/.nearby-moves",
+      `{"moves":[{"from":"c/d/x.png","to":"a/x.png"},{"from":"c/e/y.png","to":"a/y.png"}]}`,
+    )
+    write_file("site/a/y.png", "edited")
+    expect run_command("move site").exit_code == 1
+    expect all_folders() == ["a", "c", "c/e"]
+  })
+}

@@ -71,6 +71,17 @@ for command in move undo; do
   grep -q 'damaged, so remove it' out
 done
 
+# Emptied folders go, whatever their names. One that has only a pipe or an empty folder left stays.
+mkdir -p tidy/a "tidy/b/$odd" tidy/c tidy/d/empty
+echo '<img src=../b/odd%FF.png/x><img src=../c/y><img src=../d/z>' > tidy/a/index.html
+touch "tidy/b/$odd/x" tidy/c/y tidy/d/z
+mkfifo tidy/c/pipe
+describe tidy > before
+"$PROGRAM" move tidy > out
+test "$(ls tidy | tr '\n' ' ')" = 'a c d '
+"$PROGRAM" undo tidy > out
+describe tidy | diff before -
+
 # A run stops at a page that's open for writing, and what's then written to it is kept.
 mkdir -p open/a open/common
 echo '<img src=../common/x.png>' > open/a/index.html
