@@ -142,7 +142,7 @@ fn new_path(
   path
 }
 
-fn leads_to_target(file: File, reference: Reference, path: [u8], moves: Moves) -> Bool {
+pub fn leads_to_target(file: File, reference: Reference, path: [u8], moves: Moves) -> Bool {
   folder = plans.place_after(moves, file.place).folder
   addresses.meaning(path, reference.span.style, folder)
     == :local(plans.place_after(moves, reference.target))

@@ -1,12 +1,58 @@
 // Finds the folders that a move empties.
+import system
+import ./corrections
+import ./mentions { Dictionary }
 import ./places { Place }
 import ./plans { Moves }
-import ./sites { Site }
+import ./sites { File, Reference, Site }
 import ./survey
 
-// Returns them in the site's order, so each comes before those inside it. Some of the moves may be
-// done already, if a run was cut short.
-pub fn emptied_by(site: Site, moves: Moves) -> List<Text> {
+// Returns the folders that go with the moves. Each comes before those inside it.
+pub fn to_remove(site: Site, moves: Moves) -> List<Text> {
+  emptied = emptied_by(site, moves)
+  if emptied.is_empty() { return [] }
+
+  // We can't always tell where a path starts from, so it keeps every folder of the name.
+  names = Dictionary.of(emptied.map(folder => Place.of_path(folder).name))
+  needed = names_stepped_out_of(site, moves, names)
+  var kept = Set<Text>()
+  for folder in emptied {
+    if needed.has(Place.of_path(folder).name) { kept.extend(folders_above(folder) + [folder]) }
+  }
+
+  emptied.filter(folder => not kept.has(folder))
+}
+
+// A browser and Node drop "common/.." from a path, but Linux can't follow it once common is gone.
+fn names_stepped_out_of(site: Site, moves: Moves, names: Dictionary) -> Set<Text> {
+  var found = Set<Text>()
+  for _, target in site.links {
+    found.extend(names.stepped_out_of(system.raw_name_bytes(target)))
+  }
+
+  for file in site.files {
+    var rest = sites.source_of(file.text)
+    for reference in file.references {
+      if is_left_to_linux(site, moves, file, reference) { continue }
+      for edit byte in rest[reference.span.start..reference.span.end] { byte = ' ' }
+    }
+
+    found.extend(names.stepped_out_of(rest))
+  }
+
+  found
+}
+
+// Whether Linux may have to follow the path after the moves, as it's written now.
+fn is_left_to_linux(site: Site, moves: Moves, file: File, reference: Reference) -> Bool {
+  site.may_lead_elsewhere(file, reference)
+    or (reference.span.style is :include_line
+      and not site.is_broken(reference)
+      and corrections.leads_to_target(file, reference, file.path_of(reference), moves))
+}
+
+// Some of the moves may be done already, if a run was cut short.
+fn emptied_by(site: Site, moves: Moves) -> List<Text> {
   var left = Set<Text>(), occupied = Set<Text>()
   for from, to in moves {
     left.extend(folders_above(from.path()))

@@ -3,7 +3,7 @@ import ./samples { site_of }
 
 fn emptied_in(files: [(Str, Str)]) -> List<Text> {
   site = site_of(files)
-  emptied_by(site, Plan.of(site).moves)
+  to_remove(site, Plan.of(site).moves)
 }
 
 const picture: [(Str, Str)] = [("a/p.html", "<img src=/c/d/x.png>"), ("c/d/x.png", "")]
@@ -21,10 +21,33 @@ test "a folder stays if anything is left in it" {
 
 test "a folder stays if a file arrives in it" {
   moves = Map.of_pairs([(Place.of_path("c/d/x.png"), Place.of_path("c/x.png"))])
-  expect emptied_by(site_of(picture), moves) == ["c/d"]
+  expect to_remove(site_of(picture), moves) == ["c/d"]
 }
 
 test "a leftover draft neither keeps a folder nor makes it an emptied one" {
   expect emptied_in(picture + [("c/d/.nearby-draft-1", "")]) == ["c", "c/d"]
   expect emptied_in(picture + [("c/e/.nearby-draft-1", "")]) == ["c/d"]
+}
+
+test "a folder stays if Linux has to step out of it, and so do those above it" {
+  stepper = each(
+    ("a/q.html", `include "../c/d/../../a/t.txt"`),
+    ("a/q.php", `<?php require __DIR__ . '/../c/d/../../a/t.txt';`),
+    ("a/run.sh", "cat ../c/d/../../a/t.txt"),
+    ("a/link", "-> ../c/d/../../a/t.txt"),
+  )
+
+  other = [("a/t.txt", ""), ("a/r.html", "<img src=/c/e/y.png>"), ("c/e/y.png", "")]
+  expect emptied_in(picture + other + [stepper]) == ["c/e"]
+}
+
+test "a folder isn't kept for a URL, an import, or an include line that's broken or corrected" {
+  line = each(
+    "<a href=../c/d/../../a/p.html>",
+    "<script>require('../c/d/../../a/t.js')</script>",
+    `include "../c/d/../../a/gone.txt"`,
+    `include "../c/d/../d/x.png"`,
+  )
+
+  expect emptied_in(picture + [("a/t.js", ""), ("a/q.html", line)]) == ["c", "c/d"]
 }

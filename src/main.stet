@@ -57,7 +57,7 @@ fn show_plan(folder: Path, pages: Pages) {
 
   site = read_site(top, pages)
   plan = Plan.of(site)
-  io.write_stdout(report.describe(site, plan, folders.emptied_by(site, plan.moves)))
+  io.write_stdout(report.describe(site, plan, folders.to_remove(site, plan.moves)))
   io.write_stdout("{count_of_files(plan.moves.size)} would move.\n")
 }
 

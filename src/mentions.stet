@@ -141,6 +141,23 @@ fn Dictionary.names_in(self, piece: [u8]) -> List<Text> {
   names
 }
 
+// Returns the names that a ".." comes after, as "css" has one in "../css/../x".
+pub fn Dictionary.stepped_out_of(self, text: [u8]) -> List<Text> {
+  var names = List<Text>(), last = text[..0]
+  for part in text.split('/') {
+    if part.starts_with("..") and (part.size == 2 or not continues_name(part[2])) {
+      for start in max(last.size - @longest, 0)..last.size {
+        if start > 0 and continues_name(last[start - 1]) { continue }
+        if @name_of(last[start..]) is some(name) { names.push(name) }
+      }
+    }
+
+    if part is not [] | ['.'] { last = part }
+  }
+
+  names
+}
+
 test "a whole name is found after a quote, a slash, a bracket or an equals sign" {
   dictionary = Dictionary.of(["x.png", "my año (1).png"])
   expect dictionary.mentions_in(each("\n'x.png'", "\n../x.png?v", "\n![](x.png)", "\nicon=x.png"))
@@ -162,4 +179,11 @@ test "each name in a list of pictures is found, on its own line" {
   expect dictionary.mentions_in("<img imagesrcset='s.png 1x, a,b.png 2x'>")
     == [Mention { line: 1, name: "a,b.png" }]
   expect dictionary.mentions_in("<img srcset='s, l.png' data-srcset=s alt='s, l.png'>").is_empty()
+}
+
+test "a name is stepped out of if the next step is up" {
+  dictionary = Dictionary.of(["css", "my js"])
+  expect dictionary.stepped_out_of(each("css/../x", "a/css/.//../x", "f('css/..')")) == ["css"]
+  expect dictionary.stepped_out_of(`include "my js/../../x"`) == ["my js"]
+  expect dictionary.stepped_out_of("scss/../x css/a/../x css/.../x ../css/x").is_empty()
 }

@@ -12,7 +12,7 @@
 import file_details
 import io
 import ./corrections
-import ./folders { emptied_by }
+import ./folders { to_remove }
 import ./groups { Groups }
 import ./holds
 import ./journal { Task }
@@ -141,7 +141,7 @@ pub fn carry_out(
   var removed = List<Text>()
   {
     put_in_place(top, folders.keys(), jobs)
-    if not task.is_undo { removed = remove_folders(top, emptied_by(site, moves)) }
+    if not task.is_undo { removed = remove_folders(top, to_remove(site, moves)) }
     update_record(top, task.entry)
     top.remove(journal.name, durable: false)
   } catch io.Error(cause) {

@@ -152,7 +152,7 @@ pub type Site {
   pub readonly ids: Map<Place, Size> = Map(),
   pub readonly paths: Set<Text> = Set(),
   pub readonly folders: Set<Text> = Set.of([""]),
-  links: Set<Text> = Set(),
+  pub readonly links: Map<Text, Text> = Map(),            // from each link's path to its target
   pub readonly links_by_target: Map<Text, Text> = Map(),  // by the last name in the link's target
   pub readonly pulled_names: Set<Text> = Set(),
   pub readonly bases: Bases = Bases {},
@@ -223,7 +223,7 @@ pub fn Site.without_twins(self, moves: Map<Place, Place>, done: [Place]) -> Site
 // A link may lead out of the site and back in, so we go by its last name alone. One that ends in
 // "." or ".." may lead anywhere, and is filed under ".".
 fn Site.add_link(edit self, path: Str, target: Str) {
-  @links.add(path)
+  @links[path] = target
   @links_by_target[linked_name(target)] = path
 }
 

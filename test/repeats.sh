@@ -6,6 +6,9 @@ set -eu
 mkdir site
 ln -s away site/link
 echo '--a: url(x)' > site/v.css
+mkdir site/emptied
+touch site/emptied/moved.png
+echo '<img src=emptied/moved.png>' > site/q.html
 for word in 'include' '#include a=' 'fetch' '$.get' 'w3-include-html=' 'import' 'require' 'url' ' --a:var' '"start_url":' 'asrcset=' '<base ' 'a'; do
   for sign in '(' '[' '"' '`' '\' 'ñ' '/' '/../' '&' '%' '+"a"+' '(a,' '/${' '/"+' '=/"+'; do
     WORD=$word SIGN=$sign awk 'BEGIN {

@@ -82,6 +82,16 @@ test "$(ls tidy | tr '\n' ' ')" = 'a c d '
 "$PROGRAM" undo tidy > out
 describe tidy | diff before -
 
+# Linux can still follow a link and an include line that step out of an emptied folder.
+ln -s "../b/$odd/../../a/end.html" tidy/a/home
+rm tidy/c/pipe
+touch tidy/a/end.html
+echo 'include "../c/../a/end.html"' > tidy/a/all.html
+"$PROGRAM" move tidy > out
+test -f tidy/a/x
+test -f tidy/a/home
+test -f "tidy/a/$(cut -d '"' -f 2 tidy/a/all.html)"
+
 # A run stops at a page that's open for writing, and what's then written to it is kept.
 mkdir -p open/a open/common
 echo '<img src=../common/x.png>' > open/a/index.html
