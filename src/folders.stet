@@ -12,9 +12,9 @@ pub fn to_remove(site: Site, moves: Moves) -> List<Text> {
   emptied = emptied_by(site, moves)
   if emptied.is_empty() { return [] }
 
-  // We can't always tell where a path starts from, so it keeps every folder of the name.
+  // We can't always tell where a path starts from, so folders are kept by their names.
   names = Dictionary.of(emptied.map(folder => Place.of_path(folder).name))
-  needed = names_stepped_out_of(site, moves, names)
+  needed = names_stepped_out_of(site, moves, names).union(names_that_affect_holds(site))
   var kept = Set<Text>()
   for folder in emptied {
     if needed.has(Place.of_path(folder).name) { kept.extend(folders_above(folder) + [folder]) }
@@ -49,6 +49,29 @@ fn is_left_to_linux(site: Site, moves: Moves, file: File, reference: Reference) 
     or (reference.span.style is :include_line
       and not site.is_broken(reference)
       and corrections.leads_to_target(file, reference, file.path_of(reference), moves))
+}
+
+// Without a folder of one of these names, the next run might hold other files, and so move more.
+fn names_that_affect_holds(site: Site) -> Set<Text> {
+  unnumbered = site.names_not_to_number()
+  var names = Set<Text>()
+  for file in site.files {
+    // It may be held just because the folder has its place.
+    if unnumbered.has(file.place.name) and not file.is_page and not file.has_relative_paths() {
+      names.add(file.place.name)
+    }
+
+    // Once this is broken, it's taken for code.
+    for reference in file.references {
+      if not file.has_php_sign(reference) { continue }
+      path = reference.target.path()
+      if site.folders.has(path.trim_suffix("/")) {
+        names.add(Place.of_path(path.trim_suffix("/")).name)
+      }
+    }
+  }
+
+  names
 }
 
 // Some of the moves may be done already, if a run was cut short.

@@ -2080,3 +2080,26 @@ test "a move that an older version left unfinished removes its folders, unless i
     expect all_folders() == ["a", "c", "c/e"]
   })
 }
+
+test "a second run moves nothing, though an emptied folder's going could change a hold"
+    with scenarios {
+  // The folder has the place that c/menu wants, and a number would unmake the part d/menu.
+  in_the_way = [
+    ("a/p.html", "include \"../c/menu\"\n<img src=menu/x.png>"),
+    ("a/menu/x.png", ""),
+    ("c/menu", ""),
+    ("d/menu", `include "../../outside"`),
+  ]
+
+  // Once it's broken, the link may be code that names the unused style.
+  linked = [
+    ("a/p.php", `<a href="../c/$x/"><img src="../c/$x/x.png">`),
+    ("c/$x/x.png", ""),
+    ("c/old.css", "url(../d/y.png)"),
+    ("d/y.png", ""),
+  ]
+
+  after_move(if each(true, false) { linked[..] } else { in_the_way[..] }, () => {
+    expect run_command("plan site").stdout.ends_with("\n0 files would move.\n")
+  })
+}

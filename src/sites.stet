@@ -516,6 +516,10 @@ pub fn Site.may_lead_elsewhere(self, file: File, reference: Reference) -> Bool {
 
 const php_signs = ascii_set("$'")
 
+pub fn File.has_php_sign(self, reference: Reference) -> Bool {
+  @path_of(reference).find_in(php_signs) is not none and @place.extension() == "php"
+}
+
 // In `echo "<img src='$base/logo.png'>"`, what looks like a broken reference is a working one. And
 // in `$base/../logo.png`, the ".." doesn't undo the name before it.
 fn Site.may_be_php_code(self, file: File, reference: Reference) -> Bool {
