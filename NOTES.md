@@ -87,7 +87,8 @@
   `include "../common/../x.txt"` does. Linux can't follow that without the folder (rule 1). Links
   and paths that can't be corrected count too, but a URL or an import that we follow doesn't.
 - It also stays if its going could change the next run's plan (rule 5). That's if a helper that's
-  held when it needs a number has its name, or a .php page's path to it has a `$` or a `'`.
+  held when it needs a number has its name, or if a reference to the folder, once broken, would be
+  taken for PHP's code or for a path that breaks off.
 - Files keep their permissions, even a bit such as set-user-ID if they can keep their owner. A
   corrected file is a new file, so its other hard links keep the old text, even after an undo.
 - `.nearby-moves` and files that begin with `.nearby-draft-` are ours, and `move` removes them. A

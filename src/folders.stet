@@ -5,6 +5,7 @@ import ./mentions { Dictionary }
 import ./places { Place }
 import ./plans { Moves }
 import ./sites { File, Reference, Site }
+import ./stubs
 import ./survey
 
 // Returns the folders that go with the moves. Each comes before those inside it.
@@ -61,17 +62,29 @@ fn names_that_affect_holds(site: Site) -> Set<Text> {
       names.add(file.place.name)
     }
 
-    // Once this is broken, it's taken for code.
-    for reference in file.references {
-      if not file.has_php_sign(reference) { continue }
-      path = reference.target.path()
-      if site.folders.has(path.trim_suffix("/")) {
-        names.add(Place.of_path(path.trim_suffix("/")).name)
-      }
+    to_folders = file.references.filter(reference => {
+      not site.ids.has(reference.target) and site.folders.has(as_folder(reference))
+    })
+
+    if may_hold_once_broken(file, to_folders) {
+      names.extend(to_folders.map(reference => Place.of_path(as_folder(reference)).name))
     }
   }
 
   names
+}
+
+fn as_folder(reference: Reference) -> Text { reference.target.path().trim_suffix("/") }
+
+// A broken reference may be taken for PHP's code, or for a path that breaks off.
+fn may_hold_once_broken(file: File, references: [Reference]) -> Bool {
+  if references.is_empty() { return false }
+  clues = stubs.clues_in(file.text, file.place, at => {
+    next = references.partition_point(reference => reference.span.end <= at)
+    not (references.get(next) is some(reference) and reference.span.start <= at)
+  })
+
+  not clues.is_empty() or references.any(reference => file.has_php_sign(reference))
 }
 
 // Some of the moves may be done already, if a run was cut short.

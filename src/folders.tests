@@ -51,3 +51,8 @@ test "a folder isn't kept for a URL, an import, or an include line that's broken
 
   expect emptied_in(picture + [("a/t.js", ""), ("a/q.html", line)]) == ["c", "c/d"]
 }
+
+test "a plain link to a folder doesn't keep it" {
+  page = each("<a href=../c/d/>", `<a href="../c"><script>go("../a/" + name)</script>`)
+  expect emptied_in(picture + [("a/q.php", page)]) == ["c", "c/d"]
+}

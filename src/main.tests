@@ -2091,11 +2091,17 @@ test "a second run moves nothing, though an emptied folder's going could change 
     ("d/menu", `include "../../outside"`),
   ]
 
-  // Once it's broken, the link may be code that names the unused style.
+  // Once it's broken, the link may be code that names the unused style, or may break off.
+  (page, picture, style) = each(
+    (`<a href="../c/$x/"><img src="../c/$x/x.png">`, "c/$x/x.png", "c/old.css"),
+    (`<a href="../o'c/"><img src="../o'c/x.png">`, "o'c/x.png", "e/o'c"),
+    (`<a href="../c/" + n><img src="../c/x.png">`, "c/x.png", "e/c/old.css"),
+  )
+
   linked = [
-    ("a/p.php", `<a href="../c/$x/"><img src="../c/$x/x.png">`),
-    ("c/$x/x.png", ""),
-    ("c/old.css", "url(../d/y.png)"),
+    ("a/p.php", page),
+    (picture, ""),
+    (style, if style == "e/c/old.css" { "url(/d/y.png)" } else { `include "../d/y.png"` }),
     ("d/y.png", ""),
   ]
 
