@@ -110,7 +110,7 @@ fn emptied_by(site: Site, moves: Moves) -> List<Text> {
 }
 
 // The top of the site isn't among them.
-fn folders_above(path: Str) -> List<Text> {
+pub fn folders_above(path: Str) -> List<Text> {
   var folders = List<Text>()
   for at in 1..path.size {
     if path[at] == '/' { folders.push(path[..at]) }

@@ -2109,3 +2109,15 @@ test "a second run moves nothing, though an emptied folder's going could change 
     expect run_command("plan site").stdout.ends_with("\n0 files would move.\n")
   })
 }
+
+test "whatever fails in an undo, the folders that it makes again last" with scenarios {
+  set_time_limit(120s)
+  after_move(plaza, () => {
+    var exit_code = 0
+    simulate(() => { exit_code = run_command("undo site").exit_code })
+    expect reached_from("tours/index.html") == ["plaza\n"]
+    if exit_code != 0 { _ = run_command("undo site") }
+    power_loss()
+    expect all_files() == as_map(plaza)
+  })
+}

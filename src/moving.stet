@@ -12,7 +12,7 @@
 import file_details
 import io
 import ./corrections
-import ./folders { to_remove }
+import ./folders { folders_above, to_remove }
 import ./groups { Groups }
 import ./holds
 import ./journal { Task }
@@ -117,12 +117,13 @@ pub fn carry_out(
 
   if not task.is_undo { note_jobs(edit task.entry, site, moves, jobs) }
 
-  // Only an undo can need a folder that's missing.
+  // Only an undo can need a folder that's missing. It's synced with the rest, before any file
+  // arrives.
   var folders = copy site.folders
   for _, to in moves {
     if folders.has(to.folder.join("/")) { continue }
-    top.make_folders(to.folder.join("/"))
-    folders.add(to.folder.join("/"))
+    top.make_folders(to.folder.join("/"), durable: false)
+    folders.extend(folders_above(to.path()))
   }
 
   write_drafts(top, jobs) catch e {
