@@ -8,8 +8,41 @@ import ./sites { File, Reference, Site }
 import ./stubs
 import ./survey
 
+// Nothing is inside "", which keeps the top of the site from ever being emptied.
+spec fn is_inside(path: Str, folder: Str) -> Bool {
+  0 < folder.size < path.size and path[folder.size] == '/' and path[..folder.size] == folder
+}
+
+spec fn loses_a_file(moves: Moves, folder: Str) -> Bool {
+  any from, _ in moves { is_inside(from.path(), folder) }
+}
+
+spec fn gains_a_file(moves: Moves, folder: Str) -> Bool {
+  any _, to in moves { is_inside(to.path(), folder) }
+}
+
+// It's a file that stays, or a folder that no file leaves, such as one that was already empty.
+spec fn is_left_behind(site: Site, moves: Moves, path: Str) -> Bool {
+  if site.folders.has(path) {
+    not loses_a_file(moves, path)
+  } else {
+    not moves.has(Place.of_path(path)) and not survey.is_draft(path)
+  }
+}
+
+pub spec fn is_emptied(site: Site, moves: Moves, folder: Str) -> Bool {
+  site.folders.has(folder)
+    and loses_a_file(moves, folder)
+    and not gains_a_file(moves, folder)
+    and not any path in site.paths {
+      is_inside(path, folder) and is_left_behind(site, moves, path)
+    }
+}
+
 // Returns the folders that go with the moves. Each comes before those inside it.
 pub fn to_remove(site: Site, moves: Moves) -> List<Text> {
+  claim every folder in result { folder != "" and is_emptied(site, moves, folder) }
+
   emptied = emptied_by(site, moves)
   if emptied.is_empty() { return [] }
 
@@ -89,6 +122,8 @@ fn may_hold_once_broken(file: File, references: [Reference]) -> Bool {
 
 // Some of the moves may be done already, if a run was cut short.
 fn emptied_by(site: Site, moves: Moves) -> List<Text> {
+  claim every folder: Text { result.has(folder) == is_emptied(site, moves, folder) }
+
   var left = Set<Text>(), occupied = Set<Text>()
   for from, to in moves {
     left.extend(folders_above(from.path()))
@@ -96,7 +131,16 @@ fn emptied_by(site: Site, moves: Moves) -> List<Text> {
   }
 
   if left.is_empty() { return [] }
+  prove every folder: Text { left.has(folder) == loses_a_file(moves, folder) }
+  prove every folder: Text { occupied.has(folder) == gains_a_file(moves, folder) }
   for path in site.paths {
+    invariant every folder: Text {
+      occupied.has(folder)
+        == (gains_a_file(moves, folder) or any done in site.paths {
+          not _rest.has(done) and is_inside(done, folder) and is_left_behind(site, moves, done)
+        })
+    }
+
     may_go = if site.folders.has(path) {
       left.has(path)
     } else {
@@ -111,6 +155,8 @@ fn emptied_by(site: Site, moves: Moves) -> List<Text> {
 
 // The top of the site isn't among them.
 pub fn folders_above(path: Str) -> List<Text> {
+  claim every folder: Text { result.has(folder) == is_inside(path, folder) }
+
   var folders = List<Text>()
   for at in 1..path.size {
     if path[at] == '/' { folders.push(path[..at]) }

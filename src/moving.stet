@@ -79,6 +79,11 @@ pub fn carry_out(
   claim before put_in_place(_, _, _) { save_own(name: journal.name) returned _ }
   claim before update_record(_, _) { put_in_place returned _ }
 
+  // Only a move removes folders, once its files have left, and just from those that a plan lists.
+  claim before remove_folders(_, listed) {
+    not task.is_undo and put_in_place returned _ and listed == to_remove(site, moves)
+  }
+
   // None of the other ways to write replaces what's there.
   claim never uses files except [
     files.read,
@@ -93,7 +98,7 @@ pub fn carry_out(
     io.Folder.rename,
     io.Folder.swap,
     io.Folder.remove,
-    io.Folder.remove_folder_if_empty,
+    remove_folders,
   ]
 
   jobs = jobs_for(site, moves, task)
@@ -224,6 +229,22 @@ fn arrive(top: io.Folder, job: Job) { top.rename_new(job.draft, job.to, durable:
 // Returns those that it removed. One that has gained a file stays, and so does one that the system
 // won't let go of, such as a mount point.
 fn remove_folders(top: io.Folder, emptied: [Text]) -> List<Text> {
+  // Nothing that's in a folder is removed with it.
+  claim never uses files except [io.Folder.remove_folder_if_empty, io.Folder.sync_all]
+  claim before io.Folder.remove_folder_if_empty(path: path) { emptied.has(path) }
+
+  // It tries them all, and lists just those that went.
+  claim io.Folder.remove_folder_if_empty.calls.size == emptied.size
+  claim if succeeds {
+    every folder in result { io.Folder.remove_folder_if_empty(path: folder) returned true }
+  }
+
+  claim if succeeds {
+    every io.Folder.remove_folder_if_empty(path: folder) returned went {
+      not went or result.has(folder)
+    }
+  }
+
   var removed = List<Text>(), parents = Set<Text>()
   for folder in reverse emptied {
     is_removed = top.remove_folder_if_empty(folder, durable: false) catch _ { false }
