@@ -112,7 +112,8 @@
 - A path to an old place that holds its file by the rules of `move` does stop it, such as one in a
   script, or an include line that makes a part of it.
 - A file is gone if a folder or a link has its new path. References to it keep that path.
-- A folder that's made again has the default permissions.
+- A folder that's made again has the default permissions. One whose files are all gone isn't made,
+  and an include line of that move doesn't get back an old spelling that steps out of it.
 - `.nearby-undo` knows a corrected file by its SHA-256, and is damaged if any byte of it is changed.
   A file of that name in any folder is ours, since it may be an inner site's. `plan` doesn't read it.
 - The run that finishes an undo reports the whole of it. If a file has since come to be held, or

@@ -2121,3 +2121,19 @@ test "whatever fails in an undo, the folders that it makes again last" with scen
     expect all_files() == as_map(plaza)
   })
 }
+
+test "an include line's old spelling isn't used if it steps out of a folder that stays gone"
+    with scenarios {
+  page = "<img src=../c/d/x.png><a href=../c/d/../y.txt>\ninclude \"../c/d/../y.txt\""
+  after_move([("a/p.html", page), ("c/d/x.png", ""), ("c/y.txt", "")], () => {
+    is_gone = each(false, true)
+    if is_gone { remove_file("site/a/x.png") }
+    expect run_command("undo site").exit_code == 0
+    expect read_file("site/a/p.html")
+      == if is_gone {
+        "<img src=x.png><a href=../c/d/../y.txt>\ninclude \"../c/y.txt\""
+      } else {
+        page
+      }
+  })
+}
