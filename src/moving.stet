@@ -234,7 +234,7 @@ fn remove_folders(top: io.Folder, emptied: [Text]) -> List<Text> {
   claim before io.Folder.remove_folder_if_empty(path: path) { emptied.has(path) }
 
   // It tries them all, and lists just those that went.
-  claim io.Folder.remove_folder_if_empty.calls.size == emptied.size
+  claim every folder in emptied { io.Folder.remove_folder_if_empty(path: folder) called }
   claim if succeeds {
     every folder in result { io.Folder.remove_folder_if_empty(path: folder) returned true }
   }
