@@ -3,10 +3,11 @@
 ## 2027-01-09, at e1ec584
 
 Tried with the built program:
-- About 80 small sites by hand: odd names and escapes, text that looks like a path, PHP, links, a
+- About 70 small sites by hand: odd names and escapes, text that looks like a path, PHP, links, a
   site inside another, a run from inside a folder that goes, and owners, modes and ACLs.
-- About 170,000 drawn sites. On each, `plan` listed what `move` did, a second run moved nothing, and
-  `undo` gave back every byte. Following their include lines on the real disk showed bug 2.
+- About 170,000 drawn sites, of which 70,000 had files to move. On each of those, `plan` listed what
+  `move` did, a second run moved nothing, and `undo` gave back every byte. Following their include
+  lines on the real disk showed bug 2.
 - A kill, a disk error or a full disk at each call that writes, in `move` and `undo` (360 runs on
   one site), and six moves at once. Nothing was lost, and the next run finished the job.
 - A real 780 MB site (20 to 25 s a run, and `undo` gave it back exactly), 10,000 name clashes, a
