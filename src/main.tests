@@ -2137,3 +2137,15 @@ test "an include line's old spelling isn't used if it steps out of a folder that
       }
   })
 }
+
+const blog: [(Str, Str)] = [
+  ("about.html", ""),
+  ("blog/c/x.png", "x"),
+  ("blog/t/a.html", `A <img src="../c/x.png">`),
+  ("blog/t/b.html", `B <img src="../c/x.png">`),
+]
+
+test "moves on a site and on a folder inside it act as if one ran after the other" with scenarios {
+  set_time_limit(120s)
+  with_site(blog, () => check_concurrent("move site", "move site/blog"))
+}
