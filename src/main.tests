@@ -2,6 +2,7 @@
 import file_details
 import random
 import sim
+import tasks
 import server/scenarios {
   power_loss, remove_file, CommandResult, check_concurrent, main_host, read_file, run_command,
   write_file,
@@ -73,10 +74,10 @@ const lima_after: [(Str, Str)] = [
   ("tours/tours.css", `@import "../base.css";`),
 ]
 
-// Returns every file in the site but the record.
+// Returns every file in the site but the records.
 fn site_files(folder: Str = "site") -> Map<Text, Text> {
   var files = all_files(folder)
-  files.retain((path, _) => path != ".nearby-undo")
+  files.retain((path, _) => Place.of_path(path).name != ".nearby-undo")
   files
 }
 
@@ -2148,4 +2149,66 @@ const blog: [(Str, Str)] = [
 test "moves on a site and on a folder inside it act as if one ran after the other" with scenarios {
   set_time_limit(120s)
   with_site(blog, () => check_concurrent("move site", "move site/blog"))
+}
+
+// A move on each of these reaches one more of the page's pictures than the next.
+const nested_folders: [Str] = ["site", "site/a", "site/a/b"]
+
+const nested: [(Str, Str)] = [
+  ("a/b/c/x.png", "x"),
+  ("a/b/t/p.html", "P <img src=../c/x.png><img src=../../y.png><img src=../../../z.png>"),
+  ("a/y.png", "y"),
+  ("z.png", "z"),
+]
+
+test "two runs act as if one ran after the other, wherever their folders are in one site"
+    with scenarios {
+  set_time_limit(120s)
+  (first, second) = (each("move", "undo"), each("move", "undo"))
+  (folder, other) = (each(nested_folders), each(nested_folders))
+  if folder == other { return }
+  with_site(nested, () => {
+    if first == "undo" { expect run_command("move {folder}").exit_code == 0 }
+    if second == "undo" { expect run_command("move {other}").exit_code == 0 }
+    check_concurrent("{first} {folder}", "{second} {other}")
+  })
+}
+
+test "however three runs overlap and name their folders, each file keeps its text" with scenarios {
+  set_time_limit(120s)
+  with_site(blog, () => {
+    file_details.make_symlink("site/blog", "way")
+    commands = ["move site", "move {each("site/blog", "way", "site/blog/t/..")}", "undo site"]
+    _ = simulate(only: [], () => tasks.map(commands, command => run_command(command)))
+    expect site_files().size == blog.size
+    for (path, letter) in [("blog/t/a.html", "A"), ("blog/t/b.html", "B")] {
+      expect read_file("site/{path}")?.starts_with(letter) == true and reached_from(path) == ["x"]
+    }
+  })
+}
+
+test "a run waits just for those on its own folder, above it and inside it" with scenarios {
+  (other, waits) = each(
+    ("site", true),
+    ("site/blog", true),
+    ("site/blog/t", true),
+    ("site/blog2", false),
+    ("elsewhere", false),
+  )
+
+  with_site(blog, () => {
+    io.make_folders("./{other}")
+    (_, has_waited) = sim.pause_at_file_operation(
+      60,
+      1m,
+      () => run_command("move site/blog"),
+      _ => {
+        start = Clock.monotonic()
+        expect run_command("move {other}").exit_code == 0
+        Clock.monotonic() - start > 30s
+      },
+    )
+
+    expect has_waited == waits
+  })
 }
