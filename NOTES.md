@@ -27,6 +27,7 @@
 14. `.nearby-undo` has none of my files' text except paths.
 15. Removing a folder never removes anything that was in it.
 16. If nothing gets in the way, `move` removes just the folders that `plan` lists.
+17. Runs at the same time never lose or mix up a file's text.
 
 ## Other rules
 - An unused file is no user: a style that no page reaches doesn't keep its pictures near it. Its
@@ -93,7 +94,11 @@
   corrected file is a new file, so its other hard links keep the old text, even after an undo.
 - `.nearby-moves` and files that begin with `.nearby-draft-` are ours, and `move` removes them. A
   `.nearby-moves` that names such a draft is refused as damaged.
-- A second run on the same folder waits for the first. `plan` refuses while a move is unfinished.
+- A run takes a shared `flock` on each folder above FOLDER, so it also waits while another program
+  has one of those locked. It passes over one that it may not read, and so wouldn't wait for another
+  user's run on that one.
+- `plan` waits for a move or an undo on its own folder or above it. It doesn't take turns with one
+  further in, and may then fail or be out of date. It refuses while a move is unfinished.
 - A run stops if a file that it has to replace or remove is edited meanwhile, or is open for
   writing. If a file and its new copy then differ, the next run keeps both, lists them and exits
   with 1. On a disk that can't swap two files, an edit in the last instant can be lost.

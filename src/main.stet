@@ -8,6 +8,7 @@ import error
 import io
 import ./folders
 import ./journal { Task }
+import ./locks
 import ./moving
 import ./plans { Moves, Plan }
 import ./record { Entry }
@@ -47,6 +48,7 @@ fn read_site(top: io.Folder, pages: Pages) -> Site {
 fn show_plan(folder: Path, pages: Pages) {
   claim never uses files except [files.read, io.Folder.lock]
 
+  _above = locks.lock_above(folder)
   top = io.Folder.open_to_read(folder)
   _lock = top.lock(shared: true)
   if top.exists(journal.name) {
@@ -62,6 +64,7 @@ fn show_plan(folder: Path, pages: Pages) {
 }
 
 fn move_files(folder: Path, pages: Pages) {
+  _above = locks.lock_above(folder)
   top = io.Folder.open_to_edit(folder)
   _lock = top.lock()
   if top.exists(journal.name) { finish_earlier_move(top, pages) }
@@ -97,6 +100,7 @@ fn report_finished(command: Literal, given_up: Moves) {
 }
 
 fn undo_move(folder: Path) {
+  _above = locks.lock_above(folder)
   top = io.Folder.open_to_edit(folder)
   _lock = top.lock()
   (undo, corrected) = if top.exists(journal.name) {

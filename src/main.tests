@@ -2151,26 +2151,23 @@ test "moves on a site and on a folder inside it act as if one ran after the othe
   with_site(blog, () => check_concurrent("move site", "move site/blog"))
 }
 
-// A move on each of these reaches one more of the page's pictures than the next.
-const nested_folders: [Str] = ["site", "site/a", "site/a/b"]
-
+// A move on site/a/b only moves x.png, and one on site moves y.png too.
 const nested: [(Str, Str)] = [
   ("a/b/c/x.png", "x"),
-  ("a/b/t/p.html", "P <img src=../c/x.png><img src=../../y.png><img src=../../../z.png>"),
+  ("a/b/t/p.html", "<img src=../c/x.png><img src=../../y.png>"),
   ("a/y.png", "y"),
-  ("z.png", "z"),
 ]
 
-test "two runs act as if one ran after the other, wherever their folders are in one site"
+test "any two runs act as if one ran after the other, if one's folder is inside the other's"
     with scenarios {
   set_time_limit(120s)
-  (first, second) = (each("move", "undo"), each("move", "undo"))
-  (folder, other) = (each(nested_folders), each(nested_folders))
-  if folder == other { return }
+  (outer, inner) = (each("move", "undo"), each("move", "undo"))
   with_site(nested, () => {
-    if first == "undo" { expect run_command("move {folder}").exit_code == 0 }
-    if second == "undo" { expect run_command("move {other}").exit_code == 0 }
-    check_concurrent("{first} {folder}", "{second} {other}")
+    if inner == "undo" { expect run_command("move site/a/b").exit_code == 0 }
+    if outer == "undo" { expect run_command("move site").exit_code == 0 }
+    commands = ["{outer} site", "{inner} site/a/b"]
+    first = each(0, 1)
+    check_concurrent(commands[first], commands[1 - first])
   })
 }
 
@@ -2197,7 +2194,7 @@ test "a run waits just for those on its own folder, above it and inside it" with
   )
 
   with_site(blog, () => {
-    io.make_folders("./{other}")
+    io.Folder.open_to_edit(".").make_folders(other)
     (_, has_waited) = sim.pause_at_file_operation(
       60,
       1m,

@@ -105,3 +105,12 @@ exec 3>&-
 test -f open/common/x.png
 "$PROGRAM" move open > out
 expect_text open/a/index.html "$(printf '<img src=x.png>\n<p>')"
+
+# A run waits for a lock on its own folder or one above it, however it names its folder.
+ln -s open/a way
+for folder in open open/a; do
+  status=0
+  flock "$folder" timeout 0.5 "$PROGRAM" move way > out || status=$?
+  test "$status" = 124
+done
+flock tidy timeout 20 "$PROGRAM" move way > out
