@@ -2209,3 +2209,55 @@ test "a run waits just for those on its own folder, above it and inside it" with
     expect has_waited == waits
   })
 }
+
+test "a helper stays under a folder that its .htaccess guards" with scenarios {
+  files = [
+    (".htaccess", "Require all granted"),
+    (
+      "tours/index.html",
+      """
+        <a href="../privado/notas.pdf">Notas</a>
+        <link href="../privado/2026/lista.css">
+        <a href="../privado/jefes/sueldos.pdf">Sueldos</a>
+        <img src="../common/mapa.png">
+        """,
+    ),
+    ("privado/.htaccess", "AuthType Basic\nRequire valid-user\n"),
+    ("privado/notas.pdf", "notas"),
+    ("privado/viejo.pdf", "viejo"),
+    ("privado/2026/lista.css", "p \{ background: url(../../common/sello.png) }"),
+    ("privado/jefes/.htaccess", "Order deny,allow\n  deny from all\n"),
+    ("privado/jefes/sueldos.pdf", "sueldos"),
+    ("common/.htaccess", "Options -Indexes\n# Require valid-user\n"),
+    ("common/mapa.png", "mapa"),
+    ("common/sello.png", "sello"),
+  ]
+
+  with_site(files, () => {
+    expect run_command("move site").stdout == """
+      Moves:
+        common/mapa.png -> tours/mapa.png
+        common/sello.png -> privado/2026/sello.png
+
+      Held in place:
+        privado/2026/lista.css: privado/.htaccess guards it
+        privado/jefes/sueldos.pdf: privado/jefes/.htaccess guards it
+        privado/notas.pdf: privado/.htaccess guards it
+
+      Unused:
+        privado/viejo.pdf
+
+      Moved 2 files, and corrected references in 2.
+
+      """
+    expect run_command("undo site").stdout == """
+      Moves:
+        privado/2026/sello.png -> common/sello.png
+        tours/mapa.png -> common/mapa.png
+
+      Put back 2 files, and corrected references in 2.
+
+      """
+    expect all_files() == as_map(files)
+  })
+}
