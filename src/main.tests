@@ -2261,3 +2261,15 @@ test "a helper stays under a folder that its .htaccess guards" with scenarios {
     expect all_files() == as_map(files)
   })
 }
+
+test "a move that was cut short is given up if its file has come to be guarded" with scenarios {
+  set_time_limit(120s)
+  with_site(plaza, () => {
+    _ = kill_at(each(1..=last_operation_in_lima), "move site")
+    if read_file("site/common/css/tours.css") is none { return }
+    write_file("site/common/css/.htaccess", "Require valid-user")
+    _ = run_command("move site")
+    expect run_command("move site").exit_code == 0
+    expect site_files().has("common/css/tours.css")
+  })
+}

@@ -16,6 +16,18 @@ pub data Sample {
   pictures: Pictures? = none,
   start_url: Text? = none,  // as JSON writes it
   reading: Reading? = none,
+  directive: Directive? = none,  // if it's an .htaccess
+}
+
+// Some of these ask who a visitor is, or turn visitors away, and the rest only look as if they did.
+pub table Directive | guards: Bool | lines: Str {
+  password          | true         | "AuthType Basic\nRequire valid-user"
+  indented          | true         | "<RequireAll>\r\n\t rEQUIRE\tip 10.0.0.1\r\n</RequireAll>"
+  old_style         | true         | "Order deny,allow\nDENY from all"
+  alone             | true         | "deny\r"
+  comment           | false        | "# Require valid-user\n#Deny from all"
+  later_word        | false        | "Order Deny,Allow\nHeader set X-Frame-Options DENY"
+  longer_word       | false        | "<RequireAny>\nRequired yes\nDeny-list off"
 }
 
 // The target is a whole path.
@@ -244,7 +256,26 @@ pub fn varied_site(seed: u64) -> Sketch {
     site.empty_folder = pick(edit rng, site.files).folder + "vacía"
   }
 
+  while rng.below(4) == 0 { site.add_htaccess(edit rng) }
   site
+}
+
+fn Sketch.add_htaccess(edit self, edit rng: random.Rng) {
+  folder = pick(edit rng, @words.folders)
+  if @files.any(file => file.path() == "{folder}.htaccess") { return }
+  directive = pick(edit rng, Directive.all)
+  @files.push(Sample { folder, name: ".htaccess", mentioned: none, directive })
+}
+
+// Returns the nearest .htaccess that guards the file. The site's own guards nothing.
+fn Sketch.guard_of(self, id: Int) -> Text? {
+  guards = @files.filter(file => {
+    file.directive?.guards == true
+      and file.folder != ""
+      and @files[id].folder.starts_with(file.folder)
+  })
+
+  guards.max_by(file => file.folder.size)?.path()
 }
 
 fn Sketch.add_variables(edit self, edit rng: random.Rng) {
@@ -429,6 +460,7 @@ pub fn Sketch.written_out(self) -> Map<Text, Text> {
     if file.start_url is some(url) { text += "\{ \"start_url\" : \"{url}\" }\n" }
     if file.pictures is some(pictures) { text += pictures.line() + "\n" }
     if file.built is some(built) { text += built.line() + "\n" }
+    if file.directive is some(directive) { text += directive.lines + "\n" }
     files[file.path()] = text
   }
 
@@ -652,11 +684,19 @@ fn Sketch.expect_helpers_at_home(self, paths: [Text], report: Str) {
   unused = unused_in(report)
   is_used = ids.map(id => ids.any(by => (@is_page(by) or is_named[by]) and reaches[by][id]))
   for id, file in @files {
-    expect unused.has(paths[id]) == not is_used[id]
+    expect unused.has(paths[id]) == (not is_used[id] and not file.name.starts_with("."))
+    if @guard_of(id) is some(guard) and is_used[id] and not @is_page(id) {
+      has_other_hold = is_named[id] or has_hold[id]
+      expect listed(report, "Held in place").has("{file.path()}: {guard} guards it")
+        != has_other_hold
+    }
+
     group = ids.filter(other => reaches[id][other] and reaches[other][id])
     if @is_page(id)
         or not is_used[id]
-        or group.any(member => is_named[member] or has_hold[member]) {
+        or group.any(
+          member => is_named[member] or has_hold[member] or @guard_of(member) is not none
+        ) {
       expect paths[id] == file.path()
       continue
     }
