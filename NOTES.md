@@ -28,6 +28,7 @@
 15. Removing a folder never removes anything that was in it.
 16. If nothing gets in the way, `move` removes just the folders that `plan` lists.
 17. Runs at the same time never lose or mix up a file's text.
+18. A move takes no file out of a guarded folder.
 
 ## Other rules
 - An unused file is no user: a style that no page reaches doesn't keep its pictures near it. Its
@@ -111,6 +112,7 @@
 - A path that breaks off stops nothing if the move made it fit. One that's been added since does,
   even if it's the same path again, or its file was only renamed. Nor does a name that the move
   numbered hold a file because "moving it could change which pages are parts".
+- A guard stops no file going back, even one that was added after the move.
 - A file that's held can't go back even if it's unused, and nor can the rest of its group.
 - A file can't go back if an import that works could then find it first, as `import "./menu"` could
   find menu.js before menu/index.js. That's worded as a hold, and keeps rule 12.

@@ -1,5 +1,6 @@
 // Finds the helpers that have to stay where they are, because moving them might break a path that
-// we can't correct.
+// we can't correct, or take them out of a guarded folder.
+import ./guards
 import ./manifests
 import ./mentions { Dictionary, Mention }
 import ./places { Place }
@@ -14,12 +15,13 @@ pub type Hold =
   | linked(link: Text)         // a symbolic link may lead to it
   | pulled_in                  // its name is pulled in, and a file of that name may be a part
   | brings_base                // its name is pulled in, and a file of that name brings a <base>
+  | guarded(by: Text)          // an .htaccess keeps visitors out of a folder that it's under
 
 // Whether the hold is a sign that the file is used, even if no page refers to it.
 pub fn Hold.is_use(self) -> Bool {
   match self {
     :named(_, _) | :linked(_) => true
-    :unclear(_) | :pulled_in | :brings_base => false
+    :unclear(_) | :pulled_in | :brings_base | :guarded(_) => false
   }
 }
 
@@ -30,6 +32,7 @@ fn Hold.rank(self) -> (Int, Int, Int) {
     :named(by, line) => (1, by, line)
     :unclear(line) => (2, 0, line)
     :pulled_in | :brings_base => (3, 0, 0)
+    :guarded(_) => (4, 0, 0)
   }
 }
 
@@ -83,7 +86,27 @@ spec fn has_namer(namers: Map<Text, Namers>, site: Site, id: Int) -> Bool {
     and known.has_other_than(id)
 }
 
-// Returns a hold or none for each file. A page needs none.
+// A helper under a guarded folder is held.
+pub spec fn hold_guarded(holds: [Hold?], site: Site) -> Bool {
+  holds.size == site.files.size and every id, file in site.files {
+    file.is_page or not guards.is_guarded(site, file.place) or holds[id] is not none
+  }
+}
+
+// A guard stops a move, but not the undo of one.
+pub fn holds_against_move(site: Site) -> List<Hold?> {
+  claim hold_namers(result, site) and hold_named(result, site) and hold_guarded(result, site)
+
+  var holds = holds_in(site)
+  for id, guard in guards.guards_in(site) {
+    if site.files[id].is_page or holds[id] is not none { continue }
+    if guard is some(path) { holds[id] = :guarded(path) }
+  }
+
+  holds
+}
+
+// Returns a hold or none for each file, for the sake of its paths. A page needs none.
 pub fn holds_in(site: Site) -> List<Hold?> {
   claim hold_namers(result, site) and hold_named(result, site)
 

@@ -82,6 +82,7 @@ spec fn Homes.are_right_before(self, site: Site, count: Int) -> Bool {
 pub fn Homes.of(site: Site, barred: Set<Place> = Set()) -> Homes {
   claim result.follow_the_rule(site)
   claim holds.hold_namers(result.holds, site) and holds.hold_named(result.holds, site)
+  claim holds.hold_guarded(result.holds, site)
 
   // A page is never given a home to move to.
   claim result.standings.size == site.files.size
@@ -92,7 +93,7 @@ pub fn Homes.of(site: Site, barred: Set<Place> = Set()) -> Homes {
   groups = Groups.of(site)
   var homes = Homes {
     groups,
-    holds: holds.holds_in(site),
+    holds: holds.holds_against_move(site),
     standings: List.filled(site.files.size, Standing.unused),
   }
 

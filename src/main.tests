@@ -2273,3 +2273,12 @@ test "a move that was cut short is given up if its file has come to be guarded" 
     expect site_files().has("common/css/tours.css")
   })
 }
+
+test "an undo takes a file back out of a guarded folder, even if it was cut short" with scenarios {
+  after_move(two_pictures, () => {
+    write_file("site/a/.htaccess", "Require valid-user")
+    if each(false, true) { cut_undo_short("a/p.html") }
+    expect run_command("undo site").exit_code == 0
+    expect all_files() == as_map(two_pictures + [("a/.htaccess", "Require valid-user")])
+  })
+}

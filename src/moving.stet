@@ -290,7 +290,8 @@ fn held_moves(found: Site, moves: Moves, task: Task) -> Moves {
   })
 
   site = found.without_twins(moves, done)
-  is_held = Groups.of(site).with_any(holds.holds_in(site))
+  own_holds = if task.is_undo { holds.holds_in(site) } else { holds.holds_against_move(site) }
+  is_held = Groups.of(site).with_any(own_holds)
 
   var held = copy moves
   held.retain((from, _) => site.ids.get(from) is some(id) and is_held[id])

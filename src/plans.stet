@@ -1,5 +1,6 @@
 // Decides which files move, and where to.
 import system
+import ./guards
 import ./holds
 import ./homes { Homes }
 import ./names
@@ -41,6 +42,9 @@ pub fn Plan.of(site: Site) -> Plan {
 
   // Only helpers move.
   claim every from, _ in result.moves { is_helper(site, from) }
+
+  // No file leaves a guarded folder.
+  claim every from, _ in result.moves { not guards.is_guarded(site, from) }
 
   // No move lands on a place that's taken, or on another move.
   claim every _, to in result.moves { not taken_places(site).has(to) }

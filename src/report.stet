@@ -103,6 +103,7 @@ fn hold_text(hold: Hold?, path_of: fn(Int) -> Text) -> Text {
     :linked(link) => "the link {link} may lead to it"
     :brings_base => "moving it could change which pages have a base"
     :pulled_in => "moving it could change which pages are parts"
+    :guarded(by) => "{by} guards it"
   }
 }
 
