@@ -2282,3 +2282,32 @@ test "an undo takes a file back out of a guarded folder, even if it was cut shor
     expect all_files() == as_map(two_pictures + [("a/.htaccess", "Require valid-user")])
   })
 }
+
+// Returns a folder's mode, owner and group.
+fn permissions_of(path: Str) -> (Int, Int, Int)? {
+  found = try file_details.metadata_in(io.Folder.open_to_read("site"), path)
+  (found.mode, found.user, found.group)
+}
+
+fn set_permissions(path: Str, permissions: (Int, Int, Int)) {
+  (mode, user, group) = permissions
+  file_details.set_metadata(
+    io.Folder.open_to_edit("site"),
+    path,
+    mode: mode,
+    user: user,
+    group: group,
+  )
+}
+
+const private = (0o700, 0, 0)
+const for_a_team = (0o2770, 1001, 2002)
+
+test "an undo gives a removed folder its permissions, owner and group" with scenarios {
+  with_site(plaza, () => {
+    set_permissions("common", private)
+    set_permissions("common/img", for_a_team)
+    for command in ["move site", "undo site"] { expect run_command(command).exit_code == 0 }
+    expect permissions_of("common") == private and permissions_of("common/img") == for_a_team
+  })
+}
