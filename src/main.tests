@@ -130,6 +130,7 @@ fn lay_out(site: model.Sketch, folder: Str = "site") -> Text {
 fn expect_rules_kept(site: model.Sketch) {
   with_site([], () => {
     command = lay_out(site)
+    permissions = vary_permissions()
     (before, planned) = (all_folders(), run_command("plan" + command.trim_prefix("move")))
     outcome = run_command(command)
     expect outcome.exit_code == 0
@@ -147,9 +148,21 @@ fn expect_rules_kept(site: model.Sketch) {
     expect run_command(command).stdout.ends_with("Moved 0 files, and corrected references in 0.\n")
     expect site_files() == after
     expect_undone(site)
-    expect all_folders() == before
+    expect all_folders() == before and all_permissions() == permissions
   })
 }
+
+// Gives each folder a mode, an owner and a group that are drawn by its path, and returns them all.
+fn vary_permissions() -> List<(Int, Int, Int)?> {
+  for path in all_folders() {
+    var rng = random.new(u64(path.bytes.sum(byte => Int(byte))))
+    set_permissions(path, (rng.below(0o10000) | 0o700, rng.below(3), rng.below(3)))
+  }
+
+  all_permissions()
+}
+
+fn all_permissions() -> List<(Int, Int, Int)?> { all_folders().map(path => permissions_of(path)) }
 
 fn expect_undone(site: model.Sketch) {
   has_moved = site_files() != site.written_out()
@@ -211,6 +224,7 @@ test "a tangled site works after two runs are cut short, and ends as one run lea
   site = model.varied_site(seed)
   with_site([], () => {
     (whole, command) = (lay_out(site, "whole"), lay_out(site))
+    permissions = vary_permissions()
     io.sync_tree("site")
     start = sim.file_operations()
     expect run_command(whole).exit_code == 0
@@ -236,6 +250,7 @@ test "a tangled site works after two runs are cut short, and ends as one run lea
     expect site_files() == expected and all_folders() == all_folders("whole")
     expect recorded_moves("site") == recorded_moves("whole")
     expect_undone(site)
+    expect all_permissions() == permissions
   })
 }
 
@@ -1755,7 +1770,9 @@ test "a tangled site works after two undos are cut short, and ends as it began" 
   seed = u64(each(0..1000))
   site = model.varied_site(seed)
   with_site([], () => {
-    for folder in ["whole", "site"] { expect run_command(lay_out(site, folder)).exit_code == 0 }
+    commands = [lay_out(site, "whole"), lay_out(site)]
+    permissions = vary_permissions()
+    for command in commands { expect run_command(command).exit_code == 0 }
     io.sync_tree("site")
     start = sim.file_operations()
     if run_command("undo whole") == nothing_to_undo { return }
@@ -1776,7 +1793,7 @@ test "a tangled site works after two undos are cut short, and ends as it began" 
 
     is_done = all_files() == site.written_out()
     expect run_command("undo site").exit_code == if is_done { 1 } else { 0 }
-    expect all_files() == site.written_out()
+    expect all_files() == site.written_out() and all_permissions() == permissions
   })
 }
 
@@ -2309,5 +2326,39 @@ test "an undo gives a removed folder its permissions, owner and group" with scen
     set_permissions("common/img", for_a_team)
     for command in ["move site", "undo site"] { expect run_command(command).exit_code == 0 }
     expect permissions_of("common") == private and permissions_of("common/img") == for_a_team
+  })
+}
+
+test "wherever an undo stops, each folder is missing or has its own permissions" with scenarios {
+  set_time_limit(120s)
+  with_site(plaza, () => {
+    (folders, permissions) = (all_folders(), vary_permissions())
+    io.sync_tree("site")
+    expect run_command("move site").exit_code == 0
+    if each(true, false) {
+      _ = kill_at(each(1..=last_operation_in_lima), "undo site")
+    } else {
+      simulate(() => { _ = run_command("undo site") })
+    }
+
+    for at, path in folders {
+      expect (permissions_of(path) else permissions[at]) == permissions[at]
+    }
+
+    _ = run_command("undo site")
+    power_loss()
+    expect all_folders() == folders and all_permissions() == permissions
+  })
+}
+
+test "a folder gets its permissions from whichever undo makes it" with scenarios {
+  with_site([("a/p.html", "<img src=../c/x.png>"), ("c/x.png", ""), ("c/y.png", "")], () => {
+    set_permissions("c", for_a_team)
+    expect run_command("move site").exit_code == 0
+    write_file("site/b/p.html", "<img src=../c/y.png>")
+    expect model.listed(run_command("move site").stdout, "Emptied folders") == ["c"]
+    remove_file("site/b/y.png")
+    expect run_command("undo site").exit_code == 0 and permissions_of("c") is none
+    expect run_command("undo site").exit_code == 0 and permissions_of("c") == for_a_team
   })
 }
