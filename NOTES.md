@@ -1,8 +1,6 @@
 # Notes
 
 ## Open questions
-- Should `undo` give a folder its old permissions and owner? It makes a missing folder with the
-  default ones, which matters more now that `move` removes folders.
 - Should a link to a folder itself, such as `<a href="../fotos/">`, keep that folder? It reaches no
   file, so for now the folder goes once it's emptied, and the next run lists the link as broken.
 
@@ -28,7 +26,8 @@
 15. Removing a folder never removes anything that was in it.
 16. If nothing gets in the way, `move` removes just the folders that `plan` lists.
 17. Runs at the same time never lose or mix up a file's text.
-18. A move takes no file out of a guarded folder.
+18. A move takes no file out of a guarded folder, and its undo gives each folder its permissions
+    back.
 
 ## Other rules
 - An unused file is no user: a style that no page reaches doesn't keep its pictures near it. Its
@@ -93,8 +92,8 @@
   taken for PHP's code or for a path that breaks off.
 - Files keep their permissions, even a bit such as set-user-ID if they can keep their owner. A
   corrected file is a new file, so its other hard links keep the old text, even after an undo.
-- `.nearby-moves` and files that begin with `.nearby-draft-` are ours, and `move` removes them. A
-  `.nearby-moves` that names such a draft is refused as damaged.
+- `.nearby-moves` and files or empty folders that begin with `.nearby-draft-` are ours, and `move`
+  removes them. A `.nearby-moves` that names such a draft is refused as damaged.
 - A run takes a shared `flock` on each folder above FOLDER, so it also waits while another program
   has one of those locked. It passes over one that it may not read, and so wouldn't wait for another
   user's run on that one.
@@ -119,10 +118,16 @@
 - A path to an old place that holds its file by the rules of `move` does stop it, such as one in a
   script, or an include line that makes a part of it.
 - A file is gone if a folder or a link has its new path. References to it keep that path.
-- A folder that's made again has the default permissions. One whose files are all gone isn't made,
-  and an include line of that move doesn't get back an old spelling that steps out of it.
+- A folder whose files are all gone isn't made again, and an include line of that move doesn't get
+  back an old spelling that steps out of it. If the undo of an earlier move makes it, it gets its
+  permissions then.
+- A folder's permissions include its access control lists. It gets the same mode even if it can't
+  have its group, and before its files come back. So a mode that keeps its new owner from writing
+  stops the undo, unless that's root.
+- A missing folder gets the default permissions if someone else removed it, or an older version did.
 - `.nearby-undo` knows a corrected file by its SHA-256, and is damaged if any byte of it is changed.
-  A file of that name in any folder is ours, since it may be an inner site's. `plan` doesn't read it.
+  A file of that name in any folder is ours, since it may be an inner site's. `plan` doesn't read
+  it.
 - The run that finishes an undo reports the whole of it. If a file has since come to be held, or
   differs from its copy at the old path, that run keeps both, lists them and exits with 1. The next
   `undo` then tries those files again.

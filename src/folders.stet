@@ -153,6 +153,11 @@ fn emptied_by(site: Site, moves: Moves) -> List<Text> {
   site.folders.keys().filter(folder => left.has(folder) and not occupied.has(folder))
 }
 
+// Returns the site's folders, and those that have to be made for the moves. Only an undo needs any.
+pub fn with_destinations(site: Site, moves: Moves) -> Set<Text> {
+  site.folders.union(Set.of(moves.values().flat_map(to => folders_above(to.path()))))
+}
+
 // The top of the site isn't among them.
 pub fn folders_above(path: Str) -> List<Text> {
   claim every folder: Text { result.has(folder) == is_inside(path, folder) }

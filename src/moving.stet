@@ -1,6 +1,7 @@
 // Carries out the moves, in an order that leaves the pages working at every moment:
 //
 // 1. Each new file and each corrected file is written as a hidden draft, and the journal is saved.
+//    An undo first makes the folders that are missing.
 // 2. The moved files appear at their new places, and keep their old ones too.
 // 3. The files that stay are pointed at the new places.
 // 4. The old places are removed.
@@ -12,10 +13,11 @@
 import file_details
 import io
 import ./corrections
-import ./folders { folders_above, to_remove }
+import ./folders { to_remove, with_destinations }
 import ./groups { Groups }
 import ./holds
 import ./journal { Task }
+import ./permissions { Permissions }
 import ./places { Place }
 import ./plans { Moves }
 import ./record { Entry }
@@ -91,6 +93,7 @@ pub fn carry_out(
     io.Folder.sync,
     io.Folder.sync_all,
     io.Folder.make_folders,
+    Permissions.give_to,
     io.Folder.stage,
     keep_special_bits,
     link_or_copy,
@@ -120,17 +123,12 @@ pub fn carry_out(
     }
   }
 
+  emptied = if task.is_undo { [] } else { to_remove(site, moves) }
   if not task.is_undo { note_jobs(edit task.entry, site, moves, jobs) }
+  note_folders(top, edit task.entry, emptied)
 
-  // Only an undo can need a folder that's missing. It's synced with the rest, before any file
-  // arrives.
-  var folders = copy site.folders
-  for _, to in moves {
-    if folders.has(to.folder.join("/")) { continue }
-    top.make_folders(to.folder.join("/"), durable: false)
-    folders.extend(folders_above(to.path()))
-  }
-
+  folders = with_destinations(site, moves)
+  make_folders(top, folders.difference(site.folders).keys(), task.entry)
   write_drafts(top, jobs) catch e {
     // If this fails too, the next run removes them.
     for job in jobs {
@@ -143,11 +141,11 @@ pub fn carry_out(
   var listed = copy moves
   for from, to in given_up { listed[from] = to }
   save_own(top, journal.name, journal.encode(listed, task))
-  if task.is_undo { task.entry.keep_only(given_up) }
+  if task.is_undo { task.entry.keep_only(given_up, folders) }
   var removed = List<Text>()
   {
     put_in_place(top, folders.keys(), jobs)
-    if not task.is_undo { removed = remove_folders(top, to_remove(site, moves)) }
+    if not task.is_undo { removed = remove_folders(top, emptied) }
     update_record(top, task.entry)
     top.remove(journal.name, durable: false)
   } catch io.Error(cause) {
@@ -172,6 +170,34 @@ fn note_jobs(edit entry: Entry, site: Site, moves: Moves, jobs: [Job]) {
   }
 
   entry.note(moves, holds.stubs_made_to_fit(site, moves, texts))
+}
+
+fn note_folders(top: io.Folder, edit entry: Entry, emptied: [Text]) {
+  for path in emptied { entry.folders[path] = Permissions.of(top.subfolder(path)) }
+}
+
+// A folder that's there is left alone, even by the run that finishes this one. So one that a move
+// removed is made as a draft, and only takes its name once it has its permissions. Each level
+// is on the disk before the next, so that a leftover draft is always empty.
+fn make_folders(top: io.Folder, missing: [Text], entry: Entry) {
+  for level in missing.sorted_by(path => path.count("/")).chunks_by(path => path.count("/")) {
+    var drafts = Map<Text, Text>()
+    for at, path in level {
+      permissions = entry.folders.get(path) else {
+        top.make_folders(path, durable: false)
+        continue
+      }
+
+      draft = Place { ..Place.of_path(path), name: "{survey.draft_prefix}folder-{at}" }.path()
+      top.make_folders(draft, mode: 0o700, durable: false)
+      permissions.give_to(top.subfolder(draft))
+      drafts[draft] = path
+    }
+
+    top.sync_all(drafts.keys())
+    for draft, path in drafts { top.rename_new(draft, path, durable: false) }
+    top.sync_all(Set.of(level.map(path => Place.of_path(path).folder.join("/"))).keys())
+  }
 }
 
 // Unlike `save`, this leaves nothing after a crash that the next run won't clear away.

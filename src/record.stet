@@ -5,6 +5,7 @@ import sha256
 import system
 import ./corrections { Spellings }
 import ./journal { Move }
+import ./permissions { Permissions }
 import ./places { Place }
 import ./plans { Moves }
 import ./sites { File, Past }
@@ -20,6 +21,7 @@ pub data Entry {
   corrections: Map<Text, Correction> = Map(),  // by each file's path after the move
   page_patterns: List<Text> = [],
   stubs: Map<Text, Map<Clue, Int>> = Map(),  // those that it made fit, by each file's old path
+  folders: Map<Text, Permissions> = Map(),   // those that it removes, and any that are handed down
 }
 
 // The digest is that of the text as the move left it. `old_paths` are its spellings, written as
@@ -69,19 +71,26 @@ fn may_be_helper(path: Str) -> Bool {
 }
 
 pub fn Record.next_entry(self, take page_patterns: List<Text> = []) -> Entry {
-  Entry { number: (@entries.last()?.number else 0) + 1, page_patterns }
+  Entry { number: (@entries.last()?.number else 0) + 1, page_patterns, folders: Map() }
 }
 
 // Makes this the latest entry, or leaves it out if it has no moves. A run that was cut short may
-// have done so already.
+// have done so already. The folders of one that's left out are handed down, since an earlier move's
+// files may have come from them too.
 pub fn Record.put(edit self, take entry: Entry) {
   if @entries.last()?.number == entry.number { _ = @entries.pop() }
-  if not entry.moves.is_empty() { @entries.push(entry) }
+  if not entry.moves.is_empty() {
+    @entries.push(entry)
+  } else if edit @entries.last() is some(earlier) {
+    for path, permissions in entry.folders { _ = earlier.folders.get_or_insert(path, permissions) }
+  }
 }
 
-// Forgets the moves that have been taken back, which are all but those of these files.
-pub fn Entry.keep_only(edit self, files: Moves) {
+// Forgets the moves that have been taken back, which are all but those of these files. If none is
+// left, it forgets the folders that are there again too.
+pub fn Entry.keep_only(edit self, files: Moves, folders: Set<Text>) {
   @moves.retain(move => files.has(Place.of_path(move.to)))
+  if @moves.is_empty() { @folders.retain((path, _) => not folders.has(path)) }
 }
 
 // Notes the moves that a run is about to make, and the stubs that those will make fit.

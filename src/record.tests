@@ -41,3 +41,9 @@ test "an entry that's put twice is there once, and one with no moves isn't there
   for _ in 0..2 { record.put(Entry { ..again, moves: [] }) }
   expect record.entries == [entry_of(1, "c/x", "x")]
 }
+
+test "a record is refused if a folder's mode or owner isn't one that Linux has" {
+  fields = each(`"mode":4096,"user":0,"group":0`, `"mode":448,"user":-1,"group":0`)
+  body = `{"entries":[{"number":1,"folders":{"c":{` + fields + "}}}]}"
+  expect decode("{digest(body)} {body}") fails Damaged {}
+}

@@ -8,7 +8,7 @@ import ./record { Record }
 import ./scanner
 import ./sites { Content, Entry }
 
-// Our unfinished files have names that begin so.
+// Our unfinished files and folders have names that begin so.
 pub const draft_prefix = ".nearby-draft-"
 
 // A file is binary if it has a zero byte this near its start, as git has it.
@@ -22,6 +22,7 @@ pub fn entries_in(top: io.Folder) -> List<Entry> {
       :file if is_ours(found.name) => :other
       :file => file_content(top, found.name)
       :folder if is_version_control(found.name) => :other
+      :folder if is_draft(found.name) and top.list_names(found.name).is_empty() => :other
       :folder => :folder
       :link => :link(system.decode_file_name(file_details.link_target_in(top, found.name)))
       :pipe | :socket | :char_device | :block_device | :unknown => :other

@@ -114,3 +114,16 @@ for folder in open open/a; do
   test "$status" = 124
 done
 flock tidy timeout 20 "$PROGRAM" move way > out
+
+# A removed folder comes back with its mode, owner and group. Only root can give one away.
+mkdir -p team/a team/common/img
+echo '<img src=../common/img/x.png>' > team/a/index.html
+touch team/common/img/x.png
+chown 1001:2002 team/common/img 2> /dev/null || true
+chmod 700 team/common
+chmod 2770 team/common/img
+stat -c '%a %u %g' team/common team/common/img > before
+"$PROGRAM" move team > out
+test ! -e team/common
+"$PROGRAM" undo team > out
+stat -c '%a %u %g' team/common team/common/img | diff before -
