@@ -2401,3 +2401,51 @@ test "a move that an older version recorded is taken back, with default permissi
     expect permissions_of("c") == permissions_of("a")
   })
 }
+
+test "a name straight after code holds its file" with scenarios {
+  files = [
+    (
+      "tours/index.php",
+      """
+        <img src="<?php echo BASE_URL; ?>logo.png">
+        <img src="<?php if ($a): ?>si.png<?php else: ?>no.png<?php endif ?>">
+        <script>i.src = `$\{dir}sello.png`</script>
+        """,
+    ),
+    (
+      "food/index.html",
+      """
+        <img src="../logo.png">
+        <img src="\{\{ base }}mapa.png">
+        <a href="../common/carta.pdf">carta.pdf</a>
+        """,
+    ),
+    ("logo.png", "logo"),
+    ("tours/si.png", "si"),
+    ("tours/no.png", "no"),
+    ("common/sello.png", "sello"),
+    ("common/mapa.png", "mapa"),
+    ("common/carta.pdf", "carta"),
+    ("common/milogo.png", "milogo"),
+  ]
+
+  with_site(files, () => {
+    expect run_command("move site").stdout == """
+      Moves:
+        common/carta.pdf -> food/carta.pdf
+
+      Held in place:
+        common/mapa.png: food/index.html:2 may mean it, in a way that can't be corrected
+        common/sello.png: tours/index.php:3 may mean it, in a way that can't be corrected
+        logo.png: tours/index.php:1 may mean it, in a way that can't be corrected
+        tours/no.png: tours/index.php:2 may mean it, in a way that can't be corrected
+        tours/si.png: tours/index.php:2 may mean it, in a way that can't be corrected
+
+      Unused:
+        common/milogo.png
+
+      Moved 1 file, and corrected references in 1.
+
+      """
+  })
+}
