@@ -193,6 +193,33 @@ test "a path that can't be corrected holds its file, however it's escaped" {
     == [none, :named(0, 2), none]
 }
 
+// Code that gives a folder, or chooses a file. NAME stands for what follows it.
+const names_after_code: [Str] = [
+  `<img src="<?php echo BASE_URL; ?>NAME">`,
+  `<img src="../<?= $site["base"] ?>NAME?v=2">`,
+  `<img src=<?php if ($a): ?>NAME<?php endif ?>>`,
+  `<img srcset="<?= $base ?>NAME 2x">`,
+  `<p style="background: url({{ base }}NAME)">`,
+  `<a href="{% base %}NAME#top">`,
+  `<?php echo "<img src='{$base}NAME'>";`,
+  "a.src = `$\{dir}NAME`",
+  `url("#{$dir}NAME")`,
+]
+
+test "a name after code holds just what it would after a slash, in any file" {
+  var rng = random.new(u64(each(0..3)))
+  (user, form) =
+    (each("a/p.html", "a/p.php", "a/s.css", "a/m.js", "a/t.inc"), each(names_after_code))
+  name = each("x.png", "año (1).png")
+  written = if each(true, false) { copy name } else { escaped(edit rng, name, each(Escaping.all)) }
+  others = ["c/{name}", "c/mi{name}", "c/{name}.bak", "c/png"].map(path => (path[..], ""))
+  (text, with_slash) =
+    ("\n" + form.replace("NAME", written), "\n" + form.replace("NAME", "/{written}"))
+  found = holds_of([(user, text[..])] + others)
+  expect found[1..] == [:named(0, 2), none, none, none]
+  expect found == holds_of([(user, with_slash[..])] + others)
+}
+
 test "an include line that steps back out of a link holds its file, and what it names" {
   files = [("a/s", `include "way/../x"`), ("a/way", "-> ../lib/sub"), ("lib/x", "")]
   expect holds_of(files) == [:unclear(1), :named(0, 1)]

@@ -53,6 +53,8 @@ const pull_forms: [Str] = [
   "<?= file_get_contents(__DIR__ . '/PATH') ?>",
 ]
 
+const mention_forms: [Str] = ["load('NAME')", "load(`$\{dir}NAME`)", `load("<?= $dir ?>NAME")`]
+
 // A line that puts a path together. PATH stands for a folder and the beginning of a name, which may
 // be empty. Anything may be added to it as the page runs.
 pub data BuiltPath { form: Text, folder: Text, beginning: Text }
@@ -451,7 +453,10 @@ pub fn Sketch.written_out(self) -> Map<Text, Text> {
     }
 
     if file.pull is some(pull) { text += pull.form.replace("PATH", "a/{pull.name}") + "\n" }
-    if file.mentioned is some(name) { text += "load('{name}')\n" }
+    if file.mentioned is some(name) {
+      text += mention_forms[id % mention_forms.size].replace("NAME", name) + "\n"
+    }
+
     if file.has_base { text += "<base href='/a/'>\n" }
     if file.reading is some(reading) {
       text += reading.line(spellings.holder_named(file.name)) + "\n"
