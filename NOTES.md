@@ -28,6 +28,7 @@
 17. Runs at the same time never lose or mix up a file's text.
 18. A move takes no file out of a guarded folder, and its undo gives each folder its permissions
     back.
+19. Whatever a page reached by a name straight after code, it reaches after a move or an undo.
 
 ## Other rules
 - An unused file is no user: a style that no page reaches doesn't keep its pictures near it. Its
@@ -42,10 +43,10 @@
   namesake is held if it would need a number, or if there's a second like it. And no moved file
   gets a number that would make a part of a file with relative paths. Otherwise a second run could
   find other parts, and move more.
-- A helper is held if its name follows a quote, a slash, `(` or `=` in any other text file, outside
-  the references that we correct. That holds every helper of that name, and the one that names it.
-  A full `https://` address counts, since it may be this site's. The name may have the escapes of a
-  URL, a page, a script or a style in it, and so may one that's pulled in.
+- A helper is held if its name follows a quote, a slash, `(`, `=`, `?>` or `}` in any other text
+  file, outside the references that we correct. That holds every helper of that name, and the one
+  that names it. A full `https://` address counts, since it may be this site's. The name may have
+  the escapes of a URL, a page, a script or a style in it, and so may one that's pulled in.
 - A path that breaks off may have the same escapes, and PHP's `{$n}` is a break too. A `.` is PHP's
   in a .php page, and after `<?php` or `<?=` in any file. A reference that reaches a file doesn't
   break off. A moved file may still come to fit such a path, by its new folder or its number.

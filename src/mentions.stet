@@ -36,7 +36,11 @@ fn Dictionary.name_of(self, written: [u8]) -> Text? {
 }
 
 // A name counts where it looks like a path or a value, and not in the middle of a sentence.
-const openers = ascii_set("/\\\"'`(=")
+// It may come straight after code that gives its folder, as in `${dir}logo.png`.
+fn opens_name(before: [u8]) -> Bool {
+  before is [.., '/' | '\\' | '"' | '\'' | '`' | '(' | '=' | '}'] | [.., '?', '>']
+}
+
 const stops = ascii_set("/\"`\n")
 const escape_signs = ascii_set("%&\\")
 
@@ -127,11 +131,11 @@ pub fn other_readings(piece: [u8]) -> List<List<u8>> {
 fn Dictionary.names_in(self, piece: [u8]) -> List<Text> {
   var names = List<Text>()
   if @wants_numbers and not piece.has('-') { return names }  // This saves most of the search.
-  for at, byte in piece {
-    if not openers.has(byte) { continue }
+  for start in 1..piece.size {
+    if not opens_name(piece[..start]) { continue }
 
     // A name may have spaces or brackets in it, so each possible end is tried.
-    rest = piece[at + 1..]
+    rest = piece[start..]
     for size in 1..=min(rest.size, @longest) {
       if size < rest.size and continues_name(rest[size]) { continue }
       if @name_of(rest[..size]) is some(name) { names.push(name) }
