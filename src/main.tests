@@ -2449,3 +2449,53 @@ test "a name straight after code holds its file" with scenarios {
       """
   })
 }
+
+test "each picture in a srcset that isn't corrected holds its file" with scenarios {
+  files = [
+    ("tours/index.php", `<img alt="<?= $t["nombre"] ?>" srcset="s.png 1x, l.png 2x">`),
+    ("tours/lima.php", `<img <?= $lazy ?> srcset="s.png 1x, lima.png 2x">`),
+    ("tours/puno.php", `<?php echo "<img srcset=\"s.png 1x, puno.png 2x\">"; ?>`),
+    (
+      "tours/tacna.html",
+      """
+        <!-- falta el <script> -->
+        <img srcset="s.png 1x, tacna.png 2x">
+        """,
+    ),
+    (
+      "food/index.html",
+      """
+        <img src="../tours/l.png">
+        <img srcset="../common/p1.png 1x, ../common/p2.png 2x">
+        """,
+    ),
+    ("tours/s.png", "s"),
+    ("tours/l.png", "l"),
+    ("tours/lima.png", "lima"),
+    ("tours/puno.png", "puno"),
+    ("tours/tacna.png", "tacna"),
+    ("common/p1.png", "p1"),
+    ("common/p2.png", "p2"),
+  ]
+
+  with_site(files, () => {
+    expect run_command("move site").stdout == """
+      Moves:
+        common/p1.png -> food/p1.png
+        common/p2.png -> food/p2.png
+
+      Emptied folders:
+        common
+
+      Held in place:
+        tours/l.png: tours/index.php:1 may mean it, in a way that can't be corrected
+        tours/lima.png: tours/lima.php:1 may mean it, in a way that can't be corrected
+        tours/puno.png: tours/puno.php:1 may mean it, in a way that can't be corrected
+        tours/s.png: tours/index.php:1 may mean it, in a way that can't be corrected
+        tours/tacna.png: tours/tacna.html:2 may mean it, in a way that can't be corrected
+
+      Moved 2 files, and corrected references in 1.
+
+      """
+  })
+}
