@@ -325,6 +325,36 @@ test "a list of pictures holds its own file only if it names another helper" {
   expect holds_of([list, ("d/l.png", "")]) == [:unclear(1), :named(0, 1)]
 }
 
+// What may come around a srcset. LIST stands for its value.
+const before_tags: [Str] = [
+  "", "<!-- <script> -->", "<!-- <style> -->", "<a title='", "<?php echo '",
+]
+
+const srcset_tags: [Str] = [
+  `<img srcset="LIST">`,
+  `<source SrcSet = 'LIST'>`,
+  `<img alt="<?= $t["name"] ?>" srcset="LIST">`,
+  `<img <?= $lazy ?> srcset="LIST">`,
+  `<img {% if a > b %} srcset="LIST" {% endif %}>`,
+  `<?php echo "<img srcset=\"LIST\">"; ?>`,
+  `<script>img.srcset = "LIST"</script>`,
+]
+
+test "wherever a srcset is, each of its pictures is corrected or held, and nothing else is" {
+  user = each("p.html", "p.php", "m.svg", "m.js", "menu.inc")
+  list = each("s.png 1x, l.png 2x", "s.png, l.png", "s.png 1x,l.png?v=2 2x", "s.png 1x,\n l.png 2x")
+  text = each(before_tags) + each(srcset_tags).replace("LIST", list)
+  site = site_of([(user, text[..]), ("s.png", ""), ("l.png", ""), ("1x", ""), ("2x", "")])
+  holds = holds_in(site)
+  for id in [1, 2] {
+    is_corrected =
+      site.files[0].references.any(reference => reference.target == site.files[id].place)
+    expect is_corrected != (holds[id] is some(:named(0, _)))
+  }
+
+  expect holds[3..] == [none, none]
+}
+
 test "a variable's relative path holds each helper that reads it, even through other variables" {
   files = [
     ("p.html", "<p style='--a: url(x.png); --top: url(/y.png); --far: url(https://a.example/z)'>"),

@@ -297,7 +297,8 @@ fn Sketch.add_variables(edit self, edit rng: random.Rng) {
 }
 
 fn Sketch.add_pictures(edit self, edit rng: random.Rng) {
-  attribute = pick(edit rng, ["data-srcset", "imagesrcset", "DATA-LAZY-SRCSET"])
+  attribute =
+    pick(edit rng, ["data-srcset", "imagesrcset", "DATA-LAZY-SRCSET", "<?= $lazy ?> srcset"])
   names = List.filled_by(1 + rng.below(3), _ => pick(edit rng, @words.names[2..]))
   separator = pick(edit rng, [",", ", ", "\n  , ", ",\n\t"])
   @files[rng.below(@files.size)].pictures = Pictures { attribute, names, separator }
