@@ -28,7 +28,8 @@
 17. Runs at the same time never lose or mix up a file's text.
 18. A move takes no file out of a guarded folder, and its undo gives each folder its permissions
     back.
-19. Whatever a page reached by a name straight after code, it reaches after a move or an undo.
+19. Whatever a page reached by a name straight after code or a `srcset`, it reaches after a move or
+    an undo.
 
 ## Other rules
 - An unused file is no user: a style that no page reaches doesn't keep its pictures near it. Its

@@ -364,12 +364,7 @@ fn mentions_in(site: Site, file: File, dictionary: Dictionary) -> List<Mention> 
   }
 
   var found = file.loose.filter_map(path => Mention { line: path.line, name: try path.name })
-  var rest = sites.narrowed_utf16(file.text) else copy file.text
   for reference in file.references {
-    if not site.may_lead_elsewhere(file, reference) {
-      for edit byte in rest[reference.span.start..reference.span.end] { byte = ' ' }
-    }
-
     if site.passes_link(reference.target) {
       var names: List<Text> = [reference.target.name]
       if reference.span.style.needs_dot { names += sites.guessed_names(reference.target.name) }
@@ -377,5 +372,5 @@ fn mentions_in(site: Site, file: File, dictionary: Dictionary) -> List<Mention> 
     }
   }
 
-  found + dictionary.mentions_in(rest)
+  found + dictionary.mentions_in(site.unfollowed_text(file))
 }

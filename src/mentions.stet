@@ -2,7 +2,7 @@
 import system
 import ./addresses
 import ./names { unnumbered }
-import ./scanner { blank, word_chars }
+import ./scanner { blank }
 
 // Maps the bytes of each name to the name itself.
 pub type Dictionary {
@@ -70,12 +70,13 @@ fn Dictionary.paths_in(self, text: [u8]) -> List<Mention> {
   mentions
 }
 
-// In a list such as data-srcset="s.png 1x, l.png 2x", a name may follow a space or a comma.
+// In a list such as srcset or data-srcset="s.png 1x, l.png 2x", a name may follow a space or a
+// comma.
 fn Dictionary.pictures_in(self, text: [u8]) -> List<Mention> {
   var mentions = List<Mention>(), line = 1, counted = 0, at = 0
   while text[at..].find('=') is some(offset) {
     at += offset + 1
-    if not is_picture_list(text[..at - 1].trim_end()) { continue }
+    if not text[..at - 1].trim_end().ends_with_no_case_ascii("srcset") { continue }
 
     line += text[counted..at].count(byte => byte == '\n')
     counted = at
@@ -97,13 +98,6 @@ fn Dictionary.pictures_in(self, text: [u8]) -> List<Mention> {
   }
 
   mentions
-}
-
-// Whether the text ends with an attribute's name that ends in "srcset", but is longer than that.
-fn is_picture_list(text: [u8]) -> Bool {
-  text.ends_with_no_case_ascii("srcset")
-    and text.get(text.size - "srcset".size - 1) is some(byte)
-    and (word_chars.has(byte) or byte is '-' | ':')
 }
 
 // Returns where an attribute's value begins and ends. In a string, its quotes may be escaped.
@@ -175,6 +169,7 @@ test "each name in a list of pictures is found, on its own line" {
   dictionary = Dictionary.of(["l.png", "a,b.png", "2x"])
   text = each(
     "\n<img data-srcset=s.png,l.png>",
+    "\n<img srcset='s, l.png'>",
     "<img :srcset = 's.png 2x,\n l.png?v=1 3x'>",
     "\n" + `html = "<img data-srcSet=\"s.png, l%2Epng\">"`,
   )
@@ -182,7 +177,7 @@ test "each name in a list of pictures is found, on its own line" {
   expect dictionary.mentions_in(text).first() == Mention { line: 2, name: "l.png" }
   expect dictionary.mentions_in("<img imagesrcset='s.png 1x, a,b.png 2x'>")
     == [Mention { line: 1, name: "a,b.png" }]
-  expect dictionary.mentions_in("<img srcset='s, l.png' data-srcset=s alt='s, l.png'>").is_empty()
+  expect dictionary.mentions_in("<img data-srcset=s alt='s, l.png'>").is_empty()
 }
 
 test "a name is stepped out of if the next step is up" {

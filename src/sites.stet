@@ -514,6 +514,18 @@ pub fn Site.may_lead_elsewhere(self, file: File, reference: Reference) -> Bool {
   @may_be_php_code(file, reference) or @steps_out_of_link(file, reference)
 }
 
+// Returns a file's text with zeros for the paths that we follow. No name has a zero in it, and with
+// spaces, the "2x" in a srcset would become its first word and be taken for a picture.
+pub fn Site.unfollowed_text(self, file: File) -> List<u8> {
+  var text = source_of(file.text)
+  for reference in file.references {
+    if @may_lead_elsewhere(file, reference) { continue }
+    for edit byte in text[reference.span.start..reference.span.end] { byte = 0 }
+  }
+
+  text
+}
+
 const php_signs = ascii_set("$'")
 
 pub fn File.has_php_sign(self, reference: Reference) -> Bool {
