@@ -114,6 +114,8 @@
   even if it's the same path again, or its file was only renamed. Nor does a name that the move
   numbered hold a file because "moving it could change which pages are parts".
 - A guard stops no file going back, even one that was added after the move.
+- A name straight after code, or in a `srcset` that isn't corrected, doesn't stop the undo of a move
+  that an older version made. That version moved such files, so rule 11 comes before rule 19 there.
 - A file that's held can't go back even if it's unused, and nor can the rest of its group.
 - A file can't go back if an import that works could then find it first, as `import "./menu"` could
   find menu.js before menu/index.js. That's worded as a hold, and keeps rule 12.

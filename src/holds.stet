@@ -111,7 +111,7 @@ pub fn holds_in(site: Site) -> List<Hold?> {
   claim hold_namers(result, site) and hold_named(result, site)
 
   helpers = helpers_by_name(site)
-  dictionary = Dictionary.of(helpers.keys())
+  dictionary = Dictionary.of(helpers.keys(), site.past.is_first_version)
   var holds = site.files.map(file => own_hold(site, file)), namers = Map<Text, Namers>()
   for id, file in site.files {
     invariant hold_namers(holds, site)
@@ -276,7 +276,7 @@ pub fn holds_by_rivals(site: Site, take returning: Map<Place, Size>) -> List<(In
   if returning.is_empty() { return found }
   for place, id in returning { by_name.get_or_insert(place.name, []).push(id) }
 
-  dictionary = Dictionary.of(by_name.keys())
+  dictionary = Dictionary.of(by_name.keys(), site.past.is_first_version)
   for by, file in site.files {
     for reference in file.references {
       guesses = site.guesses(reference)

@@ -2499,3 +2499,20 @@ test "each picture in a srcset that isn't corrected holds its file" with scenari
       """
   })
 }
+
+test "a name after code or in a srcset stops an undo, unless the move took no notice of those"
+    with scenarios {
+  page =
+    ("b/p.php", each(`<img src="<?= $c ?>x.png">`, `<img <?= $lazy ?> srcset="s 1x, x.png 2x">`))
+  files = [("a/p.html", "<img src=../c/x.png>"), ("c/x.png", "x")]
+  after_move(files, () => {
+    write_file("site/{page.0}", page.1)
+    expect_cant_go_back(["a/x.png: b/p.php:1 may mean it, in a way that can't be corrected"])
+
+    // An older version would have made the same move with that page there.
+    body = `{"entries":[{"number":1,"moves":[{"from":"c/x.png","to":"a/x.png"}]}]}`
+    write_file("site/.nearby-undo", "{record.digest(body)} {body}")
+    expect run_command("undo site").exit_code == 0
+    expect all_files() == as_map(files + [page])
+  })
+}

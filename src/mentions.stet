@@ -2,19 +2,20 @@
 import system
 import ./addresses
 import ./names { unnumbered }
-import ./scanner { blank }
+import ./scanner { blank, word_chars }
 
 // Maps the bytes of each name to the name itself.
 pub type Dictionary {
   names: Map<List<u8>, Text> = Map(),
   longest: Size = 0,
   wants_numbers: Bool = false,
+  is_first_version: Bool = false,  // it finds no name after code, or in a plain srcset
 }
 
 pub data Mention { line: Int, name: Text }
 
-pub fn Dictionary.of(names: [Text]) -> Dictionary {
-  var dictionary = Dictionary {}
+pub fn Dictionary.of(names: [Text], is_first_version: Bool = false) -> Dictionary {
+  var dictionary = Dictionary { is_first_version }
   for name in names {
     bytes = system.raw_name_bytes(name)
     dictionary.longest = max(dictionary.longest, bytes.size)
@@ -37,8 +38,12 @@ fn Dictionary.name_of(self, written: [u8]) -> Text? {
 
 // A name counts where it looks like a path or a value, and not in the middle of a sentence.
 // It may come straight after code that gives its folder, as in `${dir}logo.png`.
-fn opens_name(before: [u8]) -> Bool {
-  before is [.., '/' | '\\' | '"' | '\'' | '`' | '(' | '=' | '}'] | [.., '?', '>']
+fn Dictionary.opens_name(self, before: [u8]) -> Bool {
+  match before {
+    [.., '/' | '\\' | '"' | '\'' | '`' | '(' | '='] => true
+    [.., '}'] | [.., '?', '>'] => not @is_first_version
+    else => false
+  }
 }
 
 const stops = ascii_set("/\"`\n")
@@ -76,7 +81,7 @@ fn Dictionary.pictures_in(self, text: [u8]) -> List<Mention> {
   var mentions = List<Mention>(), line = 1, counted = 0, at = 0
   while text[at..].find('=') is some(offset) {
     at += offset + 1
-    if not text[..at - 1].trim_end().ends_with_no_case_ascii("srcset") { continue }
+    if not @is_picture_list(text[..at - 1].trim_end()) { continue }
 
     line += text[counted..at].count(byte => byte == '\n')
     counted = at
@@ -98,6 +103,14 @@ fn Dictionary.pictures_in(self, text: [u8]) -> List<Mention> {
   }
 
   mentions
+}
+
+// Whether the text ends with an attribute's name that ends in "srcset".
+fn Dictionary.is_picture_list(self, text: [u8]) -> Bool {
+  if not text.ends_with_no_case_ascii("srcset") { return false }
+  is_longer = text.get(text.size - "srcset".size - 1) is some(byte)
+    and (word_chars.has(byte) or byte is '-' | ':')
+  is_longer or not @is_first_version
 }
 
 // Returns where an attribute's value begins and ends. In a string, its quotes may be escaped.
@@ -126,7 +139,7 @@ fn Dictionary.names_in(self, piece: [u8]) -> List<Text> {
   var names = List<Text>()
   if @wants_numbers and not piece.has('-') { return names }  // This saves most of the search.
   for start in 1..piece.size {
-    if not opens_name(piece[..start]) { continue }
+    if not @opens_name(piece[..start]) { continue }
 
     // A name may have spaces or brackets in it, so each possible end is tried.
     rest = piece[start..]

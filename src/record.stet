@@ -21,7 +21,8 @@ pub data Entry {
   corrections: Map<Text, Correction> = Map(),  // by each file's path after the move
   page_patterns: List<Text> = [],
   stubs: Map<Text, Map<Clue, Int>> = Map(),  // those that it made fit, by each file's old path
-  folders: Map<Text, Permissions> = Map(),   // those that it removes, and any that are handed down
+  folders: Map<Text, Permissions> = Map(),  // those that it removes, and any that are handed down
+  version: Int = 1,  // the first missed names after code and in a srcset that it didn't correct
 }
 
 // The digest is that of the text as the move left it. `old_paths` are its spellings, written as
@@ -71,7 +72,8 @@ fn may_be_helper(path: Str) -> Bool {
 }
 
 pub fn Record.next_entry(self, take page_patterns: List<Text> = []) -> Entry {
-  Entry { number: (@entries.last()?.number else 0) + 1, page_patterns, folders: Map() }
+  number = (@entries.last()?.number else 0) + 1
+  Entry { number, page_patterns, folders: Map(), version: 2 }
 }
 
 // Makes this the latest entry, or leaves it out if it has no moves. A run that was cut short may
@@ -103,7 +105,7 @@ pub fn Entry.note(edit self, moves: Moves, stubs: Map<Place, Map<Clue, Int>>) {
 
 // Partway through an undo, a file may be at either of its places.
 pub fn Entry.past(self) -> Past {
-  var past = Past {}
+  var past = Past { is_first_version: @version == 1 }
   for path, counts in @stubs { past.stubs[Place.of_path(path)] = counts }
   for move in @moves {
     (from, to) = (Place.of_path(move.from), Place.of_path(move.to))

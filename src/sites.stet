@@ -140,6 +140,7 @@ pub data Past {
   numbered_names: Set<Text> = Set(),
   stubs: Map<Place, Map<Clue, Int>> = Map(),  // how many of a file's stubs the move made fit
   old_names: OldNames = OldNames {},
+  is_first_version: Bool = false,  // then nor does a hold that the move took no notice of
 }
 
 // Of the names that an undo gives back to numbered files, those that nothing pulled in when it
