@@ -2516,3 +2516,56 @@ test "a name after code or in a srcset stops an undo, unless the move took no no
     expect all_files() == as_map(files + [page])
   })
 }
+
+test "an emptied folder stays if a reference or a quoted path needs it" with scenarios {
+  files = [
+    (
+      "tours/index.php",
+      """
+        <a href="../fotos/2026/">Todas</a>
+        <?php $a = scandir("../uploads");
+        $b = glob(__DIR__ . '/../mapas/*.png');
+        file_put_contents("../datos/n.txt", $n); ?>
+        """,
+    ),
+    (
+      "food/index.html",
+      """
+        <link type="text/css" href="../css/carta.css">
+        <link href="https://cdn.example/css/base.css">
+        <img src="../datos/a.png">
+        <img src="../fotos/2026/b.png">
+        <img src="../mapa/c.png">
+        <img src="../mapas/d.png">
+        <img src="../uploads/e.png">
+        """,
+    ),
+    ("css/carta.css", "p \{ color: red }"),
+    ("datos/a.png", "a"),
+    ("fotos/2026/b.png", "b"),
+    ("mapa/c.png", "c"),
+    ("mapas/d.png", "d"),
+    ("uploads/e.png", "e"),
+  ]
+
+  with_site(files, () => {
+    expect run_command("move site").stdout == """
+      Moves:
+        css/carta.css -> food/carta.css
+        datos/a.png -> food/a.png
+        fotos/2026/b.png -> food/b.png
+        mapa/c.png -> food/c.png
+        mapas/d.png -> food/d.png
+        uploads/e.png -> food/e.png
+
+      Emptied folders:
+        css
+        mapa
+
+      Moved 6 files, and corrected references in 1.
+
+      """
+    expect all_folders() == ["datos", "food", "fotos", "fotos/2026", "mapas", "tours", "uploads"]
+    expect run_command("move site").stdout == "Moved 0 files, and corrected references in 0.\n"
+  })
+}
