@@ -16,7 +16,29 @@ pub data Sample {
   pictures: Pictures? = none,
   start_url: Text? = none,  // as JSON writes it
   reading: Reading? = none,
+  folder_line: FolderLine? = none,
   directive: Directive? = none,  // if it's an .htaccess
+}
+
+// A line that has a folder's path in it, in place of PATH. Some need the folder, and some only have
+// its name.
+pub table FolderForm | is_use: Bool | line: Str {
+  link               | true         | `<a href="/PATH?page=2">`
+  listing            | true         | `<?php $all = glob(__DIR__ . '/../PATH/*.png'); ?>`
+  writing            | true         | `<?php file_put_contents("../PATH/new.log", $n); ?>`
+  in_handler         | true         | `<p onclick="go('./PATH')">`
+  in_template        | true         | "go(`/PATH#top`)"
+  in_string          | true         | `<?php echo "go(\"../PATH\")"; ?>`
+  media_type         | false        | `<p title="text/PATH">`
+  address            | false        | `<br class="a"/> https://lima.example/PATH/ "//lima.example/PATH/"`
+  part_of_name       | false        | `go("../PATH.old/")`
+}
+
+pub data FolderLine { form: FolderForm, folder: Text }
+
+fn FolderLine.line(self) -> Text {
+  path = if @form is :part_of_name { name_of(@folder) } else { @folder }
+  @form.line.replace("PATH", path.percent_encode("/"))
 }
 
 // Some of these ask who a visitor is, or turn visitors away, and the rest only look as if they did.
@@ -259,6 +281,12 @@ pub fn varied_site(seed: u64) -> Sketch {
   }
 
   while rng.below(4) == 0 { site.add_htaccess(edit rng) }
+  for edit file in site.files {
+    if rng.below(10) != 0 { continue }
+    folder = copy pick(edit rng, site.words.folders[1..]).trim_suffix("/")
+    file.folder_line = FolderLine { form: pick(edit rng, FolderForm.all), folder }
+  }
+
   site
 }
 
@@ -466,6 +494,7 @@ pub fn Sketch.written_out(self) -> Map<Text, Text> {
     if file.start_url is some(url) { text += "\{ \"start_url\" : \"{url}\" }\n" }
     if file.pictures is some(pictures) { text += pictures.line() + "\n" }
     if file.built is some(built) { text += built.line() + "\n" }
+    if file.folder_line is some(folder_line) { text += folder_line.line() + "\n" }
     if file.directive is some(directive) { text += directive.lines + "\n" }
     files[file.path()] = text
   }
@@ -613,13 +642,57 @@ pub fn Sketch.emptied(self, folders: [Text], after: Map<Text, Text>) -> List<Tex
   folders.filter(folder => @is_emptied("{folder}/", folders, paths))
 }
 
-// It had something in it, and all of that leaves or is an emptied folder itself.
+// It had something in it, and all of that leaves or is an emptied folder itself. And no
+// path needs it.
 fn Sketch.is_emptied(self, folder: Str, folders: [Text], paths: [Text]) -> Bool {
   inner = folders.filter(other => folder_of(other) == folder)
   (not inner.is_empty() or @files.any(file => file.folder == folder))
     and not paths.any(path => folder_of(path) == folder)
     and not @links.any(link => folder_of(link.path) == folder)
+    and not @needs_folder(folder.trim_suffix("/"))
     and inner.all(other => @is_emptied("{other}/", folders, paths))
+}
+
+fn Sketch.needs_folder(self, folder: Str) -> Bool {
+  List.filled_by(@files.size, id => id).any(id => {
+    @quoted_paths(id).any(path => path.split('/').has(name_of(folder)))
+      or (@follows_folder_line(id) and @files[id].folder_line?.folder == folder)
+  })
+}
+
+fn Sketch.follows_folder_line(self, id: Int) -> Bool {
+  file = @files[id]
+  file.folder_line?.form == :link
+    and spellings.holder_named(file.name) is :markup
+    and not file.has_base
+    and not @is_linked(id)
+}
+
+// Returns the file's quoted paths that begin with "./", "../" or one "/", and aren't followed.
+fn Sketch.quoted_paths(self, id: Int) -> List<Text> {
+  file = @files[id]
+  var paths = List<Text>()
+  if file.has_base { paths.push("/a/") }
+  if file.pull?.form.contains("'/PATH") == true { paths.push("/a/") }
+  if file.start_url is some(url) { paths.push(url.replace(`\/`, "/")) }
+  if file.built is some(built) { paths.push("../{built.folder}") }
+  if file.folder_line is some(line) and line.form.is_use and not @follows_folder_line(id) {
+    paths.push("/{line.folder}")
+  }
+
+  for used in file.uses {
+    if not @is_borrowed(id, used) { continue }
+    path = used.path_from(file.seen_from else file.folder)
+    (opening, _) = used.spelling.form.line.cut_text("PATH")
+    if opening.bytes.last() is some('"' | '\'') {
+      dot = if used.spelling.needs_dot(path) { "./" } else { "" }
+      paths.push(dot + path + used.spelling.ending)
+    }
+  }
+
+  paths
+    .filter(path => ["./", "../", "/"].any(start => path.starts_with(start)))
+    .filter(path => not path.starts_with("//"))
 }
 
 // Whichever name is put together, its file is still there. "../" alone says too little to keep any.

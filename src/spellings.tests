@@ -62,12 +62,15 @@ fn Reader.escapes(self) -> List<(Str, Str)> {
   }
 }
 
-pub fn Spelling.line(self, path: Str) -> Text {
-  needs_dot = (@form.reader.is_import() or path.cut('/').0.has(':'))
+pub fn Spelling.needs_dot(self, path: Str) -> Bool {
+  (@form.reader.is_import() or path.cut('/').0.has(':'))
     and not path.starts_with("/")
     and not path.starts_with(".")
+}
+
+pub fn Spelling.line(self, path: Str) -> Text {
   written = path.char_list().map(char => @escaped("{char}")).join("")
-  @template().replace("PATH", (if needs_dot { "./" } else { "" }) + written + @ending)
+  @template().replace("PATH", (if @needs_dot(path) { "./" } else { "" }) + written + @ending)
 }
 
 fn Spelling.escaped(self, char: Str) -> Text {
