@@ -1,8 +1,7 @@
 # Notes
 
 ## Open questions
-- Should a link to a folder itself, such as `<a href="../fotos/">`, keep that folder? It reaches no
-  file, so for now the folder goes once it's emptied, and the next run lists the link as broken.
+None.
 
 ## Rules that must always hold
 1. Every reference reaches the same file after the moves as before.
@@ -28,8 +27,8 @@
 17. Runs at the same time never lose or mix up a file's text.
 18. A move takes no file out of a guarded folder, and its undo gives each folder its permissions
     back.
-19. Whatever a page reached by a name straight after code or a `srcset`, it reaches after a move or
-    an undo.
+19. Whatever a page reached by a name straight after code, a `srcset` or a path to a folder, it
+    reaches after a move or an undo.
 
 ## Other rules
 - An unused file is no user: a style that no page reaches doesn't keep its pictures near it. Its
@@ -89,9 +88,11 @@
 - An emptied folder stays, unlisted, if a path would still step out of a folder of its name, as
   `include "../common/../x.txt"` does. Linux can't follow that without the folder (rule 1). Links
   and paths that can't be corrected count too, but a URL or an import that we follow doesn't.
-- It also stays if its going could change the next run's plan (rule 5). That's if a helper that's
-  held when it needs a number has its name, or if a reference to the folder, once broken, would be
-  taken for PHP's code or for a path that breaks off.
+- It also stays if its name ends a reference that's in a part, is under a base or has a placeholder,
+  as `href="fotos/"` may (rule 8), or if a helper that's held when it needs a number has its name
+  (rule 5).
+- A quoted path that keeps a folder is on one line, and may be a template string. Its pieces may
+  have the escapes that a held name may, and a query or a fragment after them.
 - Files keep their permissions, even a bit such as set-user-ID if they can keep their owner. A
   corrected file is a new file, so its other hard links keep the old text, even after an undo.
 - `.nearby-moves` and files or empty folders that begin with `.nearby-draft-` are ours, and `move`

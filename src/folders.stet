@@ -1,11 +1,11 @@
 // Finds the folders that a move empties.
 import system
+import ./addresses
 import ./corrections
 import ./mentions { Dictionary }
 import ./places { Place }
 import ./plans { Moves }
 import ./sites { File, Reference, Site }
-import ./stubs
 import ./survey
 
 // Nothing is inside "", which keeps the top of the site from ever being emptied.
@@ -46,43 +46,69 @@ pub fn to_remove(site: Site, moves: Moves) -> List<Text> {
   emptied = emptied_by(site, moves)
   if emptied.is_empty() { return [] }
 
-  // We can't always tell where a path starts from, so folders are kept by their names.
+  // We can't always tell where a path starts from, so most folders are kept by their names.
   names = Dictionary.of(emptied.map(folder => Place.of_path(folder).name))
-  needed = names_stepped_out_of(site, moves, names).union(names_that_affect_holds(site))
+  needed = names_in_paths(site, moves, names).union(names_that_affect_holds(site))
+  reached = folders_referred_to(site)
   var kept = Set<Text>()
   for folder in emptied {
-    if needed.has(Place.of_path(folder).name) { kept.extend(folders_above(folder) + [folder]) }
+    if reached.has(folder) or needed.has(Place.of_path(folder).name) {
+      kept.extend(folders_above(folder) + [folder])
+    }
   }
 
   emptied.filter(folder => not kept.has(folder))
 }
 
-// A browser and Node drop "common/.." from a path, but Linux can't follow it once common is gone.
-fn names_stepped_out_of(site: Site, moves: Moves, names: Dictionary) -> Set<Text> {
+fn folders_referred_to(site: Site) -> Set<Text> {
+  var folders = Set<Text>()
+  for file in site.files {
+    for reference in file.references {
+      path = reference.target.path().trim_suffix("/")
+      if site.folders.has(path) { folders.add(path) }
+    }
+  }
+
+  folders
+}
+
+// Returns the names of the folders that a path may lead to or through. A browser and Node drop
+// "common/.." from one, but Linux can't follow it once common is gone.
+fn names_in_paths(site: Site, moves: Moves, names: Dictionary) -> Set<Text> {
   var found = Set<Text>()
   for _, target in site.links {
     found.extend(names.stepped_out_of(system.raw_name_bytes(target)))
   }
 
   for file in site.files {
-    var rest = sites.source_of(file.text)
+    rest = site.unfollowed_text(file)
+    found.extend(names.stepped_out_of(rest) + names.in_quoted_paths(rest))
+    if not file.loose.is_empty() { found.extend(ends_of_loose_paths(file, rest)) }
     for reference in file.references {
-      if is_left_to_linux(site, moves, file, reference) { continue }
-      for edit byte in rest[reference.span.start..reference.span.end] { byte = ' ' }
+      if is_left_to_linux(site, moves, file, reference) {
+        found.extend(names.stepped_out_of(file.path_of(reference)))
+      }
     }
-
-    found.extend(names.stepped_out_of(rest))
   }
 
   found
 }
 
+// A part's `<a href="fotos/">` may lead to any folder of that name. The paths that we follow are
+// all zeros in this text, and so give no folder's name.
+fn ends_of_loose_paths(file: File, unfollowed_text: [u8]) -> List<Text> {
+  sites.spans_in(file.text, file.place).filter_map(span => {
+    written = unfollowed_text[span.start..span.end]
+    if addresses.leads_elsewhere(written, span.style) { return none }
+    addresses.last_name(written.trim_end_chars("/"), span.style)
+  })
+}
+
 // Whether Linux may have to follow the path after the moves, as it's written now.
 fn is_left_to_linux(site: Site, moves: Moves, file: File, reference: Reference) -> Bool {
-  site.may_lead_elsewhere(file, reference)
-    or (reference.span.style is :include_line
-      and not site.is_broken(reference)
-      and corrections.leads_to_target(file, reference, file.path_of(reference), moves))
+  reference.span.style is :include_line
+    and not site.is_broken(reference)
+    and corrections.leads_to_target(file, reference, file.path_of(reference), moves)
 }
 
 // Without a folder of one of these names, the next run might hold other files, and so move more.
@@ -94,30 +120,9 @@ fn names_that_affect_holds(site: Site) -> Set<Text> {
     if unnumbered.has(file.place.name) and not file.is_page and not file.has_relative_paths() {
       names.add(file.place.name)
     }
-
-    to_folders = file.references.filter(reference => {
-      not site.ids.has(reference.target) and site.folders.has(as_folder(reference))
-    })
-
-    if may_hold_once_broken(file, to_folders) {
-      names.extend(to_folders.map(reference => Place.of_path(as_folder(reference)).name))
-    }
   }
 
   names
-}
-
-fn as_folder(reference: Reference) -> Text { reference.target.path().trim_suffix("/") }
-
-// A broken reference may be taken for PHP's code, or for a path that breaks off.
-fn may_hold_once_broken(file: File, references: [Reference]) -> Bool {
-  if references.is_empty() { return false }
-  clues = stubs.clues_in(file.text, file.place, at => {
-    next = references.partition_point(reference => reference.span.end <= at)
-    not (references.get(next) is some(reference) and reference.span.start <= at)
-  })
-
-  not clues.is_empty() or references.any(reference => file.has_php_sign(reference))
 }
 
 // Some of the moves may be done already, if a run was cut short.

@@ -52,7 +52,19 @@ test "a folder isn't kept for a URL, an import, or an include line that's broken
   expect emptied_in(picture + [("a/t.js", ""), ("a/q.html", line)]) == ["c", "c/d"]
 }
 
-test "a plain link to a folder doesn't keep it" {
-  page = each("<a href=../c/d/>", `<a href="../c"><script>go("../a/" + name)</script>`)
-  expect emptied_in(picture + [("a/q.php", page)]) == ["c", "c/d"]
+test "a reference keeps the folder that it leads to and those above, but no namesake" {
+  other = [("a/r.html", "<img src=/e/d/y.png>"), ("e/d/y.png", "")]
+  (link, emptied) = each(
+    ("<a href=../c/d/>", "e e/d"),
+    (`<a href="/c/d?page=2">`, "e e/d"),
+    (`<a href="../c">`, "c/d e e/d"),
+    (`<a href="../c/d/gone.html">`, "c c/d e e/d"),
+  )
+
+  expect emptied_in(picture + other + [("a/q.php", link)]).join(" ") == emptied
+}
+
+test "a reference that isn't followed keeps the folders of its last name" {
+  page = each("<a href=d/><script>fetch('q.html')</script>", "<base href=/c/><a href='d?page=2'>")
+  expect emptied_in(picture + [("a/q.html", page)]).is_empty()
 }

@@ -169,6 +169,40 @@ pub fn Dictionary.stepped_out_of(self, text: [u8]) -> List<Text> {
   names
 }
 
+const quotes = ascii_set("\"'`")
+const query_signs = ascii_set("?#")
+
+// Returns the names that are whole pieces of a quoted path, if that begins with "./", "../" or one
+// "/". So "css" is one in "../css/*.css", but not in "text/css" or in a full address.
+pub fn Dictionary.in_quoted_paths(self, text: [u8]) -> List<Text> {
+  var names = List<Text>(), at = 0
+  while text[at..].find_in(quotes) is some(offset) {
+    quote = text[at + offset]
+    at += offset + 1
+    if text.get(at) is not some('.' | '/' | '\\') { continue }
+    size = text[at..].find_where(byte => byte == quote or byte == '\n') else continue
+    if text[at + size] != quote { continue }
+
+    // In a string, a slash or the closing quote may have a backslash before it.
+    path = text[at..at + size].trim_end_chars("\\").replace(`\/`, "/")
+    if not is_plainly_local(path) { continue }
+    for reading in other_readings(path) + [path] {
+      for piece in reading.split('/') {
+        names += [piece, piece.cut_in(query_signs).0].filter_map(name => @name_of(name))
+      }
+    }
+  }
+
+  names
+}
+
+// In `<br class="a"/>`, what looks like a path comes after a closing quote.
+fn is_plainly_local(path: [u8]) -> Bool {
+  path.starts_with("./")
+    or path.starts_with("../")
+    or (path.starts_with("/") and not path.starts_with("//") and not path.starts_with("/>"))
+}
+
 test "a whole name is found after a quote, a slash, a bracket or an equals sign" {
   dictionary = Dictionary.of(["x.png", "my año (1).png"])
   expect dictionary.mentions_in(each("\n'x.png'", "\n../x.png?v", "\n![](x.png)", "\nicon=x.png"))
@@ -198,4 +232,15 @@ test "a name is stepped out of if the next step is up" {
   expect dictionary.stepped_out_of(each("css/../x", "a/css/.//../x", "f('css/..')")) == ["css"]
   expect dictionary.stepped_out_of(`include "my js/../../x"`) == ["my js"]
   expect dictionary.stepped_out_of("scss/../x css/a/../x css/.../x ../css/x").is_empty()
+}
+
+test "a name is found as a whole piece of a quoted path" {
+  dictionary = Dictionary.of(["año"])
+  for text in [`'./año'`, `"/a/año/x"`, `"..\/a\u00f1o\/"`, `\"../a%C3%B1o\"`, `"../año?n=2"`] {
+    expect dictionary.in_quoted_paths(text).has("año")
+  }
+
+  for text in [`"año/x"`, `"../años/"`, `"//año/"`, `../año/`, "'../año/\n'", `".../año"`] {
+    expect dictionary.in_quoted_paths(text).is_empty()
+  }
 }

@@ -101,7 +101,7 @@ pub proof fn variables_paths_are_loose(file: File, span: Span) {
 
 pub fn source_of(text: [u8]) -> List<u8> { narrowed_utf16(text) else text }
 
-// Only claims use this, to say what the scanner finds in a file.
+// Returns all that the scanner finds in a file, whether or not we follow it.
 pub fn spans_in(text: [u8], place: Place) -> List<Span> {
   scanner.scan(source_of(text), scanner.language_of(place)).spans
 }
@@ -528,10 +528,6 @@ pub fn Site.unfollowed_text(self, file: File) -> List<u8> {
 }
 
 const php_signs = ascii_set("$'")
-
-pub fn File.has_php_sign(self, reference: Reference) -> Bool {
-  @path_of(reference).find_in(php_signs) is not none and @place.extension() == "php"
-}
 
 // In `echo "<img src='$base/logo.png'>"`, what looks like a broken reference is a working one. And
 // in `$base/../logo.png`, the ".." doesn't undo the name before it.
