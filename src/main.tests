@@ -2569,3 +2569,65 @@ test "an emptied folder stays if a reference or a quoted path needs it" with sce
     expect run_command("move site").stdout == "Moved 0 files, and corrected references in 0.\n"
   })
 }
+
+test "an include line that would no longer open gets the plain path" with scenarios {
+  files = [
+    (
+      "tours/index.html",
+      """
+        include "../common/f.txt"
+        include "../common/h.txt"
+        """,
+    ),
+    ("common/f.txt", `include "sub/../g.txt"`),
+    ("common/g.txt", "g"),
+    ("common/h.txt", `include "sub/../../tours/t.txt"`),
+    ("common/sub/k.txt", "k"),
+    ("tours/t.txt", "t"),
+  ]
+
+  with_site(files, () => {
+    expect run_command("move site").stdout == """
+      Moves:
+        common/f.txt -> tours/f.txt
+        common/g.txt -> tours/g.txt
+        common/h.txt -> tours/h.txt
+
+      Unused:
+        common/sub/k.txt
+
+      Moved 3 files, and corrected references in 3.
+
+      """
+    expect read_file("site/tours/f.txt") == `include "g.txt"`
+    expect read_file("site/tours/h.txt") == `include "t.txt"`
+    expect run_command("undo site").stdout == """
+      Moves:
+        tours/f.txt -> common/f.txt
+        tours/g.txt -> common/g.txt
+        tours/h.txt -> common/h.txt
+
+      Put back 3 files, and corrected references in 3.
+
+      """
+    expect all_files() == as_map(files)
+  })
+}
+
+test "an undo doesn't give back a spelling that needs a folder that a later move removed"
+    with scenarios {
+  files = [
+    ("t/i.html", `include "../d/../c/f.txt"`),
+    ("c/f.txt", ""),
+    ("c/keep", ""),
+    ("d/y.png", ""),
+  ]
+
+  after_move(files, () => {
+    write_file("site/u/i.html", `<img src="../d/y.png">`)
+    expect model.listed(run_command("move site").stdout, "Emptied folders") == ["d"]
+    remove_file("site/u/y.png")
+    for _ in 0..2 { expect run_command("undo site").exit_code == 0 }
+    expect read_file("site/t/i.html") == `include "../c/f.txt"`
+  })
+}
