@@ -8,6 +8,7 @@ import server/scenarios {
   write_file,
 }
 
+import ./includes { Maze }
 import ./model
 import ./places { Place }
 
@@ -2629,5 +2630,64 @@ test "an undo doesn't give back a spelling that needs a folder that a later move
     remove_file("site/u/y.png")
     for _ in 0..2 { expect run_command("undo site").exit_code == 0 }
     expect read_file("site/t/i.html") == `include "../c/f.txt"`
+  })
+}
+
+// Runs a command, after which each include line must open what it did. One that has ever failed to
+// open is let off, since an undo may give it that spelling back.
+fn expect_lines_still_open(command: Str, edit failed: Set<(Text, Int)>) {
+  before = includes.opened_by_lines()
+  _ = run_command(command)
+  after = includes.opened_by_lines()
+  for line, name in before {
+    if name is none { failed.add(line) }
+    if not failed.has(line) { expect after.get(line) == some(name) }
+  }
+}
+
+test "an include line opens the same file on the disk after each move and undo" with scenarios {
+  set_time_limit(120s)
+  var maze = Maze(u64(each(0..1000))), failed = Set<(Text, Int)>()
+  with_site([], () => {
+    for size in [8, 3] {
+      maze.grow(size)
+      before = all_files()
+      expect_lines_still_open("move site", edit failed)
+      if all_files() != before {
+        expect run_command("undo site").exit_code == 0 and all_files() == before
+        expect run_command("move site").exit_code == 0
+      }
+
+      expect run_command("plan site").stdout.ends_with("0 files would move.\n")
+    }
+
+    maze.grow(2)
+    for _ in 0..2 {
+      maze.lose_a_file()
+      expect_lines_still_open("undo site", edit failed)
+    }
+  })
+}
+
+test "include lines end as a whole run leaves them, wherever a move or an undo is killed"
+    with scenarios {
+  set_time_limit(120s)
+  seed = u64(each(0..600))
+  var maze = Maze(seed), rng = random.new(seed)
+  with_site([], () => {
+    maze.grow(10)
+    (before, start) = (all_files(), sim.file_operations())
+    expect run_command("move site").exit_code == 0
+    (count, after, folders) = (sim.file_operations() - start, site_files(), all_folders())
+    if after == before { return }
+
+    if kill_at(count - rng.below(count / 2), "undo site") or all_files() != before {
+      expect run_command("undo site").exit_code == 0
+    }
+
+    expect all_files() == before
+    _ = kill_at(count - rng.below(count / 2), "move site")
+    expect run_command("move site").exit_code == 0
+    expect site_files() == after and all_folders() == folders
   })
 }
