@@ -1,7 +1,11 @@
 # Notes
 
 ## Open questions
-None.
+- Should an include line that never opened, such as `include "nowhere/../g.txt"`, count as broken?
+  For now it's a reference to g.txt: a move corrects it only if it would come to mean another place,
+  and so makes it open. An undo then gives the old spelling back, which keeps rule 11 but not rule
+  12. The undo of an older version's move can't tell that it never opened, and writes the plain
+  path.
 
 ## Rules that must always hold
 1. Every reference reaches the same file after the moves as before.
@@ -28,7 +32,7 @@ None.
 18. A move takes no file out of a guarded folder, and its undo gives each folder its permissions
     back.
 19. Whatever a page reached by a name straight after code, a `srcset` or a path to a folder, it
-    reaches after a move or an undo.
+    reaches after a move or an undo. So does an include line that steps out of a folder.
 
 ## Other rules
 - An unused file is no user: a style that no page reaches doesn't keep its pictures near it. Its
@@ -123,9 +127,8 @@ None.
 - A path to an old place that holds its file by the rules of `move` does stop it, such as one in a
   script, or an include line that makes a part of it.
 - A file is gone if a folder or a link has its new path. References to it keep that path.
-- A folder whose files are all gone isn't made again, and an include line of that move doesn't get
-  back an old spelling that steps out of it. If the undo of an earlier move makes it, it gets its
-  permissions then.
+- A folder whose files are all gone isn't made again. If the undo of an earlier move makes it, it
+  gets its permissions then.
 - A folder's permissions include its access control lists. It gets the same mode even if it can't
   have its group, and before its files come back. So a mode that keeps its new owner from writing
   stops the undo, unless that's root.

@@ -2,8 +2,26 @@ import ./samples { site_of }
 import ./spellings
 
 fn after(path: Str, text: Str, moves: [(Str, Str)]) -> Text? {
-  pairs = moves.map(((from, to)) => (Place.of_path(from), Place.of_path(to)))
-  (try corrected(site_of([(path, text)]).files[0], Map.of_pairs(pairs))).utf8_lossy()
+  (try first_file_after(site_of([(path, text)]), moves)).utf8_lossy()
+}
+
+fn first_file_after(site: sites.Site, pairs: [(Str, Str)]) -> List<u8>? {
+  moves = Map.of(pairs, ((from, to)) => (Place.of_path(from), Place.of_path(to)))
+  corrected(site.files[0], moves, Detours.of(site, moves))
+}
+
+test "a moved include line keeps a detour that still opens, or that never did" {
+  (detour, expected) = each(
+    ("only_here/..", some("include 'g'")),
+    ("link/..", some("include 'g'")),
+    ("both/..", none),
+    ("nowhere/..", none),
+  )
+
+  text = "include '{detour}/g'"
+  others = ["c/g", "c/only_here/k", "c/both/k", "c/link/k", "a/both/k"].map(path => (path, ""))
+  site = site_of([("c/f", text[..]), ("a/link", "-> ../elsewhere")] + others)
+  expect first_file_after(site, [("c/f", "a/f"), ("c/g", "a/g")])?.utf8_lossy() == expected
 }
 
 test "only the paths change" {
@@ -48,7 +66,7 @@ fn in_windows_1252(text: Str) -> List<u8> {
 
 fn bytes_after(path: Str, text: [u8], from: Str, to: Str) -> List<u8>? {
   site = sites.Site.of([sites.Entry { path, content: :text(text) }])
-  corrected(site.files[0], Map.of_pairs([(Place.of_path(from), Place.of_path(to))]))
+  first_file_after(site, [(from, to)])
 }
 
 test "an import in a Latin-1 page isn't written in UTF-8" {

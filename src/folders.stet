@@ -2,6 +2,7 @@
 import system
 import ./addresses
 import ./corrections
+import ./detours { Detours }
 import ./mentions { Dictionary }
 import ./places { Place }
 import ./plans { Moves }
@@ -80,12 +81,13 @@ fn names_in_paths(site: Site, moves: Moves, names: Dictionary) -> Set<Text> {
     found.extend(names.stepped_out_of(system.raw_name_bytes(target)))
   }
 
+  detours = Detours.of(site, moves)
   for file in site.files {
     rest = site.unfollowed_text(file)
     found.extend(names.stepped_out_of(rest) + names.in_quoted_paths(rest))
     if not file.loose.is_empty() { found.extend(ends_of_loose_paths(file, rest)) }
     for reference in file.references {
-      if is_left_to_linux(site, moves, file, reference) {
+      if is_left_to_linux(site, moves, detours, file, reference) {
         found.extend(names.stepped_out_of(file.path_of(reference)))
       }
     }
@@ -105,10 +107,16 @@ fn ends_of_loose_paths(file: File, unfollowed_text: [u8]) -> List<Text> {
 }
 
 // Whether Linux may have to follow the path after the moves, as it's written now.
-fn is_left_to_linux(site: Site, moves: Moves, file: File, reference: Reference) -> Bool {
+fn is_left_to_linux(
+  site: Site,
+  moves: Moves,
+  detours: Detours,
+  file: File,
+  reference: Reference,
+) -> Bool {
   reference.span.style is :include_line
     and not site.is_broken(reference)
-    and corrections.leads_to_target(file, reference, file.path_of(reference), moves)
+    and corrections.is_still_right(file, reference, moves, detours)
 }
 
 // Without a folder of one of these names, the next run might hold other files, and so move more.
@@ -164,7 +172,7 @@ pub fn with_destinations(site: Site, moves: Moves) -> Set<Text> {
 }
 
 // The top of the site isn't among them.
-pub fn folders_above(path: Str) -> List<Text> {
+fn folders_above(path: Str) -> List<Text> {
   claim every folder: Text { result.has(folder) == is_inside(path, folder) }
 
   var folders = List<Text>()

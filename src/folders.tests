@@ -68,3 +68,8 @@ test "a reference that isn't followed keeps the folders of its last name" {
   page = each("<a href=d/><script>fetch('q.html')</script>", "<base href=/c/><a href='d?page=2'>")
   expect emptied_in(picture + [("a/q.html", page)]).is_empty()
 }
+
+test "a folder isn't kept for a detour that its line loses by moving" {
+  files = [("a/q.html", `include "../c/f"`), ("c/f", `include "d/../g"`), ("c/g", "")]
+  expect emptied_in(picture + files) == ["c", "c/d"]
+}

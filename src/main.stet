@@ -124,7 +124,7 @@ fn undo_latest(top: io.Folder) -> (Undo, Int) {
   }
 
   var kept = survey.record_in(top)
-  var entry = kept.entries.pop() else {
+  entry = kept.entries.pop() else {
     top.sync()  // An earlier run may have stopped just after it removed the journal.
     fail error.other("nothing to undo")
   }
@@ -136,7 +136,6 @@ fn undo_latest(top: io.Folder) -> (Undo, Int) {
     fail error.other("some files can't go back, so nothing was changed")
   }
 
-  undo.drop_broken_spellings(site, edit entry)
   task = Task { entry, is_undo: true, old_names: undo.old_names(site) }
   (corrected, _) = moving.carry_out(top, site, undo.moves, task)
   (undo, corrected)

@@ -2691,3 +2691,17 @@ test "include lines end as a whole run leaves them, wherever a move or an undo i
     expect site_files() == after and all_folders() == folders
   })
 }
+
+test "an undo gives back an include line that never opened, though the move let it" with scenarios {
+  files = [
+    ("a/p.html", `include "../c/f.txt"`),
+    ("a/sub/k.html", ""),
+    ("c/f.txt", `include "sub/../g.txt"`),
+    ("c/g.txt", ""),
+  ]
+
+  after_move(files, () => {
+    expect run_command("undo site").exit_code == 0
+    expect all_files() == as_map(files)
+  })
+}

@@ -13,7 +13,8 @@
 import file_details
 import io
 import ./corrections
-import ./folders { to_remove, with_destinations }
+import ./detours { Detours }
+import ./folders { to_remove }
 import ./groups { Groups }
 import ./holds
 import ./journal { Task }
@@ -104,7 +105,8 @@ pub fn carry_out(
     remove_folders,
   ]
 
-  jobs = jobs_for(site, moves, task)
+  detours = Detours.of(site, moves)
+  jobs = jobs_for(site, moves, detours, task)
   is_resumed = site.paths.has(journal.name)
   for path in site.paths {
     if survey.is_draft(path) and not site.folders.has(path) { top.remove(path) }
@@ -124,10 +126,10 @@ pub fn carry_out(
   }
 
   emptied = if task.is_undo { [] } else { to_remove(site, moves) }
-  if not task.is_undo { note_jobs(edit task.entry, site, moves, jobs) }
+  if not task.is_undo { note_jobs(edit task.entry, site, moves, detours, jobs) }
   note_folders(top, edit task.entry, emptied)
 
-  folders = with_destinations(site, moves)
+  folders = detours.folders_after
   make_folders(top, folders.difference(site.folders).keys(), task.entry)
   write_drafts(top, jobs) catch e {
     // If this fails too, the next run removes them.
@@ -161,11 +163,11 @@ pub fn carry_out(
 }
 
 // After a run was cut short, the entry already has the files that are done.
-fn note_jobs(edit entry: Entry, site: Site, moves: Moves, jobs: [Job]) {
+fn note_jobs(edit entry: Entry, site: Site, moves: Moves, detours: Detours, jobs: [Job]) {
   var texts = site.files.map(file => file.text[..])
   for job in jobs {
-    text = job.text else continue
-    entry.note_correction(job.file, moves, text)
+    text = if job.text is some(new_text) { new_text[..] } else { job.file.text }
+    entry.note_correction(job.file, moves, detours, text)
     texts[site.ids.get(job.file.place) else panic("each job is for a file of the site")] = text
   }
 
@@ -292,8 +294,9 @@ pub fn resume(top: io.Folder, site: Site, take listed: Moves, take task: Task) -
 
   // Giving one up changes what the files that refer to it should hold, so look again.
   loop {
+    detours = Detours.of(site, moves)
     var stopped = copy moves
-    stopped.retain((from, to) => not can_finish(top, site, moves, task, from, to))
+    stopped.retain((from, to) => not can_finish(top, site, moves, detours, task, from, to))
     if stopped.is_empty() { stopped = held_moves(site, moves, task) }
     if stopped.is_empty() { break }
 
@@ -328,6 +331,7 @@ fn can_finish(
   top: io.Folder,
   site: Site,
   moves: Moves,
+  detours: Detours,
   task: Task,
   from: Place,
   to: Place,
@@ -337,43 +341,43 @@ fn can_finish(
   if file.is_page or not (task.is_undo or site.folders.has(to.folder.join("/"))) { return false }
 
   arrived = site.ids.get(to) else return site.path_in_way_of(to) is none
-  text = corrections.corrected(file, moves, task.spellings_for(file))
+  text = corrections.corrected(file, moves, detours, task.spellings_for(file))
     else return has_same_contents(top, from.path(), to.path())
   text == site.files[arrived].text
 }
 
-spec fn Job.is_for(self, file: File, moves: Moves, task: Task) -> Bool {
+spec fn Job.is_for(self, file: File, moves: Moves, detours: Detours, task: Task) -> Bool {
   to = plans.place_after(moves, file.place)
   @from == file.place.path()
     and @to == to.path()
     and (@action is :correct) == (to == file.place)
-    and if corrections.corrected(file, moves, task.spellings_for(file)) returns text {
+    and if corrections.corrected(file, moves, detours, task.spellings_for(file)) returns text {
       text == @text
     }
 }
 
-fn jobs_for(site: Site, moves: Moves, task: Task) -> List<Job> {
+fn jobs_for(site: Site, moves: Moves, detours: Detours, task: Task) -> List<Job> {
   from site
 
   // Each job has its file's paths and new text, and each file that needs work has one.
   claim if succeeds {
     every job in result {
-      any file in site.files { job.is_for(file, moves, task) }
+      any file in site.files { job.is_for(file, moves, detours, task) }
     }
   }
 
   claim if succeeds {
     every file in site.files {
       (plans.place_after(moves, file.place) == file.place
-          and corrections.corrected(file, moves, task.spellings_for(file)) is none)
-        or any job in result { job.is_for(file, moves, task) }
+          and corrections.corrected(file, moves, detours, task.spellings_for(file)) is none)
+        or any job in result { job.is_for(file, moves, detours, task) }
     }
   }
 
   var jobs = List<Job>()
   for id, file in site.files {
     to = plans.place_after(moves, file.place)
-    text = corrections.corrected(file, moves, task.spellings_for(file))
+    text = corrections.corrected(file, moves, detours, task.spellings_for(file))
     if to == file.place and text is none { continue }
 
     // A draft is beside its place, which may be on another disk than the top of the site.

@@ -1,4 +1,5 @@
 import ./corrections
+import ./detours { Detours }
 import ./model
 import ./samples { site_of }
 
@@ -52,7 +53,7 @@ fn expect_no_second_move(files: [(Str, Str)], page_pattern: Text = "") {
   site = site_of(files, patterns)
   moves = Plan.of(site).moves
   after = site.files.map(file => {
-    text = corrections.corrected(file, moves) else file.text
+    text = corrections.corrected(file, moves, Detours.of(site, moves)) else file.text
     (place_after(moves, file.place).path(), text.utf8_lossy())
   })
 
@@ -247,7 +248,8 @@ test "a path reaches the same file after the moves, whatever its steps pass thro
   target = site.files[reached(site, ["a"], path, way) else return].place
 
   moves = Plan.of(site).moves
-  text = (corrections.corrected(site.files[0], moves) else site.files[0].text).utf8_lossy()
+  text = (corrections.corrected(site.files[0], moves, Detours.of(site, moves))
+    else site.files[0].text).utf8_lossy()
   new_path = text.trim_prefix(opening).trim_suffix(closing)
   moved = site.files.map(file => (place_after(moves, file.place).path(), ""))
   after = site_of(moved.map(((name, _)) => (name[..], "")) + [("a/keep", ""), ("lib/sub/keep", "")])

@@ -3,7 +3,8 @@ import codec
 import json { Json }
 import sha256
 import system
-import ./corrections { Spellings }
+import ./corrections { Spelling, Spellings }
+import ./detours { Detours }
 import ./journal { Move }
 import ./permissions { Permissions }
 import ./places { Place }
@@ -26,8 +27,8 @@ pub data Entry {
 }
 
 // The digest is that of the text as the move left it. `old_paths` are its spellings, written as
-// names of files are.
-pub data Correction { digest: Text, old_paths: Map<Int, Text> }
+// names of files are, and `failed` has those of them that were include lines that didn't open.
+pub data Correction { digest: Text, old_paths: Map<Int, Text>, failed: Set<Int> = Set() }
 
 // The latest entry comes last.
 pub data Record { entries: List<Entry> = [] }
@@ -118,16 +119,23 @@ pub fn Entry.past(self) -> Past {
 }
 
 // Notes the text that the moves give a file.
-pub fn Entry.note_correction(edit self, file: File, moves: Moves, text: [u8]) {
-  spellings = corrections.replaced_paths(file, moves)
-  old_paths = Map.of_pairs(spellings.map((at, path) => (at, system.decode_file_name(path))))
-  path = plans.place_after(moves, file.place).path()
-  @corrections[path] = Correction { digest: digest(text), old_paths }
+pub fn Entry.note_correction(edit self, file: File, moves: Moves, detours: Detours, text: [u8]) {
+  spellings = corrections.replaced_paths(file, moves, detours)
+  if spellings.is_empty() { return }
+  var correction = Correction { digest: digest(text), old_paths: Map() }
+  for at, spelling in spellings {
+    correction.old_paths[at] = system.decode_file_name(spelling.path)
+    if spelling.had_failed { correction.failed.add(at) }
+  }
+
+  @corrections[plans.place_after(moves, file.place).path()] = correction
 }
 
 // A file has none unless it's as the move left it.
 pub fn Entry.spellings_for(self, file: File) -> Spellings {
   correction = @corrections.get(file.place.path()) else return Map()
   if correction.digest != digest(file.text) { return Map() }
-  Map.of_pairs(correction.old_paths.map((at, path) => (at, system.raw_name_bytes(path))))
+  Map.of_pairs(correction.old_paths.map((at, path) => {
+    (at, Spelling { path: system.raw_name_bytes(path), had_failed: correction.failed.has(at) })
+  }))
 }

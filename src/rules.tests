@@ -1,4 +1,5 @@
 import ./corrections
+import ./detours { Detours }
 import ./model
 import ./samples { site_of }
 
@@ -19,7 +20,7 @@ test "without --page, a second run reads a site as the first did" {
   plan = Plan.of(site)
   places = site.files.map(file => plans.place_after(plan.moves, file.place))
   files = site.files.map(file => {
-    text = corrections.corrected(file, plan.moves) else file.text
+    text = corrections.corrected(file, plan.moves, Detours.of(site, plan.moves)) else file.text
     (plans.place_after(plan.moves, file.place).path(), text.utf8_lossy())
   })
 

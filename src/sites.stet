@@ -540,15 +540,24 @@ fn Site.may_be_php_code(self, file: File, reference: Reference) -> Bool {
 // A browser and Node drop "link/..", but for an include line Linux follows the link first.
 fn Site.steps_out_of_link(self, file: File, reference: Reference) -> Bool {
   if @links.is_empty() or reference.span.style is not :include_line { return false }
-  parts = system.decode_file_name(file.path_of(reference)).split('/').map(part => copy part)
-  var folder = copy file.place.folder
-  for at, part in parts {
-    if part == ".." { _ = folder.pop() } else if part is not "" | "." { folder.push(part) }
-    path = folder.join("/")
-    if not @folders.has(path) { return @links.has(path) and parts[at..].has("..") }
+  dead_end(file.path_of(reference), file.place.folder, @folders) is some(path) and @links.has(path)
+}
+
+// Follows an include line's path from `start`. Returns its first step that isn't to one of the
+// folders, if a ".." comes after that.
+pub fn dead_end(written: [u8], start: [Text], folders: Set<Text>) -> Text? {
+  parts = system.decode_file_name(written).split('/').map(part => copy part)
+  var folder = copy start
+  for part in parts[..parts.find_last_where(part => part == "..") else 0] {
+    if part == ".." {
+      _ = folder.pop()
+    } else if part is not "" | "." {
+      folder.push(part)
+      if not folders.has(folder.join("/")) { return folder.join("/") }
+    }
   }
 
-  false
+  none
 }
 
 const script_extensions: [Str] = ["js", "mjs", "cjs", "jsx", "ts", "tsx", "json"]

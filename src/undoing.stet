@@ -1,9 +1,6 @@
 // Decides which files go back when a move is taken back, and what's in their way.
-import system
-import ./folders { folders_above }
 import ./groups { Groups }
 import ./holds { Hold }
-import ./mentions { Dictionary }
 import ./places { Place }
 import ./plans { Moves }
 import ./record { Entry }
@@ -115,27 +112,6 @@ pub fn Undo.resumed(site: Site, entry: Entry, take moves: Moves) -> Undo {
   places = entry.moves.map(move => copy move.to).sorted().map(path => Place.of_path(path))
   gone = places.filter(place => not moves.has(place))
   Undo { moves, gone }
-}
-
-// An emptied folder isn't made again if its files are gone. Linux then can't follow an include line
-// that steps out of it, so that line mustn't get its old spelling back.
-pub fn Undo.drop_broken_spellings(self, site: Site, edit entry: Entry) {
-  if @gone.is_empty() { return }
-  made = Set.of(@moves.values().flat_map(place => folders_above(place.path())))
-  missing = entry.moves
-    .flat_map(move => folders_above(move.from))
-    .filter(folder => not site.folders.has(folder) and not made.has(folder))
-  names = Dictionary.of(missing.map(folder => Place.of_path(folder).name))
-  for file in site.files {
-    edit correction = entry.corrections.get(file.place.path()) else continue
-    for reference in file.references {
-      if reference.span.style is not :include_line { continue }
-      spelling = system.raw_name_bytes(correction.old_paths.get(reference.span.start) else continue)
-      if not names.stepped_out_of(spelling).is_empty() {
-        _ = correction.old_paths.swap_remove(reference.span.start)
-      }
-    }
-  }
 }
 
 pub fn Undo.old_names(self, site: Site) -> OldNames {
