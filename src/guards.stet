@@ -34,13 +34,17 @@ pub fn guards_in(site: Site) -> List<Text?> {
   }
 
   var folders = Set<List<Text>>()
-  for file in site.files {
-    if is_guard(file) { folders.add(file.place.folder) }
-  }
-
   for path, target in site.links {
     place = Place.of_path(path)
     if is_linked_guard(site, place, target) { folders.add(place.folder) }
+  }
+
+  for id, file in site.files {
+    invariant every done in site.files[..id] {
+      not is_guard(done) or folders.has(done.place.folder)
+    }
+
+    if is_guard(file) { folders.add(file.place.folder) }
   }
 
   site.files.map(file => nearest_guard(folders, file.place.folder))
@@ -63,9 +67,15 @@ fn nearest_guard(guarded: Set<List<Text>>, folder: [Text]) -> Text? {
   }
 
   for depth in reverse 1..=folder.size {
+    invariant every deeper in depth + 1..=folder.size { not guarded.has(folder[..deeper]) }
+
     if guarded.has(folder[..depth]) {
       return Place { folder: folder[..depth], name: file_name }.path()
     }
+  }
+
+  prove every outer: List<Text> {
+    if places.contains(outer, folder) { outer == folder[..outer.size] }
   }
 
   none

@@ -71,9 +71,38 @@ pub fn Plan.of(site: Site) -> Plan {
   }
 
   found = Homes.of(site, barred_places(site))
-  plan = Plan { homes: found, moves: moves_home(site, found) }
+  taken = taken_places(site)
+  plan = Plan { homes: found, moves: moves_home(site, found, taken) }
   proof holds_spare_loose_paths(plan, site)
+  proof taken_places_stay_apart(plan.moves, site, taken)
   plan
+}
+
+// A move goes to a place that nothing has, so two places that were taken can't end up as one.
+proof fn taken_places_stay_apart(moves: Moves, site: Site, taken: Set<Place>) {
+  require every _, to in moves { not taken.has(to) }
+  require every from, to in moves {
+    every other, other_to in moves { from == other or to != other_to }
+  }
+
+  require every file in site.files {
+    taken.has(file.place) and every reference in file.references { taken.has(reference.target) }
+  }
+
+  claim every id, file in site.files {
+    every other_id, other in site.files {
+      id == other_id or place_after(moves, file.place) != place_after(moves, other.place)
+    }
+  }
+
+  claim every user in site.files {
+    every reference in user.references {
+      every file in site.files {
+        (place_after(moves, reference.target) == place_after(moves, file.place))
+          == (reference.target == file.place)
+      }
+    }
+  }
 }
 
 proof fn holds_spare_loose_paths(plan: Plan, site: Site) {
@@ -99,14 +128,14 @@ spec fn is_bound_for(site: Site, found: Homes, place: Place, folder: [Text]) -> 
     and folder != place.folder
 }
 
-fn moves_home(site: Site, found: Homes) -> Moves {
+fn moves_home(site: Site, found: Homes, taken: Set<Place>) -> Moves {
   require found.standings.size == site.files.size
   claim every from, to in result { is_bound_for(site, found, from, to.folder) }
   claim every id, file in site.files {
     found.folder_after(site, id) == file.place.folder or result.has(file.place)
   }
 
-  claim every _, to in result { not taken_places(site).has(to) }
+  claim every _, to in result { not taken.has(to) }
   claim every from, to in result { to.name == from.name or not site.has_loose_name(to.name) }
 
   claim every from, to in result {
@@ -130,7 +159,7 @@ fn moves_home(site: Site, found: Homes) -> Moves {
     }
   }
 
-  arriving = names.free_places(wanted, taken_places(site), reserved_names(site, leaving))
+  arriving = names.free_places(wanted, taken, reserved_names(site, leaving))
   var moves = Map<Place, Place>()
   for at, place in arriving {
     invariant every from, to in moves {
