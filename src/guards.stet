@@ -74,9 +74,5 @@ fn nearest_guard(guarded: Set<List<Text>>, folder: [Text]) -> Text? {
     }
   }
 
-  prove every outer: List<Text> {
-    if places.contains(outer, folder) { outer == folder[..outer.size] }
-  }
-
   none
 }

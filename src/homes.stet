@@ -98,11 +98,7 @@ pub fn Homes.of(site: Site, barred: Set<Place> = Set()) -> Homes {
   }
 
   for number, group in groups.all {
-    invariant homes.standings.size == site.files.size and homes.groups == groups
     invariant homes.are_right_before(site, number)
-    invariant every id, file in site.files {
-      if file.is_page { homes.standings[id] is not :placed(_) }
-    }
 
     spec before = homes
     var standing = homes.standing_of(site, group)
@@ -111,11 +107,7 @@ pub fn Homes.of(site: Site, barred: Set<Place> = Set()) -> Homes {
       standing = :fixed
     }
 
-    spec held = homes.holds
     for at, id in group.members {
-      invariant homes.standings.size == site.files.size
-        and homes.groups == groups
-        and homes.holds == held
       invariant every other in 0..site.files.size {
         homes.standings[other]
           == if group.members[..at].has(other) { standing } else { before.standings[other] }

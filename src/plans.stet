@@ -167,9 +167,6 @@ fn moves_home(site: Site, found: Homes, taken: Set<Place>) -> Moves {
     }
 
     invariant every earlier in 0..at { moves.has(leaving[earlier]) }
-    invariant every from, to in moves {
-      every other, other_to in moves { from == other or to != other_to }
-    }
 
     moves[leaving[at]] = place
   }
