@@ -9,8 +9,8 @@ echo '--a: url(x)' > site/v.css
 mkdir site/emptied
 touch site/emptied/moved.png
 echo '<img src=emptied/moved.png>' > site/q.html
-for word in 'include' '#include a=' 'fetch' '$.get' 'w3-include-html=' 'import' 'require' 'url' ' --a:var' '"start_url":' 'asrcset=' '<base ' 'a'; do
-  for sign in '(' '[' '"' '`' '\' 'ñ' '/' '/../' '&' '%' '+"a"+' '(a,' '/${' '/"+' '=/"+'; do
+for word in 'include' '#include a=' 'fetch' '$.get' 'w3-include-html=' 'import' 'require' 'url' ' --a:var' '"start_url":' 'asrcset=' 'srcset=' '<base ' 'a'; do
+  for sign in '(' '[' '"' '`' '\' 'ñ' '/' '/../' '&' '%' '+"a"+' '(a,' '/${' '/"+' '=/"+' '}?>' '"./'; do
     WORD=$word SIGN=$sign awk 'BEGIN {
       printf "<a href=\047"
       for (i = 0; i < 100000; i++) printf "%s%s", ENVIRON["WORD"], ENVIRON["SIGN"]
