@@ -3,9 +3,9 @@
 ## Open questions
 - Should an include line that never opened, such as `include "nowhere/../g.txt"`, count as broken?
   For now it's a reference to g.txt: a move corrects it only if it would come to mean another place,
-  and so makes it open. An undo then gives the old spelling back, which keeps rule 11 but not rule
-  12. The undo of an older version's move can't tell that it never opened, and writes the plain
-  path.
+  and so makes it open. An undo then gives the old spelling back, so rule 11 comes before rule 12
+  there. The undo of an older version's move can't tell that the line never opened, and writes the
+  plain path.
 
 ## Rules that must always hold
 1. Every reference reaches the same file after the moves as before.

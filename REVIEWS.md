@@ -1,5 +1,8 @@
 # Reviews
 
+Bugs 1, 2, 5, 6 and 7 have since been mended. So have the first three of the first review's gaps for
+the owner, as far as README.md says. The rest still stand.
+
 ## 2027-01-09, at e1ec584
 
 Tried with the built program:
