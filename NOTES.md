@@ -1,38 +1,27 @@
 # Notes
 
-## Open questions
-- Should an include line that never opened, such as `include "nowhere/../g.txt"`, count as broken?
-  For now it's a reference to g.txt: a move corrects it only if it would come to mean another place,
-  and so makes it open. An undo then gives the old spelling back, so rule 11 comes before rule 12
-  there. The undo of an older version's move can't tell that the line never opened, and writes the
-  plain path.
-
 ## Rules that must always hold
-1. Every reference reaches the same file after the moves as before.
+1. Whatever a page or a helper reached before a move or an undo, it reaches afterwards. That goes
+   for a reference, an include line that steps out of a folder, a path in a part, a path that breaks
+   off, a name straight after code, a list of pictures such as `srcset`, a manifest's start_url, a
+   style's variable and a path to a folder.
 2. A moved file sits in the deepest folder that contains all its users. Files that include each
    other go there together.
 3. Pages never move.
-4. A name clash never overwrites anything.
+4. Nothing of mine is lost. A name clash or an undo never overwrites a file, an undo loses no edit,
+   removing a folder removes nothing that was in it, and runs at the same time never lose or mix up
+   a file's text.
 5. A second run moves nothing.
 6. Nothing in my files changes but the paths in references, and looking at the plan changes nothing.
-7. If a run is cut short, my pages still work, and the next run finishes the job.
-8. Whatever a page reached through a part before the moves, it reaches after them.
-9. A helper that a part names is never listed as unused.
-10. Whatever a page reached by a path that breaks off, a list of pictures, a manifest's start_url or
-    a style's variable, it reaches after the moves, and that file is never listed as unused.
-11. If nothing has changed since a move, `undo` gives back every file's path, bytes and permissions,
-    and leaves nothing extra.
-12. Every reference that reaches a file before an undo reaches the same file after it.
-13. An undo never overwrites a file or loses an edit. If one is cut short, my pages still work, and
-    the next `undo` finishes it and goes no further.
-14. `.nearby-undo` has none of my files' text except paths.
-15. Removing a folder never removes anything that was in it.
-16. If nothing gets in the way, `move` removes just the folders that `plan` lists.
-17. Runs at the same time never lose or mix up a file's text.
-18. A move takes no file out of a guarded folder, and its undo gives each folder its permissions
-    back.
-19. Whatever a page reached by a name straight after code, a `srcset` or a path to a folder, it
-    reaches after a move or an undo. So does an include line that steps out of a folder.
+7. If a move or an undo is cut short, my pages still work, and the next run of that command finishes
+   the job. An undo then goes no further.
+8. A helper is never listed as unused if a part names it, or a page reaches it by a path that breaks
+   off, a list of pictures, a manifest's start_url or a style's variable.
+9. If nothing has changed since a move, `undo` gives back every file's path, bytes and permissions,
+   and leaves nothing extra. It gives each removed folder its permissions back.
+10. `.nearby-undo` has none of my files' text except paths.
+11. If nothing gets in the way, `move` removes just the folders that `plan` lists.
+12. A move takes no file out of a guarded folder.
 
 ## Other rules
 - An unused file is no user: a style that no page reaches doesn't keep its pictures near it. Its
@@ -79,6 +68,9 @@
 - A URL that isn't UTF-8 is read as Windows-1252. A corrected one has %XX for its letters such as ñ,
   unless it had them in UTF-8, or it's an import in a file that's surely UTF-8.
 - A reference in a comment counts, and is corrected.
+- An include line that never opened, such as `include "nowhere/../g.txt"`, is still a reference, and
+  isn't listed as broken if its plain path reaches a file. A move corrects it only if it would come
+  to mean another place, and so makes it open.
 - A broken reference keeps its target, and no moved file takes that name. Nor does one take the name
   of a file that leaves in the same run, or a name that ends a path that can't be corrected, such as
   a part's relative path.
@@ -93,7 +85,7 @@
   `include "../common/../x.txt"` does. Linux can't follow that without the folder (rule 1). Links
   and paths that can't be corrected count too, but a URL or an import that we follow doesn't.
 - It also stays if its name ends a reference that's in a part, is under a base or has a placeholder,
-  as `href="fotos/"` may (rule 8), or if a helper that's held when it needs a number has its name
+  as `href="fotos/"` may (rule 1), or if a helper that's held when it needs a number has its name
   (rule 5).
 - A quoted path that keeps a folder is on one line, and may be a template string. Its pieces may
   have the escapes that a held name may, and a query or a fragment after them.
@@ -120,10 +112,12 @@
   numbered hold a file because "moving it could change which pages are parts".
 - A guard stops no file going back, even one that was added after the move.
 - A name straight after code, or in a `srcset` that isn't corrected, doesn't stop the undo of a move
-  that an older version made. That version moved such files, so rule 11 comes before rule 19 there.
+  that an older version made. That version moved such files, so rule 9 comes before rule 1 there.
+- An include line that never opened gets its old spelling back, so rule 9 comes before rule 1 there.
+  The undo of an older version's move can't tell that it never opened, and writes the plain path.
 - A file that's held can't go back even if it's unused, and nor can the rest of its group.
 - A file can't go back if an import that works could then find it first, as `import "./menu"` could
-  find menu.js before menu/index.js. That's worded as a hold, and keeps rule 12.
+  find menu.js before menu/index.js. That's worded as a hold, and keeps rule 1.
 - A path to an old place that holds its file by the rules of `move` does stop it, such as one in a
   script, or an include line that makes a part of it.
 - A file is gone if a folder or a link has its new path. References to it keep that path.
