@@ -1,5 +1,5 @@
-import ./samples { site_of }
-import ./spellings
+import ./support/samples { site_of }
+import ./support/reference_lines
 
 fn after(path: Str, text: Str, moves: [(Str, Str)]) -> Text? {
   (try first_file_after(site_of([(path, text)]), moves)).utf8_lossy()
@@ -82,8 +82,8 @@ test "a Latin-1 page may have Windows's signs in a path" {
 }
 
 test "a browser reads a corrected path rightly, in the encoding that its file has" {
-  form = each(spellings.Form.all.filter(form => form.reader.is_url()))
-  spelling = spellings.Spelling { form, escapes: each(spellings.Escapes.all) }
+  form = each(reference_lines.Form.all.filter(form => form.reader.is_url()))
+  wording = reference_lines.Wording { form, escapes: each(reference_lines.Escapes.all) }
   (name, folder) = (each("x.js", "menú.js", "a–b’€.js"), each("d", "año"))
   path = match form.holder {
     :markup => "a/p.html"
@@ -92,7 +92,7 @@ test "a browser reads a corrected path rightly, in the encoding that its file ha
   }
 
   (is_utf8, heading) = each((true, "Perú\n"), (false, "Perú\n"), (false, ""))
-  text = heading + spelling.line("/c/{name}")
+  text = heading + wording.line("/c/{name}")
   bytes = if is_utf8 { copy text.bytes } else { in_windows_1252(text) }
   changed =
     bytes_after(path, bytes, "c/{name}", "{folder}/{name}") else panic("it wasn't corrected")
@@ -100,5 +100,5 @@ test "a browser reads a corrected path rightly, in the encoding that its file ha
   // A module is always UTF-8, but a page or a style that's all ASCII may declare any encoding.
   line = changed.cut_last('\n').1 else changed
   if not is_utf8 and not (form.holder is :script and bytes.is_ascii()) { expect line.is_ascii() }
-  expect spelling.path_in(line.utf8_lossy()) == "/{folder}/{name}"
+  expect wording.path_in(line.utf8_lossy()) == "/{folder}/{name}"
 }

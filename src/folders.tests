@@ -1,5 +1,5 @@
 import ./plans { Plan }
-import ./samples { site_of }
+import ./support/samples { site_of }
 
 fn emptied_in(files: [(Str, Str)]) -> List<Text> {
   site = site_of(files)

@@ -1,4 +1,4 @@
-import ./samples { site_of }
+import ./support/samples { site_of }
 
 test "a first line may have a byte order mark, and the file may be in UTF-16" {
   text = "\u{feff}Require valid-user"

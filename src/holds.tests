@@ -1,5 +1,5 @@
 import random
-import ./samples { site_of }
+import ./support/samples { site_of }
 import ./sites { Entry }
 
 fn holds_of(files: [(Str, Str)]) -> List<Hold?> { holds_in(site_of(files)) }

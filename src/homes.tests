@@ -1,4 +1,4 @@
-import ./samples { site_of }
+import ./support/samples { site_of }
 
 fn homes_of(files: [(Str, Str)]) -> List<Text> {
   Homes.of(site_of(files)).standings.map(standing => match standing {

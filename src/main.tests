@@ -8,8 +8,8 @@ import server/scenarios {
   write_file,
 }
 
-import ./includes { Maze }
-import ./model
+import ./support/mazes { Maze }
+import ./support/model
 import ./places { Place }
 
 // Runs a test's commands on a machine that has these files in the folder "site".
@@ -2636,9 +2636,9 @@ test "an undo doesn't give back a spelling that needs a folder that a later move
 // Runs a command, after which each include line must open what it did. One that has ever failed to
 // open is let off, since an undo may give it that spelling back.
 fn expect_lines_still_open(command: Str, edit failed: Set<(Text, Int)>) {
-  before = includes.opened_by_lines()
+  before = mazes.opened_by_lines()
   _ = run_command(command)
-  after = includes.opened_by_lines()
+  after = mazes.opened_by_lines()
   for line, name in before {
     if name is none { failed.add(line) }
     if not failed.has(line) { expect after.get(line) == some(name) }

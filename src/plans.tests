@@ -1,7 +1,7 @@
 import ./corrections
 import ./detours { Detours }
-import ./model
-import ./samples { site_of }
+import ./support/model
+import ./support/samples { site_of }
 
 fn moves_in(files: [(Str, Str)]) -> List<Text> {
   Plan.of(site_of(files)).moves.map((from, to) => "{from.path()} {to.path()}")

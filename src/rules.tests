@@ -1,7 +1,7 @@
 import ./corrections
 import ./detours { Detours }
-import ./model
-import ./samples { site_of }
+import ./support/model
+import ./support/samples { site_of }
 
 fn site_with(files: [(Text, Text)], links: [model.Link]) -> Site {
   entries = files + links.map(link => (link.path, "-> {link.text()}"))

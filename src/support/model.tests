@@ -1,7 +1,7 @@
 // Makes up tangled sites, and checks the rules on what a run leaves. It's written from the words of
 // SPEC.md and README.md, and calls none of the program's code.
 import random
-import ./spellings { Escapes, Form, Spelling }
+import ./reference_lines { Escapes, Form, Wording }
 
 // A file's first line is its number, which shows where it went. Each use has a line after that.
 pub data Sample {
@@ -53,7 +53,7 @@ pub table Directive | guards: Bool | lines: Str {
 }
 
 // The target is a whole path.
-pub data Use { target: Text, way: Way, spelling: Spelling }
+pub data Use { target: Text, way: Way, wording: Wording }
 
 pub type Way = rooted | by_the_top | shortest
 
@@ -112,7 +112,7 @@ pub data Reading { property: Text, variable: Text }
 
 const variables: [Str] = ["--bg", "--bg-2", "--BG"]
 
-fn Reading.line(self, holder: spellings.Holder) -> Text {
+fn Reading.line(self, holder: reference_lines.Holder) -> Text {
   rule = "p \{ {@property}: var({@variable}) }"
   if holder is :markup { "<style>{rule}</style>" } else { rule }
 }
@@ -189,7 +189,7 @@ fn Pattern.matches(self, path: Str) -> Bool {
 pub fn Link.text(self) -> Text { "../".repeat(@path.count("/")) + @target }
 
 fn Sample.path(self) -> Text { @folder + @name }
-fn Use.reader(self) -> spellings.Reader { @spelling.form.reader }
+fn Use.reader(self) -> reference_lines.Reader { @wording.form.reader }
 
 // Makes a site whose references are all `href`, `@import` and include lines.
 pub fn made_up_site(seed: u64, words: Words = plain_words) -> Sketch {
@@ -204,7 +204,7 @@ pub fn made_up_site(seed: u64, words: Words = plain_words) -> Sketch {
 
   paths = files.map(file => file.path())
   for id, edit file in files {
-    form: Form = match spellings.holder_named(file.name) {
+    form: Form = match reference_lines.holder_named(file.name) {
       :markup => :href
       :style => :at_import
       :script | :any_text => :include_line
@@ -214,7 +214,7 @@ pub fn made_up_site(seed: u64, words: Words = plain_words) -> Sketch {
       maybe_missing = pick(edit rng, folders) + pick(edit rng, names)
       target = if rng.below(8) == 0 { maybe_missing } else { pick(edit rng, paths) }
       way: Way = if form.reader.is_url() and (id + at) % 3 == 0 { :rooted } else { :by_the_top }
-      file.uses.push(Use { target, way, spelling: Spelling { form } })
+      file.uses.push(Use { target, way, wording: Wording { form } })
     }
   }
 
@@ -233,7 +233,7 @@ pub fn Sketch.add_pulls(edit self, seed: u64) {
 
     if file.name.ends_with(".html") and rng.below(3) == 0 {
       if edit file.uses.get(rng.below(3)) is some(used) {
-        (used.way, used.spelling) = (:by_the_top, Spelling { form: :include_line })
+        (used.way, used.wording) = (:by_the_top, Wording { form: :include_line })
       }
     }
 
@@ -247,11 +247,11 @@ pub fn varied_site(seed: u64) -> Sketch {
   var rng = random.new(seed + 2_000_000)
   var site = made_up_site(seed, if rng.below(2) == 0 { odd_words } else { script_words })
   for edit file in site.files {
-    holder = spellings.holder_named(file.name)
+    holder = reference_lines.holder_named(file.name)
     forms = Form.all.filter(form => form.holder == holder or form.holder is :any_text)
     for edit used in file.uses {
-      used.spelling = Spelling { form: pick(edit rng, forms), escapes: pick(edit rng, Escapes.all) }
-      if used.reader().is_url() { used.spelling.ending = pick(edit rng, endings) }
+      used.wording = Wording { form: pick(edit rng, forms), escapes: pick(edit rng, Escapes.all) }
+      if used.reader().is_url() { used.wording.ending = pick(edit rng, endings) }
       used.way = pick(edit rng, Way.all[if used.reader().is_url() { 0 } else { 1 }..])
 
       // An import may leave out the extension.
@@ -311,13 +311,13 @@ fn Sketch.guard_of(self, id: Int) -> Text? {
 fn Sketch.add_variables(edit self, edit rng: random.Rng) {
   for edit file in @files {
     for edit used in file.uses {
-      if used.spelling.form.line.contains("cursor") and rng.below(2) == 0 {
-        used.spelling.variable = copy pick(edit rng, variables)
+      if used.wording.form.line.contains("cursor") and rng.below(2) == 0 {
+        used.wording.variable = copy pick(edit rng, variables)
       }
     }
 
     if rng.below(2) == 0 {
-      has_styles = spellings.holder_named(file.name) is :markup | :style
+      has_styles = reference_lines.holder_named(file.name) is :markup | :style
       property = if has_styles and rng.below(2) == 0 { pick(edit rng, variables) } else { "cursor" }
       file.reading = Reading { property, variable: pick(edit rng, variables) }
     }
@@ -424,7 +424,7 @@ fn Sketch.may_clash(self, folder: Str, name: Str) -> Bool {
 fn Use.is_relative(self) -> Bool { @way is not :rooted and @reader() is not :include_line }
 
 fn Sample.pulls(self, name: Str) -> Bool {
-  is_markup = spellings.holder_named(name) is :markup
+  is_markup = reference_lines.holder_named(name) is :markup
   @pull?.name == name or @uses.any(used => {
     name_of(used.target) == name
       and (used.reader() is :include_line or (used.reader() is :node and is_markup))
@@ -457,13 +457,13 @@ fn Sketch.is_borrowed(self, id: Int, used: Use) -> Bool {
   is_html = @files[id].name.ends_with(".html")
   if (is_html and @files[id].has_base) or @is_linked(id) { return true }
   used.is_relative()
-    and (used.spelling.variable is not none or @is_part(id) or (is_html and @pulls_a_base(id)))
+    and (used.wording.variable is not none or @is_part(id) or (is_html and @pulls_a_base(id)))
 }
 
 // Whether the variable's value may come to have a relative path, through up to `steps` others.
 fn Sketch.has_path_in(self, variable: Str, steps: Int = variables.size) -> Bool {
   @files.any(file => {
-    file.uses.any(used => used.spelling.variable == variable and used.is_relative())
+    file.uses.any(used => used.wording.variable == variable and used.is_relative())
       or (steps > 0
         and file.reading is some(reading)
         and reading.property == variable
@@ -478,7 +478,7 @@ pub fn Sketch.written_out(self) -> Map<Text, Text> {
     var text = "{id}\n"
     for used in file.uses {
       start = if @is_borrowed(id, used) { file.seen_from else file.folder } else { file.folder }
-      text += used.spelling.line(used.path_from(start)) + "\n"
+      text += used.wording.line(used.path_from(start)) + "\n"
     }
 
     if file.pull is some(pull) { text += pull.form.replace("PATH", "a/{pull.name}") + "\n" }
@@ -488,7 +488,7 @@ pub fn Sketch.written_out(self) -> Map<Text, Text> {
 
     if file.has_base { text += "<base href='/a/'>\n" }
     if file.reading is some(reading) {
-      text += reading.line(spellings.holder_named(file.name)) + "\n"
+      text += reading.line(reference_lines.holder_named(file.name)) + "\n"
     }
 
     if file.start_url is some(url) { text += "\{ \"start_url\" : \"{url}\" }\n" }
@@ -523,7 +523,7 @@ fn followed(folder: Str, path: Str) -> Text? {
 }
 
 // Returns which of the paths a reader finds, when it looks for `asked`.
-fn Sketch.found_at(self, paths: [Text], asked: Str, reader: spellings.Reader) -> Int? {
+fn Sketch.found_at(self, paths: [Text], asked: Str, reader: reference_lines.Reader) -> Int? {
   target = @past_links(asked)
   paths.find_where(path => path == target or (reader.is_import() and path == "{target}.js"))
 }
@@ -663,7 +663,7 @@ fn Sketch.needs_folder(self, folder: Str) -> Bool {
 fn Sketch.follows_folder_line(self, id: Int) -> Bool {
   file = @files[id]
   file.folder_line?.form == :link
-    and spellings.holder_named(file.name) is :markup
+    and reference_lines.holder_named(file.name) is :markup
     and not file.has_base
     and not @is_linked(id)
 }
@@ -683,10 +683,10 @@ fn Sketch.quoted_paths(self, id: Int) -> List<Text> {
   for used in file.uses {
     if not @is_borrowed(id, used) { continue }
     path = used.path_from(file.seen_from else file.folder)
-    (opening, _) = used.spelling.form.line.cut_text("PATH")
+    (opening, _) = used.wording.form.line.cut_text("PATH")
     if opening.bytes.last() is some('"' | '\'') {
-      dot = if used.spelling.needs_dot(path) { "./" } else { "" }
-      paths.push(dot + path + used.spelling.ending)
+      dot = if used.wording.needs_dot(path) { "./" } else { "" }
+      paths.push(dot + path + used.wording.ending)
     }
   }
 
@@ -732,8 +732,8 @@ fn Sketch.expect_same_files_reached(self, after: Map<Text, Text>, paths: [Text],
 
     for at, used in file.uses {
       (old_line, new_line) = (old_lines[at + 1], new_lines[at + 1])
-      old_path = used.spelling.path_in(old_line) else panic("the model can't read {old_line}")
-      new_path = used.spelling.path_in(new_line) else panic("{old_line} became {new_line}")
+      old_path = used.wording.path_in(old_line) else panic("the model can't read {old_line}")
+      new_path = used.wording.path_in(new_line) else panic("{old_line} became {new_line}")
 
       // A page in any folder may show a part, and a link or a base may be anywhere too.
       var readings = List<(Text, Text)>()
@@ -812,7 +812,7 @@ pub fn Sketch.expect_pages_work(self, files: Map<Text, Text>) {
     lines = (files.get(path) else "").lines()
     expect lines.first() == "{id}"
     for at, used in @files[id].uses {
-      written = used.spelling.path_in(lines[at + 1]) else panic("{path} has {lines[at + 1]}")
+      written = used.wording.path_in(lines[at + 1]) else panic("{path} has {lines[at + 1]}")
       start = if @is_borrowed(id, used) {
         @files[id].seen_from else folder_of(path)
       } else {
@@ -909,8 +909,8 @@ pub fn Sketch.expect_taken_back(self, before: Map<Text, Text>, after: Map<Text, 
 
     for at, used in file.uses {
       (old_line, new_line) = (old_lines[at + 1], new_lines[at + 1])
-      old_path = used.spelling.path_in(old_line) else panic("the model can't read {old_line}")
-      new_path = used.spelling.path_in(new_line) else panic("{old_line} became {new_line}")
+      old_path = used.wording.path_in(old_line) else panic("the model can't read {old_line}")
+      new_path = used.wording.path_in(new_line) else panic("{old_line} became {new_line}")
       readings = if @is_borrowed(id, used) {
         @words.folders.map(folder => (folder, folder))
       } else {

@@ -45,9 +45,9 @@ pub type Escapes = few | percent | native
 
 // The line that holds a reference. `ending` is a query or a fragment. In a form that has a cursor,
 // a `variable` such as --bg may take that property's place.
-pub data Spelling { form: Form, escapes: Escapes = :few, ending: Text = "", variable: Text? = none }
+pub data Wording { form: Form, escapes: Escapes = :few, ending: Text = "", variable: Text? = none }
 
-fn Spelling.template(self) -> Text { @form.line.replace("cursor", @variable else "cursor") }
+fn Wording.template(self) -> Text { @form.line.replace("cursor", @variable else "cursor") }
 
 const entities: [(Str, Str)] = [("&", "&amp;"), ("ñ", "&ntilde;"), ("ú", "&#250;"), ("'", "&#x27;")]
 const backslashes: [(Str, Str)] = [(" ", `\ `), ("(", `\(`), (")", `\)`)]
@@ -62,18 +62,18 @@ fn Reader.escapes(self) -> List<(Str, Str)> {
   }
 }
 
-pub fn Spelling.needs_dot(self, path: Str) -> Bool {
+pub fn Wording.needs_dot(self, path: Str) -> Bool {
   (@form.reader.is_import() or path.cut('/').0.has(':'))
     and not path.starts_with("/")
     and not path.starts_with(".")
 }
 
-pub fn Spelling.line(self, path: Str) -> Text {
+pub fn Wording.line(self, path: Str) -> Text {
   written = path.char_list().map(char => @escaped("{char}")).join("")
   @template().replace("PATH", (if @needs_dot(path) { "./" } else { "" }) + written + @ending)
 }
 
-fn Spelling.escaped(self, char: Str) -> Text {
+fn Wording.escaped(self, char: Str) -> Text {
   if not @form.reader.is_url() or char == "/" { return char }
   native = @form.reader.escapes().first_where(((plain, _)) => plain == char)
   if native is some((_, escape)) and @escapes is :native { return escape }
@@ -83,7 +83,7 @@ fn Spelling.escaped(self, char: Str) -> Text {
 
 // Returns the path that a line has now. It's none if anything but the path has changed, or if its
 // reader wouldn't take it for a file of the site.
-pub fn Spelling.path_in(self, line: Str) -> Text? {
+pub fn Wording.path_in(self, line: Str) -> Text? {
   template = @template()
   (opening, closing) = template.cut_text("PATH")
   written = try (try line.strip_prefix(opening)).strip_suffix(@ending + (try closing))

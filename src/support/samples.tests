@@ -1,6 +1,6 @@
 // Builds small sites for the tests.
-import ./places { Place }
-import ./sites { Entry, Site }
+import ../places { Place }
+import ../sites { Entry, Site }
 
 // Takes each file's path and text. A text such as "-> target" makes a symbolic link.
 pub fn site_of(files: [(Str, Str)], page_patterns: [Text] = []) -> Site {
