@@ -1,7 +1,5 @@
-import ./corrections
-import ./detours { Detours }
 import ./support/model
-import ./support/samples { site_of }
+import ./support/samples { as_slices, files_after, site_of }
 
 fn moves_in(files: [(Str, Str)]) -> List<Text> {
   Plan.of(site_of(files)).moves.map((from, to) => "{from.path()} {to.path()}")
@@ -51,13 +49,7 @@ test "a moved file doesn't take a name that a part's path has" {
 fn expect_no_second_move(files: [(Str, Str)], page_pattern: Text = "") {
   patterns: List<Text> = if page_pattern == "" { [] } else { [page_pattern] }
   site = site_of(files, patterns)
-  moves = Plan.of(site).moves
-  after = site.files.map(file => {
-    text = corrections.corrected(file, moves, Detours.of(site, moves)) else file.text
-    (place_after(moves, file.place).path(), text.utf8_lossy())
-  })
-
-  again = site_of(after.map(((path, text)) => (path[..], text[..])), patterns)
+  again = site_of(as_slices(files_after(site, Plan.of(site).moves)), patterns)
   expect Plan.of(again).moves.is_empty()
 }
 
@@ -244,14 +236,12 @@ test "a path reaches the same file after the moves, whatever its steps pass thro
 
   for name in ["x", "a/x", "lib/x", "lib/sub/x", "q.html", "lib/q.html"] { files.push((name, "")) }
   if way == "way" { files.push(("a/way", "-> ../lib/sub")) }
-  site = site_of(files.map(((name, text)) => (name[..], text[..])))
+  site = site_of(as_slices(files))
   target = site.files[reached(site, ["a"], path, way) else return].place
 
   moves = Plan.of(site).moves
-  text = (corrections.corrected(site.files[0], moves, Detours.of(site, moves))
-    else site.files[0].text).utf8_lossy()
-  new_path = text.trim_prefix(opening).trim_suffix(closing)
-  moved = site.files.map(file => (place_after(moves, file.place).path(), ""))
+  moved = files_after(site, moves)
+  new_path = moved[0].1.trim_prefix(opening).trim_suffix(closing)
   after = site_of(moved.map(((name, _)) => (name[..], "")) + [("a/keep", ""), ("lib/sub/keep", "")])
   found = reached(after, place_after(moves, site.files[0].place).folder, new_path, way)
   expect found.map(id => copy after.files[id].place) == place_after(moves, target)

@@ -1,11 +1,9 @@
-import ./corrections
-import ./detours { Detours }
 import ./support/model
-import ./support/samples { site_of }
+import ./support/samples { as_slices, files_after, site_of }
 
 fn site_with(files: [(Text, Text)], links: [model.Link]) -> Site {
   entries = files + links.map(link => (link.path, "-> {link.text()}"))
-  site_of(entries.map(((path, text)) => (path[..], text[..])).sorted())
+  site_of(as_slices(entries).sorted())
 }
 
 fn expect_alike(runs: Rerun) {
@@ -19,12 +17,7 @@ test "without --page, a second run reads a site as the first did" {
   site = site_with(sketch.written_out().map((path, text) => (path, text)), sketch.links)
   plan = Plan.of(site)
   places = site.files.map(file => plans.place_after(plan.moves, file.place))
-  files = site.files.map(file => {
-    text = corrections.corrected(file, plan.moves, Detours.of(site, plan.moves)) else file.text
-    (plans.place_after(plan.moves, file.place).path(), text.utf8_lossy())
-  })
-
-  moved = site_with(files, sketch.links)
+  moved = site_with(files_after(site, plan.moves), sketch.links)
   was: List<Size> = moved.files.filter_map(file => places.find(file.place))
   again = Plan.of(moved)
   expect again.moves.is_empty()

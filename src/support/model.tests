@@ -721,10 +721,18 @@ fn Sketch.expect_pictures_found(self, paths: [Text], report: Str) {
   }
 }
 
-// `paths` has each file's path after the run.
-fn Sketch.expect_same_files_reached(self, after: Map<Text, Text>, paths: [Text], report: Str) {
-  before = @written_out()
-  old_paths = before.keys()
+// What a run has done to one reference. It's mended if it reached no file, and now reaches one.
+data Outcome { id: Int, line: Int, used: Use, old_path: Text, is_changed: Bool, is_mended: Bool }
+
+// Expects that a move or an undo has changed nothing but paths, and that each still reaches its
+// file, or means the same place if it reached none.
+fn Sketch.expect_paths_kept(
+  self,
+  before: Map<Text, Text>,
+  after: Map<Text, Text>,
+) -> List<Outcome> {
+  (old_paths, paths) = (@paths_in(before), @paths_in(after))
+  var outcomes = List<Outcome>()
   for id, file in @files {
     old_lines = (before.get(file.path()) else "").split('\n').list()
     new_lines = (after.get(paths[id]) else "").split('\n').list()
@@ -736,23 +744,39 @@ fn Sketch.expect_same_files_reached(self, after: Map<Text, Text>, paths: [Text],
       new_path = used.wording.path_in(new_line) else panic("{old_line} became {new_line}")
 
       // A page in any folder may show a part, and a link or a base may be anywhere too.
-      var readings = List<(Text, Text)>()
-      if @is_borrowed(id, used) {
-        expect new_line == old_line
-        expect not report.contains("  {paths[id]}:{at + 2}: nothing is at")
-        readings = @words.folders.map(folder => (folder, folder))
+      readings = if @is_borrowed(id, used) {
+        @words.folders.map(folder => (folder, folder))
       } else {
-        expect followed(file.folder, old_path) == used.target
-        readings = [(file.folder, folder_of(paths[id]))]
+        [(file.folder, copy folder_of(paths[id]))]
       }
 
+      var is_mended = false
       for (old_folder, new_folder) in readings {
         was = followed(old_folder, old_path) else continue
         now = followed(new_folder, new_path) else panic("{new_line} leaves the site")
         found = @found_at(old_paths, was, used.reader())
-        expect @found_at(paths, now, used.reader()) == found
-        if found is none { expect now == was }
+        is_same = @found_at(paths, now, used.reader()) == found
+        expect if found is none { now == was } else { is_same }
+        if not is_same { is_mended = true }
       }
+
+      is_changed = new_line != old_line
+      outcomes.push(Outcome { id, line: at + 2, used, old_path, is_changed, is_mended })
+    }
+  }
+
+  outcomes
+}
+
+// `paths` has each file's path after the move. Unlike an undo, a move mends no reference.
+fn Sketch.expect_same_files_reached(self, after: Map<Text, Text>, paths: [Text], report: Str) {
+  for outcome in @expect_paths_kept(@written_out(), after) {
+    Outcome { id, line, used, old_path, is_changed, is_mended } = outcome
+    expect not is_mended
+    if @is_borrowed(id, used) {
+      expect not is_changed and not report.contains("  {paths[id]}:{line}: nothing is at")
+    } else {
+      expect followed(@files[id].folder, old_path) == used.target
     }
   }
 }
@@ -899,34 +923,11 @@ pub fn Sketch.stuck_since(self, left: Sketch) -> List<Text> {
 
 // Each moved file is back, with nothing changed but its paths, and those reach what they did.
 pub fn Sketch.expect_taken_back(self, before: Map<Text, Text>, after: Map<Text, Text>) {
-  (old_paths, paths) = (@paths_in(before), @paths_in(after))
+  paths = @paths_in(after)
   for id, file in @files {
     expect paths[id]
       == if file.folder == "lost/" { file.path() } else { @old_paths.get(id) else file.path() }
-    old_lines = (before.get(old_paths[id]) else "").split('\n').list()
-    new_lines = (after.get(paths[id]) else "").split('\n').list()
-    expect new_lines[file.uses.size + 1..] == old_lines[file.uses.size + 1..]
-
-    for at, used in file.uses {
-      (old_line, new_line) = (old_lines[at + 1], new_lines[at + 1])
-      old_path = used.wording.path_in(old_line) else panic("the model can't read {old_line}")
-      new_path = used.wording.path_in(new_line) else panic("{old_line} became {new_line}")
-      readings = if @is_borrowed(id, used) {
-        @words.folders.map(folder => (folder, folder))
-      } else {
-        [(file.folder, copy folder_of(paths[id]))]
-      }
-
-      for (old_folder, new_folder) in readings {
-        was = followed(old_folder, old_path) else continue
-        now = followed(new_folder, new_path) else panic("{new_line} leaves the site")
-        found = @found_at(old_paths, was, used.reader())
-        expect if found is none {
-          now == was
-        } else {
-          @found_at(paths, now, used.reader()) == found
-        }
-      }
-    }
   }
+
+  _ = @expect_paths_kept(before, after)
 }
