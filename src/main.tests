@@ -10,6 +10,9 @@ import server/scenarios {
 
 import ./support/mazes { Maze }
 import ./support/model
+import ./support/stops {
+  Stop, at_each_operation, kill_at_each_operation, late_operation, run_counted, stop_at,
+}
 import ./places { Place }
 
 // Runs a test's commands on a machine that has these files in the folder "site".
@@ -227,23 +230,15 @@ test "a tangled site works after two runs are cut short, and ends as one run lea
     (whole, command) = (lay_out(site, "whole"), lay_out(site))
     permissions = vary_permissions()
     io.sync_tree("site")
-    start = sim.file_operations()
-    expect run_command(whole).exit_code == 0
-    count = sim.file_operations() - start
+    (outcome, count) = run_counted(whole)
+    expect outcome.exit_code == 0
     expected = site_files("whole")
     if expected == site_files() { return }
 
-    // A run spends its first part reading, so it's stopped in its last two thirds.
     var rng = random.new(seed)
     for _ in 0..2 {
-      is_power_cut = rng.below(2) == 0
-      _ = sim.pause_at_file_operation(
-        count - rng.below(count * 2 / 3),
-        1m,
-        () => run_command(command),
-        caller => if is_power_cut { power_loss() } else { sim.kill(caller) },
-      )
-
+      stop: Stop = if rng.below(2) == 0 { :power_cut } else { :kill }
+      _ = stop_at(late_operation(edit rng, count, among: count * 2 / 3), command, stop)
       site.expect_pages_work(site_files())
     }
 
@@ -282,17 +277,11 @@ test "wherever a run was cut short, a file stays if a path that can't be correct
   site = model.made_up_site(seed, model.script_words)
   with_site([], () => {
     (whole, command) = (lay_out(site, "whole"), lay_out(site))
-    start = sim.file_operations()
-    expect run_command(whole).exit_code == 0
-    count = sim.file_operations() - start
+    (outcome, count) = run_counted(whole)
+    expect outcome.exit_code == 0
 
     var rng = random.new(seed)
-    _ = sim.pause_at_file_operation(
-      count - rng.below(count * 2 / 3),
-      1m,
-      () => run_command(command),
-      caller => sim.kill(caller),
-    )
+    _ = stop_at(late_operation(edit rng, count, among: count * 2 / 3), command)
 
     (moved, found) = (site_files("whole"), site_files())
     leaving = site.written_out().keys().filter(path => {
@@ -324,21 +313,13 @@ test "an edit that's made at any moment of a run isn't lost" with scenarios {
   set_time_limit(120s)
   with_site([("a/p.html", "<link href=../c/s.css>"), ("c/s.css", "url(../a/p.html)")], () => {
     path = each("site/a/p.html", "site/c/s.css")
-    operation = each(1..=last_operation)
-    (_, edited) = sim.pause_at_file_operation(
-      operation,
-      1m,
-      () => run_command("move site"),
-      _ => { write_file(path, "{read_file(path) else ""} edited") },
-    )
+    (_, edited) =
+      at_each_operation("move site", _ => { write_file(path, "{read_file(path) else ""} edited") })
 
-    if operation == last_operation { expect edited is none }  // So no operation was left out.
     _ = run_command("move site")
     expect site_files().any((_, text) => text.ends_with(" edited")) == (edited is not none)
   })
 }
-
-const last_operation = 200
 
 // Leaves the site as a run would that had placed base.css and the logo, and was then killed.
 fn cut_short() {
@@ -1516,20 +1497,6 @@ test "a number that gives a file a pulled-in name stops nothing" with scenarios 
 
 const finished_undo = "Finished an earlier undo that was cut short.\n\n"
 
-// Kills a command just before one of its file operations. Returns whether it left a journal.
-fn kill_at(operation: Int, command: Str) -> Bool {
-  (_, killed) = sim.pause_at_file_operation(
-    operation,
-    1m,
-    () => run_command(command),
-    caller => sim.kill(caller),
-  )
-  if operation == last_operation_in_lima { expect killed is none }  // So no operation was left out.
-  io.exists("site/.nearby-moves")
-}
-
-const last_operation_in_lima = 500
-
 // Stops an undo once its files have arrived, at the first one that it has to correct or remove.
 fn cut_undo_short(path: Str) {
   _file = io.Folder.open_to_edit("site").open_to_write(path)
@@ -1543,7 +1510,7 @@ test "the next undo finishes one that was killed and goes no further, and nothin
     for (path, text) in lima { write_file("site/{path}", text) }
     before = all_files()
     expect run_command("move site").exit_code == 0
-    if not kill_at(each(1..=last_operation_in_lima), "undo site") { return }
+    if not kill_at_each_operation("undo site") { return }
 
     for command in ["plan site", "move site"] {
       expect run_command(command) == CommandResult {
@@ -1560,7 +1527,7 @@ test "the next undo finishes one that was killed and goes no further, and nothin
 test "a move that was killed can't be taken back until it's finished" with scenarios {
   set_time_limit(120s)
   with_site(tours, () => {
-    if not kill_at(each(1..=last_operation_in_lima), "move site") { return }
+    if not kill_at_each_operation("move site") { return }
     expect run_command("undo site").stderr
       == "nearby: a move was cut short, so run move to finish it\n"
 
@@ -1607,15 +1574,9 @@ test "an edit that's made at any moment of an undo isn't lost" with scenarios {
   set_time_limit(120s)
   after_move([("a/p.html", "<link href=../c/s.css>"), ("c/s.css", "url(../a/p.html)")], () => {
     path = each("site/a/p.html", "site/a/s.css", "site/c/s.css")
-    operation = each(1..=last_operation_in_lima)
-    (_, edited) = sim.pause_at_file_operation(
-      operation,
-      1m,
-      () => run_command("undo site"),
-      _ => { write_file(path, "{read_file(path) else ""} edited") },
-    )
+    (_, edited) =
+      at_each_operation("undo site", _ => { write_file(path, "{read_file(path) else ""} edited") })
 
-    if operation == last_operation_in_lima { expect edited is none }
     _ = run_command("undo site")
     expect site_files().any((_, text) => text.ends_with(" edited")) == (edited is not none)
   })
@@ -1775,20 +1736,13 @@ test "a tangled site works after two undos are cut short, and ends as it began" 
     permissions = vary_permissions()
     for command in commands { expect run_command(command).exit_code == 0 }
     io.sync_tree("site")
-    start = sim.file_operations()
-    if run_command("undo whole") == nothing_to_undo { return }
-    count = sim.file_operations() - start
+    (outcome, count) = run_counted("undo whole")
+    if outcome == nothing_to_undo { return }
 
     var rng = random.new(seed)
     for _ in 0..2 {
-      is_power_cut = rng.below(2) == 0
-      _ = sim.pause_at_file_operation(
-        count - rng.below(count * 2 / 3),
-        1m,
-        () => run_command("undo site"),
-        caller => if is_power_cut { power_loss() } else { sim.kill(caller) },
-      )
-
+      stop: Stop = if rng.below(2) == 0 { :power_cut } else { :kill }
+      _ = stop_at(late_operation(edit rng, count, among: count * 2 / 3), "undo site", stop)
       site.expect_pages_work(site_files())
     }
 
@@ -1806,13 +1760,11 @@ test "after work on a tangled site, an undo that's killed ends as a whole one do
     for folder in ["whole", "site"] { expect run_command(lay_out(original, folder)).exit_code == 0 }
     left = original.moved(site_files())
     for folder in ["whole", "site"] { _ = work_on(left, seed, folder) }
-    start = sim.file_operations()
-    whole = run_command("undo whole")
-    count = sim.file_operations() - start
+    (whole, count) = run_counted("undo whole")
     if whole.exit_code != 0 { return }
 
     var rng = random.new(seed)
-    if not kill_at(count - rng.below(count / 2), "undo site") { return }
+    if not stop_at(late_operation(edit rng, count, among: count / 2), "undo site") { return }
     expect run_command("undo site") == CommandResult { stdout: finished_undo + whole.stdout }
     expect all_files() == all_files("whole") and all_folders() == all_folders("whole")
   })
@@ -1848,7 +1800,7 @@ test "a hold that an undo itself brings about doesn't stop the run that finishes
       write_file("site/a/new.txt", `include "s-2.css"`)
     }
 
-    if not kill_at(each(1..=last_operation_in_lima), "undo site") { return }
+    if not kill_at_each_operation("undo site") { return }
     expect run_command("undo site").stdout.starts_with(finished_undo)
     if not has_link {
       expect read_file("site/a/new.txt") == `include "../d/s.css"`
@@ -2024,19 +1976,12 @@ test "a folder that the system won't let go of stays, and that's no failure" wit
 test "a folder that gains a file at any moment of a run stays, and isn't listed" with scenarios {
   set_time_limit(120s)
   with_site(plaza, () => {
-    operation = each(1..=last_operation_in_lima)
-    (outcome, added) = sim.pause_at_file_operation(
-      operation,
-      1m,
-      () => run_command("move site"),
-      _ => {
-        is_there = io.exists("site/common/img")
-        if is_there { write_file("site/common/img/new.png", "new") }
-        is_there
-      },
-    )
+    (outcome, added) = at_each_operation("move site", _ => {
+      is_there = io.exists("site/common/img")
+      if is_there { write_file("site/common/img/new.png", "new") }
+      is_there
+    })
 
-    if operation == last_operation_in_lima { expect added is none }
     if added != true { return }
     expect outcome.exit_code == 0 and read_file("site/common/img/new.png") == "new"
     expect model.listed(outcome.stdout, "Emptied folders") == ["common/css", "common/img/2026"]
@@ -2047,16 +1992,11 @@ test "a folder that gains a file at any moment of a run stays, and isn't listed"
 test "a file that takes a folder's place during a run isn't removed" with scenarios {
   set_time_limit(120s)
   with_site(plaza, () => {
-    (_, is_replaced) = sim.pause_at_file_operation(
-      each(1..=last_operation_in_lima),
-      1m,
-      () => run_command("move site"),
-      _ => {
-        was_empty = io.remove_folder_if_empty("site/common/css")
-        if was_empty { write_file("site/common/css", "new") }
-        was_empty
-      },
-    )
+    (_, is_replaced) = at_each_operation("move site", _ => {
+      was_empty = io.remove_folder_if_empty("site/common/css")
+      if was_empty { write_file("site/common/css", "new") }
+      was_empty
+    })
 
     if is_replaced == true { expect read_file("site/common/css") == "new" }
   })
@@ -2067,7 +2007,7 @@ test "wherever a move was killed, the next removes just the folders that it empt
   set_time_limit(120s)
   with_site(plaza, () => {
     io.make_folders("site/old/empty")
-    _ = kill_at(each(1..=last_operation_in_lima), "move site")
+    _ = kill_at_each_operation("move site")
     expect run_command("move site").exit_code == 0
     power_loss()
     expect all_folders() == ["old", "old/empty", "tours"]
@@ -2283,7 +2223,7 @@ test "a helper stays under a folder that its .htaccess guards" with scenarios {
 test "a move that was cut short is given up if its file has come to be guarded" with scenarios {
   set_time_limit(120s)
   with_site(plaza, () => {
-    _ = kill_at(each(1..=last_operation_in_lima), "move site")
+    _ = kill_at_each_operation("move site")
     if read_file("site/common/css/tours.css") is none { return }
     write_file("site/common/css/.htaccess", "Require valid-user")
     _ = run_command("move site")
@@ -2348,7 +2288,7 @@ fn expect_permissions_survive(stopped_undo: fn()) {
 
 test "wherever an undo is killed, each folder is missing or has its permissions" with scenarios {
   set_time_limit(120s)
-  expect_permissions_survive(() => { _ = kill_at(each(1..=last_operation_in_lima), "undo site") })
+  expect_permissions_survive(() => { _ = kill_at_each_operation("undo site") })
 }
 
 test "whatever fails in an undo, each folder is missing or has its permissions" with scenarios {
@@ -2676,17 +2616,19 @@ test "include lines end as a whole run leaves them, wherever a move or an undo i
   var maze = Maze(seed), rng = random.new(seed)
   with_site([], () => {
     maze.grow(10)
-    (before, start) = (all_files(), sim.file_operations())
-    expect run_command("move site").exit_code == 0
-    (count, after, folders) = (sim.file_operations() - start, site_files(), all_folders())
+    before = all_files()
+    (outcome, count) = run_counted("move site")
+    expect outcome.exit_code == 0
+    (after, folders) = (site_files(), all_folders())
     if after == before { return }
 
-    if kill_at(count - rng.below(count / 2), "undo site") or all_files() != before {
+    if stop_at(late_operation(edit rng, count, among: count / 2), "undo site")
+        or all_files() != before {
       expect run_command("undo site").exit_code == 0
     }
 
     expect all_files() == before
-    _ = kill_at(count - rng.below(count / 2), "move site")
+    _ = stop_at(late_operation(edit rng, count, among: count / 2), "move site")
     expect run_command("move site").exit_code == 0
     expect site_files() == after and all_folders() == folders
   })
