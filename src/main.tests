@@ -4,59 +4,41 @@ import random
 import sim
 import tasks
 import server/scenarios {
-  power_loss, remove_file, CommandResult, check_concurrent, main_host, read_file, run_command,
+  CommandResult, check_concurrent, main_host, power_loss, read_file, remove_file, run_command,
   write_file,
 }
-
+import ./places { Place }
+import ./support/disk {
+  all_files, all_folders, all_permissions, as_map, lay_out, permissions_of, reached_from,
+  set_permissions, site_files, vary_permissions, work_on,
+}
+import ./support/fixtures {
+  expect_pages_work, lima, lima_after, lima_report, lima_undone, odd_spellings, plaza, tours,
+  two_pictures,
+}
 import ./support/mazes { Maze }
 import ./support/model
 import ./support/stops {
-  Stop, at_each_operation, kill_at_each_operation, late_operation, run_counted, stop_at,
+  Stop, at_each_operation, cut_undo_short, kill_at_each_operation, late_operation, run_counted,
+  stop_at,
 }
-import ./places { Place }
+import ./support/undo_checks { expect_cant_go_back, expect_undone, nothing_to_undo }
 
 // Runs a test's commands on a machine that has these files in the folder "site".
-fn with_site(files: [(Str, Str)], scene: fn()) {
+pub fn with_site(files: [(Str, Str)], scene: fn()) {
   scenarios.run(main, autostart: false, () => {
     for (path, text) in files { write_file("site/{path}", text) }
     scene()
   })
 }
 
-const lima: [(Str, Str)] = [
-  ("food/index.html", `<link href="../common/base.css"><img src="../common/logo.png?v=2">`),
-  ("food/logo.png", "\0the restaurant's logo"),
-  ("tours/index.html", `<link href="/common/tours.css"><script src="../common/map.js"></script>`),
-  ("common/base.css", "p"),
-  ("common/logo.png", "\0the team's logo"),
-  ("common/map.js", `import "./pins.js"`),
-  ("common/old.css", "url(logo.png)"),
-  ("common/pins.js", `import "./map.js"`),
-  ("common/tours.css", `@import "base.css";`),
-]
-
-const lima_report = """
-  Moves:
-    common/base.css -> base.css
-    common/logo.png -> food/logo-2.png (its name is taken there)
-    common/map.js -> tours/map.js
-    common/pins.js -> tours/pins.js
-    common/tours.css -> tours/tours.css
-
-  Groups that include each other:
-    tours/map.js, tours/pins.js
-
-  Shared:
-    base.css can go no deeper, as its users include
-      tours/index.html, through tours/tours.css
-      food/index.html
-
-  Unused:
-    common/old.css
-    food/logo.png
-
-
-  """
+// Runs a test's commands on a site that has just been moved.
+pub fn after_move(files: [(Str, Str)], scene: fn()) {
+  with_site(files, () => {
+    expect run_command("move site").exit_code == 0
+    scene()
+  })
+}
 
 test "the plan says what would move, and why the rest is shared" with scenarios {
   with_site(lima, () => {
@@ -64,45 +46,6 @@ test "the plan says what would move, and why the rest is shared" with scenarios 
       == CommandResult { stdout: lima_report + "5 files would move.\n" }
     for (path, text) in lima { expect read_file("site/{path}") == text }
   })
-}
-
-const lima_after: [(Str, Str)] = [
-  ("base.css", "p"),
-  ("common/old.css", "url(../food/logo-2.png)"),
-  ("food/index.html", `<link href="../base.css"><img src="logo-2.png?v=2">`),
-  ("food/logo-2.png", "\0the team's logo"),
-  ("food/logo.png", "\0the restaurant's logo"),
-  ("tours/index.html", `<link href="/tours/tours.css"><script src="map.js"></script>`),
-  ("tours/map.js", `import "./pins.js"`),
-  ("tours/pins.js", `import "./map.js"`),
-  ("tours/tours.css", `@import "../base.css";`),
-]
-
-// Returns every file in the site but the records.
-fn site_files(folder: Str = "site") -> Map<Text, Text> {
-  var files = all_files(folder)
-  files.retain((path, _) => Place.of_path(path).name != ".nearby-undo")
-  files
-}
-
-// Returns every file in the site, hidden or not, with its text.
-fn all_files(folder: Str = "site") -> Map<Text, Text> {
-  top = io.Folder.open_to_read("./{folder}")
-  var found = Map<Text, Text>()
-  for entry in top.walk("", _ => true) {
-    if entry.stat.kind is :file { found[entry.name] = top.read_text(entry.name) }
-  }
-
-  found
-}
-
-fn all_folders(folder: Str = "site") -> List<Text> {
-  entries = io.Folder.open_to_read("./{folder}").walk("", _ => true)
-  entries.filter(entry => entry.stat.kind is :folder).map(entry => copy entry.name)
-}
-
-fn as_map(pairs: [(Str, Str)]) -> Map<Text, Text> {
-  Map.of(pairs, ((path, text)) => (copy path, copy text))
 }
 
 test "files move with their references corrected, and a second run moves nothing" with scenarios {
@@ -120,15 +63,6 @@ test "files move with their references corrected, and a second run moves nothing
       .ends_with("Moved 0 files, and corrected references in 0.\n")
     expect site_files() == as_map(lima_after)
   })
-}
-
-// Writes the site out in `folder`, and returns the command that moves it.
-fn lay_out(site: model.Sketch, folder: Str = "site") -> Text {
-  for path, text in site.written_out() { write_file("{folder}/{path}", text) }
-  top = io.Folder.open_to_edit("./{folder}")
-  for link in site.links { file_details.make_symlink_below(top, link.path, link.text()) }
-  if site.empty_folder is some(path) { top.make_folders(path) }
-  "move {folder}" + (site.pattern.map(pattern => " --page '{pattern.text()}'") else "")
 }
 
 fn expect_rules_kept(site: model.Sketch) {
@@ -156,24 +90,6 @@ fn expect_rules_kept(site: model.Sketch) {
   })
 }
 
-// Gives each folder a mode, an owner and a group that are drawn by its path, and returns them all.
-fn vary_permissions() -> List<(Int, Int, Int)?> {
-  for path in all_folders() {
-    var rng = random.new(u64(path.bytes.sum(byte => Int(byte))))
-    set_permissions(path, (rng.below(0o10000) | 0o700, rng.below(3), rng.below(3)))
-  }
-
-  all_permissions()
-}
-
-fn all_permissions() -> List<(Int, Int, Int)?> { all_folders().map(path => permissions_of(path)) }
-
-fn expect_undone(site: model.Sketch) {
-  has_moved = site_files() != site.written_out()
-  expect run_command("undo site").exit_code == if has_moved { 0 } else { 1 }
-  expect all_files() == site.written_out()
-}
-
 test "the rules hold on tangled sites" with scenarios {
   set_time_limit(120s)
   seed = u64(each(0..400))
@@ -189,22 +105,6 @@ test "the rules hold on sites with every kind of reference" with scenarios {
 
 test "two runs at once act as if one ran after the other" with scenarios {
   with_site(lima, () => check_concurrent("move site", each("move site", "plan site")))
-}
-
-// Follows the references from a path, and returns the contents of each file that has none.
-fn reached_from(path: Str, depth: Int = 2) -> List<Text> {
-  // read_file would miss the second name of a file that has a hard link.
-  text = io.Folder.open_to_read("site").read_text(path) catch e { return ["{e}"] }
-  references = sites.paths_in(text, Place.of_path(path)).references
-  if references.is_empty() { return [text] }
-  if depth == 0 { return [] }
-  references.flat_map(reference => reached_from(reference.target.path(), depth - 1))
-}
-
-fn expect_pages_work() {
-  expect reached_from("food/index.html") == ["p", "\0the team's logo"]
-  expect reached_from("tours/index.html", 3) == ["p"]
-  expect reached_from("common/old.css") == ["\0the team's logo"]
 }
 
 test "whatever fails, the pages work and the next run finishes the job" with scenarios {
@@ -1139,40 +1039,6 @@ test "nothing moves if the record is damaged" with scenarios {
   })
 }
 
-const lima_undone = """
-  Moves:
-    base.css -> common/base.css
-    food/logo-2.png -> common/logo.png
-    tours/map.js -> common/map.js
-    tours/pins.js -> common/pins.js
-    tours/tours.css -> common/tours.css
-
-  Put back 5 files, and corrected references in 4.
-
-  """
-
-const nothing_to_undo = CommandResult { exit_code: 1, stderr: "nearby: nothing to undo\n" }
-
-// Runs a test's commands on a site that has just been moved.
-fn after_move(files: [(Str, Str)], scene: fn()) {
-  with_site(files, () => {
-    expect run_command("move site").exit_code == 0
-    scene()
-  })
-}
-
-// Expects an undo to list these files, and to change nothing.
-fn expect_cant_go_back(lines: [Str]) {
-  before = all_files()
-  expect run_command("undo site") == CommandResult {
-    exit_code: 1,
-    stdout: "Can't go back:\n{lines.map(line => "  {line}\n").join("")}\n",
-    stderr: "nearby: some files can't go back, so nothing was changed\n",
-  }
-
-  expect all_files() == before
-}
-
 test "an undo gives back the site, and then there's nothing to undo" with scenarios {
   with_site(lima, () => {
     (is_like_fat, is_mounted) = each((false, false), (true, false), (false, true))
@@ -1238,12 +1104,6 @@ test "each undo goes one move further, until a file can't go back" with scenario
     expect all_files() == as_map(files)
   })
 }
-
-const two_pictures: [(Str, Str)] = [
-  ("a/p.html", "<img src=../c/d/x.png><img src=../c/e/y.png>"),
-  ("c/d/x.png", "x"),
-  ("c/e/y.png", "y"),
-]
 
 test "a missing folder is made again, in a site that's been renamed" with scenarios {
   after_move(two_pictures, () => {
@@ -1318,18 +1178,6 @@ test "removing the record forgets the moves" with scenarios {
   })
 }
 
-const tours: [(Str, Str)] = [
-  (
-    "tours/index.html",
-    "<link href=\"./../common/tours.css\">\n<img src=\"../common/logo.png\">\n<img src=\"logo.png\">\n",
-  ),
-  ("tours/logo.png", "tours\n"),
-  ("common/tours.css", "p \{ background: url(mapa.png) }\n"),
-  ("common/logo.png", "logo\n"),
-  ("common/mapa.png", "mapa\n"),
-  ("common/viejo.png", "viejo\n"),
-]
-
 test "an undo keeps edits, corrects new files and gives back old spellings" with scenarios {
   with_site(tours, () => {
     expect run_command("move site").stdout == """
@@ -1372,12 +1220,6 @@ test "an undo keeps edits, corrects new files and gives back old spellings" with
     expect run_command("undo site") == nothing_to_undo
   })
 }
-
-const odd_spellings: [(Str, Str)] = [
-  ("a/p.html", "<img src=./../c/%78.png?secret><img src=../c//y.png> secret"),
-  ("c/x.png", "secret"),
-  ("c/y.png", "secret"),
-]
 
 test "an old spelling isn't used in an edited file, or if it would lead elsewhere" with scenarios {
   after_move(odd_spellings, () => {
@@ -1496,12 +1338,6 @@ test "a number that gives a file a pulled-in name stops nothing" with scenarios 
 }
 
 const finished_undo = "Finished an earlier undo that was cut short.\n\n"
-
-// Stops an undo once its files have arrived, at the first one that it has to correct or remove.
-fn cut_undo_short(path: Str) {
-  _file = io.Folder.open_to_edit("site").open_to_write(path)
-  expect run_command("undo site").stderr.ends_with("the next undo will carry on\n")
-}
 
 test "the next undo finishes one that was killed and goes no further, and nothing else runs"
     with scenarios {
@@ -1652,22 +1488,6 @@ test "a broken import of an old path doesn't stop the file going back" with scen
     expect run_command("undo site").exit_code == 0
     expect all_files() == as_map(menu + [("new.html", page)])
   })
-}
-
-// Works on a site that has been moved, and returns what it has become.
-fn work_on(left: model.Sketch, seed: u64, folder: Str = "site") -> model.Sketch {
-  var site = copy left
-  changed = site.work_on(seed)
-  texts = site.written_out()
-  for path in changed {
-    if texts.get(path) is some(text) {
-      write_file("{folder}/{path}", text)
-    } else {
-      remove_file("{folder}/{path}")
-    }
-  }
-
-  site
 }
 
 test "after work on a tangled site, an undo refuses just what it should, or keeps every reference"
@@ -1821,12 +1641,6 @@ test "a base that comes back under a pulled-in name doesn't stop the run that fi
     expect run_command("undo site").stdout.starts_with(finished_undo)
   })
 }
-
-const plaza: [(Str, Str)] = [
-  ("tours/index.html", "<link href=\"../common/css/tours.css\">\n"),
-  ("common/css/tours.css", "p \{ background: url(../img/2026/plaza.jpg) }\n"),
-  ("common/img/2026/plaza.jpg", "plaza\n"),
-]
 
 const plaza_report = """
   Moves:
@@ -2241,24 +2055,8 @@ test "an undo takes a file back out of a guarded folder, even if it was cut shor
   })
 }
 
-// Returns a folder's mode, owner and group.
-fn permissions_of(path: Str) -> (Int, Int, Int)? {
-  found = try file_details.metadata_in(io.Folder.open_to_read("site"), path)
-  (found.mode, found.user, found.group)
-}
-
-fn set_permissions(path: Str, permissions: (Int, Int, Int)) {
-  (mode, user, group) = permissions
-  file_details.set_metadata(
-    io.Folder.open_to_edit("site"),
-    path,
-    mode: mode,
-    user: user,
-    group: group,
-  )
-}
-
 const private = (0o700, 0, 0)
+
 const for_a_team = (0o2770, 1001, 2002)
 
 test "an undo gives a removed folder its permissions, owner and group" with scenarios {

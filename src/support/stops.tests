@@ -52,3 +52,9 @@ pub fn kill_at_each_operation(command: Str) -> Bool {
 }
 
 fn has_journal() -> Bool { io.exists("site/.nearby-moves") }
+
+// Stops an undo once its files have arrived, at the first one that it has to correct or remove.
+pub fn cut_undo_short(path: Str) {
+  _file = io.Folder.open_to_edit("site").open_to_write(path)
+  expect run_command("undo site").stderr.ends_with("the next undo will carry on\n")
+}
