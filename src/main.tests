@@ -1,4 +1,6 @@
-// These tests run the real main on a simulated machine.
+// These tests run the real main on a simulated machine. Those in runs/ do too, with a file for each
+// subject, and the helpers that tests share are in support/. The two below are here because only
+// this file can see main.
 import file_details
 import random
 import sim
@@ -38,69 +40,6 @@ pub fn after_move(files: [(Str, Str)], scene: fn()) {
     expect run_command("move site").exit_code == 0
     scene()
   })
-}
-
-test "the plan says what would move, and why the rest is shared" with scenarios {
-  with_site(lima, () => {
-    expect run_command("plan site")
-      == CommandResult { stdout: lima_report + "5 files would move.\n" }
-    for (path, text) in lima { expect read_file("site/{path}") == text }
-  })
-}
-
-test "files move with their references corrected, and a second run moves nothing" with scenarios {
-  with_site(lima, () => {
-    (is_like_fat, is_mounted) = each((false, false), (true, false), (false, true))
-    main_host().edit_disk(disk => {
-      (disk.supports_links, disk.supports_swaps) = (not is_like_fat, not is_like_fat)
-      if is_mounted { disk.mount("site/common") }
-    })
-
-    expect run_command("move site")
-      == CommandResult { stdout: lima_report + "Moved 5 files, and corrected references in 4.\n" }
-    expect site_files() == as_map(lima_after)
-    expect run_command("move site").stdout
-      .ends_with("Moved 0 files, and corrected references in 0.\n")
-    expect site_files() == as_map(lima_after)
-  })
-}
-
-fn expect_rules_kept(site: model.Sketch) {
-  with_site([], () => {
-    command = lay_out(site)
-    permissions = vary_permissions()
-    (before, planned) = (all_folders(), run_command("plan" + command.trim_prefix("move")))
-    outcome = run_command(command)
-    expect outcome.exit_code == 0
-    top = io.Folder.open_to_read("site")
-    for link in site.links {
-      expect file_details.link_target_in(top, link.path) == link.text().bytes
-    }
-
-    after = site_files()
-    site.expect_rules_kept(after, outcome.stdout)
-    emptied = site.emptied(before, after)
-    expect model.listed(planned.stdout, "Emptied folders") == emptied
-    expect model.listed(outcome.stdout, "Emptied folders") == emptied
-    expect all_folders() == before.filter(folder => not emptied.has(folder))
-    expect run_command(command).stdout.ends_with("Moved 0 files, and corrected references in 0.\n")
-    expect site_files() == after
-    expect_undone(site)
-    expect all_folders() == before and all_permissions() == permissions
-  })
-}
-
-test "the rules hold on tangled sites" with scenarios {
-  set_time_limit(120s)
-  seed = u64(each(0..400))
-  var site = model.made_up_site(seed)
-  if each(false, true) { site.add_pulls(seed) }
-  expect_rules_kept(site)
-}
-
-test "the rules hold on sites with every kind of reference" with scenarios {
-  set_time_limit(120s)
-  expect_rules_kept(model.varied_site(u64(each(0..2000))))
 }
 
 test "two runs at once act as if one ran after the other" with scenarios {
@@ -388,53 +327,6 @@ test "whatever a journal says, no file is lost" with scenarios {
   })
 }
 
-test "nothing moves if a path can't be written, a file can't be read or the journal is damaged"
-    with scenarios {
-  (path, text, message) = each(
-    (
-      `say "hi"/p.html`,
-      "<a href=../common/x>",
-      `"common/old" would need a path that can't be written in it`,
-    ),
-    ("secret.css", "", `"site": access is denied`),
-    (".nearby-moves", "[", `".nearby-moves" is damaged, so remove it and run again`),
-  )
-
-  files = lima + [("common/old", `include "x"`), ("common/x", ""), (path, text)]
-  with_site(files, () => {
-    main_host().edit_disk(disk => { disk.denied = ["site/secret.css"] })
-    expect run_command("move site") == CommandResult { exit_code: 1, stderr: "nearby: {message}\n" }
-    main_host().edit_disk(disk => { disk.denied = [] })
-    expect site_files() == as_map(files)
-  })
-}
-
-test "unused files and broken references are listed" with scenarios {
-  files = [
-    ("a/index.html", "<link href=\"used.css\"><a href=\"../\">\n<img src=\"gone.png\">"),
-    ("a/used.css", "url(used.png)"),
-    ("a/used.png", "\0"),
-    ("common/old.css", `@import "older.css"`),
-    ("common/older.css", `@import "old.css"`),
-    (".gitignore", ""),
-    (".git/index.html", `<link href="../common/old.css">`),
-  ]
-
-  with_site(files, () => {
-    expect run_command("plan site").stdout == """
-      Unused:
-        common/old.css
-        common/older.css
-
-      Broken references:
-        a/index.html:2: nothing is at a/gone.png
-
-      0 files would move.
-
-      """
-  })
-}
-
 test "a missing folder and a wrong command are refused" with scenarios {
   with_site([], () => {
     expect run_command("plan nowhere")
@@ -482,221 +374,6 @@ test "--page fixes more files, and has to match one" with scenarios {
     expect run_command("plan site --page a --page c").stdout == "0 files would move.\n"
     expect run_command("plan site --page a --page b")
       == CommandResult { exit_code: 1, stderr: "nearby: no file matches --page b\n" }
-  })
-}
-
-test "a style stays if a shared header names it" with scenarios {
-  files = [
-    ("tours/index.php", `<?php include "../partes/cabecera.php"; ?>`),
-    ("food/index.php", `<?php include "../partes/cabecera.php"; ?>`),
-    ("partes/cabecera.php", `<link rel="stylesheet" href="../common/estilo.css">`),
-    ("common/estilo.css", "body \{ color: red }"),
-  ]
-
-  with_site(files, () => {
-    expect run_command("move site").stdout == """
-      Held in place:
-        common/estilo.css: partes/cabecera.php:1 may mean it, in a way that can't be corrected
-
-      Moved 0 files, and corrected references in 0.
-
-      """
-    expect site_files() == as_map(files)
-  })
-}
-
-test "what a part names is used, and its relative paths aren't broken" with scenarios {
-  files = [
-    ("index.php", "<?php require_once(__DIR__ . '/partes/cabecera.php'); ?>"),
-    (
-      "partes/cabecera.php",
-      """
-        <link rel="stylesheet" href="common/estilo.css">
-        <img src="common/logo.png">
-        <a href="tours/index.html">Tours</a>
-        """,
-    ),
-    ("tours/index.html", `<img src="../common/logo.png">`),
-    ("common/estilo.css", "body \{ background: url(fondo.png) }"),
-    ("common/logo.png", "logo"),
-    ("common/fondo.png", "fondo"),
-    ("common/viejo.png", "viejo"),
-  ]
-
-  with_site(files, () => {
-    expect run_command("plan site").stdout == """
-      Held in place:
-        common/estilo.css: partes/cabecera.php:1 may mean it, in a way that can't be corrected
-        common/logo.png: partes/cabecera.php:2 may mean it, in a way that can't be corrected
-
-      Unused:
-        common/viejo.png
-
-      0 files would move.
-
-      """
-  })
-}
-
-test "a part's include lines and paths from the top are corrected" with scenarios {
-  files = [
-    (
-      "tours/index.html",
-      """
-        include "../partes/menu.html"
-        <img src="../common/mapa.png">
-        """,
-    ),
-    (
-      "partes/menu.html",
-      """
-        <img src="../common/logo.png">
-        <img src="/common/mapa.png">
-        include "../common/lema.txt"
-        """,
-    ),
-    ("common/logo.png", "logo"),
-    ("common/mapa.png", "mapa"),
-    ("common/lema.txt", "Hola"),
-  ]
-
-  with_site(files, () => {
-    expect run_command("move site").stdout == """
-      Moves:
-        common/lema.txt -> partes/lema.txt
-        common/mapa.png -> mapa.png
-
-      Shared:
-        mapa.png can go no deeper, as its users include
-          partes/menu.html
-          tours/index.html
-
-      Held in place:
-        common/logo.png: partes/menu.html:1 may mean it, in a way that can't be corrected
-
-      Moved 2 files, and corrected references in 2.
-
-      """
-    expect read_file("site/partes/menu.html")
-      == "<img src=\"../common/logo.png\">\n<img src=\"/mapa.png\">\ninclude \"lema.txt\""
-    after = site_files()
-    expect run_command("move site").stdout
-      .ends_with("Moved 0 files, and corrected references in 0.\n")
-    expect site_files() == after
-  })
-}
-
-test "a page that a script fetches or loads is a part" with scenarios {
-  files = [
-    ("tours/index.html", `<script src="../common/menu.js"></script>`),
-    (
-      "common/menu.js",
-      """
-        fetch("../partes/menu.html?v=2").then(show);
-        $("#pie").load('../partes/pie.html');
-        """,
-    ),
-    ("partes/menu.html", `<img src="../common/logo.png">`),
-    (
-      "partes/pie.html",
-      """
-        <p>Lima</p>
-        <p style="background: url(../common/sello.png)">
-        """,
-    ),
-    ("common/logo.png", "logo"),
-    ("common/sello.png", "sello"),
-  ]
-
-  with_site(files, () => {
-    expect run_command("move site").stdout == """
-      Moves:
-        common/menu.js -> tours/menu.js
-
-      Held in place:
-        common/logo.png: partes/menu.html:1 may mean it, in a way that can't be corrected
-        common/sello.png: partes/pie.html:2 may mean it, in a way that can't be corrected
-
-      Moved 1 file, and corrected references in 1.
-
-      """
-  })
-}
-
-test "a page that the server includes is a part, whose paths from the top can be broken"
-    with scenarios {
-  files = [
-    ("tours/index.shtml", `<!--#include virtual="/partes/pie.html" -->`),
-    (
-      "partes/pie.html",
-      """
-        <img src="../common/sello.png">
-        <img src="falta.png">
-        <img src="/common/nada.png">
-        """,
-    ),
-    ("common/sello.png", "sello"),
-  ]
-
-  with_site(files, () => {
-    expect run_command("plan site").stdout == """
-      Held in place:
-        common/sello.png: partes/pie.html:1 may mean it, in a way that can't be corrected
-
-      Broken references:
-        partes/pie.html:3: nothing is at common/nada.png
-
-      0 files would move.
-
-      """
-  })
-}
-
-test "links, frames and forms make no parts" with scenarios {
-  files = [
-    (
-      "index.html",
-      """
-        <a href="food/carta.php">Carta</a>
-        <iframe src="food/carta.php"></iframe>
-        <form action="food/carta.php"></form>
-        <script>location.href = "food/carta.php"</script>
-        """,
-    ),
-    ("food/carta.php", `<img src="../common/ceviche.png">`),
-    ("common/ceviche.png", "ceviche"),
-  ]
-
-  with_site(files, () => {
-    expect run_command("move site").stdout == """
-      Moves:
-        common/ceviche.png -> food/ceviche.png
-
-      Emptied folders:
-        common
-
-      Moved 1 file, and corrected references in 1.
-
-      """
-  })
-}
-
-test "a page's pictures stay if its header gives it a base" with scenarios {
-  files = [
-    ("index.php", `<img src="common/logo.png">`),
-    ("tours/index.php", `<?php include "../cabecera.php"; ?><img src="common/logo.png">`),
-    ("cabecera.php", `<base href="/">`),
-    ("common/logo.png", "logo"),
-  ]
-
-  with_site(files, () => {
-    expect run_command("move site").stdout == """
-      Held in place:
-        common/logo.png: tours/index.php:1 may mean it, in a way that can't be corrected
-
-      Moved 0 files, and corrected references in 0.
-
-      """
   })
 }
 
@@ -804,94 +481,6 @@ test "a path that breaks off at a slash holds all that's in its folder" with sce
         misfotos/viejo.jpg
 
       Moved 1 file, and corrected references in 1.
-
-      """
-  })
-}
-
-test "a page that w3.js, PHP's file functions or jQuery's get pull in is a part" with scenarios {
-  files = [
-    (
-      "tours/index.php",
-      """
-        <div w3-include-html="../partes/menu.html"></div>
-        <?php readfile("../partes/pie.html");
-        echo file_get_contents(__DIR__ . '/../partes/aviso.html'); ?>
-        <script>$.get("../partes/lista.html?v=2", show); seen.get("../food/carta.html")</script>
-        """,
-    ),
-    ("partes/menu.html", `<link rel="stylesheet" href="../common/menu.css">`),
-    ("partes/pie.html", `<img src="../common/sello.png">`),
-    ("partes/aviso.html", `<img src="../common/ojo.png">`),
-    ("partes/lista.html", `<img src="../common/punto.png">`),
-    ("food/carta.html", `<img src="../common/ceviche.png">`),
-    ("common/menu.css", `nav { color: red }`),
-    ("common/sello.png", "sello"),
-    ("common/ojo.png", "ojo"),
-    ("common/punto.png", "punto"),
-    ("common/ceviche.png", "ceviche"),
-  ]
-
-  with_site(files, () => {
-    expect run_command("move site").stdout == """
-      Moves:
-        common/ceviche.png -> food/ceviche.png
-
-      Held in place:
-        common/menu.css: partes/menu.html:1 may mean it, in a way that can't be corrected
-        common/ojo.png: partes/aviso.html:1 may mean it, in a way that can't be corrected
-        common/punto.png: partes/lista.html:1 may mean it, in a way that can't be corrected
-        common/sello.png: partes/pie.html:1 may mean it, in a way that can't be corrected
-
-      Moved 1 file, and corrected references in 1.
-
-      """
-  })
-}
-
-test "a style or a picture that's pulled in is a part" with scenarios {
-  files = [
-    ("tours/index.php", `<style><?php include "../common/s.css"; ?></style>`),
-    (
-      "food/index.html",
-      """
-        include "../common/mapa.svg"
-        <style>
-        include "../common/liso.css"
-        </style>
-        """,
-    ),
-    ("common/s.css", `p { background: url(../img/y.png) }`),
-    ("common/mapa.svg", `<svg><image href="../img/cerro.png"/></svg>`),
-    ("common/liso.css", `p { background: url(/img/z.png) }`),
-    ("img/cerro.png", "cerro"),
-    ("img/y.png", "y"),
-    ("img/z.png", "z"),
-  ]
-
-  with_site(files, () => {
-    expect run_command("move site").stdout == """
-      Moves:
-        common/liso.css -> food/liso.css
-        img/z.png -> food/z.png
-
-      Held in place:
-        common/mapa.svg: line 1 has a path that can't be corrected
-        common/s.css: tours/index.php:1 may mean it, in a way that can't be corrected
-        img/cerro.png: common/mapa.svg:1 may mean it, in a way that can't be corrected
-        img/y.png: common/s.css:1 may mean it, in a way that can't be corrected
-
-      Moved 2 files, and corrected references in 2.
-
-      """
-    expect run_command("move site").stdout == """
-      Held in place:
-        common/mapa.svg: line 1 has a path that can't be corrected
-        common/s.css: tours/index.php:1 may mean it, in a way that can't be corrected
-        img/cerro.png: common/mapa.svg:1 may mean it, in a way that can't be corrected
-        img/y.png: common/s.css:1 may mean it, in a way that can't be corrected
-
-      Moved 0 files, and corrected references in 0.
 
       """
   })
