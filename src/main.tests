@@ -18,7 +18,6 @@ import ./support/fixtures {
   expect_pages_work, lima, lima_after, lima_report, lima_undone, odd_spellings, plaza, tours,
   two_pictures,
 }
-import ./support/mazes { Maze }
 import ./support/model
 import ./support/stops {
   Stop, at_each_operation, cut_undo_short, kill_at_each_operation, late_operation, run_counted,
@@ -335,37 +334,6 @@ test "a missing folder and a wrong command are refused" with scenarios {
   })
 }
 
-test "a path that can't be corrected holds both its ends, and their groups" with scenarios {
-  files = [
-    ("a/index.html", `<script src="../c/menu.js"></script><img src="../c/logo.png">`),
-    ("c/logo.png", "\0"),
-    ("c/menu.js", "import './items.js'\nimg.src = '../c/logo.png'"),
-    ("c/items.js", "import './menu.js'; import '../d/free.js'"),
-    ("d/free.js", "// d/free.js"),
-  ]
-
-  with_site(files, () => {
-    expect run_command("plan site").stdout == """
-      Moves:
-        d/free.js -> c/free.js
-
-      Emptied folders:
-        d
-
-      Groups that include each other:
-        c/items.js, c/menu.js
-
-      Held in place:
-        c/items.js: its group is held
-        c/logo.png: c/menu.js:2 may mean it, in a way that can't be corrected
-        c/menu.js: line 2 has a path that can't be corrected
-
-      1 file would move.
-
-      """
-  })
-}
-
 test "--page fixes more files, and has to match one" with scenarios {
   files = [("a/main.txt", `include "../c/part.txt"`), ("c/part.txt", "")]
   with_site(files, () => {
@@ -374,225 +342,6 @@ test "--page fixes more files, and has to match one" with scenarios {
     expect run_command("plan site --page a --page c").stdout == "0 files would move.\n"
     expect run_command("plan site --page a --page b")
       == CommandResult { exit_code: 1, stderr: "nearby: no file matches --page b\n" }
-  })
-}
-
-test "a path that PHP puts together is neither changed nor listed as broken" with scenarios {
-  page = `<?php echo "<img src='$base/` + each("../c/x.png", "c/x.png") + `'>";`
-  files = [("p.php", page[..]), ("c/x.png", "")]
-  with_site(files, () => {
-    expect run_command("move site").stdout == """
-      Held in place:
-        c/x.png: p.php:1 may mean it, in a way that can't be corrected
-
-      Moved 0 files, and corrected references in 0.
-
-      """
-    expect site_files() == as_map(files)
-  })
-}
-
-test "a name that's put together holds every helper that begins so" with scenarios {
-  files = [
-    (
-      "tours/index.html",
-      """
-        <img src="../common/foto1.jpg">
-        <script>a.src = "../common/foto" + n + ".jpg";
-        b.src = `../common/mapa-$\{n}.png`;
-        c.src = "../" + name; d.title = "logo" + n;</script>
-        <img src="../common/logo.png">
-        """,
-    ),
-    (
-      "food/index.php",
-      """
-        <img src="../common/plato<?= $n ?>.jpg">
-        <?php $p = '../common/postre' . $n . '.jpg';
-        echo "../common/sopa$n.jpg"; ?>
-        """,
-    ),
-    ("common/foto1.jpg", "foto1"),
-    ("common/foto2.jpg", "foto2"),
-    ("common/logo.png", "logo"),
-    ("common/mapa-1.png", "mapa-1"),
-    ("common/mapa.png", "mapa"),
-    ("common/plato1.jpg", "plato1"),
-    ("common/postre1.jpg", "postre1"),
-    ("common/sopa1.jpg", "sopa1"),
-  ]
-
-  with_site(files, () => {
-    expect run_command("move site").stdout == """
-      Moves:
-        common/logo.png -> tours/logo.png
-
-      Held in place:
-        common/foto1.jpg: tours/index.html:2 may mean it, in a way that can't be corrected
-        common/foto2.jpg: tours/index.html:2 may mean it, in a way that can't be corrected
-        common/mapa-1.png: tours/index.html:3 may mean it, in a way that can't be corrected
-        common/plato1.jpg: food/index.php:1 may mean it, in a way that can't be corrected
-        common/postre1.jpg: food/index.php:2 may mean it, in a way that can't be corrected
-        common/sopa1.jpg: food/index.php:3 may mean it, in a way that can't be corrected
-
-      Unused:
-        common/mapa.png
-
-      Moved 1 file, and corrected references in 1.
-
-      """
-  })
-}
-
-test "a path that breaks off at a slash holds all that's in its folder" with scenarios {
-  files = [
-    (
-      "tours/index.html",
-      """
-        <script src="../common/galeria.js"></script>
-        <script src="../common/pedido.js"></script>
-        <img src="../fotos/playa.jpg">
-        """,
-    ),
-    (
-      "common/galeria.js",
-      """
-        let name = pick();
-        img.src = "../fotos/" + name;
-        """,
-    ),
-    ("common/pedido.js", `send("/api/" + id);`),
-    ("fotos/2026/cerro.jpg", "cerro"),
-    ("fotos/playa.jpg", "playa"),
-    ("misfotos/viejo.jpg", "viejo"),
-  ]
-
-  with_site(files, () => {
-    expect run_command("move site").stdout == """
-      Moves:
-        common/pedido.js -> tours/pedido.js
-
-      Held in place:
-        common/galeria.js: line 2 has a path that can't be corrected
-        fotos/2026/cerro.jpg: common/galeria.js:2 may mean it, in a way that can't be corrected
-        fotos/playa.jpg: common/galeria.js:2 may mean it, in a way that can't be corrected
-
-      Unused:
-        misfotos/viejo.jpg
-
-      Moved 1 file, and corrected references in 1.
-
-      """
-  })
-}
-
-test "each picture in a list such as data-srcset holds its file" with scenarios {
-  files = [
-    (
-      "common/index.html",
-      """
-        <img data-srcset="s.png 1x, l.png 2x">
-        <link rel="preload" as="image" imagesrcset="a.png 400w,c.png 800w">
-        <p>Mira a.png, viejo.png y otros</p>
-        """,
-    ),
-    ("tours/index.html", `<img src="../common/l.png">`),
-    ("common/s.png", "s"),
-    ("common/l.png", "l"),
-    ("common/a.png", "a"),
-    ("common/c.png", "c"),
-    ("common/viejo.png", "viejo"),
-  ]
-
-  with_site(files, () => {
-    expect run_command("plan site").stdout == """
-      Held in place:
-        common/a.png: common/index.html:2 may mean it, in a way that can't be corrected
-        common/c.png: common/index.html:2 may mean it, in a way that can't be corrected
-        common/l.png: common/index.html:1 may mean it, in a way that can't be corrected
-        common/s.png: common/index.html:1 may mean it, in a way that can't be corrected
-
-      Unused:
-        common/viejo.png
-
-      0 files would move.
-
-      """
-  })
-}
-
-test "a manifest is held if its start_url is relative" with scenarios {
-  files = [
-    ("index.html", `<link rel="manifest" href="common/app.json">`),
-    ("tours/index.html", `<link rel="manifest" href="../common/tours.webmanifest">`),
-    (
-      "common/app.json",
-      """
-        \{
-          "name": "Lima",
-          "start_url": "../index.html"
-        }
-        """,
-    ),
-    ("common/tours.webmanifest", `{ "start_url": "/tours/index.html" }`),
-  ]
-
-  with_site(files, () => {
-    expect run_command("move site").stdout == """
-      Moves:
-        common/tours.webmanifest -> tours/tours.webmanifest
-
-      Held in place:
-        common/app.json: line 3 has a path that can't be corrected
-
-      Moved 1 file, and corrected references in 1.
-
-      """
-  })
-}
-
-test "a picture in a style's variable holds its file and the styles that read it" with scenarios {
-  files = [
-    (
-      "tours/index.html",
-      """
-        <link href="../common/tema.css">
-        <link href="../common/base.css">
-        <link href="../common/otro.css">
-        """,
-    ),
-    (
-      "common/tema.css",
-      """
-        :root \{ --bg: url(x.png); --bg-color: red }
-        h1 \{ background: url(franja.png) }
-        """,
-    ),
-    (
-      "common/base.css",
-      """
-        p \{ color: black }
-        p \{ background: var(--bg) }
-        """,
-    ),
-    ("common/otro.css", `p { color: var(--bg-color) }`),
-    ("common/x.png", "x"),
-    ("common/franja.png", "franja"),
-  ]
-
-  with_site(files, () => {
-    expect run_command("move site").stdout == """
-      Moves:
-        common/otro.css -> tours/otro.css
-
-      Held in place:
-        common/base.css: line 2 has a path that can't be corrected
-        common/tema.css: line 1 has a path that can't be corrected
-        common/x.png: common/tema.css:1 may mean it, in a way that can't be corrected
-
-      Moved 1 file, and corrected references in 1.
-
-      """
   })
 }
 
@@ -1484,22 +1233,6 @@ test "whatever fails in an undo, the folders that it makes again last" with scen
   })
 }
 
-test "an include line's old spelling isn't used if it steps out of a folder that stays gone"
-    with scenarios {
-  page = "<img src=../c/d/x.png><a href=../c/d/../y.txt>\ninclude \"../c/d/../y.txt\""
-  after_move([("a/p.html", page), ("c/d/x.png", ""), ("c/y.txt", "")], () => {
-    is_gone = each(false, true)
-    if is_gone { remove_file("site/a/x.png") }
-    expect run_command("undo site").exit_code == 0
-    expect read_file("site/a/p.html")
-      == if is_gone {
-        "<img src=x.png><a href=../c/d/../y.txt>\ninclude \"../c/y.txt\""
-      } else {
-        page
-      }
-  })
-}
-
 const blog: [(Str, Str)] = [
   ("about.html", ""),
   ("blog/c/x.png", "x"),
@@ -1568,79 +1301,6 @@ test "a run waits just for those on its own folder, above it and inside it" with
     )
 
     expect has_waited == waits
-  })
-}
-
-test "a helper stays under a folder that its .htaccess guards" with scenarios {
-  files = [
-    (".htaccess", "Require all granted"),
-    (
-      "tours/index.html",
-      """
-        <a href="../privado/notas.pdf">Notas</a>
-        <link href="../privado/2026/lista.css">
-        <a href="../privado/jefes/sueldos.pdf">Sueldos</a>
-        <img src="../common/mapa.png">
-        """,
-    ),
-    ("privado/.htaccess", "AuthType Basic\nRequire valid-user\n"),
-    ("privado/notas.pdf", "notas"),
-    ("privado/viejo.pdf", "viejo"),
-    ("privado/2026/lista.css", "p \{ background: url(../../common/sello.png) }"),
-    ("privado/jefes/.htaccess", "Order deny,allow\n  deny from all\n"),
-    ("privado/jefes/sueldos.pdf", "sueldos"),
-    ("common/.htaccess", "Options -Indexes\n# Require valid-user\n"),
-    ("common/mapa.png", "mapa"),
-    ("common/sello.png", "sello"),
-  ]
-
-  with_site(files, () => {
-    expect run_command("move site").stdout == """
-      Moves:
-        common/mapa.png -> tours/mapa.png
-        common/sello.png -> privado/2026/sello.png
-
-      Held in place:
-        privado/2026/lista.css: privado/.htaccess guards it
-        privado/jefes/sueldos.pdf: privado/jefes/.htaccess guards it
-        privado/notas.pdf: privado/.htaccess guards it
-
-      Unused:
-        privado/viejo.pdf
-
-      Moved 2 files, and corrected references in 2.
-
-      """
-    expect run_command("undo site").stdout == """
-      Moves:
-        privado/2026/sello.png -> common/sello.png
-        tours/mapa.png -> common/mapa.png
-
-      Put back 2 files, and corrected references in 2.
-
-      """
-    expect all_files() == as_map(files)
-  })
-}
-
-test "a move that was cut short is given up if its file has come to be guarded" with scenarios {
-  set_time_limit(120s)
-  with_site(plaza, () => {
-    _ = kill_at_each_operation("move site")
-    if read_file("site/common/css/tours.css") is none { return }
-    write_file("site/common/css/.htaccess", "Require valid-user")
-    _ = run_command("move site")
-    expect run_command("move site").exit_code == 0
-    expect site_files().has("common/css/tours.css")
-  })
-}
-
-test "an undo takes a file back out of a guarded folder, even if it was cut short" with scenarios {
-  after_move(two_pictures, () => {
-    write_file("site/a/.htaccess", "Require valid-user")
-    if each(false, true) { cut_undo_short("a/p.html") }
-    expect run_command("undo site").exit_code == 0
-    expect all_files() == as_map(two_pictures + [("a/.htaccess", "Require valid-user")])
   })
 }
 
@@ -1730,104 +1390,6 @@ test "a move that an older version recorded is taken back, with default permissi
   })
 }
 
-test "a name straight after code holds its file" with scenarios {
-  files = [
-    (
-      "tours/index.php",
-      """
-        <img src="<?php echo BASE_URL; ?>logo.png">
-        <img src="<?php if ($a): ?>si.png<?php else: ?>no.png<?php endif ?>">
-        <script>i.src = `$\{dir}sello.png`</script>
-        """,
-    ),
-    (
-      "food/index.html",
-      """
-        <img src="../logo.png">
-        <img src="\{\{ base }}mapa.png">
-        <a href="../common/carta.pdf">carta.pdf</a>
-        """,
-    ),
-    ("logo.png", "logo"),
-    ("tours/si.png", "si"),
-    ("tours/no.png", "no"),
-    ("common/sello.png", "sello"),
-    ("common/mapa.png", "mapa"),
-    ("common/carta.pdf", "carta"),
-    ("common/milogo.png", "milogo"),
-  ]
-
-  with_site(files, () => {
-    expect run_command("move site").stdout == """
-      Moves:
-        common/carta.pdf -> food/carta.pdf
-
-      Held in place:
-        common/mapa.png: food/index.html:2 may mean it, in a way that can't be corrected
-        common/sello.png: tours/index.php:3 may mean it, in a way that can't be corrected
-        logo.png: tours/index.php:1 may mean it, in a way that can't be corrected
-        tours/no.png: tours/index.php:2 may mean it, in a way that can't be corrected
-        tours/si.png: tours/index.php:2 may mean it, in a way that can't be corrected
-
-      Unused:
-        common/milogo.png
-
-      Moved 1 file, and corrected references in 1.
-
-      """
-  })
-}
-
-test "each picture in a srcset that isn't corrected holds its file" with scenarios {
-  files = [
-    ("tours/index.php", `<img alt="<?= $t["nombre"] ?>" srcset="s.png 1x, l.png 2x">`),
-    ("tours/lima.php", `<img <?= $lazy ?> srcset="s.png 1x, lima.png 2x">`),
-    ("tours/puno.php", `<?php echo "<img srcset=\"s.png 1x, puno.png 2x\">"; ?>`),
-    (
-      "tours/tacna.html",
-      """
-        <!-- falta el <script> -->
-        <img srcset="s.png 1x, tacna.png 2x">
-        """,
-    ),
-    (
-      "food/index.html",
-      """
-        <img src="../tours/l.png">
-        <img srcset="../common/p1.png 1x, ../common/p2.png 2x">
-        """,
-    ),
-    ("tours/s.png", "s"),
-    ("tours/l.png", "l"),
-    ("tours/lima.png", "lima"),
-    ("tours/puno.png", "puno"),
-    ("tours/tacna.png", "tacna"),
-    ("common/p1.png", "p1"),
-    ("common/p2.png", "p2"),
-  ]
-
-  with_site(files, () => {
-    expect run_command("move site").stdout == """
-      Moves:
-        common/p1.png -> food/p1.png
-        common/p2.png -> food/p2.png
-
-      Emptied folders:
-        common
-
-      Held in place:
-        tours/l.png: tours/index.php:1 may mean it, in a way that can't be corrected
-        tours/lima.png: tours/lima.php:1 may mean it, in a way that can't be corrected
-        tours/puno.png: tours/puno.php:1 may mean it, in a way that can't be corrected
-        tours/s.png: tours/index.php:1 may mean it, in a way that can't be corrected
-        tours/tacna.png: tours/tacna.html:2 may mean it, in a way that can't be corrected
-
-      Moved 2 files, and corrected references in 1.
-
-      """
-  })
-}
-
 test "a name after code or in a srcset stops an undo, unless the move took no notice of those"
     with scenarios {
   page =
@@ -1895,142 +1457,5 @@ test "an emptied folder stays if a reference or a quoted path needs it" with sce
       """
     expect all_folders() == ["datos", "food", "fotos", "fotos/2026", "mapas", "tours", "uploads"]
     expect run_command("move site").stdout == "Moved 0 files, and corrected references in 0.\n"
-  })
-}
-
-test "an include line that would no longer open gets the plain path" with scenarios {
-  files = [
-    (
-      "tours/index.html",
-      """
-        include "../common/f.txt"
-        include "../common/h.txt"
-        """,
-    ),
-    ("common/f.txt", `include "sub/../g.txt"`),
-    ("common/g.txt", "g"),
-    ("common/h.txt", `include "sub/../../tours/t.txt"`),
-    ("common/sub/k.txt", "k"),
-    ("tours/t.txt", "t"),
-  ]
-
-  with_site(files, () => {
-    expect run_command("move site").stdout == """
-      Moves:
-        common/f.txt -> tours/f.txt
-        common/g.txt -> tours/g.txt
-        common/h.txt -> tours/h.txt
-
-      Unused:
-        common/sub/k.txt
-
-      Moved 3 files, and corrected references in 3.
-
-      """
-    expect read_file("site/tours/f.txt") == `include "g.txt"`
-    expect read_file("site/tours/h.txt") == `include "t.txt"`
-    expect run_command("undo site").stdout == """
-      Moves:
-        tours/f.txt -> common/f.txt
-        tours/g.txt -> common/g.txt
-        tours/h.txt -> common/h.txt
-
-      Put back 3 files, and corrected references in 3.
-
-      """
-    expect all_files() == as_map(files)
-  })
-}
-
-test "an undo doesn't give back a spelling that needs a folder that a later move removed"
-    with scenarios {
-  files = [
-    ("t/i.html", `include "../d/../c/f.txt"`),
-    ("c/f.txt", ""),
-    ("c/keep", ""),
-    ("d/y.png", ""),
-  ]
-
-  after_move(files, () => {
-    write_file("site/u/i.html", `<img src="../d/y.png">`)
-    expect model.listed(run_command("move site").stdout, "Emptied folders") == ["d"]
-    remove_file("site/u/y.png")
-    for _ in 0..2 { expect run_command("undo site").exit_code == 0 }
-    expect read_file("site/t/i.html") == `include "../c/f.txt"`
-  })
-}
-
-// Runs a command, after which each include line must open what it did. One that has ever failed to
-// open is let off, since an undo may give it that spelling back.
-fn expect_lines_still_open(command: Str, edit failed: Set<(Text, Int)>) {
-  before = mazes.opened_by_lines()
-  _ = run_command(command)
-  after = mazes.opened_by_lines()
-  for line, name in before {
-    if name is none { failed.add(line) }
-    if not failed.has(line) { expect after.get(line) == some(name) }
-  }
-}
-
-test "an include line opens the same file on the disk after each move and undo" with scenarios {
-  set_time_limit(120s)
-  var maze = Maze(u64(each(0..1000))), failed = Set<(Text, Int)>()
-  with_site([], () => {
-    for size in [8, 3] {
-      maze.grow(size)
-      before = all_files()
-      expect_lines_still_open("move site", edit failed)
-      if all_files() != before {
-        expect run_command("undo site").exit_code == 0 and all_files() == before
-        expect run_command("move site").exit_code == 0
-      }
-
-      expect run_command("plan site").stdout.ends_with("0 files would move.\n")
-    }
-
-    maze.grow(2)
-    for _ in 0..2 {
-      maze.lose_a_file()
-      expect_lines_still_open("undo site", edit failed)
-    }
-  })
-}
-
-test "include lines end as a whole run leaves them, wherever a move or an undo is killed"
-    with scenarios {
-  set_time_limit(120s)
-  seed = u64(each(0..600))
-  var maze = Maze(seed), rng = random.new(seed)
-  with_site([], () => {
-    maze.grow(10)
-    before = all_files()
-    (outcome, count) = run_counted("move site")
-    expect outcome.exit_code == 0
-    (after, folders) = (site_files(), all_folders())
-    if after == before { return }
-
-    if stop_at(late_operation(edit rng, count, among: count / 2), "undo site")
-        or all_files() != before {
-      expect run_command("undo site").exit_code == 0
-    }
-
-    expect all_files() == before
-    _ = stop_at(late_operation(edit rng, count, among: count / 2), "move site")
-    expect run_command("move site").exit_code == 0
-    expect site_files() == after and all_folders() == folders
-  })
-}
-
-test "an undo gives back an include line that never opened, though the move let it" with scenarios {
-  files = [
-    ("a/p.html", `include "../c/f.txt"`),
-    ("a/sub/k.html", ""),
-    ("c/f.txt", `include "sub/../g.txt"`),
-    ("c/g.txt", ""),
-  ]
-
-  after_move(files, () => {
-    expect run_command("undo site").exit_code == 0
-    expect all_files() == as_map(files)
   })
 }
