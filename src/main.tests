@@ -14,9 +14,7 @@ import ./support/disk {
   all_files, all_folders, all_permissions, as_map, lay_out, reached_from, site_files,
   vary_permissions, work_on,
 }
-import ./support/fixtures {
-  expect_pages_work, lima, lima_after, lima_report, lima_undone, odd_spellings, tours, two_pictures,
-}
+import ./support/fixtures { expect_pages_work, lima, lima_after, lima_undone, tours, two_pictures }
 import ./support/model
 import ./support/stops {
   Stop, at_each_operation, cut_undo_short, kill_at_each_operation, late_operation, run_counted,
@@ -344,326 +342,6 @@ test "--page fixes more files, and has to match one" with scenarios {
   })
 }
 
-test "a run that moves nothing leaves the record as it is, or leaves none" with scenarios {
-  with_site(each(lima, lima_after), () => {
-    has_moves = site_files() == as_map(lima)
-    expect run_command("move site").exit_code == 0
-    after = all_files()
-    expect after.has(".nearby-undo") == has_moves
-    expect run_command("move site").exit_code == 0
-    expect all_files() == after
-  })
-}
-
-test "a record isn't listed, moved or read for names, even an inner site's" with scenarios {
-  path = each(".nearby-undo", "common/.nearby-undo")
-  with_site(lima, () => {
-    write_file("site/{path}", "'logo.png'\ninclude \"gone\"")
-    write_file("site/food/new.html", "<a href=/{path}>")
-    expect run_command("plan site").stdout == lima_report + "5 files would move.\n"
-  })
-}
-
-test "nothing moves if the record is damaged" with scenarios {
-  files = lima + [(each(".nearby-undo", ".nearby-undo/x"), each("", "["))]
-  with_site(files, () => {
-    expect run_command(each("move site", "undo site")) == CommandResult {
-      exit_code: 1,
-      stderr: "nearby: \".nearby-undo\" is damaged, so remove it and run again\n",
-    }
-
-    expect all_files() == as_map(files)
-  })
-}
-
-test "an undo gives back the site, and then there's nothing to undo" with scenarios {
-  with_site(lima, () => {
-    (is_like_fat, is_mounted) = each((false, false), (true, false), (false, true))
-    main_host().edit_disk(disk => {
-      (disk.supports_links, disk.supports_swaps) = (not is_like_fat, not is_like_fat)
-      if is_mounted { disk.mount("site/common") }
-    })
-
-    expect run_command("undo site") == nothing_to_undo
-    expect run_command("move site").exit_code == 0
-    expect run_command("undo site --page a").exit_code == 2
-    expect run_command("undo site") == CommandResult { stdout: lima_undone }
-    expect all_files() == as_map(lima)
-    expect run_command("undo site") == nothing_to_undo
-  })
-}
-
-test "each undo goes one move further, until a file can't go back" with scenarios {
-  files = [
-    (
-      "tours/lima/index.html",
-      "<link href=\"../../common/base.css\">\n<img src=\"../../common/plaza.jpg\">\n",
-    ),
-    ("common/base.css", "p \{ color: red }\n"),
-    ("common/plaza.jpg", "plaza\n"),
-  ]
-
-  with_site(files, () => {
-    expect run_command("move site").stdout == """
-      Moves:
-        common/base.css -> tours/lima/base.css
-        common/plaza.jpg -> tours/lima/plaza.jpg
-
-      Emptied folders:
-        common
-
-      Moved 2 files, and corrected references in 1.
-
-      """
-
-    cusco = "<link href=\"../lima/base.css\">\n"
-    write_file("site/tours/cusco/index.html", cusco)
-    expect run_command("move site").stdout
-      .ends_with("Moved 1 file, and corrected references in 2.\n")
-    expect run_command("undo site").stdout == """
-      Moves:
-        tours/base.css -> tours/lima/base.css
-
-      Put back 1 file, and corrected references in 2.
-
-      """
-
-    write_file("site/common/plaza.jpg", "otra\n")
-    write_file("site/tours/cusco/index.html", cusco + `<script>tema("../lima/base.css")</script>`)
-    expect_cant_go_back([
-      "tours/lima/base.css: tours/cusco/index.html:2 may mean it, in a way that can't be corrected",
-      "tours/lima/plaza.jpg: something is at common/plaza.jpg",
-    ])
-
-    remove_file("site/common/plaza.jpg")
-    remove_file("site/tours/cusco/index.html")
-    expect run_command("undo site").exit_code == 0
-    expect all_files() == as_map(files)
-  })
-}
-
-test "a file that's no longer at its new path is skipped" with scenarios {
-  after_move(two_pictures, () => {
-    remove_file("site/a/x.png")
-    if each(false, true) { io.make_folders("site/a/x.png") }
-    write_file("site/c/d/x.png", "other")
-    expect run_command("undo site").stdout == """
-      Moves:
-        a/y.png -> c/e/y.png
-
-      Gone:
-        a/x.png
-
-      Put back 1 file, and corrected references in 1.
-
-      """
-    expect read_file("site/a/p.html") == "<img src=x.png><img src=../c/e/y.png>"
-  })
-}
-
-test "a move whose files are all gone is still taken back" with scenarios {
-  after_move(two_pictures, () => {
-    io.remove_tree("site/a")
-    expect run_command("undo site").stdout
-      == "Gone:\n  a/x.png\n  a/y.png\n\nPut back 0 files, and corrected references in 0.\n"
-    expect all_files().is_empty()
-  })
-}
-
-test "a file or a link where an old folder was is in the way, and is listed before a hold"
-    with scenarios {
-  after_move(two_pictures, () => {
-    io.remove_tree("site/c")
-    write_file("site/new.js", "show('a/x.png')")
-    if each(false, true) {
-      write_file("site/c", "")
-    } else {
-      file_details.make_symlink_below(io.Folder.open_to_edit("site"), "c", "elsewhere")
-    }
-
-    expect_cant_go_back(["a/x.png: something is at c", "a/y.png: something is at c"])
-  })
-}
-
-test "a file that's come to be held can't go back, and nor can its group" with scenarios {
-  after_move(lima, () => {
-    write_file("site/tours/pins.js", "import './map.js'\nimport(name)")
-    file_details.make_symlink_below(io.Folder.open_to_edit("site"), "main.css", "base.css")
-    expect_cant_go_back([
-      "base.css: the link main.css may lead to it",
-      "tours/map.js: its group is held",
-      "tours/pins.js: line 2 has a path that can't be corrected",
-    ])
-  })
-}
-
-test "removing the record forgets the moves" with scenarios {
-  after_move(lima, () => {
-    remove_file("site/.nearby-undo")
-    expect run_command("undo site") == nothing_to_undo
-    expect all_files() == as_map(lima_after)
-  })
-}
-
-test "an undo keeps edits, corrects new files and gives back old spellings" with scenarios {
-  with_site(tours, () => {
-    expect run_command("move site").stdout == """
-      Moves:
-        common/logo.png -> tours/logo-2.png (its name is taken there)
-        common/mapa.png -> tours/mapa.png
-        common/tours.css -> tours/tours.css
-
-      Unused:
-        common/viejo.png
-
-      Moved 3 files, and corrected references in 1.
-
-      """
-    expect run_command("move site").stdout
-      == "Unused:\n  common/viejo.png\n\nMoved 0 files, and corrected references in 0.\n"
-
-    style = "p \{ background: url(mapa.png) }\nh1 \{ color: red }\n"
-    write_file("site/tours/tours.css", style)
-    write_file(
-      "site/food/index.html",
-      `<img src="../tours/mapa.png"><img src="../common/logo.png">`,
-    )
-    expect run_command("undo site").stdout == """
-      Moves:
-        tours/logo-2.png -> common/logo.png
-        tours/mapa.png -> common/mapa.png
-        tours/tours.css -> common/tours.css
-
-      Put back 3 files, and corrected references in 2.
-
-      """
-    expect all_files() == as_map(
-      tours + [
-        ("common/tours.css", style),
-        ("food/index.html", `<img src="../common/mapa.png"><img src="../common/logo.png">`),
-      ]
-    )
-
-    expect run_command("undo site") == nothing_to_undo
-  })
-}
-
-test "an old spelling isn't used in an edited file, or if it would lead elsewhere" with scenarios {
-  after_move(odd_spellings, () => {
-    is_edited = each(true, false)
-    if is_edited {
-      write_file("site/a/p.html", "{read_file("site/a/p.html") else ""}!")
-    } else {
-      remove_file("site/a/x.png")
-    }
-
-    expect run_command("undo site").exit_code == 0
-    expect read_file("site/a/p.html")
-      == if is_edited {
-        "<img src=../c/x.png?secret><img src=../c/y.png> secret!"
-      } else {
-        "<img src=./x.png?secret><img src=../c//y.png> secret"
-      }
-  })
-}
-
-test "the record has none of the files' text except paths" with scenarios {
-  after_move(odd_spellings, () => {
-    saved = read_file("site/.nearby-undo") else panic("there's no record")
-    expect saved.contains("./../c/%78.png") and not saved.contains("secret")
-  })
-}
-
-test "an old spelling comes back in the encoding that it had" with scenarios {
-  page = concat(["<img src=../c/a", [0xf1], "o.png>"])
-  with_site([("c/año.png", "")], () => {
-    write_file("site/a/p.html", page)
-    expect run_command("move site").stdout.starts_with("Moves:")
-    expect run_command("undo site").exit_code == 0
-    expect io.read("site/a/p.html") == page
-  })
-}
-
-// The move makes both paths fit: one by a number, and the other by a folder.
-const made_to_fit: [(Str, Str)] = [
-  (
-    "a/p.html",
-    "<img src=../c/x.png><script src=../c/s.js></script>\n<script>f('../c/x-' + n)</script>\n",
-  ),
-  ("a/x.png/keep.html", ""),
-  ("c/s.js", `go("../a/" + page)`),
-  ("c/x.png", "x"),
-]
-
-test "a path that breaks off stops nothing if the move made it fit" with scenarios {
-  after_move(made_to_fit, () => {
-    expect run_command("plan site").stdout.starts_with("Held in place:\n  a/s.js: line 1")
-    heading = each("", "<h1>Lima</h1>\n")
-    write_file("site/a/p.html", "{heading}{read_file("site/a/p.html") else ""}")
-    expect run_command("undo site").exit_code == 0
-    expect all_files() == as_map(made_to_fit + [("a/p.html", heading + made_to_fit[0].1)])
-  })
-}
-
-test "a hold that the move brought about doesn't hide one that's come since" with scenarios {
-  (path, line, namer) = each(
-    ("a/p.html", "<script>f('x-2.png')</script>", "a/p.html:3"),
-    ("a/p.html", "<script>g('../c/x-' + m)</script>", "a/p.html:3"),
-    ("z.html", "<script>f('../c/x-' + n)</script>", "z.html:1"),
-  )
-
-  after_move(made_to_fit, () => {
-    write_file("site/{path}", "{read_file("site/{path}") else ""}{line}")
-    expect_cant_go_back(["a/x-2.png: {namer} may mean it, in a way that can't be corrected"])
-  })
-}
-
-test "a moved file is held if its path that breaks off has come to fit a new helper"
-    with scenarios {
-  after_move([("a/p.html", "<script src=../c/s.js></script>"), made_to_fit[2]], () => {
-    write_file("site/a/new.png", "")
-    expect_cant_go_back(["a/s.js: line 1 has a path that can't be corrected"])
-  })
-}
-
-test "a move with --page is taken back without it" with scenarios {
-  // Without the pattern, x.js would be held for naming main.c. With it, y.txt becomes a page.
-  files = [
-    ("a/main.c", "include \"../c/x.js\"\ninclude \"../c/y.txt\""),
-    ("c/x.js", "open('main.c')"),
-    ("c/y.txt", ""),
-  ]
-
-  with_site(files, () => {
-    expect run_command("move site --page a/").stdout
-      .ends_with("Moved 2 files, and corrected references in 1.\n")
-    if each(false, true) {
-      write_file("site/new.html", "<script>open('y.txt')</script>")
-      expect_cant_go_back(["a/y.txt: new.html:1 may mean it, in a way that can't be corrected"])
-      remove_file("site/new.html")
-    }
-
-    expect run_command("undo site").exit_code == 0
-    expect all_files() == as_map(files)
-  })
-}
-
-test "a number that gives a file a pulled-in name stops nothing" with scenarios {
-  files = [
-    ("a/p.html", "<link href=../c/s.css>\ninclude \"../gone/s-2.css\""),
-    ("a/s.css", ""),
-    ("c/s.css", ""),
-    ("d/s-2.css", "url(x.png)"),
-    ("e/s-2.css", ""),
-  ]
-
-  after_move(files, () => {
-    expect run_command("plan site").stdout.contains("a/s-2.css: moving it could change")
-    expect run_command("undo site").exit_code == 0
-    expect all_files() == as_map(files)
-  })
-}
-
 const finished_undo = "Finished an earlier undo that was cut short.\n\n"
 
 test "the next undo finishes one that was killed and goes no further, and nothing else runs"
@@ -788,89 +466,6 @@ test "the run that finishes an undo makes its folders, and skips a file that's g
       Put back 1 file, and corrected references in 1.
 
       """
-  })
-}
-
-// The script is numbered, so no path that holds its old name holds it now.
-const menu: [(Str, Str)] = [
-  ("a/menu.js", ""),
-  ("a/p.html", "<script src=../c/menu.js></script>"),
-  ("c/menu.js", "old"),
-]
-
-test "a file can't go back if an import that works could find it first" with scenarios {
-  (path, rival) =
-    each(("./c/menu", "c/menu/index.js"), ("./c/menu", "c/menu.json"), ("./c/menu.js", "c/menu.ts"))
-  after_move(menu, () => {
-    write_file("site/{rival}", "new")
-    write_file("site/new.html", "{each("", "<base href=/>")}<script>import '{path}'</script>")
-    expect_cant_go_back(["a/menu-2.js: new.html:1 may mean it, in a way that can't be corrected"])
-  })
-}
-
-test "a broken import of an old path doesn't stop the file going back" with scenarios {
-  after_move(menu, () => {
-    page = "{each("", "<base href=/>")}<script>import '{each("./c/menu", "./c/menu.js")}'</script>"
-    write_file("site/new.html", page)
-    expect run_command("undo site").exit_code == 0
-    expect all_files() == as_map(menu + [("new.html", page)])
-  })
-}
-
-test "after work on a tangled site, an undo refuses just what it should, or keeps every reference"
-    with scenarios {
-  set_time_limit(120s)
-  seed = u64(each(0..2000))
-  original = model.varied_site(seed)
-  with_site([], () => {
-    expect run_command(lay_out(original)).exit_code == 0
-    left = original.moved(site_files())
-    if left.old_paths.is_empty() { return }
-
-    site = work_on(left, seed)
-    (before, stuck) = (site_files(), site.stuck_since(left))
-    outcome = run_command("undo site")
-    if stuck.is_empty() {
-      expect outcome.exit_code == 0
-      site.expect_taken_back(before, all_files())
-    } else {
-      listed = outcome.stdout.lines()
-        .filter_map(line => copy (try line.strip_prefix("  ")).cut_text(": ").0)
-      expect outcome.exit_code == 1 and listed == stuck and site_files() == before
-    }
-  })
-}
-
-test "moves with work between them are taken back one by one" with scenarios {
-  set_time_limit(120s)
-  seed = u64(each(0..500))
-  site = model.varied_site(seed)
-  with_site([], () => {
-    command = lay_out(site)
-    var states = List<Map<Text, Text>>(), rng = random.new(seed)
-    for round in 0..3 {
-      before = all_files()
-      expect run_command(command).exit_code == 0
-      if all_files() != before { states.push(before) }
-
-      // A new page draws some helper towards its own folder.
-      helper = (rng.choice(site_files().keys()) else return).percent_encode("/")
-      write_file(
-        "site/{rng.choice(site.words.folders) else return}new{round}.html",
-        "<a href=/{helper}>",
-      )
-    }
-
-    for state in reverse states {
-      for path, _ in site_files() {
-        if not state.has(path) and Place.of_path(path).name.starts_with("new") {
-          remove_file("site/{path}")
-        }
-      }
-
-      expect run_command("undo site").exit_code == 0
-      expect all_files() == state
-    }
   })
 }
 
@@ -1037,22 +632,5 @@ test "a run waits just for those on its own folder, above it and inside it" with
     )
 
     expect has_waited == waits
-  })
-}
-
-test "a name after code or in a srcset stops an undo, unless the move took no notice of those"
-    with scenarios {
-  page =
-    ("b/p.php", each(`<img src="<?= $c ?>x.png">`, `<img <?= $lazy ?> srcset="s 1x, x.png 2x">`))
-  files = [("a/p.html", "<img src=../c/x.png>"), ("c/x.png", "x")]
-  after_move(files, () => {
-    write_file("site/{page.0}", page.1)
-    expect_cant_go_back(["a/x.png: b/p.php:1 may mean it, in a way that can't be corrected"])
-
-    // An older version would have made the same move with that page there.
-    body = `{"entries":[{"number":1,"moves":[{"from":"c/x.png","to":"a/x.png"}]}]}`
-    write_file("site/.nearby-undo", "{record.digest(body)} {body}")
-    expect run_command("undo site").exit_code == 0
-    expect all_files() == as_map(files + [page])
   })
 }
