@@ -2,6 +2,7 @@
 // subject, and the helpers that tests share are in support/. The two below are here because only
 // this file can see main.
 import server/scenarios { CommandResult, run_command, write_file }
+import ./support/disk { all_files, as_map }
 
 // Runs a test's commands on a machine that has these files in the folder "site".
 pub fn with_site(files: [(Str, Str)], scene: fn()) {
@@ -35,5 +36,15 @@ test "--page fixes more files, and has to match one" with scenarios {
     expect run_command("plan site --page a --page c").stdout == "0 files would move.\n"
     expect run_command("plan site --page a --page b")
       == CommandResult { exit_code: 1, stderr: "nearby: no file matches --page b\n" }
+  })
+}
+
+test "nothing moves if --page matches nothing" with scenarios {
+  files = [("tours/index.html", `<img src="../common/logo.png">`), ("common/logo.png", "logo")]
+
+  with_site(files, () => {
+    expect run_command("move site --page vendor")
+      == CommandResult { exit_code: 1, stderr: "nearby: no file matches --page vendor\n" }
+    expect all_files() == as_map(files)
   })
 }

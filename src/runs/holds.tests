@@ -350,3 +350,43 @@ test "a picture in a style's variable holds its file and the styles that read it
       """
   })
 }
+
+test "a file that's held in several ways is given one reason" with scenarios {
+  files = [
+    (
+      "tours/index.html",
+      """
+        <script>a.src = "../common/foto" + n;
+        b.src = "../common/foto1.jpg"; c.href = "../privado/notas.pdf"</script>
+        <script src="../common/mapa.js"></script>
+        """,
+    ),
+    ("common/foto1.jpg", "foto"),
+    (
+      "common/mapa.js",
+      """
+        import "./pines.js"
+        import(nombre)
+        """,
+    ),
+    ("common/pines.js", `import "./mapa.js"`),
+    ("privado/.htaccess", "Require valid-user"),
+    ("privado/notas.pdf", "notas"),
+  ]
+
+  with_site(files, () => {
+    expect run_command("plan site").stdout == """
+      Groups that include each other:
+        common/mapa.js, common/pines.js
+
+      Held in place:
+        common/foto1.jpg: tours/index.html:1 may mean it, in a way that can't be corrected
+        common/mapa.js: line 2 has a path that can't be corrected
+        common/pines.js: its group is held
+        privado/notas.pdf: tours/index.html:2 may mean it, in a way that can't be corrected
+
+      0 files would move.
+
+      """
+  })
+}

@@ -97,6 +97,32 @@ test "an undo doesn't give back a spelling that needs a folder that a later move
   })
 }
 
+test "an include line that never opened is a reference, and isn't broken" with scenarios {
+  files = [("tours/index.html", `include "nada/../../common/g.txt"`), ("common/g.txt", "g")]
+
+  with_site(files, () => {
+    expect run_command("move site").stdout == """
+      Moves:
+        common/g.txt -> tours/g.txt
+
+      Emptied folders:
+        common
+
+      Moved 1 file, and corrected references in 1.
+
+      """
+    expect read_file("site/tours/index.html") == `include "g.txt"`
+    expect run_command("undo site").stdout == """
+      Moves:
+        tours/g.txt -> common/g.txt
+
+      Put back 1 file, and corrected references in 1.
+
+      """
+    expect all_files() == as_map(files)
+  })
+}
+
 test "an undo gives back an include line that never opened, though the move let it" with scenarios {
   files = [
     ("a/p.html", `include "../c/f.txt"`),

@@ -4,7 +4,7 @@ import io
 import server/scenarios { CommandResult, main_host, read_file, run_command }
 import ../main { with_site }
 import ../support/disk {
-  all_folders, all_permissions, as_map, lay_out, site_files, vary_permissions,
+  all_files, all_folders, all_permissions, as_map, lay_out, site_files, vary_permissions,
 }
 import ../support/fixtures { lima, lima_after, lima_report }
 import ../support/model
@@ -86,6 +86,47 @@ test "unused files and broken references are listed" with scenarios {
   })
 }
 
+test "the emptied folders are listed after the moves, and before the groups" with scenarios {
+  files = [
+    (
+      "tours/index.html",
+      """
+        <link href="../common/tours.css">
+        <script src="../common/mapa.js"></script>
+        """,
+    ),
+    ("food/index.html", `<link href="../common/base.css">`),
+    ("common/tours.css", `@import "base.css";`),
+    ("common/base.css", `p { color: red }`),
+    ("common/mapa.js", `import "./pines.js"`),
+    ("common/pines.js", `import "./mapa.js"`),
+  ]
+
+  with_site(files, () => {
+    expect run_command("plan site").stdout == """
+      Moves:
+        common/base.css -> base.css
+        common/mapa.js -> tours/mapa.js
+        common/pines.js -> tours/pines.js
+        common/tours.css -> tours/tours.css
+
+      Emptied folders:
+        common
+
+      Groups that include each other:
+        tours/mapa.js, tours/pines.js
+
+      Shared:
+        base.css can go no deeper, as its users include
+          tours/index.html, through tours/tours.css
+          food/index.html
+
+      4 files would move.
+
+      """
+  })
+}
+
 test "nothing moves if a path can't be written, a file can't be read or the journal is damaged"
     with scenarios {
   (path, text, message) = each(
@@ -104,6 +145,25 @@ test "nothing moves if a path can't be written, a file can't be read or the jour
     expect run_command("move site") == CommandResult { exit_code: 1, stderr: "nearby: {message}\n" }
     main_host().edit_disk(disk => { disk.denied = [] })
     expect site_files() == as_map(files)
+  })
+}
+
+test "the plan can list a move whose path can't be written" with scenarios {
+  files = [
+    ("d'oro/index.html", `<a href="../common/lema.txt">Lema</a>`),
+    ("common/lema.txt", "Hola"),
+    ("common/viejo.txt", "include 'lema.txt'"),
+  ]
+
+  with_site(files, () => {
+    expect model.listed(run_command("plan site").stdout, "Moves")
+      == ["common/lema.txt -> d'oro/lema.txt"]
+    expect run_command("move site") == CommandResult {
+      exit_code: 1,
+      stderr: "nearby: \"common/viejo.txt\" would need a path that can't be written in it\n",
+    }
+
+    expect all_files() == as_map(files)
   })
 }
 

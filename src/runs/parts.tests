@@ -305,3 +305,35 @@ test "a page's pictures stay if its header gives it a base" with scenarios {
       """
   })
 }
+
+test "a helper is held if moving it could change the parts or the bases" with scenarios {
+  files = [
+    (
+      "tours/index.html",
+      """
+        include "../common/s.css"
+        include "../common/cabeza.txt"
+        <img src="common/logo.png">
+        """,
+    ),
+    ("tours/s.css", `p { background: url(y.png) }`),
+    ("common/cabeza.txt", `<base href="/">`),
+    ("common/logo.png", "logo"),
+    ("common/s.css", `p { color: red }`),
+  ]
+
+  with_site(files, () => {
+    expect run_command("plan site").stdout == """
+      Held in place:
+        common/cabeza.txt: moving it could change which pages have a base
+        common/logo.png: tours/index.html:3 may mean it, in a way that can't be corrected
+        common/s.css: moving it could change which pages are parts
+
+      Unused:
+        tours/s.css
+
+      0 files would move.
+
+      """
+  })
+}
