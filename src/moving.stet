@@ -10,26 +10,21 @@
 //
 // No old place is also a new one, so correcting a file twice does no harm. That lets a later run
 // finish the journal's moves from whatever it finds, even if files were edited in between.
-import file_details
 import io
 import ./corrections
 import ./detours { Detours }
+import ./drafts { arrive, remove_old, replace_with_draft, save_own }
 import ./folders { to_remove }
 import ./groups { Groups }
 import ./holds
+import ./jobs { Job, jobs_for }
 import ./journal { Task }
 import ./permissions { Permissions }
 import ./places { Place }
 import ./plans { Moves }
 import ./record { Entry }
-import ./sites { File, Site }
+import ./sites { Site }
 import ./survey
-
-// `arrived` is a move that an earlier run took as far as step 2.
-type Action = correct | move | arrived
-
-// The work on one file. It keeps its contents if `text` is none.
-type Job { action: Action, file: read File, from: Text, to: Text, draft: Text, text: List<u8>? }
 
 pub data Unfinished { cause: io.Error, is_undo: Bool }
 
@@ -96,8 +91,8 @@ pub fn carry_out(
     io.Folder.make_folders,
     Permissions.give_to,
     io.Folder.stage,
-    keep_special_bits,
-    link_or_copy,
+    drafts.keep_special_bits,
+    drafts.link_or_copy,
     io.Folder.rename_new,
     io.Folder.rename,
     io.Folder.swap,
@@ -108,10 +103,7 @@ pub fn carry_out(
   detours = Detours.of(site, moves)
   jobs = jobs_for(site, moves, detours, task)
   is_resumed = site.paths.has(journal.name)
-  for path in site.paths {
-    if survey.is_draft(path) and not site.folders.has(path) { top.remove(path) }
-  }
-
+  drafts.remove_leftovers(top, site)
   if jobs.is_empty() and not is_resumed and not task.is_undo {
     top.sync()  // An earlier run may have stopped just after it removed the journal.
     return (0, [])
@@ -130,15 +122,8 @@ pub fn carry_out(
   note_folders(top, edit task.entry, emptied)
 
   folders = detours.folders_after
-  make_folders(top, folders.difference(site.folders).keys(), task.entry)
-  write_drafts(top, jobs) catch e {
-    // If this fails too, the next run removes them.
-    for job in jobs {
-      top.remove(job.draft, durable: false) catch _ {}
-    }
-
-    fail e
-  }
+  drafts.make_folders(top, folders.difference(site.folders).keys(), task.entry.folders)
+  drafts.write_all(top, jobs)
 
   var listed = copy moves
   for from, to in given_up { listed[from] = to }
@@ -176,37 +161,6 @@ fn note_jobs(edit entry: Entry, site: Site, moves: Moves, detours: Detours, jobs
 
 fn note_folders(top: io.Folder, edit entry: Entry, emptied: [Text]) {
   for path in emptied { entry.folders[path] = Permissions.of(top.subfolder(path)) }
-}
-
-// A folder that's there is left alone, even by the run that finishes this one. So one that a move
-// removed is made as a draft, and only takes its name once it has its permissions. Each level
-// is on the disk before the next, so that a leftover draft is always empty.
-fn make_folders(top: io.Folder, missing: [Text], entry: Entry) {
-  for level in missing.sorted_by(path => path.count("/")).chunks_by(path => path.count("/")) {
-    var drafts = Map<Text, Text>()
-    for at, path in level {
-      permissions = entry.folders.get(path) else {
-        top.make_folders(path, durable: false)
-        continue
-      }
-
-      draft = Place { ..Place.of_path(path), name: "{survey.draft_prefix}folder-{at}" }.path()
-      top.make_folders(draft, mode: 0o700, durable: false)
-      permissions.give_to(top.subfolder(draft))
-      drafts[draft] = path
-    }
-
-    top.sync_all(drafts.keys())
-    for draft, path in drafts { top.rename_new(draft, path, durable: false) }
-    top.sync_all(Set.of(level.map(path => Place.of_path(path).folder.join("/"))).keys())
-  }
-}
-
-// Unlike `save`, this leaves nothing after a crash that the next run won't clear away.
-fn save_own(top: io.Folder, name: Str, text: Str) {
-  draft = "{survey.draft_prefix}own"
-  top.stage(name, text, at: draft)
-  top.rename(draft, name)
 }
 
 fn update_record(top: io.Folder, take entry: Entry) {
@@ -251,8 +205,6 @@ fn put_in_place(top: io.Folder, folders: [Text], jobs: [Job]) {
 
   top.sync_all(folders)
 }
-
-fn arrive(top: io.Folder, job: Job) { top.rename_new(job.draft, job.to, durable: false) }
 
 // Returns those that it removed. One that has gained a file stays, and so does one that the system
 // won't let go of, such as a mount point.
@@ -342,158 +294,6 @@ fn can_finish(
 
   arrived = site.ids.get(to) else return site.path_in_way_of(to) is none
   text = corrections.corrected(file, moves, detours, task.spellings_for(file))
-    else return has_same_contents(top, from.path(), to.path())
+    else return survey.has_same_contents(top, from.path(), to.path())
   text == site.files[arrived].text
-}
-
-spec fn Job.is_for(self, file: File, moves: Moves, detours: Detours, task: Task) -> Bool {
-  to = plans.place_after(moves, file.place)
-  @from == file.place.path()
-    and @to == to.path()
-    and (@action is :correct) == (to == file.place)
-    and if corrections.corrected(file, moves, detours, task.spellings_for(file)) returns text {
-      text == @text
-    }
-}
-
-fn jobs_for(site: Site, moves: Moves, detours: Detours, task: Task) -> List<Job> {
-  from site
-
-  // Each job has its file's paths and new text, and each file that needs work has one.
-  claim if succeeds {
-    every job in result {
-      any file in site.files { job.is_for(file, moves, detours, task) }
-    }
-  }
-
-  claim if succeeds {
-    every file in site.files {
-      (plans.place_after(moves, file.place) == file.place
-          and corrections.corrected(file, moves, detours, task.spellings_for(file)) is none)
-        or any job in result { job.is_for(file, moves, detours, task) }
-    }
-  }
-
-  var jobs = List<Job>()
-  for id, file in site.files {
-    to = plans.place_after(moves, file.place)
-    text = corrections.corrected(file, moves, detours, task.spellings_for(file))
-    if to == file.place and text is none { continue }
-
-    // A draft is beside its place, which may be on another disk than the top of the site.
-    draft = Place { folder: to.folder, name: "{survey.draft_prefix}{id}" }
-    action: Action = if to == file.place {
-      :correct
-    } else if site.ids.has(to) {
-      :arrived
-    } else {
-      :move
-    }
-
-    jobs.push(Job {
-      action,
-      file,
-      from: file.place.path(),
-      to: to.path(),
-      draft: draft.path(),
-      text,
-    })
-  }
-
-  jobs
-}
-
-fn write_drafts(top: io.Folder, jobs: [Job]) {
-  var drafts = List<Text>()
-  for job in jobs {
-    if job.action is :arrived { continue }
-    if job.text is some(text) {
-      top.stage(job.from, text, at: job.draft, durable: false)
-      keep_special_bits(top, job.from, job.draft)
-    } else {
-      link_or_copy(top, job.from, job.draft)
-    }
-
-    drafts.push(job.draft)
-  }
-
-  top.sync_all(drafts)
-}
-
-// A hard link keeps everything about the file, and takes no room. FAT has none, none can reach
-// another disk, and Linux may deny one to another user's file.
-fn link_or_copy(top: io.Folder, from: Str, to: Str) {
-  file_details.make_hard_link_in(top, from, to) catch io.Error {
-    reason: :unsupported | :cross_device | :denied,
-    ..,
-  } {
-    source = top.open(from)
-    top.stage_with(from, at: to, durable: false, add => source.read_with(piece => add(piece)))
-    file_details.set_metadata(top, to, modified: source.stat().modified)
-    keep_special_bits(top, from, to)
-  }
-}
-
-// A draft doesn't get a bit such as set-user-ID. It mustn't, if it has another owner.
-fn keep_special_bits(top: io.Folder, from: Str, to: Str) {
-  source = file_details.metadata_in(top, from) else fail top.error(from, :missing)
-  if source.mode <= 0o777 { return }
-  draft = file_details.metadata_in(top, to) else fail top.error(to, :missing)
-  if (draft.user, draft.group, draft.mode) == (source.user, source.group, source.mode & 0o777) {
-    file_details.set_metadata(top, to, mode: source.mode)
-  }
-}
-
-// An editor doesn't take our lock. So the old file is looked at before it loses its name, and again
-// once it's out of an editor's reach, and it's put back if it has been edited.
-fn replace_with_draft(top: io.Folder, job: Job) {
-  refuse_if_edited(top, job, job.from)
-  if not top.swap(job.draft, job.to, durable: false) {
-    top.rename(job.draft, job.to, durable: false)  // This disk can't swap.
-    return
-  }
-
-  refuse_if_edited(top, job, job.draft) catch e {
-    _ = top.swap(job.draft, job.to)
-    fail e
-  }
-
-  top.remove(job.draft, durable: false)
-}
-
-fn remove_old(top: io.Folder, job: Job) {
-  refuse_if_edited(top, job, job.from)
-  aside = Place { ..job.file.place, name: "{survey.draft_prefix}old" }.path()
-  top.rename_new(job.from, aside, durable: false)
-  refuse_if_edited(top, job, aside) catch e {
-    top.rename_new(aside, job.from)
-    fail e
-  }
-
-  top.remove(aside, durable: false)
-}
-
-// `path` is where the job's old file is now.
-fn refuse_if_edited(top: io.Folder, job: Job, path: Str) {
-  if top.is_open_for_writing(path) == true { fail top.error(job.from, :busy) }
-  is_same = if job.file.text.is_empty() {
-    has_same_contents(top, path, job.to)  // A binary file isn't kept in memory.
-  } else {
-    top.read(path) == job.file.text
-  }
-
-  if not is_same { fail top.error(job.from, :changed) }
-}
-
-fn has_same_contents(top: io.Folder, path: Str, other_path: Str) -> Bool {
-  (file, other) = (top.open(path), top.open(other_path))
-  if file.stat().is_same_file(other.stat()) { return true }
-
-  var at = 0, is_same = file.size() == other.size()
-  file.read_with(piece => {
-    is_same = is_same and other.read_exact(at, piece.size) == piece
-    at += piece.size
-  })
-
-  is_same
 }

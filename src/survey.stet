@@ -58,3 +58,16 @@ fn file_content(top: io.Folder, path: Str) -> Content {
 
   :text(top.read(path))
 }
+
+pub fn has_same_contents(top: io.Folder, path: Str, other_path: Str) -> Bool {
+  (file, other) = (top.open(path), top.open(other_path))
+  if file.stat().is_same_file(other.stat()) { return true }
+
+  var at = 0, is_same = file.size() == other.size()
+  file.read_with(piece => {
+    is_same = is_same and other.read_exact(at, piece.size) == piece
+    at += piece.size
+  })
+
+  is_same
+}
