@@ -5,4 +5,4 @@ limits src/main.stet
   may edit args
   // This is to lock the folders above FOLDER. Nothing in them is read.
   may read anything
-  only src/main, src/drafts, src/locks, src/permissions, src/survey, src/moving may use files
+  only src/main, src/drafts, src/locks, src/permissions, src/resuming, src/survey, src/moving may use files

@@ -13,6 +13,7 @@ import ./moving
 import ./plans { Moves, Plan }
 import ./record { Entry }
 import ./report
+import ./resuming
 import ./sites { OldNames, Past, Site }
 import ./survey
 import ./undoing { Undo }
@@ -80,13 +81,15 @@ fn move_files(folder: Path, pages: Pages) {
 }
 
 fn finish_earlier_move(top: io.Folder, pages: Pages) {
-  (moves, saved) = journal.decode(top.read(journal.name))
+  (listed, saved) = journal.decode(top.read(journal.name))
   if saved?.is_undo == true { fail error.other(undo_is_unfinished) }
 
   next = survey.record_in(top).next_entry()
   var task = saved else Task { entry: next }
   for pattern in pages.patterns { task.entry.page_patterns.push_unique(pattern) }
-  (given_up, _) = moving.resume(top, read_site(top, pages), moves, task)
+  site = read_site(top, pages)
+  (moves, given_up) = resuming.sort_out(top, site, listed, task)
+  _ = moving.carry_out(top, site, moves, task, given_up)
   report_finished("move", given_up)
 }
 
@@ -142,14 +145,15 @@ fn undo_latest(top: io.Folder) -> (Undo, Int) {
 }
 
 fn finish_earlier_undo(top: io.Folder) -> (Undo, Int) {
-  (moves, saved) = journal.decode(top.read(journal.name))
+  (listed, saved) = journal.decode(top.read(journal.name))
   task = saved else fail error.other(move_is_unfinished)
   if not task.is_undo { fail error.other(move_is_unfinished) }
 
   _ = survey.record_in(top)  // If it's damaged, nothing is changed.
   site = read_site_after(top, task.entry, task.old_names)
-  undo = Undo.resumed(site, task.entry, moves)
-  (given_up, corrected) = moving.resume(top, site, undo.moves, task)
+  undo = Undo.resumed(site, task.entry, listed)
+  (moves, given_up) = resuming.sort_out(top, site, undo.moves, task)
+  (corrected, _) = moving.carry_out(top, site, moves, task, given_up)
   report_finished("undo", given_up)
   (undo, corrected)
 }
