@@ -1,6 +1,7 @@
 // The list of moves, which is kept in the site while they're under way.
 import json { Json }
 import ./corrections { Spellings }
+import ./jobs { Work }
 import ./places { Place }
 import ./plans { Moves }
 import ./record { Entry }
@@ -25,6 +26,18 @@ pub data Task {
 
 pub fn Task.spellings_for(self, file: File) -> Spellings {
   if @is_undo { @entry.spellings_for(file) } else { Map() }
+}
+
+pub fn Task.note_corrected(edit self, work: Work) {
+  for job in work.jobs {
+    if job.text is not none { @corrected.add(job.from) }
+  }
+}
+
+pub fn Task.note_digests(edit self, work: Work) {
+  for job in work.jobs {
+    if job.action is :move { @digests[job.to] = record.digest(job.final_text()) }
+  }
 }
 
 // A journal from before there was a record has no task.

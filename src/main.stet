@@ -73,7 +73,7 @@ fn move_files(folder: Path, pages: Pages) {
   entry = survey.record_in(top).next_entry(pages.patterns)
   site = read_site(top, pages)
   plan = Plan.of(site)
-  (corrected, removed) = moving.carry_out(top, site, plan.moves, Task { entry })
+  (corrected, removed) = moving.move(top, site, plan.moves, Task { entry })
   io.write_stdout(report.describe(site, plan, removed))
   io.write_stdout(
     "Moved {count_of_files(plan.moves.size)}, and corrected references in {corrected}.\n"
@@ -89,7 +89,7 @@ fn finish_earlier_move(top: io.Folder, pages: Pages) {
   for pattern in pages.patterns { task.entry.page_patterns.push_unique(pattern) }
   site = read_site(top, pages)
   (moves, given_up) = resuming.sort_out(top, site, listed, task)
-  _ = moving.carry_out(top, site, moves, task, given_up)
+  _ = moving.move(top, site, moves, task, given_up)
   report_finished("move", given_up)
 }
 
@@ -121,8 +121,8 @@ fn undo_move(folder: Path) {
 // This and the next return what was done, and how many files had their references corrected.
 fn undo_latest(top: io.Folder) -> (Undo, Int) {
   // If any file can't go back, nothing changes.
-  claim never uses files except [files.read, io.Folder.sync, moving.carry_out]
-  claim before moving.carry_out(moves: moves) {
+  claim never uses files except [files.read, io.Folder.sync, moving.undo]
+  claim before moving.undo(moves: moves) {
     last Undo.of returned planned and planned.blocked.is_empty() and identical(planned.moves, moves)
   }
 
@@ -140,7 +140,7 @@ fn undo_latest(top: io.Folder) -> (Undo, Int) {
   }
 
   task = Task { entry, is_undo: true, old_names: undo.old_names(site) }
-  (corrected, _) = moving.carry_out(top, site, undo.moves, task)
+  corrected = moving.undo(top, site, undo.moves, task)
   (undo, corrected)
 }
 
@@ -153,7 +153,7 @@ fn finish_earlier_undo(top: io.Folder) -> (Undo, Int) {
   site = read_site_after(top, task.entry, task.old_names)
   undo = Undo.resumed(site, task.entry, listed)
   (moves, given_up) = resuming.sort_out(top, site, undo.moves, task)
-  (corrected, _) = moving.carry_out(top, site, moves, task, given_up)
+  corrected = moving.undo(top, site, moves, task, given_up)
   report_finished("undo", given_up)
   (undo, corrected)
 }

@@ -1,4 +1,4 @@
-// Carries out the moves, in an order that leaves the pages working at every moment:
+// Carries out a move or an undo, in an order that leaves the pages working at every moment:
 //
 // 1. Each new file and each corrected file is written as a hidden draft, and the journal is saved.
 //    An undo first makes the folders that are missing.
@@ -11,16 +11,14 @@
 // No old place is also a new one, so correcting a file twice does no harm. That lets a later run
 // finish the journal's moves from whatever it finds, even if files were edited in between.
 import io
-import ./detours { Detours }
 import ./drafts { arrive, remove_old, replace_with_draft, save_own }
 import ./folders { to_remove }
-import ./holds
-import ./jobs { Job, jobs_for }
+import ./jobs { Job, Work }
 import ./journal { Task }
 import ./permissions { Permissions }
 import ./places { Place }
 import ./plans { Moves }
-import ./record { Entry }
+import ./record { Record }
 import ./sites { Site }
 import ./survey
 
@@ -42,6 +40,66 @@ pub UndoNotSynced is Shown {
   }
 }
 
+// Returns how many files had their references corrected, and the folders that it removed.
+pub fn move(
+  top: io.Folder,
+  site: Site,
+  moves: Moves,
+  take task: Task,
+  given_up: Moves = Map(),
+) -> (Int, List<Text>) {
+  claim never uses files except [files.read, io.Folder.sync, io.Folder.remove, carry_out]
+
+  // It removes just from the folders that a plan lists.
+  claim before carry_out(work: done, emptied: listed) {
+    identical(done.site, site) and identical(done.moves, moves) and listed == to_remove(site, moves)
+  }
+
+  work = Work.of(site, moves, task)
+  if work.jobs.is_empty() and not site.paths.has(journal.name) {
+    drafts.remove_leftovers(top, site)
+    top.sync()  // An earlier run may have stopped just after it removed the journal.
+    return (0, [])
+  }
+
+  emptied = to_remove(site, moves)
+  task.note_corrected(work)
+  task.entry.note_move(work)
+  for path in emptied {
+    task.entry.folders[path] = Permissions.of(top.subfolder(path))
+  }
+
+  removed = carry_out(top, work, task, given_up, emptied, (edit kept) => kept.add(task.entry))
+  top.sync()
+  (task.corrected.size, removed)
+}
+
+// Takes the moves that put the files back. Returns how many files had their references corrected.
+pub fn undo(
+  top: io.Folder,
+  site: Site,
+  moves: Moves,
+  take task: Task,
+  given_up: Moves = Map(),
+) -> Int {
+  claim never uses files except [io.Folder.sync, carry_out]
+
+  // It removes no folder.
+  claim before carry_out(work: done, emptied: listed) {
+    identical(done.site, site) and identical(done.moves, moves) and listed.is_empty()
+  }
+
+  work = Work.of(site, moves, task)
+  task.note_corrected(work)
+  task.note_digests(work)
+  _ = carry_out(top, work, task, given_up, [], (edit kept) => {
+    kept.take_back(task.entry, given_up, work.detours.folders_after)
+  })
+
+  top.sync() catch cause { fail UndoNotSynced { cause } }
+  task.corrected.size
+}
+
 spec fn stays(site: Site, moves: Moves, path: Str) -> Bool {
   any file in site.files {
     file.place.path() == path and plans.place_after(moves, file.place) == file.place
@@ -52,33 +110,31 @@ spec fn leaves(site: Site, moves: Moves, path: Str) -> Bool {
   any file in site.files { file.place.path() == path and moves.has(file.place) }
 }
 
-// Returns how many files had their references corrected, and the folders that it removed. Moves
-// that were given up stay in the journal, so that they're still reported if this run is cut short
-// too.
-pub fn carry_out(
+// Takes the six steps, and returns the folders that it removed. Moves that were given up stay in
+// the journal, so that they're still reported if this run is cut short too.
+fn carry_out(
   top: io.Folder,
-  site: Site,
-  moves: Moves,
-  take task: Task,
-  given_up: Moves = Map(),
-) -> (Int, List<Text>) {
+  work: Work,
+  task: Task,
+  given_up: Moves,
+  emptied: [Text],
+  change_record: pure fn(edit Record) uses nothing,
+) -> List<Text> {
   // Of the site's files, only one that stays is ever replaced, and only one that moves loses its
   // old name.
   claim before io.Folder.rename(to: path) {
-    stays(site, moves, path) or path == journal.name or path == record.name
+    stays(work.site, work.moves, path) or path == journal.name or path == record.name
   }
 
-  claim before io.Folder.swap(to: path) { stays(site, moves, path) }
-  claim before remove_old(_, job) { leaves(site, moves, job.from) }
+  claim before io.Folder.swap(to: path) { stays(work.site, work.moves, path) }
+  claim before remove_old(_, job) { leaves(work.site, work.moves, job.from) }
 
   // Nothing moves until the journal is saved, and the record only changes once everything has.
   claim before put_in_place(_, _, _) { save_own(name: journal.name) returned _ }
   claim before update_record(_, _) { put_in_place returned _ }
 
-  // Only a move removes folders, once its files have left, and just from those that a plan lists.
-  claim before remove_folders(_, listed) {
-    not task.is_undo and put_in_place returned _ and listed == to_remove(site, moves)
-  }
+  // Folders only go once the files have left, and just from those that it's given.
+  claim before remove_folders(_, listed) { put_in_place returned _ and listed == emptied }
 
   // None of the other ways to write replaces what's there.
   claim never uses files except [
@@ -98,76 +154,28 @@ pub fn carry_out(
     remove_folders,
   ]
 
-  detours = Detours.of(site, moves)
-  jobs = jobs_for(site, moves, detours, task)
-  is_resumed = site.paths.has(journal.name)
-  drafts.remove_leftovers(top, site)
-  if jobs.is_empty() and not is_resumed and not task.is_undo {
-    top.sync()  // An earlier run may have stopped just after it removed the journal.
-    return (0, [])
-  }
-
-  for job in jobs {
-    if job.text is not none { task.corrected.add(job.from) }
-    if task.is_undo and job.action is :move {
-      task.digests[job.to] =
-        record.digest(if job.text is some(text) { text } else { job.file.text })
-    }
-  }
-
-  emptied = if task.is_undo { [] } else { to_remove(site, moves) }
-  if not task.is_undo { note_jobs(edit task.entry, site, moves, detours, jobs) }
-  note_folders(top, edit task.entry, emptied)
-
-  folders = detours.folders_after
-  drafts.make_folders(top, folders.difference(site.folders).keys(), task.entry.folders)
-  drafts.write_all(top, jobs)
-
-  var listed = copy moves
+  // Step 1.
+  folders = work.detours.folders_after
+  drafts.remove_leftovers(top, work.site)
+  drafts.make_folders(top, folders.difference(work.site.folders).keys(), task.entry.folders)
+  drafts.write_all(top, work.jobs)
+  var listed = copy work.moves
   for from, to in given_up { listed[from] = to }
   save_own(top, journal.name, journal.encode(listed, task))
-  if task.is_undo { task.entry.keep_only(given_up, folders) }
-  var removed = List<Text>()
+
   {
-    put_in_place(top, folders.keys(), jobs)
-    if not task.is_undo { removed = remove_folders(top, emptied) }
-    update_record(top, task.entry)
+    // Steps 2 to 4.
+    put_in_place(top, folders.keys(), work.jobs)
+
+    // Step 5.
+    removed = remove_folders(top, emptied)
+
+    // Step 6.
+    update_record(top, change_record)
     top.remove(journal.name, durable: false)
+    removed
   } catch io.Error(cause) {
     fail Unfinished { cause, is_undo: task.is_undo }
-  }
-
-  top.sync() catch cause {
-    if task.is_undo { fail UndoNotSynced { cause } }
-    fail cause
-  }
-
-  (task.corrected.size, removed)
-}
-
-// After a run was cut short, the entry already has the files that are done.
-fn note_jobs(edit entry: Entry, site: Site, moves: Moves, detours: Detours, jobs: [Job]) {
-  var texts = site.files.map(file => file.text[..])
-  for job in jobs {
-    text = if job.text is some(new_text) { new_text[..] } else { job.file.text }
-    entry.note_correction(job.file, moves, detours, text)
-    texts[site.ids.get(job.file.place) else panic("each job is for a file of the site")] = text
-  }
-
-  entry.note(moves, holds.stubs_made_to_fit(site, moves, texts))
-}
-
-fn note_folders(top: io.Folder, edit entry: Entry, emptied: [Text]) {
-  for path in emptied { entry.folders[path] = Permissions.of(top.subfolder(path)) }
-}
-
-fn update_record(top: io.Folder, take entry: Entry) {
-  var kept = survey.record_in(top)
-  kept.put(entry)
-  if kept.entries.is_empty() {
-    top.remove(record.name)
-  } else {
-    save_own(top, record.name, record.encode(kept))
   }
 }
 
@@ -187,12 +195,16 @@ fn put_in_place(top: io.Folder, folders: [Text], jobs: [Job]) {
   }
 
   top.sync_all(folders)
-  for job in jobs {
+  for at, job in jobs {
+    invariant arrive.calls.size == jobs[..at].count(done => done.action is :move)
+
     if job.action is :move { arrive(top, job) }
   }
 
   top.sync_all(folders)
-  for job in jobs {
+  for at, job in jobs {
+    invariant replace_with_draft.calls.size == jobs[..at].count(done => done.action is :correct)
+
     if job.action is :correct { replace_with_draft(top, job) }
   }
 
@@ -234,4 +246,14 @@ fn remove_folders(top: io.Folder, emptied: [Text]) -> List<Text> {
 
   top.sync_all(parents.keys())
   removed.reversed()
+}
+
+fn update_record(top: io.Folder, change: fn(edit Record)) {
+  var kept = survey.record_in(top)
+  change(edit kept)
+  if kept.entries.is_empty() {
+    top.remove(record.name)
+  } else {
+    save_own(top, record.name, record.encode(kept))
+  }
 }

@@ -5,6 +5,8 @@ import sha256
 import system
 import ./corrections { Spelling, Spellings }
 import ./detours { Detours }
+import ./holds
+import ./jobs { Work }
 import ./journal { Move }
 import ./permissions { Permissions }
 import ./places { Place }
@@ -77,31 +79,67 @@ pub fn Record.next_entry(self, take page_patterns: List<Text> = []) -> Entry {
   Entry { number, page_patterns, folders: Map(), version: 2 }
 }
 
-// Makes this the latest entry, or leaves it out if it has no moves. A run that was cut short may
-// have done so already. The folders of one that's left out are handed down, since an earlier move's
-// files may have come from them too.
-pub fn Record.put(edit self, take entry: Entry) {
-  if @entries.last()?.number == entry.number { _ = @entries.pop() }
-  if not entry.moves.is_empty() {
-    @entries.push(entry)
-  } else if edit @entries.last() is some(earlier) {
-    for path, permissions in entry.folders { _ = earlier.folders.get_or_insert(path, permissions) }
+// Makes this the latest entry, unless all its moves were given up.
+pub fn Record.add(edit self, take entry: Entry) {
+  @drop_if_latest(entry)
+  if entry.moves.is_empty() { @hand_down(entry.folders) } else { @entries.push(entry) }
+}
+
+// Drops the entry of a move that's been taken back. If the undo gave up on some of its files, it
+// stays for those. `folders` are the site's folders after the undo.
+pub fn Record.take_back(edit self, entry: Entry, given_up: Moves, folders: Set<Text>) {
+  @drop_if_latest(entry)
+  left = entry.moves.filter(move => given_up.has(Place.of_path(move.to)))
+  if left.is_empty() {
+    var missing = copy entry.folders
+    missing.retain((path, _) => not folders.has(path))
+    @hand_down(missing)
+  } else {
+    @entries.push(Entry { ..entry, moves: left })
   }
 }
 
-// Forgets the moves that have been taken back, which are all but those of these files. If none is
-// left, it forgets the folders that are there again too.
-pub fn Entry.keep_only(edit self, files: Moves, folders: Set<Text>) {
-  @moves.retain(move => files.has(Place.of_path(move.to)))
-  if @moves.is_empty() { @folders.retain((path, _) => not folders.has(path)) }
+// A run that was cut short may have changed the record already, so the entry may be there or not.
+fn Record.drop_if_latest(edit self, entry: Entry) {
+  if @entries.last()?.number == entry.number { _ = @entries.pop() }
 }
 
-// Notes the moves that a run is about to make, and the stubs that those will make fit.
-pub fn Entry.note(edit self, moves: Moves, stubs: Map<Place, Map<Clue, Int>>) {
-  @moves = journal.listed(moves)
-  back = Map.of_pairs(moves.map((from, to) => (to, from)))
+// Keeps the folders of an entry that goes, since an earlier move's files may have come from them
+// too.
+fn Record.hand_down(edit self, folders: Map<Text, Permissions>) {
+  edit earlier = @entries.last() else return
+  for path, permissions in folders { _ = earlier.folders.get_or_insert(path, permissions) }
+}
+
+// Notes what a move is about to do. After a run was cut short, the entry already has the
+// corrections that are done.
+pub fn Entry.note_move(edit self, work: Work) {
+  site = work.site
+  var texts = site.files.map(file => file.text[..])
+  for job in work.jobs {
+    @note_correction(job.file, work.moves, work.detours, job.final_text())
+    id = site.ids.get(job.file.place) else panic("each job is for a file of the site")
+    texts[id] = job.final_text()
+  }
+
+  @moves = journal.listed(work.moves)
+  back = Map.of_pairs(work.moves.map((from, to) => (to, from)))
+  stubs = holds.stubs_made_to_fit(site, work.moves, texts)
   @stubs =
     Map.of_pairs(stubs.map((place, counts) => (plans.place_after(back, place).path(), counts)))
+}
+
+// Notes the text that the moves give a file.
+fn Entry.note_correction(edit self, file: File, moves: Moves, detours: Detours, text: [u8]) {
+  spellings = corrections.replaced_paths(file, moves, detours)
+  if spellings.is_empty() { return }
+  var correction = Correction { digest: digest(text), old_paths: Map() }
+  for at, spelling in spellings {
+    correction.old_paths[at] = system.decode_file_name(spelling.path)
+    if spelling.had_failed { correction.failed.add(at) }
+  }
+
+  @corrections[plans.place_after(moves, file.place).path()] = correction
 }
 
 // Partway through an undo, a file may be at either of its places.
@@ -116,19 +154,6 @@ pub fn Entry.past(self) -> Past {
   }
 
   past
-}
-
-// Notes the text that the moves give a file.
-pub fn Entry.note_correction(edit self, file: File, moves: Moves, detours: Detours, text: [u8]) {
-  spellings = corrections.replaced_paths(file, moves, detours)
-  if spellings.is_empty() { return }
-  var correction = Correction { digest: digest(text), old_paths: Map() }
-  for at, spelling in spellings {
-    correction.old_paths[at] = system.decode_file_name(spelling.path)
-    if spelling.had_failed { correction.failed.add(at) }
-  }
-
-  @corrections[plans.place_after(moves, file.place).path()] = correction
 }
 
 // A file has none unless it's as the move left it.
