@@ -3,12 +3,14 @@ import system
 import ./addresses
 import ./places { Place }
 import ./sites { File, Site }
+import ./sources { Source }
 
 const file_name = ".htaccess"
 
 // Whether a line's first word is Require or Deny.
 pub fn restricts_access(text: [u8]) -> Bool {
-  source = sites.source_of(text)
+  decoded = Source.of(text)
+  source = decoded.bytes()
   (source.strip_prefix("\u{feff}") else source).split('\n').any(line => {
     line.words().first() is some(word)
       and (word.equals_no_case_ascii("require") or word.equals_no_case_ascii("deny"))

@@ -6,6 +6,7 @@ import ./mentions { Dictionary, Mention }
 import ./places { Place }
 import ./plans { Moves }
 import ./sites { File, Reference, Site }
+import ./sources { Source }
 import ./stubs { Clue }
 import ./variables
 
@@ -213,7 +214,7 @@ fn holds_by_stubs(site: Site) -> List<(Int, Hold)> {
 // Returns the first line that gives each clue. A reference that reaches a file doesn't break off,
 // though its names may have a "$" in them.
 fn clues_in(site: Site, file: File) -> Map<Clue, Int> {
-  found = stubs.clues_in(sites.source_of(file.text), file.place, at => {
+  found = stubs.clues_in(Source.of(file.text).bytes(), file.place, at => {
     next = file.references.partition_point(reference => reference.span.end <= at)
     file.references.get(next) is some(reference)
       and reference.span.start <= at
@@ -236,7 +237,7 @@ pub fn stubs_made_to_fit(site: Site, moves: Moves, texts: [[u8]]) -> Map<Place, 
   after = site.files.map(file => plans.place_after(moves, file.place))
   var given = Map<Place, Map<Clue, List<Int>>>(), fitted = Map<Clue, Fitted>()
   for id, place in after {
-    clues = stubs.clues_in(sites.source_of(texts[id]), place, _ => false)
+    clues = stubs.clues_in(Source.of(texts[id]).bytes(), place, _ => false)
     for clue, _ in clues { fitted[clue] = Fitted {} }
     if not clues.is_empty() { given[place] = clues }
   }
@@ -301,7 +302,7 @@ fn holds_by_start_urls(site: Site) -> List<(Int, Hold)> {
   var found = List<(Int, Hold)>()
   for id, file in site.files {
     if file.is_page { continue }
-    line = manifests.relative_start_line(sites.source_of(file.text)) else continue
+    line = manifests.relative_start_line(Source.of(file.text).bytes()) else continue
     found.push((id, :unclear(line)))
   }
 
@@ -315,7 +316,7 @@ fn holds_by_variables(site: Site) -> List<(Int, Hold)> {
   if names.is_empty() { return found }
   for id, file in site.files {
     if file.is_page { continue }
-    readings = variables.readings_in(sites.source_of(file.text))
+    readings = variables.readings_in(Source.of(file.text).bytes())
     reading = readings.first_where(reading => names.has(reading.name)) else continue
     found.push((id, :unclear(reading.line)))
   }

@@ -6,6 +6,7 @@ import ./bases { Bases }
 import ./places { Place }
 import ./pulls
 import ./scanner { Span }
+import ./sources { Source, narrowed_utf16, source_of }
 import ./stubs { Clue }
 import ./variables { Variable }
 
@@ -99,11 +100,9 @@ pub proof fn variables_paths_are_loose(file: File, span: Span) {
   claim is_noted(span, source_of(file.text), file.loose)
 }
 
-pub fn source_of(text: [u8]) -> List<u8> { narrowed_utf16(text) else text }
-
 // Returns all that the scanner finds in a file, whether or not we follow it.
 pub fn spans_in(text: [u8], place: Place) -> List<Span> {
-  scanner.scan(source_of(text), scanner.language_of(place)).spans
+  scanner.scan(Source.of(text).bytes(), scanner.language_of(place)).spans
 }
 
 // The reference's target is what its path means, from the file's own folder.
@@ -195,7 +194,7 @@ pub fn Site.of(
     if entry.content is :link(target) { site.add_link(entry.path, target) }
   }
 
-  (site.pulled_names, site.bases) = pulls_in(entries, site.past.old_names)
+  (site.pulled_names, site.bases) = find_parts_and_bases(entries, site.past.old_names)
 
   for entry in take entries {
     match take entry.content {
@@ -242,7 +241,7 @@ fn Site.link_to(self, place: Place) -> Text? {
 }
 
 // Returns the names that are pulled in, and the bases that come with them.
-fn pulls_in(entries: [Entry], old_names: OldNames) -> (Set<Text>, Bases) {
+fn find_parts_and_bases(entries: [Entry], old_names: OldNames) -> (Set<Text>, Bases) {
   var names = Set<Text>(), holders = List<Text>(), pullers = Map<Text, List<Text>>()
   for entry in entries {
     // A link hands on its target's base, but makes no part.
@@ -252,11 +251,10 @@ fn pulls_in(entries: [Entry], old_names: OldNames) -> (Set<Text>, Bases) {
 
     :text(text) = entry.content else continue
     place = Place.of_path(entry.path)
-    narrowed = narrowed_utf16(text)
-    source = if narrowed is some(bytes) { bytes[..] } else { text }
+    source = Source.of(text)
     may_bring_base = not old_names.baseless.has(place.name)
-    if may_bring_base and scanner.has_base(source) { holders.push(place.name) }
-    for name in pulls.names_in(source, scanner.language_of(place)) {
+    if may_bring_base and scanner.has_base(source.bytes()) { holders.push(place.name) }
+    for name in pulls.names_in(source.bytes(), scanner.language_of(place)) {
       if old_names.unpulled.has(name) { continue }
       names.add(name)
       if may_bring_base { pullers.get_or_insert(name, []).push(entry.path) }
@@ -312,12 +310,11 @@ pub fn paths_in(
     are_rebased_paths(result.references, result.loose, text, place)
   }
 
-  narrowed = narrowed_utf16(text)
-  source = if narrowed is some(bytes) { bytes[..] } else { text }
+  decoded = Source.of(text)
+  source = decoded.bytes()
   language = scanner.language_of(place)
   scan = scanner.scan(source, language)
-  is_opaque =
-    is_linked or narrowed is not none or (language is :markup and scanner.has_base(source))
+  is_opaque = is_linked or decoded.is_utf16() or (language is :markup and scanner.has_base(source))
 
   var paths = Paths { variables: copy scan.variables }, line = 1, counted = 0
   for at, span in scan.spans {
@@ -408,14 +405,6 @@ proof fn is_kept_if_listed(span: Span, source: [u8], paths: Paths, loose_at: Siz
 // Whether a path in a part starts from the folder of whichever page shows the part.
 pub fn is_read_from_page(written: [u8], style: Style) -> Bool {
   style is not :include_line and not addresses.is_rooted(written, style)
-}
-
-// Returns a UTF-16 text as UTF-8. That's enough to see names, but not to correct them.
-pub fn narrowed_utf16(text: [u8]) -> List<u8>? {
-  if text is not [0xff, 0xfe, ..] | [0xfe, 0xff, ..] { return none }
-  units = text[2..].chunks(2)
-    .filter_map(pair => if text[0] == 0xff { pair.le16(0) } else { pair.be16(0) })
-  Text.from_utf16(units.filter(unit => unit != 0)).into_bytes()
 }
 
 pub spec fn Site.has_loose_name(self, name: Text) -> Bool {
@@ -518,7 +507,7 @@ pub fn Site.may_lead_elsewhere(self, file: File, reference: Reference) -> Bool {
 // Returns a file's text with zeros for the paths that we follow. No name has a zero in it, and with
 // spaces, the "2x" in a srcset would become its first word and be taken for a picture.
 pub fn Site.unfollowed_text(self, file: File) -> List<u8> {
-  var text = source_of(file.text)
+  var text = copy Source.of(file.text).bytes()
   for reference in file.references {
     if @may_lead_elsewhere(file, reference) { continue }
     for edit byte in text[reference.span.start..reference.span.end] { byte = 0 }

@@ -7,6 +7,7 @@ import ./places { Place }
 import ./record { Record }
 import ./scanner
 import ./sites { Content, Entry }
+import ./sources
 
 // Our unfinished files and folders have names that begin so.
 pub const draft_prefix = ".nearby-draft-"
@@ -53,7 +54,7 @@ fn file_content(top: io.Folder, path: Str) -> Content {
   if scanner.language_of(Place.of_path(path)) is :other {
     var start = List.filled(sniffed_bytes, u8(0))
     size = top.open(path).read_at(0, edit start)
-    if start[..size].has(0) and sites.narrowed_utf16(start) is none { return :binary }
+    if start[..size].has(0) and sources.narrowed_utf16(start) is none { return :binary }
   }
 
   :text(top.read(path))
