@@ -3,16 +3,12 @@ import system
 import ./addresses
 import ./corrections
 import ./detours { Detours }
+import ./doubts
 import ./mentions { Dictionary }
-import ./places { Place }
+import ./places { Place, folders_above, is_inside }
 import ./plans { Moves }
 import ./sites { File, Reference, Site }
 import ./survey
-
-// Nothing is inside "", which keeps the top of the site from ever being emptied.
-spec fn is_inside(path: Str, folder: Str) -> Bool {
-  0 < folder.size < path.size and path[folder.size] == '/' and path[..folder.size] == folder
-}
 
 spec fn loses_a_file(moves: Moves, folder: Str) -> Bool {
   any from, _ in moves { is_inside(from.path(), folder) }
@@ -83,7 +79,7 @@ fn names_in_paths(site: Site, moves: Moves, names: Dictionary) -> Set<Text> {
 
   detours = Detours.of(site, moves)
   for file in site.files {
-    rest = site.unfollowed_text(file)
+    rest = doubts.text_without_references(site, file)
     found.extend(names.stepped_out_of(rest) + names.in_quoted_paths(rest))
     if not file.loose.is_empty() { found.extend(ends_of_loose_paths(file, rest)) }
     for reference in file.references {
@@ -96,11 +92,11 @@ fn names_in_paths(site: Site, moves: Moves, names: Dictionary) -> Set<Text> {
   found
 }
 
-// A part's `<a href="fotos/">` may lead to any folder of that name. The paths that we follow are
-// all zeros in this text, and so give no folder's name.
-fn ends_of_loose_paths(file: File, unfollowed_text: [u8]) -> List<Text> {
+// A part's `<a href="fotos/">` may lead to any folder of that name. The references are all
+// zeros in `rest`, and so give no folder's name.
+fn ends_of_loose_paths(file: File, rest: [u8]) -> List<Text> {
   sites.spans_in(file.text, file.place).filter_map(span => {
-    written = unfollowed_text[span.start..span.end]
+    written = rest[span.start..span.end]
     if addresses.leads_elsewhere(written, span.style) { return none }
     addresses.last_name(written.trim_end_chars("/"), span.style)
   })
@@ -164,21 +160,4 @@ fn emptied_by(site: Site, moves: Moves) -> List<Text> {
   }
 
   site.folders.keys().filter(folder => left.has(folder) and not occupied.has(folder))
-}
-
-// Returns the site's folders, and those that have to be made for the moves. Only an undo needs any.
-pub fn with_destinations(site: Site, moves: Moves) -> Set<Text> {
-  site.folders.union(Set.of(moves.values().flat_map(to => folders_above(to.path()))))
-}
-
-// The top of the site isn't among them.
-fn folders_above(path: Str) -> List<Text> {
-  claim every folder: Text { result.has(folder) == is_inside(path, folder) }
-
-  var folders = List<Text>()
-  for at in 1..path.size {
-    if path[at] == '/' { folders.push(path[..at]) }
-  }
-
-  folders
 }

@@ -1,6 +1,8 @@
 // Finds the helpers that have to stay where they are, because moving them might break a path that
 // we can't correct, or take them out of a guarded folder.
+import ./doubts
 import ./guards
+import ./imports
 import ./manifests
 import ./mentions { Dictionary, Mention }
 import ./places { Place }
@@ -219,7 +221,7 @@ fn clues_in(site: Site, file: File) -> Map<Clue, Int> {
     file.references.get(next) is some(reference)
       and reference.span.start <= at
       and not site.is_broken(reference)
-      and not site.may_lead_elsewhere(file, reference)
+      and not doubts.may_lead_elsewhere(site, file, reference)
   })
 
   // We can't tell which of several like stubs was added since a move, so it's taken to be the last.
@@ -272,7 +274,7 @@ type Fitted { helpers: Set<Place> = Set(), moved: Set<Place> = Set() }
 // `import "./menu"` may find menu/index.js, until menu.js comes back. Takes the files that are
 // going back, by their old places, and holds those that could take an import over.
 pub fn holds_by_rivals(site: Site, take returning: Map<Place, Size>) -> List<(Int, Hold)> {
-  returning.retain((place, _) => site.has_rival_for(place))
+  returning.retain((place, _) => imports.rivals_of(place).any(rival => site.ids.has(rival)))
   var found = List<(Int, Hold)>(), by_name = Map<Text, List<Size>>()
   if returning.is_empty() { return found }
   for place, id in returning { by_name.get_or_insert(place.name, []).push(id) }
@@ -351,7 +353,7 @@ fn own_hold(site: Site, file: File) -> Hold? {
 
   // An import that names no file may be a key in a bundle's own table, which mustn't be changed.
   doubtful = try file.references.first_where(reference => {
-    not site.guesses(reference).is_empty() or site.may_lead_elsewhere(file, reference)
+    not site.guesses(reference).is_empty() or doubts.may_lead_elsewhere(site, file, reference)
   })
 
   :unclear(doubtful.line)
@@ -368,10 +370,10 @@ fn mentions_in(site: Site, file: File, dictionary: Dictionary) -> List<Mention> 
   for reference in file.references {
     if site.passes_link(reference.target) {
       var names: List<Text> = [reference.target.name]
-      if reference.span.style.needs_dot { names += sites.guessed_names(reference.target.name) }
+      if reference.span.style.needs_dot { names += imports.guessed_names(reference.target.name) }
       for name in names { found.push(Mention { line: reference.line, name }) }
     }
   }
 
-  found + dictionary.mentions_in(site.unfollowed_text(file))
+  found + dictionary.mentions_in(doubts.text_without_references(site, file))
 }

@@ -2,10 +2,11 @@
 import json { Json }
 import ./corrections { Spellings }
 import ./jobs { Work }
+import ./past { OldNames }
 import ./places { Place }
 import ./plans { Moves }
 import ./record { Entry }
-import ./sites { File, OldNames }
+import ./sites { File }
 import ./survey
 
 pub const name = ".nearby-moves"

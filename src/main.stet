@@ -10,11 +10,12 @@ import ./folders
 import ./journal { Task }
 import ./locks
 import ./moving
+import ./past { OldNames, Past }
 import ./plans { Moves, Plan }
 import ./record { Entry }
 import ./report
 import ./resuming
-import ./sites { OldNames, Past, Site }
+import ./sites { Site }
 import ./survey
 import ./undoing { Undo }
 

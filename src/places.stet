@@ -28,6 +28,23 @@ pub spec fn contains(outer: [Text], inner: [Text]) -> Bool {
   outer.size <= inner.size and every i in 0..outer.size { outer[i] == inner[i] }
 }
 
+// Nothing is inside "", which keeps the top of the site from ever being emptied.
+pub spec fn is_inside(path: Str, folder: Str) -> Bool {
+  0 < folder.size < path.size and path[folder.size] == '/' and path[..folder.size] == folder
+}
+
+// Returns the paths of the folders that a path is inside. The top of the site isn't among them.
+pub fn folders_above(path: Str) -> List<Text> {
+  claim every folder: Text { result.has(folder) == is_inside(path, folder) }
+
+  var folders = List<Text>()
+  for at in 1..path.size {
+    if path[at] == '/' { folders.push(path[..at]) }
+  }
+
+  folders
+}
+
 // Returns the depth of the deepest folder that contains both.
 pub fn shared_depth(a: [Text], b: [Text]) -> Size {
   claim result <= a.size and result <= b.size

@@ -8,10 +8,11 @@ import ./detours { Detours }
 import ./holds
 import ./jobs { Work }
 import ./journal { Move }
+import ./past { Past }
 import ./permissions { Permissions }
 import ./places { Place }
 import ./plans { Moves }
-import ./sites { File, Past }
+import ./sites { File }
 import ./stubs { Clue }
 import ./survey
 

@@ -1,5 +1,6 @@
 // Words a plan for the user. Apart from the start of a move, each path is the one after the moves.
 import printf
+import ./doubts
 import ./holds { Hold }
 import ./homes { Chain }
 import ./plans { Moves, Plan }
@@ -122,7 +123,7 @@ fn Report.broken_lines(self) -> List<Text> {
   var lines = List<Text>()
   for id, file in @site.files {
     for reference in file.references {
-      if @site.is_broken(reference) and not @site.may_lead_elsewhere(file, reference) {
+      if @site.is_broken(reference) and not doubts.may_lead_elsewhere(@site, file, reference) {
         lines.push("{@path_of(id)}:{reference.line}: nothing is at {reference.target.path()}")
       }
     }

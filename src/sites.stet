@@ -1,13 +1,13 @@
 // What's in the site, and which files refer to which.
 import glob
-import system
 import ./addresses { Style }
 import ./bases { Bases }
+import ./imports { guessed_names, guesses_for }
+import ./past { OldNames, Past }
 import ./places { Place }
 import ./pulls
 import ./scanner { Span }
 import ./sources { Source, narrowed_utf16, source_of }
-import ./stubs { Clue }
 import ./variables { Variable }
 
 // What was found at one path. `other` is a pipe, a socket or a device.
@@ -132,19 +132,6 @@ pub spec fn are_in_order(references: [Reference], text_size: Int) -> Bool {
     end_of_first(references, at) <= reference.span.start <= reference.span.end <= text_size
   }
 }
-
-// What an undo has to know of its move, so that no hold that the move brought about counts.
-pub data Past {
-  moved: Set<Place> = Set(),  // these are helpers, even if they've come to match a --page
-  numbered_names: Set<Text> = Set(),
-  stubs: Map<Place, Map<Clue, Int>> = Map(),  // how many of a file's stubs the move made fit
-  old_names: OldNames = OldNames {},
-  is_first_version: Bool = false,  // then nor does a hold that the move took no notice of
-}
-
-// Of the names that an undo gives back to numbered files, those that nothing pulled in when it
-// began, and those that brought no base. The run that finishes it reads them the same way.
-pub data OldNames { unpulled: Set<Text> = Set(), baseless: Set<Text> = Set() }
 
 // A file's id is its index in `files`.
 pub type Site {
@@ -499,88 +486,11 @@ pub fn Site.is_broken(self, reference: Reference) -> Bool {
     and not @guesses(reference).any(place => @ids.has(place))
 }
 
-// Whether the path may not mean its target, and so mustn't be changed or called broken.
-pub fn Site.may_lead_elsewhere(self, file: File, reference: Reference) -> Bool {
-  @may_be_php_code(file, reference) or @steps_out_of_link(file, reference)
-}
-
-// Returns a file's text with zeros for the paths that we follow. No name has a zero in it, and with
-// spaces, the "2x" in a srcset would become its first word and be taken for a picture.
-pub fn Site.unfollowed_text(self, file: File) -> List<u8> {
-  var text = copy Source.of(file.text).bytes()
-  for reference in file.references {
-    if @may_lead_elsewhere(file, reference) { continue }
-    for edit byte in text[reference.span.start..reference.span.end] { byte = 0 }
-  }
-
-  text
-}
-
-const php_signs = ascii_set("$'")
-
-// In `echo "<img src='$base/logo.png'>"`, what looks like a broken reference is a working one. And
-// in `$base/../logo.png`, the ".." doesn't undo the name before it.
-fn Site.may_be_php_code(self, file: File, reference: Reference) -> Bool {
-  path = file.path_of(reference)
-  sign = path.find_in(php_signs) else return false
-  file.place.extension() == "php" and (@is_broken(reference) or path[sign..].contains("/../"))
-}
-
-// A browser and Node drop "link/..", but for an include line Linux follows the link first.
-fn Site.steps_out_of_link(self, file: File, reference: Reference) -> Bool {
-  if @links.is_empty() or reference.span.style is not :include_line { return false }
-  dead_end(file.path_of(reference), file.place.folder, @folders) is some(path) and @links.has(path)
-}
-
-// Follows an include line's path from `start`. Returns its first step that isn't to one of the
-// folders, if a ".." comes after that.
-pub fn dead_end(written: [u8], start: [Text], folders: Set<Text>) -> Text? {
-  parts = system.decode_file_name(written).split('/').map(part => copy part)
-  var folder = copy start
-  for part in parts[..parts.find_last_where(part => part == "..") else 0] {
-    if part == ".." {
-      _ = folder.pop()
-    } else if part is not "" | "." {
-      folder.push(part)
-      if not folders.has(folder.join("/")) { return folder.join("/") }
-    }
-  }
-
-  none
-}
-
-const script_extensions: [Str] = ["js", "mjs", "cjs", "jsx", "ts", "tsx", "json"]
-
-// Where an import names no file, as "./menu" doesn't, Node and bundlers try these places.
+// Returns the places that an import may mean, if it names no file.
 pub fn Site.guesses(self, reference: Reference) -> List<Place> {
   target = reference.target
   is_file = @ids.has(target) or @twins.has(target)
   if reference.span.style.needs_dot and not is_file { guesses_for(target) } else { [] }
-}
-
-// Returns the names that an import may mean, if only its last name is known.
-pub fn guessed_names(name: Str) -> List<Text> {
-  guesses_for(Place { folder: [], name })
-    .filter(place => place.folder.is_empty() or not name.has('.'))
-    .map(place => place.name)
-}
-
-// Whether an import that finds one of the site's files could find one at this place first.
-pub fn Site.has_rival_for(self, place: Place) -> Bool {
-  is_script = script_extensions.has(place.extension())
-  stem = Place { ..place, name: if is_script { place.name.cut_last('.').0 } else { place.name } }
-  (guesses_for(place) + guesses_for(stem)).any(other => @ids.has(other))
-}
-
-fn guesses_for(target: Place) -> List<Place> {
-  inside = if target.name.is_empty() { target.folder } else { target.folder + [target.name] }
-  script_extensions.flat_map(extension => {
-    tried: List<Place> = [
-      Place { folder: target.folder, name: "{target.name.trim_suffix(".js")}.{extension}" },
-      Place { folder: inside, name: "index.{extension}" },
-    ]
-    tried
-  })
 }
 
 // Whether the path leads through a symbolic link, or ends at one.

@@ -1,10 +1,11 @@
 // Decides which files go back when a move is taken back, and what's in their way.
 import ./groups { Groups }
 import ./holds { Hold }
+import ./past { OldNames }
 import ./places { Place }
 import ./plans { Moves }
 import ./record { Entry }
-import ./sites { OldNames, Site }
+import ./sites { Site }
 
 pub type Obstacle =
   | taken(path: Text)  // something is at the old path, or where one of its folders was
