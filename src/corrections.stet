@@ -4,7 +4,8 @@ import ./detours { Detours }
 import ./places { Place }
 import ./plans { Moves }
 import ./scanner
-import ./sites { File, Reference }
+import ./references { Reference }
+import ./sites { File }
 
 // How some of a file's paths were spelled before a move, by where each begins in its text now.
 pub type Spellings = Map<Int, Spelling>
@@ -23,14 +24,14 @@ pub spec fn with_first_paths(file: File, paths: [List<u8>]) -> [u8] {
   if paths.size == 0 or paths.size > file.references.size { return [] }
   at = paths.size - 1
   with_first_paths(file, paths[..at])
-    + file.text[sites.end_of_first(file.references, at)..file.references[at].span.start]
+    + file.text[references.end_of_first(file.references, at)..file.references[at].span.start]
     + paths[at]
 }
 
 // The file's text with `paths` in place of its references' paths, and every other byte as it was.
 pub spec fn with_paths(file: File, paths: [List<u8>]) -> [u8] {
   with_first_paths(file, paths)
-    + file.text[sites.end_of_first(file.references, file.references.size)..]
+    + file.text[references.end_of_first(file.references, file.references.size)..]
 }
 
 // From the file's new folder, each path leads to where its reference's target has gone.
@@ -208,7 +209,7 @@ fn spliced(file: File, paths: [List<u8>]) -> List<u8> {
   var text = List<u8>(), done = 0
   for at, reference in file.references {
     invariant text == with_first_paths(file, paths[..at])
-      and done == sites.end_of_first(file.references, at)
+      and done == references.end_of_first(file.references, at)
 
     text.extend(file.text[done..reference.span.start])
     text.extend(paths[at])
@@ -222,7 +223,8 @@ fn spliced(file: File, paths: [List<u8>]) -> List<u8> {
 proof fn old_paths_give_old_text(file: File, paths: [List<u8>]) {
   require paths.size <= file.references.size
   claim if every at, path in paths { path == file.path_of(file.references[at]) } {
-    with_first_paths(file, paths) == file.text[..sites.end_of_first(file.references, paths.size)]
+    with_first_paths(file, paths)
+      == file.text[..references.end_of_first(file.references, paths.size)]
   }
 
   if paths.size > 0 { old_paths_give_old_text(file, paths[..paths.size - 1]) }
@@ -231,7 +233,7 @@ proof fn old_paths_give_old_text(file: File, paths: [List<u8>]) {
 // Reads the new text afresh, as the next run would.
 fn reaches_same_files(file: File, text: [u8], moves: Moves) -> Bool {
   place = plans.place_after(moves, file.place)
-  found = sites.paths_in(text, place, is_rebased: file.is_rebased).references
+  found = references.paths_in(text, place, is_rebased: file.is_rebased).references
   expected: List<Place> =
     file.references.map(reference => plans.place_after(moves, reference.target))
   found.map(reference => reference.target) == expected

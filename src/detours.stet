@@ -3,7 +3,8 @@
 import system
 import ./places { folders_above }
 import ./plans { Moves }
-import ./sites { File, Reference, Site }
+import ./references { Reference }
+import ./sites { File, Site }
 
 // The folders that a path may step out of, before a run and after it. None that a move removes
 // needs leaving out, since a folder stays while a line steps out of it.

@@ -1,6 +1,7 @@
 // Finds the doubtful references, which look whole but may not mean their targets.
 import ./detours
-import ./sites { File, Reference, Site }
+import ./references { Reference }
+import ./sites { File, Site }
 import ./sources { Source }
 
 // Whether the path may not mean its target, and so mustn't be changed or called broken.

@@ -7,7 +7,8 @@ import ./doubts
 import ./mentions { Dictionary }
 import ./places { Place, folders_above, is_inside }
 import ./plans { Moves }
-import ./sites { File, Reference, Site }
+import ./references { Reference }
+import ./sites { File, Site }
 import ./survey
 
 spec fn loses_a_file(moves: Moves, folder: Str) -> Bool {
@@ -95,7 +96,7 @@ fn names_in_paths(site: Site, moves: Moves, names: Dictionary) -> Set<Text> {
 // A part's `<a href="fotos/">` may lead to any folder of that name. The references are all
 // zeros in `rest`, and so give no folder's name.
 fn ends_of_loose_paths(file: File, rest: [u8]) -> List<Text> {
-  sites.spans_in(file.text, file.place).filter_map(span => {
+  references.spans_in(file.text, file.place).filter_map(span => {
     written = rest[span.start..span.end]
     if addresses.leads_elsewhere(written, span.style) { return none }
     addresses.last_name(written.trim_end_chars("/"), span.style)

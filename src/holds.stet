@@ -7,7 +7,7 @@ import ./manifests
 import ./mentions { Dictionary, Mention }
 import ./places { Place }
 import ./plans { Moves }
-import ./sites { File, Reference, Site }
+import ./sites { File, Site }
 import ./sources { Source }
 import ./stubs { Clue }
 import ./variables

@@ -5,14 +5,15 @@ import ./homes { Homes }
 import ./places { Place }
 import ./plans { Plan }
 import ./scanner { Span }
+import ./references
 import ./sites { File, Site }
 import ./sources
 
 // The part has a relative path at `span`, which leads to `target` if a page in `folder` shows it.
 spec fn leads_from(part: File, span: Span, folder: [Text], target: Place) -> Bool {
-  sites.spans_in(part.text, part.place).has(span)
+  references.spans_in(part.text, part.place).has(span)
     and sources.source_of(part.text).slice(span.start, span.end) is some(written)
-    and sites.is_read_from_page(written, span.style)
+    and references.is_read_from_page(written, span.style)
     and addresses.meaning(written, span.style, folder) returns _
     and addresses.meaning(written, span.style, folder) == :local(target)
     and addresses.last_name(written, span.style) returns _

@@ -5,7 +5,7 @@ import io
 import random
 import server/scenarios { remove_file, write_file }
 import ../places { Place }
-import ../sites
+import ../references
 import ./model
 
 // Writes the site out in `folder`, and returns the command that moves it.
@@ -64,10 +64,10 @@ pub fn as_map(pairs: [(Str, Str)]) -> Map<Text, Text> {
 pub fn reached_from(path: Str, depth: Int = 2) -> List<Text> {
   // read_file would miss the second name of a file that has a hard link.
   text = io.Folder.open_to_read("site").read_text(path) catch e { return ["{e}"] }
-  references = sites.paths_in(text, Place.of_path(path)).references
-  if references.is_empty() { return [text] }
+  found = references.paths_in(text, Place.of_path(path)).references
+  if found.is_empty() { return [text] }
   if depth == 0 { return [] }
-  references.flat_map(reference => reached_from(reference.target.path(), depth - 1))
+  found.flat_map(reference => reached_from(reference.target.path(), depth - 1))
 }
 
 // Returns a folder's mode, owner and group.

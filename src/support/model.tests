@@ -393,12 +393,12 @@ fn Sketch.named(self, name: Str) -> List<Int> {
 }
 
 fn Sketch.has_relative_paths(self, id: Int) -> Bool {
-  @files[id].uses.any(used => used.is_relative() or @is_borrowed(id, used))
+  @files[id].uses.any(used => used.is_relative() or @is_loose(id, used))
 }
 
 fn Sketch.references(self) -> List<Use> {
   List
-    .filled_by(@files.size, id => @files[id].uses.filter(used => not @is_borrowed(id, used)))
+    .filled_by(@files.size, id => @files[id].uses.filter(used => not @is_loose(id, used)))
     .flat_map(uses => copy uses)
 }
 
@@ -453,7 +453,7 @@ fn Sketch.is_part(self, id: Int) -> Bool { @is_pulled_in(@files[id].name) }
 
 // Whether the path may be read from another folder than its file's, as a part's is read from that
 // of whichever page shows it.
-fn Sketch.is_borrowed(self, id: Int, used: Use) -> Bool {
+fn Sketch.is_loose(self, id: Int, used: Use) -> Bool {
   is_html = @files[id].name.ends_with(".html")
   if (is_html and @files[id].has_base) or @is_linked(id) { return true }
   used.is_relative()
@@ -477,7 +477,7 @@ pub fn Sketch.written_out(self) -> Map<Text, Text> {
   for id, file in @files {
     var text = "{id}\n"
     for used in file.uses {
-      start = if @is_borrowed(id, used) { file.seen_from else file.folder } else { file.folder }
+      start = if @is_loose(id, used) { file.seen_from else file.folder } else { file.folder }
       text += used.wording.line(used.path_from(start)) + "\n"
     }
 
@@ -563,8 +563,8 @@ fn Facts.of(site: Sketch) -> Facts {
     if file.pictures is some(pictures) { names += pictures.names }
     for used in file.uses {
       found = site.found_at(paths, used.target, used.reader())
-      if site.is_borrowed(id, used) or site.past_links(used.target) != used.target {
-        has_hold[id] = has_hold[id] or used.reader().is_import() or site.is_borrowed(id, used)
+      if site.is_loose(id, used) or site.past_links(used.target) != used.target {
+        has_hold[id] = has_hold[id] or used.reader().is_import() or site.is_loose(id, used)
         names.push(name_of(used.target))
         if used.reader().is_import() { names.push("{name_of(used.target)}.js") }
       } else if found is some(target) and paths[target] == used.target {
@@ -681,7 +681,7 @@ fn Sketch.quoted_paths(self, id: Int) -> List<Text> {
   }
 
   for used in file.uses {
-    if not @is_borrowed(id, used) { continue }
+    if not @is_loose(id, used) { continue }
     path = used.path_from(file.seen_from else file.folder)
     (opening, _) = used.wording.form.line.cut_text("PATH")
     if opening.bytes.last() is some('"' | '\'') {
@@ -744,7 +744,7 @@ fn Sketch.expect_paths_kept(
       new_path = used.wording.path_in(new_line) else panic("{old_line} became {new_line}")
 
       // A page in any folder may show a part, and a link or a base may be anywhere too.
-      readings = if @is_borrowed(id, used) {
+      readings = if @is_loose(id, used) {
         @words.folders.map(folder => (folder, folder))
       } else {
         [(file.folder, copy folder_of(paths[id]))]
@@ -773,7 +773,7 @@ fn Sketch.expect_same_files_reached(self, after: Map<Text, Text>, paths: [Text],
   for outcome in @expect_paths_kept(@written_out(), after) {
     Outcome { id, line, used, old_path, is_changed, is_mended } = outcome
     expect not is_mended
-    if @is_borrowed(id, used) {
+    if @is_loose(id, used) {
       expect not is_changed and not report.contains("  {paths[id]}:{line}: nothing is at")
     } else {
       expect followed(@files[id].folder, old_path) == used.target
@@ -837,7 +837,7 @@ pub fn Sketch.expect_pages_work(self, files: Map<Text, Text>) {
     expect lines.first() == "{id}"
     for at, used in @files[id].uses {
       written = used.wording.path_in(lines[at + 1]) else panic("{path} has {lines[at + 1]}")
-      start = if @is_borrowed(id, used) {
+      start = if @is_loose(id, used) {
         @files[id].seen_from else folder_of(path)
       } else {
         folder_of(path)
