@@ -8,6 +8,7 @@ import ./mentions { Dictionary }
 import ./places { Place, folders_above, is_inside }
 import ./plans { Moves }
 import ./references { Reference }
+import ./same_parts
 import ./sites { File, Site }
 import ./survey
 
@@ -46,7 +47,7 @@ pub fn to_remove(site: Site, moves: Moves) -> List<Text> {
 
   // We can't always tell where a path starts from, so most folders are kept by their names.
   names = Dictionary.of(emptied.map(folder => Place.of_path(folder).name))
-  needed = names_in_paths(site, moves, names).union(names_that_affect_holds(site))
+  needed = names_in_paths(site, moves, names).union(same_parts.folder_names_to_keep(site))
   reached = folders_referred_to(site)
   var kept = Set<Text>()
   for folder in emptied {
@@ -114,20 +115,6 @@ fn is_left_to_linux(
   reference.span.style is :include_line
     and not site.is_broken(reference)
     and corrections.is_still_right(file, reference, moves, detours)
-}
-
-// Without a folder of one of these names, the next run might hold other files, and so move more.
-fn names_that_affect_holds(site: Site) -> Set<Text> {
-  unnumbered = site.names_not_to_number()
-  var names = Set<Text>()
-  for file in site.files {
-    // It may be held just because the folder has its place.
-    if unnumbered.has(file.place.name) and not file.is_page and not file.has_relative_paths() {
-      names.add(file.place.name)
-    }
-  }
-
-  names
 }
 
 // Some of the moves may be done already, if a run was cut short.

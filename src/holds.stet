@@ -7,6 +7,7 @@ import ./manifests
 import ./mentions { Dictionary, Mention }
 import ./places { Place }
 import ./plans { Moves }
+import ./same_parts
 import ./sites { File, Site }
 import ./sources { Source }
 import ./stubs { Clue }
@@ -170,7 +171,7 @@ pub fn holds_in(site: Site) -> List<Hold?> {
     if not (holds[id] is some(other) and other.rank() <= hold.rank()) { holds[id] = hold }
   }
 
-  part_names = site.names_that_make_parts().difference(site.past.numbered_names)
+  part_names = same_parts.names_to_hold(site).difference(site.past.numbered_names)
   for id, file in site.files {
     name = file.place.name
     if file.is_page or holds[id] is not none { continue }

@@ -1,10 +1,10 @@
 // Decides which files move, and where to.
-import system
 import ./guards
 import ./holds
 import ./homes { Homes }
 import ./names
 import ./places { Place }
+import ./same_parts
 import ./sites { Site }
 
 // From each moved file's old place to its new one.
@@ -70,8 +70,8 @@ pub fn Plan.of(site: Site) -> Plan {
     }
   }
 
-  found = Homes.of(site, barred_places(site))
   taken = taken_places(site)
+  found = Homes.of(site, same_parts.barred_places(site, taken))
   plan = Plan { homes: found, moves: moves_home(site, found, taken) }
   proof holds_spare_loose_paths(plan, site)
   proof taken_places_stay_apart(plan.moves, site, taken)
@@ -195,13 +195,6 @@ fn taken_places(site: Site) -> Set<Place> {
   taken
 }
 
-// Returns the taken places whose names can't be given a number.
-fn barred_places(site: Site) -> Set<Place> {
-  unnumbered = site.names_not_to_number()
-  if unnumbered.is_empty() { return Set() }
-  taken_places(site).filter(place => unnumbered.has(place.name))
-}
-
 fn reserved_names(site: Site, leaving: [Place]) -> Set<Text> {
   claim every name: Text {
     if site.has_loose_name(name) { result.has(name) }
@@ -220,24 +213,6 @@ fn reserved_names(site: Site, leaving: [Place]) -> Set<Text> {
     reserved.add_all(site.pulled_names)
   }
 
-  reserved.add_all(names_that_add_parts(site))
+  reserved.add_all(same_parts.names_to_reserve(site))
   reserved
-}
-
-// A number mustn't make a part of a file with relative paths, which the next run would then read
-// differently. That could be the numbered file, or its new namesake if it's pulled in.
-fn names_that_add_parts(site: Site) -> Set<Text> {
-  with_paths = Set.of(site.files.filter_map(file => {
-    if file.has_relative_paths() { copy file.place.name } else { none }
-  }))
-
-  if not site.page_rules.is_empty() { return site.pulled_names.union(with_paths) }
-  numbered_forms(site.pulled_names, with_paths).union(numbered_forms(with_paths, site.pulled_names))
-}
-
-// Returns the candidates that are one of the plain names with a number.
-fn numbered_forms(candidates: Set<Text>, plain: Set<Text>) -> Set<Text> {
-  candidates.filter(name => {
-    names.unnumbered(name) is some(bytes) and plain.has(system.decode_file_name(bytes))
-  })
 }

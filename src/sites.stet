@@ -226,52 +226,8 @@ pub fn File.has_relative_paths(self) -> Bool {
   })
 }
 
-// A file may be a part just because its namesake is pulled in. If that one were numbered, the next
-// run would read the part as an ordinary file. Returns the names of such parts, if it would matter.
-pub fn Site.names_not_to_number(self) -> Set<Text> {
-  var names = Set<Text>()
-  for file in @files {
-    if @pulled_names.has(file.place.name) and file.has_relative_paths() {
-      names.add(file.place.name)
-    }
-  }
-
-  // A part that has relative paths stays, and so does the name in a line that includes it.
-  for file in @files {
-    for reference in file.references {
-      if reference.span.style is not :include_line { continue }
-      id = @ids.get(reference.target) else continue
-      if @files[id].has_relative_paths() { _ = names.swap_remove(reference.target.name) }
-    }
-  }
-
-  names
-}
-
-// Returns the names that could change how the next run reads a file, wherever a helper of one went.
-pub fn Site.names_that_make_parts(self) -> Set<Text> {
-  // Two that are free to move could take each other's place, and then one would be numbered.
-  unnumbered = @names_not_to_number()
-  var names = Set<Text>(), free = Set<Text>()
-  for file in @files {
-    name = file.place.name
-    if not unnumbered.has(name) or file.has_relative_paths() { continue }
-    if free.has(name) { names.add(name) } else { free.add(name) }
-  }
-
-  // With --page, a helper may have the name of a page that's a part, or move to where it's one.
-  if @page_rules.is_empty() { return names }
-  for file in @files {
-    name = file.place.name
-    if names.has(name) or not @pulled_names.has(name) or not file.has_relative_paths() { continue }
-    if @could_be_page(name) { names.add(name) }
-  }
-
-  names
-}
-
 // Whether a file of this name could be a page, in some folder or once it's numbered.
-fn Site.could_be_page(self, name: Str) -> Bool {
+pub fn Site.could_be_page(self, name: Str) -> Bool {
   @may_match_numbers
     or @folders.any(folder => @is_page_at(Place.of_path("{folder}/{name}".trim_prefix("/"))))
 }
