@@ -181,6 +181,20 @@ pub fn readings(written: [u8]) -> List<Text> {
   [without_script_escapes(text), without_other_css_escapes(text), text]
 }
 
+const escape_signs = ascii_set("%&\\")
+
+// Returns what else a piece of a path may say, if it has escapes or isn't UTF-8.
+pub fn other_readings(piece: [u8]) -> List<List<u8>> {
+  var others = List<List<u8>>()
+  if piece.find_in(escape_signs) is none and piece.utf8() is not none { return others }
+  for reading in readings(piece) {
+    if reading.bytes != piece { others.push(reading.bytes) }
+    if reading.has('%') { others.push(reading.percent_decode_lenient()) }
+  }
+
+  others
+}
+
 const hex_digits = ascii_set("0123456789abcdefABCDEF")
 
 pub fn leads_elsewhere(written: [u8], style: Style) -> Bool {

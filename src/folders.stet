@@ -3,8 +3,9 @@ import system
 import ./addresses
 import ./corrections
 import ./detours { Detours }
+import ./dictionary { Dictionary }
 import ./doubts
-import ./mentions { Dictionary }
+import ./folder_names { in_quoted_paths, stepped_out_of }
 import ./places { Place, folders_above, is_inside }
 import ./plans { Moves }
 import ./references { Reference }
@@ -76,17 +77,17 @@ fn folders_referred_to(site: Site) -> Set<Text> {
 fn names_in_paths(site: Site, moves: Moves, names: Dictionary) -> Set<Text> {
   var found = Set<Text>()
   for _, target in site.links {
-    found.extend(names.stepped_out_of(system.raw_name_bytes(target)))
+    found.extend(stepped_out_of(system.raw_name_bytes(target), names))
   }
 
   detours = Detours.of(site, moves)
   for file in site.files {
     rest = doubts.text_without_references(site, file)
-    found.extend(names.stepped_out_of(rest) + names.in_quoted_paths(rest))
+    found.extend(stepped_out_of(rest, names) + in_quoted_paths(rest, names))
     if not file.loose.is_empty() { found.extend(ends_of_loose_paths(file, rest)) }
     for reference in file.references {
       if is_left_to_linux(site, moves, detours, file, reference) {
-        found.extend(names.stepped_out_of(file.path_of(reference)))
+        found.extend(stepped_out_of(file.path_of(reference), names))
       }
     }
   }

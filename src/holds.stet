@@ -1,10 +1,11 @@
 // Finds the helpers that have to stay where they are, because moving them might break a path that
 // we can't correct, or take them out of a guarded folder.
+import ./dictionary { Dictionary }
 import ./doubts
 import ./guards
 import ./imports
 import ./manifests
-import ./mentions { Dictionary, Mention }
+import ./mentions { Mention, Numbered, Wanted }
 import ./places { Place }
 import ./plans { Moves }
 import ./same_parts
@@ -115,7 +116,7 @@ pub fn holds_in(site: Site) -> List<Hold?> {
   claim hold_namers(result, site) and hold_named(result, site)
 
   helpers = helpers_by_name(site)
-  dictionary = Dictionary.of(helpers.keys(), site.past.is_first_version)
+  dictionary = Dictionary.of(helpers.keys())
   var holds = site.files.map(file => own_hold(site, file)), namers = Map<Text, Namers>()
   for id, file in site.files {
     invariant hold_namers(holds, site)
@@ -280,7 +281,7 @@ pub fn holds_by_rivals(site: Site, take returning: Map<Place, Size>) -> List<(In
   if returning.is_empty() { return found }
   for place, id in returning { by_name.get_or_insert(place.name, []).push(id) }
 
-  dictionary = Dictionary.of(by_name.keys(), site.past.is_first_version)
+  dictionary = Dictionary.of(by_name.keys())
   for by, file in site.files {
     for reference in file.references {
       guesses = site.guesses(reference)
@@ -330,8 +331,8 @@ fn holds_by_variables(site: Site) -> List<(Int, Hold)> {
 // Returns the numbered forms of these names that a path that we can't correct may ask for.
 pub fn asked_with_numbers(site: Site, names: [Text]) -> List<Text> {
   if names.is_empty() { return [] }
-  dictionary = Dictionary.of_numbered(names)
-  site.files.flat_map(file => mentions_in(site, file, dictionary).map(mention => copy mention.name))
+  numbered = Numbered { plain: Dictionary.of(names) }
+  site.files.flat_map(file => mentions_in(site, file, numbered).map(mention => copy mention.name))
 }
 
 fn helpers_by_name(site: Site) -> Map<Text, List<Int>> {
@@ -360,7 +361,7 @@ fn own_hold(site: Site, file: File) -> Hold? {
   :unclear(doubtful.line)
 }
 
-fn mentions_in(site: Site, file: File, dictionary: Dictionary) -> List<Mention> {
+fn mentions_in(site: Site, file: File, wanted: any Wanted) -> List<Mention> {
   claim every path in file.loose {
     if path.name is some(name) {
       any mention in result { mention.name == name }
@@ -376,5 +377,5 @@ fn mentions_in(site: Site, file: File, dictionary: Dictionary) -> List<Mention> 
     }
   }
 
-  found + dictionary.mentions_in(doubts.text_without_references(site, file))
+  found + mentions.mentions_in(doubts.text_without_references(site, file), wanted, site.past.scope)
 }

@@ -1,4 +1,5 @@
 // What an undo has to know of its move, so that no hold that the move brought about counts.
+import ./mentions { Scope }
 import ./places { Place }
 import ./stubs { Clue }
 
@@ -7,7 +8,7 @@ pub data Past {
   numbered_names: Set<Text> = Set(),
   stubs: Map<Place, Map<Clue, Int>> = Map(),  // how many of a file's stubs the move made fit
   old_names: OldNames = OldNames {},
-  is_first_version: Bool = false,  // then nor does a hold that the move took no notice of
+  scope: Scope = :full,  // where the move looked for mentions
 }
 
 // Of the names that an undo gives back to numbered files, those that nothing pulled in when it

@@ -18,6 +18,9 @@ import ./survey
 
 pub const name = ".nearby-undo"
 
+const first_version = 1
+const current_version = 2
+
 // One run of `move`. Its number is one more than that of the entry before it.
 pub data Entry {
   number: Int,
@@ -25,8 +28,8 @@ pub data Entry {
   corrections: Map<Text, Correction> = Map(),  // by each file's path after the move
   page_patterns: List<Text> = [],
   stubs: Map<Text, Map<Clue, Int>> = Map(),  // those that it made fit, by each file's old path
-  folders: Map<Text, Permissions> = Map(),  // those that it removes, and any that are handed down
-  version: Int = 1,  // the first missed names after code and in a srcset that it didn't correct
+  folders: Map<Text, Permissions> = Map(),   // those that it removes, and any that are handed down
+  version: Int = first_version,              // of the program that made the move
 }
 
 // The digest is that of the text as the move left it. `old_paths` are its spellings, written as
@@ -77,7 +80,7 @@ fn may_be_helper(path: Str) -> Bool {
 
 pub fn Record.next_entry(self, take page_patterns: List<Text> = []) -> Entry {
   number = (@entries.last()?.number else 0) + 1
-  Entry { number, page_patterns, folders: Map(), version: 2 }
+  Entry { number, page_patterns, folders: Map(), version: current_version }
 }
 
 // Makes this the latest entry, unless all its moves were given up.
@@ -145,7 +148,10 @@ fn Entry.note_correction(edit self, file: File, moves: Moves, detours: Detours, 
 
 // Partway through an undo, a file may be at either of its places.
 pub fn Entry.past(self) -> Past {
-  var past = Past { is_first_version: @version == 1 }
+  var past = Past {
+    scope: if @version == first_version { :not_after_code_or_srcset } else { :full },
+  }
+
   for path, counts in @stubs { past.stubs[Place.of_path(path)] = counts }
   for move in @moves {
     (from, to) = (Place.of_path(move.from), Place.of_path(move.to))

@@ -3,8 +3,7 @@
 // - A reference is a path that we follow, and correct if it or its target moves.
 // - A loose path may lead into the site, but we can't tell where to. It's never changed, and it
 //   holds its own file and every helper of its last name. A path is loose in these cases:
-//   - It's unclear, which means that addresses.stet can't read it, as with a template's
-//   placeholder.
+//   - It's unclear, which means that addresses.stet can't read it, as in `{{ base }}/x.png`.
 //   - It may start from another folder than its file's. That's so for a relative path in a style's
 //     variable, or in a rebased file, which is a part or a page that pulls in a <base>.
 //   - No path in its file can be corrected, as the file is linked to, is in UTF-16 or has a <base>.

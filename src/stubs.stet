@@ -1,7 +1,7 @@
 // Finds the quoted paths that break off, to be finished as a page runs. In `"../c/foto" + n`, the
 // stub is ../c/foto.
 import system
-import ./mentions
+import ./addresses
 import ./names { max_name_bytes }
 import ./places { Place }
 import ./scanner { blank, word_chars }
@@ -113,4 +113,4 @@ fn clues_from(before: [u8], after: [u8]) -> List<Clue> {
   clues
 }
 
-fn readings_of(piece: [u8]) -> List<List<u8>> { mentions.other_readings(piece) + [copy piece] }
+fn readings_of(piece: [u8]) -> List<List<u8>> { addresses.other_readings(piece) + [copy piece] }
