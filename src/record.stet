@@ -5,7 +5,6 @@ import sha256
 import system
 import ./corrections { Spelling, Spellings }
 import ./detours { Detours }
-import ./holds
 import ./jobs { Work }
 import ./journal { Move }
 import ./past { Past }
@@ -15,6 +14,7 @@ import ./plans { Moves }
 import ./sites { File }
 import ./stubs { Clue }
 import ./survey
+import ./undo_holds
 
 pub const name = ".nearby-undo"
 
@@ -128,7 +128,7 @@ pub fn Entry.note_move(edit self, work: Work) {
 
   @moves = journal.listed(work.moves)
   back = Map.of_pairs(work.moves.map((from, to) => (to, from)))
-  stubs = holds.stubs_made_to_fit(site, work.moves, texts)
+  stubs = undo_holds.stubs_made_to_fit(site, work.moves, texts)
   @stubs =
     Map.of_pairs(stubs.map((place, counts) => (plans.place_after(back, place).path(), counts)))
 }

@@ -6,6 +6,7 @@ import ./places { Place }
 import ./plans { Moves }
 import ./record { Entry }
 import ./sites { Site }
+import ./undo_holds
 
 pub type Obstacle =
   | taken(path: Text)  // something is at the old path, or where one of its folders was
@@ -92,6 +93,7 @@ pub fn Undo.of(site: Site, entry: Entry) -> Undo {
   undo
 }
 
+// A rival is only given as the reason if there's no other.
 fn holds_for(site: Site, entry: Entry) -> List<Hold?> {
   claim holds.hold_namers(result, site) and holds.hold_named(result, site)
 
@@ -100,7 +102,7 @@ fn holds_for(site: Site, entry: Entry) -> List<Hold?> {
   }))
 
   var found = holds.holds_in(site)
-  for (id, hold) in holds.holds_by_rivals(site, returning) {
+  for (id, hold) in undo_holds.holds_by_rivals(site, returning) {
     if found[id] is none { found[id] = hold }
   }
 
