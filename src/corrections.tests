@@ -65,7 +65,7 @@ fn in_windows_1252(text: Str) -> List<u8> {
 }
 
 fn bytes_after(path: Str, text: [u8], from: Str, to: Str) -> List<u8>? {
-  site = sites.Site.of([sites.Entry { path, content: :text(text) }])
+  site = sites.Site.of([sites.Item { path, content: :text(text) }])
   first_file_after(site, [(from, to)])
 }
 

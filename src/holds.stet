@@ -14,7 +14,7 @@ import ./variables
 
 pub type Hold =
   | named(by: Int, line: Int)  // a path that we can't correct may lead to it
-  | unclear(line: Int)         // it has such a path, which may be relative to it
+  | own_path(line: Int)        // it has such a path, which may be relative to it
   | linked(link: Text)         // a symbolic link may lead to it
   | pulled_in                  // its name is pulled in, and a file of that name may be a part
   | brings_base                // its name is pulled in, and a file of that name brings a <base>
@@ -24,7 +24,7 @@ pub type Hold =
 pub fn Hold.is_use(self) -> Bool {
   match self {
     :named(_, _) | :linked(_) => true
-    :unclear(_) | :pulled_in | :brings_base | :guarded(_) => false
+    :own_path(_) | :pulled_in | :brings_base | :guarded(_) => false
   }
 }
 
@@ -33,21 +33,21 @@ fn Hold.rank(self) -> (Int, Int, Int) {
   match self {
     :linked(_) => (0, 0, 0)
     :named(by, line) => (1, by, line)
-    :unclear(line) => (2, 0, line)
+    :own_path(line) => (2, 0, line)
     :pulled_in | :brings_base => (3, 0, 0)
     :guarded(_) => (4, 0, 0)
   }
 }
 
 // A helper that has a loose path is held.
-pub spec fn hold_namers(holds: [Hold?], site: Site) -> Bool {
+pub spec fn are_namers_held(holds: [Hold?], site: Site) -> Bool {
   holds.size == site.files.size and every id, file in site.files {
     file.is_page or file.loose.is_empty() or holds[id] is not none
   }
 }
 
 // A helper that another file's loose path names has a hold that counts as use.
-pub spec fn hold_named(holds: [Hold?], site: Site) -> Bool {
+pub spec fn are_named_files_held(holds: [Hold?], site: Site) -> Bool {
   holds.size == site.files.size and every id in 0..holds.size {
     if is_named(site, id, site.files.size) { holds[id] is some(:named(_, _) | :linked(_)) }
   }
@@ -90,7 +90,7 @@ spec fn has_namer(namers: Map<Text, Namers>, site: Site, id: Int) -> Bool {
 }
 
 // A helper under a guarded folder is held.
-pub spec fn hold_guarded(holds: [Hold?], site: Site) -> Bool {
+pub spec fn are_guarded_files_held(holds: [Hold?], site: Site) -> Bool {
   holds.size == site.files.size and every id, file in site.files {
     file.is_page or not guards.is_guarded(site, file.place) or holds[id] is not none
   }
@@ -98,7 +98,9 @@ pub spec fn hold_guarded(holds: [Hold?], site: Site) -> Bool {
 
 // A guard stops a move, but not the undo of one.
 pub fn holds_against_move(site: Site) -> List<Hold?> {
-  claim hold_namers(result, site) and hold_named(result, site) and hold_guarded(result, site)
+  claim are_namers_held(result, site)
+    and are_named_files_held(result, site)
+    and are_guarded_files_held(result, site)
 
   var holds = holds_in(site)
   for id, guard in guards.guards_in(site) {
@@ -111,20 +113,20 @@ pub fn holds_against_move(site: Site) -> List<Hold?> {
 
 // Returns a hold or none for each file, for the sake of its paths. A page needs none.
 pub fn holds_in(site: Site) -> List<Hold?> {
-  claim hold_namers(result, site) and hold_named(result, site)
+  claim are_namers_held(result, site) and are_named_files_held(result, site)
 
   helpers = helpers_by_name(site)
   dictionary = Dictionary.of(helpers.keys())
   var holds = site.files.map(file => own_hold(site, file)), namers = Map<Text, Namers>()
   for id, file in site.files {
-    invariant hold_namers(holds, site)
+    invariant are_namers_held(holds, site)
     invariant every named in 0..site.files.size {
       if is_named(site, named, id) { has_namer(namers, site, named) }
     }
 
     found = mentions_in(site, file, dictionary)
     for at, mention in found {
-      invariant hold_namers(holds, site)
+      invariant are_namers_held(holds, site)
       invariant every named in 0..site.files.size {
         if is_named(site, named, id) { has_namer(namers, site, named) }
       }
@@ -139,14 +141,14 @@ pub fn holds_in(site: Site) -> List<Hold?> {
 
       // A file often gives its own name in a heading.
       if not (helpers.get(mention.name) is some(named) and named != [id]) { continue }
-      if not file.is_page and holds[id] is none { holds[id] = :unclear(mention.line) }
+      if not file.is_page and holds[id] is none { holds[id] = :own_path(mention.line) }
       namers.get_or_insert(mention.name, Namers {}).add(id, mention.line)
     }
   }
 
   // We can't tell what such a path is relative to, so it holds every helper of that name.
   for id, file in site.files {
-    invariant hold_namers(holds, site)
+    invariant are_namers_held(holds, site)
     invariant every done in 0..id {
       if is_named(site, done, site.files.size) { holds[done] is some(:named(_, _) | :linked(_)) }
     }
@@ -206,7 +208,7 @@ fn holds_by_stubs(site: Site) -> List<(Int, Hold)> {
   for id, clues in lines {
     if site.files[id].is_page { continue }
     for clue, line in clues {
-      if fitted.get(clue)?.any(other => other != id) == true { found.push((id, :unclear(line))) }
+      if fitted.get(clue)?.any(other => other != id) == true { found.push((id, :own_path(line))) }
     }
   }
 
@@ -235,7 +237,7 @@ fn holds_by_start_urls(site: Site) -> List<(Int, Hold)> {
   for id, file in site.files {
     if file.is_page { continue }
     line = manifests.relative_start_line(Source.of(file.text).bytes()) else continue
-    found.push((id, :unclear(line)))
+    found.push((id, :own_path(line)))
   }
 
   found
@@ -250,7 +252,7 @@ fn holds_by_variables(site: Site) -> List<(Int, Hold)> {
     if file.is_page { continue }
     readings = variables.readings_in(Source.of(file.text).bytes())
     reading = readings.first_where(reading => names.has(reading.name)) else continue
-    found.push((id, :unclear(reading.line)))
+    found.push((id, :own_path(reading.line)))
   }
 
   found
@@ -279,14 +281,14 @@ fn helpers_by_name(site: Site) -> Map<Text, List<Int>> {
 fn own_hold(site: Site, file: File) -> Hold? {
   if file.is_page { return none }
   if file.link is some(link) { return :linked(link) }
-  if file.loose.first() is some(path) { return :unclear(path.line) }
+  if file.loose.first() is some(path) { return :own_path(path.line) }
 
   // An import that names no file may be a key in a bundle's own table, which mustn't be changed.
   doubtful = try file.references.first_where(reference => {
     not site.guesses(reference).is_empty() or doubts.may_lead_elsewhere(site, file, reference)
   })
 
-  :unclear(doubtful.line)
+  :own_path(doubtful.line)
 }
 
 // Returns the names that a file gives in ways that we can't correct. Its loose paths come first.

@@ -1,6 +1,6 @@
 import random
 import ./support/samples { site_of }
-import ./sites { Entry }
+import ./sites { Item }
 
 fn holds_of(files: [(Str, Str)]) -> List<Hold?> { holds_in(site_of(files)) }
 
@@ -15,8 +15,8 @@ test "a page with a base holds every file that it names" {
 test "a page in UTF-16 holds what it names" {
   wide = "<p>\n<img src=../c/x>".bytes.flat_map(byte => [byte, 0])
   site = Site.of([
-    Entry { path: "a/p.html", content: :text([0xff, 0xfe] + wide) },
-    Entry { path: "c/x", content: :binary },
+    Item { path: "a/p.html", content: :text([0xff, 0xfe] + wide) },
+    Item { path: "c/x", content: :binary },
   ])
 
   expect holds_in(site) == [none, :named(0, 2)]
@@ -28,16 +28,14 @@ test "a page in UTF-16 holds a name that Latin-1 can't spell" {
     if is_little { unit.le_bytes() } else { unit.be_bytes() }
   })
 
-  site = Site.of([
-    Entry { path: "p.html", content: :text(wide) },
-    Entry { path: "a–b", content: :binary },
-  ])
+  site =
+    Site.of([Item { path: "p.html", content: :text(wide) }, Item { path: "a–b", content: :binary }])
   expect holds_in(site) == [none, :named(0, 1)]
 }
 
 test "a path that leaves the site or is computed holds its file" {
   expect holds_of([("c/a.css", "url(../../x)"), ("c/b.js", "\nimport(name)")])
-    == [:unclear(1), :unclear(2)]
+    == [:own_path(1), :own_path(2)]
 }
 
 test "a link holds what it leads to, and all that this names" {
@@ -53,12 +51,12 @@ test "a reference through a link holds what it names" {
 
 test "a file's own name holds only the other files of that name" {
   expect holds_of([("c/s.css", "/* c/s.css */")]) == [none]
-  expect holds_of([("c/s.css", "/* c/s.css */"), ("d/s.css", "")]) == [:unclear(1), :named(0, 1)]
+  expect holds_of([("c/s.css", "/* c/s.css */"), ("d/s.css", "")]) == [:own_path(1), :named(0, 1)]
 }
 
 test "an import that names no file holds its script, and what it may mean" {
   files = [("c/a.js", "require('./b')"), (each("c/b.js", "c/b/index.js"), ""), ("d/b.js", "")]
-  expect holds_of(files) == [:unclear(1), :named(0, 1), none]
+  expect holds_of(files) == [:own_path(1), :named(0, 1), none]
 }
 
 test "a part holds every helper of its paths' last names, however they're written" {
@@ -74,16 +72,16 @@ test "a part holds every helper of its paths' last names, however they're writte
 
 test "a helper that's pulled in is a part, as it is if --page makes it a page" {
   files = [("p/top.svg", "<image href=x />"), ("p/x", ""), ("a.html", `include "p/top.svg"`)]
-  expect holds_of(files) == [:unclear(1), :named(0, 1), none]
+  expect holds_of(files) == [:own_path(1), :named(0, 1), none]
   expect holds_in(site_of(files, ["*.svg"])) == [none, :named(0, 1), none]
 }
 
 test "a page in UTF-16 can pull in a part" {
   wide = "fetch('top.html')".bytes.flat_map(byte => [byte, 0])
   site = Site.of([
-    Entry { path: "top.html", content: :text(concat(["<img src=x>"])) },
-    Entry { path: "x", content: :binary },
-    Entry { path: "p.html", content: :text([0xff, 0xfe] + wide) },
+    Item { path: "top.html", content: :text(concat(["<img src=x>"])) },
+    Item { path: "x", content: :binary },
+    Item { path: "p.html", content: :text([0xff, 0xfe] + wide) },
   ])
 
   expect holds_in(site) == [none, :named(0, 1), none]
@@ -118,7 +116,7 @@ test "a PHP page's other paths hold nothing, though they're odd or broken" {
 test "a style's path with escapes that we don't follow holds what it names" {
   path = each(`a\f1o.png`, `a\0000F1 o.png`, `\61 ño\.png`)
   files = [("a/s.css", "url('../c/{path}')"), ("c/año.png", "")]
-  expect holds_of(files.map(((name, text)) => (name, text[..]))) == [:unclear(1), :named(0, 1)]
+  expect holds_of(files.map(((name, text)) => (name, text[..]))) == [:own_path(1), :named(0, 1)]
 }
 
 test "an import that isn't corrected holds the scripts that a bundler would try" {
@@ -134,7 +132,7 @@ test "a link that ends in a dot, in two or at the top of the disk holds everythi
 
 test "an import of a folder holds its index" {
   files = [("c/a.js", "require('./b/')"), ("c/b/index.js", ""), ("c/index.js", "")]
-  expect holds_of(files) == [:unclear(1), :named(0, 1), none]
+  expect holds_of(files) == [:own_path(1), :named(0, 1), none]
 }
 
 test "a page that pulls in a base holds what its relative paths name, and no more" {
@@ -145,7 +143,7 @@ test "a page that pulls in a base holds what its relative paths name, and no mor
 
 test "a script or a data file holds what it names, as PHP's json_encode writes the name" {
   files = [("fotos.json", `["c\/a\u00f1o.png"]`), ("c/año.png", "")]
-  expect holds_of(files) == [:unclear(1), :named(0, 1)]
+  expect holds_of(files) == [:own_path(1), :named(0, 1)]
 }
 
 // The escapes that a name may be written with. Each character may be escaped or not.
@@ -222,7 +220,7 @@ test "a name after code holds just what it would after a slash, in any file" {
 
 test "an include line that steps back out of a link holds its file, and what it names" {
   files = [("a/s", `include "way/../x"`), ("a/way", "-> ../lib/sub"), ("lib/x", "")]
-  expect holds_of(files) == [:unclear(1), :named(0, 1)]
+  expect holds_of(files) == [:own_path(1), :named(0, 1)]
 }
 
 test "a long path is read quickly in a site that has a link" {
@@ -277,7 +275,7 @@ test "a path that breaks off holds what it may mean, however it's escaped" {
   (opening, name, closing) = each(("c/", "año (", ""), ("../", "a–b 🦙", `\/`), ("", "a&b", "/"))
   text = "a.src = \"{opening}{escaped(edit rng, name, each(Escaping.all))}{closing}\" + n"
   helper = if closing == "" { "{name}1).png" } else { "{name}/x.png" }
-  expect holds_of([("a.js", text[..]), (helper[..], "")]) == [:unclear(1), :named(0, 1)]
+  expect holds_of([("a.js", text[..]), (helper[..], "")]) == [:own_path(1), :named(0, 1)]
 }
 
 test "a path holds nothing if it has no slash or no quotes, or doesn't break off" {
@@ -295,7 +293,7 @@ test "a path holds nothing if it has no slash or no quotes, or doesn't break off
 test "a path that breaks off holds its own file only if it fits another helper" {
   script = ("c/foto.js", each(`"../c/foto" + n`, `"../c/" + n`))
   expect holds_of([script, ("c/foto.html", "")]) == [none, none]
-  expect holds_of([script, ("c/foto.png", "")]) == [:unclear(1), :named(0, 1)]
+  expect holds_of([script, ("c/foto.png", "")]) == [:own_path(1), :named(0, 1)]
 }
 
 test "a path that breaks off counts though it reads as a broken reference" {
@@ -305,7 +303,7 @@ test "a path that breaks off counts though it reads as a broken reference" {
 
 test "a template string may break off on a later line" {
   script = "css = `p \{\n  background: url(../c/foto$\{n}.jpg)\n}`"
-  expect holds_of([("a.js", script), ("c/foto1.jpg", "")]) == [:unclear(2), :named(0, 2)]
+  expect holds_of([("a.js", script), ("c/foto1.jpg", "")]) == [:own_path(2), :named(0, 2)]
 }
 
 test "a link, an @import or an import makes no part" {
@@ -322,7 +320,7 @@ test "a link, an @import or an import makes no part" {
 test "a list of pictures holds its own file only if it names another helper" {
   list = ("c/m.svg", "<image data-srcset='s.png 1x, l.png 2x' />")
   expect holds_of([list, ("c/x.png", "")]) == [none, none]
-  expect holds_of([list, ("d/l.png", "")]) == [:unclear(1), :named(0, 1)]
+  expect holds_of([list, ("d/l.png", "")]) == [:own_path(1), :named(0, 1)]
 }
 
 // What may come around a srcset. LIST stands for its value.
@@ -365,5 +363,5 @@ test "a variable's relative path holds each helper that reads it, even through o
     ("y.png", ""),
   ]
 
-  expect holds_of(files) == [none, :unclear(1), :unclear(2), none, :named(0, 1), none]
+  expect holds_of(files) == [none, :own_path(1), :own_path(2), none, :named(0, 1), none]
 }

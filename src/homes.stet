@@ -81,8 +81,8 @@ spec fn Homes.are_right_before(self, site: Site, count: Int) -> Bool {
 // A helper is held if its place in its home would be a `barred` one.
 pub fn Homes.of(site: Site, barred: Set<Place> = Set()) -> Homes {
   claim result.follow_the_rule(site)
-  claim holds.hold_namers(result.holds, site) and holds.hold_named(result.holds, site)
-  claim holds.hold_guarded(result.holds, site)
+  claim holds.are_namers_held(result.holds, site) and holds.are_named_files_held(result.holds, site)
+  claim holds.are_guarded_files_held(result.holds, site)
 
   // A page is never given a home to move to.
   claim result.standings.size == site.files.size

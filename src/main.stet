@@ -39,7 +39,7 @@ const undo_is_unfinished = "an undo was cut short, so run undo to finish it"
 
 // A misspelled pattern is refused, or files that were meant to stay would move.
 fn read_site(top: io.Folder, pages: Pages) -> Site {
-  site = Site.of(survey.entries_in(top), pages.patterns)
+  site = Site.of(survey.items_in(top), pages.patterns)
   for pattern in pages.patterns {
     if not site.has_match(pattern) { fail error.other("no file matches --page {pattern}") }
   }
@@ -160,7 +160,7 @@ fn finish_earlier_undo(top: io.Folder) -> (Undo, Int) {
 }
 
 fn read_site_after(top: io.Folder, entry: Entry, old_names: OldNames = OldNames {}) -> Site {
-  Site.of(survey.entries_in(top), entry.page_patterns, Past { ..entry.past(), old_names })
+  Site.of(survey.items_in(top), entry.page_patterns, Past { ..entry.past(), old_names })
 }
 
 fn count_of_files(count: Int) -> Text { count.with_noun("file", "files") }

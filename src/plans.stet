@@ -107,7 +107,8 @@ proof fn taken_places_stay_apart(moves: Moves, site: Site, taken: Set<Place>) {
 
 proof fn holds_spare_loose_paths(plan: Plan, site: Site) {
   require plan.homes.follow_the_rule(site)
-  require holds.hold_namers(plan.homes.holds, site) and holds.hold_named(plan.homes.holds, site)
+  require holds.are_namers_held(plan.homes.holds, site)
+    and holds.are_named_files_held(plan.homes.holds, site)
   require every from, to in plan.moves { is_bound_for(site, plan.homes, from, to.folder) }
   require every from, to in plan.moves { to.name == from.name or not site.has_loose_name(to.name) }
   claim plan.spares_loose_paths(site)

@@ -100,7 +100,7 @@ fn hold_text(hold: Hold?, path_of: fn(Int) -> Text) -> Text {
   reason = hold else return "its group is held"
   match reason {
     :named(by, line) => "{path_of(by)}:{line} may mean it, in a way that can't be corrected"
-    :unclear(line) => "line {line} has a path that can't be corrected"
+    :own_path(line) => "line {line} has a path that can't be corrected"
     :linked(link) => "the link {link} may lead to it"
     :brings_base => "moving it could change which pages have a base"
     :pulled_in => "moving it could change which pages are parts"

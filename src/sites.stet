@@ -15,7 +15,7 @@ import ./variables { Variable }
 
 // What was found at one path. `other` is a pipe, a socket or a device.
 pub type Content = text(List<u8>) | binary | folder | link(target: Text) | other
-pub data Entry { path: Text, content: Content }
+pub data Item { path: Text, content: Content }
 
 // A regular file. Its text is empty if it's binary, and `link` is a link that may lead to it.
 // references.stet says what loose and rebased mean.
@@ -88,11 +88,11 @@ const number_matchers = ascii_set("-0123456789?[")
 
 // The files that a pattern matches, as in a .gitignore, are pages too.
 pub fn Site.of(
-  take entries: List<Entry>,
+  take items: List<Item>,
   page_patterns: [Text] = [],
   take past: Past = Past {},
 ) -> Site {
-  claim every entry in old entries { result.paths.has(entry.path) }
+  claim every item in old items { result.paths.has(item.path) }
 
   var site = Site {
     page_rules: page_patterns.map(pattern => glob.parse_gitignore(pattern)),
@@ -100,18 +100,18 @@ pub fn Site.of(
     past,
   }
 
-  for entry in entries {
-    site.paths.add(entry.path)
-    if entry.content is :folder { site.folders.add(entry.path) }
-    if entry.content is :link(target) { site.add_link(entry.path, target) }
+  for item in items {
+    site.paths.add(item.path)
+    if item.content is :folder { site.folders.add(item.path) }
+    if item.content is :link(target) { site.add_link(item.path, target) }
   }
 
-  (site.pulled_names, site.bases) = find_parts_and_bases(entries, site.past.old_names)
+  (site.pulled_names, site.bases) = find_parts_and_bases(items, site.past.old_names)
 
-  for entry in take entries {
-    match take entry.content {
-      :text(text) => site.add_file(entry.path, text)
-      :binary => site.add_file(entry.path, [])
+  for item in take items {
+    match take item.content {
+      :text(text) => site.add_file(item.path, text)
+      :binary => site.add_file(item.path, [])
       :folder | :link(_) | :other => {}
     }
   }
@@ -153,23 +153,23 @@ fn Site.link_to(self, place: Place) -> Text? {
 }
 
 // Returns the names that are pulled in, and the bases that come with them.
-fn find_parts_and_bases(entries: [Entry], old_names: OldNames) -> (Set<Text>, Bases) {
+fn find_parts_and_bases(items: [Item], old_names: OldNames) -> (Set<Text>, Bases) {
   var names = Set<Text>(), holders = List<Text>(), pullers = Map<Text, List<Text>>()
-  for entry in entries {
+  for item in items {
     // A link hands on its target's base, but makes no part.
-    if entry.content is :link(target) {
-      pullers.get_or_insert(linked_name(target), []).push(entry.path)
+    if item.content is :link(target) {
+      pullers.get_or_insert(linked_name(target), []).push(item.path)
     }
 
-    :text(text) = entry.content else continue
-    place = Place.of_path(entry.path)
+    :text(text) = item.content else continue
+    place = Place.of_path(item.path)
     source = Source.of(text)
     may_bring_base = not old_names.baseless.has(place.name)
     if may_bring_base and scanner.has_base(source.bytes()) { holders.push(place.name) }
     for name in pulls.names_in(source.bytes(), scanner.language_of(place)) {
       if old_names.unpulled.has(name) { continue }
       names.add(name)
-      if may_bring_base { pullers.get_or_insert(name, []).push(entry.path) }
+      if may_bring_base { pullers.get_or_insert(name, []).push(item.path) }
     }
   }
 

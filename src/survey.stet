@@ -6,7 +6,7 @@ import ./journal
 import ./places { Place }
 import ./record { Record }
 import ./scanner
-import ./sites { Content, Entry }
+import ./sites { Content, Item }
 import ./sources
 
 // Our unfinished files and folders have names that begin so.
@@ -16,8 +16,8 @@ pub const draft_prefix = ".nearby-draft-"
 const sniffed_bytes = 8000
 
 // Fails if anything can't be read, since it may hold a reference.
-pub fn entries_in(top: io.Folder) -> List<Entry> {
-  var entries = List<Entry>()
+pub fn items_in(top: io.Folder) -> List<Item> {
+  var items = List<Item>()
   for found in top.walk("", path => not is_version_control(path)) {
     content: Content = match found.stat.kind {
       :file if is_ours(found.name) => :other
@@ -29,10 +29,10 @@ pub fn entries_in(top: io.Folder) -> List<Entry> {
       :pipe | :socket | :char_device | :block_device | :unknown => :other
     }
 
-    entries.push(Entry { path: found.name, content })
+    items.push(Item { path: found.name, content })
   }
 
-  entries
+  items
 }
 
 pub fn record_in(top: io.Folder) -> Record {

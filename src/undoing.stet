@@ -95,7 +95,7 @@ pub fn Undo.of(site: Site, entry: Entry) -> Undo {
 
 // A rival is only given as the reason if there's no other.
 fn holds_for(site: Site, entry: Entry) -> List<Hold?> {
-  claim holds.hold_namers(result, site) and holds.hold_named(result, site)
+  claim holds.are_namers_held(result, site) and holds.are_named_files_held(result, site)
 
   returning = Map.of_pairs(entry.moves.filter_map(move => {
     (Place.of_path(move.from), try site.ids.get(Place.of_path(move.to)))

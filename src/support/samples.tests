@@ -3,25 +3,25 @@ import ../corrections
 import ../detours { Detours }
 import ../places { Place }
 import ../plans { Moves }
-import ../sites { Entry, Site }
+import ../sites { Item, Site }
 
 // Takes each file's path and text. A text such as "-> target" makes a symbolic link.
 pub fn site_of(files: [(Str, Str)], page_patterns: [Text] = []) -> Site {
-  var entries = List<Entry>()
+  var items = List<Item>()
   for (path, text) in files {
     folder = Place.of_path(path).folder
     for depth in 1..=folder.size {
-      entries.push_unique(Entry { path: folder[..depth].join("/"), content: :folder })
+      items.push_unique(Item { path: folder[..depth].join("/"), content: :folder })
     }
 
     if text.strip_prefix("-> ") is some(target) {
-      entries.push(Entry { path, content: :link(target) })
+      items.push(Item { path, content: :link(target) })
     } else {
-      entries.push(Entry { path, content: :text(text.bytes) })
+      items.push(Item { path, content: :text(text.bytes) })
     }
   }
 
-  Site.of(entries, page_patterns)
+  Site.of(items, page_patterns)
 }
 
 // Returns each file's path and text after the moves, in the order of their ids.
