@@ -44,6 +44,42 @@ test "a link holds what it leads to, and all that this names" {
     == [:linked("a/link"), :named(0, 1), none]
 }
 
+test "a link is the reason before a name or a path that breaks off" {
+  script = each(`"../c/x.js"`, `"../c/x" + n`)
+  expect holds_of([("a.js", script), ("c/x.js", ""), ("way", "-> c/x.js")])[1] == :linked("way")
+}
+
+test "the last import that guesses a file is the reason before a link or a name" {
+  files = [
+    ("a.html", `<script>load("x.js")</script>`),
+    ("b.html", `<script>import "./x"</script>`),
+    ("c.html", "<script>import './x'\nimport './x'</script>"),
+    ("x.js", ""),
+  ]
+
+  expect holds_of(files + [("way", each("-> x.js", "-> away"))])[3] == :named(2, 2)
+}
+
+test "of a path that breaks off and a name or an import, the earlier is the reason" {
+  (stub, other) = (`"./x" + n`, each(`"x.js"`, `import "./x"`))
+  (first, second) = each((stub, other), (other, stub))
+  expect holds_of([("a.js", first), ("b.js", second), ("x.js", "")])[2] == :named(0, 1)
+}
+
+test "of a file's own paths, a loose one is the reason, and then a doubtful one and a mention" {
+  lines = [`load("y.png")`, `import "./gone"`, "import(name)"]
+  count = each(1..=3)
+  script = lines[..count].join("\n")
+  expect holds_of([("a.js", script[..]), ("y.png", "")])[0] == :own_path(count)
+}
+
+test "a path that breaks off, a start_url or a variable is the reason if its line is earlier" {
+  (line, loose) = (each(`"./y" + n`, `"start_url": "./"`, "var(--bg)"), "import(name)")
+  script = each("{line}\n{loose}", "{loose}\n{line}")
+  files = [("a.js", script[..]), ("p.html", "<p style='--bg: url(z)'>"), ("y.png", "")]
+  expect holds_of(files)[0] == :own_path(1)
+}
+
 test "a reference through a link holds what it names" {
   files = [("a/p.html", "<img src=top/c/x>"), ("a/top", "-> ../../site"), ("c/x", "")]
   expect holds_of(files) == [none, :named(0, 1)]
