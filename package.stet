@@ -3,6 +3,7 @@ stet 55 sha384:26ddffcae810c9e652173bd82c143449b901fbec22662ef3d37be99e9c436ea6b
 // All that this program may access. If its code needs more, stet check says what to add.
 limits src/main.stet
   may edit args
-  // This is to lock the folders above FOLDER. Nothing in them is read.
+  // This is to lock the folders above FOLDER. The claim at the end of src/main.stet keeps every
+  // other read inside FOLDER.
   may read anything
   only src/main, src/drafts, src/locks, src/permissions, src/resuming, src/survey, src/moving may use files

@@ -5,7 +5,9 @@
 // Moves each helper file of a site to the deepest folder that contains all its users.
 import cli
 import error
+import file_details
 import io
+import unix { FileControl, FileInfo }
 import ./folders
 import ./journal { Task }
 import ./locks
@@ -47,11 +49,14 @@ fn read_site(top: io.Folder, pages: Pages) -> Site {
   site
 }
 
-fn show_plan(folder: Path, pages: Pages) {
+// Only the command line can give a cli.File, so this can't open any other folder.
+fn open_to_read(folder: cli.File) -> io.Folder { io.Folder.open_to_read(folder.path()) }
+
+fn show_plan(folder: cli.File, pages: Pages) {
   claim never uses files except [files.read, io.Folder.lock]
 
-  _above = locks.lock_above(folder)
-  top = io.Folder.open_to_read(folder)
+  _above = locks.lock_above(folder.path())
+  top = open_to_read(folder)
   _lock = top.lock(shared: true)
   if top.exists(journal.name) {
     // If the journal can't be read, `move` will say why.
@@ -167,7 +172,7 @@ fn count_of_files(count: Int) -> Text { count.with_noun("file", "files") }
 
 fn run(command: Command) {
   match command {
-    :plan(folder, pages) => show_plan(folder.path(), pages)
+    :plan(folder, pages) => show_plan(folder, pages)
     :move(folder, pages) => move_files(folder.path(), pages)
     :undo(folder) => undo_move(folder.path())
   }
@@ -178,3 +183,44 @@ fn main() -> u8 {
   run(options.command) catch e { return io.report(1, "nearby: {e}") }
   0
 }
+
+// Nothing outside FOLDER is read. The limits can't say so, since they have to let a run lock the
+// folders above it. Don't add a call that takes a Path to this list.
+claim never uses files except [
+  locks.lock_above,  // its own claim says that it only opens and locks folders
+  open_to_read,
+  io.Folder.open_to_edit,  // the limits keep this to FOLDER
+
+  // The rest take a folder or a file that's already open, and can't lead out of it.
+  io.Folder.exists,
+  io.Folder.is_open_for_writing,
+  io.Folder.list_names,
+  io.Folder.lock,
+  io.Folder.make_folders,
+  io.Folder.open,
+  io.Folder.read,
+  io.Folder.remove,
+  io.Folder.remove_folder_if_empty,
+  io.Folder.rename,
+  io.Folder.rename_new,
+  io.Folder.stage,
+  io.Folder.stage_with,
+  io.Folder.stat,
+  io.Folder.subfolder,
+  io.Folder.swap,
+  io.Folder.sync,
+  io.Folder.sync_all,
+  io.Folder.walk,
+  io.File.read_at,
+  io.File.read_exact,
+  io.File.read_with,
+  io.File.size,
+  io.File.stat,
+  file_details.link_target_in,
+  file_details.make_hard_link_in,
+  file_details.metadata_in,
+  file_details.metadata_of,
+  file_details.set_metadata,
+  FileControl.set_attribute,
+  FileInfo.get_attribute,
+]
