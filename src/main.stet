@@ -109,6 +109,9 @@ fn report_finished(command: Literal, given_up: Moves) {
 }
 
 fn undo_move(folder: Path) {
+  // Only a move removes folders.
+  claim never uses moving.move
+
   _above = locks.lock_above(folder)
   top = io.Folder.open_to_edit(folder)
   _lock = top.lock()
